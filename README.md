@@ -1,0 +1,3 @@
+# Sprite Sheet Source Match
+
+`spritematch` locates artists' source frames inside a finished sprite sheet.

@@ -1,0 +1,74 @@
+// Pictures made of palette numbers, and the text format that they're kept in.
+
+pub type Color = u32
+
+// A transparent pixel is none, so code that handles colors can't mistake it for one.
+pub type Pixel = Color?
+
+pub type Grid { pub readonly width: Size, rows: List<List<Pixel>> }
+  claim every row in @rows { row.size == @width }
+
+pub fn Grid.height(self) -> Size { @rows.size }
+
+// Everything beyond the edges is transparent.
+pub fn Grid.at(self, x: Int, y: Int) -> Pixel {
+  if 0 <= y < @rows.size and 0 <= x < @width { @rows[y][x] } else { none }
+}
+
+pub type ParseError =
+  | no_rows
+  | bad_pixel(line: Int, position: Int)
+  | uneven_row(line: Int, found: Int, expected: Int)
+  | gap(line: Int)
+
+pub fn ParseError.message(self) -> Text {
+  match self {
+    :no_rows => "there are no rows of pixels"
+    :bad_pixel(line, position) =>
+      "line {line}: pixel {position} isn't a dot or a number from 0 to {Color.max_value()}"
+    :uneven_row(line, found, expected) =>
+      "line {line}: this row has {found.with_noun("pixel")}, but the first has {expected}"
+    :gap(line) => "line {line}: a second grid starts after a blank line, but a file holds only one"
+  }
+}
+
+// Reads one row from each line. A dot and the number `transparent` both mean a transparent pixel.
+pub fn parse(text: Str, transparent: Color) -> Grid {
+  var rows = List<List<Pixel>>(), width = 0, has_ended = false
+  for index, line in text.lines() {
+    line_number = index + 1
+    if line.is_blank() and not rows.is_empty() { has_ended = true }
+    (content, _) = line.cut('#')
+    if content.is_blank() { continue }
+    if has_ended { fail ParseError.gap(line_number) }
+
+    row = parse_row(content, transparent, line_number)
+    if rows.is_empty() { width = row.size }
+    if row.size != width { fail ParseError.uneven_row(line_number, row.size, width) }
+    rows.push(row)
+  }
+
+  if rows.is_empty() { fail ParseError.no_rows }
+  Grid { width, rows }
+}
+
+fn parse_row(line: Str, transparent: Color, line_number: Int) -> List<Pixel> {
+  var row = List<Pixel>()
+  for field in line.trim().trim_suffix(",").split(',') {
+    // Skipping an empty field would shift the rest of the row to the left.
+    if field.is_blank() { fail ParseError.bad_pixel(line_number, row.size + 1) }
+    for word in field.words() {
+      color = if word == "." {
+        transparent
+      } else {
+        parse_color(word) else fail ParseError.bad_pixel(line_number, row.size + 1)
+      }
+
+      row.push(if color == transparent { none } else { some(color) })
+    }
+  }
+
+  row
+}
+
+fn parse_color(word: Str) -> Color? { Color.of(try word.parse_digits(10)) }

@@ -1,0 +1,57 @@
+import tasks
+
+test "spaces, tabs and commas all separate pixels" {
+  text = each(
+    "1 0\n. 20",
+    "  1\t0 \r\n0   020\r\n",
+    "1,0,\n., 20,\n",
+    "\u{feff}# a hero\n\n1 0  # hat\n# body\n0 20\n\n# the end\n",
+  )
+
+  grid = parse(text, 0)
+  expect (grid.width, grid.height()) == (2, 2)
+  expect grid.at(0, 0) == 1 and grid.at(1, 1) == 20
+  expect grid.at(1, 0) is none and grid.at(0, 1) is none
+}
+
+test "0 is a color when another number is transparent" {
+  grid = parse("0 255 .", 255)
+  expect grid.at(0, 0) == 0 and grid.at(1, 0) is none and grid.at(2, 0) is none
+}
+
+test "everything beyond the edges is transparent" {
+  (x, y) = each((-1, 0), (0, -1), (1, 0), (0, 1))
+  expect parse("7", 0).at(x, y) is none
+}
+
+expect parse("4294967295", 0).at(0, 0) == 4294967295
+expect parse("4294967296", 0) fails :bad_pixel(1, 1)
+expect parse("1 2\n1 -2", 0) fails :bad_pixel(2, 2)
+expect parse("1,,2", 0) fails :bad_pixel(1, 2)
+expect parse(",", 0) fails :bad_pixel(1, 1)
+expect parse("1 2\n# note\n3", 0) fails :uneven_row(3, 1, 2)
+expect parse("1\n\n2", 0) fails :gap(3)
+expect parse("", 0) fails :no_rows
+expect parse("# nothing\n \n", 0) fails :no_rows
+
+test "a grid reads back as it was written" (rows: List<[Pixel; 3]>, transparent: Color) {
+  if rows.is_empty() { return }
+  lines = rows.map(row => row.map(pixel => pixel.map(color => "{color}") else ".").join(" "))
+  grid = parse(lines.join("\n"), transparent)
+  expect (grid.width, grid.height()) == (3, rows.size)
+  for y, row in rows {
+    for x, pixel in row {
+      expect grid.at(x, y) == if pixel == transparent { none } else { pixel }
+    }
+  }
+}
+
+test "damaged input is read or refused, with no panic" (position: u16, new_byte: u8?) {
+  var input = copy "# hero\n1, 0, .\r\n20 3 4 # hat\n\n".bytes
+  index = Int(position) % input.size
+  if new_byte is some(byte) { input[index] = byte } else { input.truncate(index) }
+  _ = tasks.isolated(
+    limits: tasks.Limits { cpu: :total(1s), memory: 1 << 28 },
+    () => parse(input.utf8_lossy(), 0).width catch _ { 0 },
+  )
+}
