@@ -1,0 +1,15 @@
+// Helpers for writing small pictures in tests.
+import ./frame { Frame }
+import ./grid { Grid }
+
+// Turns a sketch such as "12/.3", with a digit for each pixel and a slash between rows, into the
+// text of a grid file.
+pub fn grid_text(sketch: Str) -> Text {
+  sketch.split('/').map(row => row.char_list().map(pixel => "{pixel}").join(" ") + "\n").join("")
+}
+
+pub fn grid_of(sketch: Str) -> Grid {
+  grid.parse(grid_text(sketch), 0) catch e { panic("bad sketch: {e.message()}") }
+}
+
+pub fn frame_of(sketch: Str) -> Frame { Frame(sketch, grid_of(sketch)) }

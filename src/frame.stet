@@ -1,0 +1,50 @@
+// A source frame, seen without its transparent margins and under each flip.
+import ./geometry { Flip, Point, Rect }
+import ./grid { Grid, Pixel }
+
+pub type Frame {
+  pub readonly name: Text,
+  pub readonly picture: Grid,
+  pub readonly box: Rect,  // the part of the picture that's left after trimming
+  pub readonly visible_count: Size,
+}
+  // Trimming never cuts off a visible pixel.
+  claim every y in 0..@picture.height() {
+    every x in 0..@picture.width { @picture.at(x, y) is none or @box.has(x, y) }
+  }
+
+pub fn Frame.new(name: Str, take picture: Grid) -> Frame {
+  visible = visible_points(picture)
+  Frame { name, picture, box: geometry.bounds(visible), visible_count: visible.size }
+}
+
+fn visible_points(picture: Grid) -> List<Point> {
+  claim every y in 0..picture.height() {
+    every x in 0..picture.width { picture.at(x, y) is none or result.has(Point { x, y }) }
+  }
+
+  var points = List<Point>()
+  for y in 0..picture.height() {
+    for x in 0..picture.width {
+      if picture.at(x, y) is not none { points.push(Point { x, y }) }
+    }
+  }
+
+  points
+}
+
+pub fn Frame.is_blank(self) -> Bool { @visible_count == 0 }
+
+// Returns where in the frame's file a pixel of the trimmed and flipped frame comes from.
+pub fn Frame.source_of(self, flip: Flip, x: Int, y: Int) -> Point {
+  Point {
+    x: @box.x + if flip.mirrors_x { @box.width - 1 - x } else { x },
+    y: @box.y + if flip.mirrors_y { @box.height - 1 - y } else { y },
+  }
+}
+
+// Returns a pixel of the trimmed and flipped frame.
+pub fn Frame.at(self, flip: Flip, x: Int, y: Int) -> Pixel {
+  source = @source_of(flip, x, y)
+  @picture.at(source.x, source.y)
+}

@@ -1,0 +1,33 @@
+// Positions count from 0 at the top left, with x to the right and y down.
+
+pub data Point { x: Int, y: Int }
+
+pub data Rect { x: Int, y: Int, width: Size, height: Size }
+
+pub fn Rect.has(self, x: Int, y: Int) -> Bool { @x <= x < @x + @width and @y <= y < @y + @height }
+
+// Returns the smallest rectangle that has all the points. It's empty if there are none.
+pub fn bounds(points: [Point]) -> Rect {
+  claim every point in points { result.has(point.x, point.y) }
+
+  first = points.first() else return Rect { x: 0, y: 0, width: 0, height: 0 }
+  var left = first.x, right = first.x, top = first.y, bottom = first.y
+  for at, point in points {
+    invariant every done in points[..at] { left <= done.x <= right and top <= done.y <= bottom }
+
+    left = min(left, point.x)
+    right = max(right, point.x)
+    top = min(top, point.y)
+    bottom = max(bottom, point.y)
+  }
+
+  Rect { x: left, y: top, width: right - left + 1, height: bottom - top + 1 }
+}
+
+// Where several flips fit equally well, the earliest one here is reported.
+pub table Flip | mirrors_x: Bool | mirrors_y: Bool | description: Str {
+  unflipped    | false           | false           | "not flipped"
+  horizontal   | true            | false           | "flipped horizontally"
+  vertical     | false           | true            | "flipped vertically"
+  both         | true            | true            | "flipped both ways"
+}
