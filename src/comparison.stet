@@ -1,0 +1,147 @@
+// Lays a frame on the sheet and says which pixels differ. Every match in the report is made here,
+// so a slip in the search can miss a match, but can't misdescribe one.
+import ./frame { Frame }
+import ./geometry { Flip, Point, Rect }
+import ./grid { Color, Grid, Pixel }
+import ./recoloring { Recoloring, Tally }
+
+// A place in the sheet for the top left corner of a trimmed and flipped frame.
+pub data Placement { x: Offset, y: Offset, flip: Flip }
+pub type Offset = Int where -(1 << 56) <= it <= 1 << 56  // a Size, or the negative of one
+
+pub type Match {
+  pub readonly area: Rect,  // in the sheet, whose edges it may overhang
+  pub readonly flip: Flip,
+  pub readonly recoloring: Recoloring,
+  pub readonly changes: List<Point>,  // in the sheet, in reading order
+}
+
+pub fn Match.is_exact(self) -> Bool { @changes.is_empty() }
+
+pub fn compare(frame: Frame, sheet: Grid, placement: Placement) -> Match {
+  claim result.flip == placement.flip
+  claim result.area
+    == Rect { x: placement.x, y: placement.y, width: frame.box.width, height: frame.box.height }
+
+  // The changes are the pixels of the area that differ, and no others.
+  claim every point: Point {
+    result.changes.has(point) == differs(frame, sheet, placement, result.recoloring, point)
+  }
+
+  // The spec's promise, stated for the untrimmed frame as the artist drew it.
+  claim if result.is_exact() {
+    every y in 0..frame.picture.height() {
+      every x in 0..frame.picture.width {
+        frame.picture.at(x, y) is none
+          or is_reproduced(
+            frame.picture.at(x, y),
+            sheet.at(landing_x(frame, placement, x), landing_y(frame, placement, y)),
+            result.recoloring,
+          )
+      }
+    }
+  } by {
+    prove every y in 0..frame.picture.height() {
+      every x in 0..frame.picture.width {
+        frame.picture.at(x, y) is none or not result.is_exact() or not result.changes.has(Point {
+          x: landing_x(frame, placement, x),
+          y: landing_y(frame, placement, y),
+        })
+      }
+    }
+  }
+
+  recoloring = Recoloring.best(tally_colors(frame, sheet, placement))
+  Match {
+    area: Rect { x: placement.x, y: placement.y, width: frame.box.width, height: frame.box.height },
+    flip: placement.flip,
+    recoloring,
+    changes: find_changes(frame, sheet, placement, recoloring),
+  }
+}
+
+fn find_changes(
+  frame: Frame,
+  sheet: Grid,
+  placement: Placement,
+  recoloring: Recoloring,
+) -> List<Point> {
+  claim every point: Point {
+    result.has(point) == differs(frame, sheet, placement, recoloring, point)
+  }
+
+  var changes = List<Point>()
+  for y in 0..frame.box.height {
+    invariant every point: Point {
+      changes.has(point)
+        == (point.y < placement.y + y and differs(frame, sheet, placement, recoloring, point))
+    }
+
+    for x in 0..frame.box.width {
+      invariant every point: Point {
+        changes.has(point)
+          == ((point.y < placement.y + y
+              or (point.y == placement.y + y and point.x < placement.x + x))
+            and differs(frame, sheet, placement, recoloring, point))
+      }
+
+      here = Point { x: placement.x + x, y: placement.y + y }
+      if is_changed(frame.at(placement.flip, x, y), sheet.at(here.x, here.y), recoloring) {
+        changes.push(here)
+      }
+    }
+  }
+
+  changes
+}
+
+fn is_changed(source: Pixel, target: Pixel, recoloring: Recoloring) -> Bool {
+  color = source else return target is not none
+  expected = recoloring.colors.get(color) else return true
+  target != expected
+}
+
+fn tally_colors(frame: Frame, sheet: Grid, placement: Placement) -> List<Tally> {
+  var counts = Map<(Color, Color), Int>()
+  for y in 0..frame.box.height {
+    for x in 0..frame.box.width {
+      source = frame.at(placement.flip, x, y) else continue
+      target = sheet.at(placement.x + x, placement.y + y) else continue
+      counts.increment((source, target))
+    }
+  }
+
+  counts.map(((source, target), count) => Tally { source, target, count })
+}
+
+spec fn is_reproduced(source: Pixel, target: Pixel, recoloring: Recoloring) -> Bool {
+  match source {
+    none => target is none
+    some(color) => target is not none and recoloring.colors.get(color) == target
+  }
+}
+
+spec fn differs(
+  frame: Frame,
+  sheet: Grid,
+  placement: Placement,
+  recoloring: Recoloring,
+  point: Point,
+) -> Bool {
+  x = point.x - placement.x
+  y = point.y - placement.y
+  0 <= x < frame.box.width
+    and 0 <= y < frame.box.height
+    and not is_reproduced(frame.at(placement.flip, x, y), sheet.at(point.x, point.y), recoloring)
+}
+
+// These say where a column and a row of the frame's file land in the sheet.
+spec fn landing_x(frame: Frame, placement: Placement, x: Int) -> Int {
+  is_mirrored = placement.flip is :horizontal | :both
+  placement.x + if is_mirrored { frame.box.x + frame.box.width - 1 - x } else { x - frame.box.x }
+}
+
+spec fn landing_y(frame: Frame, placement: Placement, y: Int) -> Int {
+  is_mirrored = placement.flip is :vertical | :both
+  placement.y + if is_mirrored { frame.box.y + frame.box.height - 1 - y } else { y - frame.box.y }
+}
