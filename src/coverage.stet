@@ -1,0 +1,76 @@
+// Keeps track of which frame accounts for each visible pixel of the sheet, and groups the rest.
+import ./geometry { Point, Rect }
+import ./grid { Grid }
+
+// A frame's position on the command line.
+pub type FrameId = u32
+
+type Cell = empty | free | held(FrameId)
+
+pub type Coverage { width: Size, height: Size, cells: List<Cell> }
+
+// Sheet pixels with no source, which are connected by their sides or corners.
+pub data Region { area: Rect, pixel_count: Size, touches: List<FrameId> }
+
+pub fn Coverage.new(sheet: Grid) -> Coverage {
+  var cells = List<Cell>()
+  for y in 0..sheet.height() {
+    for x in 0..sheet.width {
+      cells.push(if sheet.at(x, y) is none { :empty } else { :free })
+    }
+  }
+
+  Coverage { width: sheet.width, height: sheet.height(), cells }
+}
+
+fn Coverage.at(self, x: Int, y: Int) -> Cell {
+  if 0 <= x < @width and 0 <= y < @height { @cells[y * @width + x] } else { :empty }
+}
+
+pub fn Coverage.is_free(self, x: Int, y: Int) -> Bool { @at(x, y) is :free }
+
+pub fn Coverage.holder(self, x: Int, y: Int) -> FrameId? {
+  if @at(x, y) is :held(frame) { frame } else { none }
+}
+
+// Gives the frame the visible pixels in the area. One that's already held stays with its holder.
+pub fn Coverage.hold(edit self, area: Rect, frame: FrameId) {
+  for y in area.y..area.y + area.height {
+    for x in area.x..area.x + area.width {
+      if @is_free(x, y) { @cells[y * @width + x] = :held(frame) }
+    }
+  }
+}
+
+// Returns the regions in the reading order of their first pixels.
+pub fn Coverage.free_regions(self) -> List<Region> {
+  var regions = List<Region>(), is_seen = List.filled(@cells.size, false)
+  for at, cell in @cells {
+    if cell is :free and not is_seen[at] {
+      regions.push(@flood(Point { x: at % @width, y: at / @width }, edit is_seen))
+    }
+  }
+
+  regions
+}
+
+fn Coverage.flood(self, start: Point, edit is_seen: List<Bool>) -> Region {
+  var points: List<Point> = [start], next = 0, touches = List<FrameId>()
+  is_seen[start.y * @width + start.x] = true
+  while points.get(next) is some(point) {
+    next += 1
+    for y in point.y - 1..=point.y + 1 {
+      for x in point.x - 1..=point.x + 1 {
+        match @at(x, y) {
+          :empty => {}
+          :held(frame) => touches.push_unique(frame)
+          :free => if not replace(edit is_seen[y * @width + x], true) {
+            points.push(Point { x, y })
+          }
+        }
+      }
+    }
+  }
+
+  Region { area: geometry.bounds(points), pixel_count: points.size, touches: touches.sorted() }
+}
