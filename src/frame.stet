@@ -7,6 +7,7 @@ pub type Frame {
   pub readonly picture: Grid,
   pub readonly box: Rect,  // the part of the picture that's left after trimming
   pub readonly visible_count: Size,
+  pub readonly detail: Size,  // how many pairs of neighboring pixels in the box differ
 }
   // Trimming never cuts off a visible pixel.
   claim every y in 0..@picture.height() {
@@ -15,7 +16,20 @@ pub type Frame {
 
 pub fn Frame.new(name: Str, take picture: Grid) -> Frame {
   visible = visible_points(picture)
-  Frame { name, picture, box: geometry.bounds(visible), visible_count: visible.size }
+  box = geometry.bounds(visible)
+  Frame { name, picture, box, visible_count: visible.size, detail: count_detail(picture, box) }
+}
+
+fn count_detail(picture: Grid, box: Rect) -> Size {
+  var count = 0
+  for y in box.y..box.y + box.height {
+    for x in box.x..box.x + box.width {
+      if x > box.x and picture.at(x, y) != picture.at(x - 1, y) { count += 1 }
+      if y > box.y and picture.at(x, y) != picture.at(x, y - 1) { count += 1 }
+    }
+  }
+
+  count
 }
 
 fn visible_points(picture: Grid) -> List<Point> {

@@ -9,6 +9,9 @@ test "transparent margins are trimmed, and gaps inside are kept" {
 expect frame_of("../..").is_blank()
 expect not frame_of("../.1").is_blank()
 
+expect frame_of("..../.11./.11./....").detail == 0
+expect frame_of("12/1.").detail == 3
+
 test "a flip mirrors the trimmed frame, whatever its margins" {
   frame = frame_of("...../..123/..45./.....")
   (flip, expected) = each(

@@ -26,6 +26,15 @@ pub fn Recoloring.best(tallies: [Tally]) -> Recoloring {
   Recoloring { colors }
 }
 
+// Returns the colors that changed, each with what it became.
+pub fn Recoloring.swaps(self) -> List<(Color, Color)> {
+  @colors.filter_map((source, target) => if source == target {
+    none
+  } else {
+    some((source, target))
+  })
+}
+
 // Chooses the tallies that add up to the most pixels, using no source or target twice. Among equal
 // choices, it keeps the most colors as they are. Each pair of colors may have only one tally.
 pub fn best_pairs(tallies: [Tally]) -> List<Tally> {
