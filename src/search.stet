@@ -15,9 +15,18 @@ pub data Candidate {
   is_doubtful: Bool,  // it has little detail and touches other art, so it may be a coincidence
 }
 
-// A lower rank is better.
-fn Candidate.rank(self) -> (Bool, Int, Int, Int, Int, Int) {
-  (@is_doubtful, @change_count, @swap_count, Int(@placement.flip), @placement.y, @placement.x)
+// A lower rank is better. Ranks of different frames compare too: a large frame beats a small one
+// that fits inside it, but only if the extra pixels mostly agree.
+pub fn Candidate.rank(self, frame: Frame) -> (Bool, Int, Int, Int, Int, Int) {
+  agreeing = frame.visible_count - @change_count
+  (
+    @is_doubtful,
+    @change_count - agreeing,
+    @swap_count,
+    Int(@placement.flip),
+    @placement.y,
+    @placement.x,
+  )
 }
 
 // A changed pixel can wipe out the detail on each of its four sides.
@@ -65,7 +74,7 @@ pub fn find(frame: Frame, sheet: Grid, coverage: Coverage, allowance: Size) -> L
         if not candidate.fits(frame, coverage, allowance) { continue }
         if not candidate.is_doubtful {
           candidates.push(candidate)
-        } else if not (best_doubtful is some(best) and best.rank() < candidate.rank()) {
+        } else if not (best_doubtful is some(best) and best.rank(frame) < candidate.rank(frame)) {
           best_doubtful = candidate
         }
       }
@@ -73,7 +82,7 @@ pub fn find(frame: Frame, sheet: Grid, coverage: Coverage, allowance: Size) -> L
   }
 
   if best_doubtful is some(best) { candidates.push(best) }
-  candidates.sorted_by(candidate => candidate.rank())
+  candidates.sorted_by(candidate => candidate.rank(frame))
 }
 
 fn stands_alone(area: Rect, sheet: Grid) -> Bool {
