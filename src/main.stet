@@ -3,9 +3,13 @@ import cli
 import io
 import printf
 import system
+import ./frame { Frame }
 import ./grid { Color, Grid }
+import ./report
+import ./survey { Survey }
 
 // Locates source frames in a sprite sheet, and shows the touch-ups that only one side has.
+// Exits with 0 if the two sides agree, 1 if they differ, and 2 if there's an error.
 data Options {
   sheet: cli.File,         // the finished sheet, as a text grid of palette numbers
   frames: FrameFiles,      // the source frames, one in each file
@@ -30,17 +34,16 @@ fn read_grid(file: cli.File, transparent: Color) -> Grid {
 }
 
 fn run(options: Options) -> u8 {
-  var output = ""
-  for file in [options.sheet] + options.frames {
-    picture = read_grid(file, options.transparent)
-    output.add("{display_name(file)}: {picture.width}x{picture.height()}\n")
-  }
-
+  sheet = read_grid(options.sheet, options.transparent)
+  frames =
+    options.frames.map(file => Frame(display_name(file), read_grid(file, options.transparent)))
+  survey = Survey(sheet, frames)
+  output = report.render(display_name(options.sheet), sheet, frames, survey)
   io.with_stdout(add => add(output)) catch e {
     fail Failure { message: "the report is incomplete: {e}" }
   }
 
-  0
+  if survey.is_in_sync() { 0 } else { 1 }
 }
 
 fn main() -> u8 {

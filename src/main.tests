@@ -1,5 +1,6 @@
 // These tests run the real main on a simulated machine.
 import server/scenarios { CommandResult, run_command, write_file }
+import ./fixtures { grid_text }
 
 fn with_tool(scene: fn()) {
   scenarios.run(
@@ -14,9 +15,63 @@ fn refusal(message: Str) -> CommandResult {
   CommandResult { exit_code: 2, stderr: "spritematch: {message}\n" }
 }
 
-test "each file's size is printed" with scenarios {
+fn write_sketch(path: Str, sketch: Str) { write_file(path, grid_text(sketch)) }
+
+test "a sheet that agrees with its frames exits with 0" with scenarios {
   with_tool(() => {
-    expect run_command("sheet dash") == CommandResult { stdout: "sheet: 3x2\ndash: 2x1\n" }
+    write_sketch("sheet", "112.655/3.4.4.3")
+    write_sketch("hero", "....../..112./..3.4./....../......")
+    write_sketch("pause", "../..")
+    expect run_command("sheet hero pause") == CommandResult {
+      stdout: """
+        Sheet sheet is 7x2. Positions are x,y from 0,0 at the top left.
+
+        hero: exact match (trimmed left 2, top 1, right 1, bottom 2)
+          at 0,0 size 3x2, not flipped, same colors
+          at 4,0 size 3x2, flipped horizontally, colors 1->5 2->6
+        pause: blank, so there's nothing to find
+
+        2 frames: 1 exact, 0 not found, 1 blank. 0 regions with no source.
+
+        """,
+    }
+  })
+}
+
+test "missing frames and art with no source exit with 1" with scenarios {
+  with_tool(() => {
+    write_sketch("sheet", ".9..../112..7/3.4..7")
+    write_sketch("hero", "112/3.4")
+    write_sketch("bar", "1234567")
+    expect run_command("sheet hero dash bar") == CommandResult {
+      exit_code: 1,
+      stdout: """
+        Sheet sheet is 6x3. Positions are x,y from 0,0 at the top left.
+
+        hero: exact match
+          at 0,1 size 3x2, not flipped, same colors
+        dash: exact match
+          at 1,1 size 2x1, not flipped, same colors
+            shares pixels with hero
+            may be a coincidence: it has little detail and touches other art
+        bar: not found
+
+        Sheet regions with no source:
+          at 1,0 size 1x1, 1 pixel, touches hero
+          at 5,1 size 1x2, 2 pixels
+
+        3 frames: 2 exact, 1 not found. 2 regions with no source.
+
+        """,
+    }
+  })
+}
+
+test "--transparent chooses the number that's transparent" with scenarios {
+  with_tool(() => {
+    write_sketch("sheet", "999/901")
+    expect run_command("sheet dash --transparent 9").stdout
+      .contains("at 1,1 size 2x1, flipped horizontally, colors 2->0\n")
   })
 }
 

@@ -21,6 +21,11 @@ expect_text() {
 printf '0 0 0\n0 1 2\n' > sheet
 printf '1 2\n' > dash
 expect_exit 0 sheet dash
+expect_text out 'at 1,1 size 2x1, not flipped, same colors'
+
+printf '1 2 3\n4 5 6\n' > block
+expect_exit 1 sheet block
+expect_text out 'block: not found'
 
 expect_exit 2 sheet missing
 expect_text err 'no such file or folder'

@@ -1,0 +1,95 @@
+// Puts a survey into words.
+import ./coverage { FrameId, Region }
+import ./frame { Frame }
+import ./geometry { Rect }
+import ./grid { Grid }
+import ./survey { Finding, Outcome, Survey }
+
+pub fn render(sheet_name: Str, sheet: Grid, frames: [Frame], survey: Survey) -> Text {
+  var report = Report { frames, text: "" }
+  report.line(
+    0,
+    "Sheet {sheet_name} is {sheet.width}x{sheet.height()}. Positions are x,y from 0,0 at the top left.",
+  )
+  report.line(0, "")
+  for at, outcome in survey.outcomes { report.add_frame(frames[at], outcome) }
+
+  if not survey.regions.is_empty() {
+    report.line(0, "")
+    report.line(0, "Sheet regions with no source:")
+    for region in survey.regions { report.add_region(region) }
+  }
+
+  report.line(0, "")
+  report.add_totals(survey)
+  report.text
+}
+
+type Report { frames: [Frame], text: Text }
+
+fn Report.line(edit self, depth: Size, line: Str) { @text.add("{"  ".repeat(depth)}{line}\n") }
+
+fn Report.names(self, frames: [FrameId]) -> Text {
+  frames.map(frame => @frames[frame].name).join(", ")
+}
+
+fn place(area: Rect) -> Text { "at {area.x},{area.y} size {area.width}x{area.height}" }
+
+fn Report.add_frame(edit self, frame: Frame, outcome: Outcome) {
+  match outcome {
+    :blank => @line(0, "{frame.name}: blank, so there's nothing to find")
+    :exact(findings) => {
+      @line(0, "{frame.name}: exact match{trimming(frame)}")
+      for finding in findings { @add_finding(finding) }
+    }
+    :missing => @line(0, "{frame.name}: not found")
+  }
+}
+
+fn trimming(frame: Frame) -> Text {
+  box = frame.box
+  margins: List<(Str, Int)> = [
+    ("left", box.x),
+    ("top", box.y),
+    ("right", frame.picture.width - box.x - box.width),
+    ("bottom", frame.picture.height() - box.y - box.height),
+  ]
+
+  trimmed = margins.filter(((_, size)) => size > 0).map(((side, size)) => "{side} {size}")
+  if trimmed.is_empty() { "" } else { " (trimmed {trimmed.join(", ")})" }
+}
+
+fn Report.add_finding(edit self, finding: Finding) {
+  found = finding.found
+  swaps = found.recoloring.swaps().map(((source, target)) => "{source}->{target}")
+  colors = if swaps.is_empty() { "same colors" } else { "colors {swaps.join(" ")}" }
+  @line(1, "{place(found.area)}, {found.flip.description}, {colors}")
+  if not finding.shares_with.is_empty() {
+    @line(2, "shares pixels with {@names(finding.shares_with)}")
+  }
+
+  if finding.is_doubtful {
+    @line(2, "may be a coincidence: it has little detail and touches other art")
+  }
+}
+
+fn Report.add_region(edit self, region: Region) {
+  touches = if region.touches.is_empty() { "" } else { ", touches {@names(region.touches)}" }
+  @line(1, "{place(region.area)}, {region.pixel_count.with_noun("pixel")}{touches}")
+}
+
+fn Report.add_totals(edit self, survey: Survey) {
+  var exact = 0, missing = 0, blank = 0
+  for outcome in survey.outcomes {
+    match outcome {
+      :exact(_) => exact += 1
+      :missing => missing += 1
+      :blank => blank += 1
+    }
+  }
+
+  var counts = "{exact} exact, {missing} not found"
+  if blank > 0 { counts.add(", {blank} blank") }
+  unsourced = survey.regions.size.with_noun("region")
+  @line(0, "{survey.outcomes.size.with_noun("frame")}: {counts}. {unsourced} with no source.")
+}
