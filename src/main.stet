@@ -6,20 +6,24 @@ import system
 import ./frame { Frame }
 import ./grid { Color, Grid }
 import ./report
-import ./survey { Survey }
+import ./survey { Percent, Survey }
 
 // Locates source frames in a sprite sheet, and shows the touch-ups that only one side has.
 // Exits with 0 if the two sides agree, 1 if they differ, and 2 if there's an error.
 data Options {
-  sheet: cli.File,         // the finished sheet, as a text grid of palette numbers
-  frames: FrameFiles,      // the source frames, one in each file
-  transparent: Color = 0,  // the palette number that means transparent
+  sheet: cli.File,          // the finished sheet, as a text grid of palette numbers
+  frames: FrameFiles,       // the source frames, one in each file
+  tolerance: Percent = 25,  // how much of a frame a near match may differ in, from 0 to 99
+  transparent: Color = 0,   // the palette number that means transparent
 }
 
 type FrameFiles = List<cli.File> where it.size > 0
 
 Options is cli.Cli {
-  sheet as "SHEET", frames as "FRAME", transparent as "--transparent NUMBER"
+  sheet as "SHEET",
+  frames as "FRAME",
+  tolerance as "--tolerance PERCENT",
+  transparent as "--transparent NUMBER"
 }
 
 type Failure { message: Text }
@@ -37,7 +41,7 @@ fn run(options: Options) -> u8 {
   sheet = read_grid(options.sheet, options.transparent)
   frames =
     options.frames.map(file => Frame(display_name(file), read_grid(file, options.transparent)))
-  survey = Survey(sheet, frames)
+  survey = Survey(sheet, frames, options.tolerance)
   output = report.render(display_name(options.sheet), sheet, frames, survey)
   io.with_stdout(add => add(output)) catch e {
     fail Failure { message: "the report is incomplete: {e}" }

@@ -31,7 +31,7 @@ test "a sheet that agrees with its frames exits with 0" with scenarios {
           at 4,0 size 3x2, flipped horizontally, colors 1->5 2->6
         pause: blank, so there's nothing to find
 
-        2 frames: 1 exact, 0 not found, 1 blank. 0 regions with no source.
+        2 frames: 1 exact, 0 near, 0 not found, 1 blank. 0 regions with no source.
 
         """,
     }
@@ -60,7 +60,7 @@ test "missing frames and art with no source exit with 1" with scenarios {
           at 1,0 size 1x1, 1 pixel, touches hero
           at 5,1 size 1x2, 2 pixels
 
-        3 frames: 2 exact, 1 not found. 2 regions with no source.
+        3 frames: 2 exact, 0 near, 1 not found. 2 regions with no source.
 
         """,
     }
@@ -72,6 +72,15 @@ test "--transparent chooses the number that's transparent" with scenarios {
     write_sketch("sheet", "999/901")
     expect run_command("sheet dash --transparent 9").stdout
       .contains("at 1,1 size 2x1, flipped horizontally, colors 2->0\n")
+  })
+}
+
+test "--tolerance 0 turns near matches off" with scenarios {
+  with_tool(() => {
+    write_sketch("sheet", "9122/1332")
+    write_sketch("hero", "1122/1332")
+    expect run_command("sheet hero").stdout.contains("hero: near match\n")
+    expect run_command("sheet hero --tolerance 0").stdout.contains("hero: not found\n")
   })
 }
 
@@ -94,7 +103,8 @@ test "a bad file is named, and nothing is reported" with scenarios {
 
 test "a wrong command line is refused" with scenarios {
   with_tool(() => {
-    result = run_command(each("", "sheet", "sheet dash --transparent -1"))
+    result =
+      run_command(each("", "sheet", "sheet dash --transparent -1", "sheet dash --tolerance 100"))
     expect result.exit_code == 2 and result.stdout == ""
   })
 }

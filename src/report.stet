@@ -14,9 +14,10 @@ pub fn render(sheet_name: Str, sheet: Grid, frames: [Frame], survey: Survey) -> 
   report.line(0, "")
   for at, outcome in survey.outcomes { report.add_frame(frames[at], outcome) }
 
-  if not survey.regions.is_empty() {
+  if survey.unsourced_count() > 0 {
     report.line(0, "")
     report.line(0, "Sheet regions with no source:")
+    for lookalike in survey.lookalikes { report.add_lookalike(lookalike) }
     for region in survey.regions { report.add_region(region) }
   }
 
@@ -42,7 +43,15 @@ fn Report.add_frame(edit self, frame: Frame, outcome: Outcome) {
       @line(0, "{frame.name}: exact match{trimming(frame)}")
       for finding in findings { @add_finding(finding) }
     }
-    :missing => @line(0, "{frame.name}: not found")
+    :near(finding) => {
+      @line(0, "{frame.name}: near match{trimming(frame)}")
+      @add_finding(finding)
+    }
+    :missing(none) => @line(0, "{frame.name}: not found")
+    :missing(some(closest)) => {
+      @line(0, "{frame.name}: not found, but it resembles art that another frame accounts for")
+      @add_finding(closest)
+    }
   }
 }
 
@@ -59,11 +68,11 @@ fn trimming(frame: Frame) -> Text {
   if trimmed.is_empty() { "" } else { " (trimmed {trimmed.join(", ")})" }
 }
 
-fn Report.add_finding(edit self, finding: Finding) {
+fn Report.add_finding(edit self, finding: Finding, label: Str = "") {
   found = finding.found
   swaps = found.recoloring.swaps().map(((source, target)) => "{source}->{target}")
   colors = if swaps.is_empty() { "same colors" } else { "colors {swaps.join(" ")}" }
-  @line(1, "{place(found.area)}, {found.flip.description}, {colors}")
+  @line(1, "{place(found.area)}, {label}{found.flip.description}, {colors}")
   if not finding.shares_with.is_empty() {
     @line(2, "shares pixels with {@names(finding.shares_with)}")
   }
@@ -71,6 +80,12 @@ fn Report.add_finding(edit self, finding: Finding) {
   if finding.is_doubtful {
     @line(2, "may be a coincidence: it has little detail and touches other art")
   }
+
+  if not found.is_exact() { @line(2, found.changes.size.with_noun("changed pixel")) }
+}
+
+fn Report.add_lookalike(edit self, finding: Finding) {
+  @add_finding(finding, label: "resembles {@frames[finding.frame].name}, ")
 }
 
 fn Report.add_region(edit self, region: Region) {
@@ -79,17 +94,18 @@ fn Report.add_region(edit self, region: Region) {
 }
 
 fn Report.add_totals(edit self, survey: Survey) {
-  var exact = 0, missing = 0, blank = 0
+  var exact = 0, near = 0, missing = 0, blank = 0
   for outcome in survey.outcomes {
     match outcome {
       :exact(_) => exact += 1
-      :missing => missing += 1
+      :near(_) => near += 1
+      :missing(_) => missing += 1
       :blank => blank += 1
     }
   }
 
-  var counts = "{exact} exact, {missing} not found"
+  var counts = "{exact} exact, {near} near, {missing} not found"
   if blank > 0 { counts.add(", {blank} blank") }
-  unsourced = survey.regions.size.with_noun("region")
+  unsourced = survey.unsourced_count().with_noun("region")
   @line(0, "{survey.outcomes.size.with_noun("frame")}: {counts}. {unsourced} with no source.")
 }

@@ -6,6 +6,9 @@ import ./frame { Frame }
 import ./grid { Grid }
 import ./search { Candidate }
 
+// The share of a frame's visible pixels that a near match may differ in. At 100, anything would do.
+pub type Percent = Int where 0 <= it <= 99
+
 pub data Finding {
   frame: FrameId,
   found: Match,
@@ -16,30 +19,46 @@ pub data Finding {
 pub type Outcome =
   | blank
   | exact(List<Finding>)  // its best place, and then its other copies
-  | missing
+  | near(Finding)
+  | missing(closest: Finding?)  // a near match that went to another frame
 
 pub data Survey {
-  outcomes: List<Outcome>,  // one for each frame
-  regions: List<Region>,
+  outcomes: List<Outcome>,    // one for each frame
+  lookalikes: List<Finding>,  // art with no source, near a frame that was found elsewhere
+  regions: List<Region>,      // the rest of the art with no source
 }
 
-pub fn Survey.new(sheet: Grid, frames: [Frame]) -> Survey {
+pub fn Survey.new(sheet: Grid, frames: [Frame], tolerance: Percent) -> Survey {
   var board = Board {
     sheet,
     frames,
     coverage: Coverage(sheet),
-    outcomes: frames.map(frame => if frame.is_blank() { Outcome.blank } else { :missing }),
+    outcomes: frames.map(frame => if frame.is_blank() { Outcome.blank } else { :missing(none) }),
+    lookalikes: [],
   }
 
   board.place_exact_matches()
-  Survey { outcomes: board.outcomes, regions: board.coverage.free_regions() }
+  board.place_near_matches(tolerance)
+  Survey {
+    outcomes: board.outcomes,
+    lookalikes: board.lookalikes,
+    regions: board.coverage.free_regions(),
+  }
 }
+
+pub fn Survey.unsourced_count(self) -> Int { @lookalikes.size + @regions.size }
 
 pub fn Survey.is_in_sync(self) -> Bool {
-  @regions.is_empty() and @outcomes.all(outcome => outcome is :blank | :exact(_))
+  @unsourced_count() == 0 and @outcomes.all(outcome => outcome is :blank | :exact(_))
 }
 
-type Board { sheet: read Grid, frames: [Frame], coverage: Coverage, outcomes: List<Outcome> }
+type Board {
+  sheet: read Grid,
+  frames: [Frame],
+  coverage: Coverage,
+  outcomes: List<Outcome>,
+  lookalikes: List<Finding>,
+}
 
 // The places that one frame could have, best first.
 data Wishes { frame: FrameId, allowance: Size, candidates: List<Candidate> }
@@ -48,7 +67,8 @@ data Bid { frame: FrameId, allowance: Size, candidate: Candidate }
 
 fn Board.place_exact_matches(edit self) {
   // Large frames go first, so that a small one can't take a piece out of them.
-  all_wishes = @search(@missing_frames()).sorted_by(wishes => -@frames[wishes.frame].visible_count)
+  all_wishes = @search(@missing_frames(), @coverage, 0)
+    .sorted_by(wishes => -@frames[wishes.frame].visible_count)
   for group in all_wishes.chunks_by(wishes => @frames[wishes.frame].visible_count) {
     @settle(group)
 
@@ -62,15 +82,47 @@ fn Board.place_exact_matches(edit self) {
   }
 }
 
-fn Board.is_missing(self, frame: FrameId) -> Bool { @outcomes[frame] is :missing }
+fn Board.place_near_matches(edit self, tolerance: Percent) {
+  frames = @frame_ids().filter(frame => allowance(@frames[frame], tolerance) > 0)
+  @settle(@search(frames, @coverage, tolerance))
 
-fn Board.missing_frames(self) -> List<FrameId> {
-  List.filled_by(@frames.size, at => FrameId(at)).filter(frame => @is_missing(frame))
+  // For the frames that are still missing, look again as if nothing were taken.
+  for wishes in @search(@missing_frames(), Coverage(@sheet), tolerance) {
+    best = wishes.candidates.first() else continue
+    finding = @examine(wishes.frame, best)
+    @outcomes[wishes.frame] = if @ties_with_holder(finding) {
+      :near(finding)
+    } else {
+      :missing(finding)
+    }
+  }
 }
 
-fn Board.search(self, frames: [FrameId]) -> List<Wishes> {
+// Two frames that are equally near to one sprite, as mirrored frames are, both get it.
+fn Board.ties_with_holder(self, finding: Finding) -> Bool {
+  finding.shares_with.any(holder => {
+    @outcomes[holder] is :near(held)
+      and held.found.area == finding.found.area
+      and held.found.changes.size == finding.found.changes.size
+  })
+}
+
+fn allowance(frame: Frame, tolerance: Percent) -> Size { frame.visible_count * tolerance / 100 }
+
+fn Board.frame_ids(self) -> List<FrameId> { List.filled_by(@frames.size, at => FrameId(at)) }
+
+fn Board.is_missing(self, frame: FrameId) -> Bool { @outcomes[frame] is :missing(_) }
+
+fn Board.missing_frames(self) -> List<FrameId> { @frame_ids().filter(frame => @is_missing(frame)) }
+
+fn Board.search(self, frames: [FrameId], coverage: Coverage, tolerance: Percent) -> List<Wishes> {
   parallel.map(frames, frame => {
-    Wishes { frame, allowance: 0, candidates: search.find(@frames[frame], @sheet, @coverage, 0) }
+    allowed = allowance(@frames[frame], tolerance)
+    Wishes {
+      frame,
+      allowance: allowed,
+      candidates: search.find(@frames[frame], @sheet, coverage, allowed),
+    }
   })
 }
 
@@ -115,9 +167,12 @@ fn Board.examine(self, frame: FrameId, candidate: Candidate) -> Finding {
 fn Board.accept(edit self, frame: FrameId, candidate: Candidate) {
   finding = @examine(frame, candidate)
   @coverage.hold(finding.found.area, frame)
-  if edit @outcomes[frame] is :exact(findings) {
+  is_exact = finding.found.is_exact()
+  if @is_missing(frame) {
+    @outcomes[frame] = if is_exact { :exact([finding]) } else { :near(finding) }
+  } else if is_exact and edit @outcomes[frame] is :exact(findings) {
     findings.push(finding)
   } else {
-    @outcomes[frame] = :exact([finding])
+    @lookalikes.push(finding)
   }
 }

@@ -3,20 +3,24 @@ import ./fixtures { frame_of, grid_of }
 fn Finding.summary(self) -> Text {
   var text = "{@found.area.x},{@found.area.y}"
   if @found.flip != :unflipped { text.add(" {@found.flip.name}") }
+  if not @found.is_exact() { text.add(" by {@found.changes.size}") }
   if @is_doubtful { text.add(" doubtful") }
   for other in @shares_with { text.add(" with {other}") }
   text
 }
 
 // Returns a line for each frame, and then one for each part of the sheet that has no source.
-fn summary(sheet: Str, frames: [Str]) -> List<Text> {
-  survey = Survey(grid_of(sheet), frames.map(frame_of))
+fn summary(sheet: Str, frames: [Str], tolerance: Percent = 25) -> List<Text> {
+  survey = Survey(grid_of(sheet), frames.map(frame_of), tolerance)
   var lines = survey.outcomes.map(outcome => match outcome {
     :blank => "blank"
     :exact(findings) => "exact " + findings.map(finding => finding.summary()).join("; ")
-    :missing => "missing"
+    :near(finding) => "near {finding.summary()}"
+    :missing(none) => "missing"
+    :missing(some(closest)) => "missing, like {closest.summary()}"
   })
 
+  for like in survey.lookalikes { lines.push("lookalike of {like.frame} at {like.summary()}") }
   for region in survey.regions { lines.push("region {region.area.x},{region.area.y}") }
   lines
 }
@@ -53,4 +57,44 @@ test "a speck doesn't explain away art that has no source" {
 
 test "a speck that touches another sprite gets the pixel that's left over" {
   expect summary("1129/3.4.", ["1", "112/3.4"]) == ["exact 3,0 doubtful", "exact 0,0"]
+}
+
+const hero = "1122/1332/4.45"
+
+test "a touch-up is found through a flip and a recoloring" {
+  expect summary("7711/7391/54.4", [hero]) == ["near 0,0 horizontal by 1"]
+}
+
+test "the tolerance is a share of the frame's visible pixels, rounded down" {
+  expect summary("1122/1992/4.4.", ["1122/1332/4444"], tolerance: 17) == ["near 0,0 by 2"]
+  expect summary("1122/1992/4.4.", ["1122/1332/4444"], tolerance: 16) == ["missing", "region 0,0"]
+}
+
+test "a pixel added outside the frame's box is a region, and the match stays exact" {
+  expect summary(".9../1122/1332/4.45", [hero]) == ["exact 0,1", "region 1,0"]
+}
+
+test "a recolored exact copy beats a near one in the frame's own colors" {
+  expect summary("1122.6677/1392.6887/4.45.9.95", [hero])
+    == ["exact 5,0", "lookalike of 0 at 0,0 by 1"]
+}
+
+test "a near match can't take another frame's exact place, whichever is named first" {
+  expect summary(hero, ["1122/1332/4445", hero]) == ["missing, like 0,0 by 1 with 1", "exact 0,0"]
+  expect summary(hero, [hero, "1122/1332/4445"]) == ["exact 0,0", "missing, like 0,0 by 1 with 0"]
+}
+
+test "a frame gets its own touched-up copy, though another frame's exact one is nearer" {
+  expect summary("1122.9122/1332.1338/4.45.4445", [hero, "1122/1332/4445"])
+    == ["exact 0,0", "near 5,0 by 2"]
+}
+
+test "the nearer of two frames gets the sprite" {
+  expect summary("9122/1332/4.45", ["1122/1332/4445", hero])
+    == ["missing, like 0,0 by 2 with 1", "near 0,0 by 1"]
+}
+
+test "mirrored frames share a touched-up copy" {
+  expect summary("9122/1332/4.45", [hero, "2211/2331/54.4"])
+    == ["near 0,0 by 1", "near 0,0 horizontal by 1 with 0"]
 }
