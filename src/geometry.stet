@@ -6,6 +6,19 @@ pub data Rect { x: Int, y: Int, width: Size, height: Size }
 
 pub fn Rect.has(self, x: Int, y: Int) -> Bool { @x <= x < @x + @width and @y <= y < @y + @height }
 
+pub fn Rect.grown(self, margin: Size) -> Rect {
+  Rect { x: @x - margin, y: @y - margin, width: @width + 2 * margin, height: @height + 2 * margin }
+}
+
+// It has no width or no height if the two don't overlap.
+pub fn Rect.intersection(self, other: Rect) -> Rect {
+  x = max(@x, other.x)
+  y = max(@y, other.y)
+  right = min(@x + @width, other.x + other.width)
+  bottom = min(@y + @height, other.y + other.height)
+  Rect { x, y, width: max(right - x, 0), height: max(bottom - y, 0) }
+}
+
 // Returns the smallest rectangle that has all the points. It's empty if there are none.
 pub fn bounds(points: [Point]) -> Rect {
   claim every point in points { result.has(point.x, point.y) }

@@ -10,9 +10,11 @@ pub type Grid { pub readonly width: Size, rows: List<List<Pixel>> }
 
 pub fn Grid.height(self) -> Size { @rows.size }
 
+pub fn Grid.has(self, x: Int, y: Int) -> Bool { 0 <= x < @width and 0 <= y < @rows.size }
+
 // Everything beyond the edges is transparent.
 pub fn Grid.at(self, x: Int, y: Int) -> Pixel {
-  if 0 <= y < @rows.size and 0 <= x < @width { @rows[y][x] } else { none }
+  if @has(x, y) { @rows[y][x] } else { none }
 }
 
 pub type ParseError =

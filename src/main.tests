@@ -67,6 +67,51 @@ test "missing frames and art with no source exit with 1" with scenarios {
   })
 }
 
+test "near matches and lookalikes come with maps" with scenarios {
+  with_tool(() => {
+    write_sketch("sheet", "1122.5566.1122/1332.5776.1332/4.45.8.99.4..5")
+    write_sketch("hero", "1122/1332/4.45")
+    write_sketch("limp", "5566/5776/8.9.")
+    write_sketch("jump", "1122/1332/4445")
+    write_sketch("only_hero", "1122/1332/4.45")
+    expect run_command("sheet limp hero --tolerance 10") == CommandResult {
+      exit_code: 1,
+      stdout: """
+        Sheet sheet is 14x3. Positions are x,y from 0,0 at the top left.
+
+        limp: near match
+          at 5,0 size 4x3, not flipped, same colors
+            1 changed pixel, in a map whose top left is 6,0:
+              o o o
+              o o o
+              . o +
+            + sheet 8,2 is 9, frame 3,2 is transparent
+        hero: exact match
+          at 0,0 size 4x3, not flipped, same colors
+
+        Sheet regions with no source:
+          at 10,0 size 4x3, resembles hero, not flipped, same colors
+            1 changed pixel, in a map whose top left is 10,0:
+              o o o o
+              o o o o
+              o . - o
+            - sheet 12,2 is transparent, frame 2,2 is 4
+
+        In the maps: + only in the sheet, - only in the frame, X another color, o unchanged, . transparent
+        2 frames: 1 exact, 1 near, 0 not found. 1 region with no source.
+
+        """,
+    }
+
+    expect run_command("only_hero jump hero").stdout.contains("""
+      jump: not found, but it resembles art that another frame accounts for
+        at 0,0 size 4x3, not flipped, same colors
+          shares pixels with hero
+          1 changed pixel, in a map whose top left is 0,0:
+      """)
+  })
+}
+
 test "--transparent chooses the number that's transparent" with scenarios {
   with_tool(() => {
     write_sketch("sheet", "999/901")

@@ -26,6 +26,14 @@ pub fn Recoloring.best(tallies: [Tally]) -> Recoloring {
   Recoloring { colors }
 }
 
+pub fn Recoloring.source_of(self, target: Color) -> Color? {
+  for source, became in @colors {
+    if became == target { return source }
+  }
+
+  none
+}
+
 // Returns the colors that changed, each with what it became.
 pub fn Recoloring.swaps(self) -> List<(Color, Color)> {
   @colors.filter_map((source, target) => if source == target {

@@ -1,4 +1,5 @@
 // Puts a survey into words.
+import ./change_map
 import ./coverage { FrameId, Region }
 import ./frame { Frame }
 import ./geometry { Rect }
@@ -6,7 +7,7 @@ import ./grid { Grid }
 import ./survey { Finding, Outcome, Survey }
 
 pub fn render(sheet_name: Str, sheet: Grid, frames: [Frame], survey: Survey) -> Text {
-  var report = Report { frames, text: "" }
+  var report = Report { sheet, frames }
   report.line(
     0,
     "Sheet {sheet_name} is {sheet.width}x{sheet.height()}. Positions are x,y from 0,0 at the top left.",
@@ -22,11 +23,12 @@ pub fn render(sheet_name: Str, sheet: Grid, frames: [Frame], survey: Survey) -> 
   }
 
   report.line(0, "")
+  if report.has_map { report.line(0, "In the maps: {change_map.legend()}") }
   report.add_totals(survey)
   report.text
 }
 
-type Report { frames: [Frame], text: Text }
+type Report { sheet: read Grid, frames: [Frame], text: Text = "", has_map: Bool = false }
 
 fn Report.line(edit self, depth: Size, line: Str) { @text.add("{"  ".repeat(depth)}{line}\n") }
 
@@ -81,7 +83,10 @@ fn Report.add_finding(edit self, finding: Finding, label: Str = "") {
     @line(2, "may be a coincidence: it has little detail and touches other art")
   }
 
-  if not found.is_exact() { @line(2, found.changes.size.with_noun("changed pixel")) }
+  if not found.is_exact() {
+    @has_map = true
+    for line in change_map.lines(found, @frames[finding.frame], @sheet) { @line(2, line) }
+  }
 }
 
 fn Report.add_lookalike(edit self, finding: Finding) {
