@@ -1,4 +1,5 @@
 import ./fixtures { frame_of, grid_of }
+import ./model
 
 fn Finding.summary(self) -> Text {
   var text = "{@found.area.x},{@found.area.y}"
@@ -97,4 +98,76 @@ test "the nearer of two frames gets the sprite" {
 test "mirrored frames share a touched-up copy" {
   expect summary("9122/1332/4.45", [hero, "2211/2331/54.4"])
     == ["near 0,0 by 1", "near 0,0 horizontal by 1 with 0"]
+}
+
+fn survey_of(scene: model.Scene, tolerance: Percent) -> Survey {
+  frames = scene.frames.map(frame => frame_of(model.sketch(frame)))
+  Survey(grid_of(model.sketch(scene.sheet)), frames, tolerance)
+}
+
+fn Survey.placed(self) -> List<Finding> {
+  var findings = copy @lookalikes
+  for outcome in @outcomes {
+    if outcome is :exact(copies) { findings.extend(copies) }
+    if outcome is :near(finding) { findings.push(finding) }
+  }
+
+  findings
+}
+
+test "a frame is exact whenever it can be, and no near match is overlooked" (
+  seed: u64,
+  tolerance: Percent,
+) {
+  scene = model.random_scene(seed)
+  for at, outcome in survey_of(scene, tolerance).outcomes {
+    visible = model.visible_count(scene.frames[at])
+    expect (outcome is :blank) == (visible == 0)
+    if visible == 0 { continue }
+
+    fewest = model.fewest_changes_anywhere(scene.frames[at], scene.sheet)
+    expect (outcome is :exact(_)) == (fewest == 0)
+    expect (outcome is :missing(none)) == (100 * fewest > tolerance * visible)
+    if outcome is :exact(findings) { expect findings.all(finding => finding.found.is_exact()) }
+    if outcome is :missing(some(closest)) { expect not closest.shares_with.is_empty() }
+  }
+}
+
+test "each match has the fewest changes that its place allows" (seed: u64, tolerance: Percent) {
+  scene = model.random_scene(seed)
+  for finding in survey_of(scene, tolerance).placed() {
+    found = finding.found
+    sprite = model.flips(scene.frames[finding.frame])[Int(found.flip)]
+    expect found.changes.size
+      == model.fewest_changes(sprite, scene.sheet, found.area.x, found.area.y)
+    expect 100 * found.changes.size <= tolerance * model.visible_count(sprite)
+  }
+}
+
+test "near matches never displace an exact one" (seed: u64, tolerance: Percent) {
+  scene = model.random_scene(seed)
+  placed = survey_of(scene, tolerance).placed()
+  for exact in survey_of(scene, 0).placed() {
+    expect placed.has(exact)
+    expect placed.all(other => other.found.is_exact() or other.found.area != exact.found.area)
+  }
+}
+
+test "each visible pixel is in a match or in a region, and never both" (
+  seed: u64,
+  tolerance: Percent,
+) {
+  scene = model.random_scene(seed)
+  survey = survey_of(scene, tolerance)
+  placed = survey.placed()
+  var unmatched = 0
+  for y, row in scene.sheet {
+    for x, color in row {
+      if color == 0 or placed.any(finding => finding.found.area.has(x, y)) { continue }
+      unmatched += 1
+      expect survey.regions.any(region => region.area.has(x, y))
+    }
+  }
+
+  expect survey.regions.sum(region => Int(region.pixel_count)) == unmatched
 }

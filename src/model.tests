@@ -1,0 +1,124 @@
+// A slow model of the spec's words, and small random sheets to try it on. It calls none of the
+// program's code. A picture is a list of rows, in which 0 is transparent.
+import random
+
+pub type Picture = List<List<Int>>
+
+const color_count = 4
+
+pub fn pixel(picture: Picture, x: Int, y: Int) -> Int { picture.get(y)?.get(x) else 0 }
+
+pub fn visible_count(picture: Picture) -> Int { picture.sum(row => row.count(color => color != 0)) }
+
+pub fn sketch(picture: Picture) -> Text {
+  picture.map(row => row.map(color => "{color}").join("")).join("/")
+}
+
+fn transposed(picture: Picture) -> Picture {
+  first = picture.first() else return []
+  List.filled_by(first.size, x => picture.map(row => row[x]))
+}
+
+fn without_blank_rows(picture: Picture) -> Picture {
+  top = picture.find_where(row => row.any(color => color != 0)) else return []
+  bottom = picture.find_last_where(row => row.any(color => color != 0)) else return []
+  copy picture[top..bottom + 1]
+}
+
+// Returns the trimmed frame as it is, mirrored left to right, upside down, and both.
+pub fn flips(frame: Picture) -> List<Picture> {
+  trimmed = transposed(without_blank_rows(transposed(without_blank_rows(frame))))
+  mirrored = trimmed.map(row => row.reversed())
+  [trimmed, mirrored, trimmed.reversed(), mirrored.reversed()]
+}
+
+// Item c of a palette is what color c becomes. Transparency stays as it is.
+fn make_palettes() -> List<List<Int>> {
+  var started: List<List<Int>> = [[0]]
+  for _ in 0..color_count {
+    started = started.flat_map(palette => {
+      unused = List.filled_by(color_count, at => at + 1).filter(color => not palette.has(color))
+      unused.map(color => palette + [color])
+    })
+  }
+
+  started
+}
+
+const palettes: List<List<Int>> = make_palettes()
+
+pub fn fewest_changes(sprite: Picture, sheet: Picture, left: Int, top: Int) -> Int {
+  var fewest = Int.max_value()
+  for palette in palettes {
+    var count = 0
+    for y, row in sprite {
+      for x, color in row {
+        count += Int(palette[color] != pixel(sheet, left + x, top + y))
+      }
+    }
+
+    fewest = min(fewest, count)
+  }
+
+  fewest
+}
+
+pub fn fewest_changes_anywhere(frame: Picture, sheet: Picture) -> Int {
+  var fewest = Int.max_value()
+  for sprite in flips(frame) {
+    for top in -sprite.size..sheet.size {
+      for left in -sprite[0].size..sheet[0].size {
+        fewest = min(fewest, fewest_changes(sprite, sheet, left, top))
+      }
+    }
+  }
+
+  fewest
+}
+
+pub data Scene { sheet: Picture, frames: List<Picture> }
+
+// Pastes flipped and recolored frames anywhere, even over each other, and then touches up both
+// sides.
+pub fn random_scene(seed: u64) -> Scene {
+  var rng = random.new(seed)
+  width = 1 + rng.below(10)
+  var sheet: Picture = List.filled(1 + rng.below(7), List.filled(width, 0))
+  var frames = List<Picture>()
+  for _ in 0..1 + rng.below(3) {
+    var frame = if frames.last() is some(last) and rng.below(3) == 0 {
+      last
+    } else {
+      random_frame(edit rng)
+    }
+
+    for _ in 0..rng.below(3) { paste(flips(frame)[rng.below(4)], edit sheet, edit rng) }
+    if rng.below(2) == 0 { touch_up(edit frame, edit rng) }
+    frames.push(frame)
+  }
+
+  for _ in 0..rng.below(3) { touch_up(edit sheet, edit rng) }
+  Scene { sheet, frames }
+}
+
+fn random_frame(edit rng: random.Rng) -> Picture {
+  width = 1 + rng.below(4)
+  colors = 1 + rng.below(color_count)
+  List.filled_by(1 + rng.below(4), _ => List.filled_by(width, _ => rng.below(colors + 1)))
+}
+
+fn paste(sprite: Picture, edit sheet: Picture, edit rng: random.Rng) {
+  if sprite.is_empty() or sprite.size > sheet.size or sprite[0].size > sheet[0].size { return }
+  palette = palettes[rng.below(palettes.size)]
+  left = rng.below(sheet[0].size - sprite[0].size + 1)
+  top = rng.below(sheet.size - sprite.size + 1)
+  for y, row in sprite {
+    for x, color in row { sheet[top + y][left + x] = palette[color] }
+  }
+}
+
+fn touch_up(edit picture: Picture, edit rng: random.Rng) {
+  y = rng.below(picture.size)
+  x = rng.below(picture[y].size)
+  picture[y][x] = rng.below(color_count + 1)
+}
