@@ -3,10 +3,14 @@ import ./comparison { Placement }
 import ./coverage { Coverage, FrameId }
 import ./frame { Frame }
 import ./geometry { Flip, Rect }
-import ./grid { Grid }
+import ./pattern { Pattern, Scorer }
+import ./sheet_index { SheetIndex }
 
 // With less detail than this, a recolored frame turns up by chance inside other art.
 const min_detail = 6
+
+// A changed pixel can add or remove detail on each of its sides.
+const sides = 4
 
 pub data Candidate {
   placement: Placement,
@@ -29,10 +33,9 @@ pub fn Candidate.rank(self, frame: Frame) -> (Bool, Int, Int, Int, Int, Int) {
   )
 }
 
-// A changed pixel can wipe out the detail on each of its four sides.
-fn keeps_detail(frame: Frame, change_count: Int) -> Bool {
-  frame.detail - 4 * change_count >= min_detail
-}
+// Returns how many pixels can change with enough detail sure to be left. It's negative if the frame
+// has too little to start with.
+fn spare_changes(frame: Frame) -> Int { (frame.detail - min_detail).floor_div(sides) }
 
 // Returns the frames that already hold the sheet's pixels under this frame's, once for each pixel.
 pub fn holders_under(frame: Frame, placement: Placement, coverage: Coverage) -> List<FrameId> {
@@ -53,44 +56,68 @@ pub fn Candidate.fits(self, frame: Frame, coverage: Coverage, allowance: Int) ->
 }
 
 // Returns the candidates that fit, best first. Doubtful ones can be everywhere, so it returns only
-// the best of those.
-pub fn find(frame: Frame, sheet: Grid, coverage: Coverage, allowance: Size) -> List<Candidate> {
+// the best of those, if any is wanted. The index may have been made when more pixels were free.
+pub fn find(
+  frame: Frame,
+  index: SheetIndex,
+  coverage: Coverage,
+  allowance: Size,
+  wants_doubtful: Bool = true,
+) -> List<Candidate> {
   require allowance < frame.visible_count
 
-  var candidates = List<Candidate>(), best_doubtful: Candidate? = none
-  for flip in Flip.all {
-    for y in 1 - frame.box.height..sheet.height() {
-      for x in 1 - frame.box.width..sheet.width {
-        placement = Placement { x, y, flip }
-        found = comparison.compare(frame, sheet, placement)
-        candidate = Candidate {
-          placement,
-          change_count: found.changes.size,
-          swap_count: found.recoloring.swaps().size,
-          is_doubtful: not keeps_detail(frame, found.changes.size)
-            and not stands_alone(found.area, sheet),
-        }
+  patterns = Flip.all.map(flip => Pattern(frame, flip))
+  var scorer = Scorer(index), candidates = List<Candidate>(), best_doubtful: Candidate? = none
+  var doubtful_limit = if wants_doubtful { allowance } else { -1 }
+  for_each_plausible_area(frame, index, allowance, area => {
+    stands_alone = index.visible_count(area.grown(1)) == index.visible_count(area)
+    sure_limit = if stands_alone { allowance } else { min(allowance, spare_changes(frame)) }
+    limit = max(sure_limit, doubtful_limit)
+    if (index.detail(area) - frame.detail).abs() > sides * limit { return }
 
-        if not candidate.fits(frame, coverage, allowance) { continue }
-        if not candidate.is_doubtful {
-          candidates.push(candidate)
-        } else if not (best_doubtful is some(best) and best.rank(frame) < candidate.rank(frame)) {
-          best_doubtful = candidate
-        }
+    for flip in Flip.all {
+      score = scorer.score(patterns[Int(flip)], area.x, area.y, limit) else continue
+      candidate = Candidate {
+        placement: Placement { x: area.x, y: area.y, flip },
+        change_count: score.change_count,
+        swap_count: score.swap_count,
+        is_doubtful: score.change_count > sure_limit,
+      }
+
+      is_beaten = best_doubtful is some(best) and best.rank(frame) < candidate.rank(frame)
+      if is_beaten or not candidate.fits(frame, coverage, allowance) { continue }
+      if candidate.is_doubtful {
+        best_doubtful = candidate
+        doubtful_limit = candidate.change_count
+      } else {
+        candidates.push(candidate)
       }
     }
-  }
+  })
 
   if best_doubtful is some(best) { candidates.push(best) }
   candidates.sorted_by(candidate => candidate.rank(frame))
 }
 
-fn stands_alone(area: Rect, sheet: Grid) -> Bool {
-  for y in area.y - 1..=area.y + area.height {
-    for x in area.x - 1..=area.x + area.width {
-      if not area.has(x, y) and sheet.at(x, y) is not none { return false }
+// Visits the areas that have about as many pixels as the frame, which no flip or recoloring
+// changes.
+inline fn for_each_plausible_area(
+  frame: Frame,
+  index: SheetIndex,
+  allowance: Size,
+  visit: fn(Rect),
+) {
+  for y in 1 - frame.box.height..index.height {
+    var x = 1 - frame.box.width
+    while x < index.width {
+      area = Rect { ..frame.box, x, y }
+      shortfall = frame.visible_count - index.free_count(area)
+      surplus = index.visible_count(area) - frame.visible_count
+      gap = max(shortfall, surplus) - allowance
+      if gap <= 0 { visit(area) }
+
+      // A step to the right changes each count by at most one column's worth.
+      x += if gap <= area.height { 1 } else { gap.ceil_div(area.height) }
     }
   }
-
-  true
 }

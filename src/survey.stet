@@ -5,6 +5,7 @@ import ./coverage { Coverage, FrameId, Region }
 import ./frame { Frame }
 import ./grid { Grid }
 import ./search { Candidate }
+import ./sheet_index { SheetIndex }
 
 // The share of a frame's visible pixels that a near match may differ in. At 100, anything would do.
 pub type Percent = Int where 0 <= it <= 99
@@ -33,6 +34,7 @@ pub fn Survey.new(sheet: Grid, frames: [Frame], tolerance: Percent) -> Survey {
     sheet,
     frames,
     coverage: Coverage(sheet),
+    whole_sheet: SheetIndex(sheet, Coverage(sheet)),
     outcomes: frames.map(frame => if frame.is_blank() { Outcome.blank } else { :missing(none) }),
     lookalikes: [],
   }
@@ -56,6 +58,7 @@ type Board {
   sheet: read Grid,
   frames: [Frame],
   coverage: Coverage,
+  whole_sheet: SheetIndex,  // made while every pixel was free
   outcomes: List<Outcome>,
   lookalikes: List<Finding>,
 }
@@ -67,7 +70,7 @@ data Bid { frame: FrameId, allowance: Size, candidate: Candidate }
 
 fn Board.place_exact_matches(edit self) {
   // Large frames go first, so that a small one can't take a piece out of them.
-  all_wishes = @search(@missing_frames(), @coverage, 0)
+  all_wishes = @search(@missing_frames(), @whole_sheet, @coverage, 0)
     .sorted_by(wishes => -@frames[wishes.frame].visible_count)
   for group in all_wishes.chunks_by(wishes => @frames[wishes.frame].visible_count) {
     @settle(group)
@@ -84,10 +87,10 @@ fn Board.place_exact_matches(edit self) {
 
 fn Board.place_near_matches(edit self, tolerance: Percent) {
   frames = @frame_ids().filter(frame => allowance(@frames[frame], tolerance) > 0)
-  @settle(@search(frames, @coverage, tolerance))
+  @settle(@search(frames, SheetIndex(@sheet, @coverage), @coverage, tolerance))
 
   // For the frames that are still missing, look again as if nothing were taken.
-  for wishes in @search(@missing_frames(), Coverage(@sheet), tolerance) {
+  for wishes in @search(@missing_frames(), @whole_sheet, Coverage(@sheet), tolerance) {
     best = wishes.candidates.first() else continue
     finding = @examine(wishes.frame, best)
     @outcomes[wishes.frame] = if @ties_with_holder(finding) {
@@ -115,14 +118,18 @@ fn Board.is_missing(self, frame: FrameId) -> Bool { @outcomes[frame] is :missing
 
 fn Board.missing_frames(self) -> List<FrameId> { @frame_ids().filter(frame => @is_missing(frame)) }
 
-fn Board.search(self, frames: [FrameId], coverage: Coverage, tolerance: Percent) -> List<Wishes> {
+fn Board.search(
+  self,
+  frames: [FrameId],
+  index: SheetIndex,
+  coverage: Coverage,
+  tolerance: Percent,
+) -> List<Wishes> {
   parallel.map(frames, frame => {
     allowed = allowance(@frames[frame], tolerance)
-    Wishes {
-      frame,
-      allowance: allowed,
-      candidates: search.find(@frames[frame], @sheet, coverage, allowed),
-    }
+    candidates =
+      search.find(@frames[frame], index, coverage, allowed, wants_doubtful: @is_missing(frame))
+    Wishes { frame, allowance: allowed, candidates }
   })
 }
 
@@ -151,7 +158,7 @@ fn Board.available_place(self, bid: Bid) -> Candidate? {
   if not bid.candidate.is_doubtful { return none }
 
   // The search kept only one doubtful place, so there may be others.
-  search.find(@frames[bid.frame], @sheet, @coverage, bid.allowance).first()
+  search.find(@frames[bid.frame], @whole_sheet, @coverage, bid.allowance).first()
 }
 
 fn Board.examine(self, frame: FrameId, candidate: Candidate) -> Finding {

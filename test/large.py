@@ -1,0 +1,94 @@
+#!/usr/bin/env python3
+"""Runs the built program, $PROGRAM, on large sheets whose history is known.
+
+Each frame is flipped, recolored and pasted into its own cell. Some are then touched up, some are
+left out of the sheet, and some lose their source. To time other sizes, pass KIND CELL COLUMNS.
+"""
+import os
+import random
+import re
+import subprocess
+import sys
+import time
+
+COLORS = range(1, 17)
+
+
+def draw(rng, kind, size):
+    """A tile is opaque and fills its cell. A sprite is a heap of discs with a margin around it."""
+    is_tile = kind == "tiles"
+    colors = rng.sample(COLORS, 6)
+    rows = [[colors[0] if is_tile else 0] * size for _ in range(size)]
+    edge = 0 if is_tile else 1
+    for _ in range(24):
+        cx, cy = (rng.randrange(size) if is_tile else rng.randrange(size // 4, size * 3 // 4) for _ in "xy")
+        radius, color = rng.uniform(1, size / 4), rng.choice(colors)
+        for y in range(edge, size - edge):
+            for x in range(edge, size - edge):
+                if (x - cx) ** 2 + (y - cy) ** 2 <= radius**2:
+                    rows[y][x] = color
+    return rows
+
+
+def disguise(rng, rows):
+    palette = [0] + rng.sample(COLORS, len(COLORS))
+    across, down = rng.choice([1, -1]), rng.choice([1, -1])
+    return [[palette[color] for color in row[::across]] for row in rows[::down]]
+
+
+def visible_points(rows):
+    return [(x, y) for y, row in enumerate(rows) for x, color in enumerate(row) if color]
+
+
+def touch_up(rng, rows):
+    """Repaints three pixels of the commonest color, which no recoloring can explain."""
+    points = visible_points(rows)
+    commonest = max(COLORS, key=[rows[y][x] for x, y in points].count)
+    for x, y in rng.sample([(x, y) for x, y in points if rows[y][x] == commonest], 3):
+        rows[y][x] = 99
+
+
+def save(name, rows):
+    with open(name, "w") as file:
+        file.writelines(" ".join(map(str, row)) + "\n" for row in rows)
+
+
+def check(kind, size, columns):
+    rng = random.Random(1)
+    sheet = [[0] * (size * columns) for _ in range(size * columns)]
+    expected = {}
+    for cell in range(columns**2):
+        name, left, top = f"frame{cell}", cell % columns * size, cell // columns * size
+        frame = draw(rng, kind, size)
+        save(name, frame)
+        if cell % 100 == 7:
+            expected[name] = "not found"
+            continue
+
+        pasted = disguise(rng, frame)
+        is_touched_up = cell % 10 == 3
+        if is_touched_up:
+            touch_up(rng, pasted)
+        for y, row in enumerate(pasted):
+            sheet[top + y][left : left + size] = row
+        if cell % 100 != 50:
+            xs, ys = zip(*visible_points(pasted))
+            verdict = "near" if is_touched_up else "exact"
+            expected[name] = rf"{verdict} match.*\n  at {left + min(xs)},{top + min(ys)} .*\n"
+            expected[name] += "    3 changed pixels" if is_touched_up else "(?! )"
+
+    save("sheet", sheet)
+    start = time.monotonic()
+    run = subprocess.run([os.environ["PROGRAM"], "sheet", *expected], capture_output=True, text=True)
+    print(f"{len(expected)} {kind} in {len(sheet)}x{len(sheet)}: {time.monotonic() - start:.1f} s")
+    assert run.returncode == 1, run.stderr
+    for name, pattern in expected.items():
+        assert re.search(rf"\n{name}: {pattern}", run.stdout), f"{name}: expected {pattern}"
+    assert "Sheet regions with no source:" in run.stdout
+
+
+if len(sys.argv) > 1:
+    check(sys.argv[1], int(sys.argv[2]), int(sys.argv[3]))
+else:
+    check("sprites", 32, 16)
+    check("tiles", 16, 16)
