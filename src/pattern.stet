@@ -1,11 +1,17 @@
 // Scores a flipped frame against many places in the sheet, giving up early on the hopeless ones.
 import ./frame { Frame }
-import ./geometry { Flip, Point }
+import ./geometry { Flip, Point, Rect }
 import ./grid { Color }
 import ./recoloring { Tally }
 import ./sheet_index { SheetIndex, Slot }
 
+// A frame is cut into this many blocks each way, for a rough comparison of its outline.
+const blocks_across = 4
+
+data Block { area: Rect, visible_count: Int }
+
 pub type Pattern {
+  blocks: List<Block>,
   transparent: List<Point>,
   groups: List<(Color, List<Point>)>,
   visible_count: Size,
@@ -25,7 +31,30 @@ pub fn Pattern.new(frame: Frame, flip: Flip) -> Pattern {
   }
 
   groups = by_color.map((color, points) => (color, points))
-  Pattern { transparent, groups, visible_count: frame.visible_count }
+  Pattern {
+    blocks: cut_blocks(frame, flip),
+    transparent,
+    groups,
+    visible_count: frame.visible_count,
+  }
+}
+
+fn cut_blocks(frame: Frame, flip: Flip) -> List<Block> {
+  width = frame.box.width.ceil_div(blocks_across)
+  height = frame.box.height.ceil_div(blocks_across)
+  whole = Rect { ..frame.box, x: 0, y: 0 }
+  List.filled_by(blocks_across * blocks_across, at => {
+    corner = Point { x: at % blocks_across * width, y: at / blocks_across * height }
+    area = Rect { x: corner.x, y: corner.y, width, height }.intersection(whole)
+    var visible_count = 0
+    for y in area.y..area.y + area.height {
+      for x in area.x..area.x + area.width {
+        visible_count += Int(frame.at(flip, x, y) is not none)
+      }
+    }
+
+    Block { area, visible_count }
+  })
 }
 
 // Keeps its lists from one place to the next, so that rejecting a place allocates nothing.
@@ -42,6 +71,14 @@ pub fn Scorer.new(index: SheetIndex) -> Scorer {
 
 // Returns none if more than `limit` pixels differ.
 pub fn Scorer.score(edit self, pattern: Pattern, x: Int, y: Int, limit: Int) -> Score? {
+  // Each pixel that a block has too many or too few is a change.
+  var outline_changes = 0
+  for block in pattern.blocks {
+    in_sheet = @index.visible_count(Rect { ..block.area, x: x + block.area.x, y: y + block.area.y })
+    outline_changes += (in_sheet - block.visible_count).abs()
+    if outline_changes > limit { return none }
+  }
+
   var added = 0
   for point in pattern.transparent {
     added += Int(@index.slot_at(x + point.x, y + point.y) != 0)
