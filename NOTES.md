@@ -6,8 +6,9 @@
   frame's visible pixels, and `--tolerance` changes that.
 - **Does "exact matches take priority" hold between frames too?** We say yes. A frame that only
   resembles the art that another frame matches exactly is "not found", with a hint of where.
-- **Is a sheet pixel over a transparent frame pixel an edit?** Inside the frame's trimmed box, yes.
-  Outside it, the match stays exact and the pixel is a region with no source.
+- **Is a sheet pixel over a transparent frame pixel an edit?** Inside the frame's trimmed box, yes,
+  even if it's a neighboring sprite's, so sprites that are packed into each other's boxes aren't exact.
+  Outside the box, the match stays exact and the pixel is a region with no source.
 - **Is every exact occurrence of a tiny frame a copy?** Recolored, a one-pixel spark matches every
   pixel of the sheet. Such a frame gets one location, and more only where it stands alone.
 
@@ -23,3 +24,26 @@
 5. No art goes unmentioned: every visible pixel of the sheet is in a match or in a region with no
    source, and never in both.
 6. My files are never changed.
+
+## Other rules
+
+- A flip is horizontal, vertical or both. A quarter turn isn't a flip.
+- Changing every pixel of a color to one that the frame doesn't use is a swap and not an edit, even
+  if that's a single pixel.
+- A frame is listed at each of its exact copies, but every frame gets a place before any of its size
+  gets a second. Larger frames choose first.
+- Among equally close places, the fewest swapped colors win, then no flip, horizontal, vertical and
+  both, then reading order, then the order on the command line.
+- A frame whose only exact place is taken shares it, and the report says with whom. So do frames that
+  are equally near to the same sprite.
+- Near matches are granted best first, by agreeing pixels less changed ones. Pixels that another
+  match holds count against the tolerance.
+- Art that's near a frame which was found elsewhere has no source. It's listed as resembling that
+  frame, with a map.
+- A match has little detail if fewer than 6 pairs of neighboring pixels in the frame differ, after
+  taking off 4 for each changed pixel. If it also touches other art, it's a last resort, is marked as
+  a possible coincidence, and is never listed as a further copy.
+- A near match may overhang the sheet's edge, so a position can be negative.
+- Pixels with no source form one region if they meet at a side or a corner.
+- A frame with no visible pixels is reported as blank, and isn't a difference.
+- Uneven rows, an empty file, or a blank line between rows are errors, and nothing is reported.

@@ -13,7 +13,7 @@ import ./survey { Percent, Survey }
 data Options {
   sheet: cli.File,          // the finished sheet, as a text grid of palette numbers
   frames: FrameFiles,       // the source frames, one in each file
-  tolerance: Percent = 25,  // how much of a frame a near match may differ in, from 0 to 99
+  tolerance: Percent = 25,  // how much of a frame a near match may differ in
   transparent: Color = 0,   // the palette number that means transparent
 }
 

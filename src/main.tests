@@ -153,3 +153,14 @@ test "a wrong command line is refused" with scenarios {
     expect result.exit_code == 2 and result.stdout == ""
   })
 }
+
+const readme: [u8] = embed "../README.md"
+const example_files = embed "../example/"
+
+test "the example prints what README.md shows" with scenarios {
+  with_tool(() => {
+    for (name, contents) in example_files { write_file(name, contents) }
+    result = run_command("sheet.txt idle.txt walk.txt jump.txt")
+    expect result.exit_code == 1 and readme.contains("```text\n{result.stdout}```")
+  })
+}
