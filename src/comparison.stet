@@ -72,11 +72,6 @@ fn find_changes(
 
   var changes = List<Point>()
   for y in 0..frame.box.height {
-    invariant every point: Point {
-      changes.has(point)
-        == (point.y < placement.y + y and differs(frame, sheet, placement, recoloring, point))
-    }
-
     for x in 0..frame.box.width {
       invariant every point: Point {
         changes.has(point)

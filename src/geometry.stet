@@ -25,9 +25,7 @@ pub fn bounds(points: [Point]) -> Rect {
 
   first = points.first() else return Rect { x: 0, y: 0, width: 0, height: 0 }
   var left = first.x, right = first.x, top = first.y, bottom = first.y
-  for at, point in points {
-    invariant every done in points[..at] { left <= done.x <= right and top <= done.y <= bottom }
-
+  for point in points {
     left = min(left, point.x)
     right = max(right, point.x)
     top = min(top, point.y)

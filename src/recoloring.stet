@@ -15,10 +15,6 @@ pub data Tally { source: Color, target: Color, count: Size }
 pub fn Recoloring.best(tallies: [Tally]) -> Recoloring {
   var colors = Map<Color, Color>()
   for tally in best_pairs(tallies).sorted_by(pair => pair.source) {
-    invariant every a, new_a in colors {
-      every b, new_b in colors { a == b or new_a != new_b }
-    }
-
     if colors.any((_, target) => target == tally.target) { panic("two colors became one") }
     colors[tally.source] = tally.target
   }
