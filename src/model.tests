@@ -122,3 +122,49 @@ fn touch_up(edit picture: Picture, edit rng: random.Rng) {
   x = rng.below(picture[y].size)
   picture[y][x] = rng.below(color_count + 1)
 }
+
+// Like `random_scene`, but with frames of 5 to 18 pixels a side, and touch-ups that are patches.
+// Copies may hang over the sheet's edges.
+pub fn random_large_scene(seed: u64) -> Scene {
+  var rng = random.new(seed)
+  frames = List.filled_by(1 + rng.below(2), _ => random_sprite(edit rng))
+  var sheet: Picture = List.filled(12 + rng.below(10), List.filled(16 + rng.below(20), 0))
+  for _ in 0..1 + rng.below(3) {
+    var sprite = copy flips(frames[rng.below(frames.size)])[rng.below(4)]
+    for _ in 0..rng.below(4) {
+      paint_patch(edit sprite, 4, rng.below(color_count + 1), edit rng)
+    }
+
+    palette = palettes[rng.below(palettes.size)]
+    left = rng.below(max(sheet[0].size - sprite[0].size, 0) + 3) - 1
+    top = rng.below(max(sheet.size - sprite.size, 0) + 3) - 1
+    for y, edit row in sheet {
+      for x, edit color in row {
+        if sprite.get(y - top)?.get(x - left) is some(source) { color = palette[source] }
+      }
+    }
+  }
+
+  Scene { sheet, frames }
+}
+
+// A heap of rectangles, which is sometimes an opaque tile, and sometimes has hardly any detail.
+fn random_sprite(edit rng: random.Rng) -> Picture {
+  background = if rng.below(4) == 0 { 1 } else { 0 }
+  var sprite: Picture = List.filled(5 + rng.below(14), List.filled(5 + rng.below(14), background))
+  for _ in 0..1 + rng.below(12) {
+    paint_patch(edit sprite, 9, 1 + rng.below(color_count), edit rng)
+  }
+
+  sprite
+}
+
+fn paint_patch(edit picture: Picture, max_side: Int, color: Int, edit rng: random.Rng) {
+  left = rng.below(picture[0].size)
+  top = rng.below(picture.size)
+  right = min(left + 1 + rng.below(max_side), picture[0].size)
+  bottom = min(top + 1 + rng.below(max_side), picture.size)
+  for y in top..bottom {
+    for x in left..right { picture[y][x] = color }
+  }
+}

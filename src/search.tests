@@ -1,6 +1,6 @@
 import ./fixtures { frame_of, grid_of }
-import ./grid { Grid }
 import ./model
+import ./plain_search
 
 fn found(frame: Str, sheet: Str, allowance: Size = 0) -> List<Candidate> {
   picture = grid_of(sheet)
@@ -49,46 +49,6 @@ test "pixels that another frame holds count against the allowance" {
     == [(0, 0, :unflipped)]
 }
 
-// The plain search, which compares every place and flip in full.
-fn plain_find(frame: Frame, sheet: Grid, coverage: Coverage, allowance: Size) -> List<Candidate> {
-  var candidates = List<Candidate>(), best_doubtful: Candidate? = none
-  for flip in Flip.all {
-    for y in 1 - frame.box.height..sheet.height() {
-      for x in 1 - frame.box.width..sheet.width {
-        placement = Placement { x, y, flip }
-        found = comparison.compare(frame, sheet, placement)
-        candidate = Candidate {
-          placement,
-          change_count: found.changes.size,
-          swap_count: found.recoloring.swaps().size,
-          is_doubtful: frame.detail - 4 * found.changes.size < 6
-            and not is_alone(found.area, sheet),
-        }
-
-        if not candidate.fits(frame, coverage, allowance) { continue }
-        if not candidate.is_doubtful {
-          candidates.push(candidate)
-        } else if not (best_doubtful is some(best) and best.rank(frame) < candidate.rank(frame)) {
-          best_doubtful = candidate
-        }
-      }
-    }
-  }
-
-  if best_doubtful is some(best) { candidates.push(best) }
-  candidates.sorted_by(candidate => candidate.rank(frame))
-}
-
-fn is_alone(area: Rect, sheet: Grid) -> Bool {
-  for y in area.y - 1..=area.y + area.height {
-    for x in area.x - 1..=area.x + area.width {
-      if not area.has(x, y) and sheet.at(x, y) is not none { return false }
-    }
-  }
-
-  true
-}
-
 test "the search finds just what the plain one does" (
   seed: u64,
   share: u8,
@@ -107,9 +67,32 @@ test "the search finds just what the plain one does" (
     frame = frame_of(model.sketch(picture))
     if frame.is_blank() { continue }
     allowance = Int(share) % frame.visible_count
-    expected = plain_find(frame, sheet, coverage, allowance)
+    expected = plain_search.find(plain_search.every_place(frame, sheet), frame, coverage, allowance)
     expect find(frame, index, coverage, allowance) == expected
     expect find(frame, index, coverage, allowance, wants_doubtful: false)
       == expected.filter(candidate => not candidate.is_doubtful)
+  }
+}
+
+// A shortcut that overestimates the changes shows only where a place just fits, so the allowances
+// are the best places' own counts, and one less.
+test "the search's shortcuts lose nothing on frames of a real size" (seed: u64, taken: [u8; 4]) {
+  scene = model.random_large_scene(seed)
+  sheet = grid_of(model.sketch(scene.sheet))
+  frame = frame_of(model.sketch(scene.frames[0]))
+  var coverage = Coverage(sheet)
+  coverage.hold(
+    Rect { x: taken[0] % 30, y: taken[1] % 20, width: taken[2] % 6, height: taken[3] % 6 },
+    0,
+  )
+
+  places = plain_search.every_place(frame, sheet)
+  counts = Set.of(places.map(place => Int(place.change_count))).keys().sorted().first_items(3)
+  for allowance in Set.of([0, frame.visible_count / 4, counts[0] - 1] + counts) {
+    if not 0 <= allowance < frame.visible_count { continue }
+    for held in [Coverage(sheet), coverage] {
+      expect find(frame, SheetIndex(sheet, held), held, allowance)
+        == plain_search.find(places, frame, held, allowance)
+    }
   }
 }

@@ -1,0 +1,53 @@
+// The search with no shortcuts, which compares every place and flip in full.
+import ./comparison { Placement }
+import ./coverage { Coverage }
+import ./frame { Frame }
+import ./geometry { Flip, Rect }
+import ./grid { Grid }
+import ./search { Candidate }
+
+// Returns a candidate for every placement that overlaps the sheet, however poor it is.
+pub fn every_place(frame: Frame, sheet: Grid) -> List<Candidate> {
+  var places = List<Candidate>()
+  for flip in Flip.all {
+    for y in 1 - frame.box.height..sheet.height() {
+      for x in 1 - frame.box.width..sheet.width {
+        placement = Placement { x, y, flip }
+        found = comparison.compare(frame, sheet, placement)
+        places.push(Candidate {
+          placement,
+          change_count: found.changes.size,
+          swap_count: found.recoloring.swaps().size,
+          is_doubtful: frame.detail - 4 * found.changes.size < 6
+            and not is_alone(found.area, sheet),
+        })
+      }
+    }
+  }
+
+  places
+}
+
+fn is_alone(area: Rect, sheet: Grid) -> Bool {
+  for y in area.y - 1..=area.y + area.height {
+    for x in area.x - 1..=area.x + area.width {
+      if not area.has(x, y) and sheet.at(x, y) is not none { return false }
+    }
+  }
+
+  true
+}
+
+// Returns the places that fit, best first, up to the first doubtful one.
+pub fn find(
+  places: [Candidate],
+  frame: Frame,
+  coverage: Coverage,
+  allowance: Size,
+) -> List<Candidate> {
+  var fitting = places
+    .filter(place => place.change_count <= allowance and place.fits(frame, coverage, allowance))
+    .sorted_by(place => place.rank(frame))
+  if fitting.find_where(place => place.is_doubtful) is some(at) { fitting.truncate(at + 1) }
+  fitting
+}
