@@ -59,7 +59,11 @@ pub fn best_pairs(tallies: [Tally]) -> List<Tally> {
   targets = Set.of(clear.map(tally => tally.target))
   contested =
     tallies.filter(tally => not sources.has(tally.source) and not targets.has(tally.target))
-  if contested.is_empty() { clear } else { clear + solve_assignment(contested) }
+  if contested.is_empty() { return clear }
+
+  // The solver breaks ties by position, and the search and the comparison tally in different
+  // orders.
+  clear + solve_assignment(contested.sorted_by(tally => (tally.source, tally.target)))
 }
 
 fn solve_assignment(tallies: [Tally]) -> List<Tally> {

@@ -19,6 +19,11 @@ test "the commonest pair gives way to two that explain more" {
   expect best_of([(1, 1, 5), (1, 2, 3), (2, 1, 3)]) == [(1, 2), (2, 1)]
 }
 
+test "a tie between one swap and two is settled the same way, whatever the order" {
+  counts: List<(Color, Color, Size)> = [(1, 5, 2), (1, 6, 1), (2, 5, 1)]
+  expect best_of(counts.reversed()) == best_of(counts)
+}
+
 type Count = Size where it <= 4
 
 // Tries every way to pair the sources from `source` on. Returns (pixels, unchanged colors).
