@@ -1,6 +1,9 @@
 // These tests run the real main on a simulated machine.
 import server/scenarios { CommandResult, run_command, write_file }
 import ./fixtures { grid_text }
+import ./model
+import ./report_audit
+import ./report_reader { frame_names }
 
 fn with_tool(scene: fn()) {
   scenarios.run(
@@ -151,6 +154,24 @@ test "a wrong command line is refused" with scenarios {
     result =
       run_command(each("", "sheet", "sheet dash --transparent -1", "sheet dash --tolerance 100"))
     expect result.exit_code == 2 and result.stdout == ""
+  })
+}
+
+test "the sheet can be rebuilt from the frames and the report" (
+  seed: u64,
+  is_large: Bool,
+  tolerance: Percent,
+) with scenarios {
+  scene = if is_large { model.random_large_scene(seed) } else { model.random_scene(seed) }
+  with_tool(() => {
+    names = frame_names[..scene.frames.size]
+    write_sketch("sheet", model.sketch(scene.sheet))
+    for at, name in names { write_sketch(name, model.sketch(scene.frames[at])) }
+    result = run_command("sheet {names.join(" ")} --tolerance {tolerance}")
+    expect result.stderr == ""
+
+    report = report_reader.read(result.stdout)
+    report_audit.check_frames(report, scene, tolerance)
   })
 }
 

@@ -19,17 +19,28 @@ fn transposed(picture: Picture) -> Picture {
   List.filled_by(first.size, x => picture.map(row => row[x]))
 }
 
-fn without_blank_rows(picture: Picture) -> Picture {
+// Returns the numbers of the rows from the first that has a visible pixel to the last.
+fn used_rows(picture: Picture) -> List<Int> {
   top = picture.find_where(row => row.any(color => color != 0)) else return []
   bottom = picture.find_last_where(row => row.any(color => color != 0)) else return []
-  copy picture[top..bottom + 1]
+  List.filled_by(bottom - top + 1, at => top + at)
 }
+
+fn without_blank_rows(picture: Picture) -> Picture { used_rows(picture).map(y => picture[y]) }
 
 // Returns the trimmed frame as it is, mirrored left to right, upside down, and both.
 pub fn flips(frame: Picture) -> List<Picture> {
   trimmed = transposed(without_blank_rows(transposed(without_blank_rows(frame))))
   mirrored = trimmed.map(row => row.reversed())
   [trimmed, mirrored, trimmed.reversed(), mirrored.reversed()]
+}
+
+// Returns where in the frame's file each pixel of `flips(frame)[flip]` comes from.
+pub fn origins(frame: Picture, flip: Int) -> List<List<(Int, Int)>> {
+  var columns = used_rows(transposed(frame)), rows = used_rows(frame)
+  if flip is 1 | 3 { columns.reverse() }
+  if flip is 2 | 3 { rows.reverse() }
+  rows.map(y => columns.map(x => (x, y)))
 }
 
 // Item c of a palette is what color c becomes. Transparency stays as it is.
