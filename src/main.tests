@@ -115,6 +115,26 @@ test "near matches and lookalikes come with maps" with scenarios {
   })
 }
 
+test "each kind of difference alone exits with 1" with scenarios {
+  with_tool(() => {
+    (sheet, frames) = each(
+      ("9122/1332", "hero"),            // a near match
+      ("1122/1332", "hero bar"),        // a frame that isn't found
+      ("1122/1332", "hero limp"),       // one that resembles another frame's art
+      ("1122.9/1332..", "hero"),        // a region
+      ("1122.9122/1332.1332", "hero"),  // a lookalike
+    )
+
+    write_sketch("hero", "1122/1332")
+    write_sketch("limp", "1122/1342")
+    write_sketch("bar", "1234567")
+    write_sketch("sheet", "1122/1332")
+    expect run_command("sheet hero").exit_code == 0
+    write_sketch("sheet", sheet)
+    expect run_command("sheet {frames}").exit_code == 1
+  })
+}
+
 test "--transparent chooses the number that's transparent" with scenarios {
   with_tool(() => {
     write_sketch("sheet", "999/901")
@@ -172,6 +192,14 @@ test "the sheet can be rebuilt from the frames and the report" (
 
     report = report_reader.read(result.stdout)
     report_audit.check_frames(report, scene, tolerance)
+    report_audit.check_regions(report, scene.sheet)
+    report_audit.check_totals(report)
+
+    // Whatever an artist would have to look at makes the exit code 1.
+    has_differences = [": near match", ": not found", "Sheet regions with no source:"].any(
+      words => result.stdout.contains(words)
+    )
+    expect result.exit_code == if has_differences { 1 } else { 0 }
   })
 }
 

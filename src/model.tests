@@ -87,6 +87,39 @@ pub fn fewest_changes_anywhere(frame: Picture, sheet: Picture) -> Int {
   fewest
 }
 
+pub fn are_neighbors(a: (Int, Int), b: (Int, Int)) -> Bool {
+  (a.0 - b.0).abs() <= 1 and (a.1 - b.1).abs() <= 1
+}
+
+// Returns the (x, y) of each visible pixel, in reading order.
+pub fn visible_points(picture: Picture) -> List<(Int, Int)> {
+  var points = List<(Int, Int)>()
+  for y, row in picture {
+    for x, color in row {
+      if color != 0 { points.push((x, y)) }
+    }
+  }
+
+  points
+}
+
+// Groups the points that meet at a side or a corner, in the order of each group's first point.
+pub fn clusters(points: [(Int, Int)]) -> List<List<(Int, Int)>> {
+  var groups = List<List<(Int, Int)>>()
+  for point in points {
+    met = groups.map(group => group.any(other => are_neighbors(point, other)))
+    first = met.find(true) else groups.size
+    groups.grow_to(first + 1, [])
+    for at in reverse first + 1..met.size {
+      if met[at] { groups[first] += groups.remove(at) }
+    }
+
+    groups[first].push(point)
+  }
+
+  groups
+}
+
 pub data Scene { sheet: Picture, frames: List<Picture> }
 
 // Pastes flipped and recolored frames anywhere, even over each other, and then touches up both

@@ -106,3 +106,52 @@ fn check_map(map: ChangeMap, area: Area, sprite: Picture) {
   for change in map.changes { marks[change.y - top][change.x - left] = change.mark }
   expect map.rows == marks
 }
+
+// The regions are the visible pixels that are left after the matches and the lookalikes.
+pub fn check_regions(report: Report, sheet: Picture) {
+  matched = report.entries.filter(entry => entry.verdict is :exact | :near)
+  places = matched.flat_map(entry => entry.places) + report.lookalikes
+  visible = model.visible_points(sheet)
+  clusters = model.clusters(visible.filter(point => frames_over(point, places).is_empty()))
+  expect report.regions.size == clusters.size
+  for at, region in report.regions {
+    cluster = clusters[at]
+    expect region.area == bounds(cluster) and region.pixel_count == cluster.size
+
+    // Where matches overlap, the report doesn't say which of them got the pixel.
+    neighbors = visible.filter(point => cluster.any(other => model.are_neighbors(point, other)))
+    beside = neighbors.map(point => frames_over(point, places)).filter(over => not over.is_empty())
+    expect beside.all(over => over.any(frame => region.touches.has(frame)))
+    expect region.touches.all(frame => beside.any(over => over.has(frame)))
+    expect region.touches == Set.of(region.touches).keys().sorted()
+  }
+}
+
+fn frames_over(point: (Int, Int), places: [Place]) -> List<Int> {
+  places.filter(place => place.area.has(point.0, point.1)).map(place => place.frame)
+}
+
+fn bounds(points: [(Int, Int)]) -> Area {
+  columns = points.map(point => point.0).sorted()
+  rows = points.map(point => point.1).sorted()
+  last = points.size - 1
+  Area {
+    x: columns[0],
+    y: rows[0],
+    width: columns[last] - columns[0] + 1,
+    height: rows[last] - rows[0] + 1,
+  }
+}
+
+pub fn check_totals(report: Report) {
+  verdicts = report.entries.map(entry => entry.verdict)
+  exact = verdicts.count(verdict => verdict is :exact)
+  near = verdicts.count(verdict => verdict is :near)
+  missing = verdicts.count(verdict => verdict is :missing | :resembling)
+  blank = verdicts.count(verdict => verdict is :blank)
+  blanks = if blank == 0 { "" } else { ", {blank} blank" }
+  frames = verdicts.size.with_noun("frame")
+  regions = (report.lookalikes.size + report.regions.size).with_noun("region")
+  expect report.totals
+    == "{frames}: {exact} exact, {near} near, {missing} not found{blanks}. {regions} with no source."
+}
