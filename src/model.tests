@@ -124,12 +124,12 @@ pub data Scene { sheet: Picture, frames: List<Picture> }
 
 // Pastes flipped and recolored frames anywhere, even over each other, and then touches up both
 // sides.
-pub fn random_scene(seed: u64) -> Scene {
+pub fn random_scene(seed: u64, max_frames: Int = 3) -> Scene {
   var rng = random.new(seed)
   width = 1 + rng.below(10)
   var sheet: Picture = List.filled(1 + rng.below(7), List.filled(width, 0))
   var frames = List<Picture>()
-  for _ in 0..1 + rng.below(3) {
+  for _ in 0..1 + rng.below(max_frames) {
     var frame = if frames.last() is some(last) and rng.below(3) == 0 {
       last
     } else {

@@ -19,9 +19,11 @@ pub data Candidate {
   is_doubtful: Bool,  // it has little detail and touches other art, so it may be a coincidence
 }
 
+pub type Rank = (Bool, Int, Int, Int, Int, Int)
+
 // A lower rank is better. Ranks of different frames compare too: a large frame beats a small one
 // that fits inside it, but only if the extra pixels mostly agree.
-pub fn Candidate.rank(self, frame: Frame) -> (Bool, Int, Int, Int, Int, Int) {
+pub fn Candidate.rank(self, frame: Frame) -> Rank {
   agreeing = frame.visible_count - @change_count
   (
     @is_doubtful,
@@ -66,58 +68,109 @@ pub fn find(
 ) -> List<Candidate> {
   require allowance < frame.visible_count
 
-  patterns = Flip.all.map(flip => Pattern(frame, flip))
-  var scorer = Scorer(index), candidates = List<Candidate>(), best_doubtful: Candidate? = none
-  var doubtful_limit = if wants_doubtful { allowance } else { -1 }
-  for_each_plausible_area(frame, index, allowance, area => {
-    stands_alone = index.visible_count(area.grown(1)) == index.visible_count(area)
-    sure_limit = if stands_alone { allowance } else { min(allowance, spare_changes(frame)) }
-    limit = max(sure_limit, doubtful_limit)
-    if (index.detail(area) - frame.detail).abs() > sides * limit { return }
-
-    for flip in Flip.all {
-      score = scorer.score(patterns[Int(flip)], area.x, area.y, limit) else continue
-      candidate = Candidate {
-        placement: Placement { x: area.x, y: area.y, flip },
-        change_count: score.change_count,
-        swap_count: score.swap_count,
-        is_doubtful: score.change_count > sure_limit,
-      }
-
-      is_beaten = best_doubtful is some(best) and best.rank(frame) < candidate.rank(frame)
-      if is_beaten or not candidate.fits(frame, coverage, allowance) { continue }
-      if candidate.is_doubtful {
-        best_doubtful = candidate
-        doubtful_limit = candidate.change_count
-      } else {
-        candidates.push(candidate)
-      }
-    }
-  })
-
-  if best_doubtful is some(best) { candidates.push(best) }
+  var search = Search(frame, index, coverage, allowance, wants_doubtful)
+  for y in 1 - frame.box.height..index.height { search.scan_row(y) }
+  var candidates = take search.candidates
+  if search.best_doubtful is some(best) { candidates.push(best) }
   candidates.sorted_by(candidate => candidate.rank(frame))
 }
 
-// Visits the areas that have about as many pixels as the frame, which no flip or recoloring
-// changes.
-inline fn for_each_plausible_area(
+// Returns the best doubtful place that's left, once `lost` and all better ones no longer fit.
+pub fn find_after(
+  lost: Candidate,
   frame: Frame,
   index: SheetIndex,
+  coverage: Coverage,
   allowance: Size,
-  visit: fn(Rect),
-) {
-  for y in 1 - frame.box.height..index.height {
-    var x = 1 - frame.box.width
-    while x < index.width {
-      area = Rect { ..frame.box, x, y }
-      shortfall = frame.visible_count - index.free_count(area)
-      surplus = index.visible_count(area) - frame.visible_count
-      gap = max(shortfall, surplus) - allowance
-      if gap <= 0 { visit(area) }
+) -> Candidate? {
+  // Many flat tiles can lose one place after another, so this usually has to stop within a few
+  // rows.
+  var search = Search(frame, index, coverage, allowance, wants_doubtful: true)
+  for y in lost.placement.y..index.height {
+    search.scan_row(y)
+    if search.best_doubtful is some(best) and best.is_as_close_as(lost) { return best }
+  }
 
-      // A step to the right changes each count by at most one column's worth.
-      x += if gap <= area.height { 1 } else { gap.ceil_div(area.height) }
-    }
+  for y in 1 - frame.box.height..lost.placement.y { search.scan_row(y) }
+  search.best_doubtful
+}
+
+// Only their positions can rank such candidates apart.
+fn Candidate.is_as_close_as(self, other: Candidate) -> Bool {
+  @change_count == other.change_count
+    and @swap_count == other.swap_count
+    and @placement.flip == other.placement.flip
+}
+
+type Search {
+  frame: read Frame,
+  index: read SheetIndex,
+  coverage: read Coverage,
+  allowance: Size,
+  patterns: List<Pattern>,  // one for each flip
+  scorer: Scorer,
+  doubtful_limit: Int,  // the most changes that a doubtful place can have and still be wanted
+  candidates: List<Candidate> = [],  // those that aren't doubtful
+  best_doubtful: Candidate? = none,
+}
+
+fn Search.new(
+  frame: Frame,
+  index: SheetIndex,
+  coverage: Coverage,
+  allowance: Size,
+  wants_doubtful: Bool,
+) -> Search {
+  Search {
+    frame,
+    index,
+    coverage,
+    allowance,
+    patterns: Flip.all.map(flip => Pattern(frame, flip)),
+    scorer: Scorer(index),
+    doubtful_limit: if wants_doubtful { allowance } else { -1 },
+  }
+}
+
+// Tries the areas that have about as many pixels as the frame, which no flip or recoloring changes.
+fn Search.scan_row(edit self, y: Int) {
+  var x = 1 - @frame.box.width
+  while x < @index.width {
+    area = Rect { ..@frame.box, x, y }
+    shortfall = @frame.visible_count - @index.free_count(area)
+    surplus = @index.visible_count(area) - @frame.visible_count
+    gap = max(shortfall, surplus) - @allowance
+    if gap <= 0 { @try_area(area) }
+
+    // A step to the right changes each count by at most one column's worth.
+    x += if gap <= area.height { 1 } else { gap.ceil_div(area.height) }
+  }
+}
+
+inline fn Search.try_area(edit self, area: Rect) {
+  stands_alone = @index.visible_count(area.grown(1)) == @index.visible_count(area)
+  sure_limit = if stands_alone { @allowance } else { min(@allowance, spare_changes(@frame)) }
+  limit = max(sure_limit, @doubtful_limit)
+  if (@index.detail(area) - @frame.detail).abs() > sides * limit { return }
+
+  for flip in Flip.all {
+    score = @scorer.score(@patterns[Int(flip)], area.x, area.y, limit) else continue
+    @consider(Candidate {
+      placement: Placement { x: area.x, y: area.y, flip },
+      change_count: score.change_count,
+      swap_count: score.swap_count,
+      is_doubtful: score.change_count > sure_limit,
+    })
+  }
+}
+
+fn Search.consider(edit self, candidate: Candidate) {
+  is_beaten = @best_doubtful is some(best) and best.rank(@frame) < candidate.rank(@frame)
+  if is_beaten or not candidate.fits(@frame, @coverage, @allowance) { return }
+  if candidate.is_doubtful {
+    @best_doubtful = candidate
+    @doubtful_limit = candidate.change_count
+  } else {
+    @candidates.push(candidate)
   }
 }

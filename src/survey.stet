@@ -4,7 +4,7 @@ import ./comparison { Match }
 import ./coverage { Coverage, FrameId, Region }
 import ./frame { Frame }
 import ./grid { Grid }
-import ./search { Candidate }
+import ./search { Candidate, Rank }
 import ./sheet_index { SheetIndex }
 
 // The share of a frame's visible pixels that a near match may differ in. At 100, anything would do.
@@ -139,9 +139,15 @@ fn Board.settle(edit self, all_wishes: [Wishes]) {
     Bid { frame: wishes.frame, allowance: wishes.allowance, candidate }
   }))
 
-  bids.sort_by(bid => bid.candidate.rank(@frames[bid.frame]))
-  for bid in bids {
-    if @is_missing(bid.frame) and @available_place(bid) is some(place) { @accept(bid.frame, place) }
+  bids.sort_by(bid => @rank(bid))
+  var queue = bids.reversed()
+  while queue.pop() is some(bid) {
+    if not @is_missing(bid.frame) { continue }
+    if @fits(bid) {
+      @accept(bid.frame, bid.candidate)
+    } else if @next_best(bid) is some(next) {
+      queue.insert(queue.partition_point(other => @rank(other) > @rank(next)), next)
+    }
   }
 
   for bid in bids {
@@ -149,16 +155,20 @@ fn Board.settle(edit self, all_wishes: [Wishes]) {
   }
 }
 
+fn Board.rank(self, bid: Bid) -> (Rank, FrameId) {
+  (bid.candidate.rank(@frames[bid.frame]), bid.frame)
+}
+
 fn Board.fits(self, bid: Bid) -> Bool {
   bid.candidate.fits(@frames[bid.frame], @coverage, bid.allowance)
 }
 
-fn Board.available_place(self, bid: Bid) -> Candidate? {
-  if @fits(bid) { return bid.candidate }
+// The search kept only one doubtful place, so once that's taken, there may be others.
+fn Board.next_best(self, bid: Bid) -> Bid? {
   if not bid.candidate.is_doubtful { return none }
-
-  // The search kept only one doubtful place, so there may be others.
-  search.find(@frames[bid.frame], @whole_sheet, @coverage, bid.allowance).first()
+  candidate =
+    try search.find_after(bid.candidate, @frames[bid.frame], @whole_sheet, @coverage, bid.allowance)
+  Bid { ..bid, candidate }
 }
 
 fn Board.examine(self, frame: FrameId, candidate: Candidate) -> Finding {

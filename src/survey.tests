@@ -1,5 +1,6 @@
 import ./fixtures { frame_of, grid_of }
 import ./model
+import ./plain_survey { Grant }
 
 fn Finding.summary(self) -> Text {
   var text = "{@found.area.x},{@found.area.y}"
@@ -58,6 +59,11 @@ test "a speck doesn't explain away art that has no source" {
 
 test "a speck that touches another sprite gets the pixel that's left over" {
   expect summary("1129/3.4.", ["1", "112/3.4"]) == ["exact 3,0 doubtful", "exact 0,0"]
+}
+
+test "a speck whose best place is taken doesn't go ahead of one that fits the next better" {
+  expect summary("1129/3.48", ["1", "9", "112/3.4"])
+    == ["exact 3,1 doubtful", "exact 3,0 doubtful", "exact 0,0"]
 }
 
 const hero = "1122/1332/4.45"
@@ -170,4 +176,48 @@ test "each visible pixel is in a match or in a region, and never both" (
   }
 
   expect survey.regions.sum(region => Int(region.pixel_count)) == unmatched
+}
+
+fn Finding.as_grant(self) -> Grant {
+  place = Candidate {
+    placement: comparison.Placement { x: @found.area.x, y: @found.area.y, flip: @found.flip },
+    change_count: @found.changes.size,
+    swap_count: @found.recoloring.swaps().size,
+    is_doubtful: @is_doubtful,
+  }
+
+  Grant { frame: @frame, place, shares_with: @shares_with.map(frame => Int(frame)) }
+}
+
+fn Outcome.findings(self) -> List<Finding> {
+  match self {
+    :exact(findings) => findings
+    :near(finding) | :missing(some(finding)) => [finding]
+    :blank | :missing(none) => []
+  }
+}
+
+fn expect_plain_allotment(scene: model.Scene, tolerance: Percent) {
+  survey = survey_of(scene, tolerance)
+  expected = plain_survey.allot(scene, tolerance)
+  for frame, outcome in survey.outcomes {
+    lookalikes = survey.lookalikes.filter(finding => finding.frame == frame)
+    expect (outcome.findings() + lookalikes).map(finding => finding.as_grant())
+      == (expected.granted + expected.last_looks).filter(grant => grant.frame == frame)
+  }
+
+  free = model.visible_points(scene.sheet).filter(point => not expected.holders.has(point))
+  expect survey.regions.map(region => region.touches.map(frame => Int(frame)))
+    == model.clusters(free).map(cluster => expected.holders_beside(cluster))
+}
+
+test "competing places and frames are settled as the plain rules say" (
+  seed: u64,
+  tolerance: Percent,
+) {
+  expect_plain_allotment(model.random_scene(seed, max_frames: 6), tolerance)
+}
+
+test "frames of a real size are settled as the plain rules say" (seed: u64, share: u8) {
+  expect_plain_allotment(model.random_large_scene(seed), share % 50)
 }

@@ -87,8 +87,23 @@ def check(kind, size, columns):
     assert "Sheet regions with no source:" in run.stdout
 
 
+def check_flat_tiles(size, columns):
+    """Every frame wants the same place. A whole search after each loss would take minutes."""
+    save("sheet", [[3] * (size * columns)] * (size * columns))
+    names = [f"flat{cell}" for cell in range(columns**2)]
+    for name in names:
+        save(name, [[3] * size] * size)
+    start = time.monotonic()
+    run = subprocess.run([os.environ["PROGRAM"], "sheet", *names], capture_output=True, text=True, timeout=60)
+    print(f"{len(names)} flat tiles: {time.monotonic() - start:.1f} s")
+    assert run.returncode == 0, run.stderr
+    for cell, name in enumerate(names):
+        assert f"\n{name}: exact match\n  at {cell % columns * size},{cell // columns * size} " in run.stdout, name
+
+
 if len(sys.argv) > 1:
     check(sys.argv[1], int(sys.argv[2]), int(sys.argv[3]))
 else:
     check("sprites", 32, 16)
     check("tiles", 16, 16)
+    check_flat_tiles(4, 16)
