@@ -42,7 +42,8 @@
   frame, with a map.
 - A match has little detail if fewer than 6 pairs of neighboring pixels in the frame differ, after
   taking off 4 for each changed pixel. If it also touches other art, it's a last resort, is marked as
-  a possible coincidence, and is never listed as a further copy.
+  a possible coincidence, and is never listed as a further copy. A frame shares such a place only if
+  it has no better one of that kind.
 - A near match may overhang the sheet's edge, so a position can be negative.
 - Pixels with no source form one region if they meet at a side or a corner.
 - A frame with no visible pixels is reported as blank, and isn't a difference.

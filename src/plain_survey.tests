@@ -8,8 +8,9 @@ import ./search { Candidate }
 pub data Grant { frame: Int, place: Candidate, shares_with: List<Int> }
 
 pub data Allotment {
-  granted: List<Grant>,           // in the order that they were granted
-  last_looks: List<Grant>,        // at most one for each frame that was granted nothing
+  granted: List<Grant>,  // in the order that they were granted
+  ties: List<Grant>,  // for frames that were granted nothing, but are as near as a sprite's holder
+  hints: List<Grant>,  // the best places of the frames that have neither
   holders: Map<(Int, Int), Int>,  // the first frame that was granted each visible pixel
 }
 
@@ -43,7 +44,7 @@ pub fn allot(scene: Scene, tolerance: Int) -> Allotment {
   }
 
   bids.sort_by(bid => bid.order())
-  var allotment = Allotment { granted: [], last_looks: [], holders: Map() }
+  var allotment = Allotment { granted: [], ties: [], hints: [], holders: Map() }
   for size in Set.of(bids.map(bid => bid.size)).keys().sorted().reversed() {
     exact = bids.filter(bid => bid.size == size and bid.place.change_count == 0)
     allotment.auction(exact, 0, scene.sheet)
@@ -55,11 +56,29 @@ pub fn allot(scene: Scene, tolerance: Int) -> Allotment {
   allotment.auction(bids, tolerance, scene.sheet)
   for frame in 0..scene.frames.size {
     if allotment.has_place(frame) { continue }
-    best = bids.first_where(bid => bid.frame == frame) else continue
-    allotment.last_looks.push(allotment.examine(best))
+    var own = bids.filter(bid => bid.frame == frame)
+    if own.find_where(bid => bid.place.is_doubtful) is some(at) { own.truncate(at + 1) }
+    if own.first_where(bid => allotment.is_tie(bid, bids)) is some(tie) {
+      allotment.ties.push(allotment.examine(tie))
+    } else if own.first() is some(best) {
+      allotment.hints.push(allotment.examine(best))
+    }
   }
 
   allotment
+}
+
+fn Allotment.is_tie(self, bid: Bid, bids: [Bid]) -> Bool {
+  @holders_under(bid).any(holder => {
+    held = @granted.first_where(grant => grant.frame == holder) else panic("it holds a pixel")
+    rival = bids.first_where(other => other.frame == holder and other.place == held.place)
+      else panic("it was granted")
+    rival.area() == bid.area() and rival.place.change_count == bid.place.change_count
+  })
+}
+
+fn Bid.area(self) -> (Int, Int, Int, Int) {
+  (@place.placement.x, @place.placement.y, @sprite[0].size, @sprite.size)
 }
 
 fn Allotment.has_place(self, frame: Int) -> Bool { @granted.any(grant => grant.frame == frame) }

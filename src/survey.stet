@@ -3,6 +3,7 @@ import parallel
 import ./comparison { Match }
 import ./coverage { Coverage, FrameId, Region }
 import ./frame { Frame }
+import ./geometry { Rect }
 import ./grid { Grid }
 import ./search { Candidate, Rank }
 import ./sheet_index { SheetIndex }
@@ -92,21 +93,19 @@ fn Board.place_near_matches(edit self, tolerance: Percent) {
   // For the frames that are still missing, look again as if nothing were taken.
   for wishes in @search(@missing_frames(), @whole_sheet, Coverage(@sheet), tolerance) {
     best = wishes.candidates.first() else continue
-    finding = @examine(wishes.frame, best)
-    @outcomes[wishes.frame] = if @ties_with_holder(finding) {
-      :near(finding)
-    } else {
-      :missing(finding)
-    }
+    tie = wishes.candidates.first_where(candidate => @ties_with_holder(wishes.frame, candidate))
+    finding = @examine(wishes.frame, tie else best)
+    @outcomes[wishes.frame] = if tie is none { :missing(finding) } else { :near(finding) }
   }
 }
 
 // Two frames that are equally near to one sprite, as mirrored frames are, both get it.
-fn Board.ties_with_holder(self, finding: Finding) -> Bool {
-  finding.shares_with.any(holder => {
+fn Board.ties_with_holder(self, frame: FrameId, candidate: Candidate) -> Bool {
+  area = Rect { ..@frames[frame].box, x: candidate.placement.x, y: candidate.placement.y }
+  search.holders_under(@frames[frame], candidate.placement, @coverage).any(holder => {
     @outcomes[holder] is :near(held)
-      and held.found.area == finding.found.area
-      and held.found.changes.size == finding.found.changes.size
+      and held.found.area == area
+      and held.found.changes.size == candidate.change_count
   })
 }
 

@@ -106,6 +106,11 @@ test "mirrored frames share a touched-up copy" {
     == ["near 0,0 by 1", "near 0,0 horizontal by 1 with 0"]
 }
 
+test "mirrored frames share a touched-up copy, though another frame's exact one is nearer" {
+  expect summary("1122.9122/1332.1338/4.45.4445", [hero, "1122/1332/4445", "2211/2331/5444"])
+    == ["exact 0,0", "near 5,0 by 2", "near 5,0 horizontal by 2 with 1"]
+}
+
 fn survey_of(scene: model.Scene, tolerance: Percent) -> Survey {
   frames = scene.frames.map(frame => frame_of(model.sketch(frame)))
   Survey(grid_of(model.sketch(scene.sheet)), frames, tolerance)
@@ -203,7 +208,8 @@ fn expect_plain_allotment(scene: model.Scene, tolerance: Percent) {
   for frame, outcome in survey.outcomes {
     lookalikes = survey.lookalikes.filter(finding => finding.frame == frame)
     expect (outcome.findings() + lookalikes).map(finding => finding.as_grant())
-      == (expected.granted + expected.last_looks).filter(grant => grant.frame == frame)
+      == (expected.granted + expected.ties + expected.hints).filter(grant => grant.frame == frame)
+    expect (outcome is :missing(some(_))) == expected.hints.any(hint => hint.frame == frame)
   }
 
   free = model.visible_points(scene.sheet).filter(point => not expected.holders.has(point))
