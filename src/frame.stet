@@ -14,7 +14,27 @@ pub type Frame {
     every x in 0..@picture.width { @picture.at(x, y) is none or @box.has(x, y) }
   }
 
+  // The box is the smallest that does that, since each of its four edges has a visible pixel.
+  claim if @visible_count == 0 {
+    @box == Rect { x: 0, y: 0, width: 0, height: 0 }
+  } else {
+    column_is_used(@picture, @box.x)
+      and column_is_used(@picture, @box.x + @box.width - 1)
+      and row_is_used(@picture, @box.y)
+      and row_is_used(@picture, @box.y + @box.height - 1)
+  }
+
+spec fn column_is_used(picture: Grid, x: Int) -> Bool {
+  0 <= x < picture.width and any y in 0..picture.height() { picture.at(x, y) is not none }
+}
+
+spec fn row_is_used(picture: Grid, y: Int) -> Bool {
+  0 <= y < picture.height() and any x in 0..picture.width { picture.at(x, y) is not none }
+}
+
 pub fn Frame.new(name: Str, take picture: Grid) -> Frame {
+  claim identical(result.picture, old picture)
+
   visible = visible_points(picture)
   box = geometry.bounds(visible)
   Frame { name, picture, box, visible_count: visible.size, detail: count_detail(picture, box) }
@@ -37,6 +57,8 @@ fn visible_points(picture: Grid) -> List<Point> {
     every x in 0..picture.width { picture.at(x, y) is none or result.has(Point { x, y }) }
   }
 
+  claim every point in result { picture.at(point.x, point.y) is not none }
+
   var points = List<Point>()
   for y in 0..picture.height() {
     for x in 0..picture.width {
@@ -47,7 +69,13 @@ fn visible_points(picture: Grid) -> List<Point> {
   points
 }
 
-pub fn Frame.is_blank(self) -> Bool { @visible_count == 0 }
+pub fn Frame.is_blank(self) -> Bool {
+  claim result == every y in 0..@picture.height() {
+    every x in 0..@picture.width { @picture.at(x, y) is none }
+  }
+
+  @visible_count == 0
+}
 
 // Returns where in the frame's file a pixel of the trimmed and flipped frame comes from.
 pub fn Frame.source_of(self, flip: Flip, x: Int, y: Int) -> Point {

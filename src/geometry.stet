@@ -22,6 +22,14 @@ pub fn Rect.intersection(self, other: Rect) -> Rect {
 // Returns the smallest rectangle that has all the points. It's empty if there are none.
 pub fn bounds(points: [Point]) -> Rect {
   claim every point in points { result.has(point.x, point.y) }
+  claim if points.is_empty() {
+    result == Rect { x: 0, y: 0, width: 0, height: 0 }
+  } else {
+    (any point in points { point.x == result.x })
+      and (any point in points { point.y == result.y })
+      and (any point in points { point.x == result.x + result.width - 1 })
+      and (any point in points { point.y == result.y + result.height - 1 })
+  }
 
   first = points.first() else return Rect { x: 0, y: 0, width: 0, height: 0 }
   var left = first.x, right = first.x, top = first.y, bottom = first.y
