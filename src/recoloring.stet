@@ -12,11 +12,23 @@ pub type Recoloring { pub readonly colors: Map<Color, Color> }
 // `count` pixels have the color `source` in the frame and `target` in the sheet.
 pub data Tally { source: Color, target: Color, count: Size }
 
+// No two of the tallies have the same source or the same target.
+pub spec fn is_one_to_one(tallies: [Tally]) -> Bool {
+  every i, a in tallies {
+    every j, b in tallies { i == j or (a.source != b.source and a.target != b.target) }
+  }
+}
+
 pub fn Recoloring.best(tallies: [Tally]) -> Recoloring {
+  pairs = best_pairs(tallies).sorted_by(pair => pair.source)
+  prove is_one_to_one(pairs)
   var colors = Map<Color, Color>()
-  for tally in best_pairs(tallies).sorted_by(pair => pair.source) {
-    if colors.any((_, target) => target == tally.target) { panic("two colors became one") }
-    colors[tally.source] = tally.target
+  for pair in pairs {
+    invariant every source, target in colors {
+      any chosen in pairs { chosen.source == source and chosen.target == target }
+    }
+
+    colors[pair.source] = pair.target
   }
 
   Recoloring { colors }
@@ -42,19 +54,9 @@ pub fn Recoloring.swaps(self) -> List<(Color, Color)> {
 // Chooses the tallies that add up to the most pixels, using no source or target twice. Among equal
 // choices, it keeps the most colors as they are. Each pair of colors may have only one tally.
 pub fn best_pairs(tallies: [Tally]) -> List<Tally> {
-  var by_source = Map<Color, Int>(), by_target = Map<Color, Int>()
-  for tally in tallies {
-    by_source.get_or_insert(tally.source, 0) += tally.count
-    by_target.get_or_insert(tally.target, 0) += tally.count
-  }
+  claim is_one_to_one(result)
 
-  // A pair that outweighs all of its rivals together is in every best choice. That usually settles
-  // everything, and spares the cubic search.
-  clear = tallies.filter(tally => {
-    rivals = by_source[tally.source] + by_target[tally.target] - 2 * tally.count
-    tally.count > rivals
-  })
-
+  clear = clear_pairs(tallies)
   sources = Set.of(clear.map(tally => tally.source))
   targets = Set.of(clear.map(tally => tally.target))
   contested =
@@ -66,9 +68,60 @@ pub fn best_pairs(tallies: [Tally]) -> List<Tally> {
   clear + solve_assignment(contested.sorted_by(tally => (tally.source, tally.target)))
 }
 
+// A pair that outweighs all of its rivals together is in every best choice. That usually settles
+// everything, and spares the cubic search.
+fn clear_pairs(tallies: [Tally]) -> List<Tally> {
+  claim is_one_to_one(result)
+
+  by_source = totals(tallies, tally => tally.source)
+  by_target = totals(tallies, tally => tally.target)
+  tallies.filter(tally => {
+    rivals = by_source[tally.source] + by_target[tally.target] - 2 * tally.count
+    tally.count > rivals
+  })
+}
+
+fn totals(tallies: [Tally], color: fn(Tally) -> Color) -> Map<Color, Int> {
+  claim every tally in tallies {
+    result.get(color(tally)) is some(total) and total >= tally.count
+  }
+
+  claim every i, a in tallies {
+    every j, b in tallies {
+      i == j or color(a) != color(b) or result[color(a)] >= a.count + b.count
+    }
+  }
+
+  var sums = Map<Color, Int>()
+  for at, tally in tallies {
+    invariant every _, total in sums { total >= 0 }
+    invariant every done in tallies[..at] {
+      sums.get(color(done)) is some(total) and total >= done.count
+    }
+
+    invariant every i, a in tallies[..at] {
+      every j, b in tallies[..at] {
+        i == j or color(a) != color(b) or sums[color(a)] >= a.count + b.count
+      }
+    }
+
+    sums.get_or_insert(color(tally), 0) += tally.count
+  }
+
+  sums
+}
+
 fn solve_assignment(tallies: [Tally]) -> List<Tally> {
+  claim is_one_to_one(result)
+  claim every pair in result { tallies.has(pair) }
+
   var rows = Map<Color, Int>(), columns = Map<Color, Int>()
   for tally in tallies {
+    invariant every _, column in columns { column < columns.size }
+    invariant every a, column_a in columns {
+      every b, column_b in columns { a == b or column_a != column_b }
+    }
+
     if not rows.has(tally.source) { rows[tally.source] = rows.size }
     if not columns.has(tally.target) { columns[tally.target] = columns.size }
   }
@@ -82,6 +135,22 @@ fn solve_assignment(tallies: [Tally]) -> List<Tally> {
     costs[rows[tally.source] * columns.size + columns[tally.target]] = u32(top_gain - gains[at])
   }
 
+  // The solver's answer has one column for each row, and this map has one pair for each target.
+  // So the pairs are one-to-one by their shape, and only their being the best rests on the solver.
   chosen = graph.min_cost_assignment(rows.size, columns.size, costs)
-  tallies.filter(tally => chosen[rows[tally.source]] == u32(columns[tally.target]))
+  var by_target = Map<Color, Tally>()
+  for tally in tallies {
+    invariant every target, pair in by_target {
+      pair.target == target
+        and tallies.has(pair)
+        and rows.has(pair.source)
+        and columns.has(target)
+        and chosen.get(rows[pair.source]) is some(some(column))
+        and column == columns[target]
+    }
+
+    if chosen[rows[tally.source]] == u32(columns[tally.target]) { by_target[tally.target] = tally }
+  }
+
+  by_target.values()
 }
