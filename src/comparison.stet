@@ -18,6 +18,27 @@ pub type Match {
 
 pub fn Match.is_exact(self) -> Bool { @changes.is_empty() }
 
+// The frame is in the sheet exactly here. This names no recoloring: one exists just when the same
+// pixels are transparent on both sides, and the same pairs of pixels are alike.
+pub spec fn is_copy(frame: Frame, sheet: Grid, placement: Placement) -> Bool {
+  every a: Point {
+    if frame.spans(a) {
+      (frame.pixel(placement.flip, a) is none) == (under(sheet, placement, a) is none)
+        and every b: Point {
+          if frame.spans(b) {
+            (frame.pixel(placement.flip, a) == frame.pixel(placement.flip, b))
+              == (under(sheet, placement, a) == under(sheet, placement, b))
+          }
+        }
+    }
+  }
+}
+
+// The sheet's pixel under a point of the trimmed and flipped frame.
+pub spec fn under(sheet: Grid, placement: Placement, point: Point) -> Pixel {
+  sheet.pixel(placement.x + point.x, placement.y + point.y)
+}
+
 pub fn compare(frame: Frame, sheet: Grid, placement: Placement) -> Match {
   claim result.flip == placement.flip
   claim result.area
@@ -27,6 +48,9 @@ pub fn compare(frame: Frame, sheet: Grid, placement: Placement) -> Match {
   claim every point: Point {
     result.changes.has(point) == differs(frame, sheet, placement, result.recoloring, point)
   }
+
+  // A copy is never taken for a near match, nor a near match for a copy.
+  claim result.is_exact() == is_copy(frame, sheet, placement)
 
   // The spec's promise, stated for the untrimmed frame as the artist drew it.
   claim if result.is_exact() {
@@ -97,9 +121,38 @@ fn is_changed(source: Pixel, target: Pixel, recoloring: Recoloring) -> Bool {
 }
 
 fn tally_colors(frame: Frame, sheet: Grid, placement: Placement) -> List<Tally> {
+  claim if is_copy(frame, sheet, placement) { recoloring.is_uncontested(result) }
+  claim every point: Point {
+    if frame.spans(point)
+        and frame.pixel(placement.flip, point) is some(source)
+        and under(sheet, placement, point) is some(target) {
+      any tally in result { tally.source == source and tally.target == target }
+    }
+  }
+
   var counts = Map<(Color, Color), Int>()
   for y in 0..frame.box.height {
     for x in 0..frame.box.width {
+      invariant every pair, count in counts {
+        count > 0 and any point: Point {
+          frame.spans(point)
+            and frame.pixel(placement.flip, point) == pair.0
+            and under(sheet, placement, point) == pair.1
+        }
+      }
+
+      invariant every point: Point {
+        if frame.spans(point)
+            and point.is_before(x, y)
+            and frame.pixel(placement.flip, point) is some(source)
+            and under(sheet, placement, point) is some(target) {
+          counts.has((source, target))
+        }
+      }
+
+      spec here = Point { x, y }
+      prove frame.pixel(placement.flip, here) == frame.at(placement.flip, x, y)
+      prove under(sheet, placement, here) == sheet.at(placement.x + x, placement.y + y)
       source = frame.at(placement.flip, x, y) else continue
       target = sheet.at(placement.x + x, placement.y + y) else continue
       counts.increment((source, target))

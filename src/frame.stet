@@ -87,6 +87,21 @@ pub fn Frame.source_of(self, flip: Flip, x: Int, y: Int) -> Point {
 
 // Returns a pixel of the trimmed and flipped frame.
 pub fn Frame.at(self, flip: Flip, x: Int, y: Int) -> Pixel {
+  claim result == @pixel(flip, Point { x, y })
+
   source = @source_of(flip, x, y)
   @picture.at(source.x, source.y)
+}
+
+// The same for proofs. It doesn't use the table of flips, so a slip there can't hide.
+pub spec fn Frame.pixel(self, flip: Flip, point: Point) -> Pixel {
+  @picture.pixel(
+    @box.x + if flip is :horizontal | :both { @box.width - 1 - point.x } else { point.x },
+    @box.y + if flip is :vertical | :both { @box.height - 1 - point.y } else { point.y },
+  )
+}
+
+// The point is in the trimmed frame.
+pub spec fn Frame.spans(self, point: Point) -> Bool {
+  0 <= point.x < @box.width and 0 <= point.y < @box.height
 }

@@ -2,6 +2,9 @@
 
 pub data Point { x: Int, y: Int }
 
+// In reading order.
+pub spec fn Point.is_before(self, x: Int, y: Int) -> Bool { @y < y or (@y == y and @x < x) }
+
 pub data Rect { x: Int, y: Int, width: Size, height: Size }
 
 pub fn Rect.has(self, x: Int, y: Int) -> Bool { @x <= x < @x + @width and @y <= y < @y + @height }

@@ -14,7 +14,14 @@ pub fn Grid.has(self, x: Int, y: Int) -> Bool { 0 <= x < @width and 0 <= y < @ro
 
 // Everything beyond the edges is transparent.
 pub fn Grid.at(self, x: Int, y: Int) -> Pixel {
+  claim result == @pixel(x, y)
+
   if @has(x, y) { @rows[y][x] } else { none }
+}
+
+// The same for proofs, whose numbers have no limit.
+pub spec fn Grid.pixel(self, x: Int, y: Int) -> Pixel {
+  if 0 <= y < @rows.size and 0 <= x < @rows[y].size { @rows[y][x] } else { none }
 }
 
 pub type ParseError =

@@ -19,11 +19,21 @@ pub spec fn is_one_to_one(tallies: [Tally]) -> Bool {
   }
 }
 
+// There's nothing to choose between, so all of the tallies can be explained at once.
+pub spec fn is_uncontested(tallies: [Tally]) -> Bool {
+  is_one_to_one(tallies) and every tally in tallies { tally.count > 0 }
+}
+
 pub fn Recoloring.best(tallies: [Tally]) -> Recoloring {
+  claim if is_uncontested(tallies) {
+    every tally in tallies { result.colors.get(tally.source) == tally.target }
+  }
+
   pairs = best_pairs(tallies).sorted_by(pair => pair.source)
   prove is_one_to_one(pairs)
   var colors = Map<Color, Color>()
-  for pair in pairs {
+  for at, pair in pairs {
+    invariant every done in pairs[..at] { colors.get(done.source) == done.target }
     invariant every source, target in colors {
       any chosen in pairs { chosen.source == source and chosen.target == target }
     }
@@ -55,6 +65,7 @@ pub fn Recoloring.swaps(self) -> List<(Color, Color)> {
 // choices, it keeps the most colors as they are. Each pair of colors may have only one tally.
 pub fn best_pairs(tallies: [Tally]) -> List<Tally> {
   claim is_one_to_one(result)
+  claim if is_uncontested(tallies) { result == tallies }
 
   clear = clear_pairs(tallies)
   sources = Set.of(clear.map(tally => tally.source))
@@ -72,6 +83,7 @@ pub fn best_pairs(tallies: [Tally]) -> List<Tally> {
 // everything, and spares the cubic search.
 fn clear_pairs(tallies: [Tally]) -> List<Tally> {
   claim is_one_to_one(result)
+  claim if is_uncontested(tallies) { result == tallies }
 
   by_source = totals(tallies, tally => tally.source)
   by_target = totals(tallies, tally => tally.target)
@@ -92,8 +104,18 @@ fn totals(tallies: [Tally], color: fn(Tally) -> Color) -> Map<Color, Int> {
     }
   }
 
+  claim if has_no_repeats(tallies, color) {
+    every tally in tallies { result.get(color(tally)) == tally.count }
+  }
+
   var sums = Map<Color, Int>()
   for at, tally in tallies {
+    invariant if has_no_repeats(tallies, color) {
+      every i, each in tallies {
+        sums.get(color(each)) == if i < at { some(each.count) } else { none }
+      }
+    }
+
     invariant every _, total in sums { total >= 0 }
     invariant every done in tallies[..at] {
       sums.get(color(done)) is some(total) and total >= done.count
@@ -109,6 +131,12 @@ fn totals(tallies: [Tally], color: fn(Tally) -> Color) -> Map<Color, Int> {
   }
 
   sums
+}
+
+spec fn has_no_repeats(tallies: [Tally], color: fn(Tally) -> Color) -> Bool {
+  every i, a in tallies {
+    every j, b in tallies { i == j or color(a) != color(b) }
+  }
 }
 
 fn solve_assignment(tallies: [Tally]) -> List<Tally> {
