@@ -1,5 +1,7 @@
 // Lays a frame on the sheet and says which pixels differ. Every match in the report is made here,
 // so a slip in the search can miss a match, but can't misdescribe one.
+part proofs/comparison
+
 import ./frame { Frame }
 import ./geometry { Flip, Point, Rect }
 import ./grid { Color, Grid, Pixel }

@@ -1,4 +1,5 @@
 // A source frame, seen without its transparent margins and under each flip.
+import ./counting { row_total }
 import ./geometry { Flip, Point, Rect }
 import ./grid { Grid, Pixel }
 
@@ -24,6 +25,9 @@ pub type Frame {
       and row_is_used(@picture, @box.y + @box.height - 1)
   }
 
+  claim @visible_count == @picture.visible_in(@box.x, @box.y, @box.width, @box.height)
+  claim @detail == @picture.detail_in(@box.x, @box.y, @box.width, @box.height)
+
 spec fn column_is_used(picture: Grid, x: Int) -> Bool {
   0 <= x < picture.width and any y in 0..picture.height() { picture.at(x, y) is not none }
 }
@@ -37,13 +41,35 @@ pub fn Frame.new(name: Str, take picture: Grid) -> Frame {
 
   visible = visible_points(picture)
   box = geometry.bounds(visible)
+  proof counting.trimmed_total(
+    picture.width,
+    picture.height(),
+    box.x,
+    box.y,
+    box.width,
+    box.height,
+    (x, y) => picture.visible(x, y),
+  )
   Frame { name, picture, box, visible_count: visible.size, detail: count_detail(picture, box) }
 }
 
 fn count_detail(picture: Grid, box: Rect) -> Size {
+  claim result == picture.detail_in(box.x, box.y, box.width, box.height)
+
   var count = 0
   for y in box.y..box.y + box.height {
+    invariant count == picture.detail_in(box.x, box.y, box.width, y - box.y)
+
     for x in box.x..box.x + box.width {
+      invariant count
+        == picture.detail_in(box.x, box.y, box.width, y - box.y)
+          + row_total(box.x + 1, y, x - box.x - 1, (i, j) => picture.unlike_left(i, j))
+          + if y > box.y {
+            row_total(box.x, y, x - box.x, (i, j) => picture.unlike_above(i, j))
+          } else {
+            0
+          }
+
       if x > box.x and picture.at(x, y) != picture.at(x - 1, y) { count += 1 }
       if y > box.y and picture.at(x, y) != picture.at(x, y - 1) { count += 1 }
     }
@@ -58,10 +84,17 @@ fn visible_points(picture: Grid) -> List<Point> {
   }
 
   claim every point in result { picture.at(point.x, point.y) is not none }
+  claim result.size == picture.visible_in(0, 0, picture.width, picture.height())
 
   var points = List<Point>()
   for y in 0..picture.height() {
+    invariant points.size == picture.visible_in(0, 0, picture.width, y)
+
     for x in 0..picture.width {
+      invariant points.size
+        == picture.visible_in(0, 0, picture.width, y)
+          + row_total(0, y, x, (i, j) => picture.visible(i, j))
+
       if picture.at(x, y) is not none { points.push(Point { x, y }) }
     }
   }

@@ -1,4 +1,5 @@
 // Pictures made of palette numbers, and the text format that they're kept in.
+import ./counting { total }
 
 pub type Color = u32
 
@@ -22,6 +23,21 @@ pub fn Grid.at(self, x: Int, y: Int) -> Pixel {
 // The same for proofs, whose numbers have no limit.
 pub spec fn Grid.pixel(self, x: Int, y: Int) -> Pixel {
   if 0 <= y < @rows.size and 0 <= x < @rows[y].size { @rows[y][x] } else { none }
+}
+
+// Each of these is 1 or 0, so that they can be added up.
+pub spec fn Grid.visible(self, x: Int, y: Int) -> Int { Int(@pixel(x, y) is not none) }
+pub spec fn Grid.unlike_left(self, x: Int, y: Int) -> Int { Int(@pixel(x, y) != @pixel(x - 1, y)) }
+pub spec fn Grid.unlike_above(self, x: Int, y: Int) -> Int { Int(@pixel(x, y) != @pixel(x, y - 1)) }
+
+pub spec fn Grid.visible_in(self, left: Int, top: Int, width: Int, height: Int) -> Int {
+  total(left, top, width, height, (x, y) => @visible(x, y))
+}
+
+// How many pairs of neighboring pixels in the rectangle differ.
+pub spec fn Grid.detail_in(self, left: Int, top: Int, width: Int, height: Int) -> Int {
+  total(left + 1, top, width - 1, height, (x, y) => @unlike_left(x, y))
+    + total(left, top + 1, width, height - 1, (x, y) => @unlike_above(x, y))
 }
 
 pub type ParseError =

@@ -1,0 +1,154 @@
+// Totals over a rectangle of pixels, and the facts about them that proofs need. Nothing here runs.
+
+// The sum of `value` over the rectangle whose top left is x, y.
+pub spec fn total(x: Int, y: Int, width: Int, height: Int, value: fn(Int, Int) -> Int) -> Int {
+  if height <= 0 { return 0 }
+  total(x, y, width, height - 1, value) + row_total(x, y + height - 1, width, value)
+}
+
+pub spec fn row_total(x: Int, y: Int, width: Int, value: fn(Int, Int) -> Int) -> Int {
+  if width <= 0 { return 0 }
+  row_total(x, y, width - 1, value) + value(x + width - 1, y)
+}
+
+pub spec fn mirror(is_mirrored: Bool, size: Int, at: Int) -> Int {
+  if is_mirrored { size - 1 - at } else { at }
+}
+
+// Moving or mirroring a rectangle's values doesn't change their total.
+pub proof fn same_total(
+  width: Int,
+  height: Int,
+  from_x: Int,
+  from_y: Int,
+  from: fn(Int, Int) -> Int,
+  to_x: Int,
+  to_y: Int,
+  to: fn(Int, Int) -> Int,
+  mirrors_x: Bool,
+  mirrors_y: Bool,
+) {
+  require every y in to_y..to_y + height {
+    every x in to_x..to_x + width {
+      to(x, y) == from(
+        from_x + mirror(mirrors_x, width, x - to_x),
+        from_y + mirror(mirrors_y, height, y - to_y),
+      )
+    }
+  }
+
+  decreases height
+  claim total(to_x, to_y, width, height, to) == total(from_x, from_y, width, height, from)
+
+  if height > 0 {
+    last = from_y + mirror(mirrors_y, height, height - 1)
+    same_row_total(width, from_x, last, from, to_x, to_y + height - 1, to, mirrors_x)
+    same_total(
+      width,
+      height - 1,
+      from_x,
+      from_y + Int(mirrors_y),
+      from,
+      to_x,
+      to_y,
+      to,
+      mirrors_x,
+      mirrors_y,
+    )
+    first_row(from_x, from_y, width, height, from)
+  }
+}
+
+proof fn same_row_total(
+  width: Int,
+  from_x: Int,
+  from_y: Int,
+  from: fn(Int, Int) -> Int,
+  to_x: Int,
+  to_y: Int,
+  to: fn(Int, Int) -> Int,
+  mirrors_x: Bool,
+) {
+  require every x in to_x..to_x + width {
+    to(x, to_y) == from(from_x + mirror(mirrors_x, width, x - to_x), from_y)
+  }
+
+  decreases width
+  claim row_total(to_x, to_y, width, to) == row_total(from_x, from_y, width, from)
+
+  if width > 0 {
+    same_row_total(width - 1, from_x + Int(mirrors_x), from_y, from, to_x, to_y, to, mirrors_x)
+    first_column(from_x, from_y, width, from)
+  }
+}
+
+// Margins where every value is 0 add nothing.
+pub proof fn trimmed_total(
+  outer_width: Int,
+  outer_height: Int,
+  x: Int,
+  y: Int,
+  width: Int,
+  height: Int,
+  value: fn(Int, Int) -> Int,
+) {
+  require 0 <= x <= x + width <= outer_width, 0 <= y <= y + height <= outer_height
+  require every row in 0..outer_height {
+    every column in 0..outer_width {
+      value(column, row) == 0 or (x <= column < x + width and y <= row < y + height)
+    }
+  }
+
+  decreases outer_height
+  claim total(0, 0, outer_width, outer_height, value) == total(x, y, width, height, value)
+
+  if outer_height > 0 {
+    row = outer_height - 1
+    is_margin = height == 0 or y + height < outer_height
+    trimmed_row_total(outer_width, x, row, if is_margin { 0 } else { width }, value)
+    trimmed_total(
+      outer_width,
+      row,
+      x,
+      min(y, row),
+      width,
+      if is_margin { height } else { height - 1 },
+      value,
+    )
+  }
+}
+
+proof fn trimmed_row_total(
+  outer_width: Int,
+  x: Int,
+  y: Int,
+  width: Int,
+  value: fn(Int, Int) -> Int,
+) {
+  require 0 <= x <= x + width <= outer_width
+  require every column in 0..outer_width { value(column, y) == 0 or x <= column < x + width }
+  decreases outer_width
+  claim row_total(0, y, outer_width, value) == row_total(x, y, width, value)
+
+  if outer_width > 0 {
+    is_margin = width == 0 or x + width < outer_width
+    trimmed_row_total(
+      outer_width - 1,
+      min(x, outer_width - 1),
+      y,
+      if is_margin { width } else { width - 1 },
+      value,
+    )
+  }
+}
+
+proof fn first_row(x: Int, y: Int, width: Int, height: Int, value: fn(Int, Int) -> Int) {
+  require height > 0
+  claim total(x, y, width, height, value)
+    == row_total(x, y, width, value) + total(x, y + 1, width, height - 1, value)
+}
+
+proof fn first_column(x: Int, y: Int, width: Int, value: fn(Int, Int) -> Int) {
+  require width > 0
+  claim row_total(x, y, width, value) == value(x, y) + row_total(x + 1, y, width - 1, value)
+}
