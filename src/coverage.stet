@@ -8,14 +8,29 @@ pub type FrameId = u32
 type Cell = empty | free | held(FrameId)
 
 pub type Coverage { width: Size, height: Size, cells: List<Cell> }
+  claim @cells.size == @width * @height
 
 // Sheet pixels with no source, which are connected by their sides or corners.
 pub data Region { area: Rect, pixel_count: Size, touches: List<FrameId> }
 
 pub fn Coverage.new(sheet: Grid) -> Coverage {
+  claim result.is_untouched(sheet)
+
   var cells = List<Cell>()
   for y in 0..sheet.height() {
+    invariant cells.size == y * sheet.width
+    invariant every j in 0..y {
+      every i in 0..sheet.width { cells.get(j * sheet.width + i) == first_cell(sheet, i, j) }
+    }
+
     for x in 0..sheet.width {
+      invariant cells.size == y * sheet.width + x
+      invariant every j in 0..y {
+        every i in 0..sheet.width { cells.get(j * sheet.width + i) == first_cell(sheet, i, j) }
+      }
+
+      invariant every i in 0..x { cells.get(y * sheet.width + i) == first_cell(sheet, i, y) }
+
       cells.push(if sheet.at(x, y) is none { :empty } else { :free })
     }
   }
@@ -23,7 +38,24 @@ pub fn Coverage.new(sheet: Grid) -> Coverage {
   Coverage { width: sheet.width, height: sheet.height(), cells }
 }
 
+// Every visible pixel of the sheet is free.
+pub spec fn Coverage.is_untouched(self, sheet: Grid) -> Bool {
+  every y: Int {
+    every x: Int { @cell(x, y) == first_cell(sheet, x, y) }
+  }
+}
+
+spec fn first_cell(sheet: Grid, x: Int, y: Int) -> Cell {
+  if sheet.pixel(x, y) is none { :empty } else { :free }
+}
+
+spec fn Coverage.cell(self, x: Int, y: Int) -> Cell {
+  if 0 <= x < @width and 0 <= y < @height { @cells.get(y * @width + x) else :empty } else { :empty }
+}
+
 fn Coverage.at(self, x: Int, y: Int) -> Cell {
+  claim result == @cell(x, y)
+
   if 0 <= x < @width and 0 <= y < @height { @cells[y * @width + x] } else { :empty }
 }
 

@@ -1,5 +1,5 @@
 // A source frame, seen without its transparent margins and under each flip.
-import ./counting { row_total }
+import ./totals { row_total }
 import ./geometry { Flip, Point, Rect }
 import ./grid { Grid, Pixel }
 
@@ -41,7 +41,7 @@ pub fn Frame.new(name: Str, take picture: Grid) -> Frame {
 
   visible = visible_points(picture)
   box = geometry.bounds(visible)
-  proof counting.trimmed_total(
+  proof totals.trimmed_total(
     picture.width,
     picture.height(),
     box.x,

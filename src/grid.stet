@@ -1,5 +1,5 @@
 // Pictures made of palette numbers, and the text format that they're kept in.
-import ./counting { total }
+import ./totals { total }
 
 pub type Color = u32
 

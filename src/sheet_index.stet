@@ -1,7 +1,8 @@
 // The sheet, arranged so that the search can reject most places after a few lookups.
+import ./counter { Counter }
 import ./coverage { Coverage }
 import ./geometry { Rect }
-import ./grid { Color, Grid }
+import ./grid { Color, Grid, Pixel }
 
 // A color's position in the index's palette. 0 is transparent.
 pub type Slot = u32
@@ -15,12 +16,66 @@ pub type SheetIndex {
   free: Counter,
   unlike_left: Counter,
   unlike_above: Counter,
+  pub readonly sheet: ProofOnly<Grid>,
+}
+  claim @width == @sheet.width and @height == @sheet.height() and @slots.size == @width * @height
+  claim every y in 0..@height {
+    every x in 0..@width {
+      stands_for(@slots.get(y * @width + x), @colors, @sheet.pixel(x, y))
+    }
+  }
+  claim every i, a in @colors {
+    every j, b in @colors { i == j or a != b }
+  }
+  claim every y: Int {
+    every x: Int {
+      @visible.mark(x, y) == @sheet.visible(x, y)
+        and @unlike_left.mark(x, y) == @sheet.unlike_left(x, y)
+        and @unlike_above.mark(x, y) == @sheet.unlike_above(x, y)
+    }
+  }
+
+spec fn stands_for(slot: Slot?, colors: [Color], pixel: Pixel) -> Bool {
+  slot is some(at) and at <= colors.size and pixel == colors.get(at - 1)
 }
 
+// No pixel was held when the index was made.
+pub spec fn SheetIndex.is_all_free(self) -> Bool {
+  every y: Int {
+    every x: Int { @free.mark(x, y) == @sheet.visible(x, y) }
+  }
+}
+
+// Says what a slot stands for.
+pub spec fn SheetIndex.pixel_of(self, slot: Slot) -> Pixel { @colors.get(slot - 1) }
+
 pub fn SheetIndex.new(sheet: Grid, coverage: Coverage) -> SheetIndex {
+  claim identical(result.sheet, sheet)
+  claim if coverage.is_untouched(sheet) { result.is_all_free() }
+
   var slots = List<Slot>(), slot_of = Map<Color, Slot>()
   for y in 0..sheet.height() {
+    invariant slots.size == y * sheet.width
+    invariant every color, slot in slot_of { slot > 0 and slot_of.keys().get(slot - 1) == color }
+    invariant every j in 0..y {
+      every i in 0..sheet.width {
+        stands_for(slots.get(j * sheet.width + i), slot_of.keys(), sheet.pixel(i, j))
+      }
+    }
+
     for x in 0..sheet.width {
+      invariant slots.size == y * sheet.width + x
+      invariant every color, slot in slot_of { slot > 0 and slot_of.keys().get(slot - 1) == color }
+      invariant every j in 0..y {
+        every i in 0..sheet.width {
+          stands_for(slots.get(j * sheet.width + i), slot_of.keys(), sheet.pixel(i, j))
+        }
+      }
+
+      invariant every i in 0..x {
+        stands_for(slots.get(y * sheet.width + i), slot_of.keys(), sheet.pixel(i, y))
+      }
+
       next = Slot(slot_of.size + 1)
       slots.push(if sheet.at(x, y) is some(color) { slot_of.get_or_insert(color, next) } else { 0 })
     }
@@ -35,6 +90,7 @@ pub fn SheetIndex.new(sheet: Grid, coverage: Coverage) -> SheetIndex {
     free: Counter(sheet, (x, y) => coverage.is_free(x, y)),
     unlike_left: Counter(sheet, (x, y) => sheet.at(x, y) != sheet.at(x - 1, y)),
     unlike_above: Counter(sheet, (x, y) => sheet.at(x, y) != sheet.at(x, y - 1)),
+    sheet: proof_only(sheet),
   }
 }
 
@@ -43,45 +99,31 @@ pub fn SheetIndex.slot_count(self) -> Int { @colors.size + 1 }
 pub fn SheetIndex.color(self, slot: Slot) -> Color { @colors[slot - 1] }
 
 pub inline fn SheetIndex.slot_at(self, x: Int, y: Int) -> Slot {
+  claim @pixel_of(result) == @sheet.pixel(x, y)
+  claim (result == 0) == (@sheet.pixel(x, y) is none)
+
   if 0 <= x < @width and 0 <= y < @height { @slots[y * @width + x] } else { 0 }
 }
 
-pub inline fn SheetIndex.visible_count(self, area: Rect) -> Int { @visible.count(area) }
+pub inline fn SheetIndex.visible_count(self, area: Rect) -> Int {
+  claim result == @sheet.visible_in(area.x, area.y, area.width, area.height)
+
+  @visible.count(area)
+}
 
 // Counts the pixels that were free when the index was made.
-pub inline fn SheetIndex.free_count(self, area: Rect) -> Int { @free.count(area) }
+pub inline fn SheetIndex.free_count(self, area: Rect) -> Int {
+  claim if @is_all_free() {
+    result == @sheet.visible_in(area.x, area.y, area.width, area.height)
+  }
+
+  @free.count(area)
+}
 
 // Counts the pairs of neighboring pixels that differ, as `Frame.detail` does.
 pub inline fn SheetIndex.detail(self, area: Rect) -> Int {
+  claim result == @sheet.detail_in(area.x, area.y, area.width, area.height)
+
   @unlike_left.count(Rect { ..area, x: area.x + 1, width: area.width - 1 })
     + @unlike_above.count(Rect { ..area, y: area.y + 1, height: area.height - 1 })
-}
-
-// A summed-area table, which counts the marked pixels in any rectangle in constant time. It covers
-// one more column and row than the sheet, since a pixel there can differ from its neighbor.
-type Counter { width: Size, height: Size, sums: List<Int> }
-
-fn Counter.new(sheet: Grid, is_marked: fn(Int, Int) -> Bool) -> Counter {
-  width = sheet.width + 1
-  height = sheet.height() + 1
-  stride = width + 1
-  var sums = List.filled(stride * (height + 1), 0)
-  for y in 0..height {
-    var in_row = 0
-    for x in 0..width {
-      in_row += Int(is_marked(x, y))
-      sums[(y + 1) * stride + x + 1] = sums[y * stride + x + 1] + in_row
-    }
-  }
-
-  Counter { width, height, sums }
-}
-
-// Nothing is marked beyond the table, so the area is cut to fit it.
-inline fn Counter.count(self, area: Rect) -> Int {
-  left = area.x.clamp(0, @width)
-  right = (area.x + area.width).clamp(0, @width)
-  top = area.y.clamp(0, @height) * (@width + 1)
-  bottom = (area.y + area.height).clamp(0, @height) * (@width + 1)
-  @sums[bottom + right] - @sums[bottom + left] - @sums[top + right] + @sums[top + left]
 }

@@ -1,7 +1,7 @@
 // Why the search may reject a place by its counts alone.
 part of comparison
 
-import ../counting { mirror, same_total }
+import ../totals { mirror, same_total }
 
 // A copy has as many visible pixels and as much detail as its frame, whatever its flip and colors.
 pub proof fn copy_has_same_counts(frame: Frame, sheet: Grid, placement: Placement) {
