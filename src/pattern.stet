@@ -1,28 +1,93 @@
 // Scores a flipped frame against many places in the sheet, giving up early on the hopeless ones.
+part proofs/pattern
+
+import ./comparison { Offset, Placement, is_copy, under }
 import ./frame { Frame }
 import ./geometry { Flip, Point, Rect }
-import ./grid { Color }
-import ./recoloring { Tally }
+import ./grid { Color, Grid }
+import ./recoloring { Tally, pixels_in }
 import ./sheet_index { SheetIndex, Slot }
+import ./totals { row_total, same_total, total }
 
 // A frame is cut into this many blocks each way, for a rough comparison of its outline.
 const blocks_across = 4
 
 data Block { area: Rect, visible_count: Int }
 
+// The pixels that have one color.
+data Group { color: Color, points: List<Point> }
+
 pub type Pattern {
   blocks: List<Block>,
   transparent: List<Point>,
-  groups: List<(Color, List<Point>)>,
+  groups: List<Group>,
   visible_count: Size,
+  pub readonly frame: ProofOnly<Frame>,
+  pub readonly flip: ProofOnly<Flip>,
+}
+  claim every block in @blocks { is_block_of(@frame, @flip, block) }
+  claim every point: Point {
+    @transparent.has(point) == (@frame.spans(point) and @frame.pixel(@flip, point) is none)
+  }
+  claim every group in @groups {
+    not group.points.is_empty() and every point in group.points {
+      @frame.spans(point) and @frame.pixel(@flip, point) == group.color
+    }
+  }
+  claim every point: Point {
+    not @frame.spans(point)
+      or @transparent.has(point)
+      or any group in @groups { group.points.has(point) }
+  }
+  claim every i, a in @groups {
+    every j, b in @groups { i == j or a.color != b.color }
+  }
+  claim @visible_count == @groups.sum(group => Int(group.points.size))
+
+spec fn visible(frame: Frame, flip: Flip, x: Int, y: Int) -> Int {
+  if Int.min_value() <= x <= Int.max_value() and Int.min_value() <= y <= Int.max_value() {
+    Int(frame.pixel(flip, Point { x, y }) is not none)
+  } else {
+    0
+  }
+}
+
+spec fn is_block_of(frame: Frame, flip: Flip, block: Block) -> Bool {
+  area = block.area
+  area.x >= 0
+    and area.y >= 0
+    and (area.width == 0 or area.x + area.width <= frame.box.width)
+    and (area.height == 0 or area.y + area.height <= frame.box.height)
+    and block.visible_count
+      == total(area.x, area.y, area.width, area.height, (x, y) => visible(frame, flip, x, y))
 }
 
 pub data Score { change_count: Size, swap_count: Size }
 
 pub fn Pattern.new(frame: Frame, flip: Flip) -> Pattern {
+  claim identical(result.frame, frame) and result.flip == flip
+
   var transparent = List<Point>(), by_color = Map<Color, List<Point>>()
   for y in 0..frame.box.height {
     for x in 0..frame.box.width {
+      invariant every point: Point {
+        transparent.has(point)
+          == (frame.spans(point) and point.is_before(x, y) and frame.pixel(flip, point) is none)
+      }
+
+      invariant every color, points in by_color {
+        not points.is_empty()
+          and every point in points { frame.spans(point) and frame.pixel(flip, point) == color }
+      }
+
+      invariant every point: Point {
+        if frame.spans(point)
+            and point.is_before(x, y)
+            and frame.pixel(flip, point) is some(color) {
+          by_color.get(color) is some(points) and points.has(point)
+        }
+      }
+
       match frame.at(flip, x, y) {
         some(color) => by_color.get_or_insert(color, []).push(Point { x, y })
         none => transparent.push(Point { x, y })
@@ -30,69 +95,118 @@ pub fn Pattern.new(frame: Frame, flip: Flip) -> Pattern {
     }
   }
 
-  groups = by_color.map((color, points) => (color, points))
+  groups = by_color.map((color, points) => Group { color, points })
   Pattern {
     blocks: cut_blocks(frame, flip),
     transparent,
+    visible_count: groups.sum(group => Int(group.points.size)),
     groups,
-    visible_count: frame.visible_count,
+    frame: proof_only(frame),
+    flip: proof_only(flip),
   }
 }
 
 fn cut_blocks(frame: Frame, flip: Flip) -> List<Block> {
+  claim every block in result { is_block_of(frame, flip, block) }
+
   width = frame.box.width.ceil_div(blocks_across)
   height = frame.box.height.ceil_div(blocks_across)
   whole = Rect { ..frame.box, x: 0, y: 0 }
   List.filled_by(blocks_across * blocks_across, at => {
     corner = Point { x: at % blocks_across * width, y: at / blocks_across * height }
     area = Rect { x: corner.x, y: corner.y, width, height }.intersection(whole)
-    var visible_count = 0
-    for y in area.y..area.y + area.height {
-      for x in area.x..area.x + area.width {
-        visible_count += Int(frame.at(flip, x, y) is not none)
-      }
-    }
-
-    Block { area, visible_count }
+    Block { area, visible_count: count_visible(frame, flip, area) }
   })
+}
+
+fn count_visible(frame: Frame, flip: Flip, area: Rect) -> Int {
+  claim result
+    == total(area.x, area.y, area.width, area.height, (x, y) => visible(frame, flip, x, y))
+
+  var count = 0
+  for y in area.y..area.y + area.height {
+    for x in area.x..area.x + area.width {
+      invariant count
+        == total(area.x, area.y, area.width, y - area.y, (i, j) => visible(frame, flip, i, j))
+          + row_total(area.x, y, x - area.x, (i, j) => visible(frame, flip, i, j))
+
+      count += Int(frame.at(flip, x, y) is not none)
+    }
+  }
+
+  count
 }
 
 // Keeps its lists from one place to the next, so that rejecting a place allocates nothing.
 pub type Scorer {
-  index: read SheetIndex,
+  pub readonly index: read SheetIndex,
   counts: List<Int>,    // for each slot, and all 0 between groups
   counted: List<Slot>,  // the slots whose count isn't 0
   tallies: List<Tally>,
 }
+  claim @counted.is_empty() and every count in @counts { count == 0 }
 
 pub fn Scorer.new(index: SheetIndex) -> Scorer {
+  claim identical(result.index, index)
+
   Scorer { index, counts: List.filled(index.slot_count(), 0), counted: [], tallies: [] }
 }
 
 // Returns none if more than `limit` pixels differ.
-pub fn Scorer.score(edit self, pattern: Pattern, x: Int, y: Int, limit: Int) -> Score? {
+pub fn Scorer.score(edit self, pattern: Pattern, x: Offset, y: Offset, limit: Int) -> Score? {
+  spec sheet = (old @index).sheet
+  spec placement = Placement { x, y, flip: pattern.flip }
+  spec is_exact = is_copy(pattern.frame, sheet, placement)
+  claim identical(@index, old @index)
+  claim if is_exact and limit >= 0 { result is some(score) and score.change_count == 0 }
+  claim if result is some(score) { score.change_count <= limit and (limit > 0 or is_exact) }
+
   // Each pixel that a block has too many or too few is a change.
   var outline_changes = 0
   for block in pattern.blocks {
+    invariant outline_changes >= 0 and (outline_changes == 0 or not is_exact)
+
     in_sheet = @index.visible_count(Rect { ..block.area, x: x + block.area.x, y: y + block.area.y })
+    prove if is_exact { in_sheet == block.visible_count } by {
+      copy_fills_block(pattern.frame, sheet, placement, block)
+    }
+
     outline_changes += (in_sheet - block.visible_count).abs()
     if outline_changes > limit { return none }
   }
 
   var added = 0
-  for point in pattern.transparent {
+  for at, point in pattern.transparent {
+    invariant added >= 0
+    invariant (added == 0)
+      == every done in pattern.transparent[..at] { under(sheet, placement, done) is none }
+
     added += Int(@index.slot_at(x + point.x, y + point.y) != 0)
     if added > limit { return none }
   }
 
   @tallies.clear()
   var slack = limit - added
-  for (color, points) in pattern.groups {
-    slack -= @tally_group(color, points, x, y, slack)
+  for at, group in pattern.groups {
+    invariant identical(@index, old @index)
+    invariant slack <= limit - added
+    invariant if is_exact or limit == 0 {
+      slack == limit and are_whole_groups(@tallies, pattern.groups[..at], sheet, x, y)
+    }
+
+    prove if is_exact { is_solid(group.points, sheet, x, y) }
+    slack -= @tally_group(group, x, y, slack)
     if slack < 0 { return none }
   }
 
   pairs = recoloring.best_pairs(@tallies)
+  prove if is_exact or limit == 0 {
+    (pixels_in(pairs) >= pattern.visible_count) == is_exact
+      and pixels_in(pairs) <= pattern.visible_count
+  } by {
+    tallies_show_copy(pattern, sheet, placement, @tallies, pairs)
+  }
+
   change_count = added + pattern.visible_count - pairs.sum(pair => Int(pair.count))
   if change_count > limit { return none }
   Score { change_count, swap_count: pairs.count(pair => pair.source != pair.target) }
@@ -100,16 +214,33 @@ pub fn Scorer.score(edit self, pattern: Pattern, x: Int, y: Int, limit: Int) -> 
 
 // A frame's color can become only one of the sheet's, so at least the pixels that don't have the
 // commonest are changed. Returns how many those are, but stops counting once they're over `slack`.
-inline fn Scorer.tally_group(
-  edit self,
-  source: Color,
-  points: [Point],
-  x: Int,
-  y: Int,
-  slack: Int,
-) -> Int {
+inline fn Scorer.tally_group(edit self, group: Group, x: Offset, y: Offset, slack: Int) -> Int {
+  proved require not group.points.is_empty()
+  claim identical(@index, old @index)
+  claim result >= 0
+  claim if slack >= 0 { (result == 0) == is_solid(group.points, @index.sheet, x, y) }
+  claim if slack >= 0 and result == 0 {
+    @tallies.size == (old @tallies).size + 1
+      and (old @tallies).is_prefix_of(@tallies)
+      and is_whole_group(@tallies[@tallies.size - 1], group, @index.sheet, x, y)
+  }
+
   var seen = 0, commonest = 0
-  for point in points {
+  for at, point in group.points {
+    invariant seen == at and 0 <= commonest <= seen
+    invariant every slot, count in @counts {
+      0 <= count <= commonest and (count == 0 or any each in @counted { each == slot })
+    }
+
+    invariant at > 0 or @counted.is_empty()
+    invariant at == 0 or (seen == commonest) == is_solid(group.points[..at], @index.sheet, x, y)
+    invariant if at > 0 and seen == commonest {
+      @counted.size == 1
+        and @counts.get(@counted[0]) == seen
+        and @index.pixel_of(@counted[0])
+          == @index.sheet.pixel(x + group.points[0].x, y + group.points[0].y)
+    }
+
     slot = @index.slot_at(x + point.x, y + point.y)
     if slot != 0 {
       if @counts[slot] == 0 { @counted.push(slot) }
@@ -121,9 +252,20 @@ inline fn Scorer.tally_group(
     if seen - commonest > slack { break }
   }
 
-  for slot in @counted {
+  spec counts = @counts
+  for at, slot in @counted {
+    invariant every i, count in @counts {
+      count == 0 or any each in @counted[at..] { each == i }
+    }
+
+    invariant @tallies.size == (old @tallies).size + at and (old @tallies).is_prefix_of(@tallies)
+    invariant at > 0 or @counts == counts
+    invariant if at > 0 and seen == commonest and slack >= 0 {
+      is_whole_group(@tallies[@tallies.size - 1], group, @index.sheet, x, y)
+    }
+
     @tallies.push(Tally {
-      source,
+      source: group.color,
       target: @index.color(slot),
       count: replace(edit @counts[slot], 0),
     })

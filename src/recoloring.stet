@@ -65,6 +65,7 @@ pub fn Recoloring.swaps(self) -> List<(Color, Color)> {
 // choices, it keeps the most colors as they are. Each pair of colors may have only one tally.
 pub fn best_pairs(tallies: [Tally]) -> List<Tally> {
   claim is_one_to_one(result)
+  claim every pair in result { tallies.has(pair) }
   claim if is_uncontested(tallies) { result == tallies }
 
   clear = clear_pairs(tallies)
@@ -83,6 +84,7 @@ pub fn best_pairs(tallies: [Tally]) -> List<Tally> {
 // everything, and spares the cubic search.
 fn clear_pairs(tallies: [Tally]) -> List<Tally> {
   claim is_one_to_one(result)
+  claim every pair in result { tallies.has(pair) }
   claim if is_uncontested(tallies) { result == tallies }
 
   by_source = totals(tallies, tally => tally.source)
@@ -181,4 +183,20 @@ fn solve_assignment(tallies: [Tally]) -> List<Tally> {
   }
 
   by_target.values()
+}
+
+pub spec fn pixels_in(tallies: [Tally]) -> Int { tallies.sum(tally => Int(tally.count)) }
+
+// Pairs explain at most the tallies' pixels, and fall short by any tally that they leave out.
+pub proof fn pairs_are_part(pairs: [Tally], tallies: [Tally]) {
+  require is_one_to_one(pairs), every pair in pairs { tallies.has(pair) }
+  decreases pairs.size
+  claim pixels_in(pairs) <= pixels_in(tallies)
+  claim every tally in tallies {
+    pairs.has(tally) or pixels_in(pairs) + tally.count <= pixels_in(tallies)
+  }
+
+  if pairs.last() is some(last) and tallies.find(last) is some(at) {
+    pairs_are_part(pairs[..pairs.size - 1], tallies.without(at))
+  }
 }

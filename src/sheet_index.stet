@@ -96,10 +96,18 @@ pub fn SheetIndex.new(sheet: Grid, coverage: Coverage) -> SheetIndex {
 
 pub fn SheetIndex.slot_count(self) -> Int { @colors.size + 1 }
 
-pub fn SheetIndex.color(self, slot: Slot) -> Color { @colors[slot - 1] }
+pub fn SheetIndex.color(self, slot: Slot) -> Color {
+  claim result == @pixel_of(slot)
+
+  @colors[slot - 1]
+}
 
 pub inline fn SheetIndex.slot_at(self, x: Int, y: Int) -> Slot {
   claim @pixel_of(result) == @sheet.pixel(x, y)
+  claim every other: Slot {
+    result == 0 or other == result or @pixel_of(other) != @pixel_of(result)
+  }
+
   claim (result == 0) == (@sheet.pixel(x, y) is none)
 
   if 0 <= x < @width and 0 <= y < @height { @slots[y * @width + x] } else { 0 }

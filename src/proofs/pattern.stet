@@ -1,0 +1,122 @@
+// Why a score of no changes means a copy, and a copy always gets that score.
+part of pattern
+
+// The sheet has one and the same color under all of the points.
+spec fn is_solid(points: [Point], sheet: Grid, x: Int, y: Int) -> Bool {
+  points.first() is some(first)
+    and sheet.pixel(x + first.x, y + first.y) is not none
+    and every point in points {
+      sheet.pixel(x + point.x, y + point.y) == sheet.pixel(x + first.x, y + first.y)
+    }
+}
+
+// The whole group landed on the tally's target.
+spec fn is_whole_group(tally: Tally, group: Group, sheet: Grid, x: Int, y: Int) -> Bool {
+  tally.source == group.color
+    and tally.count == group.points.size
+    and every point in group.points { sheet.pixel(x + point.x, y + point.y) == tally.target }
+}
+
+spec fn are_whole_groups(tallies: [Tally], groups: [Group], sheet: Grid, x: Int, y: Int) -> Bool {
+  tallies.size == groups.size
+    and every at, group in groups { is_whole_group(tallies[at], group, sheet, x, y) }
+}
+
+proof fn copy_fills_block(frame: Frame, sheet: Grid, placement: Placement, block: Block) {
+  require is_copy(frame, sheet, placement), is_block_of(frame, placement.flip, block)
+  claim block.visible_count == sheet.visible_in(
+    placement.x + block.area.x,
+    placement.y + block.area.y,
+    block.area.width,
+    block.area.height,
+  )
+
+  area = block.area
+  left = placement.x + area.x
+  top = placement.y + area.y
+  prove every y in top..top + area.height {
+    every x in left..left + area.width {
+      sheet.visible(x, y) == visible(frame, placement.flip, x - placement.x, y - placement.y)
+    }
+  } by {
+    prove frame.spans(Point { x: x - placement.x, y: y - placement.y })
+  }
+
+  same_total(
+    area.width,
+    area.height,
+    area.x,
+    area.y,
+    (x, y) => visible(frame, placement.flip, x, y),
+    left,
+    top,
+    (x, y) => sheet.visible(x, y),
+    false,
+    false,
+  )
+}
+
+// Once each group is known to land on one color, all that can spoil a copy is that two share it.
+proof fn tallies_show_copy(
+  pattern: Pattern,
+  sheet: Grid,
+  placement: Placement,
+  tallies: [Tally],
+  pairs: [Tally],
+) {
+  require every point in pattern.transparent { under(sheet, placement, point) is none }
+  require placement.flip == pattern.flip
+  require are_whole_groups(tallies, pattern.groups, sheet, placement.x, placement.y)
+  require recoloring.is_one_to_one(pairs), every pair in pairs { tallies.has(pair) }
+  require if recoloring.is_uncontested(tallies) { pairs == tallies }
+  claim pixels_in(pairs) <= pattern.visible_count
+  claim (pixels_in(pairs) == pattern.visible_count) == is_copy(pattern.frame, sheet, placement)
+
+  recoloring.pairs_are_part(pairs, tallies)
+  whole_groups_have_every_pixel(tallies, pattern.groups, sheet, placement.x, placement.y)
+  prove every tally in tallies { tally.count > 0 }
+  if is_copy(pattern.frame, sheet, placement) {
+    prove every i, a in tallies {
+      every j, b in tallies { i == j or a.target != b.target }
+    } by {
+      prove under(sheet, placement, pattern.groups[i].points[0]) == a.target
+      prove under(sheet, placement, pattern.groups[j].points[0]) == b.target
+    }
+
+    prove recoloring.is_uncontested(tallies)
+  }
+
+  if pixels_in(pairs) == pattern.visible_count {
+    prove every tally in tallies { pairs.has(tally) }
+    prove recoloring.is_one_to_one(tallies)
+    prove every point: Point {
+      if pattern.frame.spans(point) and pattern.frame.pixel(pattern.flip, point) is some(color) {
+        any tally in tallies {
+          tally.source == color and under(sheet, placement, point) == tally.target
+        }
+      }
+    }
+  }
+}
+
+proof fn whole_groups_have_every_pixel(
+  tallies: [Tally],
+  groups: [Group],
+  sheet: Grid,
+  x: Int,
+  y: Int,
+) {
+  require are_whole_groups(tallies, groups, sheet, x, y)
+  decreases groups.size
+  claim pixels_in(tallies) == groups.sum(group => Int(group.points.size))
+
+  if groups.size > 0 {
+    whole_groups_have_every_pixel(
+      tallies[..tallies.size - 1],
+      groups[..groups.size - 1],
+      sheet,
+      x,
+      y,
+    )
+  }
+}
