@@ -36,6 +36,10 @@ pub spec fn is_copy(frame: Frame, sheet: Grid, placement: Placement) -> Bool {
   }
 }
 
+pub spec fn has_copy(frame: Frame, sheet: Grid) -> Bool {
+  any placement: Placement { is_copy(frame, sheet, placement) }
+}
+
 // The sheet's pixel under a point of the trimmed and flipped frame.
 pub spec fn under(sheet: Grid, placement: Placement, point: Point) -> Pixel {
   sheet.pixel(placement.x + point.x, placement.y + point.y)

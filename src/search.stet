@@ -1,8 +1,11 @@
 // Finds the places in the sheet where one frame could be.
-import ./comparison { Placement }
+part proofs/search
+
+import ./comparison { Placement, has_copy, is_copy }
 import ./coverage { Coverage, FrameId }
 import ./frame { Frame }
 import ./geometry { Flip, Rect }
+import ./grid { Grid }
 import ./pattern { Pattern, Scorer }
 import ./sheet_index { SheetIndex }
 
@@ -41,6 +44,8 @@ fn spare_changes(frame: Frame) -> Int { (frame.detail - min_detail).floor_div(si
 
 // Returns the frames that already hold the sheet's pixels under this frame's, once for each pixel.
 pub fn holders_under(frame: Frame, placement: Placement, coverage: Coverage) -> List<FrameId> {
+  claim every sheet: Grid { result.is_empty() or not coverage.is_untouched(sheet) }
+
   var holders = List<FrameId>()
   for y in 0..frame.box.height {
     for x in 0..frame.box.width {
@@ -67,12 +72,40 @@ pub fn find(
   wants_doubtful: Bool = true,
 ) -> List<Candidate> {
   require allowance < frame.visible_count
+  claim if allowance == 0 {
+    every candidate in result { is_copy(frame, index.sheet, candidate.placement) }
+  }
+
+  // While nothing is taken, none of the shortcuts can lose a frame that's there exactly.
+  claim if wants_doubtful and is_fresh(index, coverage) and has_copy(frame, index.sheet) {
+    not result.is_empty()
+  }
 
   var search = Search(frame, index, coverage, allowance, wants_doubtful)
-  for y in 1 - frame.box.height..index.height { search.scan_row(y) }
+  prove every placement: Placement {
+    if is_copy(frame, index.sheet, placement) { -frame.box.height < placement.y < index.height }
+  } by {
+    comparison.copy_overlaps_sheet(frame, index.sheet, placement)
+  }
+
+  for y in 1 - frame.box.height..index.height {
+    invariant search.is_for(frame, index, coverage, allowance)
+    invariant if wants_doubtful and is_fresh(index, coverage) {
+      search.is_open()
+        and every placement: Placement { placement.y >= y or search.is_done_with(placement) }
+    }
+
+    search.scan_row(y)
+  }
+
   var candidates = take search.candidates
   if search.best_doubtful is some(best) { candidates.push(best) }
   candidates.sorted_by(candidate => candidate.rank(frame))
+}
+
+// No pixel is held, or was when the index was made.
+pub spec fn is_fresh(index: SheetIndex, coverage: Coverage) -> Bool {
+  index.is_all_free() and coverage.is_untouched(index.sheet)
 }
 
 // Returns the best doubtful place that's left, once `lost` and all better ones no longer fit.
@@ -83,6 +116,8 @@ pub fn find_after(
   coverage: Coverage,
   allowance: Size,
 ) -> Candidate? {
+  claim if allowance == 0 and result is some(next) { is_copy(frame, index.sheet, next.placement) }
+
   // Many flat tiles can lose one place after another, so this usually has to stop within a few
   // rows.
   var search = Search(frame, index, coverage, allowance, wants_doubtful: true)
@@ -113,6 +148,15 @@ type Search {
   candidates: List<Candidate> = [],  // those that aren't doubtful
   best_doubtful: Candidate? = none,
 }
+  claim identical(@scorer.index, @index) and @doubtful_limit <= @allowance
+  claim @patterns.size == Flip.all.size
+  claim every at, pattern in @patterns {
+    identical(pattern.frame, @frame) and Int(pattern.flip) == at
+  }
+  claim if @allowance == 0 {
+    (every candidate in @candidates { is_copy(@frame, @index.sheet, candidate.placement) })
+      and not (@best_doubtful is some(best) and not is_copy(@frame, @index.sheet, best.placement))
+  }
 
 fn Search.new(
   frame: Frame,
@@ -134,8 +178,28 @@ fn Search.new(
 
 // Tries the areas that have about as many pixels as the frame, which no flip or recoloring changes.
 fn Search.scan_row(edit self, y: Int) {
+  claim @follows(old self)
+  claim if (old self).is_open() {
+    every placement: Placement { placement.y != y or @is_done_with(placement) }
+  }
+
+  prove every placement: Placement {
+    if @frame.visible_count > 0 and is_copy(@frame, @index.sheet, placement) {
+      -@frame.box.width < placement.x < @index.width
+    }
+  } by {
+    comparison.copy_overlaps_sheet(@frame, @index.sheet, placement)
+  }
+
   var x = 1 - @frame.box.width
   while x < @index.width {
+    invariant @follows(old self)
+    invariant if (old self).is_open() {
+      every placement: Placement {
+        placement.y != y or placement.x >= x or @is_done_with(placement)
+      }
+    }
+
     area = Rect { ..@frame.box, x, y }
     shortfall = @frame.visible_count - @index.free_count(area)
     surplus = @index.visible_count(area) - @frame.visible_count
@@ -143,18 +207,58 @@ fn Search.scan_row(edit self, y: Int) {
     if gap <= 0 { @try_area(area) }
 
     // A step to the right changes each count by at most one column's worth.
-    x += if gap <= area.height { 1 } else { gap.ceil_div(area.height) }
+    step = if gap <= area.height { 1 } else { gap.ceil_div(area.height) }
+    prove every placement: Placement {
+      if (old self).is_open()
+          and placement.y == y
+          and x <= placement.x < x + step
+          and is_copy(@frame, @index.sheet, placement) {
+        placement.x == x and gap <= 0
+      }
+    } by {
+      copy_is_no_nearer(@frame, @index.sheet, placement, x)
+    }
+
+    x += step
   }
 }
 
 inline fn Search.try_area(edit self, area: Rect) {
+  proved require area.width == @frame.box.width and area.height == @frame.box.height
+  claim @follows(old self)
+  claim if (old self).is_open() {
+    every placement: Placement {
+      placement.x != area.x or placement.y != area.y or @is_done_with(placement)
+    }
+  }
+
+  prove every placement: Placement {
+    if placement.x == area.x
+        and placement.y == area.y
+        and is_copy(@frame, @index.sheet, placement) {
+      @index.sheet.detail_in(area.x, area.y, area.width, area.height) == @frame.detail
+    }
+  } by {
+    comparison.copy_has_same_counts(@frame, @index.sheet, placement)
+  }
+
   stands_alone = @index.visible_count(area.grown(1)) == @index.visible_count(area)
   sure_limit = if stands_alone { @allowance } else { min(@allowance, spare_changes(@frame)) }
   limit = max(sure_limit, @doubtful_limit)
   if (@index.detail(area) - @frame.detail).abs() > sides * limit { return }
 
-  for flip in Flip.all {
-    score = @scorer.score(@patterns[Int(flip)], area.x, area.y, limit) else continue
+  for at, flip in Flip.all {
+    invariant @follows(old self)
+    invariant if (old self).is_open() {
+      every placement: Placement {
+        placement.x != area.x
+          or placement.y != area.y
+          or Int(placement.flip) >= at
+          or @is_done_with(placement)
+      }
+    }
+
+    score = @scorer.score(@patterns[at], area.x, area.y, limit) else continue
     @consider(Candidate {
       placement: Placement { x: area.x, y: area.y, flip },
       change_count: score.change_count,
@@ -165,6 +269,10 @@ inline fn Search.try_area(edit self, area: Rect) {
 }
 
 fn Search.consider(edit self, candidate: Candidate) {
+  proved require @allowance > 0 or is_copy(@frame, @index.sheet, candidate.placement)
+  claim @follows(old self)
+  claim if (old self).is_open() and candidate.change_count == 0 { @has_found() }
+
   is_beaten = @best_doubtful is some(best) and best.rank(@frame) < candidate.rank(@frame)
   if is_beaten or not candidate.fits(@frame, @coverage, @allowance) { return }
   if candidate.is_doubtful {

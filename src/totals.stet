@@ -82,6 +82,14 @@ proof fn same_row_total(
   }
 }
 
+pub proof fn empty_total(x: Int, y: Int, width: Int, height: Int, value: fn(Int, Int) -> Int) {
+  require every row in y..y + height {
+    every column in x..x + width { value(column, row) == 0 }
+  }
+
+  claim total(x, y, width, height, value) == 0
+}
+
 // Margins where every value is 0 add nothing.
 pub proof fn trimmed_total(
   outer_width: Int,
@@ -139,6 +147,41 @@ proof fn trimmed_row_total(
       if is_margin { width } else { width - 1 },
       value,
     )
+  }
+}
+
+// Each step to the right changes a count by at most one column's worth.
+pub proof fn slid_total(
+  x: Int,
+  y: Int,
+  width: Int,
+  height: Int,
+  steps: Int,
+  value: fn(Int, Int) -> Int,
+) {
+  require steps >= 0, height >= 0
+  require every row in y..y + height {
+    every column in x..x + width + steps { 0 <= value(column, row) <= 1 }
+  }
+
+  decreases height
+  claim (total(x + steps, y, width, height, value) - total(x, y, width, height, value)).abs()
+    <= steps * height
+
+  if height > 0 {
+    slid_total(x, y, width, height - 1, steps, value)
+    slid_row_total(x, y + height - 1, width, steps, value)
+  }
+}
+
+proof fn slid_row_total(x: Int, y: Int, width: Int, steps: Int, value: fn(Int, Int) -> Int) {
+  require steps >= 0, every column in x..x + width + steps { 0 <= value(column, y) <= 1 }
+  decreases steps
+  claim (row_total(x + steps, y, width, value) - row_total(x, y, width, value)).abs() <= steps
+
+  if steps > 0 and width > 0 {
+    slid_row_total(x, y, width, steps - 1, value)
+    first_column(x + steps - 1, y, width, value)
   }
 }
 

@@ -103,6 +103,25 @@ pub proof fn copy_has_same_counts(frame: Frame, sheet: Grid, placement: Placemen
   )
 }
 
+// A copy of a frame that isn't blank has a pixel in the sheet.
+pub proof fn copy_overlaps_sheet(frame: Frame, sheet: Grid, placement: Placement) {
+  require is_copy(frame, sheet, placement), frame.visible_count > 0
+  claim -frame.box.width < placement.x < sheet.width
+    and -frame.box.height < placement.y < sheet.height()
+
+  copy_has_same_counts(frame, sheet, placement)
+  if not (-frame.box.width < placement.x < sheet.width
+      and -frame.box.height < placement.y < sheet.height()) {
+    totals.empty_total(
+      placement.x,
+      placement.y,
+      frame.box.width,
+      frame.box.height,
+      (x, y) => sheet.visible(x, y),
+    )
+  }
+}
+
 proof fn copy_keeps_pair(frame: Frame, sheet: Grid, placement: Placement, a: Point, b: Point) {
   require is_copy(frame, sheet, placement), frame.spans(a), frame.spans(b)
   claim (frame.pixel(placement.flip, a) is none) == (under(sheet, placement, a) is none)

@@ -1,0 +1,53 @@
+// The terms for proving that a search can't pass over every copy of its frame.
+part of search
+
+import ../totals
+
+spec fn Search.is_for(
+  self,
+  frame: Frame,
+  index: SheetIndex,
+  coverage: Coverage,
+  allowance: Int,
+) -> Bool {
+  identical(@frame, frame)
+    and identical(@index, index)
+    and identical(@coverage, coverage)
+    and @allowance == allowance
+}
+
+// It would take any copy that it came to.
+spec fn Search.is_open(self) -> Bool {
+  @frame.visible_count > 0 and @doubtful_limit >= 0 and is_fresh(@index, @coverage)
+}
+
+spec fn Search.has_found(self) -> Bool { not @candidates.is_empty() or @best_doubtful is not none }
+
+spec fn Search.is_done_with(self, placement: Placement) -> Bool {
+  @has_found() or not is_copy(@frame, @index.sheet, placement)
+}
+
+// It's a later state of the same search.
+spec fn Search.follows(self, earlier: Search) -> Bool {
+  @is_for(earlier.frame, earlier.index, earlier.coverage, earlier.allowance)
+    and (@doubtful_limit >= 0 or earlier.doubtful_limit < 0)
+    and (@has_found() or not earlier.has_found())
+}
+
+// An area whose count is far off is many steps from any copy to its right.
+proof fn copy_is_no_nearer(frame: Frame, sheet: Grid, placement: Placement, left: Int) {
+  require is_copy(frame, sheet, placement), left <= placement.x
+  claim (
+    sheet.visible_in(left, placement.y, frame.box.width, frame.box.height) - frame.visible_count
+  ).abs() <= (placement.x - left) * frame.box.height
+
+  comparison.copy_has_same_counts(frame, sheet, placement)
+  totals.slid_total(
+    left,
+    placement.y,
+    frame.box.width,
+    frame.box.height,
+    placement.x - left,
+    (x, y) => sheet.visible(x, y),
+  )
+}
