@@ -40,6 +40,19 @@ pub spec fn has_copy(frame: Frame, sheet: Grid) -> Bool {
   any placement: Placement { is_copy(frame, sheet, placement) }
 }
 
+// The match is what laying this frame on this sheet shows, as `compare`'s claims say.
+pub spec fn Match.is_true_of(self, frame: Frame, sheet: Grid) -> Bool {
+  any placement: Placement {
+    @flip == placement.flip
+      and @area
+        == Rect { x: placement.x, y: placement.y, width: frame.box.width, height: frame.box.height }
+      and @changes.is_empty() == is_copy(frame, sheet, placement)
+      and every point: Point {
+        @changes.has(point) == differs(frame, sheet, placement, @recoloring, point)
+      }
+  }
+}
+
 // The sheet's pixel under a point of the trimmed and flipped frame.
 pub spec fn under(sheet: Grid, placement: Placement, point: Point) -> Pixel {
   sheet.pixel(placement.x + point.x, placement.y + point.y)
@@ -57,6 +70,8 @@ pub fn compare(frame: Frame, sheet: Grid, placement: Placement) -> Match {
 
   // A copy is never taken for a near match, nor a near match for a copy.
   claim result.is_exact() == is_copy(frame, sheet, placement)
+
+  claim result.is_true_of(frame, sheet)
 
   // The spec's promise, stated for the untrimmed frame as the artist drew it.
   claim if result.is_exact() {

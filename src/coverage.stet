@@ -45,6 +45,14 @@ pub spec fn Coverage.is_untouched(self, sheet: Grid) -> Bool {
   }
 }
 
+pub spec fn Coverage.keeps_holders(self, earlier: Coverage) -> Bool {
+  every y: Int {
+    every x: Int {
+      earlier.cell(x, y) is :free or @cell(x, y) == earlier.cell(x, y)
+    }
+  }
+}
+
 spec fn first_cell(sheet: Grid, x: Int, y: Int) -> Cell {
   if sheet.pixel(x, y) is none { :empty } else { :free }
 }
@@ -67,8 +75,12 @@ pub fn Coverage.holder(self, x: Int, y: Int) -> FrameId? {
 
 // Gives the frame the visible pixels in the area. One that's already held stays with its holder.
 pub fn Coverage.hold(edit self, area: Rect, frame: FrameId) {
+  claim @keeps_holders(old self)
+
   for y in area.y..area.y + area.height {
     for x in area.x..area.x + area.width {
+      invariant @keeps_holders(old self)
+
       if @is_free(x, y) { @cells[y * @width + x] = :held(frame) }
     }
   }

@@ -1,6 +1,8 @@
 // Decides which frame gets which place in the sheet.
+part proofs/survey
+
 import parallel
-import ./comparison { Match }
+import ./comparison { Match, has_copy, is_copy }
 import ./coverage { Coverage, FrameId, Region }
 import ./frame { Frame }
 import ./geometry { Rect }
@@ -30,7 +32,39 @@ pub data Survey {
   regions: List<Region>,      // the rest of the art with no source
 }
 
+spec fn Finding.is_true_of(self, frames: [Frame], sheet: Grid) -> Bool {
+  frames.get(@frame) is some(frame) and @found.is_true_of(frame, sheet)
+}
+
+// A frame that's called exact has a place, and no changes in any of its places.
+spec fn Outcome.is_true_of(self, id: Int, frames: [Frame], sheet: Grid) -> Bool {
+  frame = frames.get(id) else return false
+  (self is :blank) == (frame.visible_count == 0) and match self {
+    :blank | :missing(none) => true
+    :exact(findings) => has_copy(frame, sheet)
+      and not findings.is_empty()
+      and every finding in findings {
+        finding.frame == id
+          and finding.is_true_of(frames, sheet)
+          and finding.found.changes.is_empty()
+      }
+    :near(finding) | :missing(some(finding)) =>
+      finding.frame == id and finding.is_true_of(frames, sheet) and not has_copy(frame, sheet)
+  }
+}
+
 pub fn Survey.new(sheet: Grid, frames: [Frame], tolerance: Percent) -> Survey {
+  claim result.outcomes.size == frames.size
+
+  // A frame is called exact just when it's somewhere in the sheet exactly, whatever the other
+  // frames and the tolerance are.
+  claim every at, outcome in result.outcomes {
+    (outcome is :exact(_)) == (frames[at].visible_count > 0 and has_copy(frames[at], sheet))
+  }
+
+  claim every at, outcome in result.outcomes { outcome.is_true_of(at, frames, sheet) }
+  claim every lookalike in result.lookalikes { lookalike.is_true_of(frames, sheet) }
+
   var board = Board {
     sheet,
     frames,
@@ -63,6 +97,10 @@ type Board {
   outcomes: List<Outcome>,
   lookalikes: List<Finding>,
 }
+  claim identical(@whole_sheet.sheet, @sheet) and @whole_sheet.is_all_free()
+  claim @outcomes.size == @frames.size
+  claim every at, outcome in @outcomes { outcome.is_true_of(at, @frames, @sheet) }
+  claim every lookalike in @lookalikes { lookalike.is_true_of(@frames, @sheet) }
 
 // The places that one frame could have, best first.
 data Wishes { frame: FrameId, allowance: Size, candidates: List<Candidate> }
@@ -70,15 +108,41 @@ data Wishes { frame: FrameId, allowance: Size, candidates: List<Candidate> }
 data Bid { frame: FrameId, allowance: Size, candidate: Candidate }
 
 fn Board.place_exact_matches(edit self) {
+  proved require @coverage.is_untouched(@sheet)
+  claim @follows(old self) and @has_every_copy()
+
   // Large frames go first, so that a small one can't take a piece out of them.
   all_wishes = @search(@missing_frames(), @whole_sheet, @coverage, 0)
     .sorted_by(wishes => -@frames[wishes.frame].visible_count)
-  for group in all_wishes.chunks_by(wishes => @frames[wishes.frame].visible_count) {
+  groups = all_wishes.chunks_by(wishes => @frames[wishes.frame].visible_count)
+  prove every at, outcome in @outcomes {
+    if outcome is :missing(_) and has_copy(@frames[at], @sheet) {
+      any wishes in all_wishes { wishes.frame == at and not wishes.candidates.is_empty() }
+    }
+  }
+
+  prove every wishes in all_wishes {
+    any group in groups { group.has(wishes) }
+  }
+
+  for at, group in groups {
+    invariant @follows(old self)
+    invariant every done in groups[..at] {
+      every wishes in done { @has_served(wishes) }
+    }
+
     @settle(group)
 
     // An exact match is reported even if it has to be shared, as when a sheet keeps only one of two
     // mirrored frames.
-    for wishes in group {
+    for within, wishes in group {
+      invariant @follows(old self)
+      invariant every done in groups[..at] {
+        every earlier in done { @has_served(earlier) }
+      }
+
+      invariant every earlier in group[..within] { @has_served(earlier) }
+
       if @is_missing(wishes.frame) and wishes.candidates.first() is some(best) {
         @accept(wishes.frame, best)
       }
@@ -87,11 +151,18 @@ fn Board.place_exact_matches(edit self) {
 }
 
 fn Board.place_near_matches(edit self, tolerance: Percent) {
+  proved require @has_every_copy()
+
+  // No exact match loses a place or a pixel to a near one.
+  claim @follows(old self) and @has_every_copy()
+
   frames = @frame_ids().filter(frame => allowance(@frames[frame], tolerance) > 0)
   @settle(@search(frames, SheetIndex(@sheet, @coverage), @coverage, tolerance))
 
   // For the frames that are still missing, look again as if nothing were taken.
   for wishes in @search(@missing_frames(), @whole_sheet, Coverage(@sheet), tolerance) {
+    invariant @follows(old self) and @has_every_copy()
+
     best = wishes.candidates.first() else continue
     tie = wishes.candidates.first_where(candidate => @ties_with_holder(wishes.frame, candidate))
     finding = @examine(wishes.frame, tie else best)
@@ -115,7 +186,14 @@ fn Board.frame_ids(self) -> List<FrameId> { List.filled_by(@frames.size, at => F
 
 fn Board.is_missing(self, frame: FrameId) -> Bool { @outcomes[frame] is :missing(_) }
 
-fn Board.missing_frames(self) -> List<FrameId> { @frame_ids().filter(frame => @is_missing(frame)) }
+fn Board.missing_frames(self) -> List<FrameId> {
+  claim every frame in result { @outcomes.get(frame) is some(:missing(_)) }
+  claim every at, outcome in @outcomes {
+    outcome is not :missing(_) or any frame in result { frame == at }
+  }
+
+  @frame_ids().filter(frame => @is_missing(frame))
+}
 
 fn Board.search(
   self,
@@ -124,6 +202,20 @@ fn Board.search(
   coverage: Coverage,
   tolerance: Percent,
 ) -> List<Wishes> {
+  proved require identical(index.sheet, @sheet)
+  claim result.size == frames.size and every at, wishes in result { wishes.frame == frames[at] }
+  claim if tolerance == 0 {
+    every wishes in result { @are_copies(wishes) }
+  }
+
+  claim if search.is_fresh(index, coverage) {
+    every wishes in result {
+      not (@outcomes.get(wishes.frame) is some(:missing(_))
+        and has_copy(@frames[wishes.frame], @sheet)
+        and wishes.candidates.is_empty())
+    }
+  }
+
   parallel.map(frames, frame => {
     allowed = allowance(@frames[frame], tolerance)
     candidates =
@@ -134,6 +226,9 @@ fn Board.search(
 
 // Grants the best bids first. Every frame gets a chance at one place before any gets a second.
 fn Board.settle(edit self, all_wishes: [Wishes]) {
+  proved require @has_every_copy() or every wishes in all_wishes { @are_copies(wishes) }
+  claim @follows(old self)
+
   var bids = all_wishes.flat_map(wishes => wishes.candidates.map(candidate => {
     Bid { frame: wishes.frame, allowance: wishes.allowance, candidate }
   }))
@@ -141,6 +236,10 @@ fn Board.settle(edit self, all_wishes: [Wishes]) {
   bids.sort_by(bid => @rank(bid))
   var queue = bids.reversed()
   while queue.pop() is some(bid) {
+    invariant @follows(old self)
+    invariant (old self).has_every_copy()
+      or every waiting in queue { (old self).is_for_copy(waiting) }
+
     if not @is_missing(bid.frame) { continue }
     if @fits(bid) {
       @accept(bid.frame, bid.candidate)
@@ -150,6 +249,8 @@ fn Board.settle(edit self, all_wishes: [Wishes]) {
   }
 
   for bid in bids {
+    invariant @follows(old self)
+
     if not bid.candidate.is_doubtful and @fits(bid) { @accept(bid.frame, bid.candidate) }
   }
 }
@@ -164,6 +265,8 @@ fn Board.fits(self, bid: Bid) -> Bool {
 
 // The search kept only one doubtful place, so once that's taken, there may be others.
 fn Board.next_best(self, bid: Bid) -> Bid? {
+  claim if @is_for_copy(bid) and result is some(next) { @is_for_copy(next) }
+
   if not bid.candidate.is_doubtful { return none }
   candidate =
     try search.find_after(bid.candidate, @frames[bid.frame], @whole_sheet, @coverage, bid.allowance)
@@ -181,6 +284,9 @@ fn Board.examine(self, frame: FrameId, candidate: Candidate) -> Finding {
 }
 
 fn Board.accept(edit self, frame: FrameId, candidate: Candidate) {
+  proved require @has_every_copy() or @is_copy_of(frame, candidate)
+  claim @follows(old self) and @outcomes.get(frame) is not some(:missing(_))
+
   finding = @examine(frame, candidate)
   @coverage.hold(finding.found.area, frame)
   is_exact = finding.found.is_exact()
