@@ -11,7 +11,21 @@ pub type Coverage { width: Size, height: Size, cells: List<Cell> }
   claim @cells.size == @width * @height
 
 // Sheet pixels with no source, which are connected by their sides or corners.
-pub data Region { area: Rect, pixel_count: Size, touches: List<FrameId> }
+pub data Region {
+  area: Rect,
+  pixel_count: Size,
+  touches: List<FrameId>,
+  pixels: ProofOnly<List<Point>> = proof_only([]),
+}
+
+// Its area has all of its pixels, and it counts each of them once.
+pub spec fn Region.is_consistent(self) -> Bool {
+  @pixel_count == @pixels.size
+    and (every pixel in @pixels { @area.covers(pixel) })
+    and every i, a in @pixels {
+      every j, b in @pixels { i == j or a != b }
+    }
+}
 
 pub fn Coverage.new(sheet: Grid) -> Coverage {
   claim result.is_untouched(sheet)
@@ -53,6 +67,8 @@ pub spec fn Coverage.keeps_holders(self, earlier: Coverage) -> Bool {
   }
 }
 
+pub spec fn Coverage.has_free(self, point: Point) -> Bool { @cell(point.x, point.y) is :free }
+
 spec fn first_cell(sheet: Grid, x: Int, y: Int) -> Cell {
   if sheet.pixel(x, y) is none { :empty } else { :free }
 }
@@ -76,10 +92,17 @@ pub fn Coverage.holder(self, x: Int, y: Int) -> FrameId? {
 // Gives the frame the visible pixels in the area. One that's already held stays with its holder.
 pub fn Coverage.hold(edit self, area: Rect, frame: FrameId) {
   claim @keeps_holders(old self)
+  claim every point: Point {
+    @has_free(point) == ((old self).has_free(point) and not area.covers(point))
+  }
 
   for y in area.y..area.y + area.height {
     for x in area.x..area.x + area.width {
       invariant @keeps_holders(old self)
+      invariant every point: Point {
+        @has_free(point)
+          == ((old self).has_free(point) and not (area.covers(point) and point.is_before(x, y)))
+      }
 
       if @is_free(x, y) { @cells[y * @width + x] = :held(frame) }
     }
@@ -88,8 +111,24 @@ pub fn Coverage.hold(edit self, area: Rect, frame: FrameId) {
 
 // Returns the regions in the reading order of their first pixels.
 pub fn Coverage.free_regions(self) -> List<Region> {
+  claim every point: Point {
+    @has_free(point) == any region in result { region.pixels.has(point) }
+  }
+
+  claim every region in result { region.is_consistent() }
+
   var regions = List<Region>(), is_seen = List.filled(@cells.size, false)
   for at, cell in @cells {
+    invariant is_seen.size == @cells.size
+    invariant every region in regions { region.is_consistent() }
+    invariant every point: Point {
+      @is_marked(is_seen, point) == any region in regions { region.pixels.has(point) }
+    }
+
+    invariant every point: Point {
+      not @has_free(point) or point.y * @width + point.x >= at or @is_marked(is_seen, point)
+    }
+
     if cell is :free and not is_seen[at] {
       regions.push(@flood(Point { x: at % @width, y: at / @width }, edit is_seen))
     }
@@ -99,12 +138,25 @@ pub fn Coverage.free_regions(self) -> List<Region> {
 }
 
 fn Coverage.flood(self, start: Point, edit is_seen: List<Bool>) -> Region {
+  proved require @has_free(start) and is_seen.size == @cells.size
+  claim is_seen.size == @cells.size
+  claim result.is_consistent() and result.pixels.has(start)
+  claim every point: Point {
+    @is_marked(is_seen, point) == (@is_marked(old is_seen, point) or result.pixels.has(point))
+  }
+
   var points: List<Point> = [start], next = 0, touches = List<FrameId>()
   is_seen[start.y * @width + start.x] = true
   while points.get(next) is some(point) {
+    invariant @is_flooding(points, is_seen, old is_seen) and points.has(start)
+
     next += 1
     for y in point.y - 1..=point.y + 1 {
+      invariant @is_flooding(points, is_seen, old is_seen) and points.has(start)
+
       for x in point.x - 1..=point.x + 1 {
+        invariant @is_flooding(points, is_seen, old is_seen) and points.has(start)
+
         match @at(x, y) {
           :empty => {}
           :held(frame) => touches.push_unique(frame)
@@ -116,5 +168,25 @@ fn Coverage.flood(self, start: Point, edit is_seen: List<Bool>) -> Region {
     }
   }
 
-  Region { area: geometry.bounds(points), pixel_count: points.size, touches: touches.sorted() }
+  Region {
+    area: geometry.bounds(points),
+    pixel_count: points.size,
+    touches: touches.sorted(),
+    pixels: proof_only(points),
+  }
+}
+
+spec fn Coverage.is_marked(self, is_seen: [Bool], point: Point) -> Bool {
+  @has_free(point) and is_seen.get(point.y * @width + point.x) == true
+}
+
+// The points are what has been seen since the flood began, once each.
+spec fn Coverage.is_flooding(self, points: [Point], is_seen: [Bool], was_seen: [Bool]) -> Bool {
+  is_seen.size == @cells.size
+    and (every point: Point {
+      @is_marked(is_seen, point) == (@is_marked(was_seen, point) or points.has(point))
+    })
+    and every i, a in points {
+      every j, b in points { i == j or a != b }
+    }
 }

@@ -9,6 +9,11 @@ pub data Rect { x: Int, y: Int, width: Size, height: Size }
 
 pub fn Rect.has(self, x: Int, y: Int) -> Bool { @x <= x < @x + @width and @y <= y < @y + @height }
 
+// The same for proofs, where the sums can't overflow.
+pub spec fn Rect.covers(self, point: Point) -> Bool {
+  @x <= point.x < @x + @width and @y <= point.y < @y + @height
+}
+
 pub fn Rect.grown(self, margin: Size) -> Rect {
   Rect { x: @x - margin, y: @y - margin, width: @width + 2 * margin, height: @height + 2 * margin }
 }
@@ -24,7 +29,7 @@ pub fn Rect.intersection(self, other: Rect) -> Rect {
 
 // Returns the smallest rectangle that has all the points. It's empty if there are none.
 pub fn bounds(points: [Point]) -> Rect {
-  claim every point in points { result.has(point.x, point.y) }
+  claim every point in points { result.covers(point) }
   claim if points.is_empty() {
     result == Rect { x: 0, y: 0, width: 0, height: 0 }
   } else {

@@ -5,7 +5,7 @@ import parallel
 import ./comparison { Match, has_copy, is_copy }
 import ./coverage { Coverage, FrameId, Region }
 import ./frame { Frame }
-import ./geometry { Rect }
+import ./geometry { Point, Rect }
 import ./grid { Grid }
 import ./search { Candidate, Rank }
 import ./sheet_index { SheetIndex }
@@ -53,6 +53,25 @@ spec fn Outcome.is_true_of(self, id: Int, frames: [Frame], sheet: Grid) -> Bool 
   }
 }
 
+spec fn Outcome.covers(self, point: Point) -> Bool {
+  match self {
+    :blank | :missing(_) => false
+    :exact(findings) => any finding in findings { finding.found.area.covers(point) }
+    :near(finding) => finding.found.area.covers(point)
+  }
+}
+
+spec fn is_left_over(
+  point: Point,
+  sheet: Grid,
+  outcomes: [Outcome],
+  lookalikes: [Finding],
+) -> Bool {
+  sheet.pixel(point.x, point.y) is not none
+    and (every outcome in outcomes { not outcome.covers(point) })
+    and every lookalike in lookalikes { not lookalike.found.area.covers(point) }
+}
+
 pub fn Survey.new(sheet: Grid, frames: [Frame], tolerance: Percent) -> Survey {
   claim result.outcomes.size == frames.size
 
@@ -64,6 +83,24 @@ pub fn Survey.new(sheet: Grid, frames: [Frame], tolerance: Percent) -> Survey {
 
   claim every at, outcome in result.outcomes { outcome.is_true_of(at, frames, sheet) }
   claim every lookalike in result.lookalikes { lookalike.is_true_of(frames, sheet) }
+
+  // Each visible pixel is in a match or a lookalike, or else in a region, and never in both.
+  claim every point: Point {
+    (any region in result.regions { region.pixels.has(point) })
+      == is_left_over(point, sheet, result.outcomes, result.lookalikes)
+  }
+
+  claim every region in result.regions { region.is_consistent() }
+
+  // The two sides are never said to agree while a frame or a pixel of the sheet lacks an exact
+  // match.
+  claim if result.is_in_sync() {
+    (every frame in frames { frame.visible_count == 0 or has_copy(frame, sheet) })
+      and every point: Point {
+        sheet.pixel(point.x, point.y) is none
+          or any outcome in result.outcomes { outcome is :exact(_) and outcome.covers(point) }
+      }
+  }
 
   var board = Board {
     sheet,
@@ -101,6 +138,9 @@ type Board {
   claim @outcomes.size == @frames.size
   claim every at, outcome in @outcomes { outcome.is_true_of(at, @frames, @sheet) }
   claim every lookalike in @lookalikes { lookalike.is_true_of(@frames, @sheet) }
+  claim every point: Point {
+    @coverage.has_free(point) == is_left_over(point, @sheet, @outcomes, @lookalikes)
+  }
 
 // The places that one frame could have, best first.
 data Wishes { frame: FrameId, allowance: Size, candidates: List<Candidate> }
@@ -160,8 +200,10 @@ fn Board.place_near_matches(edit self, tolerance: Percent) {
   @settle(@search(frames, SheetIndex(@sheet, @coverage), @coverage, tolerance))
 
   // For the frames that are still missing, look again as if nothing were taken.
-  for wishes in @search(@missing_frames(), @whole_sheet, Coverage(@sheet), tolerance) {
+  all_wishes = @search(@missing_frames(), @whole_sheet, Coverage(@sheet), tolerance)
+  for at, wishes in all_wishes {
     invariant @follows(old self) and @has_every_copy()
+    invariant every later in all_wishes[at..] { @outcomes.get(later.frame) is some(:missing(_)) }
 
     best = wishes.candidates.first() else continue
     tie = wishes.candidates.first_where(candidate => @ties_with_holder(wishes.frame, candidate))
@@ -190,6 +232,10 @@ fn Board.missing_frames(self) -> List<FrameId> {
   claim every frame in result { @outcomes.get(frame) is some(:missing(_)) }
   claim every at, outcome in @outcomes {
     outcome is not :missing(_) or any frame in result { frame == at }
+  }
+
+  claim every i, a in result {
+    every j, b in result { i == j or a != b }
   }
 
   @frame_ids().filter(frame => @is_missing(frame))
@@ -288,9 +334,10 @@ fn Board.accept(edit self, frame: FrameId, candidate: Candidate) {
   claim @follows(old self) and @outcomes.get(frame) is not some(:missing(_))
 
   finding = @examine(frame, candidate)
-  @coverage.hold(finding.found.area, frame)
+  is_first = @is_missing(frame)
   is_exact = finding.found.is_exact()
-  if @is_missing(frame) {
+  @coverage.hold(finding.found.area, frame)
+  if is_first {
     @outcomes[frame] = if is_exact { :exact([finding]) } else { :near(finding) }
   } else if is_exact and edit @outcomes[frame] is :exact(findings) {
     findings.push(finding)
