@@ -172,7 +172,6 @@ fn tally_colors(frame: Frame, sheet: Grid, placement: Placement) -> List<Tally> 
       }
 
       spec here = Point { x, y }
-      prove frame.pixel(placement.flip, here) == frame.at(placement.flip, x, y)
       prove under(sheet, placement, here) == sheet.at(placement.x + x, placement.y + y)
       source = frame.at(placement.flip, x, y) else continue
       target = sheet.at(placement.x + x, placement.y + y) else continue

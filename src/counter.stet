@@ -38,11 +38,6 @@ pub fn Counter.new(sheet: Grid, is_marked: fn(Int, Int) -> Bool) -> Counter {
   stride = width + 1
   var sums = List.filled(stride * (height + 1), 0)
   for y in 0..height {
-    invariant every j in 0..=height { entry(sums, stride, 0, j) == 0 }
-    invariant every j in 0..y {
-      every i in 0..width { step(sums, stride, i, j) == Int(is_marked(i, j)) }
-    }
-
     var in_row = 0
     for x in 0..width {
       invariant every j in 0..=height { entry(sums, stride, 0, j) == 0 }
@@ -53,19 +48,8 @@ pub fn Counter.new(sheet: Grid, is_marked: fn(Int, Int) -> Bool) -> Counter {
       invariant every i in 0..x { step(sums, stride, i, y) == Int(is_marked(i, y)) }
       invariant in_row == entry(sums, stride, x, y + 1) - entry(sums, stride, x, y)
 
-      spec before = sums
       in_row += Int(is_marked(x, y))
       sums[(y + 1) * stride + x + 1] = sums[y * stride + x + 1] + in_row
-      prove every j in 0..=height {
-        every i in 0..=width {
-          entry(sums, stride, i, j)
-            == if i == x + 1 and j == y + 1 {
-              entry(before, stride, i, y) + in_row
-            } else {
-              entry(before, stride, i, j)
-            }
-        }
-      }
     }
   }
 

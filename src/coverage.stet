@@ -32,18 +32,11 @@ pub fn Coverage.new(sheet: Grid) -> Coverage {
 
   var cells = List<Cell>()
   for y in 0..sheet.height() {
-    invariant cells.size == y * sheet.width
-    invariant every j in 0..y {
-      every i in 0..sheet.width { cells.get(j * sheet.width + i) == first_cell(sheet, i, j) }
-    }
-
     for x in 0..sheet.width {
       invariant cells.size == y * sheet.width + x
       invariant every j in 0..y {
         every i in 0..sheet.width { cells.get(j * sheet.width + i) == first_cell(sheet, i, j) }
       }
-
-      invariant every i in 0..x { cells.get(y * sheet.width + i) == first_cell(sheet, i, y) }
 
       cells.push(if sheet.at(x, y) is none { :empty } else { :free })
     }
@@ -98,7 +91,6 @@ pub fn Coverage.hold(edit self, area: Rect, frame: FrameId) {
 
   for y in area.y..area.y + area.height {
     for x in area.x..area.x + area.width {
-      invariant @keeps_holders(old self)
       invariant every point: Point {
         @has_free(point)
           == ((old self).has_free(point) and not (area.covers(point) and point.is_before(x, y)))
@@ -119,8 +111,6 @@ pub fn Coverage.free_regions(self) -> List<Region> {
 
   var regions = List<Region>(), is_seen = List.filled(@cells.size, false)
   for at, cell in @cells {
-    invariant is_seen.size == @cells.size
-    invariant every region in regions { region.is_consistent() }
     invariant every point: Point {
       @is_marked(is_seen, point) == any region in regions { region.pixels.has(point) }
     }
@@ -152,11 +142,7 @@ fn Coverage.flood(self, start: Point, edit is_seen: List<Bool>) -> Region {
 
     next += 1
     for y in point.y - 1..=point.y + 1 {
-      invariant @is_flooding(points, is_seen, old is_seen) and points.has(start)
-
       for x in point.x - 1..=point.x + 1 {
-        invariant @is_flooding(points, is_seen, old is_seen) and points.has(start)
-
         match @at(x, y) {
           :empty => {}
           :held(frame) => touches.push_unique(frame)

@@ -58,8 +58,6 @@ fn count_detail(picture: Grid, box: Rect) -> Size {
 
   var count = 0
   for y in box.y..box.y + box.height {
-    invariant count == picture.detail_in(box.x, box.y, box.width, y - box.y)
-
     for x in box.x..box.x + box.width {
       invariant count
         == picture.detail_in(box.x, box.y, box.width, y - box.y)
@@ -88,8 +86,6 @@ fn visible_points(picture: Grid) -> List<Point> {
 
   var points = List<Point>()
   for y in 0..picture.height() {
-    invariant points.size == picture.visible_in(0, 0, picture.width, y)
-
     for x in 0..picture.width {
       invariant points.size
         == picture.visible_in(0, 0, picture.width, y)

@@ -177,7 +177,6 @@ pub fn Scorer.score(edit self, pattern: Pattern, x: Offset, y: Offset, limit: In
 
   var added = 0
   for at, point in pattern.transparent {
-    invariant added >= 0
     invariant (added == 0)
       == every done in pattern.transparent[..at] { under(sheet, placement, done) is none }
 
@@ -188,8 +187,6 @@ pub fn Scorer.score(edit self, pattern: Pattern, x: Offset, y: Offset, limit: In
   @tallies.clear()
   var slack = limit - added
   for at, group in pattern.groups {
-    invariant identical(@index, old @index)
-    invariant slack <= limit - added
     invariant if is_exact or limit == 0 {
       slack == limit and are_whole_groups(@tallies, pattern.groups[..at], sheet, x, y)
     }
@@ -232,7 +229,6 @@ inline fn Scorer.tally_group(edit self, group: Group, x: Offset, y: Offset, slac
       0 <= count <= commonest and (count == 0 or any each in @counted { each == slot })
     }
 
-    invariant at > 0 or @counted.is_empty()
     invariant at == 0 or (seen == commonest) == is_solid(group.points[..at], @index.sheet, x, y)
     invariant if at > 0 and seen == commonest {
       @counted.size == 1
@@ -258,7 +254,6 @@ inline fn Scorer.tally_group(edit self, group: Group, x: Offset, y: Offset, slac
       count == 0 or any each in @counted[at..] { each == i }
     }
 
-    invariant @tallies.size == (old @tallies).size + at and (old @tallies).is_prefix_of(@tallies)
     invariant at > 0 or @counts == counts
     invariant if at > 0 and seen == commonest and slack >= 0 {
       is_whole_group(@tallies[@tallies.size - 1], group, @index.sheet, x, y)

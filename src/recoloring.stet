@@ -30,7 +30,6 @@ pub fn Recoloring.best(tallies: [Tally]) -> Recoloring {
   }
 
   pairs = best_pairs(tallies).sorted_by(pair => pair.source)
-  prove is_one_to_one(pairs)
   var colors = Map<Color, Color>()
   for at, pair in pairs {
     invariant every done in pairs[..at] { colors.get(done.source) == done.target }

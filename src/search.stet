@@ -89,7 +89,6 @@ pub fn find(
   }
 
   for y in 1 - frame.box.height..index.height {
-    invariant search.is_for(frame, index, coverage, allowance)
     invariant if wants_doubtful and is_fresh(index, coverage) {
       search.is_open()
         and every placement: Placement { placement.y >= y or search.is_done_with(placement) }

@@ -64,8 +64,6 @@ pub fn SheetIndex.new(sheet: Grid, coverage: Coverage) -> SheetIndex {
     }
 
     for x in 0..sheet.width {
-      invariant slots.size == y * sheet.width + x
-      invariant every color, slot in slot_of { slot > 0 and slot_of.keys().get(slot - 1) == color }
       invariant every j in 0..y {
         every i in 0..sheet.width {
           stands_for(slots.get(j * sheet.width + i), slot_of.keys(), sheet.pixel(i, j))

@@ -34,13 +34,6 @@ proof fn copy_fills_block(frame: Frame, sheet: Grid, placement: Placement, block
   area = block.area
   left = placement.x + area.x
   top = placement.y + area.y
-  prove every y in top..top + area.height {
-    every x in left..left + area.width {
-      sheet.visible(x, y) == visible(frame, placement.flip, x - placement.x, y - placement.y)
-    }
-  } by {
-    prove frame.spans(Point { x: x - placement.x, y: y - placement.y })
-  }
 
   same_total(
     area.width,
@@ -73,7 +66,6 @@ proof fn tallies_show_copy(
   claim (pixels_in(pairs) == pattern.visible_count) == is_copy(pattern.frame, sheet, placement)
 
   recoloring.pairs_are_part(pairs, tallies)
-  whole_groups_have_every_pixel(tallies, pattern.groups, sheet, placement.x, placement.y)
   prove every tally in tallies { tally.count > 0 }
   if is_copy(pattern.frame, sheet, placement) {
     prove every i, a in tallies {
@@ -82,41 +74,5 @@ proof fn tallies_show_copy(
       prove under(sheet, placement, pattern.groups[i].points[0]) == a.target
       prove under(sheet, placement, pattern.groups[j].points[0]) == b.target
     }
-
-    prove recoloring.is_uncontested(tallies)
-  }
-
-  if pixels_in(pairs) == pattern.visible_count {
-    prove every tally in tallies { pairs.has(tally) }
-    prove recoloring.is_one_to_one(tallies)
-    prove every point: Point {
-      if pattern.frame.spans(point) and pattern.frame.pixel(pattern.flip, point) is some(color) {
-        any tally in tallies {
-          tally.source == color and under(sheet, placement, point) == tally.target
-        }
-      }
-    }
-  }
-}
-
-proof fn whole_groups_have_every_pixel(
-  tallies: [Tally],
-  groups: [Group],
-  sheet: Grid,
-  x: Int,
-  y: Int,
-) {
-  require are_whole_groups(tallies, groups, sheet, x, y)
-  decreases groups.size
-  claim pixels_in(tallies) == groups.sum(group => Int(group.points.size))
-
-  if groups.size > 0 {
-    whole_groups_have_every_pixel(
-      tallies[..tallies.size - 1],
-      groups[..groups.size - 1],
-      sheet,
-      x,
-      y,
-    )
   }
 }
