@@ -36,6 +36,25 @@ pub spec fn is_copy(frame: Frame, sheet: Grid, placement: Placement) -> Bool {
   }
 }
 
+// So `is_copy` asks no more than the spec does, or else a missed match could pass for no copy.
+pub proof fn any_recoloring_makes_a_copy(
+  frame: Frame,
+  sheet: Grid,
+  placement: Placement,
+  recoloring: Recoloring,
+) {
+  require every point: Point {
+    not frame.spans(point)
+      or is_reproduced(
+        frame.pixel(placement.flip, point),
+        under(sheet, placement, point),
+        recoloring,
+      )
+  }
+
+  claim is_copy(frame, sheet, placement)
+}
+
 pub spec fn has_copy(frame: Frame, sheet: Grid) -> Bool {
   any placement: Placement { is_copy(frame, sheet, placement) }
 }
@@ -70,7 +89,6 @@ pub fn compare(frame: Frame, sheet: Grid, placement: Placement) -> Match {
 
   // A copy is never taken for a near match, nor a near match for a copy.
   claim result.is_exact() == is_copy(frame, sheet, placement)
-
   claim result.is_true_of(frame, sheet)
 
   // The spec's promise, stated for the untrimmed frame as the artist drew it.

@@ -1,7 +1,7 @@
 // Counts the marked pixels in any rectangle of the sheet, in constant time.
-import ./totals { row_total, total }
 import ./geometry { Rect }
 import ./grid { Grid }
+import ./totals { row_total, total }
 
 // A summed-area table. It covers one more column and row than the sheet, since a pixel there can
 // differ from its neighbor.

@@ -1,7 +1,7 @@
 // A source frame, seen without its transparent margins and under each flip.
-import ./totals { row_total }
 import ./geometry { Flip, Point, Rect }
 import ./grid { Grid, Pixel }
+import ./totals { row_total }
 
 pub type Frame {
   pub readonly name: Text,

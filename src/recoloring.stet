@@ -53,6 +53,12 @@ pub fn Recoloring.source_of(self, target: Color) -> Color? {
 
 // Returns the colors that changed, each with what it became.
 pub fn Recoloring.swaps(self) -> List<(Color, Color)> {
+  claim every source: Color {
+    every target: Color {
+      result.has((source, target)) == (source != target and @colors.get(source) == target)
+    }
+  }
+
   @colors.filter_map((source, target) => if source == target {
     none
   } else {
