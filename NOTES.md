@@ -31,7 +31,9 @@
 - Changing every pixel of a color to one that the frame doesn't use is a swap and not an edit, even
   if that's a single pixel.
 - A frame is listed at each of its exact copies, but every frame gets a place before any of its size
-  gets a second. Larger frames choose first.
+  gets a second. Larger frames choose first. A further copy that overlaps another match is listed only
+  if the overlap is within the tolerance.
+- Among recolorings that need equally few changes, one that keeps the most colors as they are wins.
 - Among equally close places, the fewest swapped colors win, then no flip, horizontal, vertical and
   both, then reading order, then the order on the command line.
 - A frame whose only exact place is taken shares it, and the report says with whom. So do frames that
@@ -39,7 +41,7 @@
 - Near matches are granted best first, by agreeing pixels less changed ones. Pixels that another
   match holds count against the tolerance.
 - Art that's near a frame which was found elsewhere has no source. It's listed as resembling that
-  frame, with a map.
+  frame, with a map. Like a near match, it may overlap another match, and the report says with whom.
 - A match has little detail if fewer than 6 pairs of neighboring pixels in the frame differ, after
   taking off 4 for each changed pixel. If it also touches other art, it's a last resort, is marked as
   a possible coincidence, and is never listed as a further copy. A frame shares such a place only if

@@ -58,17 +58,35 @@ faster.
 
 ## What's proved and what's tested
 
-Proved, of the comparison that every reported match comes from:
+Proved, for every sheet, set of frames and tolerance. The proofs start from the grids that were read,
+and stop at the findings that the report is printed from. They're about runs that finish.
 
-- Trimming never cuts off a visible pixel.
-- In an exact match, every visible pixel of the frame lands on its mapped color in the sheet, under
-  the match's flip.
+- A frame is called exact just when it's somewhere in the sheet under a flip and a one-to-one
+  recoloring, whatever the other frames are. None of the search's shortcuts can hide it.
+- A frame that's called exact has at least one place, and no changes in any of them. There, every
+  visible pixel of the frame lands on its mapped color in the sheet, under the match's flip.
+- Exact matches are placed first, and looking for near ones takes no place or pixel away from them.
+- A color mapping never involves transparency, and never turns two colors into one.
 - A match's changed pixels are just those in its box that differ under its flip and color mapping.
   Transparent on one side and colored on the other always differs.
+- Trimming gives the smallest box that has every visible pixel.
+- Every visible pixel of the sheet is in the box of a match or of art that resembles a frame, or else
+  in a region, and never in both. A region's box has all of its pixels, and its count is right.
+- The two sides are said to agree only if every frame that isn't blank has an exact match, and exact
+  matches cover all of the sheet's art. Turning that into the exit code is only tested.
 
-Checked on every call: a color mapping never turns two colors into one.
+The compiler refuses any code that could change a file, since package.stet allows only reading.
 
-Only tested, against brute-force models on random sheets: no exact match is missed, near matches
-never displace exact ones, the color mapping leaves the fewest changes, and every visible pixel of
-the sheet is in a match or a region. Reading the files, choosing among competing places, and printing
-the report and its maps are tested with examples.
+Only tested, on random sheets with frames of up to 18x18:
+
+- What's printed. The real command's report is read back, and each match's part of the sheet is
+  rebuilt from the printed position, flip, swaps and changes. The margins, maps, positions in the
+  frame, regions, totals and exit code are checked too.
+- That no near match or further exact copy is missed, and that a near match is within the tolerance.
+  The search is compared with one that tries every place in full.
+- That a near match's color mapping leaves the fewest changes, by trying every mapping of four colors.
+- Which frame gets which place, and what each region touches, against a plain model of the rules in
+  NOTES.md. That includes that no near match is listed on an exact match's sprite.
+
+Reading the files is tested with examples, round trips and damaged input. Scripts run the built
+program on sheets of up to 512x512.
