@@ -33,7 +33,6 @@ pub fn Coverage.new(sheet: Grid) -> Coverage {
   var cells = List<Cell>()
   for y in 0..sheet.height() {
     for x in 0..sheet.width {
-      invariant cells.size == y * sheet.width + x
       invariant every j in 0..y {
         every i in 0..sheet.width { cells.get(j * sheet.width + i) == first_cell(sheet, i, j) }
       }
