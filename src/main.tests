@@ -169,6 +169,16 @@ test "a bad file is named, and nothing is reported" with scenarios {
   })
 }
 
+test "the sheet can't be its own source" with scenarios {
+  with_tool(() => {
+    write_sketch("sheet", "12.345")
+    expect run_command("sheet dash").exit_code == 1
+    name = each("sheet", "./sheet")
+    expect run_command(each("sheet {name} dash", "sheet dash {name}"))
+      == refusal("{name}: this is the sheet, so it can't be a frame too")
+  })
+}
+
 test "a wrong command line is refused" with scenarios {
   with_tool(() => {
     result =

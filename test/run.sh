@@ -30,5 +30,9 @@ expect_text out 'block: not found'
 expect_exit 2 sheet missing
 expect_text err 'no such file or folder'
 
+ln -s sheet link
+expect_exit 2 sheet dash link
+expect_text err 'link: this is the sheet'
+
 expect_exit 0 --help
 expect_text out usage
