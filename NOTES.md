@@ -50,3 +50,4 @@
 - Pixels with no source form one region if they meet at a side or a corner.
 - A frame with no visible pixels is reported as blank, and isn't a difference.
 - Uneven rows, an empty file, or a blank line between rows are errors, and nothing is reported.
+- Naming the sheet's own file as a frame is an error too, by any path or link.

@@ -37,10 +37,24 @@ fn read_grid(file: cli.File, transparent: Color) -> Grid {
   }
 }
 
+// A pattern such as *.txt can include the sheet, which would then account for all of its own art.
+fn read_frame(file: cli.File, options: Options) -> Frame {
+  picture = read_grid(file, options.transparent)
+  is_sheet = io.is_same_file(file.path(), options.sheet.path()) catch e {
+    fail Failure { message: e.unquoted() }
+  }
+
+  name = display_name(file)
+  if is_sheet {
+    fail Failure { message: "{name}: this is the sheet, so it can't be a frame too" }
+  }
+
+  Frame(name, picture)
+}
+
 fn run(options: Options) -> u8 {
   sheet = read_grid(options.sheet, options.transparent)
-  frames =
-    options.frames.map(file => Frame(display_name(file), read_grid(file, options.transparent)))
+  frames = options.frames.map(file => read_frame(file, options))
   survey = Survey(sheet, frames, options.tolerance)
   output = report.render(display_name(options.sheet), sheet, frames, survey)
   io.with_stdout(add => add(output)) catch e {
