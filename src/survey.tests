@@ -111,6 +111,20 @@ test "mirrored frames share a touched-up copy, though another frame's exact one 
     == ["exact 0,0", "near 5,0 by 2", "near 5,0 horizontal by 2 with 1"]
 }
 
+test "a tile that could slide along its neighbor stays in its own cell" {
+  flower = "11111141/11111131/22222222"
+  ground = "11111111/11111111/22222222"
+  expect summary("1411111111111111/1311111111111111/2222222222222222", [flower, ground], 0)
+    == ["exact 0,0 horizontal", "exact 8,0"]
+}
+
+test "a flat tile doesn't take the background of a touched-up neighbor" {
+  cloud = "11111111/12211111/21221111"
+  sky = "11111111/11111111/11111111"
+  expect summary("1111111111111111/1221111111111111/2192111111111111", [cloud, sky], 5)
+    == ["near 0,0 by 1", "exact 8,0 doubtful"]
+}
+
 fn survey_of(scene: model.Scene, tolerance: Percent) -> Survey {
   frames = scene.frames.map(frame => frame_of(model.sketch(frame)))
   Survey(grid_of(model.sketch(scene.sheet)), frames, tolerance)
