@@ -212,3 +212,40 @@ fn paint_patch(edit picture: Picture, max_side: Int, color: Int, edit rng: rando
     for x in left..right { picture[y][x] = color }
   }
 }
+
+// A sheet whose cells are square tiles that touch, each flipped and recolored. Every frame has a
+// cell, and those with a horizon may have more. They share a background, as in a real tile set.
+pub fn random_tile_set(seed: u64, side: Int) -> Scene {
+  var rng = random.new(seed)
+  horizon = 1 + rng.below(side - 1)
+  ground: Picture = List.filled_by(side, y => List.filled(side, if y < horizon { 1 } else { 2 }))
+  sky: Picture = List.filled(side, List.filled(side, 1))
+  var frames = List.filled_by(1 + rng.below(4), _ => decorated(ground, edit rng))
+  frames.push(ground)
+
+  columns = 2 + rng.below(3)
+  rows = (frames.size + 2).ceil_div(columns) + rng.below(2)
+  repeats = List.filled_by(columns * rows - frames.size - 2, _ => frames[rng.below(frames.size)])
+  frames += [sky, decorated(sky, edit rng)]
+  rng.shuffle(edit frames)
+  var tiles = frames + repeats
+  rng.shuffle(edit tiles)
+
+  // With only two palettes, neighbors often have the same background.
+  seasons = [palettes[0], palettes[rng.below(palettes.size)]]
+  cells = tiles.map(tile => {
+    palette = seasons[rng.below(2)]
+    flips(tile)[rng.below(4)].map(row => row.map(color => palette[color]))
+  })
+
+  sheet = List.filled_by(rows * side, y => {
+    List.filled_by(columns * side, x => cells[y / side * columns + x / side][y % side][x % side])
+  })
+
+  Scene { sheet, frames }
+}
+
+fn decorated(take tile: Picture, edit rng: random.Rng) -> Picture {
+  paint_patch(edit tile, 2, 3 + rng.below(2), edit rng)
+  tile
+}

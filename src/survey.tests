@@ -197,6 +197,20 @@ test "each visible pixel is in a match or in a region, and never both" (
   expect survey.regions.sum(region => Int(region.pixel_count)) == unmatched
 }
 
+test "an unedited tile set is in sync, with one match in each cell" (
+  seed: u64,
+  is_odd: Bool,
+  tolerance: Percent,
+) {
+  side = if is_odd { 7 } else { 6 }
+  scene = model.random_tile_set(seed, side)
+  survey = survey_of(scene, tolerance)
+  corners = survey.placed().map(finding => (finding.found.area.x, finding.found.area.y))
+  cells = model.visible_points(scene.sheet).filter(((x, y)) => x % side == 0 and y % side == 0)
+  expect corners.sorted() == cells.sorted()
+  expect survey.is_in_sync()
+}
+
 fn Finding.as_grant(self) -> Grant {
   place = Candidate {
     placement: comparison.Placement { x: @found.area.x, y: @found.area.y, flip: @found.flip },
