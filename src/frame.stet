@@ -114,6 +114,13 @@ pub fn Frame.source_of(self, flip: Flip, x: Int, y: Int) -> Point {
   }
 }
 
+// With the trimmed frame at x,y, the untrimmed one fills a cell of a grid that starts at 0,0.
+pub fn Frame.is_on_grid(self, flip: Flip, x: Int, y: Int) -> Bool {
+  left = if flip.mirrors_x { @picture.width - @box.x - @box.width } else { @box.x }
+  top = if flip.mirrors_y { @picture.height() - @box.y - @box.height } else { @box.y }
+  (x - left) % @picture.width == 0 and (y - top) % @picture.height() == 0
+}
+
 // Returns a pixel of the trimmed and flipped frame.
 pub fn Frame.at(self, flip: Flip, x: Int, y: Int) -> Pixel {
   claim result == @pixel(flip, Point { x, y })

@@ -24,3 +24,9 @@ test "a flip mirrors the trimmed frame, whatever its margins" {
   pixels = List.filled_by(6, at => frame.at(flip, at % 3, at / 3))
   expect pixels.map(pixel => pixel.map(color => "{color}") else ".").join("") == expected
 }
+
+test "a frame's margins are flipped with it to find its cell" {
+  frame = frame_of(".12../...../.....")
+  expect frame.is_on_grid(:unflipped, 6, 3) and frame.is_on_grid(:both, 7, 5)
+  expect not frame.is_on_grid(each(Flip.horizontal, :vertical, :both), 6, 3)
+}

@@ -1,8 +1,8 @@
 // The search with no shortcuts, which compares every place and flip in full.
-import ./comparison { Placement }
+import ./comparison { Match, Placement }
 import ./coverage { Coverage }
 import ./frame { Frame }
-import ./geometry { Flip, Rect }
+import ./geometry { Flip, Point, Rect }
 import ./grid { Grid }
 import ./search { Candidate }
 
@@ -20,12 +20,25 @@ pub fn every_place(frame: Frame, sheet: Grid) -> List<Candidate> {
           swap_count: found.recoloring.swaps().size,
           is_doubtful: frame.detail - 4 * found.changes.size < 6
             and not is_alone(found.area, sheet),
+          is_off_grid: is_off_grid(frame, sheet, found),
         })
       }
     }
   }
 
   places
+}
+
+// In a grid of flipped frames, the match's corner would be the same pixel of the frame's file.
+pub fn is_off_grid(frame: Frame, sheet: Grid, found: Match) -> Bool {
+  (width, height) = (frame.picture.width, frame.picture.height())
+  (x, y) = (found.area.x.floor_mod(width), found.area.y.floor_mod(height))
+  in_cell = Point {
+    x: if found.flip.mirrors_x { width - 1 - x } else { x },
+    y: if found.flip.mirrors_y { height - 1 - y } else { y },
+  }
+
+  in_cell != frame.source_of(found.flip, 0, 0) and not is_alone(found.area, sheet)
 }
 
 fn is_alone(area: Rect, sheet: Grid) -> Bool {

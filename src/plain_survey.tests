@@ -16,16 +16,16 @@ pub data Allotment {
 
 data Bid { frame: Int, place: Candidate, sprite: read Picture, size: Int }
 
-fn Bid.order(self) -> (Bool, Int, Int, Int, (Int, Int), Int) {
+fn Bid.order(self) -> (Bool, Int, Bool, Int, Int, (Int, Int, Int)) {
   agreeing = @size - @place.change_count
   at = @place.placement
   (
     @place.is_doubtful,
     @place.change_count - agreeing,
+    @place.is_off_grid,
     @place.swap_count,
     Int(at.flip),
-    (at.y, at.x),
-    @frame,
+    (at.y, at.x, @frame),
   )
 }
 

@@ -20,21 +20,23 @@ pub data Candidate {
   change_count: Size,
   swap_count: Size,
   is_doubtful: Bool,  // it has little detail and touches other art, so it may be a coincidence
+  is_off_grid: Bool,  // it touches other art, and isn't in a cell the size of the frame's file
 }
 
-pub type Rank = (Bool, Int, Int, Int, Int, Int)
+pub type Rank = (Bool, Int, Bool, Int, Int, (Int, Int))
 
 // A lower rank is better. Ranks of different frames compare too: a large frame beats a small one
-// that fits inside it, but only if the extra pixels mostly agree.
+// that fits inside it, but only if the extra pixels mostly agree. Plain ground or sky also
+// fits partway into the tile beside it, so a place on the grid goes before one with fewer swaps.
 pub fn Candidate.rank(self, frame: Frame) -> Rank {
   agreeing = frame.visible_count - @change_count
   (
     @is_doubtful,
     @change_count - agreeing,
+    @is_off_grid,
     @swap_count,
     Int(@placement.flip),
-    @placement.y,
-    @placement.x,
+    (@placement.y, @placement.x),
   )
 }
 
@@ -132,6 +134,7 @@ pub fn find_after(
 // Only their positions can rank such candidates apart.
 fn Candidate.is_as_close_as(self, other: Candidate) -> Bool {
   @change_count == other.change_count
+    and @is_off_grid == other.is_off_grid
     and @swap_count == other.swap_count
     and @placement.flip == other.placement.flip
 }
@@ -263,6 +266,7 @@ inline fn Search.try_area(edit self, area: Rect) {
       change_count: score.change_count,
       swap_count: score.swap_count,
       is_doubtful: score.change_count > sure_limit,
+      is_off_grid: not stands_alone and not @frame.is_on_grid(flip, area.x, area.y),
     })
   }
 }

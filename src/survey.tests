@@ -1,5 +1,6 @@
 import ./fixtures { frame_of, grid_of }
 import ./model
+import ./plain_search
 import ./plain_survey { Grant }
 
 fn Finding.summary(self) -> Text {
@@ -211,15 +212,17 @@ test "an unedited tile set is in sync, with one match in each cell" (
   expect survey.is_in_sync()
 }
 
-fn Finding.as_grant(self) -> Grant {
+fn Finding.as_grant(self, scene: model.Scene) -> Grant {
+  frame = frame_of(model.sketch(scene.frames[@frame]))
   place = Candidate {
     placement: comparison.Placement { x: @found.area.x, y: @found.area.y, flip: @found.flip },
     change_count: @found.changes.size,
     swap_count: @found.recoloring.swaps().size,
     is_doubtful: @is_doubtful,
+    is_off_grid: plain_search.is_off_grid(frame, grid_of(model.sketch(scene.sheet)), @found),
   }
 
-  Grant { frame: @frame, place, shares_with: @shares_with.map(frame => Int(frame)) }
+  Grant { frame: @frame, place, shares_with: @shares_with.map(other => Int(other)) }
 }
 
 fn Outcome.findings(self) -> List<Finding> {
@@ -235,7 +238,7 @@ fn expect_plain_allotment(scene: model.Scene, tolerance: Percent) {
   expected = plain_survey.allot(scene, tolerance)
   for frame, outcome in survey.outcomes {
     lookalikes = survey.lookalikes.filter(finding => finding.frame == frame)
-    expect (outcome.findings() + lookalikes).map(finding => finding.as_grant())
+    expect (outcome.findings() + lookalikes).map(finding => finding.as_grant(scene))
       == (expected.granted + expected.ties + expected.hints).filter(grant => grant.frame == frame)
     expect (outcome is :missing(some(_))) == expected.hints.any(hint => hint.frame == frame)
   }
@@ -250,6 +253,12 @@ test "competing places and frames are settled as the plain rules say" (
   tolerance: Percent,
 ) {
   expect_plain_allotment(model.random_scene(seed, max_frames: 6), tolerance)
+}
+
+test "tiles that can slide are settled as the plain rules say" (seed: u64, share: u8) {
+  var scene = model.random_tile_set(seed, 4)
+  scene.sheet[1][1] = 3
+  expect_plain_allotment(scene, share % 50)
 }
 
 test "frames of a real size are settled as the plain rules say" (seed: u64, share: u8) {
