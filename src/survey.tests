@@ -112,6 +112,13 @@ test "mirrored frames share a touched-up copy, though another frame's exact one 
     == ["exact 0,0", "near 5,0 by 2", "near 5,0 horizontal by 2 with 1"]
 }
 
+test "a near match can't take an exact copy that shares its outline with a neighbor" {
+  crate = "11111/12231/14551/16671/11111"
+  dented = "11111/12231/14551/16771/11111"
+  expect summary("111111111/122312231/145514551/166716671/111111111", [crate, dented])
+    == ["exact 0,0; 4,0 with 0", "missing, like 0,0 by 1 with 0"]
+}
+
 test "a tile that could slide along its neighbor stays in its own cell" {
   flower = "11111141/11111131/22222222"
   ground = "11111111/11111111/22222222"
