@@ -249,3 +249,23 @@ fn decorated(take tile: Picture, edit rng: random.Rng) -> Picture {
   paint_patch(edit tile, 2, 3 + rng.below(2), edit rng)
   tile
 }
+
+// A row of flipped copies of one outlined frame, where neighbors share a column of the outline.
+// The other frames are that frame with touch-ups, which the sheet doesn't have.
+pub fn random_chain(seed: u64, side: Int) -> Scene {
+  var rng = random.new(seed)
+  frame: Picture = List.filled_by(side, y => List.filled_by(side, x => {
+    if 0 < x < side - 1 and 0 < y < side - 1 { 1 + rng.below(color_count) } else { 1 }
+  }))
+
+  var sheet: Picture = List.filled(side, [1])
+  for _ in 0..2 + rng.below(3) {
+    sprite = flips(frame)[rng.below(4)]
+    for y, edit row in sheet { row.extend(sprite[y][1..]) }
+  }
+
+  var frames = List.filled(1 + rng.below(3), frame)
+  for edit variant in frames { touch_up(edit variant, edit rng) }
+  frames.insert(rng.below(frames.size + 1), frame)
+  Scene { sheet, frames }
+}

@@ -219,6 +219,16 @@ test "an unedited tile set is in sync, with one match in each cell" (
   expect survey.is_in_sync()
 }
 
+test "art that's made of exact copies has no near match, though the copies overlap" (
+  seed: u64,
+  share: u8,
+) {
+  // A copy shares at most 2 of its 8 columns, which is within these tolerances.
+  survey = survey_of(model.random_chain(seed, 8), 25 + share % 25)
+  expect survey.placed().all(finding => finding.found.is_exact())
+  expect survey.regions.is_empty()
+}
+
 fn Finding.as_grant(self, scene: model.Scene) -> Grant {
   frame = frame_of(model.sketch(scene.frames[@frame]))
   place = Candidate {
