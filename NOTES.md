@@ -32,7 +32,8 @@
   if that's a single pixel.
 - A frame is listed at each of its exact copies, but every frame gets a place before any of its size
   gets a second. Larger frames choose first. A further copy that overlaps another match is listed only
-  if the overlap is within the tolerance.
+  if the overlap is within the tolerance. It goes before a near match if it has all of the art that
+  the near match would take, and otherwise after it.
 - Among recolorings that need equally few changes, one that keeps the most colors as they are wins.
 - Among equally close places, one that stands alone or is on the grid wins. The grid starts at 0,0,
   and its cells are the size of the frame's file. Then the fewest swapped colors win, then no flip,

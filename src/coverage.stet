@@ -81,6 +81,17 @@ pub fn Coverage.holder(self, x: Int, y: Int) -> FrameId? {
   if @at(x, y) is :held(frame) { frame } else { none }
 }
 
+// Says whether `area` has a free pixel that `other` doesn't.
+pub fn Coverage.has_free_outside(self, area: Rect, other: Rect) -> Bool {
+  for y in area.y..area.y + area.height {
+    for x in area.x..area.x + area.width {
+      if @is_free(x, y) and not other.has(x, y) { return true }
+    }
+  }
+
+  false
+}
+
 // Gives the frame the visible pixels in the area. One that's already held stays with its holder.
 pub fn Coverage.hold(edit self, area: Rect, frame: FrameId) {
   claim @keeps_holders(old self)

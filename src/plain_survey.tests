@@ -85,7 +85,16 @@ fn Allotment.has_place(self, frame: Int) -> Bool { @granted.any(grant => grant.f
 
 fn Allotment.auction(edit self, bids: [Bid], tolerance: Int, sheet: Picture) {
   while bids.first_where(bid => not @has_place(bid.frame) and @fits(bid, tolerance)) is some(bid) {
-    @grant(bid, sheet)
+    wanted = @free_art(bid, sheet)
+    further_copy = bids.first_where(other => {
+      bid.place.change_count > 0
+        and other.place.change_count == 0
+        and not other.place.is_doubtful
+        and @fits(other, tolerance)
+        and @free_art(other, sheet).has_all(wanted)
+    })
+
+    @grant(further_copy else bid, sheet)
   }
 
   while bids.first_where(bid => not bid.place.is_doubtful and @fits(bid, tolerance)) is some(bid) {
@@ -109,11 +118,14 @@ fn Allotment.examine(self, bid: Bid) -> Grant {
 
 fn Allotment.grant(edit self, bid: Bid, sheet: Picture) {
   @granted.push(@examine(bid))
+  for point in @free_art(bid, sheet) { @holders[point] = bid.frame }
+}
+
+fn Allotment.free_art(self, bid: Bid, sheet: Picture) -> Set<(Int, Int)> {
   at = bid.place.placement
-  for (x, y) in model.visible_points(sheet) {
-    is_inside = bid.sprite.get(y - at.y)?.get(x - at.x) is not none
-    if is_inside and not @holders.has((x, y)) { @holders[(x, y)] = bid.frame }
-  }
+  Set.of(model.visible_points(sheet).filter(((x, y)) => {
+    bid.sprite.get(y - at.y)?.get(x - at.x) is not none and not @holders.has((x, y))
+  }))
 }
 
 pub fn Allotment.holders_beside(self, points: [(Int, Int)]) -> List<Int> {

@@ -214,10 +214,9 @@ fn Board.place_near_matches(edit self, tolerance: Percent) {
 
 // Two frames that are equally near to one sprite, as mirrored frames are, both get it.
 fn Board.ties_with_holder(self, frame: FrameId, candidate: Candidate) -> Bool {
-  area = Rect { ..@frames[frame].box, x: candidate.placement.x, y: candidate.placement.y }
   search.holders_under(@frames[frame], candidate.placement, @coverage).any(holder => {
     @outcomes[holder] is :near(held)
-      and held.found.area == area
+      and held.found.area == @area(frame, candidate)
       and held.found.changes.size == candidate.change_count
   })
 }
@@ -280,6 +279,7 @@ fn Board.settle(edit self, all_wishes: [Wishes]) {
   }))
 
   bids.sort_by(bid => @rank(bid))
+  copies = bids.filter(bid => bid.candidate.change_count == 0 and not bid.candidate.is_doubtful)
   var queue = bids.reversed()
   while queue.pop() is some(bid) {
     invariant @follows(old self)
@@ -288,8 +288,11 @@ fn Board.settle(edit self, all_wishes: [Wishes]) {
 
     if not @is_missing(bid.frame) { continue }
     if @fits(bid) {
-      @accept(bid.frame, bid.candidate)
-    } else if @next_best(bid) is some(next) {
+      winner = copies.first_where(rival => @overrules(rival, bid)) else bid
+      @accept(winner.frame, winner.candidate)
+    }
+
+    if @is_missing(bid.frame) and @next_best(bid) is some(next) {
       queue.insert(queue.partition_point(other => @rank(other) > @rank(next)), next)
     }
   }
@@ -307,6 +310,19 @@ fn Board.rank(self, bid: Bid) -> (Rank, FrameId) {
 
 fn Board.fits(self, bid: Bid) -> Bool {
   bid.candidate.fits(@frames[bid.frame], @coverage, bid.allowance)
+}
+
+// A further copy that overlaps another match has to wait for the tolerance, but no near match may
+// take its sprite meanwhile. One that has only part of that art is usually a plain tile that slid.
+fn Board.overrules(self, exact: Bid, bid: Bid) -> Bool {
+  wanted = @area(bid.frame, bid.candidate)
+  bid.candidate.change_count > 0
+    and not @coverage.has_free_outside(wanted, @area(exact.frame, exact.candidate))
+    and @fits(exact)
+}
+
+fn Board.area(self, frame: FrameId, candidate: Candidate) -> Rect {
+  Rect { ..@frames[frame].box, x: candidate.placement.x, y: candidate.placement.y }
 }
 
 // The search kept only one doubtful place, so once that's taken, there may be others.

@@ -119,6 +119,13 @@ test "a near match can't take an exact copy that shares its outline with a neigh
     == ["exact 0,0; 4,0 with 0", "missing, like 0,0 by 1 with 0"]
 }
 
+test "a touched-up tile keeps its cell, though its plain neighbor fits most of it" {
+  ground = "11111111/22222222/33333333"
+  cliff = "11111145/22222254/33333345"
+  expect summary("1111111111111145/2222222222222294/3333333333333345", [ground, cliff])
+    == ["exact 0,0", "near 8,0 by 1"]
+}
+
 test "a tile that could slide along its neighbor stays in its own cell" {
   flower = "11111141/11111131/22222222"
   ground = "11111111/11111111/22222222"
