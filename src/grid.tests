@@ -24,6 +24,11 @@ test "everything beyond the edges is transparent" {
   expect parse("7", 0).at(x, y) is none
 }
 
+test "a carriage return alone ends a row" {
+  grid = parse("1 2\r3 4\r", 0)
+  expect (grid.width, grid.height()) == (2, 2)
+}
+
 expect parse("4294967295", 0).at(0, 0) == 4294967295
 expect parse("4294967296", 0) fails :bad_pixel(1, 1)
 expect parse("1 2\n1 -2", 0) fails :bad_pixel(2, 2)
