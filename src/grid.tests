@@ -39,10 +39,30 @@ expect parse("1\n\n2", 0) fails :gap(3)
 expect parse("", 0) fails :no_rows
 expect parse("# nothing\n \n", 0) fails :no_rows
 
-test "a grid reads back as it was written" (rows: List<[Pixel; 3]>, transparent: Color) {
+// Some Windows programs write the last of these by accident.
+table LineEnd | text: Str {
+  lf          | "\n"
+  cr_lf       | "\r\n"
+  cr          | "\r"
+  cr_cr_lf    | "\r\r\n"
+}
+
+test "a grid reads back as it was written, however each line ends" (
+  rows: List<[Pixel; 3]>,
+  transparent: Color,
+  ends: [(Bool, LineEnd); 3],
+  has_last_end: Bool,
+) {
   if rows.is_empty() { return }
-  lines = rows.map(row => row.map(pixel => pixel.map(color => "{color}") else ".").join(" "))
-  grid = parse(lines.join("\n"), transparent)
+  var text = ""
+  for y, row in rows {
+    (has_comment, end) = ends[y % ends.size]
+    text.add(row.map(pixel => pixel.map(color => "{color}") else ".").join(" "))
+    if has_comment { text.add(" # 7") }
+    if y < rows.size - 1 or has_last_end { text.add(end.text) }
+  }
+
+  grid = parse(text, transparent)
   expect (grid.width, grid.height()) == (3, rows.size)
   for y, row in rows {
     for x, pixel in row {
