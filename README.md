@@ -50,7 +50,7 @@ sides differ, and 2 for a bad file or option.
 
 Each file holds one grid, with a row on each line. Pixels are palette numbers from 0 to 4294967295,
 separated by spaces, tabs or commas, so `0110` is one pixel. A `.` is always transparent, and `#`
-starts a comment.
+starts a comment. Lines may end in LF, CR LF or CR.
 
 A 512x512 sheet with 250 sprites takes about 0.2 s on four cores, and a 2048x2048 one with 1,000
 takes 11 s. Opaque tiles, and frames that aren't in the sheet, take longer. A lower tolerance is

@@ -60,7 +60,7 @@ pub fn ParseError.message(self) -> Text {
 // Reads one row from each line. A dot and the number `transparent` both mean a transparent pixel.
 pub fn parse(text: Str, transparent: Color) -> Grid {
   var rows = List<List<Pixel>>(), width = 0, has_ended = false
-  for index, line in text.lines() {
+  for index, line in split_lines(text) {
     line_number = index + 1
     if line.is_blank() and not rows.is_empty() { has_ended = true }
     (content, _) = line.cut('#')
@@ -75,6 +75,11 @@ pub fn parse(text: Str, transparent: Color) -> Grid {
 
   if rows.is_empty() { fail ParseError.no_rows }
   Grid { width, rows }
+}
+
+// A carriage return alone ends a line too, or else it would pass for a space between two pixels.
+fn split_lines(text: Str) -> List<Str> {
+  text.lines().flat_map(line => line.trim_end_chars("\r").split('\r').list())
 }
 
 fn parse_row(line: Str, transparent: Color, line_number: Int) -> List<Pixel> {
