@@ -107,3 +107,4 @@ else:
     check("sprites", 32, 16)
     check("tiles", 16, 16)
     check_flat_tiles(4, 16)
+    check_flat_tiles(16, 16)
