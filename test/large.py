@@ -101,6 +101,33 @@ def check_flat_tiles(size, columns):
         assert f"\n{name}: exact match\n  at {cell % columns * size},{cell // columns * size} " in run.stdout, name
 
 
+def check_plain_background(size, columns, present, absent):
+    """The sheet's spare cells are the tiles' background, so a tile that it lacks is near to
+    every place there. The time mustn't be that of scoring them all, again after each loss."""
+    rng = random.Random(1)
+    sheet = [[1] * (size * columns) for _ in range(size * columns)]
+    names = [f"tile{cell}" for cell in range(present + absent)]
+    for cell, name in enumerate(names):
+        tile = [[1] * size for _ in range(size)]
+        for _ in range(6):
+            left, top, color = rng.randrange(size - 4), rng.randrange(size - 4), rng.choice(COLORS[1:])
+            for row in tile[top : top + rng.randint(1, 4)]:
+                row[left : left + 4] = [color] * 4
+        save(name, tile)
+        if cell < present:
+            for y, row in enumerate(tile):
+                sheet[cell // columns * size + y][cell % columns * size : (cell % columns + 1) * size] = row
+
+    save("sheet", sheet)
+    start = time.monotonic()
+    run = subprocess.run([os.environ["PROGRAM"], "sheet", *names], capture_output=True, text=True, timeout=60)
+    print(f"{absent} absent tiles of {size}x{size} on a plain background: {time.monotonic() - start:.1f} s")
+    assert run.returncode == 1, run.stderr
+    assert f": {present} exact, " in run.stdout
+    for cell, name in enumerate(names[:present]):
+        assert f"\n{name}: exact match\n  at {cell % columns * size},{cell // columns * size} " in run.stdout, name
+
+
 if len(sys.argv) > 1:
     check(sys.argv[1], int(sys.argv[2]), int(sys.argv[3]))
 else:
@@ -108,3 +135,6 @@ else:
     check("tiles", 16, 16)
     check_flat_tiles(4, 16)
     check_flat_tiles(16, 16)
+    check_plain_background(16, 24, present=128, absent=256)
+    check_plain_background(32, 12, present=64, absent=64)
+    check_plain_background(128, 4, present=1, absent=8)
