@@ -81,6 +81,16 @@ pub fn Coverage.holder(self, x: Int, y: Int) -> FrameId? {
   if @at(x, y) is :held(frame) { frame } else { none }
 }
 
+pub fn Coverage.holds_any(self, area: Rect) -> Bool {
+  for y in area.y..area.y + area.height {
+    for x in area.x..area.x + area.width {
+      if @holder(x, y) is not none { return true }
+    }
+  }
+
+  false
+}
+
 // Says whether `area` has a free pixel that `other` doesn't.
 pub fn Coverage.has_free_outside(self, area: Rect, other: Rect) -> Bool {
   for y in area.y..area.y + area.height {

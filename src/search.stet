@@ -7,7 +7,7 @@ import ./frame { Frame }
 import ./geometry { Flip, Rect }
 import ./grid { Grid }
 import ./pattern { Pattern, Scorer }
-import ./sheet_index { SheetIndex }
+import ./sheet_index { SheetIndex, Slot }
 
 // With less detail than this, a recolored frame turns up by chance inside other art.
 const min_detail = 6
@@ -127,6 +127,7 @@ pub fn find_after(
     if search.best_doubtful is some(best) and best.is_as_close_as(lost) { return best }
   }
 
+  search.flat_colors.clear()
   for y in 1 - frame.box.height..lost.placement.y { search.scan_row(y) }
   search.best_doubtful
 }
@@ -149,6 +150,7 @@ type Search {
   doubtful_limit: Int,  // the most changes that a doubtful place can have and still be wanted
   candidates: List<Candidate> = [],  // those that aren't doubtful
   best_doubtful: Candidate? = none,
+  flat_colors: Set<Slot> = Set(),  // those that filled a free area earlier in reading order
 }
   claim identical(@scorer.index, @index) and @doubtful_limit <= @allowance
   claim @patterns.size == Flip.all.size
@@ -247,7 +249,9 @@ inline fn Search.try_area(edit self, area: Rect) {
   stands_alone = @index.visible_count(area.grown(1)) == @index.visible_count(area)
   sure_limit = if stands_alone { @allowance } else { min(@allowance, spare_changes(@frame)) }
   limit = max(sure_limit, @doubtful_limit)
-  if (@index.detail(area) - @frame.detail).abs() > sides * limit { return }
+  detail = @index.detail(area)
+  if (detail - @frame.detail).abs() > sides * limit { return }
+  if detail == 0 and not stands_alone and not @is_flat_worth_trying(area) { return }
 
   for at, flip in Flip.all {
     invariant @follows(old self)
@@ -269,6 +273,22 @@ inline fn Search.try_area(edit self, area: Rect) {
       is_off_grid: not stands_alone and not @frame.is_on_grid(flip, area.x, area.y),
     })
   }
+}
+
+// A plain background has a doubtful place at every pixel. Those of one color all score alike, so
+// once a free one has been tried, only one that's on the grid can beat it.
+fn Search.is_flat_worth_trying(edit self, area: Rect) -> Bool {
+  claim @follows(old self)
+  claim result or not (old self).is_open() or @frame.detail > 0 or @has_found()
+
+  color = @index.slot_at(area.x, area.y)
+  is_outdone =
+    @flat_colors.has(color) and not Flip.all.any(flip => @frame.is_on_grid(flip, area.x, area.y))
+
+  // A flat frame is a copy here, so it skips nothing until it has a place.
+  if is_outdone and (@frame.detail > 0 or @best_doubtful is not none) { return false }
+  if not @coverage.holds_any(area) { @flat_colors.add(color) }
+  true
 }
 
 fn Search.consider(edit self, candidate: Candidate) {

@@ -49,6 +49,20 @@ test "pixels that another frame holds count against the allowance" {
     == [(0, 0, :unflipped)]
 }
 
+test "a search that resumes lower down still prefers the first of two flat places" {
+  sheet = grid_of("211/211/345/211/211")
+  lost = Candidate {
+    placement: Placement { x: 0, y: 2, flip: :unflipped },
+    change_count: 0,
+    swap_count: 0,
+    is_doubtful: true,
+    is_off_grid: false,
+  }
+
+  next = find_after(lost, frame_of("11/11"), SheetIndex(sheet, Coverage(sheet)), Coverage(sheet), 0)
+  expect next?.placement == Placement { x: 1, y: 0, flip: :unflipped }
+}
+
 test "the search finds just what the plain one does" (
   seed: u64,
   share: u8,

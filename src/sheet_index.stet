@@ -39,7 +39,7 @@ spec fn stands_for(slot: Slot?, colors: [Color], pixel: Pixel) -> Bool {
   slot is some(at) and at <= colors.size and pixel == colors.get(at - 1)
 }
 
-// No pixel was held when the index was made.
+// No pixel was held when the free ones were counted.
 pub spec fn SheetIndex.is_all_free(self) -> Bool {
   every y: Int {
     every x: Int { @free.mark(x, y) == @sheet.visible(x, y) }
@@ -92,6 +92,12 @@ pub fn SheetIndex.new(sheet: Grid, coverage: Coverage) -> SheetIndex {
   }
 }
 
+pub fn SheetIndex.recount_free(edit self, sheet: Grid, coverage: Coverage) {
+  claim identical(@sheet, old @sheet)
+
+  @free = Counter(sheet, (x, y) => coverage.is_free(x, y))
+}
+
 pub fn SheetIndex.slot_count(self) -> Int { @colors.size + 1 }
 
 pub fn SheetIndex.color(self, slot: Slot) -> Color {
@@ -117,7 +123,7 @@ pub inline fn SheetIndex.visible_count(self, area: Rect) -> Int {
   @visible.count(area)
 }
 
-// Counts the pixels that were free when the index was made.
+// Counts the pixels that were free when the index was made, or last recounted them.
 pub inline fn SheetIndex.free_count(self, area: Rect) -> Int {
   claim if @is_all_free() {
     result == @sheet.visible_in(area.x, area.y, area.width, area.height)

@@ -106,7 +106,7 @@ pub fn Survey.new(sheet: Grid, frames: [Frame], tolerance: Percent) -> Survey {
     sheet,
     frames,
     coverage: Coverage(sheet),
-    whole_sheet: SheetIndex(sheet, Coverage(sheet)),
+    index: SheetIndex(sheet, Coverage(sheet)),
     outcomes: frames.map(frame => if frame.is_blank() { Outcome.blank } else { :missing(none) }),
     lookalikes: [],
   }
@@ -130,11 +130,12 @@ type Board {
   sheet: read Grid,
   frames: [Frame],
   coverage: Coverage,
-  whole_sheet: SheetIndex,  // made while every pixel was free
+  index: SheetIndex,
+  is_index_stale: Bool = false,  // its count of free pixels isn't the coverage's
   outcomes: List<Outcome>,
   lookalikes: List<Finding>,
 }
-  claim identical(@whole_sheet.sheet, @sheet) and @whole_sheet.is_all_free()
+  claim identical(@index.sheet, @sheet)
   claim @outcomes.size == @frames.size
   claim every at, outcome in @outcomes { outcome.is_true_of(at, @frames, @sheet) }
   claim every lookalike in @lookalikes { lookalike.is_true_of(@frames, @sheet) }
@@ -148,11 +149,11 @@ data Wishes { frame: FrameId, allowance: Size, candidates: List<Candidate> }
 data Bid { frame: FrameId, allowance: Size, candidate: Candidate }
 
 fn Board.place_exact_matches(edit self) {
-  proved require @coverage.is_untouched(@sheet)
+  proved require search.is_fresh(@index, @coverage)
   claim @follows(old self) and @has_every_copy()
 
   // Large frames go first, so that a small one can't take a piece out of them.
-  all_wishes = @search(@missing_frames(), @whole_sheet, @coverage, 0)
+  all_wishes = @search(@missing_frames(), @coverage, 0)
     .sorted_by(wishes => -@frames[wishes.frame].visible_count)
   groups = all_wishes.chunks_by(wishes => @frames[wishes.frame].visible_count)
   prove every at, outcome in @outcomes {
@@ -197,10 +198,14 @@ fn Board.place_near_matches(edit self, tolerance: Percent) {
   claim @follows(old self) and @has_every_copy()
 
   frames = @frame_ids().filter(frame => allowance(@frames[frame], tolerance) > 0)
-  @settle(@search(frames, SheetIndex(@sheet, @coverage), @coverage, tolerance))
+  @refresh_index()
+  @settle(@search(frames, @coverage, tolerance))
 
   // For the frames that are still missing, look again as if nothing were taken.
-  all_wishes = @search(@missing_frames(), @whole_sheet, Coverage(@sheet), tolerance)
+  untouched = Coverage(@sheet)
+  @index.recount_free(@sheet, untouched)
+  @is_index_stale = true
+  all_wishes = @search(@missing_frames(), untouched, tolerance)
   for at, wishes in all_wishes {
     invariant @follows(old self) and @has_every_copy()
     invariant every later in all_wishes[at..] { @outcomes.get(later.frame) is some(:missing(_)) }
@@ -240,20 +245,13 @@ fn Board.missing_frames(self) -> List<FrameId> {
   @frame_ids().filter(frame => @is_missing(frame))
 }
 
-fn Board.search(
-  self,
-  frames: [FrameId],
-  index: SheetIndex,
-  coverage: Coverage,
-  tolerance: Percent,
-) -> List<Wishes> {
-  proved require identical(index.sheet, @sheet)
+fn Board.search(self, frames: [FrameId], coverage: Coverage, tolerance: Percent) -> List<Wishes> {
   claim result.size == frames.size and every at, wishes in result { wishes.frame == frames[at] }
   claim if tolerance == 0 {
     every wishes in result { @are_copies(wishes) }
   }
 
-  claim if search.is_fresh(index, coverage) {
+  claim if search.is_fresh(@index, coverage) {
     every wishes in result {
       not (@outcomes.get(wishes.frame) is some(:missing(_))
         and has_copy(@frames[wishes.frame], @sheet)
@@ -264,7 +262,7 @@ fn Board.search(
   parallel.map(frames, frame => {
     allowed = allowance(@frames[frame], tolerance)
     candidates =
-      search.find(@frames[frame], index, coverage, allowed, wants_doubtful: @is_missing(frame))
+      search.find(@frames[frame], @index, coverage, allowed, wants_doubtful: @is_missing(frame))
     Wishes { frame, allowance: allowed, candidates }
   })
 }
@@ -326,13 +324,20 @@ fn Board.area(self, frame: FrameId, candidate: Candidate) -> Rect {
 }
 
 // The search kept only one doubtful place, so once that's taken, there may be others.
-fn Board.next_best(self, bid: Bid) -> Bid? {
+fn Board.next_best(edit self, bid: Bid) -> Bid? {
   claim if @is_for_copy(bid) and result is some(next) { @is_for_copy(next) }
 
   if not bid.candidate.is_doubtful { return none }
+  @refresh_index()
   candidate =
-    try search.find_after(bid.candidate, @frames[bid.frame], @whole_sheet, @coverage, bid.allowance)
+    try search.find_after(bid.candidate, @frames[bid.frame], @index, @coverage, bid.allowance)
   Bid { ..bid, candidate }
+}
+
+// A search with stale counts gives the same answer, but it scores all the art that's taken.
+fn Board.refresh_index(edit self) {
+  if @is_index_stale { @index.recount_free(@sheet, @coverage) }
+  @is_index_stale = false
 }
 
 fn Board.examine(self, frame: FrameId, candidate: Candidate) -> Finding {
@@ -353,6 +358,7 @@ fn Board.accept(edit self, frame: FrameId, candidate: Candidate) {
   is_first = @is_missing(frame)
   is_exact = finding.found.is_exact()
   @coverage.hold(finding.found.area, frame)
+  @is_index_stale = true
   if is_first {
     @outcomes[frame] = if is_exact { :exact([finding]) } else { :near(finding) }
   } else if is_exact and edit @outcomes[frame] is :exact(findings) {

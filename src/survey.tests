@@ -285,6 +285,10 @@ test "tiles that can slide are settled as the plain rules say" (seed: u64, share
   expect_plain_allotment(scene, share % 50)
 }
 
+test "places on a plain background are settled as the plain rules say" (seed: u64, share: u8) {
+  expect_plain_allotment(model.random_plain_scene(seed), share % 70)
+}
+
 test "frames of a real size are settled as the plain rules say" (seed: u64, share: u8) {
   expect_plain_allotment(model.random_large_scene(seed), share % 50)
 }
