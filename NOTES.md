@@ -36,8 +36,9 @@
   the near match would take, and otherwise after it.
 - Among recolorings that need equally few changes, one that keeps the most colors as they are wins.
 - Among equally close places, one that stands alone or is on the grid wins. The grid starts at 0,0,
-  and its cells are the size of the frame's file. Then the fewest swapped colors win, then no flip,
-  horizontal, vertical and both, then reading order, then the order on the command line.
+  and its cells are the size of the frame's file, but a frame with under 16 visible pixels has none.
+  Then the fewest swapped colors win, then no flip, horizontal, vertical and both, then reading order,
+  then the order on the command line.
 - A frame whose only exact place is taken shares it, and the report says with whom. So do frames that
   are equally near to the same sprite.
 - Near matches are granted best first, by agreeing pixels less changed ones. Pixels that another

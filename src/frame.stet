@@ -3,6 +3,9 @@ import ./geometry { Flip, Point, Rect }
 import ./grid { Grid, Pixel }
 import ./totals { row_total }
 
+// A smaller frame has no grid, since it would often land on one by chance inside other art.
+const min_tile_pixels = 16
+
 pub type Frame {
   pub readonly name: Text,
   pub readonly picture: Grid,
@@ -118,7 +121,9 @@ pub fn Frame.source_of(self, flip: Flip, x: Int, y: Int) -> Point {
 pub fn Frame.is_on_grid(self, flip: Flip, x: Int, y: Int) -> Bool {
   left = if flip.mirrors_x { @picture.width - @box.x - @box.width } else { @box.x }
   top = if flip.mirrors_y { @picture.height() - @box.y - @box.height } else { @box.y }
-  (x - left) % @picture.width == 0 and (y - top) % @picture.height() == 0
+  @visible_count >= min_tile_pixels
+    and (x - left) % @picture.width == 0
+    and (y - top) % @picture.height() == 0
 }
 
 // Returns a pixel of the trimmed and flipped frame.

@@ -26,7 +26,7 @@ test "a flip mirrors the trimmed frame, whatever its margins" {
 }
 
 test "a frame's margins are flipped with it to find its cell" {
-  frame = frame_of(".12../...../.....")
-  expect frame.is_on_grid(:unflipped, 6, 3) and frame.is_on_grid(:both, 7, 5)
-  expect not frame.is_on_grid(each(Flip.horizontal, :vertical, :both), 6, 3)
+  frame = frame_of(".1234../.1234../.1234../.1234../.......")
+  expect frame.is_on_grid(:unflipped, 8, 5) and frame.is_on_grid(:both, 9, 6)
+  expect not frame.is_on_grid(each(Flip.horizontal, :vertical, :both), 8, 5)
 }

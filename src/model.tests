@@ -273,11 +273,12 @@ pub fn random_chain(seed: u64, side: Int) -> Scene {
 // An opaque sheet of a few flat patches, and small frames that are flat or nearly so.
 pub fn random_plain_scene(seed: u64) -> Scene {
   var rng = random.new(seed)
-  var sheet: Picture = List.filled(3 + rng.below(6), List.filled(3 + rng.below(8), 1))
+  var sheet: Picture = List.filled(4 + rng.below(7), List.filled(4 + rng.below(11), 1))
   for _ in 0..rng.below(5) { paint_patch(edit sheet, 6, 1 + rng.below(3), edit rng) }
   frames = List.filled_by(1 + rng.below(6), _ => {
     color = 1 + rng.below(3)
-    var frame: Picture = List.filled(2 + rng.below(2), List.filled(2 + rng.below(2), color))
+    side = 2 + 2 * rng.below(2)
+    var frame: Picture = List.filled(side, List.filled(side + rng.below(2), color))
     for _ in 0..rng.below(3) { touch_up(edit frame, edit rng) }
     frame
   })

@@ -38,7 +38,8 @@ pub fn is_off_grid(frame: Frame, sheet: Grid, found: Match) -> Bool {
     y: if found.flip.mirrors_y { height - 1 - y } else { y },
   }
 
-  in_cell != frame.source_of(found.flip, 0, 0) and not is_alone(found.area, sheet)
+  is_in_cell = frame.visible_count >= 16 and in_cell == frame.source_of(found.flip, 0, 0)
+  not is_in_cell and not is_alone(found.area, sheet)
 }
 
 fn is_alone(area: Rect, sheet: Grid) -> Bool {

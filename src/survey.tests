@@ -133,6 +133,10 @@ test "a tile that could slide along its neighbor stays in its own cell" {
     == ["exact 0,0 horizontal", "exact 8,0"]
 }
 
+test "a small block keeps the place in its own color, though another is on the grid" {
+  expect summary("11277/11377", ["77/77"]) == ["exact 3,0 doubtful", "region 0,0"]
+}
+
 test "a flat tile doesn't take the background of a touched-up neighbor" {
   cloud = "11111111/12211111/21221111"
   sky = "11111111/11111111/11111111"
@@ -217,7 +221,14 @@ test "an unedited tile set is in sync, with one match in each cell" (
   is_odd: Bool,
   tolerance: Percent,
 ) {
-  side = if is_odd { 7 } else { 6 }
+  expect_one_match_in_each_cell(seed, if is_odd { 7 } else { 6 }, tolerance)
+}
+
+test "a recolored flat tile doesn't straddle two tiles that have its own color" {
+  expect_one_match_in_each_cell(10866024128054426035, 6, 0)
+}
+
+fn expect_one_match_in_each_cell(seed: u64, side: Int, tolerance: Percent) {
   scene = model.random_tile_set(seed, side)
   survey = survey_of(scene, tolerance)
   corners = survey.placed().map(finding => (finding.found.area.x, finding.found.area.y))
