@@ -5,12 +5,27 @@
 - **How near is near?** The spec gives no number. A near match may differ in up to 25% of the
   frame's visible pixels, and `--tolerance` changes that.
 - **Does "exact matches take priority" hold between frames too?** We say yes. A frame that only
-  resembles the art that another frame matches exactly is "not found", with a hint of where.
+  resembles the art that another frame matches exactly is "not found", with a hint of where. That's
+  so even if the exact one is just a part of it, as a head is of a touched-up hero. The exceptions are
+  further copies that have little detail or overlap another match, as "Other rules" describes.
 - **Is a sheet pixel over a transparent frame pixel an edit?** Inside the frame's trimmed box, yes,
-  even if it's a neighboring sprite's, so sprites that are packed into each other's boxes aren't exact.
+  even if it's a neighboring sprite's, so unedited sprites that are packed into each other's boxes are
+  near matches, or even "not found". We could instead ignore pixels that another match accounts for.
   Outside the box, the match stays exact and the pixel is a region with no source.
-- **Is every exact occurrence of a tiny frame a copy?** Recolored, a one-pixel spark matches every
-  pixel of the sheet. Such a frame gets one location, and more only where it stands alone.
+- **Is every exact occurrence of a plain frame a copy?** Recolored, a one-pixel spark matches every
+  pixel of the sheet. Such a frame gets one location, and more only where it stands alone. So a flat
+  tile of any size that the sheet repeats has "no source" from its second cell on. We could instead
+  list its copies on the grid.
+- **Should a possible coincidence count as agreement?** It does: a spark that was never put in the
+  sheet is "exact" inside another sprite, with a warning, and the exit code can be 0. Likewise, a
+  mostly flat tile that the sheet lacks is "near" on any plain background. We could instead exit with 1
+  for the first, and call the second "not found".
+- **Where does a sheet's grid start?** We say at 0,0. If tiles touch and are on another grid, plain
+  ground or sky can be located partway into the next tile, and what's left of it has "no source".
+  An option could give the grid's origin.
+- **Should other layouts of a file be refused?** Rows of digits with no separators, such as `0110`, are
+  read as one pixel each, so two different small pictures can agree. Empty cells between tabs are
+  skipped, which is noticed only if the rows come out uneven.
 
 ## Rules that must always hold
 
@@ -40,7 +55,7 @@
   Then the fewest swapped colors win, then no flip, horizontal, vertical and both, then reading order,
   then the order on the command line.
 - A frame whose only exact place is taken shares it, and the report says with whom. So do frames that
-  are equally near to the same sprite.
+  are equally near to the same sprite, if they have the same box there.
 - Near matches are granted best first, by agreeing pixels less changed ones. Pixels that another
   match holds count against the tolerance.
 - Art that's near a frame which was found elsewhere has no source. It's listed as resembling that
@@ -53,4 +68,4 @@
 - Pixels with no source form one region if they meet at a side or a corner.
 - A frame with no visible pixels is reported as blank, and isn't a difference.
 - Uneven rows, an empty file, or a blank line between rows are errors, and nothing is reported.
-- Naming the sheet's own file as a frame is an error too, by any path or link.
+- The sheet's own file is refused as a frame by any path or link, but a copy of it isn't.

@@ -46,7 +46,8 @@ is also listed with its position in the frame's own file, so you can correct eit
 - `--transparent` is the palette number that means transparent. It's 0 by default.
 
 The exit code is 0 if every frame matches exactly and all of the sheet has a source, 1 if the two
-sides differ, and 2 for a bad file or option.
+sides differ, and 2 for a bad file or option. The sheet can't also be one of the frames, so keep it
+out of a pattern such as `*.txt`.
 
 Each file holds one grid, with a row on each line. Pixels are palette numbers from 0 to 4294967295,
 separated by spaces, tabs or commas, so `0110` is one pixel. A `.` is always transparent, and `#`
@@ -65,7 +66,8 @@ and stop at the findings that the report is printed from. They're about runs tha
   recoloring, whatever the other frames are. None of the search's shortcuts can hide it.
 - A frame that's called exact has at least one place, and no changes in any of them. There, every
   visible pixel of the frame lands on its mapped color in the sheet, under the match's flip.
-- Exact matches are placed first, and looking for near ones takes no place or pixel away from them.
+- Each frame that has an exact match is placed before near ones are looked for, and then loses no place
+  or pixel. Which of its exact places it gets, and which further copies, is only tested.
 - A color mapping never involves transparency, and never turns two colors into one.
 - A match's changed pixels are just those in its box that differ under its flip and color mapping.
   Transparent on one side and colored on the other always differs.
@@ -73,7 +75,8 @@ and stop at the findings that the report is printed from. They're about runs tha
 - Every visible pixel of the sheet is in the box of a match or of art that resembles a frame, or else
   in a region, and never in both. A region's box has all of its pixels, and its count is right.
 - The two sides are said to agree only if every frame that isn't blank has an exact match, and exact
-  matches cover all of the sheet's art. Turning that into the exit code is only tested.
+  matches cover all of the sheet's art. A match that "may be a coincidence" counts. The exit code
+  is only tested. An unedited sheet can still be said to differ, in the cases that NOTES.md begins with.
 
 The compiler refuses any code that could change a file, since package.stet allows only reading.
 
@@ -82,11 +85,13 @@ Only tested, on random sheets with frames of up to 18x18:
 - What's printed. The real command's report is read back, and each match's part of the sheet is
   rebuilt from the printed position, flip, swaps and changes. The margins, maps, positions in the
   frame, regions, totals and exit code are checked too.
-- That no near match or further exact copy is missed, and that a near match is within the tolerance.
-  The search is compared with one that tries every place in full.
+- That the search misses no near match or further exact copy, apart from possible coincidences, and
+  that a near match is within the tolerance. It's compared with one that tries every place in full.
 - That a near match's color mapping leaves the fewest changes, by trying every mapping of four colors.
 - Which frame gets which place, and what each region touches, against a plain model of the rules in
   NOTES.md. That includes that no near match is listed on an exact match's sprite.
+- That an unedited tile set has one match in each cell, if its grid starts at 0,0 and it repeats no
+  flat tile, and that exact copies which share an outline aren't taken for near matches.
 
 Reading the files is tested with examples, round trips and damaged input. Scripts run the built
 program on sheets of up to 512x512.
