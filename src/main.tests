@@ -115,6 +115,55 @@ test "near matches and lookalikes come with maps" with scenarios {
   })
 }
 
+test "sprites that are packed into each other's boxes are exact" with scenarios {
+  with_tool(() => {
+    write_sketch("sheet.txt", "12221./13..../14.676/15.686/12..96/....76/.78776")
+    write_sketch("crane.txt", "12221/13.../14.../15.../12...")
+    write_sketch("hook.txt", "676../686../69.../67.../67787")
+    expect run_command("sheet.txt crane.txt hook.txt") == CommandResult {
+      stdout: """
+        Sheet sheet.txt is 6x7. Positions are x,y from 0,0 at the top left.
+
+        crane.txt: exact match
+          at 0,0 size 5x5, not flipped, same colors
+        hook.txt: exact match
+          at 1,2 size 5x5, flipped horizontally, same colors
+
+        2 frames: 2 exact, 0 near, 0 not found. 0 regions with no source.
+
+        """,
+    }
+  })
+}
+
+test "a neighbor is left out of a near match's map, and has no source" with scenarios {
+  with_tool(() => {
+    write_sketch("sheet.txt", "12121./13..../14.676/15.686/12..96/....76/.78776")
+    write_sketch("crane.txt", "12221/13.../14.../15.../12...")
+    expect run_command("sheet.txt crane.txt") == CommandResult {
+      exit_code: 1,
+      stdout: """
+        Sheet sheet.txt is 6x7. Positions are x,y from 0,0 at the top left.
+
+        crane.txt: near match
+          at 0,0 size 5x5, not flipped, same colors
+            1 changed pixel, in a map whose top left is 0,0:
+              o o X o o
+              o o . . .
+              o o . . .
+            X sheet 2,0 is 1, frame 2,0 is 2
+
+        Sheet regions with no source:
+          at 1,2 size 5x5, 15 pixels
+
+        In the maps: + only in the sheet, - only in the frame, X another color, o unchanged, . transparent
+        1 frame: 0 exact, 1 near, 0 not found. 1 region with no source.
+
+        """,
+    }
+  })
+}
+
 test "each kind of difference alone exits with 1" with scenarios {
   with_tool(() => {
     (sheet, frames) = each(
