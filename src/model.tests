@@ -285,3 +285,66 @@ pub fn random_plain_scene(seed: u64) -> Scene {
 
   Scene { sheet, frames }
 }
+
+// `boxes` has the x, y, width and height of each sprite in the sheet.
+pub data Packing { scene: Scene, boxes: List<(Int, Int, Int, Int)> }
+
+// Unedited sprites of one piece each, flipped and recolored. Each goes to the first spot where it
+// touches no other, and where neither has the other wholly inside its box.
+pub fn random_packing(seed: u64) -> Packing {
+  var rng = random.new(seed)
+  frames = List.filled_by(2 + rng.below(5), _ => random_scribble(edit rng))
+  width = 9 + rng.below(12)
+  var sheet = Picture(), boxes = List<(Int, Int, Int, Int)>()
+  for frame in frames {
+    sprite = flips(frame)[rng.below(4)]
+    art = visible_points(sprite)
+    box = first_spot(sprite, width, visible_points(sheet), boxes)
+    (left, top, _, height) = box
+    palette = palettes[rng.below(palettes.size)]
+    sheet.grow_to(top + height, List.filled(width, 0))
+    for (x, y) in art { sheet[top + y][left + x] = palette[sprite[y][x]] }
+    boxes.push(box)
+  }
+
+  Packing { scene: Scene { sheet, frames }, boxes }
+}
+
+// A random walk, which is sometimes so short or so plain that it has little detail.
+fn random_scribble(edit rng: random.Rng) -> Picture {
+  var picture: Picture = List.filled(9, List.filled(9, 0)), x = 4, y = 4
+  colors = 1 + rng.below(color_count)
+  for _ in 0..1 + rng.below(4 << rng.below(4)) {
+    picture[y][x] = 1 + rng.below(colors)
+    x = (x + rng.below(3) - 1).clamp(0, 8)
+    y = (y + rng.below(3) - 1).clamp(0, 8)
+  }
+
+  picture
+}
+
+fn first_spot(
+  sprite: Picture,
+  sheet_width: Int,
+  taken: [(Int, Int)],
+  boxes: [(Int, Int, Int, Int)],
+) -> (Int, Int, Int, Int) {
+  art = visible_points(sprite)
+  var top = 0
+  loop {
+    for left in 0..=sheet_width - sprite[0].size {
+      box = (left, top, sprite[0].size, sprite.size)
+      touches = art.any(((x, y)) => taken.any(other => are_neighbors((left + x, top + y), other)))
+      if not touches and not boxes.any(other => encloses(box, other) or encloses(other, box)) {
+        return box
+      }
+    }
+
+    top += 1
+  }
+}
+
+pub fn encloses(outer: (Int, Int, Int, Int), inner: (Int, Int, Int, Int)) -> Bool {
+  (x, y, width, height) = outer
+  x <= inner.0 <= x + width - inner.2 and y <= inner.1 <= y + height - inner.3
+}

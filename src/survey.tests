@@ -237,6 +237,18 @@ fn expect_one_match_in_each_cell(seed: u64, side: Int, tolerance: Percent) {
   expect survey.is_in_sync()
 }
 
+test "unedited sprites are exact, each in its own box, however tightly they're packed" (
+  seed: u64,
+  tolerance: Percent,
+) {
+  packing = model.random_packing(seed)
+  survey = survey_of(packing.scene, tolerance)
+  expect survey.is_in_sync()
+  areas = survey.placed().map(finding => finding.found.area)
+  expect areas.map(area => (area.x, area.y, Int(area.width), Int(area.height))).sorted()
+    == packing.boxes.sorted()
+}
+
 test "art that's made of exact copies has no near match, though the copies overlap" (
   seed: u64,
   share: u8,
