@@ -11,20 +11,13 @@ pub type Coverage { width: Size, height: Size, cells: List<Cell> }
   claim @cells.size == @width * @height
 
 // Sheet pixels with no source, which are connected by their sides or corners.
-pub data Region {
-  area: Rect,
-  pixel_count: Size,
-  touches: List<FrameId>,
-  pixels: ProofOnly<List<Point>> = proof_only([]),
-}
+pub data Region { area: Rect, pixels: List<Point>, touches: List<FrameId> }
 
-// Its area has all of its pixels, and it counts each of them once.
+// Its area has all of its pixels, and it lists each of them once.
 pub spec fn Region.is_consistent(self) -> Bool {
-  @pixel_count == @pixels.size
-    and (every pixel in @pixels { @area.covers(pixel) })
-    and every i, a in @pixels {
-      every j, b in @pixels { i == j or a != b }
-    }
+  (every pixel in @pixels { @area.covers(pixel) }) and every i, a in @pixels {
+    every j, b in @pixels { i == j or a != b }
+  }
 }
 
 pub fn Coverage.new(sheet: Grid) -> Coverage {
@@ -174,12 +167,7 @@ fn Coverage.flood(self, start: Point, edit is_seen: List<Bool>) -> Region {
     }
   }
 
-  Region {
-    area: geometry.bounds(points),
-    pixel_count: points.size,
-    touches: touches.sorted(),
-    pixels: proof_only(points),
-  }
+  Region { area: geometry.bounds(points), pixels: points, touches: touches.sorted() }
 }
 
 spec fn Coverage.is_marked(self, is_seen: [Bool], point: Point) -> Bool {

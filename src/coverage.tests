@@ -1,6 +1,6 @@
 import ./fixtures { grid_of }
 
-// All of a region that exists at run time.
+// All that the report says of a region.
 data Summary { area: Rect, pixel_count: Size, touches: List<FrameId> }
 
 fn region(
@@ -17,7 +17,7 @@ fn region(
 fn Coverage.summaries(self) -> List<Summary> {
   @free_regions().map(found => Summary {
     area: found.area,
-    pixel_count: found.pixel_count,
+    pixel_count: found.pixels.size,
     touches: found.touches,
   })
 }

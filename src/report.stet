@@ -95,7 +95,7 @@ fn Report.add_lookalike(edit self, finding: Finding) {
 
 fn Report.add_region(edit self, region: Region) {
   touches = if region.touches.is_empty() { "" } else { ", touches {@names(region.touches)}" }
-  @line(1, "{place(region.area)}, {region.pixel_count.with_noun("pixel")}{touches}")
+  @line(1, "{place(region.area)}, {region.pixels.size.with_noun("pixel")}{touches}")
 }
 
 fn Report.add_totals(edit self, survey: Survey) {

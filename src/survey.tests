@@ -213,7 +213,7 @@ test "each visible pixel is in a match or in a region, and never both" (
     }
   }
 
-  expect survey.regions.sum(region => Int(region.pixel_count)) == unmatched
+  expect survey.regions.sum(region => Int(region.pixels.size)) == unmatched
 }
 
 test "an unedited tile set is in sync, with one match in each cell" (
