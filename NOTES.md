@@ -8,10 +8,6 @@
   resembles the art that another frame matches exactly is "not found", with a hint of where. That's
   so even if the exact one is just a part of it, as a head is of a touched-up hero. The exceptions are
   further copies that have little detail or overlap another match, as "Other rules" describes.
-- **Is a sheet pixel over a transparent frame pixel an edit?** Inside the frame's trimmed box, yes,
-  even if it's a neighboring sprite's, so unedited sprites that are packed into each other's boxes are
-  near matches, or even "not found". We could instead ignore pixels that another match accounts for.
-  Outside the box, the match stays exact and the pixel is a region with no source.
 - **Is every exact occurrence of a plain frame a copy?** Recolored, a one-pixel spark matches every
   pixel of the sheet. Such a frame gets one location, and more only where it stands alone. So a flat
   tile of any size that the sheet repeats has "no source" from its second cell on. We could instead
@@ -39,10 +35,17 @@
 5. No art goes unmentioned: every visible pixel of the sheet is in a match or in a region with no
    source, and never in both.
 6. My files are never changed.
+7. An unedited sprite that touches no other art, and has no piece of other art wholly inside its box,
+   is reported as exact, however tightly it's packed.
 
 ## Other rules
 
 - A flip is horizontal, vertical or both. A quarter turn isn't a flip.
+- A piece is a set of visible sheet pixels joined by sides or corners. For a given place, a piece is a
+  neighbor if it reaches outside the frame's trimmed box and has no pixel under a visible pixel of
+  the frame. A neighbor isn't part of that match, so it belongs to another or has no source. Any other
+  art over a transparent pixel of the box is a change.
+- Art just outside a frame's box is a region with no source, and the match stays exact.
 - Changing every pixel of a color to one that the frame doesn't use is a swap and not an edit, even
   if that's a single pixel.
 - A frame is listed at each of its exact copies, but every frame gets a place before any of its size

@@ -37,6 +37,10 @@ A location is where the trimmed frame's top left corner is after flipping, and `
 frame's color 4 is 7 in the sheet. Maps are drawn the way the sheet has the sprite. Each changed pixel
 is also listed with its position in the frame's own file, so you can correct either side.
 
+Sprites may be packed into each other's boxes. A piece of art that reaches into a frame's box from
+outside, and has no pixel under the frame's own, is a *neighbor*: it's no change, and maps draw it as
+`.`. But a sprite that touches another, or lies wholly inside its box, still looks like a touch-up.
+
 ## Usage
 
     spritematch [--tolerance PERCENT] [--transparent NUMBER] SHEET FRAME...

@@ -1,8 +1,8 @@
 import ./comparison { Placement }
-import ./fixtures { frame_of, grid_of }
+import ./fixtures { frame_of, grid_of, sheet_of }
 
 fn lines_at(placement: Placement, frame: Str, sheet: Str) -> List<Text> {
-  found = comparison.compare(frame_of(frame), grid_of(sheet), placement)
+  found = comparison.compare(frame_of(frame), sheet_of(sheet), placement)
   lines(found, frame_of(frame), grid_of(sheet))
 }
 

@@ -4,8 +4,9 @@ part proofs/comparison
 
 import ./frame { Frame }
 import ./geometry { Flip, Point, Rect }
-import ./grid { Color, Grid, Pixel }
+import ./grid { Color, Pixel }
 import ./recoloring { Recoloring, Tally }
+import ./sheet { PieceId, Sheet }
 
 // A place in the sheet for the top left corner of a trimmed and flipped frame.
 pub data Placement { x: Offset, y: Offset, flip: Flip }
@@ -15,23 +16,46 @@ pub type Match {
   pub readonly area: Rect,  // in the sheet, whose edges it may overhang
   pub readonly flip: Flip,
   pub readonly recoloring: Recoloring,
-  pub readonly changes: List<Point>,  // in the sheet, in reading order
+  pub readonly changes: List<Point>,   // in the sheet, in reading order
+  pub readonly neighbors: Set<Point>,  // the sheet's pixels in the area that aren't part of it
 }
 
 pub fn Match.is_exact(self) -> Bool { @changes.is_empty() }
 
+pub spec fn Match.covers(self, point: Point) -> Bool {
+  @area.covers(point) and not @neighbors.has(point)
+}
+
+pub fn Placement.area(self, frame: Frame) -> Rect { Rect { ..frame.box, x: @x, y: @y } }
+
+// A neighbor is a piece that reaches outside the frame's box, and has no pixel under a visible
+// pixel of the frame. The point is in the trimmed and flipped frame, as for `under`.
+pub spec fn is_neighbor(frame: Frame, sheet: Sheet, placement: Placement, point: Point) -> Bool {
+  piece = piece_under(sheet, placement, point)
+  frame.spans(point)
+    and piece != 0
+    and sheet.reaches_outside(piece, placement.area(frame))
+    and every other: Point {
+      not frame.shows(placement.flip, other) or piece_under(sheet, placement, other) != piece
+    }
+}
+
 // The frame is in the sheet exactly here. This names no recoloring: one exists just when the same
-// pixels are transparent on both sides, and the same pairs of pixels are alike.
-pub spec fn is_copy(frame: Frame, sheet: Grid, placement: Placement) -> Bool {
+// pixels are transparent on both sides, apart from neighbors, and the same pairs of pixels are
+// alike.
+pub spec fn is_copy(frame: Frame, sheet: Sheet, placement: Placement) -> Bool {
   every a: Point {
-    if frame.spans(a) {
-      (frame.pixel(placement.flip, a) is none) == (under(sheet, placement, a) is none)
-        and every b: Point {
-          if frame.spans(b) {
-            (frame.pixel(placement.flip, a) == frame.pixel(placement.flip, b))
-              == (under(sheet, placement, a) == under(sheet, placement, b))
-          }
+    if frame.shows(placement.flip, a) {
+      under(sheet, placement, a) is not none and every b: Point {
+        if frame.shows(placement.flip, b) {
+          (frame.pixel(placement.flip, a) == frame.pixel(placement.flip, b))
+            == (under(sheet, placement, a) == under(sheet, placement, b))
         }
+      }
+    } else {
+      not frame.spans(a)
+        or under(sheet, placement, a) is none
+        or is_neighbor(frame, sheet, placement, a)
     }
   }
 }
@@ -39,12 +63,13 @@ pub spec fn is_copy(frame: Frame, sheet: Grid, placement: Placement) -> Bool {
 // So `is_copy` asks no more than the spec does, or else a missed match could pass for no copy.
 pub proof fn any_recoloring_makes_a_copy(
   frame: Frame,
-  sheet: Grid,
+  sheet: Sheet,
   placement: Placement,
   recoloring: Recoloring,
 ) {
   require every point: Point {
     not frame.spans(point)
+      or is_neighbor(frame, sheet, placement, point)
       or is_reproduced(
         frame.pixel(placement.flip, point),
         under(sheet, placement, point),
@@ -55,17 +80,18 @@ pub proof fn any_recoloring_makes_a_copy(
   claim is_copy(frame, sheet, placement)
 }
 
-pub spec fn has_copy(frame: Frame, sheet: Grid) -> Bool {
+pub spec fn has_copy(frame: Frame, sheet: Sheet) -> Bool {
   any placement: Placement { is_copy(frame, sheet, placement) }
 }
 
 // The match is what laying this frame on this sheet shows, as `compare`'s claims say.
-pub spec fn Match.is_true_of(self, frame: Frame, sheet: Grid) -> Bool {
+pub spec fn Match.is_true_of(self, frame: Frame, sheet: Sheet) -> Bool {
   any placement: Placement {
     @flip == placement.flip
       and @area
         == Rect { x: placement.x, y: placement.y, width: frame.box.width, height: frame.box.height }
       and @changes.is_empty() == is_copy(frame, sheet, placement)
+      and are_neighbors(@neighbors, frame, sheet, placement)
       and every point: Point {
         @changes.has(point) == differs(frame, sheet, placement, @recoloring, point)
       }
@@ -73,16 +99,36 @@ pub spec fn Match.is_true_of(self, frame: Frame, sheet: Grid) -> Bool {
 }
 
 // The sheet's pixel under a point of the trimmed and flipped frame.
-pub spec fn under(sheet: Grid, placement: Placement, point: Point) -> Pixel {
-  sheet.pixel(placement.x + point.x, placement.y + point.y)
+pub spec fn under(sheet: Sheet, placement: Placement, point: Point) -> Pixel {
+  sheet.picture.pixel(placement.x + point.x, placement.y + point.y)
 }
 
-pub fn compare(frame: Frame, sheet: Grid, placement: Placement) -> Match {
+pub spec fn piece_under(sheet: Sheet, placement: Placement, point: Point) -> PieceId {
+  sheet.piece(placement.x + point.x, placement.y + point.y)
+}
+
+// The points, which are in the sheet, are the neighbors' pixels in the frame's box.
+pub spec fn are_neighbors(
+  points: Set<Point>,
+  frame: Frame,
+  sheet: Sheet,
+  placement: Placement,
+) -> Bool {
+  every point: Point {
+    points.has(point)
+      == (placement.area(frame).covers(point) and is_neighbor(frame, sheet, placement, Point {
+        x: point.x - placement.x,
+        y: point.y - placement.y,
+      }))
+  }
+}
+
+pub fn compare(frame: Frame, sheet: Sheet, placement: Placement) -> Match {
   claim result.flip == placement.flip
   claim result.area
     == Rect { x: placement.x, y: placement.y, width: frame.box.width, height: frame.box.height }
 
-  // The changes are the pixels of the area that differ, and no others.
+  // The changes are the pixels of the area that differ, apart from neighbors, and no others.
   claim every point: Point {
     result.changes.has(point) == differs(frame, sheet, placement, result.recoloring, point)
   }
@@ -98,7 +144,7 @@ pub fn compare(frame: Frame, sheet: Grid, placement: Placement) -> Match {
         frame.picture.at(x, y) is none
           or is_reproduced(
             frame.picture.at(x, y),
-            sheet.at(landing_x(frame, placement, x), landing_y(frame, placement, y)),
+            sheet.picture.at(landing_x(frame, placement, x), landing_y(frame, placement, y)),
             result.recoloring,
           )
       }
@@ -115,20 +161,43 @@ pub fn compare(frame: Frame, sheet: Grid, placement: Placement) -> Match {
   }
 
   recoloring = Recoloring.best(tally_colors(frame, sheet, placement))
+  neighbors = find_neighbors(frame, sheet, placement)
   Match {
-    area: Rect { x: placement.x, y: placement.y, width: frame.box.width, height: frame.box.height },
+    area: placement.area(frame),
     flip: placement.flip,
     recoloring,
-    changes: find_changes(frame, sheet, placement, recoloring),
+    changes: find_changes(frame, sheet, placement, recoloring, neighbors),
+    neighbors,
   }
+}
+
+pub fn find_neighbors(frame: Frame, sheet: Sheet, placement: Placement) -> Set<Point> {
+  claim are_neighbors(result, frame, sheet, placement)
+
+  area = placement.area(frame)
+  var underlying = Set<PieceId>(), reaching_out = List<Point>()
+  for y in 0..frame.box.height {
+    for x in 0..frame.box.width {
+      piece = sheet.piece_at(placement.x + x, placement.y + y)
+      if frame.at(placement.flip, x, y) is not none {
+        underlying.add(piece)
+      } else if piece != 0 and not area.encloses(sheet.box_of(piece)) {
+        reaching_out.push(Point { x: placement.x + x, y: placement.y + y })
+      }
+    }
+  }
+
+  Set.of(reaching_out.filter(point => not underlying.has(sheet.piece_at(point.x, point.y))))
 }
 
 fn find_changes(
   frame: Frame,
-  sheet: Grid,
+  sheet: Sheet,
   placement: Placement,
   recoloring: Recoloring,
+  neighbors: Set<Point>,
 ) -> List<Point> {
+  proved require are_neighbors(neighbors, frame, sheet, placement)
   claim every point: Point {
     result.has(point) == differs(frame, sheet, placement, recoloring, point)
   }
@@ -144,7 +213,8 @@ fn find_changes(
       }
 
       here = Point { x: placement.x + x, y: placement.y + y }
-      if is_changed(frame.at(placement.flip, x, y), sheet.at(here.x, here.y), recoloring) {
+      if is_changed(frame.at(placement.flip, x, y), sheet.picture.at(here.x, here.y), recoloring)
+          and not neighbors.has(here) {
         changes.push(here)
       }
     }
@@ -159,7 +229,7 @@ fn is_changed(source: Pixel, target: Pixel, recoloring: Recoloring) -> Bool {
   target != expected
 }
 
-fn tally_colors(frame: Frame, sheet: Grid, placement: Placement) -> List<Tally> {
+fn tally_colors(frame: Frame, sheet: Sheet, placement: Placement) -> List<Tally> {
   claim if is_copy(frame, sheet, placement) { recoloring.is_uncontested(result) }
   claim every point: Point {
     if frame.spans(point)
@@ -190,9 +260,9 @@ fn tally_colors(frame: Frame, sheet: Grid, placement: Placement) -> List<Tally> 
       }
 
       spec here = Point { x, y }
-      prove under(sheet, placement, here) == sheet.at(placement.x + x, placement.y + y)
+      prove under(sheet, placement, here) == sheet.picture.at(placement.x + x, placement.y + y)
       source = frame.at(placement.flip, x, y) else continue
-      target = sheet.at(placement.x + x, placement.y + y) else continue
+      target = sheet.picture.at(placement.x + x, placement.y + y) else continue
       counts.increment((source, target))
     }
   }
@@ -209,7 +279,7 @@ spec fn is_reproduced(source: Pixel, target: Pixel, recoloring: Recoloring) -> B
 
 spec fn differs(
   frame: Frame,
-  sheet: Grid,
+  sheet: Sheet,
   placement: Placement,
   recoloring: Recoloring,
   point: Point,
@@ -218,7 +288,12 @@ spec fn differs(
   y = point.y - placement.y
   0 <= x < frame.box.width
     and 0 <= y < frame.box.height
-    and not is_reproduced(frame.at(placement.flip, x, y), sheet.at(point.x, point.y), recoloring)
+    and not is_neighbor(frame, sheet, placement, Point { x, y })
+    and not is_reproduced(
+      frame.at(placement.flip, x, y),
+      sheet.picture.at(point.x, point.y),
+      recoloring,
+    )
 }
 
 // These say where a column and a row of the frame's file land in the sheet.

@@ -84,32 +84,37 @@ pub fn Coverage.holds_any(self, area: Rect) -> Bool {
   false
 }
 
-// Says whether `area` has a free pixel that `other` doesn't.
-pub fn Coverage.has_free_outside(self, area: Rect, other: Rect) -> Bool {
+pub fn Coverage.free_points(self, area: Rect) -> List<Point> {
+  var points = List<Point>()
   for y in area.y..area.y + area.height {
     for x in area.x..area.x + area.width {
-      if @is_free(x, y) and not other.has(x, y) { return true }
+      if @is_free(x, y) { points.push(Point { x, y }) }
     }
   }
 
-  false
+  points
 }
 
-// Gives the frame the visible pixels in the area. One that's already held stays with its holder.
-pub fn Coverage.hold(edit self, area: Rect, frame: FrameId) {
+// Gives the frame the visible pixels in the area, apart from its neighbors'. One that's already
+// held stays with its holder.
+pub fn Coverage.hold(edit self, area: Rect, frame: FrameId, neighbors: Set<Point> = Set()) {
   claim @keeps_holders(old self)
   claim every point: Point {
-    @has_free(point) == ((old self).has_free(point) and not area.covers(point))
+    @has_free(point)
+      == ((old self).has_free(point) and (neighbors.has(point) or not area.covers(point)))
   }
 
   for y in area.y..area.y + area.height {
     for x in area.x..area.x + area.width {
       invariant every point: Point {
         @has_free(point)
-          == ((old self).has_free(point) and not (area.covers(point) and point.is_before(x, y)))
+          == ((old self).has_free(point)
+            and (neighbors.has(point) or not (area.covers(point) and point.is_before(x, y))))
       }
 
-      if @is_free(x, y) { @cells[y * @width + x] = :held(frame) }
+      if @is_free(x, y) and not neighbors.has(Point { x, y }) {
+        @cells[y * @width + x] = :held(frame)
+      }
     }
   }
 }

@@ -1,6 +1,7 @@
 // Helpers for writing small pictures in tests.
 import ./frame { Frame }
 import ./grid { Grid }
+import ./sheet { Sheet }
 
 // Turns a sketch such as "12/.3", with a digit for each pixel and a slash between rows, into the
 // text of a grid file.
@@ -13,3 +14,5 @@ pub fn grid_of(sketch: Str) -> Grid {
 }
 
 pub fn frame_of(sketch: Str) -> Frame { Frame(sketch, grid_of(sketch)) }
+
+pub fn sheet_of(sketch: Str) -> Sheet { Sheet(grid_of(sketch)) }

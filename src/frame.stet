@@ -146,3 +146,8 @@ pub spec fn Frame.pixel(self, flip: Flip, point: Point) -> Pixel {
 pub spec fn Frame.spans(self, point: Point) -> Bool {
   0 <= point.x < @box.width and 0 <= point.y < @box.height
 }
+
+// The trimmed and flipped frame has a visible pixel there.
+pub spec fn Frame.shows(self, flip: Flip, point: Point) -> Bool {
+  @spans(point) and @pixel(flip, point) is not none
+}

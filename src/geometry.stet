@@ -14,6 +14,10 @@ pub spec fn Rect.covers(self, point: Point) -> Bool {
   @x <= point.x < @x + @width and @y <= point.y < @y + @height
 }
 
+pub fn Rect.encloses(self, other: Rect) -> Bool {
+  @x <= other.x <= @x + @width - other.width and @y <= other.y <= @y + @height - other.height
+}
+
 pub fn Rect.grown(self, margin: Size) -> Rect {
   Rect { x: @x - margin, y: @y - margin, width: @width + 2 * margin, height: @height + 2 * margin }
 }

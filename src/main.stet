@@ -6,6 +6,7 @@ import system
 import ./frame { Frame }
 import ./grid { Color, Grid }
 import ./report
+import ./sheet { Sheet }
 import ./survey { Percent, Survey }
 
 // Locates source frames in a sprite sheet, and shows the touch-ups that only one side has.
@@ -53,10 +54,10 @@ fn read_frame(file: cli.File, options: Options) -> Frame {
 }
 
 fn run(options: Options) -> u8 {
-  sheet = read_grid(options.sheet, options.transparent)
+  sheet = Sheet(read_grid(options.sheet, options.transparent))
   frames = options.frames.map(file => read_frame(file, options))
   survey = Survey(sheet, frames, options.tolerance)
-  output = report.render(display_name(options.sheet), sheet, frames, survey)
+  output = report.render(display_name(options.sheet), sheet.picture, frames, survey)
   io.with_stdout(add => add(output)) catch e {
     fail Failure { message: "the report is incomplete: {e}" }
   }

@@ -251,7 +251,7 @@ test "the sheet can be rebuilt from the frames and the report" (
 
     report = report_reader.read(result.stdout)
     report_audit.check_frames(report, scene, tolerance)
-    report_audit.check_regions(report, scene.sheet)
+    report_audit.check_regions(report, scene)
     report_audit.check_totals(report)
 
     // Whatever an artist would have to look at makes the exit code 1.

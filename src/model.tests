@@ -58,13 +58,33 @@ fn make_palettes() -> List<List<Int>> {
 
 const palettes: List<List<Int>> = make_palettes()
 
+// Returns the sheet as it is for one place, where the pieces that are neighbors don't count.
+pub fn without_neighbors(sprite: Picture, sheet: Picture, left: Int, top: Int) -> Picture {
+  var seen = sheet
+  for piece in clusters(visible_points(sheet)) {
+    above = piece.map(((x, y)) => sprite.get(y - top)?.get(x - left))
+    if above.has(none) and above.all(color => (color else 0) == 0) {
+      for (x, y) in piece { seen[y][x] = 0 }
+    }
+  }
+
+  seen
+}
+
+// Returns the visible pixels of the sheet that are part of a match at this place.
+pub fn art_of(sprite: Picture, sheet: Picture, left: Int, top: Int) -> List<(Int, Int)> {
+  visible_points(without_neighbors(sprite, sheet, left, top))
+    .filter(((x, y)) => sprite.get(y - top)?.get(x - left) is not none)
+}
+
 pub fn fewest_changes(sprite: Picture, sheet: Picture, left: Int, top: Int) -> Int {
+  seen = without_neighbors(sprite, sheet, left, top)
   var fewest = Int.max_value()
   for palette in palettes {
     var count = 0
     for y, row in sprite {
       for x, color in row {
-        count += Int(palette[color] != pixel(sheet, left + x, top + y))
+        count += Int(palette[color] != pixel(seen, left + x, top + y))
       }
     }
 

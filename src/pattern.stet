@@ -1,11 +1,12 @@
 // Scores a flipped frame against many places in the sheet, giving up early on the hopeless ones.
 part proofs/pattern
 
-import ./comparison { Offset, Placement, is_copy, under }
+import ./comparison { Offset, Placement, is_copy, is_neighbor, under }
 import ./frame { Frame }
 import ./geometry { Flip, Point, Rect }
 import ./grid { Color, Grid }
 import ./recoloring { Tally, pixels_in }
+import ./sheet { Sheet }
 import ./sheet_index { SheetIndex, Slot }
 import ./totals { row_total, same_total, total }
 
@@ -22,8 +23,8 @@ pub type Pattern {
   transparent: List<Point>,
   groups: List<Group>,
   visible_count: Size,
-  pub readonly frame: ProofOnly<Frame>,
-  pub readonly flip: ProofOnly<Flip>,
+  pub readonly frame: read Frame,
+  pub readonly flip: Flip,
 }
   claim every block in @blocks { is_block_of(@frame, @flip, block) }
   claim every point: Point {
@@ -101,8 +102,8 @@ pub fn Pattern.new(frame: Frame, flip: Flip) -> Pattern {
     transparent,
     visible_count: groups.sum(group => Int(group.points.size)),
     groups,
-    frame: proof_only(frame),
-    flip: proof_only(flip),
+    frame,
+    flip,
   }
 }
 
@@ -161,37 +162,28 @@ pub fn Scorer.score(edit self, pattern: Pattern, x: Offset, y: Offset, limit: In
   claim if is_exact and limit >= 0 { result is some(score) and score.change_count == 0 }
   claim if result is some(score) { score.change_count <= limit and (limit > 0 or is_exact) }
 
-  // Each pixel that a block has too many or too few is a change.
-  var outline_changes = 0
+  // Each pixel that a block has too few is a change. Any that it has too many may be a neighbor's.
+  var missing = 0
   for block in pattern.blocks {
-    invariant outline_changes >= 0 and (outline_changes == 0 or not is_exact)
+    invariant missing >= 0 and (missing == 0 or not is_exact)
 
     in_sheet = @index.visible_count(Rect { ..block.area, x: x + block.area.x, y: y + block.area.y })
-    prove if is_exact { in_sheet == block.visible_count } by {
+    prove if is_exact { in_sheet >= block.visible_count } by {
       copy_fills_block(pattern.frame, sheet, placement, block)
     }
 
-    outline_changes += (in_sheet - block.visible_count).abs()
-    if outline_changes > limit { return none }
-  }
-
-  var added = 0
-  for at, point in pattern.transparent {
-    invariant (added == 0)
-      == every done in pattern.transparent[..at] { under(sheet, placement, done) is none }
-
-    added += Int(@index.slot_at(x + point.x, y + point.y) != 0)
-    if added > limit { return none }
+    missing += max(block.visible_count - in_sheet, 0)
+    if missing > limit { return none }
   }
 
   @tallies.clear()
-  var slack = limit - added
+  var slack = limit
   for at, group in pattern.groups {
     invariant if is_exact or limit == 0 {
-      slack == limit and are_whole_groups(@tallies, pattern.groups[..at], sheet, x, y)
+      slack == limit and are_whole_groups(@tallies, pattern.groups[..at], sheet.picture, x, y)
     }
 
-    prove if is_exact { is_solid(group.points, sheet, x, y) }
+    prove if is_exact { is_solid(group.points, sheet.picture, x, y) }
     slack -= @tally_group(group, x, y, slack)
     if slack < 0 { return none }
   }
@@ -204,9 +196,19 @@ pub fn Scorer.score(edit self, pattern: Pattern, x: Offset, y: Offset, limit: In
     tallies_show_copy(pattern, sheet, placement, @tallies, pairs)
   }
 
-  change_count = added + pattern.visible_count - pairs.sum(pair => Int(pair.count))
+  lost = pattern.visible_count - pairs.sum(pair => Int(pair.count))
+  if lost > limit { return none }
+  change_count = lost + @count_added(pattern, x, y)
   if change_count > limit { return none }
   Score { change_count, swap_count: pairs.count(pair => pair.source != pair.target) }
+}
+
+// Counts the sheet's pixels over the frame's transparent ones, apart from neighbors.
+fn Scorer.count_added(self, pattern: Pattern, x: Offset, y: Offset) -> Int {
+  if pattern.transparent.all(point => @index.slot_at(x + point.x, y + point.y) == 0) { return 0 }
+  neighbors =
+    comparison.find_neighbors(pattern.frame, @index.sheet, Placement { x, y, flip: pattern.flip })
+  pattern.transparent.count(point => @index.slot_at(x + point.x, y + point.y) != 0) - neighbors.size
 }
 
 // A frame's color can become only one of the sheet's, so at least the pixels that don't have the
@@ -215,11 +217,14 @@ inline fn Scorer.tally_group(edit self, group: Group, x: Offset, y: Offset, slac
   proved require not group.points.is_empty()
   claim identical(@index, old @index)
   claim result >= 0
-  claim if slack >= 0 { (result == 0) == is_solid(group.points, @index.sheet, x, y) }
+  claim if slack >= 0 {
+    (result == 0) == is_solid(group.points, @index.sheet.picture, x, y)
+  }
+
   claim if slack >= 0 and result == 0 {
     @tallies.size == (old @tallies).size + 1
       and (old @tallies).is_prefix_of(@tallies)
-      and is_whole_group(@tallies[@tallies.size - 1], group, @index.sheet, x, y)
+      and is_whole_group(@tallies[@tallies.size - 1], group, @index.sheet.picture, x, y)
   }
 
   var seen = 0, commonest = 0
@@ -229,12 +234,13 @@ inline fn Scorer.tally_group(edit self, group: Group, x: Offset, y: Offset, slac
       0 <= count <= commonest and (count == 0 or any each in @counted { each == slot })
     }
 
-    invariant at == 0 or (seen == commonest) == is_solid(group.points[..at], @index.sheet, x, y)
+    invariant at == 0
+      or (seen == commonest) == is_solid(group.points[..at], @index.sheet.picture, x, y)
     invariant if at > 0 and seen == commonest {
       @counted.size == 1
         and @counts.get(@counted[0]) == seen
         and @index.pixel_of(@counted[0])
-          == @index.sheet.pixel(x + group.points[0].x, y + group.points[0].y)
+          == @index.sheet.picture.pixel(x + group.points[0].x, y + group.points[0].y)
     }
 
     slot = @index.slot_at(x + point.x, y + point.y)
@@ -256,7 +262,7 @@ inline fn Scorer.tally_group(edit self, group: Group, x: Offset, y: Offset, slac
 
     invariant at > 0 or @counts == counts
     invariant if at > 0 and seen == commonest and slack >= 0 {
-      is_whole_group(@tallies[@tallies.size - 1], group, @index.sheet, x, y)
+      is_whole_group(@tallies[@tallies.size - 1], group, @index.sheet.picture, x, y)
     }
 
     @tallies.push(Tally {

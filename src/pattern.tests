@@ -1,5 +1,5 @@
 import ./coverage { Coverage }
-import ./fixtures { frame_of, grid_of }
+import ./fixtures { frame_of, sheet_of }
 import ./model
 import ./plain_search
 
@@ -9,11 +9,11 @@ test "every place's score is what its comparison shows, at the tightest limit" (
   is_large: Bool,
 ) {
   scene = if is_large { model.random_large_scene(seed) } else { model.random_scene(seed) }
-  sheet = grid_of(model.sketch(scene.sheet))
+  sheet = sheet_of(model.sketch(scene.sheet))
   frame = frame_of(model.sketch(scene.frames[0]))
   if frame.is_blank() { return }
 
-  index = SheetIndex(sheet, Coverage(sheet))
+  index = SheetIndex(sheet, Coverage(sheet.picture))
   patterns = Flip.all.map(flip => Pattern(frame, flip))
   var scorer = Scorer(index)
   for place in plain_search.every_place(frame, sheet) {

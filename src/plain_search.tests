@@ -3,15 +3,15 @@ import ./comparison { Match, Placement }
 import ./coverage { Coverage }
 import ./frame { Frame }
 import ./geometry { Flip, Point, Rect }
-import ./grid { Grid }
 import ./search { Candidate }
+import ./sheet { Sheet }
 
 // Returns a candidate for every placement that overlaps the sheet, however poor it is.
-pub fn every_place(frame: Frame, sheet: Grid) -> List<Candidate> {
+pub fn every_place(frame: Frame, sheet: Sheet) -> List<Candidate> {
   var places = List<Candidate>()
   for flip in Flip.all {
-    for y in 1 - frame.box.height..sheet.height() {
-      for x in 1 - frame.box.width..sheet.width {
+    for y in 1 - frame.box.height..sheet.picture.height() {
+      for x in 1 - frame.box.width..sheet.picture.width {
         placement = Placement { x, y, flip }
         found = comparison.compare(frame, sheet, placement)
         places.push(Candidate {
@@ -30,7 +30,7 @@ pub fn every_place(frame: Frame, sheet: Grid) -> List<Candidate> {
 }
 
 // In a grid of flipped frames, the match's corner would be the same pixel of the frame's file.
-pub fn is_off_grid(frame: Frame, sheet: Grid, found: Match) -> Bool {
+pub fn is_off_grid(frame: Frame, sheet: Sheet, found: Match) -> Bool {
   (width, height) = (frame.picture.width, frame.picture.height())
   (x, y) = (found.area.x.floor_mod(width), found.area.y.floor_mod(height))
   in_cell = Point {
@@ -42,10 +42,10 @@ pub fn is_off_grid(frame: Frame, sheet: Grid, found: Match) -> Bool {
   not is_in_cell and not is_alone(found.area, sheet)
 }
 
-fn is_alone(area: Rect, sheet: Grid) -> Bool {
+fn is_alone(area: Rect, sheet: Sheet) -> Bool {
   for y in area.y - 1..=area.y + area.height {
     for x in area.x - 1..=area.x + area.width {
-      if not area.has(x, y) and sheet.at(x, y) is not none { return false }
+      if not area.has(x, y) and sheet.picture.at(x, y) is not none { return false }
     }
   }
 

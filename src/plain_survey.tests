@@ -1,6 +1,6 @@
 // Shares out the sheet by the rules in NOTES.md, one place at a time. It considers every place of
 // every frame, and doesn't use the program's ranking or its record of who holds what.
-import ./fixtures { frame_of, grid_of }
+import ./fixtures { frame_of, sheet_of }
 import ./model { Picture, Scene }
 import ./plain_search
 import ./search { Candidate }
@@ -8,9 +8,8 @@ import ./search { Candidate }
 pub data Grant { frame: Int, place: Candidate, shares_with: List<Int> }
 
 pub data Allotment {
-  granted: List<Grant>,  // in the order that they were granted
-  ties: List<Grant>,  // for frames that were granted nothing, but are as near as a sprite's holder
-  hints: List<Grant>,  // the best places of the frames that have neither
+  granted: List<Grant>,           // in the order that they were granted
+  hints: List<Grant>,             // the best places of the frames that were granted nothing
   holders: Map<(Int, Int), Int>,  // the first frame that was granted each visible pixel
 }
 
@@ -30,7 +29,7 @@ fn Bid.order(self) -> (Bool, Int, Bool, Int, Int, (Int, Int, Int)) {
 }
 
 pub fn allot(scene: Scene, tolerance: Int) -> Allotment {
-  sheet = grid_of(model.sketch(scene.sheet))
+  sheet = sheet_of(model.sketch(scene.sheet))
   sprites = scene.frames.map(model.flips)
   var bids = List<Bid>()
   for frame, picture in scene.frames {
@@ -44,7 +43,7 @@ pub fn allot(scene: Scene, tolerance: Int) -> Allotment {
   }
 
   bids.sort_by(bid => bid.order())
-  var allotment = Allotment { granted: [], ties: [], hints: [], holders: Map() }
+  var allotment = Allotment { granted: [], hints: [], holders: Map() }
   for size in Set.of(bids.map(bid => bid.size)).keys().sorted().reversed() {
     exact = bids.filter(bid => bid.size == size and bid.place.change_count == 0)
     allotment.auction(exact, 0, scene.sheet)
@@ -59,7 +58,7 @@ pub fn allot(scene: Scene, tolerance: Int) -> Allotment {
     var own = bids.filter(bid => bid.frame == frame)
     if own.find_where(bid => bid.place.is_doubtful) is some(at) { own.truncate(at + 1) }
     if own.first_where(bid => allotment.is_tie(bid, bids)) is some(tie) {
-      allotment.ties.push(allotment.examine(tie))
+      allotment.grant(tie, scene.sheet)
     } else if own.first() is some(best) {
       allotment.hints.push(allotment.examine(best))
     }
@@ -123,9 +122,7 @@ fn Allotment.grant(edit self, bid: Bid, sheet: Picture) {
 
 fn Allotment.free_art(self, bid: Bid, sheet: Picture) -> Set<(Int, Int)> {
   at = bid.place.placement
-  Set.of(model.visible_points(sheet).filter(((x, y)) => {
-    bid.sprite.get(y - at.y)?.get(x - at.x) is not none and not @holders.has((x, y))
-  }))
+  Set.of(model.art_of(bid.sprite, sheet, at.x, at.y).filter(point => not @holders.has(point)))
 }
 
 pub fn Allotment.holders_beside(self, points: [(Int, Int)]) -> List<Int> {

@@ -45,8 +45,9 @@ fn check_place(place: Place, frame: Picture, sheet: Picture, tolerance: Int) {
     rebuilt[change.y - area.y][change.x - area.x] = change.in_sheet else 0
   }
 
+  seen = model.without_neighbors(sprite, sheet, area.x, area.y)
   expect rebuilt == List.filled_by(area.height, y => {
-    List.filled_by(area.width, x => model.pixel(sheet, area.x + x, area.y + y))
+    List.filled_by(area.width, x => model.pixel(seen, area.x + x, area.y + y))
   })
 
   // What the frame's colors became, in the pixels that are called unchanged.
@@ -108,11 +109,16 @@ fn check_map(map: ChangeMap, area: Area, sprite: Picture) {
 }
 
 // The regions are the visible pixels that are left after the matches and the lookalikes.
-pub fn check_regions(report: Report, sheet: Picture) {
+pub fn check_regions(report: Report, scene: Scene) {
   matched = report.entries.filter(entry => entry.verdict is :exact | :near)
   places = matched.flat_map(entry => entry.places) + report.lookalikes
-  visible = model.visible_points(sheet)
-  clusters = model.clusters(visible.filter(point => frames_over(point, places).is_empty()))
+  arts = places.map(place => {
+    sprite = model.flips(scene.frames[place.frame])[place.flip]
+    (place.frame, Set.of(model.art_of(sprite, scene.sheet, place.area.x, place.area.y)))
+  })
+
+  visible = model.visible_points(scene.sheet)
+  clusters = model.clusters(visible.filter(point => frames_over(point, arts).is_empty()))
   expect report.regions.size == clusters.size
   for at, region in report.regions {
     cluster = clusters[at]
@@ -120,15 +126,15 @@ pub fn check_regions(report: Report, sheet: Picture) {
 
     // Where matches overlap, the report doesn't say which of them got the pixel.
     neighbors = visible.filter(point => cluster.any(other => model.are_neighbors(point, other)))
-    beside = neighbors.map(point => frames_over(point, places)).filter(over => not over.is_empty())
+    beside = neighbors.map(point => frames_over(point, arts)).filter(over => not over.is_empty())
     expect beside.all(over => over.any(frame => region.touches.has(frame)))
     expect region.touches.all(frame => beside.any(over => over.has(frame)))
     expect region.touches == Set.of(region.touches).keys().sorted()
   }
 }
 
-fn frames_over(point: (Int, Int), places: [Place]) -> List<Int> {
-  places.filter(place => place.area.has(point.0, point.1)).map(place => place.frame)
+fn frames_over(point: (Int, Int), arts: [(Int, Set<(Int, Int)>)]) -> List<Int> {
+  arts.filter(((_, art)) => art.has(point)).map(((frame, _)) => frame)
 }
 
 fn bounds(points: [(Int, Int)]) -> Area {

@@ -14,8 +14,6 @@ pub table Verdict | words: Str {
 
 pub data Area { x: Int, y: Int, width: Int, height: Int }
 
-pub fn Area.has(self, x: Int, y: Int) -> Bool { @x <= x < @x + @width and @y <= y < @y + @height }
-
 pub data Place {
   frame: Int,
   area: Area,

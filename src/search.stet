@@ -7,6 +7,7 @@ import ./frame { Frame }
 import ./geometry { Flip, Rect }
 import ./grid { Grid }
 import ./pattern { Pattern, Scorer }
+import ./sheet { Sheet }
 import ./sheet_index { SheetIndex, Slot }
 
 // With less detail than this, a recolored frame turns up by chance inside other art.
@@ -106,7 +107,7 @@ pub fn find(
 
 // No pixel is held, or was when the index was made.
 pub spec fn is_fresh(index: SheetIndex, coverage: Coverage) -> Bool {
-  index.is_all_free() and coverage.is_untouched(index.sheet)
+  index.is_all_free() and coverage.is_untouched(index.sheet.picture)
 }
 
 // Returns the best doubtful place that's left, once `lost` and all better ones no longer fit.
@@ -180,7 +181,8 @@ fn Search.new(
   }
 }
 
-// Tries the areas that have about as many pixels as the frame, which no flip or recoloring changes.
+// Tries the areas that have about as many pixels as the frame or more, which no flip or recoloring
+// changes.
 fn Search.scan_row(edit self, y: Int) {
   claim @follows(old self)
   claim if (old self).is_open() {
@@ -206,8 +208,7 @@ fn Search.scan_row(edit self, y: Int) {
 
     area = Rect { ..@frame.box, x, y }
     shortfall = @frame.visible_count - @index.free_count(area)
-    surplus = @index.visible_count(area) - @frame.visible_count
-    gap = max(shortfall, surplus) - @allowance
+    gap = shortfall - @allowance
     if gap <= 0 { @try_area(area) }
 
     // A step to the right changes each count by at most one column's worth.
@@ -240,7 +241,7 @@ inline fn Search.try_area(edit self, area: Rect) {
     if placement.x == area.x
         and placement.y == area.y
         and is_copy(@frame, @index.sheet, placement) {
-      @index.sheet.detail_in(area.x, area.y, area.width, area.height) == @frame.detail
+      @index.sheet.picture.detail_in(area.x, area.y, area.width, area.height) >= @frame.detail
     }
   } by {
     comparison.copy_has_same_counts(@frame, @index.sheet, placement)
@@ -250,7 +251,7 @@ inline fn Search.try_area(edit self, area: Rect) {
   sure_limit = if stands_alone { @allowance } else { min(@allowance, spare_changes(@frame)) }
   limit = max(sure_limit, @doubtful_limit)
   detail = @index.detail(area)
-  if (detail - @frame.detail).abs() > sides * limit { return }
+  if @frame.detail - detail > sides * limit { return }
   if detail == 0 and not stands_alone and not @is_flat_worth_trying(area) { return }
 
   for at, flip in Flip.all {

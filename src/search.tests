@@ -1,10 +1,10 @@
-import ./fixtures { frame_of, grid_of }
+import ./fixtures { frame_of, sheet_of }
 import ./model
 import ./plain_search
 
 fn found(frame: Str, sheet: Str, allowance: Size = 0) -> List<Candidate> {
-  picture = grid_of(sheet)
-  find(frame_of(frame), SheetIndex(picture, Coverage(picture)), Coverage(picture), allowance)
+  coverage = Coverage(sheet_of(sheet).picture)
+  find(frame_of(frame), SheetIndex(sheet_of(sheet), coverage), coverage, allowance)
 }
 
 fn places(candidates: [Candidate]) -> List<(Int, Int, Flip)> {
@@ -41,8 +41,8 @@ test "a speck that stands alone comes first" {
 }
 
 test "pixels that another frame holds count against the allowance" {
-  sheet = grid_of("112/3.4")
-  var coverage = Coverage(sheet)
+  sheet = sheet_of("112/3.4")
+  var coverage = Coverage(sheet.picture)
   coverage.hold(geometry.Rect { x: 0, y: 0, width: 1, height: 1 }, 0)
   expect find(frame_of("112/3.4"), SheetIndex(sheet, coverage), coverage, 0).is_empty()
   expect places(find(frame_of("112/3.4"), SheetIndex(sheet, coverage), coverage, 1))
@@ -50,7 +50,7 @@ test "pixels that another frame holds count against the allowance" {
 }
 
 test "a search that resumes lower down still prefers the first of two flat places" {
-  sheet = grid_of("211/211/345/211/211")
+  sheet = sheet_of("211/211/345/211/211")
   lost = Candidate {
     placement: Placement { x: 0, y: 2, flip: :unflipped },
     change_count: 0,
@@ -59,7 +59,13 @@ test "a search that resumes lower down still prefers the first of two flat place
     is_off_grid: false,
   }
 
-  next = find_after(lost, frame_of("11/11"), SheetIndex(sheet, Coverage(sheet)), Coverage(sheet), 0)
+  next = find_after(
+    lost,
+    frame_of("11/11"),
+    SheetIndex(sheet, Coverage(sheet.picture)),
+    Coverage(sheet.picture),
+    0,
+  )
   expect next?.placement == Placement { x: 1, y: 0, flip: :unflipped }
 }
 
@@ -70,13 +76,13 @@ test "the search finds just what the plain one does" (
   is_index_stale: Bool,
 ) {
   scene = model.random_scene(seed)
-  sheet = grid_of(model.sketch(scene.sheet))
-  var coverage = Coverage(sheet)
+  sheet = sheet_of(model.sketch(scene.sheet))
+  var coverage = Coverage(sheet.picture)
   coverage.hold(
     Rect { x: taken[0] % 8, y: taken[1] % 6, width: taken[2] % 4, height: taken[3] % 4 },
     0,
   )
-  index = SheetIndex(sheet, if is_index_stale { Coverage(sheet) } else { coverage })
+  index = SheetIndex(sheet, if is_index_stale { Coverage(sheet.picture) } else { coverage })
   for picture in scene.frames {
     frame = frame_of(model.sketch(picture))
     if frame.is_blank() { continue }
@@ -92,9 +98,9 @@ test "the search finds just what the plain one does" (
 // are the best places' own counts, and one less.
 test "the search's shortcuts lose nothing on frames of a real size" (seed: u64, taken: [u8; 4]) {
   scene = model.random_large_scene(seed)
-  sheet = grid_of(model.sketch(scene.sheet))
+  sheet = sheet_of(model.sketch(scene.sheet))
   frame = frame_of(model.sketch(scene.frames[0]))
-  var coverage = Coverage(sheet)
+  var coverage = Coverage(sheet.picture)
   coverage.hold(
     Rect { x: taken[0] % 30, y: taken[1] % 20, width: taken[2] % 6, height: taken[3] % 6 },
     0,
@@ -104,7 +110,7 @@ test "the search's shortcuts lose nothing on frames of a real size" (seed: u64, 
   counts = Set.of(places.map(place => Int(place.change_count))).keys().sorted().first_items(3)
   for allowance in Set.of([0, frame.visible_count / 4, counts[0] - 1] + counts) {
     if not 0 <= allowance < frame.visible_count { continue }
-    for held in [Coverage(sheet), coverage] {
+    for held in [Coverage(sheet.picture), coverage] {
       expect find(frame, SheetIndex(sheet, held), held, allowance)
         == plain_search.find(places, frame, held, allowance)
     }

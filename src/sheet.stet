@@ -1,6 +1,6 @@
 // The finished sheet, with its art divided into pieces.
 import ./coverage { Coverage }
-import ./geometry { Rect }
+import ./geometry { Point, Rect }
 import ./grid { Grid }
 
 // A piece is a set of visible pixels that are joined by their sides or corners. The pieces are
@@ -22,8 +22,23 @@ pub fn Sheet.new(take picture: Grid) -> Sheet {
   Sheet { picture, piece_ids, boxes: pieces.map(piece => piece.area) }
 }
 
+// The same as `piece_at`, for proofs.
+pub spec fn Sheet.piece(self, x: Int, y: Int) -> PieceId {
+  if 0 <= x < @picture.width and 0 <= y < @picture.height() {
+    @piece_ids.get(y * @picture.width + x) else 0
+  } else {
+    0
+  }
+}
+
 pub inline fn Sheet.piece_at(self, x: Int, y: Int) -> PieceId {
+  claim result == @piece(x, y)
+
   if @picture.has(x, y) { @piece_ids[y * @picture.width + x] } else { 0 }
 }
 
 pub fn Sheet.box_of(self, piece: PieceId) -> Rect { @boxes[piece - 1] }
+
+pub spec fn Sheet.reaches_outside(self, piece: PieceId, area: Rect) -> Bool {
+  any point: Point { @piece(point.x, point.y) == piece and not area.covers(point) }
+}

@@ -2,7 +2,8 @@
 import ./counter { Counter }
 import ./coverage { Coverage }
 import ./geometry { Rect }
-import ./grid { Color, Grid, Pixel }
+import ./grid { Color, Pixel }
+import ./sheet { Sheet }
 
 // A color's position in the index's palette. 0 is transparent.
 pub type Slot = u32
@@ -16,12 +17,14 @@ pub type SheetIndex {
   free: Counter,
   unlike_left: Counter,
   unlike_above: Counter,
-  pub readonly sheet: ProofOnly<Grid>,
+  pub readonly sheet: read Sheet,
 }
-  claim @width == @sheet.width and @height == @sheet.height() and @slots.size == @width * @height
+  claim @width == @sheet.picture.width
+    and @height == @sheet.picture.height()
+    and @slots.size == @width * @height
   claim every y in 0..@height {
     every x in 0..@width {
-      stands_for(@slots.get(y * @width + x), @colors, @sheet.pixel(x, y))
+      stands_for(@slots.get(y * @width + x), @colors, @sheet.picture.pixel(x, y))
     }
   }
   claim every i, a in @colors {
@@ -29,9 +32,9 @@ pub type SheetIndex {
   }
   claim every y: Int {
     every x: Int {
-      @visible.mark(x, y) == @sheet.visible(x, y)
-        and @unlike_left.mark(x, y) == @sheet.unlike_left(x, y)
-        and @unlike_above.mark(x, y) == @sheet.unlike_above(x, y)
+      @visible.mark(x, y) == @sheet.picture.visible(x, y)
+        and @unlike_left.mark(x, y) == @sheet.picture.unlike_left(x, y)
+        and @unlike_above.mark(x, y) == @sheet.picture.unlike_above(x, y)
     }
   }
 
@@ -42,60 +45,63 @@ spec fn stands_for(slot: Slot?, colors: [Color], pixel: Pixel) -> Bool {
 // No pixel was held when the free ones were counted.
 pub spec fn SheetIndex.is_all_free(self) -> Bool {
   every y: Int {
-    every x: Int { @free.mark(x, y) == @sheet.visible(x, y) }
+    every x: Int { @free.mark(x, y) == @sheet.picture.visible(x, y) }
   }
 }
 
 // Says what a slot stands for.
 pub spec fn SheetIndex.pixel_of(self, slot: Slot) -> Pixel { @colors.get(slot - 1) }
 
-pub fn SheetIndex.new(sheet: Grid, coverage: Coverage) -> SheetIndex {
+pub fn SheetIndex.new(sheet: Sheet, coverage: Coverage) -> SheetIndex {
   claim identical(result.sheet, sheet)
-  claim if coverage.is_untouched(sheet) { result.is_all_free() }
+  claim if coverage.is_untouched(sheet.picture) { result.is_all_free() }
 
+  picture = sheet.picture
   var slots = List<Slot>(), slot_of = Map<Color, Slot>()
-  for y in 0..sheet.height() {
-    invariant slots.size == y * sheet.width
+  for y in 0..picture.height() {
+    invariant slots.size == y * picture.width
     invariant every color, slot in slot_of { slot > 0 and slot_of.keys().get(slot - 1) == color }
     invariant every j in 0..y {
-      every i in 0..sheet.width {
-        stands_for(slots.get(j * sheet.width + i), slot_of.keys(), sheet.pixel(i, j))
+      every i in 0..picture.width {
+        stands_for(slots.get(j * picture.width + i), slot_of.keys(), picture.pixel(i, j))
       }
     }
 
-    for x in 0..sheet.width {
+    for x in 0..picture.width {
       invariant every j in 0..y {
-        every i in 0..sheet.width {
-          stands_for(slots.get(j * sheet.width + i), slot_of.keys(), sheet.pixel(i, j))
+        every i in 0..picture.width {
+          stands_for(slots.get(j * picture.width + i), slot_of.keys(), picture.pixel(i, j))
         }
       }
 
       invariant every i in 0..x {
-        stands_for(slots.get(y * sheet.width + i), slot_of.keys(), sheet.pixel(i, y))
+        stands_for(slots.get(y * picture.width + i), slot_of.keys(), picture.pixel(i, y))
       }
 
       next = Slot(slot_of.size + 1)
-      slots.push(if sheet.at(x, y) is some(color) { slot_of.get_or_insert(color, next) } else { 0 })
+      slots.push(
+        if picture.at(x, y) is some(color) { slot_of.get_or_insert(color, next) } else { 0 }
+      )
     }
   }
 
   SheetIndex {
-    width: sheet.width,
-    height: sheet.height(),
+    width: picture.width,
+    height: picture.height(),
     slots,
     colors: slot_of.keys(),
-    visible: Counter(sheet, (x, y) => sheet.at(x, y) is not none),
-    free: Counter(sheet, (x, y) => coverage.is_free(x, y)),
-    unlike_left: Counter(sheet, (x, y) => sheet.at(x, y) != sheet.at(x - 1, y)),
-    unlike_above: Counter(sheet, (x, y) => sheet.at(x, y) != sheet.at(x, y - 1)),
-    sheet: proof_only(sheet),
+    visible: Counter(picture, (x, y) => picture.at(x, y) is not none),
+    free: Counter(picture, (x, y) => coverage.is_free(x, y)),
+    unlike_left: Counter(picture, (x, y) => picture.at(x, y) != picture.at(x - 1, y)),
+    unlike_above: Counter(picture, (x, y) => picture.at(x, y) != picture.at(x, y - 1)),
+    sheet,
   }
 }
 
-pub fn SheetIndex.recount_free(edit self, sheet: Grid, coverage: Coverage) {
+pub fn SheetIndex.recount_free(edit self, coverage: Coverage) {
   claim identical(@sheet, old @sheet)
 
-  @free = Counter(sheet, (x, y) => coverage.is_free(x, y))
+  @free = Counter(@sheet.picture, (x, y) => coverage.is_free(x, y))
 }
 
 pub fn SheetIndex.slot_count(self) -> Int { @colors.size + 1 }
@@ -107,18 +113,18 @@ pub fn SheetIndex.color(self, slot: Slot) -> Color {
 }
 
 pub inline fn SheetIndex.slot_at(self, x: Int, y: Int) -> Slot {
-  claim @pixel_of(result) == @sheet.pixel(x, y)
+  claim @pixel_of(result) == @sheet.picture.pixel(x, y)
   claim every other: Slot {
     result == 0 or other == result or @pixel_of(other) != @pixel_of(result)
   }
 
-  claim (result == 0) == (@sheet.pixel(x, y) is none)
+  claim (result == 0) == (@sheet.picture.pixel(x, y) is none)
 
   if 0 <= x < @width and 0 <= y < @height { @slots[y * @width + x] } else { 0 }
 }
 
 pub inline fn SheetIndex.visible_count(self, area: Rect) -> Int {
-  claim result == @sheet.visible_in(area.x, area.y, area.width, area.height)
+  claim result == @sheet.picture.visible_in(area.x, area.y, area.width, area.height)
 
   @visible.count(area)
 }
@@ -126,7 +132,7 @@ pub inline fn SheetIndex.visible_count(self, area: Rect) -> Int {
 // Counts the pixels that were free when the index was made, or last recounted them.
 pub inline fn SheetIndex.free_count(self, area: Rect) -> Int {
   claim if @is_all_free() {
-    result == @sheet.visible_in(area.x, area.y, area.width, area.height)
+    result == @sheet.picture.visible_in(area.x, area.y, area.width, area.height)
   }
 
   @free.count(area)
@@ -134,7 +140,7 @@ pub inline fn SheetIndex.free_count(self, area: Rect) -> Int {
 
 // Counts the pairs of neighboring pixels that differ, as `Frame.detail` does.
 pub inline fn SheetIndex.detail(self, area: Rect) -> Int {
-  claim result == @sheet.detail_in(area.x, area.y, area.width, area.height)
+  claim result == @sheet.picture.detail_in(area.x, area.y, area.width, area.height)
 
   @unlike_left.count(Rect { ..area, x: area.x + 1, width: area.width - 1 })
     + @unlike_above.count(Rect { ..area, y: area.y + 1, height: area.height - 1 })

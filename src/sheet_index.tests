@@ -1,8 +1,8 @@
-import ./fixtures { grid_of }
+import ./fixtures { sheet_of }
 
 test "an area's counts are right, even past the sheet's edges" {
-  sheet = grid_of("11.2/1322/..24")
-  var coverage = Coverage(sheet)
+  sheet = sheet_of("11.2/1322/..24")
+  var coverage = Coverage(sheet.picture)
   coverage.hold(Rect { x: 1, y: 0, width: 2, height: 2 }, 0)
   index = SheetIndex(sheet, coverage)
   area = Rect { x: each(-2..6), y: each(-2..5), width: each(1, 2, 7), height: each(1, 3) }
@@ -10,12 +10,12 @@ test "an area's counts are right, even past the sheet's edges" {
   var visible = 0, free = 0, detail = 0
   for y in area.y..area.y + area.height {
     for x in area.x..area.x + area.width {
-      visible += Int(sheet.at(x, y) is not none)
+      visible += Int(sheet.picture.at(x, y) is not none)
       free += Int(coverage.is_free(x, y))
-      detail += Int(area.has(x + 1, y) and sheet.at(x, y) != sheet.at(x + 1, y))
-      detail += Int(area.has(x, y + 1) and sheet.at(x, y) != sheet.at(x, y + 1))
+      detail += Int(area.has(x + 1, y) and sheet.picture.at(x, y) != sheet.picture.at(x + 1, y))
+      detail += Int(area.has(x, y + 1) and sheet.picture.at(x, y) != sheet.picture.at(x, y + 1))
       slot = index.slot_at(x, y)
-      expect sheet.at(x, y) == if slot == 0 { none } else { some(index.color(slot)) }
+      expect sheet.picture.at(x, y) == if slot == 0 { none } else { some(index.color(slot)) }
     }
   }
 

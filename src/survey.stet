@@ -2,12 +2,12 @@
 part proofs/survey
 
 import parallel
-import ./comparison { Match, has_copy, is_copy }
+import ./comparison { Match, Placement, has_copy, is_copy }
 import ./coverage { Coverage, FrameId, Region }
 import ./frame { Frame }
-import ./geometry { Point, Rect }
-import ./grid { Grid }
+import ./geometry { Point }
 import ./search { Candidate, Rank }
+import ./sheet { Sheet }
 import ./sheet_index { SheetIndex }
 
 // The share of a frame's visible pixels that a near match may differ in. At 100, anything would do.
@@ -32,12 +32,12 @@ pub data Survey {
   regions: List<Region>,      // the rest of the art with no source
 }
 
-spec fn Finding.is_true_of(self, frames: [Frame], sheet: Grid) -> Bool {
+spec fn Finding.is_true_of(self, frames: [Frame], sheet: Sheet) -> Bool {
   frames.get(@frame) is some(frame) and @found.is_true_of(frame, sheet)
 }
 
 // A frame that's called exact has a place, and no changes in any of its places.
-spec fn Outcome.is_true_of(self, id: Int, frames: [Frame], sheet: Grid) -> Bool {
+spec fn Outcome.is_true_of(self, id: Int, frames: [Frame], sheet: Sheet) -> Bool {
   frame = frames.get(id) else return false
   (self is :blank) == (frame.visible_count == 0) and match self {
     :blank | :missing(none) => true
@@ -56,23 +56,23 @@ spec fn Outcome.is_true_of(self, id: Int, frames: [Frame], sheet: Grid) -> Bool 
 spec fn Outcome.covers(self, point: Point) -> Bool {
   match self {
     :blank | :missing(_) => false
-    :exact(findings) => any finding in findings { finding.found.area.covers(point) }
-    :near(finding) => finding.found.area.covers(point)
+    :exact(findings) => any finding in findings { finding.found.covers(point) }
+    :near(finding) => finding.found.covers(point)
   }
 }
 
 spec fn is_left_over(
   point: Point,
-  sheet: Grid,
+  sheet: Sheet,
   outcomes: [Outcome],
   lookalikes: [Finding],
 ) -> Bool {
-  sheet.pixel(point.x, point.y) is not none
+  sheet.picture.pixel(point.x, point.y) is not none
     and (every outcome in outcomes { not outcome.covers(point) })
-    and every lookalike in lookalikes { not lookalike.found.area.covers(point) }
+    and every lookalike in lookalikes { not lookalike.found.covers(point) }
 }
 
-pub fn Survey.new(sheet: Grid, frames: [Frame], tolerance: Percent) -> Survey {
+pub fn Survey.new(sheet: Sheet, frames: [Frame], tolerance: Percent) -> Survey {
   claim result.outcomes.size == frames.size
 
   // A frame is called exact just when it's somewhere in the sheet exactly, whatever the other
@@ -97,7 +97,7 @@ pub fn Survey.new(sheet: Grid, frames: [Frame], tolerance: Percent) -> Survey {
   claim if result.is_in_sync() {
     (every frame in frames { frame.visible_count == 0 or has_copy(frame, sheet) })
       and every point: Point {
-        sheet.pixel(point.x, point.y) is none
+        sheet.picture.pixel(point.x, point.y) is none
           or any outcome in result.outcomes { outcome is :exact(_) and outcome.covers(point) }
       }
   }
@@ -105,8 +105,8 @@ pub fn Survey.new(sheet: Grid, frames: [Frame], tolerance: Percent) -> Survey {
   var board = Board {
     sheet,
     frames,
-    coverage: Coverage(sheet),
-    index: SheetIndex(sheet, Coverage(sheet)),
+    coverage: Coverage(sheet.picture),
+    index: SheetIndex(sheet, Coverage(sheet.picture)),
     outcomes: frames.map(frame => if frame.is_blank() { Outcome.blank } else { :missing(none) }),
     lookalikes: [],
   }
@@ -127,7 +127,7 @@ pub fn Survey.is_in_sync(self) -> Bool {
 }
 
 type Board {
-  sheet: read Grid,
+  sheet: read Sheet,
   frames: [Frame],
   coverage: Coverage,
   index: SheetIndex,
@@ -202,8 +202,8 @@ fn Board.place_near_matches(edit self, tolerance: Percent) {
   @settle(@search(frames, @coverage, tolerance))
 
   // For the frames that are still missing, look again as if nothing were taken.
-  untouched = Coverage(@sheet)
-  @index.recount_free(@sheet, untouched)
+  untouched = Coverage(@sheet.picture)
+  @index.recount_free(untouched)
   @is_index_stale = true
   all_wishes = @search(@missing_frames(), untouched, tolerance)
   for at, wishes in all_wishes {
@@ -211,9 +211,10 @@ fn Board.place_near_matches(edit self, tolerance: Percent) {
     invariant every later in all_wishes[at..] { @outcomes.get(later.frame) is some(:missing(_)) }
 
     best = wishes.candidates.first() else continue
-    tie = wishes.candidates.first_where(candidate => @ties_with_holder(wishes.frame, candidate))
-    finding = @examine(wishes.frame, tie else best)
-    @outcomes[wishes.frame] = if tie is none { :missing(finding) } else { :near(finding) }
+    match wishes.candidates.first_where(candidate => @ties_with_holder(wishes.frame, candidate)) {
+      some(tie) => @accept(wishes.frame, tie)
+      none => @outcomes[wishes.frame] = :missing(@examine(wishes.frame, best))
+    }
   }
 }
 
@@ -221,7 +222,7 @@ fn Board.place_near_matches(edit self, tolerance: Percent) {
 fn Board.ties_with_holder(self, frame: FrameId, candidate: Candidate) -> Bool {
   search.holders_under(@frames[frame], candidate.placement, @coverage).any(holder => {
     @outcomes[holder] is :near(held)
-      and held.found.area == @area(frame, candidate)
+      and held.found.area == candidate.placement.area(@frames[frame])
       and held.found.changes.size == candidate.change_count
   })
 }
@@ -286,7 +287,7 @@ fn Board.settle(edit self, all_wishes: [Wishes]) {
 
     if not @is_missing(bid.frame) { continue }
     if @fits(bid) {
-      winner = copies.first_where(rival => @overrules(rival, bid)) else bid
+      winner = @overruling_copy(copies, bid) else bid
       @accept(winner.frame, winner.candidate)
     }
 
@@ -312,15 +313,15 @@ fn Board.fits(self, bid: Bid) -> Bool {
 
 // A further copy that overlaps another match has to wait for the tolerance, but no near match may
 // take its sprite meanwhile. One that has only part of that art is usually a plain tile that slid.
-fn Board.overrules(self, exact: Bid, bid: Bid) -> Bool {
-  wanted = @area(bid.frame, bid.candidate)
-  bid.candidate.change_count > 0
-    and not @coverage.has_free_outside(wanted, @area(exact.frame, exact.candidate))
-    and @fits(exact)
-}
-
-fn Board.area(self, frame: FrameId, candidate: Candidate) -> Rect {
-  Rect { ..@frames[frame].box, x: candidate.placement.x, y: candidate.placement.y }
+fn Board.overruling_copy(self, copies: [Bid], bid: Bid) -> Bid? {
+  if bid.candidate.change_count == 0 { return none }
+  found = comparison.compare(@frames[bid.frame], @sheet, bid.candidate.placement)
+  wanted = @coverage.free_points(found.area).filter(point => not found.neighbors.has(point))
+  copies.first_where(exact => {
+    Placement { x, y, flip } = exact.candidate.placement
+    wanted.all(point => @frames[exact.frame].at(flip, point.x - x, point.y - y) is not none)
+      and @fits(exact)
+  })
 }
 
 // The search kept only one doubtful place, so once that's taken, there may be others.
@@ -336,7 +337,7 @@ fn Board.next_best(edit self, bid: Bid) -> Bid? {
 
 // A search with stale counts gives the same answer, but it scores all the art that's taken.
 fn Board.refresh_index(edit self) {
-  if @is_index_stale { @index.recount_free(@sheet, @coverage) }
+  if @is_index_stale { @index.recount_free(@coverage) }
   @is_index_stale = false
 }
 
@@ -357,7 +358,7 @@ fn Board.accept(edit self, frame: FrameId, candidate: Candidate) {
   finding = @examine(frame, candidate)
   is_first = @is_missing(frame)
   is_exact = finding.found.is_exact()
-  @coverage.hold(finding.found.area, frame)
+  @coverage.hold(finding.found.area, frame, finding.found.neighbors)
   @is_index_stale = true
   if is_first {
     @outcomes[frame] = if is_exact { :exact([finding]) } else { :near(finding) }

@@ -1,4 +1,5 @@
-import ./fixtures { frame_of, grid_of }
+import ./fixtures { frame_of, sheet_of }
+import ./geometry { Rect }
 import ./model
 import ./plain_search
 import ./plain_survey { Grant }
@@ -14,7 +15,7 @@ fn Finding.summary(self) -> Text {
 
 // Returns a line for each frame, and then one for each part of the sheet that has no source.
 fn summary(sheet: Str, frames: [Str], tolerance: Percent = 25) -> List<Text> {
-  survey = Survey(grid_of(sheet), frames.map(frame_of), tolerance)
+  survey = Survey(sheet_of(sheet), frames.map(frame_of), tolerance)
   var lines = survey.outcomes.map(outcome => match outcome {
     :blank => "blank"
     :exact(findings) => "exact " + findings.map(finding => finding.summary()).join("; ")
@@ -112,6 +113,12 @@ test "mirrored frames share a touched-up copy, though another frame's exact one 
     == ["exact 0,0", "near 5,0 by 2", "near 5,0 horizontal by 2 with 1"]
 }
 
+test "a piece that's a neighbor to just one of two equally near frames belongs to the other" {
+  frames = ["1234/55../6.../7.../1234", "1234/5.../6..8/7.../1294"]
+  expect summary("1234./5..../6..88/7..../1234.", frames, 10)
+    == ["near 0,0 by 1", "near 0,0 by 1 with 0", "region 4,2"]
+}
+
 test "a near match can't take an exact copy that shares its outline with a neighbor" {
   crate = "11111/12231/14551/16671/11111"
   dented = "11111/12231/14551/16771/11111"
@@ -146,7 +153,7 @@ test "a flat tile doesn't take the background of a touched-up neighbor" {
 
 fn survey_of(scene: model.Scene, tolerance: Percent) -> Survey {
   frames = scene.frames.map(frame => frame_of(model.sketch(frame)))
-  Survey(grid_of(model.sketch(scene.sheet)), frames, tolerance)
+  Survey(sheet_of(model.sketch(scene.sheet)), frames, tolerance)
 }
 
 fn Survey.placed(self) -> List<Finding> {
@@ -203,11 +210,20 @@ test "each visible pixel is in a match or in a region, and never both" (
 ) {
   scene = model.random_scene(seed)
   survey = survey_of(scene, tolerance)
-  placed = survey.placed()
+  arts = survey.placed().map(finding => {
+    Rect { x, y, .. } = finding.found.area
+    model.art_of(
+      model.flips(scene.frames[finding.frame])[Int(finding.found.flip)],
+      scene.sheet,
+      x,
+      y,
+    )
+  })
+
   var unmatched = 0
   for y, row in scene.sheet {
     for x, color in row {
-      if color == 0 or placed.any(finding => finding.found.area.has(x, y)) { continue }
+      if color == 0 or arts.any(art => art.has((x, y))) { continue }
       unmatched += 1
       expect survey.regions.any(region => region.area.has(x, y))
     }
@@ -266,7 +282,7 @@ fn Finding.as_grant(self, scene: model.Scene) -> Grant {
     change_count: @found.changes.size,
     swap_count: @found.recoloring.swaps().size,
     is_doubtful: @is_doubtful,
-    is_off_grid: plain_search.is_off_grid(frame, grid_of(model.sketch(scene.sheet)), @found),
+    is_off_grid: plain_search.is_off_grid(frame, sheet_of(model.sketch(scene.sheet)), @found),
   }
 
   Grant { frame: @frame, place, shares_with: @shares_with.map(other => Int(other)) }
@@ -286,7 +302,7 @@ fn expect_plain_allotment(scene: model.Scene, tolerance: Percent) {
   for frame, outcome in survey.outcomes {
     lookalikes = survey.lookalikes.filter(finding => finding.frame == frame)
     expect (outcome.findings() + lookalikes).map(finding => finding.as_grant(scene))
-      == (expected.granted + expected.ties + expected.hints).filter(grant => grant.frame == frame)
+      == (expected.granted + expected.hints).filter(grant => grant.frame == frame)
     expect (outcome is :missing(some(_))) == expected.hints.any(hint => hint.frame == frame)
   }
 

@@ -22,9 +22,9 @@ spec fn are_whole_groups(tallies: [Tally], groups: [Group], sheet: Grid, x: Int,
     and every at, group in groups { is_whole_group(tallies[at], group, sheet, x, y) }
 }
 
-proof fn copy_fills_block(frame: Frame, sheet: Grid, placement: Placement, block: Block) {
+proof fn copy_fills_block(frame: Frame, sheet: Sheet, placement: Placement, block: Block) {
   require is_copy(frame, sheet, placement), is_block_of(frame, placement.flip, block)
-  claim block.visible_count == sheet.visible_in(
+  claim block.visible_count == sheet.picture.visible_in(
     placement.x + block.area.x,
     placement.y + block.area.y,
     block.area.width,
@@ -43,7 +43,7 @@ proof fn copy_fills_block(frame: Frame, sheet: Grid, placement: Placement, block
     (x, y) => visible(frame, placement.flip, x, y),
     left,
     top,
-    (x, y) => sheet.visible(x, y),
+    (x, y) => sheet.picture.visible(x, y),
     false,
     false,
   )
@@ -52,14 +52,14 @@ proof fn copy_fills_block(frame: Frame, sheet: Grid, placement: Placement, block
 // Once each group is known to land on one color, all that can spoil a copy is that two share it.
 proof fn tallies_show_copy(
   pattern: Pattern,
-  sheet: Grid,
+  sheet: Sheet,
   placement: Placement,
   tallies: [Tally],
   pairs: [Tally],
 ) {
   require every point in pattern.transparent { under(sheet, placement, point) is none }
   require placement.flip == pattern.flip
-  require are_whole_groups(tallies, pattern.groups, sheet, placement.x, placement.y)
+  require are_whole_groups(tallies, pattern.groups, sheet.picture, placement.x, placement.y)
   require recoloring.is_one_to_one(pairs), every pair in pairs { tallies.has(pair) }
   require if recoloring.is_uncontested(tallies) { pairs == tallies }
   claim pixels_in(pairs) <= pattern.visible_count

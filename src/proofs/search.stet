@@ -35,10 +35,11 @@ spec fn Search.follows(self, earlier: Search) -> Bool {
 }
 
 // An area whose count is far off is many steps from any copy to its right.
-proof fn copy_is_no_nearer(frame: Frame, sheet: Grid, placement: Placement, left: Int) {
+proof fn copy_is_no_nearer(frame: Frame, sheet: Sheet, placement: Placement, left: Int) {
   require is_copy(frame, sheet, placement), left <= placement.x
   claim (
-    sheet.visible_in(left, placement.y, frame.box.width, frame.box.height) - frame.visible_count
+    sheet.picture.visible_in(left, placement.y, frame.box.width, frame.box.height)
+      - frame.visible_count
   ).abs() <= (placement.x - left) * frame.box.height
 
   comparison.copy_has_same_counts(frame, sheet, placement)
@@ -48,6 +49,6 @@ proof fn copy_is_no_nearer(frame: Frame, sheet: Grid, placement: Placement, left
     frame.box.width,
     frame.box.height,
     placement.x - left,
-    (x, y) => sheet.visible(x, y),
+    (x, y) => sheet.picture.visible(x, y),
   )
 }
