@@ -238,10 +238,10 @@ test "a wrong command line is refused" with scenarios {
 
 test "the sheet can be rebuilt from the frames and the report" (
   seed: u64,
-  is_large: Bool,
+  kind: model.Kind,
   tolerance: Percent,
 ) with scenarios {
-  scene = if is_large { model.random_large_scene(seed) } else { model.random_scene(seed) }
+  scene = kind.random(seed)
   with_tool(() => {
     names = frame_names[..scene.frames.size]
     write_sketch("sheet", model.sketch(scene.sheet))

@@ -142,6 +142,16 @@ pub fn clusters(points: [(Int, Int)]) -> List<List<(Int, Int)>> {
 
 pub data Scene { sheet: Picture, frames: List<Picture> }
 
+pub type Kind = small | large | packed
+
+pub fn Kind.random(self, seed: u64) -> Scene {
+  match self {
+    :small => random_scene(seed)
+    :large => random_large_scene(seed)
+    :packed => random_edited_packing(seed)
+  }
+}
+
 // Pastes flipped and recolored frames anywhere, even over each other, and then touches up both
 // sides.
 pub fn random_scene(seed: u64, max_frames: Int = 3) -> Scene {
@@ -328,6 +338,14 @@ pub fn random_packing(seed: u64) -> Packing {
   }
 
   Packing { scene: Scene { sheet, frames }, boxes }
+}
+
+// A tight packing, with touch-ups on both sides. Some of those join two pieces, or split one.
+pub fn random_edited_packing(seed: u64) -> Scene {
+  var scene = random_packing(seed).scene, rng = random.new(seed)
+  for _ in 0..rng.below(12) { touch_up(edit scene.sheet, edit rng) }
+  touch_up(edit scene.frames[0], edit rng)
+  scene
 }
 
 // A random walk, which is sometimes so short or so plain that it has little detail.

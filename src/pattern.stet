@@ -23,6 +23,7 @@ pub type Pattern {
   transparent: List<Point>,
   groups: List<Group>,
   visible_count: Size,
+  core: Point,  // a visible pixel, so the piece under it is no neighbor
   pub readonly frame: read Frame,
   pub readonly flip: Flip,
 }
@@ -101,10 +102,16 @@ pub fn Pattern.new(frame: Frame, flip: Flip) -> Pattern {
     blocks: cut_blocks(frame, flip),
     transparent,
     visible_count: groups.sum(group => Int(group.points.size)),
+    core: most_central(groups.flat_map(group => group.points), frame.box),
     groups,
     frame,
     flip,
   }
+}
+
+fn most_central(points: [Point], box: Rect) -> Point {
+  points.min_by(point => (2 * point.x - box.width).abs() + (2 * point.y - box.height).abs())
+    else panic("a blank frame isn't searched for")
 }
 
 fn cut_blocks(frame: Frame, flip: Flip) -> List<Block> {
@@ -162,7 +169,10 @@ pub fn Scorer.score(edit self, pattern: Pattern, x: Offset, y: Offset, limit: In
   claim if is_exact and limit >= 0 { result is some(score) and score.change_count == 0 }
   claim if result is some(score) { score.change_count <= limit and (limit > 0 or is_exact) }
 
-  // Each pixel that a block has too few is a change. Any that it has too many may be a neighbor's.
+  // Each pixel that a block has too few is a change. Any that it has too many may be a neighbor's,
+  // but the piece under the core is none, so what that has beyond the frame's pixels was added.
+  own = @index.sheet.piece_at(x + pattern.core.x, y + pattern.core.y)
+  excess = @index.least_of(own, Rect { ..pattern.frame.box, x, y }) - pattern.visible_count
   var missing = 0
   for block in pattern.blocks {
     invariant missing >= 0 and (missing == 0 or not is_exact)
@@ -173,11 +183,20 @@ pub fn Scorer.score(edit self, pattern: Pattern, x: Offset, y: Offset, limit: In
     }
 
     missing += max(block.visible_count - in_sheet, 0)
-    if missing > limit { return none }
+    if missing + max(missing + excess, 0) > limit { return none }
+  }
+
+  // Neighbors are costly to find, so until the end only that piece counts as added.
+  var added = 0
+  if own != 0 {
+    for point in pattern.transparent {
+      added += Int(@index.sheet.piece_at(x + point.x, y + point.y) == own)
+      if added + missing > limit { return none }
+    }
   }
 
   @tallies.clear()
-  var slack = limit
+  var slack = limit - added
   for at, group in pattern.groups {
     invariant if is_exact or limit == 0 {
       slack == limit and are_whole_groups(@tallies, pattern.groups[..at], sheet.picture, x, y)
@@ -197,7 +216,7 @@ pub fn Scorer.score(edit self, pattern: Pattern, x: Offset, y: Offset, limit: In
   }
 
   lost = pattern.visible_count - pairs.sum(pair => Int(pair.count))
-  if lost > limit { return none }
+  if lost + added > limit { return none }
   change_count = lost + @count_added(pattern, x, y)
   if change_count > limit { return none }
   Score { change_count, swap_count: pairs.count(pair => pair.source != pair.target) }
@@ -208,7 +227,10 @@ fn Scorer.count_added(self, pattern: Pattern, x: Offset, y: Offset) -> Int {
   if pattern.transparent.all(point => @index.slot_at(x + point.x, y + point.y) == 0) { return 0 }
   neighbors =
     comparison.find_neighbors(pattern.frame, @index.sheet, Placement { x, y, flip: pattern.flip })
-  pattern.transparent.count(point => @index.slot_at(x + point.x, y + point.y) != 0) - neighbors.size
+  pattern.transparent.count(point => {
+    here = Point { x: x + point.x, y: y + point.y }
+    @index.slot_at(here.x, here.y) != 0 and not neighbors.has(here)
+  })
 }
 
 // A frame's color can become only one of the sheet's, so at least the pixels that don't have the

@@ -6,9 +6,9 @@ import ./plain_search
 // The search ranks places by their scores, and the report prints their comparisons.
 test "every place's score is what its comparison shows, at the tightest limit" (
   seed: u64,
-  is_large: Bool,
+  kind: model.Kind,
 ) {
-  scene = if is_large { model.random_large_scene(seed) } else { model.random_scene(seed) }
+  scene = kind.random(seed)
   sheet = sheet_of(model.sketch(scene.sheet))
   frame = frame_of(model.sketch(scene.frames[0]))
   if frame.is_blank() { return }

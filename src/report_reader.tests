@@ -2,7 +2,7 @@
 // It calls none of the program's code. As in the model, color 0 is transparent.
 
 // A file's name has no digits, so the numbers in a line can be read without knowing its form.
-pub const frame_names: List<Text> = ["a", "b", "c", "d", "e", "f"]
+pub const frame_names: List<Text> = ["a", "b", "c", "d", "e", "f", "g"]
 
 pub table Verdict | words: Str {
   blank           | "blank, so there's nothing to find"

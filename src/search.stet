@@ -181,8 +181,8 @@ fn Search.new(
   }
 }
 
-// Tries the areas that have about as many pixels as the frame or more, which no flip or recoloring
-// changes.
+// Tries the areas that have enough pixels for the frame and no piece that's too large, which no
+// flip or recoloring changes.
 fn Search.scan_row(edit self, y: Int) {
   claim @follows(old self)
   claim if (old self).is_open() {
@@ -208,7 +208,7 @@ fn Search.scan_row(edit self, y: Int) {
 
     area = Rect { ..@frame.box, x, y }
     shortfall = @frame.visible_count - @index.free_count(area)
-    gap = shortfall - @allowance
+    gap = if shortfall > @allowance { shortfall - @allowance } else { @overflow(area) }
     if gap <= 0 { @try_area(area) }
 
     // A step to the right changes each count by at most one column's worth.
@@ -226,6 +226,14 @@ fn Search.scan_row(edit self, y: Int) {
 
     x += step
   }
+}
+
+// A piece is either the frame's own or a neighbor in its transparent pixels. Returns by how many
+// pixels the one in the middle of the area is too large to be either.
+inline fn Search.overflow(self, area: Rect) -> Int {
+  piece = @index.sheet.piece_at(area.x + area.width / 2, area.y + area.height / 2)
+  @index.least_of(piece, area)
+    - max(@frame.visible_count + @allowance, area.width * area.height - @frame.visible_count)
 }
 
 inline fn Search.try_area(edit self, area: Rect) {
@@ -247,11 +255,16 @@ inline fn Search.try_area(edit self, area: Rect) {
     comparison.copy_has_same_counts(@frame, @index.sheet, placement)
   }
 
-  stands_alone = @index.visible_count(area.grown(1)) == @index.visible_count(area)
+  visible = @index.visible_count(area)
+  stands_alone = @index.visible_count(area.grown(1)) == visible
   sure_limit = if stands_alone { @allowance } else { min(@allowance, spare_changes(@frame)) }
   limit = max(sure_limit, @doubtful_limit)
   detail = @index.detail(area)
   if @frame.detail - detail > sides * limit { return }
+
+  // Neighbors add detail, but only an area with pixels to spare can have any.
+  spare = min(area.width * area.height, visible + limit) - @frame.visible_count
+  if spare <= 0 and detail - @frame.detail > sides * limit { return }
   if detail == 0 and not stands_alone and not @is_flat_worth_trying(area) { return }
 
   for at, flip in Flip.all {

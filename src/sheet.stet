@@ -37,6 +37,8 @@ pub inline fn Sheet.piece_at(self, x: Int, y: Int) -> PieceId {
   if @picture.has(x, y) { @piece_ids[y * @picture.width + x] } else { 0 }
 }
 
+pub fn Sheet.piece_count(self) -> Size { @boxes.size }
+
 pub fn Sheet.box_of(self, piece: PieceId) -> Rect { @boxes[piece - 1] }
 
 pub spec fn Sheet.reaches_outside(self, piece: PieceId, area: Rect) -> Bool {

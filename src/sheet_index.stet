@@ -3,7 +3,7 @@ import ./counter { Counter }
 import ./coverage { Coverage }
 import ./geometry { Rect }
 import ./grid { Color, Pixel }
-import ./sheet { Sheet }
+import ./sheet { PieceId, Sheet }
 
 // A color's position in the index's palette. 0 is transparent.
 pub type Slot = u32
@@ -17,6 +17,7 @@ pub type SheetIndex {
   free: Counter,
   unlike_left: Counter,
   unlike_above: Counter,
+  intruders: List<Int>,  // for each piece, how many pixels of other pieces are in its box
   pub readonly sheet: read Sheet,
 }
   claim @width == @sheet.picture.width
@@ -85,17 +86,32 @@ pub fn SheetIndex.new(sheet: Sheet, coverage: Coverage) -> SheetIndex {
     }
   }
 
+  visible = Counter(picture, (x, y) => picture.at(x, y) is not none)
   SheetIndex {
     width: picture.width,
     height: picture.height(),
     slots,
     colors: slot_of.keys(),
-    visible: Counter(picture, (x, y) => picture.at(x, y) is not none),
+    intruders: count_intruders(sheet, visible),
+    visible,
     free: Counter(picture, (x, y) => coverage.is_free(x, y)),
     unlike_left: Counter(picture, (x, y) => picture.at(x, y) != picture.at(x - 1, y)),
     unlike_above: Counter(picture, (x, y) => picture.at(x, y) != picture.at(x, y - 1)),
     sheet,
   }
+}
+
+fn count_intruders(sheet: Sheet, visible: Counter) -> List<Int> {
+  var counts =
+    List.filled_by(sheet.piece_count(), at => visible.count(sheet.box_of(PieceId(at + 1))))
+  for y in 0..sheet.picture.height() {
+    for x in 0..sheet.picture.width {
+      piece = sheet.piece_at(x, y)
+      if piece != 0 { counts[piece - 1] -= 1 }
+    }
+  }
+
+  counts
 }
 
 pub fn SheetIndex.recount_free(edit self, coverage: Coverage) {
@@ -127,6 +143,12 @@ pub inline fn SheetIndex.visible_count(self, area: Rect) -> Int {
   claim result == @sheet.picture.visible_in(area.x, area.y, area.width, area.height)
 
   @visible.count(area)
+}
+
+// The piece has at least this many pixels in the area.
+pub inline fn SheetIndex.least_of(self, piece: PieceId, area: Rect) -> Int {
+  if piece == 0 { return 0 }
+  @visible_count(area.intersection(@sheet.box_of(piece))) - @intruders[piece - 1]
 }
 
 // Counts the pixels that were free when the index was made, or last recounted them.

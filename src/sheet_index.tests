@@ -1,4 +1,5 @@
 import ./fixtures { sheet_of }
+import ./model
 
 test "an area's counts are right, even past the sheet's edges" {
   sheet = sheet_of("11.2/1322/..24")
@@ -21,4 +22,23 @@ test "an area's counts are right, even past the sheet's edges" {
 
   expect (index.visible_count(area), index.free_count(area), index.detail(area))
     == (visible, free, detail)
+}
+
+test "a piece's pixels in an area are never overestimated" (seed: u64, numbers: [u8; 4]) {
+  sheet = sheet_of(model.sketch(model.random_scene(seed).sheet))
+  area = Rect {
+    x: Int(numbers[0] % 10) - 2,
+    y: Int(numbers[1] % 8) - 2,
+    width: numbers[2] % 9,
+    height: numbers[3] % 9,
+  }
+
+  coverage = Coverage(sheet.picture)
+  index = SheetIndex(sheet, coverage)
+  for at in 0..sheet.piece_count() {
+    piece = PieceId(at + 1)
+    count = coverage.free_points(area).count(point => sheet.piece_at(point.x, point.y) == piece)
+    expect index.least_of(piece, area) <= count
+    if area.encloses(sheet.box_of(piece)) { expect index.least_of(piece, area) == count }
+  }
 }

@@ -331,3 +331,7 @@ test "places on a plain background are settled as the plain rules say" (seed: u6
 test "frames of a real size are settled as the plain rules say" (seed: u64, share: u8) {
   expect_plain_allotment(model.random_large_scene(seed), share % 50)
 }
+
+test "tightly packed sprites are settled as the plain rules say" (seed: u64, share: u8) {
+  expect_plain_allotment(model.random_edited_packing(seed), share % 50)
+}

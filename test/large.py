@@ -87,6 +87,45 @@ def check(kind, size, columns):
     assert "Sheet regions with no source:" in run.stdout
 
 
+def check_packed(count, size, width):
+    """Each unedited sprite drops as far as it goes without touching, so many boxes overlap."""
+    rng = random.Random(1)
+    sheet, depths, expected = {}, [0] * (width + 2), {}
+    while len(expected) < count:
+        frame = draw(rng, "sprites", size)
+        pasted = disguise(rng, frame)
+        points = visible_points(pasted)
+        if not is_one_piece(points):
+            continue
+        top, left = min((max(0, *(depths[left + x + 1] - y for x, y in points)), left) for left in range(0, width - size, 4))
+        for x, y in points:
+            sheet[left + x, top + y] = pasted[y][x]
+            for column in range(left + x, left + x + 3):
+                depths[column] = max(depths[column], top + y + 2)
+        name = f"packed{len(expected)}"
+        save(name, frame)
+        xs, ys = zip(*points)
+        expected[name] = rf"exact match.*\n  at {left + min(xs)},{top + min(ys)} "
+
+    save("sheet", [[sheet.get((x, y), 0) for x in range(width)] for y in range(max(depths))])
+    start = time.monotonic()
+    run = subprocess.run([os.environ["PROGRAM"], "sheet", *expected], capture_output=True, text=True, timeout=60)
+    print(f"{count} packed sprites in {width}x{max(depths)}: {time.monotonic() - start:.1f} s")
+    assert run.returncode == 0, run.stderr or run.stdout[-100:]
+    for name, pattern in expected.items():
+        assert re.search(rf"\n{name}: {pattern}", run.stdout), f"{name}: expected {pattern}"
+
+
+def is_one_piece(points):
+    unseen, todo = set(points[1:]), points[:1]
+    while todo:
+        x, y = todo.pop()
+        met = unseen & {(x + dx, y + dy) for dx in (-1, 0, 1) for dy in (-1, 0, 1)}
+        unseen -= met
+        todo += met
+    return not unseen
+
+
 def check_flat_tiles(size, columns):
     """Every frame wants the same place. A whole search after each loss would take minutes."""
     save("sheet", [[3] * (size * columns)] * (size * columns))
@@ -133,6 +172,7 @@ if len(sys.argv) > 1:
 else:
     check("sprites", 32, 16)
     check("tiles", 16, 16)
+    check_packed(480, 24, 448)
     check_flat_tiles(4, 16)
     check_flat_tiles(16, 16)
     check_plain_background(16, 24, present=128, absent=256)
