@@ -32,18 +32,25 @@ pub fn Placement.area(self, frame: Frame) -> Rect { Rect { ..frame.box, x: @x, y
 // pixel of the frame. The point is in the trimmed and flipped frame, as for `under`.
 pub spec fn is_neighbor(frame: Frame, sheet: Sheet, placement: Placement, point: Point) -> Bool {
   piece = piece_under(sheet, placement, point)
-  frame.spans(point)
-    and piece != 0
-    and sheet.reaches_outside(piece, placement.area(frame))
-    and every other: Point {
-      not frame.shows(placement.flip, other) or piece_under(sheet, placement, other) != piece
-    }
+  piece != 0
+    and sheet.reaches_outside(piece, Rect { ..frame.box, x: placement.x, y: placement.y })
+    and not lies_under(frame, sheet, placement, piece)
 }
 
-// The frame is in the sheet exactly here. This names no recoloring: one exists just when the same
-// pixels are transparent on both sides, apart from neighbors, and the same pairs of pixels are
-// alike.
+pub spec fn lies_under(frame: Frame, sheet: Sheet, placement: Placement, piece: PieceId) -> Bool {
+  any point: Point {
+    frame.shows(placement.flip, point) and piece_under(sheet, placement, point) == piece
+  }
+}
+
+// The frame is in the sheet exactly here.
 pub spec fn is_copy(frame: Frame, sheet: Sheet, placement: Placement) -> Bool {
+  keeps_colors(frame, sheet, placement) and adds_nothing(frame, sheet, placement)
+}
+
+// This names no recoloring: one exists just when the frame's visible pixels are visible in the
+// sheet, and the same pairs of them are alike on both sides.
+pub spec fn keeps_colors(frame: Frame, sheet: Sheet, placement: Placement) -> Bool {
   every a: Point {
     if frame.shows(placement.flip, a) {
       under(sheet, placement, a) is not none and every b: Point {
@@ -52,10 +59,15 @@ pub spec fn is_copy(frame: Frame, sheet: Sheet, placement: Placement) -> Bool {
             == (under(sheet, placement, a) == under(sheet, placement, b))
         }
       }
-    } else {
-      not frame.spans(a)
-        or under(sheet, placement, a) is none
-        or is_neighbor(frame, sheet, placement, a)
+    }
+  }
+}
+
+// Any art over the frame's transparent pixels is a neighbor's.
+pub spec fn adds_nothing(frame: Frame, sheet: Sheet, placement: Placement) -> Bool {
+  every point: Point {
+    if frame.spans(point) and frame.pixel(placement.flip, point) is none {
+      under(sheet, placement, point) is none or is_neighbor(frame, sheet, placement, point)
     }
   }
 }
@@ -78,6 +90,52 @@ pub proof fn any_recoloring_makes_a_copy(
   }
 
   claim is_copy(frame, sheet, placement)
+}
+
+// However tightly it's packed, an unedited sprite is a copy if it touches no other art, and has no
+// piece of other art wholly inside its box.
+pub proof fn packing_spoils_no_copy(frame: Frame, sheet: Sheet, placement: Placement) {
+  require keeps_colors(frame, sheet, placement), touches_nothing(frame, sheet, placement)
+  require every point: Point {
+    if frame.spans(point)
+        and not frame.shows(placement.flip, point)
+        and under(sheet, placement, point) is not none {
+      sheet.reaches_outside(piece_under(sheet, placement, point), Rect {
+        ..frame.box,
+        x: placement.x,
+        y: placement.y,
+      })
+    }
+  }
+
+  claim is_copy(frame, sheet, placement)
+
+  prove every a: Point {
+    every b: Point {
+      if frame.shows(placement.flip, a)
+          and frame.spans(b)
+          and piece_under(sheet, placement, a) == piece_under(sheet, placement, b) {
+        frame.shows(placement.flip, b)
+      }
+    }
+  } by {
+    spec pixels = sheet.pieces[piece_under(sheet, placement, a) - 1].pixels
+    prove pixels.has(Point { x: placement.x + a.x, y: placement.y + a.y })
+    prove pixels.has(Point { x: placement.x + b.x, y: placement.y + b.y })
+    prove every point in pixels { sheet.piece(point.x, point.y) != 0 }
+    joined_art_is_on_one_side(frame, sheet, placement, pixels, pixels.size)
+  }
+}
+
+// No other art meets the frame's visible pixels at a side or a corner.
+pub spec fn touches_nothing(frame: Frame, sheet: Sheet, placement: Placement) -> Bool {
+  every a: Point {
+    every b: Point {
+      if frame.shows(placement.flip, a) and a.meets(b) {
+        frame.shows(placement.flip, b) or under(sheet, placement, b) is none
+      }
+    }
+  }
 }
 
 pub spec fn has_copy(frame: Frame, sheet: Sheet) -> Bool {
@@ -115,11 +173,12 @@ pub spec fn are_neighbors(
   placement: Placement,
 ) -> Bool {
   every point: Point {
+    x = point.x - placement.x
+    y = point.y - placement.y
     points.has(point)
-      == (placement.area(frame).covers(point) and is_neighbor(frame, sheet, placement, Point {
-        x: point.x - placement.x,
-        y: point.y - placement.y,
-      }))
+      == (0 <= x < frame.box.width
+        and 0 <= y < frame.box.height
+        and is_neighbor(frame, sheet, placement, Point { x, y }))
   }
 }
 
@@ -150,13 +209,8 @@ pub fn compare(frame: Frame, sheet: Sheet, placement: Placement) -> Match {
       }
     }
   } by {
-    prove every y in 0..frame.picture.height() {
-      every x in 0..frame.picture.width {
-        frame.picture.at(x, y) is none or not result.is_exact() or not result.changes.has(Point {
-          x: landing_x(frame, placement, x),
-          y: landing_y(frame, placement, y),
-        })
-      }
+    if result.is_exact() {
+      exact_lands_everywhere(frame, sheet, placement, result.recoloring)
     }
   }
 
@@ -178,10 +232,31 @@ pub fn find_neighbors(frame: Frame, sheet: Sheet, placement: Placement) -> Set<P
   var underlying = Set<PieceId>(), reaching_out = List<Point>()
   for y in 0..frame.box.height {
     for x in 0..frame.box.width {
+      invariant every piece: PieceId {
+        underlying.has(piece) == any point: Point {
+          point.is_before(x, y)
+            and frame.shows(placement.flip, point)
+            and piece_under(sheet, placement, point) == piece
+        }
+      }
+
+      invariant every point: Point {
+        reaching_out.has(point)
+          == (area.covers(point)
+            and point.is_before(placement.x + x, placement.y + y)
+            and not frame.shows(placement.flip, Point {
+              x: point.x - placement.x,
+              y: point.y - placement.y,
+            })
+            and sheet.piece(point.x, point.y) != 0
+            and sheet.reaches_outside(sheet.piece(point.x, point.y), area))
+      }
+
       piece = sheet.piece_at(placement.x + x, placement.y + y)
+      prove piece == piece_under(sheet, placement, Point { x, y })
       if frame.at(placement.flip, x, y) is not none {
         underlying.add(piece)
-      } else if piece != 0 and not area.encloses(sheet.box_of(piece)) {
+      } else if piece != 0 and sheet.has_part_outside(piece, area) {
         reaching_out.push(Point { x: placement.x + x, y: placement.y + y })
       }
     }
@@ -290,8 +365,8 @@ spec fn differs(
     and 0 <= y < frame.box.height
     and not is_neighbor(frame, sheet, placement, Point { x, y })
     and not is_reproduced(
-      frame.at(placement.flip, x, y),
-      sheet.picture.at(point.x, point.y),
+      frame.pixel(placement.flip, Point { x, y }),
+      sheet.picture.pixel(point.x, point.y),
       recoloring,
     )
 }

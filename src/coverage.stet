@@ -13,10 +13,30 @@ pub type Coverage { width: Size, height: Size, cells: List<Cell> }
 // Sheet pixels with no source, which are connected by their sides or corners.
 pub data Region { area: Rect, pixels: List<Point>, touches: List<FrameId> }
 
-// Its area has all of its pixels, and it lists each of them once.
+// Its area is the smallest that has all of its pixels. Those are joined, and each is listed once.
 pub spec fn Region.is_consistent(self) -> Bool {
-  (every pixel in @pixels { @area.covers(pixel) }) and every i, a in @pixels {
-    every j, b in @pixels { i == j or a != b }
+  (every pixel in @pixels { @area.covers(pixel) })
+    and @area.is_tight_on(@pixels)
+    and geometry.are_joined(@pixels)
+    and every i, a in @pixels {
+      every j, b in @pixels { i == j or a != b }
+    }
+}
+
+// No free pixel is missing beside these.
+pub spec fn Coverage.is_whole(self, points: [Point]) -> Bool {
+  every point in points {
+    every other: Point {
+      points.has(other) or not (@has_free(other) and point.meets(other))
+    }
+  }
+}
+
+pub spec fn are_apart(regions: [Region]) -> Bool {
+  every i, a in regions {
+    every j, b in regions {
+      i == j or every point in a.pixels { not b.pixels.has(point) }
+    }
   }
 }
 
@@ -125,7 +145,8 @@ pub fn Coverage.free_regions(self) -> List<Region> {
     @has_free(point) == any region in result { region.pixels.has(point) }
   }
 
-  claim every region in result { region.is_consistent() }
+  claim every region in result { region.is_consistent() and @is_whole(region.pixels) }
+  claim are_apart(result)
 
   var regions = List<Region>(), is_seen = List.filled(@cells.size, false)
   for at, cell in @cells {
@@ -133,6 +154,8 @@ pub fn Coverage.free_regions(self) -> List<Region> {
       @is_marked(is_seen, point) == any region in regions { region.pixels.has(point) }
     }
 
+    invariant every region in regions { region.is_consistent() and @is_whole(region.pixels) }
+    invariant are_apart(regions) and @has_marked_whole(is_seen)
     invariant every point: Point {
       not @has_free(point) or point.y * @width + point.x >= at or @is_marked(is_seen, point)
     }
@@ -147,8 +170,10 @@ pub fn Coverage.free_regions(self) -> List<Region> {
 
 fn Coverage.flood(self, start: Point, edit is_seen: List<Bool>) -> Region {
   proved require @has_free(start) and is_seen.size == @cells.size
+  proved require not @is_marked(is_seen, start) and @has_marked_whole(is_seen)
   claim is_seen.size == @cells.size
-  claim result.is_consistent() and result.pixels.has(start)
+  claim result.is_consistent() and result.pixels.has(start) and @is_whole(result.pixels)
+  claim every point in result.pixels { not @is_marked(old is_seen, point) }
   claim every point: Point {
     @is_marked(is_seen, point) == (@is_marked(old is_seen, point) or result.pixels.has(point))
   }
@@ -157,10 +182,20 @@ fn Coverage.flood(self, start: Point, edit is_seen: List<Bool>) -> Region {
   is_seen[start.y * @width + start.x] = true
   while points.get(next) is some(point) {
     invariant @is_flooding(points, is_seen, old is_seen) and points.has(start)
+    invariant 0 <= next <= points.size
+    invariant every done in points[..next] { @has_marked_around(is_seen, done) }
 
     next += 1
-    for y in point.y - 1..=point.y + 1 {
-      for x in point.x - 1..=point.x + 1 {
+    for y in point.y - 1..point.y + 2 {
+      for x in point.x - 1..point.x + 2 {
+        invariant @is_flooding(points, is_seen, old is_seen) and points.has(start)
+        invariant next <= points.size and points[next - 1] == point
+        invariant every done in points[..next - 1] { @has_marked_around(is_seen, done) }
+        invariant every other: Point {
+          @is_marked(is_seen, other)
+            or not (@has_free(other) and point.meets(other) and other.is_before(x, y))
+        }
+
         match @at(x, y) {
           :empty => {}
           :held(frame) => touches.push_unique(frame)
@@ -179,12 +214,26 @@ spec fn Coverage.is_marked(self, is_seen: [Bool], point: Point) -> Bool {
   @has_free(point) and is_seen.get(point.y * @width + point.x) == true
 }
 
+spec fn Coverage.has_marked_around(self, is_seen: [Bool], point: Point) -> Bool {
+  every other: Point {
+    @is_marked(is_seen, other) or not (@has_free(other) and point.meets(other))
+  }
+}
+
+spec fn Coverage.has_marked_whole(self, is_seen: [Bool]) -> Bool {
+  every point: Point {
+    not @is_marked(is_seen, point) or @has_marked_around(is_seen, point)
+  }
+}
+
 // The points are what has been seen since the flood began, once each.
 spec fn Coverage.is_flooding(self, points: [Point], is_seen: [Bool], was_seen: [Bool]) -> Bool {
   is_seen.size == @cells.size
     and (every point: Point {
       @is_marked(is_seen, point) == (@is_marked(was_seen, point) or points.has(point))
     })
+    and (every point in points { not @is_marked(was_seen, point) })
+    and geometry.are_joined(points)
     and every i, a in points {
       every j, b in points { i == j or a != b }
     }

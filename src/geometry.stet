@@ -5,6 +5,11 @@ pub data Point { x: Int, y: Int }
 // In reading order.
 pub spec fn Point.is_before(self, x: Int, y: Int) -> Bool { @y < y or (@y == y and @x < x) }
 
+// The two are the same, or meet at a side or a corner.
+pub spec fn Point.meets(self, other: Point) -> Bool {
+  (@x - other.x).abs() <= 1 and (@y - other.y).abs() <= 1
+}
+
 pub data Rect { x: Int, y: Int, width: Size, height: Size }
 
 pub fn Rect.has(self, x: Int, y: Int) -> Bool { @x <= x < @x + @width and @y <= y < @y + @height }
@@ -31,16 +36,28 @@ pub fn Rect.intersection(self, other: Rect) -> Rect {
   Rect { x, y, width: max(right - x, 0), height: max(bottom - y, 0) }
 }
 
+// Each of its four edges has one of the points.
+pub spec fn Rect.is_tight_on(self, points: [Point]) -> Bool {
+  (any point in points { point.x == @x })
+    and (any point in points { point.y == @y })
+    and (any point in points { point.x == @x + @width - 1 })
+    and (any point in points { point.y == @y + @height - 1 })
+}
+
+// Each point after the first meets an earlier one, so they're all joined.
+pub spec fn are_joined(points: [Point]) -> Bool {
+  every at in 1..points.size {
+    any earlier in 0..at { points[earlier].meets(points[at]) }
+  }
+}
+
 // Returns the smallest rectangle that has all the points. It's empty if there are none.
 pub fn bounds(points: [Point]) -> Rect {
   claim every point in points { result.covers(point) }
   claim if points.is_empty() {
     result == Rect { x: 0, y: 0, width: 0, height: 0 }
   } else {
-    (any point in points { point.x == result.x })
-      and (any point in points { point.y == result.y })
-      and (any point in points { point.x == result.x + result.width - 1 })
-      and (any point in points { point.y == result.y + result.height - 1 })
+    result.is_tight_on(points)
   }
 
   first = points.first() else return Rect { x: 0, y: 0, width: 0, height: 0 }

@@ -1,7 +1,7 @@
 // Scores a flipped frame against many places in the sheet, giving up early on the hopeless ones.
 part proofs/pattern
 
-import ./comparison { Offset, Placement, is_copy, is_neighbor, under }
+import ./comparison { Offset, Placement, adds_nothing, is_copy, keeps_colors, under }
 import ./frame { Frame }
 import ./geometry { Flip, Point, Rect }
 import ./grid { Color, Grid }
@@ -27,6 +27,7 @@ pub type Pattern {
   pub readonly frame: read Frame,
   pub readonly flip: Flip,
 }
+  claim @frame.shows(@flip, @core)
   claim every block in @blocks { is_block_of(@frame, @flip, block) }
   claim every point: Point {
     @transparent.has(point) == (@frame.spans(point) and @frame.pixel(@flip, point) is none)
@@ -110,6 +111,8 @@ pub fn Pattern.new(frame: Frame, flip: Flip) -> Pattern {
 }
 
 fn most_central(points: [Point], box: Rect) -> Point {
+  claim points.has(result)
+
   points.min_by(point => (2 * point.x - box.width).abs() + (2 * point.y - box.height).abs())
     else panic("a blank frame isn't searched for")
 }
@@ -172,7 +175,12 @@ pub fn Scorer.score(edit self, pattern: Pattern, x: Offset, y: Offset, limit: In
   // Each pixel that a block has too few is a change. Any that it has too many may be a neighbor's,
   // but the piece under the core is none, so what that has beyond the frame's pixels was added.
   own = @index.sheet.piece_at(x + pattern.core.x, y + pattern.core.y)
-  excess = @index.least_of(own, Rect { ..pattern.frame.box, x, y }) - pattern.visible_count
+  excess = @index.least_of(own, Rect { ..pattern.frame.box, x, y }) - pattern.frame.visible_count
+  prove comparison.piece_under(sheet, placement, pattern.core) == own
+  prove if is_exact { own != 0 and excess <= 0 } by {
+    comparison.copy_bounds_piece(pattern.frame, sheet, placement, own)
+  }
+
   var missing = 0
   for block in pattern.blocks {
     invariant missing >= 0 and (missing == 0 or not is_exact)
@@ -190,6 +198,10 @@ pub fn Scorer.score(edit self, pattern: Pattern, x: Offset, y: Offset, limit: In
   var added = 0
   if own != 0 {
     for point in pattern.transparent {
+      invariant added >= 0 and (added == 0 or not (is_exact or limit == 0))
+
+      prove comparison.piece_under(sheet, placement, point)
+        == @index.sheet.piece(x + point.x, y + point.y)
       added += Int(@index.sheet.piece_at(x + point.x, y + point.y) == own)
       if added + missing > limit { return none }
     }
@@ -202,14 +214,17 @@ pub fn Scorer.score(edit self, pattern: Pattern, x: Offset, y: Offset, limit: In
       slack == limit and are_whole_groups(@tallies, pattern.groups[..at], sheet.picture, x, y)
     }
 
-    prove if is_exact { is_solid(group.points, sheet.picture, x, y) }
+    prove if is_exact { is_solid(group.points, sheet.picture, x, y) } by {
+      copy_keeps_group(pattern.frame, sheet, placement, group)
+    }
+
     slack -= @tally_group(group, x, y, slack)
     if slack < 0 { return none }
   }
 
   pairs = recoloring.best_pairs(@tallies)
   prove if is_exact or limit == 0 {
-    (pixels_in(pairs) >= pattern.visible_count) == is_exact
+    (pixels_in(pairs) >= pattern.visible_count) == keeps_colors(pattern.frame, sheet, placement)
       and pixels_in(pairs) <= pattern.visible_count
   } by {
     tallies_show_copy(pattern, sheet, placement, @tallies, pairs)
@@ -217,20 +232,40 @@ pub fn Scorer.score(edit self, pattern: Pattern, x: Offset, y: Offset, limit: In
 
   lost = pattern.visible_count - pairs.sum(pair => Int(pair.count))
   if lost + added > limit { return none }
-  change_count = lost + @count_added(pattern, x, y)
+  change_count = lost + @count_added(pattern, Placement { x, y, flip: pattern.flip })
   if change_count > limit { return none }
   Score { change_count, swap_count: pairs.count(pair => pair.source != pair.target) }
 }
 
 // Counts the sheet's pixels over the frame's transparent ones, apart from neighbors.
-fn Scorer.count_added(self, pattern: Pattern, x: Offset, y: Offset) -> Int {
-  if pattern.transparent.all(point => @index.slot_at(x + point.x, y + point.y) == 0) { return 0 }
-  neighbors =
-    comparison.find_neighbors(pattern.frame, @index.sheet, Placement { x, y, flip: pattern.flip })
-  pattern.transparent.count(point => {
-    here = Point { x: x + point.x, y: y + point.y }
-    @index.slot_at(here.x, here.y) != 0 and not neighbors.has(here)
-  })
+fn Scorer.count_added(self, pattern: Pattern, placement: Placement) -> Int {
+  proved require placement.flip == pattern.flip
+  claim result >= 0 and (result == 0) == adds_nothing(pattern.frame, @index.sheet, placement)
+
+  Placement { x, y, .. } = placement
+  covered = pattern.transparent.filter(point => @index.slot_at(x + point.x, y + point.y) != 0)
+  prove every point: Point {
+    covered.has(point)
+      == (pattern.transparent.has(point) and under(@index.sheet, placement, point) is not none)
+  }
+
+  prove every point: Point {
+    if pattern.frame.spans(point) and pattern.frame.pixel(pattern.flip, point) is none {
+      under(@index.sheet, placement, point) is none or covered.has(point)
+    }
+  }
+
+  if covered.is_empty() { return 0 }
+  neighbors = comparison.find_neighbors(pattern.frame, @index.sheet, placement)
+  added = covered.filter(point => not neighbors.has(Point { x: x + point.x, y: y + point.y }))
+  prove every point: Point {
+    added.has(point)
+      == (covered.has(point)
+        and not comparison.is_neighbor(pattern.frame, @index.sheet, placement, point))
+  }
+
+  prove added.is_empty() or added.has(added[0])
+  added.size
 }
 
 // A frame's color can become only one of the sheet's, so at least the pixels that don't have the

@@ -7,7 +7,7 @@ import ./frame { Frame }
 import ./geometry { Flip, Rect }
 import ./grid { Grid }
 import ./pattern { Pattern, Scorer }
-import ./sheet { Sheet }
+import ./sheet { PieceId, Sheet }
 import ./sheet_index { SheetIndex, Slot }
 
 // With less detail than this, a recolored frame turns up by chance inside other art.
@@ -245,21 +245,23 @@ inline fn Search.try_area(edit self, area: Rect) {
     }
   }
 
-  prove every placement: Placement {
-    if placement.x == area.x
-        and placement.y == area.y
-        and is_copy(@frame, @index.sheet, placement) {
-      @index.sheet.picture.detail_in(area.x, area.y, area.width, area.height) >= @frame.detail
-    }
-  } by {
-    comparison.copy_has_same_counts(@frame, @index.sheet, placement)
-  }
-
   visible = @index.visible_count(area)
   stands_alone = @index.visible_count(area.grown(1)) == visible
   sure_limit = if stands_alone { @allowance } else { min(@allowance, spare_changes(@frame)) }
   limit = max(sure_limit, @doubtful_limit)
   detail = @index.detail(area)
+  prove every placement: Placement {
+    if placement.x == area.x
+        and placement.y == area.y
+        and is_copy(@frame, @index.sheet, placement) {
+      detail >= @frame.detail
+        and (detail == @frame.detail
+          or min(visible, area.width * area.height) > @frame.visible_count)
+    }
+  } by {
+    comparison.copy_has_enough(@frame, @index.sheet, placement)
+  }
+
   if @frame.detail - detail > sides * limit { return }
 
   // Neighbors add detail, but only an area with pixels to spare can have any.

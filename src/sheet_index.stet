@@ -1,9 +1,10 @@
 // The sheet, arranged so that the search can reject most places after a few lookups.
 import ./counter { Counter }
 import ./coverage { Coverage }
-import ./geometry { Rect }
+import ./geometry { Point, Rect }
 import ./grid { Color, Pixel }
 import ./sheet { PieceId, Sheet }
+import ./totals { row_total }
 
 // A color's position in the index's palette. 0 is transparent.
 pub type Slot = u32
@@ -31,6 +32,7 @@ pub type SheetIndex {
   claim every i, a in @colors {
     every j, b in @colors { i == j or a != b }
   }
+  claim are_intruders(@intruders, @sheet)
   claim every y: Int {
     every x: Int {
       @visible.mark(x, y) == @sheet.picture.visible(x, y)
@@ -41,6 +43,14 @@ pub type SheetIndex {
 
 spec fn stands_for(slot: Slot?, colors: [Color], pixel: Pixel) -> Bool {
   slot is some(at) and at <= colors.size and pixel == colors.get(at - 1)
+}
+
+spec fn are_intruders(counts: [Int], sheet: Sheet) -> Bool {
+  counts.size == sheet.boxes.size and every at, box in sheet.boxes {
+    counts[at]
+      == sheet.picture.visible_in(box.x, box.y, box.width, box.height)
+        - sheet.count_in(at + 1, 0, 0, sheet.picture.width, sheet.picture.height())
+  }
 }
 
 // No pixel was held when the free ones were counted.
@@ -102,10 +112,22 @@ pub fn SheetIndex.new(sheet: Sheet, coverage: Coverage) -> SheetIndex {
 }
 
 fn count_intruders(sheet: Sheet, visible: Counter) -> List<Int> {
-  var counts =
-    List.filled_by(sheet.piece_count(), at => visible.count(sheet.box_of(PieceId(at + 1))))
+  proved require every y: Int {
+    every x: Int { visible.mark(x, y) == sheet.picture.visible(x, y) }
+  }
+
+  claim are_intruders(result, sheet)
+
+  var counts = sheet.boxes.map(box => visible.count(box))
   for y in 0..sheet.picture.height() {
     for x in 0..sheet.picture.width {
+      invariant counts.size == sheet.boxes.size and every at, box in sheet.boxes {
+        counts[at]
+          == sheet.picture.visible_in(box.x, box.y, box.width, box.height)
+            - sheet.count_in(at + 1, 0, 0, sheet.picture.width, y)
+            - row_total(0, y, x, (i, j) => Int(sheet.piece(i, j) == at + 1))
+      }
+
       piece = sheet.piece_at(x, y)
       if piece != 0 { counts[piece - 1] -= 1 }
     }
@@ -147,8 +169,72 @@ pub inline fn SheetIndex.visible_count(self, area: Rect) -> Int {
 
 // The piece has at least this many pixels in the area.
 pub inline fn SheetIndex.least_of(self, piece: PieceId, area: Rect) -> Int {
+  claim if piece == 0 {
+    result == 0
+  } else {
+    result <= @sheet.count_in(piece, area.x, area.y, area.width, area.height)
+  }
+
   if piece == 0 { return 0 }
-  @visible_count(area.intersection(@sheet.box_of(piece))) - @intruders[piece - 1]
+  common = area.intersection(@sheet.box_of(piece))
+  proof box_bounds_count(@sheet, piece, area, common)
+  @visible_count(common) - @intruders[piece - 1]
+}
+
+// The piece's pixels outside the area are among the visible ones in the rest of its box.
+proof fn box_bounds_count(sheet: Sheet, piece: PieceId, area: Rect, common: Rect) {
+  require 0 < piece <= sheet.boxes.size
+
+  spec box = sheet.boxes[piece - 1]
+
+  require common.x == max(area.x, box.x) and common.y == max(area.y, box.y)
+  require common.width == max(min(area.x + area.width, box.x + box.width) - common.x, 0)
+  require common.height == max(min(area.y + area.height, box.y + box.height) - common.y, 0)
+
+  claim sheet.count_in(piece, 0, 0, sheet.picture.width, sheet.picture.height())
+      - sheet.count_in(piece, area.x, area.y, area.width, area.height)
+    <= sheet.picture.visible_in(box.x, box.y, box.width, box.height)
+      - sheet.picture.visible_in(common.x, common.y, common.width, common.height)
+
+  prove every y in 0..sheet.picture.height() {
+    every x in 0..sheet.picture.width { sheet.piece(x, y) != piece or box.covers(Point { x, y }) }
+  }
+
+  totals.trimmed_total(
+    sheet.picture.width,
+    sheet.picture.height(),
+    box.x,
+    box.y,
+    box.width,
+    box.height,
+    (x, y) => Int(sheet.piece(x, y) == piece),
+  )
+  totals.outer_total(
+    box.x,
+    box.y,
+    box.width,
+    box.height,
+    common.x,
+    common.y,
+    common.width,
+    common.height,
+    (x, y) => Int(sheet.piece(x, y) == piece),
+    (x, y) => sheet.picture.visible(x, y),
+  )
+  totals.outer_total(
+    area.x,
+    area.y,
+    area.width,
+    area.height,
+    common.x,
+    common.y,
+    common.width,
+    common.height,
+    (_, _) => 0,
+    (x, y) => Int(sheet.piece(x, y) == piece),
+  )
+  totals.empty_total(area.x, area.y, area.width, area.height, (_, _) => 0)
+  totals.empty_total(common.x, common.y, common.width, common.height, (_, _) => 0)
 }
 
 // Counts the pixels that were free when the index was made, or last recounted them.

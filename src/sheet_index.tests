@@ -35,7 +35,7 @@ test "a piece's pixels in an area are never overestimated" (seed: u64, numbers: 
 
   coverage = Coverage(sheet.picture)
   index = SheetIndex(sheet, coverage)
-  for at in 0..sheet.piece_count() {
+  for at in 0..sheet.boxes.size {
     piece = PieceId(at + 1)
     count = coverage.free_points(area).count(point => sheet.piece_at(point.x, point.y) == piece)
     expect index.least_of(piece, area) <= count

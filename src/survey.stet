@@ -354,6 +354,7 @@ fn Board.examine(self, frame: FrameId, candidate: Candidate) -> Finding {
 fn Board.accept(edit self, frame: FrameId, candidate: Candidate) {
   proved require @has_every_copy() or @is_copy_of(frame, candidate)
   claim @follows(old self) and @outcomes.get(frame) is not some(:missing(_))
+  claim every at, outcome in @outcomes { at == frame or identical(outcome, (old @outcomes)[at]) }
 
   finding = @examine(frame, candidate)
   is_first = @is_missing(frame)

@@ -150,6 +150,171 @@ proof fn trimmed_row_total(
   }
 }
 
+// Outside the inner rectangle, `low` is nowhere above `high`. The inner one may be empty.
+pub proof fn outer_total(
+  x: Int,
+  y: Int,
+  width: Int,
+  height: Int,
+  inner_x: Int,
+  inner_y: Int,
+  inner_width: Int,
+  inner_height: Int,
+  low: fn(Int, Int) -> Int,
+  high: fn(Int, Int) -> Int,
+) {
+  require width >= 0, height >= 0, inner_width >= 0, inner_height >= 0
+  require inner_width == 0
+    or inner_height == 0
+    or (x <= inner_x <= x + width - inner_width and y <= inner_y <= y + height - inner_height)
+  require every row in y..y + height {
+    every column in x..x + width {
+      low(column, row) <= high(column, row)
+        or (inner_x <= column < inner_x + inner_width and inner_y <= row < inner_y + inner_height)
+    }
+  }
+
+  decreases height
+  claim total(x, y, width, height, low) - total(inner_x, inner_y, inner_width, inner_height, low)
+    <= total(x, y, width, height, high) - total(inner_x, inner_y, inner_width, inner_height, high)
+
+  if inner_width == 0 {
+    empty_total(inner_x, inner_y, 0, inner_height, low)
+    empty_total(inner_x, inner_y, 0, inner_height, high)
+  }
+
+  if height > 0 {
+    is_shared = inner_height > 0 and inner_y + inner_height == y + height
+    outer_row_total(
+      x,
+      width,
+      inner_x,
+      if is_shared { inner_width } else { 0 },
+      y + height - 1,
+      low,
+      high,
+    )
+    outer_total(
+      x,
+      y,
+      width,
+      height - 1,
+      inner_x,
+      inner_y,
+      inner_width,
+      inner_height - Int(is_shared),
+      low,
+      high,
+    )
+  }
+}
+
+proof fn outer_row_total(
+  outer_x: Int,
+  outer_width: Int,
+  inner_x: Int,
+  inner_width: Int,
+  y: Int,
+  low: fn(Int, Int) -> Int,
+  high: fn(Int, Int) -> Int,
+) {
+  require outer_width >= 0, inner_width >= 0
+  require inner_width == 0 or outer_x <= inner_x <= outer_x + outer_width - inner_width
+  require every x in outer_x..outer_x + outer_width {
+    low(x, y) <= high(x, y) or inner_x <= x < inner_x + inner_width
+  }
+
+  decreases outer_width
+  claim row_total(outer_x, y, outer_width, low) - row_total(inner_x, y, inner_width, low)
+    <= row_total(outer_x, y, outer_width, high) - row_total(inner_x, y, inner_width, high)
+
+  if outer_width > 0 {
+    is_shared = inner_width > 0 and inner_x + inner_width == outer_x + outer_width
+    outer_row_total(outer_x, outer_width - 1, inner_x, inner_width - Int(is_shared), y, low, high)
+  }
+}
+
+pub proof fn smaller_total(
+  x: Int,
+  y: Int,
+  width: Int,
+  height: Int,
+  low: fn(Int, Int) -> Int,
+  high: fn(Int, Int) -> Int,
+) {
+  require every row in y..y + height {
+    every column in x..x + width { low(column, row) <= high(column, row) }
+  }
+
+  claim total(x, y, width, height, low) <= total(x, y, width, height, high)
+
+  if width >= 0 and height >= 0 {
+    outer_total(x, y, width, height, x, y, 0, 0, low, high)
+  } else {
+    empty_total(x, y, width, height, low)
+    empty_total(x, y, width, height, high)
+  }
+}
+
+// Where one total is nowhere above another, they differ by at least what any one pixel does.
+pub proof fn pixel_in_total(
+  x: Int,
+  y: Int,
+  width: Int,
+  height: Int,
+  at_x: Int,
+  at_y: Int,
+  low: fn(Int, Int) -> Int,
+  high: fn(Int, Int) -> Int,
+) {
+  require x <= at_x < x + width, y <= at_y < y + height
+  require every row in y..y + height {
+    every column in x..x + width { low(column, row) <= high(column, row) }
+  }
+
+  claim total(x, y, width, height, low) - low(at_x, at_y)
+    <= total(x, y, width, height, high) - high(at_x, at_y)
+
+  outer_total(x, y, width, height, at_x, at_y, 1, 1, low, high)
+}
+
+// Two kinds of pixel that are never in the same spot can at most fill the rectangle.
+pub proof fn full_total(
+  x: Int,
+  y: Int,
+  width: Int,
+  height: Int,
+  a: fn(Int, Int) -> Int,
+  b: fn(Int, Int) -> Int,
+) {
+  require width >= 0, height >= 0
+  require every row in y..y + height {
+    every column in x..x + width { a(column, row) + b(column, row) <= 1 }
+  }
+
+  decreases height
+  claim total(x, y, width, height, a) + total(x, y, width, height, b) <= width * height
+
+  if height > 0 {
+    full_total(x, y, width, height - 1, a, b)
+    full_row_total(x, y + height - 1, width, a, b)
+  }
+}
+
+proof fn full_row_total(
+  x: Int,
+  y: Int,
+  width: Int,
+  a: fn(Int, Int) -> Int,
+  b: fn(Int, Int) -> Int,
+) {
+  require width >= 0, every column in x..x + width { a(column, y) + b(column, y) <= 1 }
+  decreases width
+  claim row_total(x, y, width, a) + row_total(x, y, width, b) <= width
+
+  if width > 0 { full_row_total(x, y, width - 1, a, b) }
+}
+
 // Each step to the right changes a count by at most one column's worth.
 pub proof fn slid_total(
   x: Int,

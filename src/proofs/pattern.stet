@@ -22,9 +22,23 @@ spec fn are_whole_groups(tallies: [Tally], groups: [Group], sheet: Grid, x: Int,
     and every at, group in groups { is_whole_group(tallies[at], group, sheet, x, y) }
 }
 
+proof fn copy_keeps_group(frame: Frame, sheet: Sheet, placement: Placement, group: Group) {
+  require keeps_colors(frame, sheet, placement), not group.points.is_empty()
+  require every point in group.points {
+    frame.spans(point) and frame.pixel(placement.flip, point) == group.color
+  }
+
+  claim is_solid(group.points, sheet.picture, placement.x, placement.y)
+
+  prove every point in group.points { frame.shows(placement.flip, point) }
+  prove every point in group.points {
+    under(sheet, placement, point) == under(sheet, placement, group.points[0])
+  }
+}
+
 proof fn copy_fills_block(frame: Frame, sheet: Sheet, placement: Placement, block: Block) {
   require is_copy(frame, sheet, placement), is_block_of(frame, placement.flip, block)
-  claim block.visible_count == sheet.picture.visible_in(
+  claim block.visible_count <= sheet.picture.visible_in(
     placement.x + block.area.x,
     placement.y + block.area.y,
     block.area.width,
@@ -43,9 +57,17 @@ proof fn copy_fills_block(frame: Frame, sheet: Sheet, placement: Placement, bloc
     (x, y) => visible(frame, placement.flip, x, y),
     left,
     top,
+    (x, y) => visible(frame, placement.flip, x - placement.x, y - placement.y),
+    false,
+    false,
+  )
+  totals.smaller_total(
+    left,
+    top,
+    area.width,
+    area.height,
+    (x, y) => visible(frame, placement.flip, x - placement.x, y - placement.y),
     (x, y) => sheet.picture.visible(x, y),
-    false,
-    false,
   )
 }
 
@@ -57,17 +79,16 @@ proof fn tallies_show_copy(
   tallies: [Tally],
   pairs: [Tally],
 ) {
-  require every point in pattern.transparent { under(sheet, placement, point) is none }
   require placement.flip == pattern.flip
   require are_whole_groups(tallies, pattern.groups, sheet.picture, placement.x, placement.y)
   require recoloring.is_one_to_one(pairs), every pair in pairs { tallies.has(pair) }
   require if recoloring.is_uncontested(tallies) { pairs == tallies }
   claim pixels_in(pairs) <= pattern.visible_count
-  claim (pixels_in(pairs) == pattern.visible_count) == is_copy(pattern.frame, sheet, placement)
+  claim (pixels_in(pairs) == pattern.visible_count) == keeps_colors(pattern.frame, sheet, placement)
 
   recoloring.pairs_are_part(pairs, tallies)
   prove every tally in tallies { tally.count > 0 }
-  if is_copy(pattern.frame, sheet, placement) {
+  if keeps_colors(pattern.frame, sheet, placement) {
     prove every i, a in tallies {
       every j, b in tallies { i == j or a.target != b.target }
     } by {

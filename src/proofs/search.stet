@@ -37,12 +37,28 @@ spec fn Search.follows(self, earlier: Search) -> Bool {
 // An area whose count is far off is many steps from any copy to its right.
 proof fn copy_is_no_nearer(frame: Frame, sheet: Sheet, placement: Placement, left: Int) {
   require is_copy(frame, sheet, placement), left <= placement.x
-  claim (
-    sheet.picture.visible_in(left, placement.y, frame.box.width, frame.box.height)
-      - frame.visible_count
-  ).abs() <= (placement.x - left) * frame.box.height
 
-  comparison.copy_has_same_counts(frame, sheet, placement)
+  spec slide = (placement.x - left) * frame.box.height
+  claim frame.visible_count
+      - sheet.picture.visible_in(left, placement.y, frame.box.width, frame.box.height)
+    <= slide
+  claim every piece: PieceId {
+    piece == 0
+      or sheet.count_in(piece, left, placement.y, frame.box.width, frame.box.height) - slide
+        <= max(frame.visible_count, frame.box.width * frame.box.height - frame.visible_count)
+  } by {
+    if piece != 0 { comparison.copy_bounds_piece(frame, sheet, placement, piece) }
+    totals.slid_total(
+      left,
+      placement.y,
+      frame.box.width,
+      frame.box.height,
+      placement.x - left,
+      (x, y) => Int(sheet.piece(x, y) == piece),
+    )
+  }
+
+  comparison.copy_has_enough(frame, sheet, placement)
   totals.slid_total(
     left,
     placement.y,
