@@ -164,6 +164,37 @@ test "a neighbor is left out of a near match's map, and has no source" with scen
   })
 }
 
+test "a touched-up hero is near, though its head is a frame too" with scenarios {
+  with_tool(() => {
+    write_sketch("sheet.txt", ".111...111./12321.12321/.141...141./15651....../.1.1.......")
+    write_sketch("hero.txt", ".111./12321/.141./15551/.1.1.")
+    write_sketch("head.txt", ".111./12321/.141.")
+    expect run_command("sheet.txt hero.txt head.txt") == CommandResult {
+      exit_code: 1,
+      stdout: """
+        Sheet sheet.txt is 11x5. Positions are x,y from 0,0 at the top left.
+
+        hero.txt: near match
+          at 0,0 size 5x5, not flipped, same colors
+            shares pixels with head.txt
+            1 changed pixel, in a map whose top left is 0,1:
+              o o o o o
+              . o o o .
+              o o X o o
+              . o . o .
+            X sheet 2,3 is 6, frame 2,3 is 5
+        head.txt: exact match
+          at 6,0 size 5x3, not flipped, same colors
+          at 0,0 size 5x3, not flipped, same colors
+
+        In the maps: + only in the sheet, - only in the frame, X another color, o unchanged, . transparent
+        2 frames: 1 exact, 1 near, 0 not found. 0 regions with no source.
+
+        """,
+    }
+  })
+}
+
 test "each kind of difference alone exits with 1" with scenarios {
   with_tool(() => {
     (sheet, frames) = each(
