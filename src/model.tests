@@ -300,6 +300,25 @@ pub fn random_chain(seed: u64, side: Int) -> Scene {
   Scene { sheet, frames }
 }
 
+// The first frame is in the sheet twice, with a touch-up each time. The others are cut from above
+// its last two rows, and the second touch-up is in those rows. The parts may overlap.
+pub fn random_whole_and_parts(seed: u64) -> Scene {
+  var rng = random.new(seed)
+  whole: Picture = List.filled_by(8, _ => List.filled_by(8, _ => rng.below(color_count + 1)))
+  parts = List.filled_by(1 + rng.below(3), _ => {
+    (width, height) = (3 + rng.below(6), 3 + rng.below(4))
+    (left, top) = (rng.below(9 - width), rng.below(7 - height))
+    whole[top..top + height].map(row => copy row[left..left + width])
+  })
+
+  var first = whole, second = whole
+  touch_up(edit first, edit rng)
+  second[6 + rng.below(2)][rng.below(8)] = rng.below(color_count + 1)
+  sprites = [first, second].map(sprite => flips(sprite)[rng.below(4)])
+  sheet = List.filled_by(8, y => List.filled_by(24, x => pixel(sprites[x / 16], x % 16, y)))
+  Scene { sheet, frames: [whole] + parts }
+}
+
 // An opaque sheet of a few flat patches, and small frames that are flat or nearly so.
 pub fn random_plain_scene(seed: u64) -> Scene {
   var rng = random.new(seed)

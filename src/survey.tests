@@ -265,6 +265,17 @@ test "unedited sprites are exact, each in its own box, however tightly they're p
     == packing.boxes.sorted()
 }
 
+test "a frame is found just the same when parts of it are frames too" (seed: u64, share: u8) {
+  scene = model.random_whole_and_parts(seed)
+  tolerance = 5 + share % 21
+  alone = survey_of(model.Scene { ..scene, frames: [scene.frames[0]] }, tolerance)
+  with_parts = survey_of(scene, tolerance)
+  expect with_parts.placed().filter(finding => finding.frame == 0).map(finding => finding.found)
+    == alone.placed().map(finding => finding.found)
+  expect survey_of(scene, 0).placed().all(exact => with_parts.placed().has(exact))
+  expect with_parts.regions.size == alone.regions.size
+}
+
 test "art that's made of exact copies has no near match, though the copies overlap" (
   seed: u64,
   share: u8,
