@@ -4,10 +4,6 @@
 
 - **How near is near?** The spec gives no number. A near match may differ in up to 25% of the
   frame's visible pixels, and `--tolerance` changes that.
-- **Does "exact matches take priority" hold between frames too?** We say yes. A frame that only
-  resembles the art that another frame matches exactly is "not found", with a hint of where. That's
-  so even if the exact one is just a part of it, as a head is of a touched-up hero. The exceptions are
-  further copies that have little detail or overlap another match, as "Other rules" describes.
 - **Is every exact occurrence of a plain frame a copy?** Recolored, a one-pixel spark matches every
   pixel of the sheet. Such a frame gets one location, and more only where it stands alone. So a flat
   tile of any size that the sheet repeats has "no source" from its second cell on. We could instead
@@ -60,7 +56,12 @@
 - A frame whose only exact place is taken shares it, and the report says with whom. So do frames that
   are equally near to the same sprite, if they have the same box there.
 - Near matches are granted best first, by agreeing pixels less changed ones. Pixels that another
-  match holds count against the tolerance.
+  match holds count against the tolerance, except those of a part: the exact match of a frame with
+  fewer visible pixels, whose box lies wholly inside this one. That exception needs an unchanged pixel
+  that no other match holds. The part keeps its place, and the whole says that it shares pixels.
+- Exact priority holds between frames. A frame that only resembles the art that another frame matches
+  exactly is "not found", with a hint of where. The exceptions are further copies that have little
+  detail or overlap another match, as these rules describe.
 - Art that's near a frame which was found elsewhere has no source. It's listed as resembling that
   frame, with a map. Like a near match, it may overlap another match, and the report says with whom.
 - A match has little detail if fewer than 6 pairs of neighboring pixels in the frame differ, after

@@ -5,9 +5,20 @@ import ./grid { Grid }
 // A frame's position on the command line.
 pub type FrameId = u32
 
-type Cell = empty | free | held(FrameId)
+// A match that holds pixels. `size` is the number of visible pixels in its frame.
+pub data Holder { frame: FrameId, area: Rect, size: Size, is_exact: Bool }
 
-pub type Coverage { width: Size, height: Size, cells: List<Cell> }
+// A position in the coverage's list of holders.
+pub type HolderId = u32
+
+type Cell = empty | free | held(HolderId)
+
+pub type Coverage {
+  width: Size,
+  height: Size,
+  cells: List<Cell>,
+  pub readonly holders: List<Holder> = [],
+}
   claim @cells.size == @width * @height
 
 // Sheet pixels with no source, which are connected by their sides or corners.
@@ -90,8 +101,8 @@ fn Coverage.at(self, x: Int, y: Int) -> Cell {
 
 pub fn Coverage.is_free(self, x: Int, y: Int) -> Bool { @at(x, y) is :free }
 
-pub fn Coverage.holder(self, x: Int, y: Int) -> FrameId? {
-  if @at(x, y) is :held(frame) { frame } else { none }
+pub fn Coverage.holder(self, x: Int, y: Int) -> HolderId? {
+  if @at(x, y) is :held(holder) { holder } else { none }
 }
 
 pub fn Coverage.holds_any(self, area: Rect) -> Bool {
@@ -115,15 +126,18 @@ pub fn Coverage.free_points(self, area: Rect) -> List<Point> {
   points
 }
 
-// Gives the frame the visible pixels in the area, apart from its neighbors'. One that's already
+// Gives the match the visible pixels in its area, apart from its neighbors'. One that's already
 // held stays with its holder.
-pub fn Coverage.hold(edit self, area: Rect, frame: FrameId, neighbors: Set<Point> = Set()) {
+pub fn Coverage.hold(edit self, holder: Holder, neighbors: Set<Point> = Set()) {
   claim @keeps_holders(old self)
   claim every point: Point {
     @has_free(point)
-      == ((old self).has_free(point) and (neighbors.has(point) or not area.covers(point)))
+      == ((old self).has_free(point) and (neighbors.has(point) or not holder.area.covers(point)))
   }
 
+  area = holder.area
+  id = HolderId(@holders.size)
+  @holders.push(holder)
   for y in area.y..area.y + area.height {
     for x in area.x..area.x + area.width {
       invariant every point: Point {
@@ -132,9 +146,7 @@ pub fn Coverage.hold(edit self, area: Rect, frame: FrameId, neighbors: Set<Point
             and (neighbors.has(point) or not (area.covers(point) and point.is_before(x, y))))
       }
 
-      if @is_free(x, y) and not neighbors.has(Point { x, y }) {
-        @cells[y * @width + x] = :held(frame)
-      }
+      if @is_free(x, y) and not neighbors.has(Point { x, y }) { @cells[y * @width + x] = :held(id) }
     }
   }
 }
@@ -198,7 +210,7 @@ fn Coverage.flood(self, start: Point, edit is_seen: List<Bool>) -> Region {
 
         match @at(x, y) {
           :empty => {}
-          :held(frame) => touches.push_unique(frame)
+          :held(holder) => touches.push_unique(@holders[holder].frame)
           :free => if not replace(edit is_seen[y * @width + x], true) {
             points.push(Point { x, y })
           }

@@ -1,4 +1,4 @@
-import ./fixtures { grid_of }
+import ./fixtures { grid_of, holder_of }
 
 // All that the report says of a region.
 data Summary { area: Rect, pixel_count: Size, touches: List<FrameId> }
@@ -35,14 +35,15 @@ test "a region doesn't wrap around the sheet's edge" {
 
 test "held pixels are left out, and a region names the frames that it touches" {
   var coverage = Coverage(grid_of("11322.4/11.22.."))
-  coverage.hold(Rect { x: 3, y: 0, width: 2, height: 2 }, 0)
-  coverage.hold(Rect { x: -1, y: -1, width: 3, height: 4 }, 1)
+  coverage.hold(holder_of(Rect { x: 3, y: 0, width: 2, height: 2 }, 0))
+  coverage.hold(holder_of(Rect { x: -1, y: -1, width: 3, height: 4 }, 1))
   expect coverage.summaries() == [region(2, 0, 1, 1, 1, [0, 1]), region(6, 0, 1, 1, 1)]
 }
 
 test "a pixel stays with its first holder, and nobody holds a transparent one" {
   var coverage = Coverage(grid_of("12."))
-  coverage.hold(Rect { x: 0, y: 0, width: 1, height: 1 }, 5)
-  coverage.hold(Rect { x: 0, y: 0, width: 3, height: 1 }, 6)
-  expect coverage.holder(0, 0) == 5 and coverage.holder(1, 0) == 6 and coverage.holder(2, 0) is none
+  coverage.hold(holder_of(Rect { x: 0, y: 0, width: 1, height: 1 }, 5))
+  coverage.hold(holder_of(Rect { x: 0, y: 0, width: 3, height: 1 }, 6))
+  expect [0, 1, 2].map(x => coverage.holder(x, 0).map(id => coverage.holders[id].frame))
+    == [5, 6, none]
 }

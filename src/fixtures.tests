@@ -1,5 +1,7 @@
 // Helpers for writing small pictures in tests.
+import ./coverage { FrameId, Holder }
 import ./frame { Frame }
+import ./geometry { Rect }
 import ./grid { Grid }
 import ./sheet { Sheet }
 
@@ -16,3 +18,8 @@ pub fn grid_of(sketch: Str) -> Grid {
 pub fn frame_of(sketch: Str) -> Frame { Frame(sketch, grid_of(sketch)) }
 
 pub fn sheet_of(sketch: Str) -> Sheet { Sheet(grid_of(sketch)) }
+
+// A match of an opaque frame.
+pub fn holder_of(area: Rect, frame: FrameId, is_exact: Bool = false) -> Holder {
+  Holder { frame, area, size: area.width * area.height, is_exact }
+}

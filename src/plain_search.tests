@@ -56,11 +56,14 @@ fn is_alone(area: Rect, sheet: Sheet) -> Bool {
 pub fn find(
   places: [Candidate],
   frame: Frame,
+  sheet: Sheet,
   coverage: Coverage,
   allowance: Size,
 ) -> List<Candidate> {
   var fitting = places
-    .filter(place => place.change_count <= allowance and place.fits(frame, coverage, allowance))
+    .filter(
+      place => place.change_count <= allowance and place.fits(frame, sheet, coverage, allowance)
+    )
     .sorted_by(place => place.rank(frame))
   if fitting.find_where(place => place.is_doubtful) is some(at) { fitting.truncate(at + 1) }
   fitting

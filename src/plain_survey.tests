@@ -1,5 +1,6 @@
 // Shares out the sheet by the rules in NOTES.md, one place at a time. It considers every place of
 // every frame, and doesn't use the program's ranking or its record of who holds what.
+import ./comparison
 import ./fixtures { frame_of, sheet_of }
 import ./model { Picture, Scene }
 import ./plain_search
@@ -7,13 +8,21 @@ import ./search { Candidate }
 
 pub data Grant { frame: Int, place: Candidate, shares_with: List<Int> }
 
+pub data Holder { frame: Int, area: (Int, Int, Int, Int), size: Int, is_exact: Bool }
+
 pub data Allotment {
-  granted: List<Grant>,           // in the order that they were granted
-  hints: List<Grant>,             // the best places of the frames that were granted nothing
-  holders: Map<(Int, Int), Int>,  // the first frame that was granted each visible pixel
+  granted: List<Grant>,              // in the order that they were granted
+  hints: List<Grant>,                // the best places of the frames that were granted nothing
+  holders: Map<(Int, Int), Holder>,  // the first grant that had each visible pixel
 }
 
-data Bid { frame: Int, place: Candidate, sprite: read Picture, size: Int }
+data Bid {
+  frame: Int,
+  place: Candidate,
+  sprite: read Picture,
+  size: Int,
+  changes: List<(Int, Int)>,
+}
 
 fn Bid.order(self) -> (Bool, Int, Bool, Int, Int, (Int, Int, Int)) {
   agreeing = @size - @place.change_count
@@ -35,9 +44,18 @@ pub fn allot(scene: Scene, tolerance: Int) -> Allotment {
   for frame, picture in scene.frames {
     size = model.visible_count(picture)
     if size == 0 { continue }
-    for place in plain_search.every_place(frame_of(model.sketch(picture)), sheet) {
+    source = frame_of(model.sketch(picture))
+    for place in plain_search.every_place(source, sheet) {
       if 100 * place.change_count <= tolerance * size {
-        bids.push(Bid { frame, place, sprite: sprites[frame][Int(place.placement.flip)], size })
+        found = comparison.compare(source, sheet, place.placement)
+        changes = found.changes.map(point => (point.x, point.y))
+        bids.push(Bid {
+          frame,
+          place,
+          sprite: sprites[frame][Int(place.placement.flip)],
+          size,
+          changes,
+        })
       }
     }
   }
@@ -69,8 +87,8 @@ pub fn allot(scene: Scene, tolerance: Int) -> Allotment {
 
 fn Allotment.is_tie(self, bid: Bid, bids: [Bid]) -> Bool {
   @holders_under(bid).any(holder => {
-    held = @granted.first_where(grant => grant.frame == holder) else panic("it holds a pixel")
-    rival = bids.first_where(other => other.frame == holder and other.place == held.place)
+    held = @granted.first_where(grant => grant.frame == holder.frame) else panic("it holds a pixel")
+    rival = bids.first_where(other => other.frame == holder.frame and other.place == held.place)
       else panic("it was granted")
     rival.area() == bid.area() and rival.place.change_count == bid.place.change_count
   })
@@ -83,41 +101,58 @@ fn Bid.area(self) -> (Int, Int, Int, Int) {
 fn Allotment.has_place(self, frame: Int) -> Bool { @granted.any(grant => grant.frame == frame) }
 
 fn Allotment.auction(edit self, bids: [Bid], tolerance: Int, sheet: Picture) {
-  while bids.first_where(bid => not @has_place(bid.frame) and @fits(bid, tolerance)) is some(bid) {
+  while bids.first_where(bid => not @has_place(bid.frame) and @fits(bid, tolerance, sheet))
+      is some(bid) {
     wanted = @free_art(bid, sheet)
     further_copy = bids.first_where(other => {
       bid.place.change_count > 0
         and other.place.change_count == 0
         and not other.place.is_doubtful
-        and @fits(other, tolerance)
+        and @fits(other, tolerance, sheet)
         and @free_art(other, sheet).has_all(wanted)
     })
 
     @grant(further_copy else bid, sheet)
   }
 
-  while bids.first_where(bid => not bid.place.is_doubtful and @fits(bid, tolerance)) is some(bid) {
+  while bids.first_where(bid => not bid.place.is_doubtful and @fits(bid, tolerance, sheet))
+      is some(bid) {
     @grant(bid, sheet)
   }
 }
 
-fn Allotment.holders_under(self, bid: Bid) -> List<Int> {
+fn Allotment.holders_under(self, bid: Bid) -> List<Holder> {
   at = bid.place.placement
   model.visible_points(bid.sprite).filter_map(((x, y)) => @holders.get((at.x + x, at.y + y)))
 }
 
-fn Allotment.fits(self, bid: Bid, tolerance: Int) -> Bool {
-  100 * (bid.place.change_count + @holders_under(bid).size) <= tolerance * bid.size
+fn Allotment.fits(self, bid: Bid, tolerance: Int, sheet: Picture) -> Bool {
+  holders = @holders_under(bid)
+  in_parts = holders.count(holder => {
+    holder.is_exact and holder.size < bid.size and model.encloses(bid.area(), holder.area)
+  })
+
+  cost = bid.place.change_count + holders.size
+  100 * cost <= tolerance * bid.size
+    or (100 * (cost - in_parts) <= tolerance * bid.size
+      and @free_art(bid, sheet).any(point => not bid.changes.has(point)))
 }
 
 fn Allotment.examine(self, bid: Bid) -> Grant {
-  shares_with = Set.of(@holders_under(bid)).keys().sorted()
+  shares_with = Set.of(@holders_under(bid).map(holder => holder.frame)).keys().sorted()
   Grant { frame: bid.frame, place: bid.place, shares_with }
 }
 
 fn Allotment.grant(edit self, bid: Bid, sheet: Picture) {
   @granted.push(@examine(bid))
-  for point in @free_art(bid, sheet) { @holders[point] = bid.frame }
+  holder = Holder {
+    frame: bid.frame,
+    area: bid.area(),
+    size: bid.size,
+    is_exact: bid.changes.is_empty(),
+  }
+
+  for point in @free_art(bid, sheet) { @holders[point] = holder }
 }
 
 fn Allotment.free_art(self, bid: Bid, sheet: Picture) -> Set<(Int, Int)> {
@@ -127,5 +162,5 @@ fn Allotment.free_art(self, bid: Bid, sheet: Picture) -> Set<(Int, Int)> {
 
 pub fn Allotment.holders_beside(self, points: [(Int, Int)]) -> List<Int> {
   beside = @holders.filter((held, _) => points.any(point => model.are_neighbors(point, held)))
-  Set.of(beside.values()).keys().sorted()
+  Set.of(beside.values().map(holder => holder.frame)).keys().sorted()
 }

@@ -2,7 +2,7 @@
 part proofs/search
 
 import ./comparison { Placement, has_copy, is_copy }
-import ./coverage { Coverage, FrameId }
+import ./coverage { Coverage, Holder, HolderId }
 import ./frame { Frame }
 import ./geometry { Flip, Rect }
 import ./grid { Grid }
@@ -45,11 +45,11 @@ pub fn Candidate.rank(self, frame: Frame) -> Rank {
 // has too little to start with.
 fn spare_changes(frame: Frame) -> Int { (frame.detail - min_detail).floor_div(sides) }
 
-// Returns the frames that already hold the sheet's pixels under this frame's, once for each pixel.
-pub fn holders_under(frame: Frame, placement: Placement, coverage: Coverage) -> List<FrameId> {
+// Returns the matches that already hold the sheet's pixels under this frame's, once for each pixel.
+pub fn holders_under(frame: Frame, placement: Placement, coverage: Coverage) -> List<HolderId> {
   claim every sheet: Grid { result.is_empty() or not coverage.is_untouched(sheet) }
 
-  var holders = List<FrameId>()
+  var holders = List<HolderId>()
   for y in 0..frame.box.height {
     for x in 0..frame.box.width {
       holder = coverage.holder(placement.x + x, placement.y + y) else continue
@@ -60,9 +60,38 @@ pub fn holders_under(frame: Frame, placement: Placement, coverage: Coverage) -> 
   holders
 }
 
-// Pixels that another match holds count against the allowance, as changed ones do.
-pub fn Candidate.fits(self, frame: Frame, coverage: Coverage, allowance: Int) -> Bool {
-  @change_count + holders_under(frame, @placement, coverage).size <= allowance
+// Pixels that another match holds count against the allowance, as changed ones do. Those of its
+// parts don't, so long as the candidate explains some art that nothing else does.
+pub fn Candidate.fits(
+  self,
+  frame: Frame,
+  sheet: Sheet,
+  coverage: Coverage,
+  allowance: Int,
+) -> Bool {
+  holders = holders_under(frame, @placement, coverage)
+  if @change_count + holders.size <= allowance { return true }
+
+  area = @placement.area(frame)
+  contested = holders.count(holder => not is_part(coverage.holders[holder], frame, area))
+  @change_count + contested <= allowance and @has_free_unchanged_pixel(frame, sheet, coverage)
+}
+
+// A part is the exact match of a smaller frame, wholly inside this frame's area.
+fn is_part(holder: Holder, frame: Frame, area: Rect) -> Bool {
+  holder.is_exact and holder.size < frame.visible_count and area.encloses(holder.area)
+}
+
+fn Candidate.has_free_unchanged_pixel(
+  self,
+  frame: Frame,
+  sheet: Sheet,
+  coverage: Coverage,
+) -> Bool {
+  found = comparison.compare(frame, sheet, @placement)
+  changes = Set.of(found.changes)
+  coverage.free_points(found.area)
+    .any(point => not changes.has(point) and not found.neighbors.has(point))
 }
 
 // Returns the candidates that fit, best first. Doubtful ones can be everywhere, so it returns only
@@ -148,6 +177,7 @@ type Search {
   allowance: Size,
   patterns: List<Pattern>,  // one for each flip
   scorer: Scorer,
+  parts: List<Holder>,  // those that could be in one area with the frame and a free pixel
   doubtful_limit: Int,  // the most changes that a doubtful place can have and still be wanted
   candidates: List<Candidate> = [],  // those that aren't doubtful
   best_doubtful: Candidate? = none,
@@ -177,8 +207,29 @@ fn Search.new(
     allowance,
     patterns: Flip.all.map(flip => Pattern(frame, flip)),
     scorer: Scorer(index),
+    parts: coverage.holders.filter(holder => may_be_part(holder, frame, index)),
     doubtful_limit: if wants_doubtful { allowance } else { -1 },
   }
+}
+
+fn may_be_part(holder: Holder, frame: Frame, index: SheetIndex) -> Bool {
+  Rect { x, y, width, height } = holder.area
+  is_part(holder, frame, Rect { ..frame.box, x, y })
+    and index.free_count(holder.area.grown(max(frame.box.width - width, frame.box.height - height)))
+      > 0
+}
+
+// As an area slides along the row, parts come to be wholly inside it, and then leave. Returns each
+// x where that happens, last first, with the pixels that are gained or lost there.
+fn Search.part_edges(self, y: Int) -> List<(Int, Int)> {
+  var edges = List<(Int, Int)>()
+  for holder in @parts {
+    if not is_part(holder, @frame, Rect { ..@frame.box, x: holder.area.x, y }) { continue }
+    edges.push((holder.area.x + holder.area.width - @frame.box.width, holder.size))
+    edges.push((holder.area.x + 1, -holder.size))
+  }
+
+  edges.sorted().reversed()
 }
 
 // Tries the areas that have enough pixels for the frame and no piece that's too large, which no
@@ -197,7 +248,7 @@ fn Search.scan_row(edit self, y: Int) {
     comparison.copy_overlaps_sheet(@frame, @index.sheet, placement)
   }
 
-  var x = 1 - @frame.box.width
+  var x = 1 - @frame.box.width, edges = @part_edges(y), in_parts: Size = 0
   while x < @index.width {
     invariant @follows(old self)
     invariant if (old self).is_open() {
@@ -206,10 +257,16 @@ fn Search.scan_row(edit self, y: Int) {
       }
     }
 
+    while edges.last() is some((edge, change)) and edge <= x {
+      in_parts += change
+      _ = edges.pop()
+    }
+
     area = Rect { ..@frame.box, x, y }
-    shortfall = @frame.visible_count - @index.free_count(area)
+    free = @index.free_count(area)
+    shortfall = @frame.visible_count - free - in_parts
     gap = if shortfall > @allowance { shortfall - @allowance } else { @overflow(area) }
-    if gap <= 0 { @try_area(area) }
+    if gap <= 0 and free > 0 { @try_area(area) }
 
     // A step to the right changes each count by at most one column's worth.
     step = if gap <= area.height { 1 } else { gap.ceil_div(area.height) }
@@ -218,13 +275,13 @@ fn Search.scan_row(edit self, y: Int) {
           and placement.y == y
           and x <= placement.x < x + step
           and is_copy(@frame, @index.sheet, placement) {
-        placement.x == x and gap <= 0
+        placement.x == x and gap <= 0 and free > 0
       }
     } by {
       copy_is_no_nearer(@frame, @index.sheet, placement, x)
     }
 
-    x += step
+    x = if edges.last() is some((edge, _)) { min(x + step, edge) } else { x + step }
   }
 }
 
@@ -313,7 +370,7 @@ fn Search.consider(edit self, candidate: Candidate) {
   claim if (old self).is_open() and candidate.change_count == 0 { @has_found() }
 
   is_beaten = @best_doubtful is some(best) and best.rank(@frame) < candidate.rank(@frame)
-  if is_beaten or not candidate.fits(@frame, @coverage, @allowance) { return }
+  if is_beaten or not candidate.fits(@frame, @index.sheet, @coverage, @allowance) { return }
   if candidate.is_doubtful {
     @best_doubtful = candidate
     @doubtful_limit = candidate.change_count

@@ -1,4 +1,4 @@
-import ./fixtures { frame_of, sheet_of }
+import ./fixtures { frame_of, holder_of, sheet_of }
 import ./model
 import ./plain_search
 
@@ -43,7 +43,7 @@ test "a speck that stands alone comes first" {
 test "pixels that another frame holds count against the allowance" {
   sheet = sheet_of("112/3.4")
   var coverage = Coverage(sheet.picture)
-  coverage.hold(geometry.Rect { x: 0, y: 0, width: 1, height: 1 }, 0)
+  coverage.hold(holder_of(geometry.Rect { x: 0, y: 0, width: 1, height: 1 }, 0))
   expect find(frame_of("112/3.4"), SheetIndex(sheet, coverage), coverage, 0).is_empty()
   expect places(find(frame_of("112/3.4"), SheetIndex(sheet, coverage), coverage, 1))
     == [(0, 0, :unflipped)]
@@ -73,21 +73,26 @@ test "the search finds just what the plain one does" (
   seed: u64,
   share: u8,
   taken: [u8; 4],
+  is_exact: Bool,
   is_index_stale: Bool,
 ) {
   scene = model.random_scene(seed)
   sheet = sheet_of(model.sketch(scene.sheet))
   var coverage = Coverage(sheet.picture)
   coverage.hold(
-    Rect { x: taken[0] % 8, y: taken[1] % 6, width: taken[2] % 4, height: taken[3] % 4 },
-    0,
+    holder_of(
+      Rect { x: taken[0] % 8, y: taken[1] % 6, width: taken[2] % 4, height: taken[3] % 4 },
+      0,
+      is_exact,
+    )
   )
   index = SheetIndex(sheet, if is_index_stale { Coverage(sheet.picture) } else { coverage })
   for picture in scene.frames {
     frame = frame_of(model.sketch(picture))
     if frame.is_blank() { continue }
     allowance = Int(share) % frame.visible_count
-    expected = plain_search.find(plain_search.every_place(frame, sheet), frame, coverage, allowance)
+    expected =
+      plain_search.find(plain_search.every_place(frame, sheet), frame, sheet, coverage, allowance)
     expect find(frame, index, coverage, allowance) == expected
     expect find(frame, index, coverage, allowance, wants_doubtful: false)
       == expected.filter(candidate => not candidate.is_doubtful)
@@ -96,14 +101,21 @@ test "the search finds just what the plain one does" (
 
 // A shortcut that overestimates the changes shows only where a place just fits, so the allowances
 // are the best places' own counts, and one less.
-test "the search's shortcuts lose nothing on frames of a real size" (seed: u64, taken: [u8; 4]) {
+test "the search's shortcuts lose nothing on frames of a real size" (
+  seed: u64,
+  taken: [u8; 4],
+  is_exact: Bool,
+) {
   scene = model.random_large_scene(seed)
   sheet = sheet_of(model.sketch(scene.sheet))
   frame = frame_of(model.sketch(scene.frames[0]))
   var coverage = Coverage(sheet.picture)
   coverage.hold(
-    Rect { x: taken[0] % 30, y: taken[1] % 20, width: taken[2] % 6, height: taken[3] % 6 },
-    0,
+    holder_of(
+      Rect { x: taken[0] % 30, y: taken[1] % 20, width: taken[2] % 6, height: taken[3] % 6 },
+      0,
+      is_exact,
+    )
   )
 
   places = plain_search.every_place(frame, sheet)
@@ -112,7 +124,7 @@ test "the search's shortcuts lose nothing on frames of a real size" (seed: u64, 
     if not 0 <= allowance < frame.visible_count { continue }
     for held in [Coverage(sheet.picture), coverage] {
       expect find(frame, SheetIndex(sheet, held), held, allowance)
-        == plain_search.find(places, frame, held, allowance)
+        == plain_search.find(places, frame, sheet, held, allowance)
     }
   }
 }

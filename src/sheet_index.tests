@@ -1,10 +1,10 @@
-import ./fixtures { sheet_of }
+import ./fixtures { holder_of, sheet_of }
 import ./model
 
 test "an area's counts are right, even past the sheet's edges" {
   sheet = sheet_of("11.2/1322/..24")
   var coverage = Coverage(sheet.picture)
-  coverage.hold(Rect { x: 1, y: 0, width: 2, height: 2 }, 0)
+  coverage.hold(holder_of(Rect { x: 1, y: 0, width: 2, height: 2 }, 0))
   index = SheetIndex(sheet, coverage)
   area = Rect { x: each(-2..6), y: each(-2..5), width: each(1, 2, 7), height: each(1, 3) }
 

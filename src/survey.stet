@@ -3,7 +3,7 @@ part proofs/survey
 
 import parallel
 import ./comparison { Match, Placement, has_copy, is_copy }
-import ./coverage { Coverage, FrameId, Region }
+import ./coverage { Coverage, FrameId, Holder, Region }
 import ./frame { Frame }
 import ./geometry { Point }
 import ./search { Candidate, Rank }
@@ -220,7 +220,7 @@ fn Board.place_near_matches(edit self, tolerance: Percent) {
 
 // Two frames that are equally near to one sprite, as mirrored frames are, both get it.
 fn Board.ties_with_holder(self, frame: FrameId, candidate: Candidate) -> Bool {
-  search.holders_under(@frames[frame], candidate.placement, @coverage).any(holder => {
+  @frames_under(frame, candidate).any(holder => {
     @outcomes[holder] is :near(held)
       and held.found.area == candidate.placement.area(@frames[frame])
       and held.found.changes.size == candidate.change_count
@@ -308,7 +308,7 @@ fn Board.rank(self, bid: Bid) -> (Rank, FrameId) {
 }
 
 fn Board.fits(self, bid: Bid) -> Bool {
-  bid.candidate.fits(@frames[bid.frame], @coverage, bid.allowance)
+  bid.candidate.fits(@frames[bid.frame], @sheet, @coverage, bid.allowance)
 }
 
 // A further copy that overlaps another match has to wait for the tolerance, but no near match may
@@ -341,13 +341,18 @@ fn Board.refresh_index(edit self) {
   @is_index_stale = false
 }
 
-fn Board.examine(self, frame: FrameId, candidate: Candidate) -> Finding {
+// Returns the frames that already hold some of the sheet's pixels under this one's.
+fn Board.frames_under(self, frame: FrameId, candidate: Candidate) -> List<FrameId> {
   holders = search.holders_under(@frames[frame], candidate.placement, @coverage)
+  Set.of(holders.map(holder => @coverage.holders[holder].frame)).keys().sorted()
+}
+
+fn Board.examine(self, frame: FrameId, candidate: Candidate) -> Finding {
   Finding {
     frame,
     found: comparison.compare(@frames[frame], @sheet, candidate.placement),
     is_doubtful: candidate.is_doubtful,
-    shares_with: Set.of(holders).keys().sorted(),
+    shares_with: @frames_under(frame, candidate),
   }
 }
 
@@ -359,7 +364,8 @@ fn Board.accept(edit self, frame: FrameId, candidate: Candidate) {
   finding = @examine(frame, candidate)
   is_first = @is_missing(frame)
   is_exact = finding.found.is_exact()
-  @coverage.hold(finding.found.area, frame, finding.found.neighbors)
+  holder = Holder { frame, area: finding.found.area, size: @frames[frame].visible_count, is_exact }
+  @coverage.hold(holder, finding.found.neighbors)
   @is_index_stale = true
   if is_first {
     @outcomes[frame] = if is_exact { :exact([finding]) } else { :near(finding) }

@@ -126,6 +126,18 @@ test "a near match can't take an exact copy that shares its outline with a neigh
     == ["exact 0,0; 4,0 with 0", "missing, like 0,0 by 1 with 0"]
 }
 
+test "a frame isn't near where its parts account for every unchanged pixel" {
+  frames = ["1121/1332/4544/6777", "1121/1332/4544", "677"]
+  expect summary("1121/1332/4544/6779", frames)
+    == ["missing, like 0,0 by 1 with 1 with 2", "exact 0,0", "exact 0,3 doubtful", "region 3,3"]
+  expect summary("1121/1332/4544/6779", frames[..2]) == ["near 0,0 by 1 with 1", "exact 0,0"]
+}
+
+test "a smaller frame that sticks out of the box is no part" {
+  expect summary("7878/1122/1332/4.49/5656", ["1122/1332/4.44/5656", "7878/1122/1332"])
+    == ["missing, like 0,1 by 1 with 1", "exact 0,0", "region 0,3"]
+}
+
 test "a touched-up tile keeps its cell, though its plain neighbor fits most of it" {
   ground = "11111111/22222222/33333333"
   cliff = "11111145/22222254/33333345"
@@ -345,4 +357,8 @@ test "frames of a real size are settled as the plain rules say" (seed: u64, shar
 
 test "tightly packed sprites are settled as the plain rules say" (seed: u64, share: u8) {
   expect_plain_allotment(model.random_edited_packing(seed), share % 50)
+}
+
+test "wholes and their parts are settled as the plain rules say" (seed: u64, share: u8) {
+  expect_plain_allotment(model.random_whole_and_parts(seed), share % 50)
 }
