@@ -195,6 +195,60 @@ test "a touched-up hero is near, though its head is a frame too" with scenarios 
   })
 }
 
+test "a plain tile is listed in each cell that repeats it" with scenarios {
+  with_tool(() => {
+    write_sketch("sheet.txt", "3333333311213333/3333333322223333/3333333312113333/3333333322223333")
+    write_sketch("sky.txt", "3333/3333/3333/3333")
+    write_sketch("brick.txt", "1121/2222/1211/2222")
+    expect run_command("sheet.txt sky.txt brick.txt") == CommandResult {
+      stdout: """
+        Sheet sheet.txt is 16x4. Positions are x,y from 0,0 at the top left.
+
+        sky.txt: exact match
+          at 0,0 size 4x4, not flipped, same colors
+            may be a coincidence: it has little detail and touches other art
+          at 4,0 size 4x4, not flipped, same colors
+            may be a coincidence: it has little detail and touches other art
+          at 12,0 size 4x4, not flipped, same colors
+            may be a coincidence: it has little detail and touches other art
+        brick.txt: exact match
+          at 8,0 size 4x4, not flipped, same colors
+
+        2 frames: 2 exact, 0 near, 0 not found. 0 regions with no source.
+
+        """,
+    }
+  })
+}
+
+test "a plain tile isn't repeated in another color" with scenarios {
+  with_tool(() => {
+    write_sketch("sheet.txt", "3333333311215555/3333333322225555/3333333312115555/3333333322225555")
+    write_sketch("sky.txt", "3333/3333/3333/3333")
+    write_sketch("brick.txt", "1121/2222/1211/2222")
+    expect run_command("sheet.txt sky.txt brick.txt") == CommandResult {
+      exit_code: 1,
+      stdout: """
+        Sheet sheet.txt is 16x4. Positions are x,y from 0,0 at the top left.
+
+        sky.txt: exact match
+          at 0,0 size 4x4, not flipped, same colors
+            may be a coincidence: it has little detail and touches other art
+          at 4,0 size 4x4, not flipped, same colors
+            may be a coincidence: it has little detail and touches other art
+        brick.txt: exact match
+          at 8,0 size 4x4, not flipped, same colors
+
+        Sheet regions with no source:
+          at 12,0 size 4x4, 16 pixels, touches brick.txt
+
+        2 frames: 2 exact, 0 near, 0 not found. 1 region with no source.
+
+        """,
+    }
+  })
+}
+
 test "each kind of difference alone exits with 1" with scenarios {
   with_tool(() => {
     (sheet, frames) = each(
