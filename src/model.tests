@@ -268,11 +268,39 @@ pub fn random_tile_set(seed: u64, side: Int) -> Scene {
     flips(tile)[rng.below(4)].map(row => row.map(color => palette[color]))
   })
 
-  sheet = List.filled_by(rows * side, y => {
-    List.filled_by(columns * side, x => cells[y / side * columns + x / side][y % side][x % side])
+  Scene { sheet: tiled(cells, columns, side), frames }
+}
+
+// A sheet whose cells repeat plain sky, plain ground and a detailed brick. Each tile has one
+// palette throughout, and any flip.
+pub fn random_level(seed: u64, side: Int) -> Scene {
+  var rng = random.new(seed)
+  horizon = 1 + rng.below(side - 1)
+  var frames: List<Picture> = [
+    List.filled(side, List.filled(side, 1)),
+    List.filled_by(side, y => List.filled(side, if y < horizon { 1 } else { 2 })),
+    List.filled_by(side, _ => List.filled_by(side, _ => 1 + rng.below(color_count))),
+  ]
+
+  rng.shuffle(edit frames)
+  recolored = frames.map(frame => {
+    palette = palettes[rng.below(palettes.size)]
+    frame.map(row => row.map(color => palette[color]))
   })
 
-  Scene { sheet, frames }
+  (columns, rows) = (2 + rng.below(3), 2 + rng.below(2))
+  var cells = List.filled_by(columns * rows, at => {
+    flips(recolored[if at < frames.size { at } else { rng.below(frames.size) }])[rng.below(4)]
+  })
+
+  rng.shuffle(edit cells)
+  Scene { sheet: tiled(cells, columns, side), frames }
+}
+
+fn tiled(cells: [Picture], columns: Int, side: Int) -> Picture {
+  List.filled_by(cells.size / columns * side, y => {
+    List.filled_by(columns * side, x => cells[y / side * columns + x / side][y % side][x % side])
+  })
 }
 
 fn decorated(take tile: Picture, edit rng: random.Rng) -> Picture {

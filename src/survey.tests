@@ -249,15 +249,24 @@ test "an unedited tile set is in sync, with one match in each cell" (
   is_odd: Bool,
   tolerance: Percent,
 ) {
-  expect_one_match_in_each_cell(seed, if is_odd { 7 } else { 6 }, tolerance)
+  side = if is_odd { 7 } else { 6 }
+  expect_one_match_in_each_cell(model.random_tile_set(seed, side), side, tolerance)
+}
+
+test "a tile set that repeats its plain tiles is in sync too" (
+  seed: u64,
+  is_odd: Bool,
+  tolerance: Percent,
+) {
+  side = if is_odd { 5 } else { 4 }
+  expect_one_match_in_each_cell(model.random_level(seed, side), side, tolerance)
 }
 
 test "a recolored flat tile doesn't straddle two tiles that have its own color" {
-  expect_one_match_in_each_cell(10866024128054426035, 6, 0)
+  expect_one_match_in_each_cell(model.random_tile_set(10866024128054426035, 6), 6, 0)
 }
 
-fn expect_one_match_in_each_cell(seed: u64, side: Int, tolerance: Percent) {
-  scene = model.random_tile_set(seed, side)
+fn expect_one_match_in_each_cell(scene: model.Scene, side: Int, tolerance: Percent) {
   survey = survey_of(scene, tolerance)
   corners = survey.placed().map(finding => (finding.found.area.x, finding.found.area.y))
   cells = model.visible_points(scene.sheet).filter(((x, y)) => x % side == 0 and y % side == 0)
