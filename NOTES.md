@@ -4,17 +4,10 @@
 
 - **How near is near?** The spec gives no number. A near match may differ in up to 25% of the
   frame's visible pixels, and `--tolerance` changes that.
-- **Is every exact occurrence of a plain frame a copy?** Recolored, a one-pixel spark matches every
-  pixel of the sheet. Such a frame gets one location, and more only where it stands alone. So a flat
-  tile of any size that the sheet repeats has "no source" from its second cell on. We could instead
-  list its copies on the grid.
 - **Should a possible coincidence count as agreement?** It does: a spark that was never put in the
   sheet is "exact" inside another sprite, with a warning, and the exit code can be 0. Likewise, a
   mostly flat tile that the sheet lacks is "near" on any plain background. We could instead exit with 1
   for the first, and call the second "not found".
-- **Where does a sheet's grid start?** We say at 0,0. If tiles touch and are on another grid, plain
-  ground or sky can be located partway into the next tile, and what's left of it has "no source".
-  An option could give the grid's origin.
 - **Should other layouts of a file be refused?** Rows of digits with no separators, such as `0110`, are
   read as one pixel each, so two different small pictures can agree. Empty cells between tabs are
   skipped, which is noticed only if the rows come out uneven.
@@ -66,8 +59,13 @@
   frame, with a map. Like a near match, it may overlap another match, and the report says with whom.
 - A match has little detail if fewer than 6 pairs of neighboring pixels in the frame differ, after
   taking off 4 for each changed pixel. If it also touches other art, it's a last resort, is marked as
-  a possible coincidence, and is never listed as a further copy. A frame shares such a place only if
-  it has no better one of that kind.
+  a possible coincidence, and is listed as a further copy only by the next rule. A frame shares such a
+  place only if it has no better one of that kind. So a mostly flat tile that the sheet lacks can be
+  near on free plain background, with the warning.
+- A frame with little detail is listed at each further exact copy that's on its grid, has the same
+  swaps as its first place, and has no pixel that another match holds. These go before smaller frames
+  and near matches, and keep the warning. If several frames want a cell, the fewest swaps win, then
+  the flip, then the order on the command line.
 - A near match may overhang the sheet's edge, so a position can be negative.
 - Pixels with no source form one region if they meet at a side or a corner.
 - A frame with no visible pixels is reported as blank, and isn't a difference.

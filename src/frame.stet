@@ -119,11 +119,30 @@ pub fn Frame.source_of(self, flip: Flip, x: Int, y: Int) -> Point {
 
 // With the trimmed frame at x,y, the untrimmed one fills a cell of a grid that starts at 0,0.
 pub fn Frame.is_on_grid(self, flip: Flip, x: Int, y: Int) -> Bool {
-  left = if flip.mirrors_x { @picture.width - @box.x - @box.width } else { @box.x }
-  top = if flip.mirrors_y { @picture.height() - @box.y - @box.height } else { @box.y }
-  @visible_count >= min_tile_pixels
-    and (x - left) % @picture.width == 0
-    and (y - top) % @picture.height() == 0
+  @grid_origin(flip) is some(origin)
+    and (x - origin.x) % @picture.width == 0
+    and (y - origin.y) % @picture.height() == 0
+}
+
+// Returns where the trimmed frame is in the grid's first cell, if it has a grid.
+pub fn Frame.grid_origin(self, flip: Flip) -> Point? {
+  if @visible_count < min_tile_pixels { return none }
+  Point {
+    x: if flip.mirrors_x { @picture.width - @box.x - @box.width } else { @box.x },
+    y: if flip.mirrors_y { @picture.height() - @box.y - @box.height } else { @box.y },
+  }
+}
+
+// Returns the visible pixels of the trimmed and flipped frame, in reading order.
+pub fn Frame.art(self, flip: Flip) -> List<Point> {
+  var points = List<Point>()
+  for y in 0..@box.height {
+    for x in 0..@box.width {
+      if @at(flip, x, y) is not none { points.push(Point { x, y }) }
+    }
+  }
+
+  points
 }
 
 // Returns a pixel of the trimmed and flipped frame.

@@ -22,6 +22,7 @@ data Bid {
   sprite: read Picture,
   size: Int,
   changes: List<(Int, Int)>,
+  swaps: List<(u32, u32)>,
 }
 
 fn Bid.order(self) -> (Bool, Int, Bool, Int, Int, (Int, Int, Int)) {
@@ -55,6 +56,7 @@ pub fn allot(scene: Scene, tolerance: Int) -> Allotment {
           sprite: sprites[frame][Int(place.placement.flip)],
           size,
           changes,
+          swaps: found.recoloring.swaps(),
         })
       }
     }
@@ -68,6 +70,8 @@ pub fn allot(scene: Scene, tolerance: Int) -> Allotment {
     for bid in exact.sorted_by(bid => bid.frame) {
       if not allotment.has_place(bid.frame) { allotment.grant(bid, scene.sheet) }
     }
+
+    allotment.repeat_plain_tiles(exact, scene.sheet)
   }
 
   allotment.auction(bids, tolerance, scene.sheet)
@@ -85,11 +89,26 @@ pub fn allot(scene: Scene, tolerance: Int) -> Allotment {
   allotment
 }
 
+fn Allotment.repeat_plain_tiles(edit self, exact: [Bid], sheet: Picture) {
+  for bid in exact.sorted_by(bid => (bid.swaps.size, Int(bid.place.placement.flip), bid.frame)) {
+    if bid.place.is_doubtful
+        and not bid.place.is_off_grid
+        and bid.swaps == @first_bid(bid.frame, exact).swaps
+        and @holders_under(bid).is_empty() {
+      @grant(bid, sheet)
+    }
+  }
+}
+
+fn Allotment.first_bid(self, frame: Int, bids: [Bid]) -> Bid {
+  first = @granted.first_where(grant => grant.frame == frame) else panic("it has a place")
+  bids.first_where(bid => bid.frame == frame and bid.place == first.place)
+    else panic("it was granted")
+}
+
 fn Allotment.is_tie(self, bid: Bid, bids: [Bid]) -> Bool {
   @holders_under(bid).any(holder => {
-    held = @granted.first_where(grant => grant.frame == holder.frame) else panic("it holds a pixel")
-    rival = bids.first_where(other => other.frame == holder.frame and other.place == held.place)
-      else panic("it was granted")
+    rival = @first_bid(holder.frame, bids)
     rival.area() == bid.area() and rival.place.change_count == bid.place.change_count
   })
 }

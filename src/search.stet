@@ -41,6 +41,8 @@ pub fn Candidate.rank(self, frame: Frame) -> Rank {
   )
 }
 
+pub fn has_little_detail(frame: Frame) -> Bool { frame.detail < min_detail }
+
 // Returns how many pixels can change with enough detail sure to be left. It's negative if the frame
 // has too little to start with.
 fn spare_changes(frame: Frame) -> Int { (frame.detail - min_detail).floor_div(sides) }

@@ -5,7 +5,9 @@ import parallel
 import ./comparison { Match, Placement, has_copy, is_copy }
 import ./coverage { Coverage, FrameId, Holder, Region }
 import ./frame { Frame }
-import ./geometry { Point }
+import ./geometry { Flip, Point }
+import ./recoloring { Recoloring }
+import ./repeats
 import ./search { Candidate, Rank }
 import ./sheet { Sheet }
 import ./sheet_index { SheetIndex }
@@ -187,6 +189,32 @@ fn Board.place_exact_matches(edit self) {
       if @is_missing(wishes.frame) and wishes.candidates.first() is some(best) {
         @accept(wishes.frame, best)
       }
+    }
+
+    @place_repeats(
+      group.map(wishes => wishes.frame).filter(frame => search.has_little_detail(@frames[frame]))
+    )
+  }
+}
+
+// A plain tile gets each free cell of its grid that has the same colors as its first place.
+fn Board.place_repeats(edit self, frames: [FrameId]) {
+  claim @follows(old self)
+
+  var turns = List<(Flip, FrameId, Recoloring)>()
+  for frame in frames {
+    :exact([first, ..]) = @outcomes[frame] else continue
+    for flip in Flip.all { turns.push((flip, frame, first.found.recoloring)) }
+  }
+
+  turns.sort_by(((flip, frame, recoloring)) => (recoloring.swaps().size, Int(flip), frame))
+  for (flip, frame, recoloring) in turns {
+    invariant @follows(old self)
+
+    for candidate in repeats.on_grid(@frames[frame], flip, recoloring, @sheet, @coverage) {
+      invariant @follows(old self)
+
+      @accept(frame, candidate)
     }
   }
 }

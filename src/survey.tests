@@ -163,6 +163,29 @@ test "a flat tile doesn't take the background of a touched-up neighbor" {
     == ["near 0,0 by 1", "exact 8,0 doubtful"]
 }
 
+const block = "3333/3333/3333/3333"
+
+fn four_rows(row: Str) -> Text { List.filled(4, row).join("/") }
+
+test "a plain tile isn't repeated off its grid, and a small block has no grid" {
+  expect summary(four_rows("333313333"), [block]) == ["exact 0,0 doubtful", "region 4,0"]
+  expect summary("3333/3333", ["33/33"]) == ["exact 0,0 doubtful", "region 2,0"]
+}
+
+test "a plain tile's grid counts its margins, as they are after the flip" {
+  expect summary(four_rows("1333313333333311"), [four_rows(".3333")]) == [
+    "exact 1,0 doubtful; 6,0 doubtful; 10,0 horizontal doubtful",
+    "region 0,0",
+    "region 5,0",
+    "region 14,0",
+  ]
+}
+
+test "a plain tile's repeat goes before a near match" {
+  expect summary(four_rows("33333333"), [block, "3333/3333/3333/3334"])
+    == ["exact 0,0 doubtful; 4,0 doubtful", "missing, like 0,0 by 1 doubtful with 0"]
+}
+
 fn survey_of(scene: model.Scene, tolerance: Percent) -> Survey {
   frames = scene.frames.map(frame => frame_of(model.sketch(frame)))
   Survey(sheet_of(model.sketch(scene.sheet)), frames, tolerance)
@@ -370,4 +393,11 @@ test "tightly packed sprites are settled as the plain rules say" (seed: u64, sha
 
 test "wholes and their parts are settled as the plain rules say" (seed: u64, share: u8) {
   expect_plain_allotment(model.random_whole_and_parts(seed), share % 50)
+}
+
+test "repeated plain tiles are settled as the plain rules say" (seed: u64, share: u8) {
+  var scene = model.random_level(seed, 4)
+  scene.sheet[1][1] = 3
+  scene.frames.push(scene.frames[0])
+  expect_plain_allotment(scene, share % 50)
 }

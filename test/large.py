@@ -140,6 +140,19 @@ def check_flat_tiles(size, columns):
         assert f"\n{name}: exact match\n  at {cell % columns * size},{cell // columns * size} " in run.stdout, name
 
 
+def check_repeated_tiles(size, columns, colors):
+    """A level of flat tiles, each of which fills many cells."""
+    save("sheet", [[1 + (x // size + y // size) % colors for x in range(size * columns)] for y in range(size * columns)])
+    names = [f"color{color}" for color in range(1, colors + 1)]
+    for color, name in enumerate(names, 1):
+        save(name, [[color] * size] * size)
+    start = time.monotonic()
+    run = subprocess.run([os.environ["PROGRAM"], "sheet", *names], capture_output=True, text=True, timeout=60)
+    print(f"{colors} flat tiles in {columns**2} cells: {time.monotonic() - start:.1f} s")
+    assert run.returncode == 0, run.stderr
+    assert run.stdout.count(", not flipped, same colors\n") == columns**2
+
+
 def check_plain_background(size, columns, present, absent):
     """The sheet's spare cells are the tiles' background, so a tile that it lacks is near to
     every place there. The time mustn't be that of scoring them all, again after each loss."""
@@ -175,6 +188,7 @@ else:
     check_packed(480, 24, 448)
     check_flat_tiles(4, 16)
     check_flat_tiles(16, 16)
+    check_repeated_tiles(4, 128, colors=16)
     check_plain_background(16, 24, present=128, absent=256)
     check_plain_background(32, 12, present=64, absent=64)
     check_plain_background(128, 4, present=1, absent=8)

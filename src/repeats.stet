@@ -1,0 +1,53 @@
+// Finds the further copies of a frame with little detail. The search leaves them out, since such a
+// frame can match almost anywhere.
+import ./comparison { Placement, is_copy }
+import ./coverage { Coverage }
+import ./frame { Frame }
+import ./geometry { Flip }
+import ./recoloring { Recoloring }
+import ./search { Candidate }
+import ./sheet { Sheet }
+
+// Returns the free copies that are on the frame's grid, under one flip and one recoloring.
+pub fn on_grid(
+  frame: Frame,
+  flip: Flip,
+  recoloring: Recoloring,
+  sheet: Sheet,
+  coverage: Coverage,
+) -> List<Candidate> {
+  claim every candidate in result { is_copy(frame, sheet, candidate.placement) }
+
+  origin = frame.grid_origin(flip) else return []
+  art = frame.art(flip).map(point => {
+    (point, frame.at(flip, point.x, point.y).map(color => recoloring.colors[color]))
+  })
+
+  var places = List<Placement>()
+  for y in origin.y..sheet.picture.height() by frame.picture.height() {
+    for x in origin.x..sheet.picture.width by frame.picture.width {
+      is_wanted = art.all(((point, color)) => {
+        coverage.is_free(x + point.x, y + point.y)
+          and sheet.picture.at(x + point.x, y + point.y) == color
+      })
+
+      if is_wanted { places.push(Placement { x, y, flip }) }
+    }
+  }
+
+  places.filter_map(placement => exact_candidate(frame, sheet, placement))
+}
+
+fn exact_candidate(frame: Frame, sheet: Sheet, placement: Placement) -> Candidate? {
+  claim if result is some(candidate) { is_copy(frame, sheet, candidate.placement) }
+
+  found = comparison.compare(frame, sheet, placement)
+  if not found.is_exact() { return none }
+  Candidate {
+    placement,
+    change_count: 0,
+    swap_count: found.recoloring.swaps().size,
+    is_doubtful: true,  // or else the search would have found it
+    is_off_grid: not frame.is_on_grid(placement.flip, placement.x, placement.y),
+  }
+}
