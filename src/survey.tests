@@ -163,6 +163,10 @@ test "a flat tile doesn't take the background of a touched-up neighbor" {
     == ["near 0,0 by 1", "exact 8,0 doubtful"]
 }
 
+test "a plain sprite's further copy is listed if it touches nothing, though boxes overlap" {
+  expect summary("1.222/1...2/111.2", ["1../1../111"]) == ["exact 0,0 doubtful; 2,0 both doubtful"]
+}
+
 const block = "3333/3333/3333/3333"
 
 fn four_rows(row: Str) -> Text { List.filled(4, row).join("/") }
