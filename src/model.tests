@@ -366,14 +366,15 @@ pub fn random_plain_scene(seed: u64) -> Scene {
 // `boxes` has the x, y, width and height of each sprite in the sheet.
 pub data Packing { scene: Scene, boxes: List<(Int, Int, Int, Int)> }
 
-// Unedited sprites of one piece each, flipped and recolored. Each goes to the first spot where it
-// touches no other, and where neither has the other wholly inside its box.
+// Unedited sprites of one piece each, flipped and recolored, and some of them repeated. Each goes
+// to the first spot where it touches no other, and where neither has the other wholly inside its
+// box.
 pub fn random_packing(seed: u64) -> Packing {
   var rng = random.new(seed)
   frames = List.filled_by(2 + rng.below(5), _ => random_scribble(edit rng))
   width = 9 + rng.below(12)
   var sheet = Picture(), boxes = List<(Int, Int, Int, Int)>()
-  for frame in frames {
+  for frame in frames + List.filled_by(rng.below(4), _ => frames[rng.below(frames.size)]) {
     sprite = flips(frame)[rng.below(4)]
     art = visible_points(sprite)
     box = first_spot(sprite, width, visible_points(sheet), boxes)
