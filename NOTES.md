@@ -59,10 +59,12 @@
   frame, with a map. Like a near match, it may overlap another match, and the report says with whom.
 - A match has little detail if fewer than 6 pairs of neighboring pixels in the frame differ, after
   taking off 4 for each changed pixel. If it also touches other art, it's a last resort, is marked as
-  a possible coincidence, and is listed as a further copy only by the next rule. A frame shares such a
+  a possible coincidence, and is listed as a further copy only by the next two rules. A frame shares such a
   place only if it has no better one of that kind. So a mostly flat tile that the sheet lacks can be
   near on free plain background, with the warning.
-- A frame with little detail is listed at each further exact copy that's on its grid, has the same
+- A frame with little detail is listed, with the warning, at each further exact copy that's free and
+  meets no other art at a side or a corner, though there's other art in or beside its box.
+- It's also listed at each further exact copy that's on its grid, has the same
   swaps as its first place, and has no pixel that another match holds. These go before smaller frames
   and near matches, and keep the warning. If several frames want a cell, the fewest swaps win, then
   the flip, then the order on the command line.

@@ -71,7 +71,7 @@ pub fn allot(scene: Scene, tolerance: Int) -> Allotment {
       if not allotment.has_place(bid.frame) { allotment.grant(bid, scene.sheet) }
     }
 
-    allotment.repeat_plain_tiles(exact, scene.sheet)
+    allotment.repeat_plain_frames(exact, scene.sheet)
   }
 
   allotment.auction(bids, tolerance, scene.sheet)
@@ -89,7 +89,13 @@ pub fn allot(scene: Scene, tolerance: Int) -> Allotment {
   allotment
 }
 
-fn Allotment.repeat_plain_tiles(edit self, exact: [Bid], sheet: Picture) {
+fn Allotment.repeat_plain_frames(edit self, exact: [Bid], sheet: Picture) {
+  for bid in exact {
+    if bid.place.is_doubtful and @holders_under(bid).is_empty() and bid.touches_nothing(sheet) {
+      @grant(bid, sheet)
+    }
+  }
+
   for bid in exact.sorted_by(bid => (bid.swaps.size, Int(bid.place.placement.flip), bid.frame)) {
     if bid.place.is_doubtful
         and not bid.place.is_off_grid
@@ -115,6 +121,13 @@ fn Allotment.is_tie(self, bid: Bid, bids: [Bid]) -> Bool {
 
 fn Bid.area(self) -> (Int, Int, Int, Int) {
   (@place.placement.x, @place.placement.y, @sprite[0].size, @sprite.size)
+}
+
+fn Bid.touches_nothing(self, sheet: Picture) -> Bool {
+  art = model.art_of(@sprite, sheet, @place.placement.x, @place.placement.y)
+  model.visible_points(sheet).all(point => {
+    art.has(point) or not art.any(own => model.are_neighbors(own, point))
+  })
 }
 
 fn Allotment.has_place(self, frame: Int) -> Bool { @granted.any(grant => grant.frame == frame) }

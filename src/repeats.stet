@@ -3,7 +3,7 @@
 import ./comparison { Placement, is_copy }
 import ./coverage { Coverage }
 import ./frame { Frame }
-import ./geometry { Flip }
+import ./geometry { Flip, Point }
 import ./recoloring { Recoloring }
 import ./search { Candidate }
 import ./sheet { Sheet }
@@ -36,6 +36,38 @@ pub fn on_grid(
   }
 
   places.filter_map(placement => exact_candidate(frame, sheet, placement))
+}
+
+// Returns the free copies that touch no other art, under one flip. The search takes those for
+// doubtful if a neighbor is in or beside their box.
+pub fn apart(frame: Frame, flip: Flip, sheet: Sheet, coverage: Coverage) -> List<Candidate> {
+  claim every candidate in result { is_copy(frame, sheet, candidate.placement) }
+
+  // Such a copy is made of whole pieces, and one of them is at the top of its box.
+  art = frame.art(flip)
+  var places = List<Placement>()
+  for box in sheet.boxes {
+    for x in box.x + box.width - frame.box.width..=box.x {
+      placement = Placement { x, y: box.y, flip }
+      if art.all(point => coverage.is_free(x + point.x, box.y + point.y))
+          and not art.any(point => touches_other_art(frame, sheet, placement, point)) {
+        places.push(placement)
+      }
+    }
+  }
+
+  places.filter_map(placement => exact_candidate(frame, sheet, placement))
+}
+
+fn touches_other_art(frame: Frame, sheet: Sheet, placement: Placement, point: Point) -> Bool {
+  for y in point.y - 1..=point.y + 1 {
+    for x in point.x - 1..=point.x + 1 {
+      is_art = sheet.picture.at(placement.x + x, placement.y + y) is not none
+      if is_art and frame.at(placement.flip, x, y) is none { return true }
+    }
+  }
+
+  false
 }
 
 fn exact_candidate(frame: Frame, sheet: Sheet, placement: Placement) -> Candidate? {

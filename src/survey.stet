@@ -191,14 +191,37 @@ fn Board.place_exact_matches(edit self) {
       }
     }
 
-    @place_repeats(
+    plain =
       group.map(wishes => wishes.frame).filter(frame => search.has_little_detail(@frames[frame]))
-    )
+    @place_copies_apart(plain)
+    @place_copies_on_grid(plain)
+  }
+}
+
+fn Board.place_copies_apart(edit self, frames: [FrameId]) {
+  claim @follows(old self)
+
+  var bids = List<Bid>()
+  for frame in frames {
+    for flip in Flip.all {
+      for candidate in repeats.apart(@frames[frame], flip, @sheet, @coverage) {
+        invariant every bid in bids { @is_for_copy(bid) }
+
+        bids.push(Bid { frame, allowance: 0, candidate })
+      }
+    }
+  }
+
+  bids.sort_by(bid => @rank(bid))
+  for bid in bids {
+    invariant @follows(old self)
+
+    if @fits(bid) { @accept(bid.frame, bid.candidate) }
   }
 }
 
 // A plain tile gets each free cell of its grid that has the same colors as its first place.
-fn Board.place_repeats(edit self, frames: [FrameId]) {
+fn Board.place_copies_on_grid(edit self, frames: [FrameId]) {
   claim @follows(old self)
 
   var turns = List<(Flip, FrameId, Recoloring)>()
