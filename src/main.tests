@@ -249,6 +249,31 @@ test "a plain tile isn't repeated in another color" with scenarios {
   })
 }
 
+test "a spark that's only found inside a hero is unconfirmed" with scenarios {
+  with_tool(() => {
+    write_sketch("sheet.txt", ".111./12321/.141./15551/.1.1.")
+    write_sketch("hero.txt", ".111./12321/.141./15551/.1.1.")
+    write_sketch("spark.txt", "9")
+    expect run_command("sheet.txt hero.txt spark.txt") == CommandResult {
+      exit_code: 1,
+      stdout: """
+        Sheet sheet.txt is 5x5. Positions are x,y from 0,0 at the top left.
+
+        hero.txt: exact match
+          at 0,0 size 5x5, not flipped, same colors
+        spark.txt: exact match
+          at 1,0 size 1x1, not flipped, colors 9->1
+            shares pixels with hero.txt
+            may be a coincidence: it has little detail and touches other art
+
+        2 frames: 2 exact, 0 near, 0 not found. 0 regions with no source.
+        Unconfirmed: spark.txt
+
+        """,
+    }
+  })
+}
+
 test "each kind of difference alone exits with 1" with scenarios {
   with_tool(() => {
     (sheet, frames) = each(
