@@ -334,6 +334,22 @@ test "art that's made of exact copies has no near match, though the copies overl
   expect survey.regions.is_empty()
 }
 
+// Where sprites overlap, the speck can take its pixels before a further copy does.
+test "a sheet that's in sync no longer is with a speck that it lacks" (
+  seed: u64,
+  is_chain: Bool,
+  is_first: Bool,
+  is_wide: Bool,
+) {
+  var scene = if is_chain { model.random_chain(seed, 8) } else { model.random_level(seed, 5) }
+  if is_chain { scene.frames = [scene.sheet.map(row => copy row[..8])] }
+  expect survey_of(scene, 40).is_in_sync()
+  scene.frames.insert(if is_first { 0 } else { scene.frames.size }, [
+    List.filled(1 + Int(is_wide), 9),
+  ])
+  expect not survey_of(scene, 40).is_in_sync()
+}
+
 fn Finding.as_grant(self, scene: model.Scene) -> Grant {
   frame = frame_of(model.sketch(scene.frames[@frame]))
   place = Candidate {
