@@ -4,10 +4,6 @@
 
 - **How near is near?** The spec gives no number. A near match may differ in up to 25% of the
   frame's visible pixels, and `--tolerance` changes that.
-- **Should a possible coincidence count as agreement?** It does: a spark that was never put in the
-  sheet is "exact" inside another sprite, with a warning, and the exit code can be 0. Likewise, a
-  mostly flat tile that the sheet lacks is "near" on any plain background. We could instead exit with 1
-  for the first, and call the second "not found".
 - **Should other layouts of a file be refused?** Rows of digits with no separators, such as `0110`, are
   read as one pixel each, so two different small pictures can agree. Empty cells between tabs are
   skipped, which is noticed only if the rows come out uneven.
@@ -68,6 +64,9 @@
   swaps as its first place, and has no pixel that another match holds. These go before smaller frames
   and near matches, and keep the warning. If several frames want a cell, the fewest swaps win, then
   the flip, then the order on the command line.
+- A frame is unconfirmed if its only exact place both may be a coincidence and shares pixels with
+  another match: one that held them first, or a larger frame's. It's still listed and counted as
+  exact, but it's named after the totals, and the exit code is 1.
 - A near match may overhang the sheet's edge, so a position can be negative.
 - Pixels with no source form one region if they meet at a side or a corner.
 - A frame with no visible pixels is reported as blank, and isn't a difference.

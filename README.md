@@ -50,8 +50,11 @@ outside, and has no pixel under the frame's own, is a *neighbor*: it's no change
 - `--transparent` is the palette number that means transparent. It's 0 by default.
 
 The exit code is 0 if every frame matches exactly and all of the sheet has a source, 1 if the two
-sides differ, and 2 for a bad file or option. The sheet can't also be one of the frames, so keep it
-out of a pattern such as `*.txt`.
+sides differ, and 2 for a bad file or option. It's 1 too if a frame is *unconfirmed*: its only exact
+place may be a coincidence and shares pixels with another match, as when a spark is found only inside
+a hero. A last line names those, as in `Unconfirmed: spark.txt, dot.txt`.
+
+The sheet can't also be one of the frames, so keep it out of a pattern such as `*.txt`.
 
 Each file holds one grid, with a row on each line. Pixels are palette numbers from 0 to 4294967295,
 separated by spaces, tabs or commas, so `0110` is one pixel. A `.` is always transparent, and `#`

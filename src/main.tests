@@ -64,6 +64,7 @@ test "missing frames and art with no source exit with 1" with scenarios {
           at 5,1 size 1x2, 2 pixels
 
         3 frames: 2 exact, 0 near, 1 not found. 2 regions with no source.
+        Unconfirmed: dash
 
         """,
     }
@@ -274,6 +275,16 @@ test "a spark that's only found inside a hero is unconfirmed" with scenarios {
   })
 }
 
+test "unconfirmed frames are named in the order of the command line" with scenarios {
+  with_tool(() => {
+    write_sketch("sheet", "1122/1332")
+    write_sketch("hero", "1122/1332")
+    write_sketch("spark", "9")
+    expect run_command("sheet spark hero dash").stdout
+      .ends_with("source.\nUnconfirmed: spark, dash\n")
+  })
+}
+
 test "each kind of difference alone exits with 1" with scenarios {
   with_tool(() => {
     (sheet, frames) = each(
@@ -363,11 +374,15 @@ test "the sheet can be rebuilt from the frames and the report" (
     report_audit.check_frames(report, scene, tolerance)
     report_audit.check_regions(report, scene)
     report_audit.check_totals(report)
+    report_audit.check_unconfirmed(report, scene)
 
     // Whatever an artist would have to look at makes the exit code 1.
-    has_differences = [": near match", ": not found", "Sheet regions with no source:"].any(
-      words => result.stdout.contains(words)
-    )
+    has_differences = [
+      ": near match",
+      ": not found",
+      "Sheet regions with no source:",
+      "Unconfirmed: ",
+    ].any(words => result.stdout.contains(words))
     expect result.exit_code == if has_differences { 1 } else { 0 }
   })
 }

@@ -25,6 +25,10 @@ pub fn render(sheet_name: Str, sheet: Grid, frames: [Frame], survey: Survey) -> 
   report.line(0, "")
   if report.has_map { report.line(0, "In the maps: {change_map.legend()}") }
   report.add_totals(survey)
+  if not survey.unconfirmed.is_empty() {
+    report.line(0, "Unconfirmed: {report.names(survey.unconfirmed)}")
+  }
+
   report.text
 }
 

@@ -161,3 +161,17 @@ pub fn check_totals(report: Report) {
   expect report.totals
     == "{frames}: {exact} exact, {near} near, {missing} not found{blanks}. {regions} with no source."
 }
+
+pub fn check_unconfirmed(report: Report, scene: Scene) {
+  sizes = scene.frames.map(model.visible_count)
+  matched = report.entries.filter(entry => entry.verdict is :exact | :near)
+  places = matched.flat_map(entry => entry.places)
+  expect report.unconfirmed == report.entries.filter_map(entry => {
+    [only] = entry.places else return none
+    is_shared = not only.shares_with.is_empty()
+      or places.any(
+        other => sizes[other.frame] > sizes[only.frame] and other.shares_with.has(only.frame)
+      )
+    if entry.verdict is :exact and only.is_doubtful and is_shared { some(only.frame) } else { none }
+  })
+}

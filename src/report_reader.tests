@@ -50,6 +50,7 @@ pub data Report {
   regions: List<Region>,
   has_legend: Bool,
   totals: Text,
+  unconfirmed: List<Int>,
 }
 
 pub fn read(text: Str) -> Report {
@@ -77,8 +78,9 @@ pub fn read(text: Str) -> Report {
 
   has_legend = lines.next_if("In the maps: ") is not none
   totals = lines.next("")
+  unconfirmed = frame_ids(lines.next_if("Unconfirmed: ") else "")
   if not lines.unread.is_empty() { panic("there are lines after the totals") }
-  Report { width, height, entries, lookalikes, regions, has_legend, totals }
+  Report { width, height, entries, lookalikes, regions, has_legend, totals, unconfirmed }
 }
 
 type Lines { unread: List<Text> }  // last first

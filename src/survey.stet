@@ -29,9 +29,10 @@ pub type Outcome =
   | missing(closest: Finding?)  // a near match that went to another frame
 
 pub data Survey {
-  outcomes: List<Outcome>,    // one for each frame
-  lookalikes: List<Finding>,  // art with no source, near a frame that was found elsewhere
-  regions: List<Region>,      // the rest of the art with no source
+  outcomes: List<Outcome>,     // one for each frame
+  lookalikes: List<Finding>,   // art with no source, near a frame that was found elsewhere
+  regions: List<Region>,       // the rest of the art with no source
+  unconfirmed: List<FrameId>,  // exact frames that may well be missing from the sheet
 }
 
 spec fn Finding.is_true_of(self, frames: [Frame], sheet: Sheet) -> Bool {
@@ -104,6 +105,13 @@ pub fn Survey.new(sheet: Sheet, frames: [Frame], tolerance: Percent) -> Survey {
       }
   }
 
+  // Nor are they while a frame has only a possible coincidence, in art that was already taken.
+  claim if result.is_in_sync() {
+    every outcome in result.outcomes {
+      not (outcome is :exact([only]) and only.is_doubtful and not only.shares_with.is_empty())
+    }
+  }
+
   var board = Board {
     sheet,
     frames,
@@ -116,6 +124,7 @@ pub fn Survey.new(sheet: Sheet, frames: [Frame], tolerance: Percent) -> Survey {
   board.place_exact_matches()
   board.place_near_matches(tolerance)
   Survey {
+    unconfirmed: board.frame_ids().filter(frame => board.is_unconfirmed(frame)),
     outcomes: board.outcomes,
     lookalikes: board.lookalikes,
     regions: board.coverage.free_regions(),
@@ -125,7 +134,9 @@ pub fn Survey.new(sheet: Sheet, frames: [Frame], tolerance: Percent) -> Survey {
 pub fn Survey.unsourced_count(self) -> Int { @lookalikes.size + @regions.size }
 
 pub fn Survey.is_in_sync(self) -> Bool {
-  @unsourced_count() == 0 and @outcomes.all(outcome => outcome is :blank | :exact(_))
+  @unsourced_count() == 0
+    and @unconfirmed.is_empty()
+    and @outcomes.all(outcome => outcome is :blank | :exact(_))
 }
 
 type Board {
@@ -275,6 +286,23 @@ fn Board.ties_with_holder(self, frame: FrameId, candidate: Candidate) -> Bool {
     @outcomes[holder] is :near(held)
       and held.found.area == candidate.placement.area(@frames[frame])
       and held.found.changes.size == candidate.change_count
+  })
+}
+
+// Its only place may be a coincidence, in art that another match explains. That match may have come
+// later, if it's larger, but a speck that's found in a plain tile casts no doubt on the tile.
+fn Board.is_unconfirmed(self, frame: FrameId) -> Bool {
+  :exact([only]) = @outcomes[frame] else return false
+  only.is_doubtful and (not only.shares_with.is_empty() or @is_shared_by_larger_frame(frame))
+}
+
+fn Board.is_shared_by_larger_frame(self, frame: FrameId) -> Bool {
+  @frame_ids().any(other => {
+    @frames[other].visible_count > @frames[frame].visible_count and match @outcomes[other] {
+      :exact(findings) => findings.any(finding => finding.shares_with.has(frame))
+      :near(finding) => finding.shares_with.has(frame)
+      :blank | :missing(_) => false
+    }
   })
 }
 

@@ -167,6 +167,24 @@ test "a plain sprite's further copy is listed if it touches nothing, though boxe
   expect summary("1.222/1...2/111.2", ["1../1../111"]) == ["exact 0,0 doubtful; 2,0 both doubtful"]
 }
 
+fn unconfirmed(sheet: Str, frames: [Str]) -> List<FrameId> {
+  Survey(sheet_of(sheet), frames.map(frame_of), 25).unconfirmed
+}
+
+test "a place that's only shared, or only doubtful, confirms its frame" {
+  expect unconfirmed("4", ["4", "5"]).is_empty()
+  expect unconfirmed("1129/3.4.", ["1", "112/3.4"]).is_empty()
+}
+
+test "a speck in a touched-up sprite is unconfirmed, though it was placed first" {
+  expect summary("1122/1392/4.45", [hero, "4"]) == ["near 0,0 by 1 with 1", "exact 0,2 doubtful"]
+  expect unconfirmed("1122/1392/4.45", [hero, "4"]) == [1]
+}
+
+test "a speck casts no doubt on the plain tile that it's found in" {
+  expect unconfirmed("33333/33333/1122./1332./4.45.", [hero, "33333/33333", "9"]) == [2]
+}
+
 const block = "3333/3333/3333/3333"
 
 fn four_rows(row: Str) -> Text { List.filled(4, row).join("/") }
