@@ -339,6 +339,25 @@ test "a bad file is named, and nothing is reported" with scenarios {
   })
 }
 
+test "rows of digits with no separators are refused" with scenarios {
+  with_tool(() => {
+    write_file("sheet.txt", "0110\n1221\n0110\n")
+    write_file("ring.txt", "1001\n3443\n1001\n")
+    expect run_command("sheet.txt ring.txt") == refusal(
+      "sheet.txt: pixels must be separated by spaces, tabs or commas. If this picture is one pixel wide, end its rows with commas"
+    )
+  })
+}
+
+test "an empty cell between tabs is refused" with scenarios {
+  with_tool(() => {
+    write_file("sheet.txt", "1\t\t2\n\t3\t4\n")
+    write_file("block.txt", "1 2\n3 4\n")
+    expect run_command("sheet.txt block.txt")
+      == refusal("sheet.txt: line 1: pixel 2 isn't a dot or a number from 0 to 4294967295")
+  })
+}
+
 test "the sheet can't be its own source" with scenarios {
   with_tool(() => {
     write_sketch("sheet", "12.345")
