@@ -71,6 +71,30 @@ test "a grid reads back as it was written, however each line ends" (
   }
 }
 
+table Layout  | separator: Str | transparent: Str {
+  unseparated | ""             | "0"
+  tabs        | "\t"           | ""
+  commas      | ","            | ""
+}
+
+// A row may end with a separator, so an empty last cell can't be noticed, and this has none.
+test "a grid that's written in another layout is refused, or else read as it was meant" (
+  rows: List<[u8?; 4]>,
+  layout: Layout,
+) {
+  digits =
+    rows.map(row => row.map(pixel => pixel.map(number => Color(1 + number % 9))) + [some(Color(7))])
+  lines = digits.map(row => {
+    row.map(pixel => pixel.map(color => "{color}") else layout.transparent).join(layout.separator)
+  })
+
+  grid = parse(lines.join("\n"), 0) catch _ { return }
+  expect (grid.width, grid.height()) == (5, rows.size)
+  for y, row in digits {
+    for x, pixel in row { expect grid.at(x, y) == pixel }
+  }
+}
+
 test "damaged input is read or refused, with no panic" (position: u16, new_byte: u8?) {
   var input = copy "# hero\n1, 0, .\r\n20 3 4 # hat\n\n".bytes
   index = Int(position) % input.size
