@@ -4,9 +4,6 @@
 
 - **How near is near?** The spec gives no number. A near match may differ in up to 25% of the
   frame's visible pixels, and `--tolerance` changes that.
-- **Should other layouts of a file be refused?** Rows of digits with no separators, such as `0110`, are
-  read as one pixel each, so two different small pictures can agree. Empty cells between tabs are
-  skipped, which is noticed only if the rows come out uneven.
 
 ## Rules that must always hold
 

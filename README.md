@@ -57,8 +57,12 @@ a hero. A last line names those, as in `Unconfirmed: spark.txt, dot.txt`.
 The sheet can't also be one of the frames, so keep it out of a pattern such as `*.txt`.
 
 Each file holds one grid, with a row on each line. Pixels are palette numbers from 0 to 4294967295,
-separated by spaces, tabs or commas, so `0110` is one pixel. A `.` is always transparent, and `#`
-starts a comment. Lines may end in LF, CR LF or CR.
+separated by spaces, tabs or commas. A `.` is always transparent, and `#` starts a comment. Lines may
+end in LF, CR LF or CR. Two layouts that would be misread are refused:
+
+- A file in which every row is a single pixel with no comma, if any has four or more digits, as `0110`
+  does. A picture that really is one pixel wide can end its rows with commas.
+- An empty cell: between commas, between two tabs in a row, or before a tab that starts the row.
 
 A 512x512 sheet with 250 sprites takes about 0.2 s on four cores, and a 2048x2048 one with 1,000
 takes 11 s. Opaque tiles, and frames that aren't in the sheet, take longer. A lower tolerance is

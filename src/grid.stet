@@ -40,8 +40,11 @@ pub spec fn Grid.detail_in(self, left: Int, top: Int, width: Int, height: Int) -
     + total(left, top + 1, width, height - 1, (x, y) => @unlike_above(x, y))
 }
 
+const min_unseparated_digits = 4
+
 pub type ParseError =
   | no_rows
+  | unseparated
   | bad_pixel(line: Int, position: Int)
   | uneven_row(line: Int, found: Int, expected: Int)
   | gap(line: Int)
@@ -49,6 +52,7 @@ pub type ParseError =
 pub fn ParseError.message(self) -> Text {
   match self {
     :no_rows => "there are no rows of pixels"
+    :unseparated => "pixels must be separated by spaces, tabs or commas. If this picture is one pixel wide, end its rows with commas"
     :bad_pixel(line, position) =>
       "line {line}: pixel {position} isn't a dot or a number from 0 to {Color.max_value()}"
     :uneven_row(line, found, expected) =>
@@ -59,8 +63,11 @@ pub fn ParseError.message(self) -> Text {
 
 // Reads one row from each line. A dot and the number `transparent` both mean a transparent pixel.
 pub fn parse(text: Str, transparent: Color) -> Grid {
+  lines = split_lines(text)
+  if is_unseparated(lines) { fail ParseError.unseparated }
+
   var rows = List<List<Pixel>>(), width = 0, has_ended = false
-  for index, line in split_lines(text) {
+  for index, line in lines {
     line_number = index + 1
     if line.is_blank() and not rows.is_empty() { has_ended = true }
     (content, _) = line.cut('#')
@@ -82,9 +89,20 @@ fn split_lines(text: Str) -> List<Str> {
   text.lines().flat_map(line => line.trim_end_chars("\r").split('\r').list())
 }
 
+// Each row would be read as one pixel, but one is so long that it's more likely a row of digits.
+fn is_unseparated(lines: [Str]) -> Bool {
+  rows = lines.map(line => line.cut('#').0.trim()).filter(row => not row.is_blank())
+  rows.all(row => row == "." or row.bytes.all(byte => byte.is_digit()))
+    and rows.any(row => row.size >= min_unseparated_digits)
+}
+
 fn parse_row(line: Str, transparent: Color, line_number: Int) -> List<Pixel> {
+  // A tab at the start, or two in a row, is an empty field, as it is with commas.
+  if line.cut('\t').0.is_blank() { fail ParseError.bad_pixel(line_number, 1) }
+  fields = line.trim().trim_suffix(",").trim_end().replace("\t\t", ",,")
+
   var row = List<Pixel>()
-  for field in line.trim().trim_suffix(",").split(',') {
+  for field in fields.split(',') {
     // Skipping an empty field would shift the rest of the row to the left.
     if field.is_blank() { fail ParseError.bad_pixel(line_number, row.size + 1) }
     for word in field.words() {

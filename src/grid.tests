@@ -29,8 +29,8 @@ test "a carriage return alone ends a row" {
   expect (grid.width, grid.height()) == (2, 2)
 }
 
-expect parse("4294967295", 0).at(0, 0) == 4294967295
-expect parse("4294967296", 0) fails :bad_pixel(1, 1)
+expect parse("4294967295,", 0).at(0, 0) == 4294967295
+expect parse("4294967296,", 0) fails :bad_pixel(1, 1)
 expect parse("1 2\n1 -2", 0) fails :bad_pixel(2, 2)
 expect parse("1,,2", 0) fails :bad_pixel(1, 2)
 expect parse(",", 0) fails :bad_pixel(1, 1)
@@ -38,6 +38,25 @@ expect parse("1 2\n# note\n3", 0) fails :uneven_row(3, 1, 2)
 expect parse("1\n\n2", 0) fails :gap(3)
 expect parse("", 0) fails :no_rows
 expect parse("# nothing\n \n", 0) fails :no_rows
+
+test "a file of single pixels is refused if one has four digits, however many more it has" {
+  text = each("0110", ".\n1000\n2", "# a, b\n0110  # c, d\n\n", "0110011001100110\n0")
+  expect parse(text, 0) fails :unseparated
+}
+
+test "a picture may be one pixel wide if its numbers are short, or a row has a comma" {
+  expect parse(each("999\n.", "1000,\n2000,", "1000\n2,"), 0).width == 1
+}
+
+test "a tab at the start of a row, or two between pixels, is an empty cell" {
+  (row, position) = each(("\t1", 1), (" \t1", 1), ("1\t\t2", 2), ("1 2,\t\t3", 3), ("1\t\t,2", 2))
+  expect parse(row, 0) fails :bad_pixel(1, reported) and reported == position
+}
+
+test "other tabs are just space" {
+  text = each("1,\t2", "1\t,\t2", "1\t2\t\t", "1\t2\t\t,", "1\t2\t\t# note", "\t# note\n1\t2\n\t\t")
+  expect parse(text, 0).width == 2
+}
 
 // Some Windows programs write the last of these by accident.
 table LineEnd | text: Str {
