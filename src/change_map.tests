@@ -39,3 +39,7 @@ test "a merged color is explained, and the map is cropped around it" {
 test "a pixel past the sheet's edge is shown as such" {
   expect lines_at(corner, "122", "12").last() == "- sheet 2,0 is past the edge, frame 2,0 is 2"
 }
+
+test "a large count of changes has no separator" {
+  expect lines_at(corner, "1".repeat(1025), "1")[0].starts_with("1024 changed pixels, ")
+}

@@ -305,6 +305,22 @@ test "each kind of difference alone exits with 1" with scenarios {
   })
 }
 
+test "large counts have no separator, which would make them look like positions" with scenarios {
+  with_tool(() => {
+    write_sketch("sheet", "1".repeat(1024) + ".1".repeat(1024))
+    write_sketch("pause", ".")
+    report = run_command("sheet" + " pause".repeat(1000)).stdout
+    expect report.contains("  at 0,0 size 1024x1, 1024 pixels\n")
+    expect report.ends_with(
+      "\n1000 frames: 0 exact, 0 near, 0 not found, 1000 blank. 1025 regions with no source.\n"
+    )
+
+    write_sketch("uneven", "1/" + "1".repeat(1024))
+    expect run_command("uneven dash")
+      == refusal("uneven: line 2: this row has 1024 pixels, but the first has 1")
+  })
+}
+
 test "--transparent chooses the number that's transparent" with scenarios {
   with_tool(() => {
     write_sketch("sheet", "999/901")
