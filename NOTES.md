@@ -67,5 +67,6 @@
 - A near match may overhang the sheet's edge, so a position can be negative.
 - Pixels with no source form one region if they meet at a side or a corner.
 - A frame with no visible pixels is reported as blank, and isn't a difference.
+- Counts are printed with no separator, as in "1024 pixels".
 - Uneven rows, an empty file, or a blank line between rows are errors, and nothing is reported.
 - The sheet's own file is refused as a frame by any path or link, but a copy of it isn't.

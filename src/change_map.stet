@@ -4,6 +4,7 @@ import ./frame { Frame }
 import ./geometry { Point, Rect }
 import ./grid { Color, Grid, Pixel }
 import ./recoloring { Recoloring }
+import ./wording { counted }
 
 // How many unchanged pixels a map shows around the changed ones.
 const context = 2
@@ -35,7 +36,7 @@ pub fn lines(found: Match, frame: Frame, sheet: Grid) -> List<Text> {
   window = geometry.bounds(found.changes).grown(context).intersection(found.area)
   changes = Set.of(found.changes)
   var output: List<Text> = [
-    "{changes.size.with_noun("changed pixel")}, in a map whose top left is {window.x},{window.y}:",
+    "{counted(changes.size, "changed pixel")}, in a map whose top left is {window.x},{window.y}:",
   ]
 
   for y in window.y..window.y + window.height {

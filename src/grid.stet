@@ -1,5 +1,6 @@
 // Pictures made of palette numbers, and the text format that they're kept in.
 import ./totals { total }
+import ./wording { counted }
 
 pub type Color = u32
 
@@ -56,7 +57,7 @@ pub fn ParseError.message(self) -> Text {
     :bad_pixel(line, position) =>
       "line {line}: pixel {position} isn't a dot or a number from 0 to {Color.max_value()}"
     :uneven_row(line, found, expected) =>
-      "line {line}: this row has {found.with_noun("pixel")}, but the first has {expected}"
+      "line {line}: this row has {counted(found, "pixel")}, but the first has {expected}"
     :gap(line) => "line {line}: a second grid starts after a blank line, but a file holds only one"
   }
 }

@@ -5,6 +5,7 @@ import ./frame { Frame }
 import ./geometry { Rect }
 import ./grid { Grid }
 import ./survey { Finding, Outcome, Survey }
+import ./wording { counted }
 
 pub fn render(sheet_name: Str, sheet: Grid, frames: [Frame], survey: Survey) -> Text {
   var report = Report { sheet, frames }
@@ -99,7 +100,7 @@ fn Report.add_lookalike(edit self, finding: Finding) {
 
 fn Report.add_region(edit self, region: Region) {
   touches = if region.touches.is_empty() { "" } else { ", touches {@names(region.touches)}" }
-  @line(1, "{place(region.area)}, {region.pixels.size.with_noun("pixel")}{touches}")
+  @line(1, "{place(region.area)}, {counted(region.pixels.size, "pixel")}{touches}")
 }
 
 fn Report.add_totals(edit self, survey: Survey) {
@@ -115,6 +116,6 @@ fn Report.add_totals(edit self, survey: Survey) {
 
   var counts = "{exact} exact, {near} near, {missing} not found"
   if blank > 0 { counts.add(", {blank} blank") }
-  unsourced = survey.unsourced_count().with_noun("region")
-  @line(0, "{survey.outcomes.size.with_noun("frame")}: {counts}. {unsourced} with no source.")
+  unsourced = counted(survey.unsourced_count(), "region")
+  @line(0, "{counted(survey.outcomes.size, "frame")}: {counts}. {unsourced} with no source.")
 }

@@ -156,8 +156,8 @@ pub fn check_totals(report: Report) {
   missing = verdicts.count(verdict => verdict is :missing | :resembling)
   blank = verdicts.count(verdict => verdict is :blank)
   blanks = if blank == 0 { "" } else { ", {blank} blank" }
-  frames = verdicts.size.with_noun("frame")
-  regions = (report.lookalikes.size + report.regions.size).with_noun("region")
+  frames = verdicts.size.with_noun("frame").replace(",", "")
+  regions = (report.lookalikes.size + report.regions.size).with_noun("region").replace(",", "")
   expect report.totals
     == "{frames}: {exact} exact, {near} near, {missing} not found{blanks}. {regions} with no source."
 }
