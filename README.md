@@ -65,7 +65,7 @@ end in LF, CR LF or CR. Two layouts that would be misread are refused:
 - An empty cell: between commas, between two tabs in a row, or before a tab that starts the row.
 
 A 512x512 sheet with 250 sprites takes about 0.2 s on four cores, and a 2048x2048 one with 1,000
-takes 11 s. Opaque tiles, and frames that aren't in the sheet, take longer. A lower tolerance is
+takes about 15 s. Opaque tiles, and frames that aren't in the sheet, take longer. A lower tolerance is
 faster.
 
 ## What's proved and what's tested
@@ -74,20 +74,27 @@ Proved, for every sheet, set of frames and tolerance. The proofs start from the 
 and stop at the findings that the report is printed from. They're about runs that finish.
 
 - A frame is called exact just when it's somewhere in the sheet under a flip and a one-to-one
-  recoloring, whatever the other frames are. None of the search's shortcuts can hide it.
+  recoloring, with nothing but neighbors in the rest of its box, whatever the other frames are. None of
+  the search's shortcuts can hide it.
+- So a frame is exact if the sheet has an unedited sprite of it that touches no other art, and has no
+  piece of other art wholly inside its box. That each such sprite is listed is only tested.
+- The sheet's pieces are just its sets of pixels that are joined by sides or corners.
 - A frame that's called exact has at least one place, and no changes in any of them. There, every
   visible pixel of the frame lands on its mapped color in the sheet, under the match's flip.
 - Each frame that has an exact match is placed before near ones are looked for, and then loses no place
   or pixel. Which of its exact places it gets, and which further copies, is only tested.
 - A color mapping never involves transparency, and never turns two colors into one.
-- A match's changed pixels are just those in its box that differ under its flip and color mapping.
-  Transparent on one side and colored on the other always differs.
+- A match's changed pixels are just those in its box that differ under its flip and color mapping,
+  apart from its neighbors'. Transparent on one side and colored on the other always differs.
 - Trimming gives the smallest box that has every visible pixel.
-- Every visible pixel of the sheet is in the box of a match or of art that resembles a frame, or else
-  in a region, and never in both. A region's box has all of its pixels, and its count is right.
-- The two sides are said to agree only if every frame that isn't blank has an exact match, and exact
-  matches cover all of the sheet's art. A match that "may be a coincidence" counts. The exit code
-  is only tested. An unedited sheet can still be said to differ, in the cases that NOTES.md begins with.
+- Every visible pixel of the sheet is in a match or in art that resembles a frame, or else in a region,
+  and never in both. A neighbor isn't in the match whose box it reaches into. A region's box has all of
+  its pixels, and its count is right.
+- The two sides are said to agree only if every frame that isn't blank has an exact match, exact matches
+  cover all of the sheet's art, and no frame's only place is marked both "may be a coincidence" and
+  "shares pixels with". Which places get those marks, the list of unconfirmed frames and the exit code
+  are only tested. An unedited sheet can still be said to differ, as when a sprite lies wholly inside
+  another's box, or a plain tile is repeated in other colors.
 
 The compiler refuses any code that could change a file, since package.stet allows only reading.
 
@@ -101,8 +108,12 @@ Only tested, on random sheets with frames of up to 18x18:
 - That a near match's color mapping leaves the fewest changes, by trying every mapping of four colors.
 - Which frame gets which place, and what each region touches, against a plain model of the rules in
   NOTES.md. That includes that no near match is listed on an exact match's sprite.
-- That an unedited tile set has one match in each cell, if its grid starts at 0,0 and it repeats no
-  flat tile, and that exact copies which share an outline aren't taken for near matches.
+- That an unedited tile set has one match in each cell, if its grid starts at 0,0 and each plain tile
+  keeps its colors, and that exact copies which share an outline aren't taken for near matches.
+- That tightly packed sprites each get an exact match in their own box.
+- That a touched-up frame is found just the same when parts of it are frames too, and they leave some
+  of it over.
+- That a speck which the sheet lacks spoils agreement.
 
 Reading the files is tested with examples, round trips and damaged input. Scripts run the built
-program on sheets of up to 512x512.
+program on sheets of up to 512x512, and on 480 tightly packed sprites.

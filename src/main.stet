@@ -10,7 +10,8 @@ import ./sheet { Sheet }
 import ./survey { Percent, Survey }
 
 // Locates source frames in a sprite sheet, and shows the touch-ups that only one side has.
-// Exits with 0 if the two sides agree, 1 if they differ or may, and 2 if there's an error.
+// Exits with 0 if the two sides agree, 1 if they differ or a frame is unconfirmed, and 2 if there's
+// an error.
 data Options {
   sheet: cli.File,          // the finished sheet, as a text grid of palette numbers
   frames: FrameFiles,       // the source frames, one in each file
