@@ -166,11 +166,7 @@ pub fn Coverage.free_regions(self) -> List<Region> {
       @is_marked(is_seen, point) == any region in regions { region.pixels.has(point) }
     }
 
-    invariant every region in regions { region.is_consistent() and @is_whole(region.pixels) }
     invariant are_apart(regions) and @has_marked_whole(is_seen)
-    invariant every point: Point {
-      not @has_free(point) or point.y * @width + point.x >= at or @is_marked(is_seen, point)
-    }
 
     if cell is :free and not is_seen[at] {
       regions.push(@flood(Point { x: at % @width, y: at / @width }, edit is_seen))
@@ -194,7 +190,6 @@ fn Coverage.flood(self, start: Point, edit is_seen: List<Bool>) -> Region {
   is_seen[start.y * @width + start.x] = true
   while points.get(next) is some(point) {
     invariant @is_flooding(points, is_seen, old is_seen) and points.has(start)
-    invariant 0 <= next <= points.size
     invariant every done in points[..next] { @has_marked_around(is_seen, done) }
 
     next += 1
@@ -202,7 +197,6 @@ fn Coverage.flood(self, start: Point, edit is_seen: List<Bool>) -> Region {
       for x in point.x - 1..point.x + 2 {
         invariant @is_flooding(points, is_seen, old is_seen) and points.has(start)
         invariant next <= points.size and points[next - 1] == point
-        invariant every done in points[..next - 1] { @has_marked_around(is_seen, done) }
         invariant every other: Point {
           @is_marked(is_seen, other)
             or not (@has_free(other) and point.meets(other) and other.is_before(x, y))

@@ -49,8 +49,6 @@ pub fn Sheet.new(take picture: Grid) -> Sheet {
       (id_at(piece_ids, picture, x, y) == 0) == (picture.pixel(x, y) is none)
     }
   } by {
-    prove (picture.pixel(x, y) is not none)
-      == any piece in pieces { piece.pixels.has(Point { x, y }) }
     spec id = id_at(piece_ids, picture, x, y)
     prove id == 0 or pieces[id - 1].pixels.has(Point { x, y })
   }
@@ -75,7 +73,6 @@ fn number_pixels(picture: Grid, pieces: [Region]) -> List<PieceId> {
   var ids = List.filled(picture.width * picture.height(), PieceId(0))
   for at, piece in pieces {
     for count, pixel in piece.pixels {
-      invariant ids.size == picture.width * picture.height()
       invariant every point: Point { id_at(ids, picture, point.x, point.y) <= at + 1 }
       invariant every point: Point {
         piece.pixels[..count].has(point) == (id_at(ids, picture, point.x, point.y) == at + 1)

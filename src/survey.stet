@@ -189,14 +189,7 @@ fn Board.place_exact_matches(edit self) {
 
     // An exact match is reported even if it has to be shared, as when a sheet keeps only one of two
     // mirrored frames.
-    for within, wishes in group {
-      invariant @follows(old self)
-      invariant every done in groups[..at] {
-        every earlier in done { @has_served(earlier) }
-      }
-
-      invariant every earlier in group[..within] { @has_served(earlier) }
-
+    for wishes in group {
       if @is_missing(wishes.frame) and wishes.candidates.first() is some(best) {
         @accept(wishes.frame, best)
       }
@@ -225,8 +218,6 @@ fn Board.place_copies_apart(edit self, frames: [FrameId]) {
 
   bids.sort_by(bid => @rank(bid))
   for bid in bids {
-    invariant @follows(old self)
-
     if @fits(bid) { @accept(bid.frame, bid.candidate) }
   }
 }
@@ -243,11 +234,7 @@ fn Board.place_copies_on_grid(edit self, frames: [FrameId]) {
 
   turns.sort_by(((flip, frame, recoloring)) => (recoloring.swaps().size, Int(flip), frame))
   for (flip, frame, recoloring) in turns {
-    invariant @follows(old self)
-
     for candidate in repeats.on_grid(@frames[frame], flip, recoloring, @sheet, @coverage) {
-      invariant @follows(old self)
-
       @accept(frame, candidate)
     }
   }

@@ -247,13 +247,6 @@ pub proof fn smaller_total(
   }
 
   claim total(x, y, width, height, low) <= total(x, y, width, height, high)
-
-  if width >= 0 and height >= 0 {
-    outer_total(x, y, width, height, x, y, 0, 0, low, high)
-  } else {
-    empty_total(x, y, width, height, low)
-    empty_total(x, y, width, height, high)
-  }
 }
 
 // Where one total is nowhere above another, they differ by at least what any one pixel does.

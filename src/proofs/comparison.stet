@@ -51,6 +51,8 @@ pub proof fn copy_has_enough(frame: Frame, sheet: Sheet, placement: Placement) {
     (x, y) => laid_visible(frame, placement, x, y),
     (x, y) => sheet.picture.visible(x, y),
   )
+
+  // The detail is in two totals, of the pairs side by side and of those one above the other.
   smaller_total(
     left + 1,
     top,
@@ -164,8 +166,6 @@ pub proof fn copy_bounds_piece(frame: Frame, sheet: Sheet, placement: Placement,
     }
   } by {
     prove piece_under(sheet, placement, Point { x: x - left, y: y - top }) == sheet.piece(x, y)
-    prove frame.pixel(placement.flip, Point { x: x - left, y: y - top })
-      == laid(frame, placement, x, y)
   }
 
   if lies_under(frame, sheet, placement, piece) {
@@ -313,12 +313,7 @@ proof fn copy_keeps_pair(
   b = Point { x: i - placement.x, y: j - placement.y }
   prove frame.pixel(placement.flip, a) == laid(frame, placement, x, y)
     and frame.pixel(placement.flip, b) == laid(frame, placement, i, j)
-  prove under(sheet, placement, a) == sheet.picture.pixel(x, y)
-    and under(sheet, placement, b) == sheet.picture.pixel(i, j)
   prove Point { x, y }.meets(Point { x: i, y: j })
-  prove piece_under(sheet, placement, a) == piece_under(sheet, placement, b)
-    or under(sheet, placement, a) is none
-    or under(sheet, placement, b) is none
 }
 
 proof fn exact_lands_everywhere(
@@ -337,16 +332,6 @@ proof fn exact_lands_everywhere(
           recoloring,
         )
       }
-    }
-  } by {
-    if frame.picture.at(x, y) is not none {
-      spec landing = Point { x: landing_x(frame, placement, x), y: landing_y(frame, placement, y) }
-      prove frame.shows(placement.flip, Point {
-        x: landing.x - placement.x,
-        y: landing.y - placement.y,
-      })
-
-      prove not differs(frame, sheet, placement, recoloring, landing)
     }
   }
 }

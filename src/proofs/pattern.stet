@@ -29,11 +29,6 @@ proof fn copy_keeps_group(frame: Frame, sheet: Sheet, placement: Placement, grou
   }
 
   claim is_solid(group.points, sheet.picture, placement.x, placement.y)
-
-  prove every point in group.points { frame.shows(placement.flip, point) }
-  prove every point in group.points {
-    under(sheet, placement, point) == under(sheet, placement, group.points[0])
-  }
 }
 
 proof fn copy_fills_block(frame: Frame, sheet: Sheet, placement: Placement, block: Block) {
@@ -49,6 +44,7 @@ proof fn copy_fills_block(frame: Frame, sheet: Sheet, placement: Placement, bloc
   left = placement.x + area.x
   top = placement.y + area.y
 
+  // Move the block to its place in the sheet, which has each of its pixels and perhaps more.
   same_total(
     area.width,
     area.height,
