@@ -65,7 +65,7 @@ end in LF, CR LF or CR. Two layouts that would be misread are refused:
 - An empty cell: between commas, between two tabs in a row, or before a tab that starts the row.
 
 A 512x512 sheet with 250 sprites takes about 0.2 s on four cores, and a 2048x2048 one with 1,000
-takes about 15 s. Opaque tiles, and frames that aren't in the sheet, take longer. A lower tolerance is
+takes 15 to 20 s. Opaque tiles, and frames that aren't in the sheet, take longer. A lower tolerance is
 faster.
 
 ## What's proved and what's tested

@@ -172,8 +172,8 @@ pub fn Scorer.score(edit self, pattern: Pattern, x: Offset, y: Offset, limit: In
   claim if is_exact and limit >= 0 { result is some(score) and score.change_count == 0 }
   claim if result is some(score) { score.change_count <= limit and (limit > 0 or is_exact) }
 
-  // Each pixel that a block has too few is a change. Any that it has too many may be a neighbor's,
-  // but the piece under the core is none, so what that has beyond the frame's pixels was added.
+  // Each pixel that a block has too few is a change. Any that it has too many may be a neighbor's.
+  // But the piece under the core isn't a neighbor, so its pixels beyond the frame's were added.
   own = @index.sheet.piece_at(x + pattern.core.x, y + pattern.core.y)
   excess = @index.least_of(own, Rect { ..pattern.frame.box, x, y }) - pattern.frame.visible_count
   prove comparison.piece_under(sheet, placement, pattern.core) == own
