@@ -2,14 +2,13 @@
 
 ## Open questions about the spec
 
-- **Does a neighbor count as art that a sprite "touches"?** For the coincidence warning it does, since
-  that goes by the frame's box. So a tightly packed sprite with little detail is exact, but is said to
-  touch other art though it doesn't. We could instead go by its pixels.
-- **Which of two matches that share pixels is unconfirmed?** We say the one that came second, or the
-  smaller frame's. A spark in a touched-up hero is unconfirmed, but a plain tile isn't made so by a
-  spark that's found in it. We could instead name both.
-- **Is a cell with only spaces between two tabs empty?** Those tabs aren't in a row, so the cell is
-  skipped, as are tabs at the end of a row. That's noticed only if the rows come out uneven.
+- **May a new sheet change which pieces are neighbors?** Skips are judged on the files as they were read,
+  so we say yes, and rule 8 means the neighbors that the report had. Two carried sprites may each gain a
+  pixel and so meet, or one may lose the pixel that led out of the other's box. Where their boxes overlap,
+  the next run then shows the former neighbor as a touch-up. We could instead skip such matches.
+- **Is a variant carried when its frame's near match is skipped?** We say yes: each is judged alone.
+- **What if a copy is one pixel wide, has no commas, and gains a number of four or more digits?** It keeps
+  its separators, as every copy does, so it's refused as input until a row is ended with a comma.
 
 ## Rules that must always hold
 
@@ -23,9 +22,12 @@
 5. No art goes unmentioned, a neighbor's included: every visible pixel of the sheet is in a match, in
    art that resembles a frame, or in a region with no source. A region never overlaps either of the
    others, but art that resembles a frame may overlap a match.
-6. My files are never changed.
+6. No file that I already have is ever changed.
 7. An unedited sprite that touches no other art, and has no piece of other art wholly inside its box,
    is reported as exact, however tightly it's packed.
+8. Once carried, a frame and its sprite agree in every pixel, neighbors aside, under the reported flip
+   and a one-to-one recoloring.
+9. A copy differs from its original only at the changed pixels of carried matches.
 
 ## Other rules
 
@@ -64,6 +66,7 @@
   a possible coincidence, and is listed as a further copy only by the next two rules. A frame shares
   such a place only if it has no better one of that kind. A mostly flat tile that the sheet lacks can
   be near on free plain background, with the warning.
+- For that warning, touching goes by the frame's box, so a neighbor counts as touching.
 - A frame with little detail is listed at each further exact copy that meets no other art at a side or
   a corner, and has no pixel that another match holds.
 - It's also listed at each one that's on its grid, has the same swaps as its first place, and has no
@@ -72,10 +75,33 @@
   and keep the warning.
 - A frame is unconfirmed if its only exact place both may be a coincidence and shares pixels with
   another match: one that held them first, or a larger frame's. It's still listed and counted as
-  exact, but it's named after the totals, and the exit code is 1.
+  exact, but it's named after the totals, and the exit code is 1. So a spark in a touched-up hero is
+  unconfirmed, but a plain tile isn't made so by a spark that's found in it.
 - A near match may overhang the sheet's edge, so a position can be negative.
 - Pixels with no source form one region if they meet at a side or a corner.
 - A frame with no visible pixels is reported as blank, and isn't a difference.
 - Counts are printed with no separator, as in "1024 pixels".
 - Uneven rows, an empty file, or a blank line between rows are errors, and nothing is reported.
+- A cell of only spaces between two tabs is empty, and is refused. Tabs at a row's end are ignored.
 - The sheet's own file is refused as a frame by any path or link, but a copy of it isn't.
+
+### Carrying touch-ups
+
+- Each near match is carried whole or skipped. A new sheet also takes each variant: art that resembles a
+  near frame, and whose changed pixels are at just the same frame positions as that near match's, under
+  the flips that were reported. Other art is left as it is, and gets no line.
+- A changed pixel takes the other side's pixel. Its color is translated as the match's unchanged pixels
+  translate it, and keeps its number if none of them has it.
+- A skip gives the first reason that applies, judged on the files as they were read: `may be a
+  coincidence`, `shared pixels`, `color N is taken`, and for the sheet only, `past the edge` and `touches
+  other art`. All art that resembles a frame counts as a match there, and a hint under "not found" doesn't.
+- Frames with identical grids, at the same place and flip, don't block each other. Grids are identical if
+  they have the same pixels, margins included, however their files are laid out.
+- A match's own art is all that's in its box, apart from neighbors. Anything else is "other art".
+- A copy is its original byte for byte, except for the carried pixels. Transparency is written as `.` if
+  the original has a pixel that's written so, and otherwise as the transparent number.
+- A run is refused, with nothing printed or left behind, if both options are given, if anything is already
+  at FOLDER or FILE, or if writing fails.
+- With `--new-frames`, every frame's path must be relative, have no `..` part and differ from the others,
+  whether or not it's carried. `./a.txt` and `a.txt` are the same path.
+- The copies are written before the report is printed, and stay if it can't be printed.
