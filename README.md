@@ -62,7 +62,8 @@ end in LF, CR LF or CR. Two layouts that would be misread are refused:
 
 - A file in which every row is a single pixel with no comma, if any has four or more digits, as `0110`
   does. A picture that really is one pixel wide can end its rows with commas.
-- An empty cell: between commas, between two tabs in a row, or before a tab that starts the row.
+- A cell that's empty or has only spaces: between commas, between two tabs, or before a tab that starts
+  the row. Tabs at a row's end are ignored.
 
 A 512x512 sheet with 250 sprites takes about 0.2 s on four cores, and a 2048x2048 one with 1,000
 takes 15 to 20 s. Opaque tiles, and frames that aren't in the sheet, take longer. A lower tolerance is

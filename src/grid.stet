@@ -98,9 +98,10 @@ fn is_unseparated(lines: [Str]) -> Bool {
 }
 
 fn parse_row(line: Str, transparent: Color, line_number: Int) -> List<Pixel> {
-  // A tab at the start, or two in a row, is an empty field, as it is with commas.
+  // A tab at the start, or two with only spaces between them, is an empty field, as with commas.
   if line.cut('\t').0.is_blank() { fail ParseError.bad_pixel(line_number, 1) }
-  fields = line.trim().trim_suffix(",").trim_end().replace("\t\t", ",,")
+  cells = line.trim().trim_suffix(",").trim_end().split('\t')
+  fields = cells.map(cell => if cell.is_blank() { ",," } else { cell }).join(" ")
 
   var row = List<Pixel>()
   for field in fields.split(',') {

@@ -53,6 +53,12 @@ test "a tab at the start of a row, or two between pixels, is an empty cell" {
   expect parse(row, 0) fails :bad_pixel(1, reported) and reported == position
 }
 
+test "a cell of only spaces between two tabs is empty, unless it ends the row" {
+  (row, position) = each(("1\t \t2", 2), ("1\t2 \t   \t 3", 3), ("1,\t \t2", 2))
+  expect parse(row, 0) fails :bad_pixel(1, reported) and reported == position
+  expect parse(each("1\t2\t \t", "1\t2\t \t # note", "1\t 2 \t"), 0).width == 2
+}
+
 test "other tabs are just space" {
   text = each("1,\t2", "1\t,\t2", "1\t2\t\t", "1\t2\t\t,", "1\t2\t\t# note", "\t# note\n1\t2\n\t\t")
   expect parse(text, 0).width == 2
@@ -93,6 +99,7 @@ test "a grid reads back as it was written, however each line ends" (
 table Layout  | separator: Str | transparent: Str {
   unseparated | ""             | "0"
   tabs        | "\t"           | ""
+  padded_tabs | "\t"           | " "
   commas      | ","            | ""
 }
 
