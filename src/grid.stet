@@ -1,4 +1,5 @@
 // Pictures made of palette numbers, and the text format that they're kept in.
+import ./geometry { Point }
 import ./totals { total }
 import ./wording { counted }
 
@@ -7,7 +8,15 @@ pub type Color = u32
 // A transparent pixel is none, so code that handles colors can't mistake it for one.
 pub type Pixel = Color?
 
-pub type Grid { pub readonly width: Size, rows: List<List<Pixel>> }
+// New values for some of a grid's pixels.
+pub type Edits = Map<Point, Pixel>
+
+pub type Grid {
+  pub readonly width: Size,
+  rows: List<List<Pixel>>,
+  text: Text,          // what it was read from
+  transparent: Color,  // the number that means transparent there
+}
   claim every row in @rows { row.size == @width }
 
 pub fn Grid.height(self) -> Size { @rows.size }
@@ -82,7 +91,7 @@ pub fn parse(text: Str, transparent: Color) -> Grid {
   }
 
   if rows.is_empty() { fail ParseError.no_rows }
-  Grid { width, rows }
+  Grid { width, rows, text, transparent }
 }
 
 // A carriage return alone ends a line too, or else it would pass for a space between two pixels.
@@ -122,3 +131,42 @@ fn parse_row(line: Str, transparent: Color, line_number: Int) -> List<Pixel> {
 }
 
 fn parse_color(word: Str) -> Color? { Color.of(try word.parse_digits(10)) }
+
+// Returns the text that the grid was read from, with nothing changed but the edited pixels.
+pub fn Grid.edited_text(self, edits: Edits) -> Text {
+  words = pixel_words(@text)
+  has_dot = words.any(((start, _)) => @text[start] == '.')
+  blank = if has_dot { "." } else { "{@transparent}" }
+  var output = "", copied = 0
+  for point in edits.keys().sorted_by(point => (point.y, point.x)) {
+    if not @has(point.x, point.y) { panic("an edit is outside the grid") }
+    (start, end) = words[point.y * @width + point.x]
+    output.add(@text[copied..start])
+    output.add(edits[point].map(color => "{color}") else blank)
+    copied = end
+  }
+
+  output + @text[copied..]
+}
+
+const pixel_bytes = ascii_set("0123456789.")
+const line_ends = ascii_set("\r\n")
+
+// Returns where each pixel starts and ends, in reading order. The text has been parsed, so outside
+// its comments, each dot and each run of digits is a pixel.
+fn pixel_words(text: [u8]) -> List<(Int, Int)> {
+  var words = List<(Int, Int)>(), at = 0
+  while text.get(at) is some(byte) {
+    if pixel_bytes.has(byte) {
+      end = text.skip(at, pixel_bytes)
+      words.push((at, end))
+      at = end
+    } else if byte == '#' {
+      at += text[at..].find_in(line_ends) else break
+    } else {
+      at += 1
+    }
+  }
+
+  words
+}

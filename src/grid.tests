@@ -130,3 +130,68 @@ test "damaged input is read or refused, with no panic" (position: u16, new_byte:
     () => parse(input.utf8_lossy(), 0).width catch _ { 0 },
   )
 }
+
+fn edit_at(x: Int, y: Int, pixel: Pixel) -> Edits { Map.of_pairs([(Point { x, y }, pixel)]) }
+
+test "an edit leaves the comments, the separators and the other numbers as they're written" {
+  grid = parse("\u{feff}# v1.2 é\r\n007,\t0, # 3\r 12  00", 0)
+  expect grid.edited_text(edit_at(0, 1, 5)) == "\u{feff}# v1.2 é\r\n007,\t0, # 3\r 5  00"
+  expect grid.edited_text(edit_at(1, 1, 300)) == "\u{feff}# v1.2 é\r\n007,\t0, # 3\r 12  300"
+}
+
+test "transparency is written as a dot only if a pixel already is" {
+  expect parse("1 0 .", 0).edited_text(edit_at(0, 0, none)) == ". 0 ."
+  expect parse("1 2 # v1.2", 0).edited_text(edit_at(0, 0, none)) == "0 2 # v1.2"
+  expect parse("1 0", 255).edited_text(edit_at(0, 0, none)) == "255 0"
+
+  // The dot counts even if it's edited too.
+  edits: Edits =
+    Map.of_pairs([(Point { x: 1, y: 0 }, some(Color(2))), (Point { x: 0, y: 0 }, none)])
+  expect parse("1 .", 0).edited_text(edits) == ". 2"
+}
+
+table Separator | text: Str {
+  space         | " "
+  spaces        | "  \u{c}"
+  tab           | "\t"
+  comma         | ","
+  padded_comma  | "\t, "
+}
+
+table Comment | text: Str {
+  absent      | ""
+  after_row   | " # é 1.5, #2"
+  on_own_line | "#\r# 4 . 4"
+}
+
+data Cell { old_number: u8?, is_padded: Bool, new_pixel: Pixel?, separator: Separator }
+
+test "editing a text gives the same layout, written with the new pixels" (
+  rows: List<([Cell; 3], Comment, LineEnd)>,
+  has_header: Bool,
+) {
+  if rows.is_empty() { return }
+  has_dot = rows.any(row => row.0.any(cell => cell.old_number is none))
+  header = if has_header { "\u{feff}\u{a0}\n# 8.\n" } else { "" }
+  var before: Text = header, after: Text = header, edits = Edits()
+  for y, (cells, comment, end) in rows {
+    for x, cell in cells {
+      word =
+        cell.old_number.map(number => number.zero_pad(if cell.is_padded { 4 } else { 1 })) else "."
+      before.add(word + cell.separator.text)
+      after.add(match cell.new_pixel {
+        none => word
+        some(none) => if has_dot { "." } else { "9" }
+        some(some(color)) => "{color}"
+      })
+
+      after.add(cell.separator.text)
+      if cell.new_pixel is some(pixel) { edits[Point { x, y }] = pixel }
+    }
+
+    before.add(comment.text + end.text)
+    after.add(comment.text + end.text)
+  }
+
+  expect parse(before, 9).edited_text(edits) == after
+}
