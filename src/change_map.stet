@@ -54,7 +54,7 @@ pub fn lines(found: Match, frame: Frame, sheet: Grid) -> List<Text> {
 
 // Gives the pixel's position in both files, so that either can be corrected.
 fn describe_change(point: Point, found: Match, frame: Frame, sheet: Grid) -> Text {
-  origin = frame.source_of(found.flip, point.x - found.area.x, point.y - found.area.y)
+  origin = found.origin_of(point, frame)
   source = frame.picture.at(origin.x, origin.y)
   target = sheet.at(point.x, point.y)
   in_sheet = if sheet.has(point.x, point.y) { describe_pixel(target) } else { "past the edge" }

@@ -26,6 +26,21 @@ pub spec fn Match.covers(self, point: Point) -> Bool {
   @area.covers(point) and not @neighbors.has(point)
 }
 
+// One of the other match's changed pixels is in this one's box, and isn't a neighbor's.
+pub fn Match.has_change_of(self, other: Match) -> Bool {
+  overlap = @area.intersection(other.area)
+  overlap.width > 0 and overlap.height > 0 and other.changes.any(point => @has(point))
+}
+
+pub fn Match.has(self, point: Point) -> Bool {
+  @area.has(point.x, point.y) and not @neighbors.has(point)
+}
+
+// Returns where in the frame's file a point of the match comes from.
+pub fn Match.origin_of(self, point: Point, frame: Frame) -> Point {
+  frame.source_of(@flip, point.x - @area.x, point.y - @area.y)
+}
+
 pub fn Placement.area(self, frame: Frame) -> Rect { Rect { ..frame.box, x: @x, y: @y } }
 
 // A neighbor is a piece that reaches outside the frame's box, and has no pixel under a visible

@@ -109,6 +109,10 @@ pub fn Frame.is_blank(self) -> Bool {
   @visible_count == 0
 }
 
+pub fn Frame.has_same_grid(self, other: Frame) -> Bool {
+  @box == other.box and @picture.has_same_pixels(other.picture)
+}
+
 // Returns where in the frame's file a pixel of the trimmed and flipped frame comes from.
 pub fn Frame.source_of(self, flip: Flip, x: Int, y: Int) -> Point {
   Point {

@@ -23,6 +23,8 @@ pub fn Grid.height(self) -> Size { @rows.size }
 
 pub fn Grid.has(self, x: Int, y: Int) -> Bool { 0 <= x < @width and 0 <= y < @rows.size }
 
+pub fn Grid.has_same_pixels(self, other: Grid) -> Bool { @rows == other.rows }
+
 // Everything beyond the edges is transparent.
 pub fn Grid.at(self, x: Int, y: Int) -> Pixel {
   claim result == @pixel(x, y)

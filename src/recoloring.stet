@@ -1,6 +1,6 @@
 // Consistent color swaps, and the choice of the ones that explain the most pixels.
 import graph
-import ./grid { Color }
+import ./grid { Color, Pixel }
 
 // Says what each of a frame's colors became in the sheet. A color that was lost has no entry.
 pub type Recoloring { pub readonly colors: Map<Color, Color> }
@@ -49,6 +49,24 @@ pub fn Recoloring.source_of(self, target: Color) -> Color? {
   }
 
   none
+}
+
+// Returns the recoloring that leads from the sheet back to the frame.
+pub fn Recoloring.inverse(self) -> Recoloring {
+  var colors = Map<Color, Color>()
+  for source, target in @colors { colors[target] = source }
+  Recoloring { colors }
+}
+
+// A color with no entry keeps its number.
+pub fn Recoloring.translate(self, pixel: Pixel) -> Pixel {
+  color = try pixel
+  @colors.get(color) else color
+}
+
+// The color would keep its number, but another color has become that.
+pub fn Recoloring.is_taken(self, color: Color) -> Bool {
+  not @colors.has(color) and @source_of(color) is not none
 }
 
 // Returns the colors that changed, each with what it became.

@@ -131,6 +131,16 @@ pub fn Survey.new(sheet: Sheet, frames: [Frame], tolerance: Percent) -> Survey {
   }
 }
 
+// Returns all that holds art, which a hint for a missing frame doesn't.
+pub fn Survey.matches(self) -> List<Finding> {
+  copies = @outcomes.flat_map(outcome => if outcome is :exact(findings) { findings } else { [] })
+  copies + @near_matches() + @lookalikes
+}
+
+pub fn Survey.near_matches(self) -> List<Finding> {
+  @outcomes.filter_map(outcome => if outcome is :near(finding) { some(finding) } else { none })
+}
+
 pub fn Survey.unsourced_count(self) -> Int { @lookalikes.size + @regions.size }
 
 pub fn Survey.is_in_sync(self) -> Bool {
