@@ -1,10 +1,12 @@
-// The command line: reads the files, and prints the report.
+// The command line: reads the files, writes any copies, and prints the report.
 import cli
 import io
 import printf
 import system
+import ./carry { Transfer }
 import ./frame { Frame }
 import ./grid { Color, Grid }
+import ./output { NewFile }
 import ./report
 import ./sheet { Sheet }
 import ./survey { Percent, Survey }
@@ -17,6 +19,8 @@ data Options {
   frames: FrameFiles,       // the source frames, one in each file
   tolerance: Percent = 25,  // how much of a frame a near match may differ in
   transparent: Color = 0,   // the palette number that means transparent
+  // make this folder, with copies of the frames that get the sheet's touch-ups
+  new_frames: cli.File?,
 }
 
 type FrameFiles = List<cli.File> where it.size > 0
@@ -25,7 +29,8 @@ Options is cli.Cli {
   sheet as "SHEET",
   frames as "FRAME",
   tolerance as "--tolerance PERCENT",
-  transparent as "--transparent NUMBER"
+  transparent as "--transparent NUMBER",
+  new_frames as "--new-frames FOLDER"
 }
 
 type Failure { message: Text }
@@ -54,12 +59,65 @@ fn read_frame(file: cli.File, options: Options) -> Frame {
   Frame(name, picture)
 }
 
+// These come before the search, which can be long.
+fn check_destination(options: Options) {
+  if options.new_frames is some(folder) {
+    check_is_free(folder)
+    var names = Set<Text>()
+    for file in options.frames {
+      name = name_of_copy(file)
+      if names.has(name) {
+        fail Failure { message: "{display_name(file)}: this path would be in the new folder twice" }
+      }
+
+      names.add(name)
+    }
+  }
+}
+
+fn check_is_free(file: cli.File) {
+  is_taken = io.exists(file.path()) catch e { fail Failure { message: e.unquoted() } }
+  if is_taken {
+    fail Failure { message: "{display_name(file)}: already exists" }
+  }
+}
+
+fn name_of_copy(file: cli.File) -> Text {
+  output.name_inside(file.text()) else fail Failure {
+    message: "{display_name(file)}: with --new-frames, a frame's path must be relative, with no .. part",
+  }
+}
+
+// Writes the copies that were asked for, if any, and returns the lines that follow the report.
+fn write_copies(options: Options, sheet: Sheet, frames: [Frame], survey: Survey) -> Text {
+  folder = options.new_frames else return ""
+  transfers = carry.to_frames(sheet, frames, survey)
+  output.create_folder(
+    folder.path(),
+    frame_copies(options.frames, frames, transfers),
+  ) catch io.Error(e) {
+    fail Failure { message: e.unquoted() }
+  }
+
+  report.render_transfers(display_name(folder), frames, transfers)
+}
+
+fn frame_copies(files: [cli.File], frames: [Frame], transfers: [Transfer]) -> List<NewFile> {
+  transfers.filter_map(transfer => {
+    :carried(edits) = transfer.verdict else return none
+    frame = transfer.finding.frame
+    NewFile { name: name_of_copy(files[frame]), text: frames[frame].picture.edited_text(edits) }
+  })
+}
+
 fn run(options: Options) -> u8 {
+  check_destination(options)
   sheet = Sheet(read_grid(options.sheet, options.transparent))
   frames = options.frames.map(file => read_frame(file, options))
   survey = Survey(sheet, frames, options.tolerance)
-  output = report.render(display_name(options.sheet), sheet.picture, frames, survey)
-  io.with_stdout(add => add(output)) catch e {
+  text = report.render(display_name(options.sheet), sheet.picture, frames, survey)
+    + write_copies(options, sheet, frames, survey)
+  io.with_stdout(add => add(text)) catch e {
     fail Failure { message: "the report is incomplete: {e}" }
   }
 

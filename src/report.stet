@@ -1,4 +1,5 @@
 // Puts a survey into words.
+import ./carry { Skip, Transfer }
 import ./change_map
 import ./coverage { FrameId, Region }
 import ./frame { Frame }
@@ -31,6 +32,28 @@ pub fn render(sheet_name: Str, sheet: Grid, frames: [Frame], survey: Survey) -> 
   }
 
   report.text
+}
+
+// Returns the lines that follow the report once copies have been written.
+pub fn render_transfers(destination: Str, frames: [Frame], transfers: [Transfer]) -> Text {
+  var text = "\n"
+  for transfer in transfers {
+    area = transfer.finding.found.area
+    subject = "{frames[transfer.finding.frame].name} at {area.x},{area.y}"
+    text.add(match transfer.verdict {
+      :carried(edits) => "Carried {subject}: {counted(edits.size, "pixel")}\n"
+      :skipped(skip) => "Skipped {subject}: {describe_skip(skip)}\n"
+    })
+  }
+
+  carried = transfers.count(transfer => transfer.verdict is :carried(_))
+  text + "Wrote {destination}: {carried} carried, {transfers.size - carried} skipped.\n"
+}
+
+table describe_skip(skip: Skip) -> Text {
+  :coincidence        => "may be a coincidence"
+  :shared_pixels      => "shared pixels"
+  :color_taken(color) => "color {color} is taken"
 }
 
 type Report { sheet: read Grid, frames: [Frame], text: Text = "", has_map: Bool = false }
