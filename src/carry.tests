@@ -1,4 +1,4 @@
-import ./fixtures { frame_of, grid_text, sheet_of }
+import ./fixtures { frame_of, sheet_of }
 
 // Returns for each transfer the sketch of its frame's copy, or else why it's skipped.
 fn new_frames(sheet_sketch: Str, frame_sketches: [Str]) -> List<Text> {
@@ -66,4 +66,67 @@ test "a change may be in another match's box, if it's that match's neighbor" {
 test "a hint for a frame that isn't found blocks nothing, and isn't carried" {
   sheet = "1221/2342/2442/1231"
   expect new_frames(sheet, ["3221/2342/2442/1231", "3221/2342/2442/1234"]) == [sheet]
+}
+
+// Returns each transfer's x and its skip or "carried", and then the sketch of the sheet's copy.
+fn new_sheet(sheet_sketch: Str, frame_sketches: [Str]) -> (Text, Text) {
+  sheet = sheet_of(sheet_sketch)
+  frames = frame_sketches.map(frame_of)
+  transfers = to_sheet(sheet, frames, Survey(sheet, frames, 25))
+  verdicts = transfers.map(transfer => match transfer.verdict {
+    :carried(_) => "{transfer.finding.found.area.x} carried"
+    :skipped(skip) => "{transfer.finding.found.area.x} {skip}"
+  })
+
+  (verdicts.join(", "), sketch_of(sheet.picture.edited_text(all_edits(transfers))))
+}
+
+test "a sprite gets the touch-ups in its own flip and colors" {
+  expect new_sheet(".87.55/.57776/.56555", ["...../11121/23331/93.34"])
+    == ("1 carried", ".87.79/.57776/.56555")
+}
+
+test "a variant is carried only if it has just the near match's changes" {
+  hero = "1121/2331/1334"
+  expect new_sheet("1121.5655/2331.5776/1134.8755", [hero])
+    == ("0 carried, 5 carried", "1121.5655/2331.5776/1334.8775")
+
+  // One has another change, and one has a second change too.
+  other = each("1121.5565/2331.6755/1134.5778", "1121.5565/2331.6775/1134.5.7.")
+  expect new_sheet(other, [hero]).0 == "0 carried"
+}
+
+test "art that resembles an exact frame is left alone" {
+  sheet = "1121.1121/2331.2331/1334.1134"
+  expect new_sheet(sheet, ["1121/2331/1334"]) == ("", sheet)
+}
+
+test "a variant is carried even if its near match is skipped" {
+  sheet = "1121..5565/2331..6775/1334..5778/1.11..5.55/..8......."
+  expect new_sheet(sheet, ["1121/2331/1334/1111"])
+    == ("0 touches_other_art, 6 carried", sheet.replace("5.55", "5555"))
+}
+
+test "other art blocks an added or an erased pixel that it meets, but not a repainted one" {
+  sheet = "1121./2331./1334./....9"
+  expect new_sheet(sheet, ["1121/2331/133."]) == ("0 touches_other_art", sheet)
+  expect new_sheet(sheet, ["1121/2331/1331"]) == ("0 carried", "1121./2331./1331./....9")
+}
+
+test "a neighbor is other art, and is never erased" {
+  sheet = "12221./13..../14.676/15.686/12..96/....76/.78776"
+  expect new_sheet(sheet, ["12221/13.../14.../15.../122.."]) == ("0 touches_other_art", sheet)
+  expect new_sheet(sheet, ["12221/1..../14.../15.../12..."])
+    == ("0 carried", "12221./1...../14.676/15.686/12..96/....76/.78776")
+}
+
+test "a taken color comes before the edge, and the edge before other art" {
+  sheet = "787/898/787/.9./.99/..5"
+  expect new_sheet(sheet, ["282./898./282./.9../.997"]).0 == "0 color_taken(7)"
+  expect new_sheet(sheet, ["282./898./282./.9../.992"]).0 == "0 past_the_edge"
+}
+
+test "identical frames both give their sprite the same touch-up" {
+  frame = "3221/2342/2442/1231"
+  expect new_sheet("1221/2342/2442/1231", [frame, frame]) == ("0 carried, 0 carried", frame)
 }

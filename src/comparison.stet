@@ -41,6 +41,11 @@ pub fn Match.origin_of(self, point: Point, frame: Frame) -> Point {
   frame.source_of(@flip, point.x - @area.x, point.y - @area.y)
 }
 
+// Returns the frame's pixel that lies on a point of the match.
+pub fn Match.frame_pixel(self, point: Point, frame: Frame) -> Pixel {
+  frame.at(@flip, point.x - @area.x, point.y - @area.y)
+}
+
 pub fn Placement.area(self, frame: Frame) -> Rect { Rect { ..frame.box, x: @x, y: @y } }
 
 // A neighbor is a piece that reaches outside the frame's box, and has no pixel under a visible

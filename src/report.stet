@@ -54,6 +54,8 @@ table describe_skip(skip: Skip) -> Text {
   :coincidence        => "may be a coincidence"
   :shared_pixels      => "shared pixels"
   :color_taken(color) => "color {color} is taken"
+  :past_the_edge      => "past the edge"
+  :touches_other_art  => "touches other art"
 }
 
 type Report { sheet: read Grid, frames: [Frame], text: Text = "", has_map: Bool = false }
