@@ -15,13 +15,14 @@ import ./survey { Percent, Survey }
 // Exits with 0 if the two sides agree, 1 if they differ or a frame is unconfirmed, and 2 if there's
 // an error.
 data Options {
-  sheet: cli.File,          // the finished sheet, as a text grid of palette numbers
-  frames: FrameFiles,       // the source frames, one in each file
+  sheet: cli.File,  // the finished sheet, as a text grid of palette numbers
+  frames: FrameFiles,  // the source frames, one in each file
   tolerance: Percent = 25,  // how much of a frame a near match may differ in
-  transparent: Color = 0,   // the palette number that means transparent
+  transparent: Color = 0,  // the palette number that means transparent
   // make this folder, with copies of the frames that get the sheet's touch-ups
-  new_frames: cli.File?,
-}
+  new_frames: cli.File?,  // make this folder, with copies of frames that get the sheet's touch-ups
+  new_sheet: cli.File?,  // write this copy of the sheet, which gets the frames' touch-ups
+} where new_frames is none or new_sheet is none, "--new-frames and --new-sheet can't both be given"
 
 type FrameFiles = List<cli.File> where it.size > 0
 
@@ -30,7 +31,8 @@ Options is cli.Cli {
   frames as "FRAME",
   tolerance as "--tolerance PERCENT",
   transparent as "--transparent NUMBER",
-  new_frames as "--new-frames FOLDER"
+  new_frames as "--new-frames FOLDER",
+  new_sheet as "--new-sheet FILE"
 }
 
 type Failure { message: Text }
@@ -59,19 +61,24 @@ fn read_frame(file: cli.File, options: Options) -> Frame {
   Frame(name, picture)
 }
 
-// These come before the search, which can be long.
+// This comes before the search, which can be long.
 fn check_destination(options: Options) {
+  if options.new_sheet is some(file) { check_is_free(file) }
   if options.new_frames is some(folder) {
     check_is_free(folder)
-    var names = Set<Text>()
-    for file in options.frames {
-      name = name_of_copy(file)
-      if names.has(name) {
-        fail Failure { message: "{display_name(file)}: this path would be in the new folder twice" }
-      }
+    check_names_of_copies(options.frames)
+  }
+}
 
-      names.add(name)
+fn check_names_of_copies(files: [cli.File]) {
+  var names = Set<Text>()
+  for file in files {
+    name = name_of_copy(file)
+    if names.has(name) {
+      fail Failure { message: "{display_name(file)}: this path would be in the new folder twice" }
     }
+
+    names.add(name)
   }
 }
 
@@ -90,16 +97,17 @@ fn name_of_copy(file: cli.File) -> Text {
 
 // Writes the copies that were asked for, if any, and returns the lines that follow the report.
 fn write_copies(options: Options, sheet: Sheet, frames: [Frame], survey: Survey) -> Text {
-  folder = options.new_frames else return ""
-  transfers = carry.to_frames(sheet, frames, survey)
-  output.create_folder(
-    folder.path(),
-    frame_copies(options.frames, frames, transfers),
-  ) catch io.Error(e) {
-    fail Failure { message: e.unquoted() }
+  if options.new_frames is some(folder) {
+    transfers = carry.to_frames(sheet, frames, survey)
+    output.create_folder(folder.path(), frame_copies(options.frames, frames, transfers))
+    report.render_transfers(display_name(folder), frames, transfers)
+  } else if options.new_sheet is some(file) {
+    transfers = carry.to_sheet(sheet, frames, survey)
+    output.create_file(file.path(), sheet.picture.edited_text(carry.all_edits(transfers)))
+    report.render_transfers(display_name(file), frames, transfers)
+  } else {
+    ""
   }
-
-  report.render_transfers(display_name(folder), frames, transfers)
 }
 
 fn frame_copies(files: [cli.File], frames: [Frame], transfers: [Transfer]) -> List<NewFile> {
@@ -115,8 +123,11 @@ fn run(options: Options) -> u8 {
   sheet = Sheet(read_grid(options.sheet, options.transparent))
   frames = options.frames.map(file => read_frame(file, options))
   survey = Survey(sheet, frames, options.tolerance)
-  text = report.render(display_name(options.sheet), sheet.picture, frames, survey)
-    + write_copies(options, sheet, frames, survey)
+  carried = write_copies(options, sheet, frames, survey) catch io.Error(e) {
+    fail Failure { message: e.unquoted() }
+  }
+
+  text = report.render(display_name(options.sheet), sheet.picture, frames, survey) + carried
   io.with_stdout(add => add(text)) catch e {
     fail Failure { message: "the report is incomplete: {e}" }
   }

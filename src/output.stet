@@ -12,6 +12,21 @@ pub fn name_inside(path: Str) -> Text? {
   parts.join("/")
 }
 
+// Fails if the name is taken, and leaves nothing behind if it fails later. `io.save_new` can fail
+// with its file in place, and then nothing says whose file that is.
+pub fn create_file(path: Path, text: Str) {
+  file = io.create_new(path, replacing: none)
+  fill_file(file, text) catch e {
+    io.remove(path, durable: false)
+    fail e
+  }
+}
+
+fn fill_file(take file: io.File, text: Str) {
+  file.add(text)
+  file.sync()
+}
+
 // Fails if the name is taken, and leaves nothing behind if it fails later.
 pub fn create_folder(path: Path, files: [NewFile]) {
   // A sync here could fail with the folder already made.
