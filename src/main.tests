@@ -2,6 +2,7 @@
 import server/scenarios { CommandResult, run_command, write_file }
 import ./fixtures { grid_text }
 import ./model
+import ./plain_carry
 import ./report_audit
 import ./report_reader { frame_names }
 
@@ -820,4 +821,49 @@ test "a destination is refused if it's taken, or if the folder above is missing"
       == refusal("above/new: no such file or folder")
     expect not has_folder("above") and files_since(before).is_empty()
   })
+}
+
+fn check_carrying(scene: model.Scene, tolerance: Percent, to_sheet: Bool) {
+  names = frame_names[..scene.frames.size]
+  write_sketch("sheet", model.sketch(scene.sheet))
+  for at, name in names { write_sketch(name, model.sketch(scene.frames[at])) }
+  before = all_files()
+  command = "sheet {names.join(" ")} --tolerance {tolerance}"
+  plain = run_command(command)
+  expected = plain_carry.carry(report_reader.read(plain.stdout), scene, to_sheet)
+  carried = expected.carried
+  total = "Wrote new: {carried.size} carried, {expected.lines.size - carried.size} skipped."
+  expect run_command(command + if to_sheet { " --new-sheet new" } else { " --new-frames new" })
+    == CommandResult {
+      ..plain,
+      stdout: "{plain.stdout}\n{(expected.lines + [total]).join("\n")}\n",
+    }
+
+  copies: List<(Text, model.Picture)> = if to_sheet {
+    [("new", expected.scene.sheet)]
+  } else {
+    carried.map(place => ("new/{names[place.frame]}", expected.scene.frames[place.frame]))
+  }
+
+  expect files_since(before)
+    == copies.map(((path, picture)) => (path, grid_text(model.sketch(picture))))
+  expect carried.all(place => plain_carry.agree(place, scene, expected.scene))
+  if not to_sheet {
+    for (path, _) in copies {
+      expect run_command("sheet {path}").stdout.contains("{path}: exact match")
+    }
+  }
+}
+
+test "what's carried is what a plain model carries, and then agrees" (
+  seed: u64,
+  kind: model.Kind,
+  tolerance: Percent,
+  to_sheet: Bool,
+) with scenarios {
+  with_tool(() => check_carrying(kind.random(seed), tolerance, to_sheet))
+}
+
+test "so it is where a sprite has variants" (seed: u64, to_sheet: Bool) with scenarios {
+  with_tool(() => check_carrying(model.random_variants(seed), 25, to_sheet))
 }

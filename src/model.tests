@@ -347,6 +347,36 @@ pub fn random_whole_and_parts(seed: u64) -> Scene {
   Scene { sheet, frames: [whole] + parts }
 }
 
+// Flipped and recolored copies of one sprite, some of which touch or overhang the sheet. The frames
+// are that sprite with touch-ups, and are often identical.
+pub fn random_variants(seed: u64) -> Scene {
+  var rng = random.new(seed)
+  sprite: Picture = List.filled_by(5, _ => List.filled_by(5, _ => rng.below(color_count)))
+  var sheet: Picture = List.filled(5 + rng.below(3), List.filled(6 + rng.below(16), 0)), left = 0
+  while left < sheet[0].size {
+    palette = palettes[rng.below(palettes.size)]
+    variant = flips(sprite)[rng.below(4)]
+    top = rng.below(2)
+    for (x, y) in visible_points(variant) {
+      if top + y < sheet.size and left + x < sheet[0].size {
+        sheet[top + y][left + x] = palette[variant[y][x]]
+      }
+    }
+
+    left += 5 + rng.below(3)
+  }
+
+  for _ in 0..rng.below(3) { touch_up(edit sheet, edit rng) }
+  var frame = sprite
+  touch_up(edit frame, edit rng)
+  frames = List.filled_by(1 + rng.below(3), _ => {
+    if rng.below(2) == 0 { touch_up(edit frame, edit rng) }
+    frame
+  })
+
+  Scene { sheet, frames }
+}
+
 // An opaque sheet of a few flat patches, and small frames that are flat or nearly so.
 pub fn random_plain_scene(seed: u64) -> Scene {
   var rng = random.new(seed)
