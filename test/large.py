@@ -7,6 +7,7 @@ left out of the sheet, and some lose their source. To time other sizes, pass KIN
 import os
 import random
 import re
+import shutil
 import subprocess
 import sys
 import time
@@ -85,6 +86,26 @@ def check(kind, size, columns):
     for name, pattern in expected.items():
         assert re.search(rf"\n{name}: {pattern}", run.stdout), f"{name}: expected {pattern}"
     assert "Sheet regions with no source:" in run.stdout
+    check_carrying(expected, run.stdout)
+
+
+def check_carrying(expected, report):
+    """Either option carries every touch-up, and leaves no near match."""
+    names, near = list(expected), [name for name in expected if expected[name].startswith("near")]
+    shutil.rmtree("copies", ignore_errors=True)
+    os.mkdir("copies")
+    adopted = [f"copies/frames/{name}" if name in near else name for name in names]
+    for option, path, files in [
+        ("--new-frames", "copies/frames", ["sheet", *adopted]),
+        ("--new-sheet", "copies/sheet", ["copies/sheet", *names]),
+    ]:
+        start = time.monotonic()
+        run = subprocess.run([os.environ["PROGRAM"], option, path, "sheet", *names], capture_output=True, text=True)
+        print(f"  with {option}: {time.monotonic() - start:.1f} s")
+        assert run.returncode == 1 and run.stdout.startswith(report), run.stderr
+        assert run.stdout.endswith(f"Wrote {path}: {len(near)} carried, 0 skipped.\n"), run.stdout[len(report) :]
+        run = subprocess.run([os.environ["PROGRAM"], *files], capture_output=True, text=True)
+        assert " 0 near, " in run.stdout, run.stderr or run.stdout[-100:]
 
 
 def check_packed(count, size, width):

@@ -34,5 +34,22 @@ ln -s sheet link
 expect_exit 2 sheet dash link
 expect_text err 'link: this is the sheet'
 
+# A link is never written through, even if it leads nowhere.
+ln -s nowhere dangling
+for option in --new-frames --new-sheet; do
+  for name in link dangling dangling/; do
+    expect_exit 2 sheet dash "$option" "$name"
+    expect_text err exists
+  done
+done
+[ ! -e nowhere ]
+
+# A copy has its frame's name, even if that can't be printed.
+odd_name=$(printf 'odd\377\001')
+printf '1 1 2 1\n2 3 3 1\n1 1 3 4\n' > sheet
+printf '1,1,2,1\r\n2,3,3,1\r\n1,3,3,4' > "$odd_name"
+expect_exit 1 sheet "./$odd_name" --new-frames new/
+printf '1,1,2,1\r\n2,3,3,1\r\n1,1,3,4' | cmp - "new/$odd_name"
+
 expect_exit 0 --help
 expect_text out usage
