@@ -136,6 +136,8 @@ fn run(options: Options) -> u8 {
 }
 
 fn main() -> u8 {
+  claim never uses files except [files.read, output.create_file, output.create_folder]
+
   options = cli.read<Options>("spritematch") catch e { return cli.report(e) }
   run(options) catch failure {
     io.report(2, "spritematch: {system.unquoted_line(failure.message)}")

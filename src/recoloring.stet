@@ -53,8 +53,20 @@ pub fn Recoloring.source_of(self, target: Color) -> Color? {
 
 // Returns the recoloring that leads from the sheet back to the frame.
 pub fn Recoloring.inverse(self) -> Recoloring {
+  claim every source: Color {
+    every target: Color {
+      (result.colors.get(target) == source) == (@colors.get(source) == target)
+    }
+  }
+
   var colors = Map<Color, Color>()
-  for source, target in @colors { colors[target] = source }
+  for source, target in @colors {
+    invariant every to, from in colors { @colors.get(from) == to }
+    invariant every from, to in @colors { _rest.has(from) or colors.get(to) == from }
+
+    colors[target] = source
+  }
+
   Recoloring { colors }
 }
 
