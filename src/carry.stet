@@ -1,4 +1,6 @@
 // Decides which touch-ups are carried to the other side, and what each changed pixel becomes.
+part proofs/carry
+
 import ./comparison { Match }
 import ./frame { Frame }
 import ./geometry { Point }
@@ -14,26 +16,139 @@ pub type Verdict = carried(Edits) | skipped(Skip)
 
 pub data Transfer { finding: Finding, verdict: Verdict }
 
+// Once both are edited, the frame and its sprite agree in every pixel, apart from the neighbors
+// that the match had. A one-to-one recoloring exists just when the same pairs are alike on both
+// sides.
+spec fn agree(
+  found: Match,
+  frame: Frame,
+  frame_edits: Edits,
+  sheet: Sheet,
+  sheet_edits: Edits,
+) -> Bool {
+  every a: Point {
+    every origin_a: Point {
+      every b: Point {
+        every origin_b: Point {
+          if found.covers(a)
+              and found.lays(frame, origin_a, a)
+              and found.covers(b)
+              and found.lays(frame, origin_b, b) {
+            (frame.picture.edited(frame_edits, origin_a) is none)
+                == (sheet.picture.edited(sheet_edits, a) is none)
+              and (frame.picture.edited(frame_edits, origin_a)
+                  == frame.picture.edited(frame_edits, origin_b))
+                == (sheet.picture.edited(sheet_edits, a) == sheet.picture.edited(sheet_edits, b))
+          }
+        }
+      }
+    }
+  }
+}
+
 // Gives each near match's frame the sheet's touch-ups.
 pub fn to_frames(sheet: Sheet, frames: [Frame], survey: Survey) -> List<Transfer> {
+  proved require survey.is_true_of(frames, sheet)
+  claim every transfer in result {
+    Finding { frame, found, .. } = transfer.finding
+    if transfer.verdict is :carried(edits) {
+      agree(found, frames[frame], edits, sheet, Edits()) and every origin: Point {
+        edits.has(origin) == any point in found.changes { found.lays(frames[frame], origin, point) }
+      }
+    }
+  }
+
   judge = Judge { sheet, frames, matches: survey.matches() }
   survey.near_matches().map(finding => Transfer { finding, verdict: judge.to_frame(finding) })
 }
 
 // Gives each near match's sprite its frame's touch-ups, and each variant of that sprite too.
 pub fn to_sheet(sheet: Sheet, frames: [Frame], survey: Survey) -> List<Transfer> {
+  proved require survey.is_true_of(frames, sheet)
+
+  // No carried match spoils another.
+  claim every transfer in result {
+    Finding { frame, found, .. } = transfer.finding
+    if transfer.verdict is :carried(_) {
+      agree(found, frames[frame], Edits(), sheet, all_edits(result))
+    }
+  }
+
+  claim every point: Point {
+    all_edits(result).has(point) == any transfer in result {
+      transfer.verdict is :carried(_) and transfer.finding.found.changes.has(point)
+    }
+  }
+
+  // A sprite that already agrees with its frame is left alone.
+  claim every outcome in survey.outcomes {
+    if outcome is :exact(findings) {
+      every exact in findings {
+        every point: Point {
+          not (all_edits(result).has(point) and exact.found.covers(point))
+        }
+      }
+    }
+  }
+
   judge = Judge { sheet, frames, matches: survey.matches() }
   variants = survey.lookalikes.filter(lookalike => is_variant(lookalike, frames, survey))
   findings = survey.near_matches() + variants
-  findings.map(finding => Transfer { finding, verdict: judge.to_sprite(finding) })
+  prove every finding in findings { judge.knows(finding) }
+  transfers = findings.map(finding => Transfer { finding, verdict: judge.to_sprite(finding) })
+  prove every transfer in transfers {
+    judge.knows(transfer.finding) and judge.is_sound(transfer.finding, transfer.verdict)
+  }
+
+  prove every transfer in transfers {
+    if transfer.verdict is :carried(_) {
+      agree(
+        transfer.finding.found,
+        frames[transfer.finding.frame],
+        Edits(),
+        sheet,
+        all_edits(transfers),
+      )
+    }
+  } by {
+    merging_keeps_agreement(judge, transfers, all_edits(transfers), transfer)
+  }
+
+  prove every exact in judge.matches {
+    every point: Point {
+      not (exact.found.changes.is_empty()
+        and all_edits(transfers).has(point)
+        and exact.found.covers(point))
+    }
+  } by {
+    exact_match_is_kept(judge, transfers, all_edits(transfers), exact)
+  }
+
+  transfers
 }
 
 // Returns the edits of all the transfers to the sheet that are carried.
 pub fn all_edits(transfers: [Transfer]) -> Edits {
+  claim is_merged(result, transfers)
+
   var all = Edits()
-  for transfer in transfers {
+  for at, transfer in transfers {
+    invariant is_merged(all, transfers[..at])
+
     :carried(edits) = transfer.verdict else continue
-    for point, pixel in edits { all[point] = pixel }
+    spec before = all
+    for point, pixel in edits {
+      invariant every other: Point {
+        all.get(other)
+          == if edits.has(other) and not _rest.has(other) {
+            edits.get(other)
+          } else {
+            before.get(other)
+          }
+      }
+
+      all[point] = pixel
+    }
   }
 
   all
@@ -53,22 +168,55 @@ fn changes_in_frame(found: Match, frame: Frame) -> Set<Point> {
 type Judge { sheet: read Sheet, frames: [Frame], matches: List<Finding> }
 
 fn Judge.to_frame(self, finding: Finding) -> Verdict {
+  proved require finding.is_true_of(@frames, @sheet)
+  claim if result is :carried(edits) {
+    agree(finding.found, @frames[finding.frame], edits, @sheet, Edits())
+  }
+
+  claim if result is :carried(edits) {
+    every origin: Point {
+      edits.has(origin) == any point in finding.found.changes {
+        finding.found.lays(@frames[finding.frame], origin, point)
+      }
+    }
+  }
+
   found = finding.found
+  frame = @frames[finding.frame]
   recoloring = found.recoloring.inverse()
   pixels = found.changes.map(point => @sheet.picture.at(point.x, point.y))
   if @skip_on_either_side(finding, pixels, recoloring) is some(skip) { return :skipped(skip) }
 
   var edits = Edits()
   for at, point in found.changes {
-    edits[found.origin_of(point, @frames[finding.frame])] = recoloring.translate(pixels[at])
+    invariant every origin: Point {
+      edits.has(origin) == any done in found.changes[..at] { found.lays(frame, origin, done) }
+    }
+
+    invariant every origin, pixel in edits {
+      every other: Point {
+        if found.lays(frame, origin, other) {
+          is_translation(pixel, @sheet.picture.pixel(other.x, other.y), recoloring)
+        }
+      }
+    }
+
+    edits[found.origin_of(point, frame)] = recoloring.translate(pixels[at])
   }
 
+  proof comparison.changes_are_differences(found, frame, @sheet)
+  prove redraws_frame(edits, found, frame, @sheet, recoloring)
   :carried(edits)
 }
 
 fn Judge.to_sprite(self, finding: Finding) -> Verdict {
+  proved require finding.is_true_of(@frames, @sheet)
+  claim @is_sound(finding, result)
+
   found = finding.found
-  pixels = found.changes.map(point => found.frame_pixel(point, @frames[finding.frame]))
+  frame = @frames[finding.frame]
+  proof comparison.changes_are_differences(found, frame, @sheet)
+  pixels = found.changes.map(point => found.frame_pixel(point, frame))
   if @skip_on_either_side(finding, pixels, found.recoloring) is some(skip) { return :skipped(skip) }
   if not found.changes.all(point => @sheet.picture.has(point.x, point.y)) {
     return :skipped(:past_the_edge)
@@ -76,6 +224,15 @@ fn Judge.to_sprite(self, finding: Finding) -> Verdict {
 
   var edits = Edits()
   for at, point in found.changes {
+    invariant every other: Point { edits.has(other) == found.changes[..at].has(other) }
+    invariant every other, pixel in edits {
+      every origin: Point {
+        if found.lays(frame, origin, other) {
+          is_translation(pixel, frame.picture.pixel(origin.x, origin.y), found.recoloring)
+        }
+      }
+    }
+
     is_repainted = pixels[at] is not none and @sheet.picture.at(point.x, point.y) is not none
     if not is_repainted and @meets_other_art(point, found) { return :skipped(:touches_other_art) }
     edits[point] = found.recoloring.translate(pixels[at])
@@ -101,6 +258,20 @@ fn Judge.skip_on_either_side(
   pixels: [Pixel],
   recoloring: Recoloring,
 ) -> Skip? {
+  claim if result is none {
+    every other in @matches {
+      @is_twin(finding, other) or every point in finding.found.changes {
+        not (other.found.covers(point) and finding.found.area.covers(point))
+      }
+    }
+  }
+
+  claim if result is none {
+    every pixel in pixels {
+      is_translation(recoloring.translate(pixel), pixel, recoloring)
+    }
+  }
+
   if finding.is_doubtful { return :coincidence }
   if @matches.any(
     other => other.found.has_change_of(finding.found) and not @are_twins(finding, other)
@@ -114,5 +285,7 @@ fn Judge.skip_on_either_side(
 
 // The two have identical grids, at the same place and flip. So a match is its own twin.
 fn Judge.are_twins(self, a: Finding, b: Finding) -> Bool {
+  claim if result { @is_twin(a, b) }
+
   a.found == b.found and @frames[a.frame].has_same_grid(@frames[b.frame])
 }

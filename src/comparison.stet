@@ -28,6 +28,8 @@ pub spec fn Match.covers(self, point: Point) -> Bool {
 
 // One of the other match's changed pixels is in this one's box, and isn't a neighbor's.
 pub fn Match.has_change_of(self, other: Match) -> Bool {
+  claim result or every point in other.changes { not (@covers(point) and other.area.covers(point)) }
+
   overlap = @area.intersection(other.area)
   overlap.width > 0 and overlap.height > 0 and other.changes.any(point => @has(point))
 }
@@ -38,11 +40,25 @@ pub fn Match.has(self, point: Point) -> Bool {
 
 // Returns where in the frame's file a point of the match comes from.
 pub fn Match.origin_of(self, point: Point, frame: Frame) -> Point {
+  claim @lays(frame, result, point)
+
   frame.source_of(@flip, point.x - @area.x, point.y - @area.y)
+}
+
+// The same for proofs.
+pub spec fn Match.lays(self, frame: Frame, origin: Point, point: Point) -> Bool {
+  (x, y) = (point.x - @area.x, point.y - @area.y)
+  origin.x == frame.box.x + (if @flip is :horizontal | :both { frame.box.width - 1 - x } else { x })
+    and origin.y
+      == frame.box.y + (if @flip is :vertical | :both { frame.box.height - 1 - y } else { y })
 }
 
 // Returns the frame's pixel that lies on a point of the match.
 pub fn Match.frame_pixel(self, point: Point, frame: Frame) -> Pixel {
+  claim every origin: Point {
+    not @lays(frame, origin, point) or result == frame.picture.pixel(origin.x, origin.y)
+  }
+
   frame.at(@flip, point.x - @area.x, point.y - @area.y)
 }
 
@@ -173,6 +189,24 @@ pub spec fn Match.is_true_of(self, frame: Frame, sheet: Sheet) -> Bool {
       and every point: Point {
         @changes.has(point) == differs(frame, sheet, placement, @recoloring, point)
       }
+  }
+}
+
+// The same, in terms of the frame's file.
+pub proof fn changes_are_differences(found: Match, frame: Frame, sheet: Sheet) {
+  require found.is_true_of(frame, sheet)
+  claim every point in found.changes { found.covers(point) }
+  claim every point: Point {
+    every origin: Point {
+      if found.covers(point) and found.lays(frame, origin, point) {
+        found.changes.has(point)
+          or is_reproduced(
+            frame.picture.pixel(origin.x, origin.y),
+            sheet.picture.pixel(point.x, point.y),
+            found.recoloring,
+          )
+      }
+    }
   }
 }
 
@@ -365,7 +399,7 @@ fn tally_colors(frame: Frame, sheet: Sheet, placement: Placement) -> List<Tally>
   counts.map(((source, target), count) => Tally { source, target, count })
 }
 
-spec fn is_reproduced(source: Pixel, target: Pixel, recoloring: Recoloring) -> Bool {
+pub spec fn is_reproduced(source: Pixel, target: Pixel, recoloring: Recoloring) -> Bool {
   match source {
     none => target is none
     some(color) => target is not none and recoloring.colors.get(color) == target

@@ -23,7 +23,13 @@ pub fn Grid.height(self) -> Size { @rows.size }
 
 pub fn Grid.has(self, x: Int, y: Int) -> Bool { 0 <= x < @width and 0 <= y < @rows.size }
 
-pub fn Grid.has_same_pixels(self, other: Grid) -> Bool { @rows == other.rows }
+pub fn Grid.has_same_pixels(self, other: Grid) -> Bool {
+  claim if result {
+    every point: Point { @pixel(point.x, point.y) == other.pixel(point.x, point.y) }
+  }
+
+  @rows == other.rows
+}
 
 // Everything beyond the edges is transparent.
 pub fn Grid.at(self, x: Int, y: Int) -> Pixel {
@@ -35,6 +41,11 @@ pub fn Grid.at(self, x: Int, y: Int) -> Pixel {
 // The same for proofs, whose numbers have no limit.
 pub spec fn Grid.pixel(self, x: Int, y: Int) -> Pixel {
   if 0 <= y < @rows.size and 0 <= x < @rows[y].size { @rows[y][x] } else { none }
+}
+
+// The pixel once the edits are made.
+pub spec fn Grid.edited(self, edits: Edits, point: Point) -> Pixel {
+  if edits.get(point) is some(pixel) { pixel } else { @pixel(point.x, point.y) }
 }
 
 // Each of these is 1 or 0, so that they can be added up.

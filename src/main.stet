@@ -97,6 +97,8 @@ fn name_of_copy(file: cli.File) -> Text {
 
 // Writes the copies that were asked for, if any, and returns the lines that follow the report.
 fn write_copies(options: Options, sheet: Sheet, frames: [Frame], survey: Survey) -> Text {
+  proved require survey.is_true_of(frames, sheet)
+
   if options.new_frames is some(folder) {
     transfers = carry.to_frames(sheet, frames, survey)
     output.create_folder(folder.path(), frame_copies(options.frames, frames, transfers))

@@ -35,7 +35,7 @@ pub data Survey {
   unconfirmed: List<FrameId>,  // exact frames that may well be missing from the sheet
 }
 
-spec fn Finding.is_true_of(self, frames: [Frame], sheet: Sheet) -> Bool {
+pub spec fn Finding.is_true_of(self, frames: [Frame], sheet: Sheet) -> Bool {
   frames.get(@frame) is some(frame) and @found.is_true_of(frame, sheet)
 }
 
@@ -131,8 +131,21 @@ pub fn Survey.new(sheet: Sheet, frames: [Frame], tolerance: Percent) -> Survey {
   }
 }
 
+pub spec fn Survey.is_true_of(self, frames: [Frame], sheet: Sheet) -> Bool {
+  (every at, outcome in @outcomes { outcome.is_true_of(at, frames, sheet) })
+    and every lookalike in @lookalikes { lookalike.is_true_of(frames, sheet) }
+}
+
 // Returns all that holds art, which a hint for a missing frame doesn't.
 pub fn Survey.matches(self) -> List<Finding> {
+  claim every outcome in @outcomes {
+    if outcome is :exact(findings) {
+      every finding in findings {
+        any listed in result { identical(listed, finding) }
+      }
+    }
+  }
+
   copies = @outcomes.flat_map(outcome => if outcome is :exact(findings) { findings } else { [] })
   copies + @near_matches() + @lookalikes
 }
