@@ -62,7 +62,6 @@ pub fn Recoloring.inverse(self) -> Recoloring {
   var colors = Map<Color, Color>()
   for source, target in @colors {
     invariant every to, from in colors { @colors.get(from) == to }
-    invariant every from, to in @colors { _rest.has(from) or colors.get(to) == from }
 
     colors[target] = source
   }

@@ -179,7 +179,10 @@ pub proof fn outer_total(
     <= total(x, y, width, height, high) - total(inner_x, inner_y, inner_width, inner_height, high)
 
   if inner_width == 0 {
+    // An inner rectangle with no width takes nothing from the lower total,
     empty_total(inner_x, inner_y, 0, inner_height, low)
+
+    // or from the higher one.
     empty_total(inner_x, inner_y, 0, inner_height, high)
   }
 

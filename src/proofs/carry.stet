@@ -110,7 +110,6 @@ proof fn merging_keeps_agreement(
   found = transfer.finding.found
   frame = judge.frames[transfer.finding.frame]
   if transfer.verdict is :carried(edits) {
-    prove redraws_sprite(edits, found, frame, judge.sheet)
     prove every point: Point {
       every origin: Point {
         if found.covers(point)
@@ -132,8 +131,6 @@ proof fn merging_keeps_agreement(
       }
     }
 
-    prove every point: Point { all.has(point) or not edits.has(point) }
-    prove redraws_sprite(all, found, frame, judge.sheet)
     redrawn_sprite_agrees(all, found, frame, judge.sheet)
   }
 }

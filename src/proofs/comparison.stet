@@ -134,6 +134,8 @@ proof fn bare_copy_adds_no_detail(frame: Frame, sheet: Sheet, placement: Placeme
     (x, y) => sheet.picture.unlike_left(x, y),
     (x, y) => laid_unlike(frame, placement, x, y, x - 1, y),
   )
+
+  // The same goes for the pairs that are one above the other.
   smaller_total(
     left,
     top + 1,
