@@ -2,7 +2,8 @@
 
 `spritematch` locates artists' source frames inside a finished sprite sheet, despite trimmed
 margins, flips and consistent color swaps. It shows the touch-ups that only one side has, and the
-parts of the sheet that have no source. It only reads your files.
+parts of the sheet that have no source. It can write corrected copies of either side, and never
+changes your files.
 
     stet build -o tmp/spritematch
     cd example
@@ -43,11 +44,16 @@ outside, and has no pixel under the frame's own, is a *neighbor*: it's no change
 
 ## Usage
 
-    spritematch [--tolerance PERCENT] [--transparent NUMBER] SHEET FRAME...
+    spritematch [--tolerance PERCENT] [--transparent NUMBER]
+                [--new-frames FOLDER | --new-sheet FILE] SHEET FRAME...
 
 - `--tolerance` is the share of a frame's visible pixels that a near match may differ in, rounded
   down. It's 25 by default, and 0 finds only exact matches.
 - `--transparent` is the palette number that means transparent. It's 0 by default.
+- `--new-frames` makes FOLDER, with a copy of each carried frame under its path as given. The copy gets
+  the sheet's touch-ups, in the frame's own orientation, margins and colors.
+- `--new-sheet` writes a copy of the sheet that gets the frames' touch-ups, in each sprite's own flip
+  and colors.
 
 The exit code is 0 if every frame matches exactly and all of the sheet has a source, 1 if the two
 sides differ, and 2 for a bad file or option. It's 1 too if a frame is *unconfirmed*: its only exact
@@ -69,10 +75,60 @@ A 512x512 sheet with 250 sprites takes about 0.2 s on four cores, and a 2048x204
 takes 15 to 20 s. Opaque tiles, and frames that aren't in the sheet, take longer. A lower tolerance is
 faster.
 
+## Carrying touch-ups across
+
+When both sides have edits, write new frames, adopt those where the sheet was right, and then write a
+new sheet. In this example the gem got a glint in the sheet, and the hero got a buckle in its frame.
+
+    cp -r example/round_trip tmp/
+    cd tmp/round_trip
+    ../spritematch --new-frames out sheet.txt hero.txt gem.txt
+
+The report and the exit code are as usual, and these lines follow:
+
+```text
+Carried hero.txt at 0,0: 1 pixel
+Carried gem.txt at 12,0: 1 pixel
+Wrote out: 2 carried, 0 skipped.
+```
+
+The sheet was right about the gem, so adopt that copy. Leave the hero's, which has lost its buckle.
+
+    cp out/gem.txt gem.txt
+    ../spritematch --new-sheet new.txt sheet.txt hero.txt gem.txt
+
+```text
+Carried hero.txt at 0,0: 1 pixel
+Carried hero.txt at 6,0: 1 pixel
+Wrote new.txt: 2 carried, 0 skipped.
+```
+
+The second is a recolored variant. The new sheet takes any art that resembles a near frame, if its
+changed pixels are at the same frame positions as the near match's. Now the two sides agree:
+
+    ../spritematch new.txt hero.txt gem.txt
+
+A changed pixel takes the other side's pixel. Its color is translated as the match's unchanged pixels
+translate it, and keeps its number if none of them has it. The rest of a copy is its original byte for
+byte. A match is carried whole, or else skipped for the first of these reasons:
+
+1. `may be a coincidence`: it has that warning.
+2. `shared pixels`: a changed pixel is in another match's box, and isn't a pixel of that match's
+   neighbors. Frames with identical grids, at the same place and flip, don't block each other.
+3. `color N is taken`: N would keep its number, but the unchanged pixels already use N on the side
+   that's being written.
+4. `past the edge`, for the sheet only: a changed pixel is outside it.
+5. `touches other art`, for the sheet only: a `+` or `-` pixel meets art that isn't part of the match.
+
+The exit code is 2, with no report and nothing left behind, if both options are given, anything is
+already at FOLDER or FILE, or writing fails. With `--new-frames`, so it is if a frame's path is absolute,
+has a `..` part or is given twice. A run that's killed as it writes may leave an incomplete copy.
+
 ## What's proved and what's tested
 
 Proved, for every sheet, set of frames and tolerance. The proofs start from the grids that were read,
-and stop at the findings that the report is printed from. They're about runs that finish.
+and stop at the findings and edits that the report and the copies are written from. They're about runs
+that finish.
 
 - A frame is called exact just when it's somewhere in the sheet under a flip and a one-to-one
   recoloring, with nothing but neighbors in the rest of its box, whatever the other frames are. None of
@@ -96,8 +152,14 @@ and stop at the findings that the report is printed from. They're about runs tha
   "shares pixels with". Which places get those marks, the list of unconfirmed frames and the exit code
   are only tested. An unedited sheet can still be said to differ, as when a sprite lies wholly inside
   another's box, or a plain tile is repeated in other colors.
-
-The compiler refuses any code that could change a file, since package.stet allows only reading.
+- With a carried match's edits, its frame and its sprite agree in every pixel under the match's flip and
+  a one-to-one recoloring, apart from the neighbors that it had. In a new sheet, that holds with all of
+  the carried matches' edits made together.
+- The edits are at just the changed pixels of carried matches, and a new sheet's are never in an exact
+  match. Which matches are carried, why the others are skipped, and which number a new color gets are
+  only tested.
+- The program writes to or removes only a file or a folder that it has just made, by a library call that
+  fails if the name is taken. package.stet lets it write nowhere but at FOLDER and FILE.
 
 Only tested, on random sheets with frames of up to 18x18:
 
@@ -115,6 +177,9 @@ Only tested, on random sheets with frames of up to 18x18:
 - That a touched-up frame is found just the same when parts of it are frames too, and they leave some
   of it over.
 - That a speck which the sheet lacks spoils agreement.
+- What the real command carries, skips and writes, against a plain model of the rules above.
 
-Reading the files is tested with examples, round trips and damaged input. Scripts run the built
-program on sheets of up to 512x512, and on 480 tightly packed sprites.
+Reading the files is tested with examples, round trips and damaged input. That a copy's text keeps all
+but the edited pixels is tested on generated layouts. Writing is tested with a failure at each step,
+and with two runs at once. Scripts run the built program on sheets of up to 512x512, with and without
+copies, and on 480 tightly packed sprites.

@@ -434,6 +434,22 @@ test "the example prints what README.md shows" with scenarios {
   })
 }
 
+const round_trip_files = embed "../example/round_trip/"
+
+test "the round trip in README.md ends with both sides in agreement" with scenarios {
+  with_tool(() => {
+    for (name, contents) in round_trip_files { write_file(name, contents) }
+    for option in ["--new-frames out", "--new-sheet new.txt"] {
+      command = "{option} sheet.txt hero.txt gem.txt"
+      (_, some(lines)) = run_command(command).stdout.cut_text("source.\n\n") else panic("no copies")
+      expect readme.contains("spritematch {command}\n") and readme.contains("```text\n{lines}```")
+      write_file("gem.txt", scenarios.read_file("out/gem.txt") else panic("no gem"))
+    }
+
+    expect run_command("new.txt hero.txt gem.txt").exit_code == 0
+  })
+}
+
 type Files = Map<Text, List<u8>>
 
 fn all_files() -> Files { scenarios.main_host().edit_disk(disk => disk.files) }
