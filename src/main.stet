@@ -15,13 +15,12 @@ import ./survey { Percent, Survey }
 // Exits with 0 if the two sides agree, 1 if they differ or a frame is unconfirmed, and 2 if there's
 // an error.
 data Options {
-  sheet: cli.File,  // the finished sheet, as a text grid of palette numbers
-  frames: FrameFiles,  // the source frames, one in each file
+  sheet: cli.File,          // the finished sheet, as a text grid of palette numbers
+  frames: FrameFiles,       // the source frames, one in each file
   tolerance: Percent = 25,  // how much of a frame a near match may differ in
-  transparent: Color = 0,  // the palette number that means transparent
-  // make this folder, with copies of the frames that get the sheet's touch-ups
-  new_frames: cli.File?,  // make this folder, with copies of frames that get the sheet's touch-ups
-  new_sheet: cli.File?,  // write this copy of the sheet, which gets the frames' touch-ups
+  transparent: Color = 0,   // the palette number that means transparent
+  new_frames: cli.File?,    // make this folder of frame copies, with the sheet's touch-ups
+  new_sheet: cli.File?,     // write this copy of the sheet, with the frames' touch-ups
 } where new_frames is none or new_sheet is none, "--new-frames and --new-sheet can't both be given"
 
 type FrameFiles = List<cli.File> where it.size > 0
