@@ -2,13 +2,13 @@
 
 ## Open questions about the spec
 
-- **May a new sheet change which pieces are neighbors?** Skips are judged on the files as they were read,
-  so we say yes, and rule 8 means the neighbors that the report had. Two carried sprites may each gain a
-  pixel and so meet, or one may lose the pixel that led out of the other's box. Where their boxes overlap,
-  the next run then shows the former neighbor as a touch-up. We could instead skip such matches.
-- **Is a variant carried when its frame's near match is skipped?** We say yes: each is judged alone.
-- **What if a copy is one pixel wide, has no commas, and gains a number of four or more digits?** It keeps
-  its separators, as every copy does, so it's refused as input until a row is ended with a comma.
+- **What if a carried color would keep a number that means transparent in the copy,** as the sheet's color
+  0 would in a frame? It would vanish and break rule 8, so we skip the match as `color 0 is taken`. We could
+  instead give it an unused number. So the sheet's number can change what `--new-sheet` carries, and rule 10
+  is about the report, not the lines that follow it.
+- **Is a sheet that's one pixel wide and has no commas refused for a transparent number of four or more
+  digits?** Rule 10 says no, so the number that `--sheet-transparent` names doesn't count there, even in a
+  copy. Any other long number does, including one that only `--transparent` names.
 
 ## Rules that must always hold
 
@@ -28,9 +28,14 @@
 8. Once carried, a frame and its sprite agree in every pixel, neighbors aside, under the reported flip
    and a one-to-one recoloring.
 9. A copy differs from its original only at the changed pixels of carried matches.
+10. If I give the sheet's transparent pixels a number that the sheet doesn't use, and name it with
+    `--sheet-transparent`, the report and the exit code stay the same.
 
 ## Other rules
 
+- Each file has just one transparent number, and a `.` is transparent in all of them. The frames' is
+  `--transparent`. The sheet's is `--sheet-transparent`, or else the frames'. The other side's number is an
+  ordinary color.
 - A flip is horizontal, vertical or both. A quarter turn isn't a flip.
 - A near match may differ in up to 25% of the frame's visible pixels, unless `--tolerance` says otherwise.
 - A piece is a set of visible sheet pixels joined by sides or corners. For a given place, a piece is a
@@ -90,16 +95,22 @@
 - Each near match is carried whole or skipped. A new sheet also takes each variant: art that resembles a
   near frame, and whose changed pixels are at just the same frame positions as that near match's, under
   the flips that were reported. Other art is left as it is, and gets no line.
+- Each is judged alone, so a variant is carried even if its frame's near match is skipped.
 - A changed pixel takes the other side's pixel. Its color is translated as the match's unchanged pixels
   translate it, and keeps its number if none of them has it.
 - A skip gives the first reason that applies, judged on the files as they were read: `may be a
   coincidence`, `shared pixels`, `color N is taken`, and for the sheet only, `past the edge` and `touches
   other art`. All art that resembles a frame counts as a match there, and a hint under "not found" doesn't.
+- So a new sheet may change which pieces are neighbors, and rule 8 means the neighbors that the report had.
+- A color is taken if it would keep its number, and on the side that's written, the match's unchanged pixels
+  use that number or it means transparent. The lowest such color is named.
 - Frames with identical grids, at the same place and flip, don't block each other. Grids are identical if
   they have the same pixels, margins included, however their files are laid out.
 - A match's own art is all that's in its box, apart from neighbors. Anything else is "other art".
 - A copy is its original byte for byte, except for the carried pixels. Transparency is written as `.` if
-  the original has a pixel that's written so, and otherwise as the transparent number.
+  the original has a pixel that's written so, and otherwise as its own side's transparent number.
+- A copy keeps its separators even if it's one pixel wide, has no commas and gains a number of four or more
+  digits. It's then refused as input until a row is ended with a comma.
 - A run is refused, with nothing printed or left behind, if both options are given, if anything is already
   at FOLDER or FILE, or if writing fails.
 - With `--new-frames`, every frame's path must be relative, have no `..` part and differ from the others,

@@ -124,6 +124,14 @@ The exit code is 2, with no report and nothing left behind, if both options are 
 already at FOLDER or FILE, or writing fails. With `--new-frames`, so it is if a frame's path is absolute,
 has a `..` part or is given twice. A run that's killed as it writes may leave an incomplete copy.
 
+Carrying has two limits:
+
+- Skips are judged on the files as they were read, so a new sheet can change which pieces are neighbors.
+  Two carried sprites may each gain a pixel and so meet, or one may lose the pixel that led out of the
+  other's box. Where their boxes overlap, the next run shows the former neighbor as a touch-up.
+- A copy keeps its separators. If it's one pixel wide, has no commas and gains a number of four or more
+  digits, it's refused as input until you end a row with a comma.
+
 ## What's proved and what's tested
 
 Proved, for every sheet, set of frames and tolerance. The proofs start from the grids that were read,

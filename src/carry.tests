@@ -131,7 +131,7 @@ test "identical frames both give their sprite the same touch-up" {
   expect new_sheet("1221/2342/2442/1231", [frame, frame]) == ("0 carried, 0 carried", frame)
 }
 
-// The first open question in NOTES.md.
+// README.md gives this as a limit.
 test "an erased pixel is carried even if that strands a neighbor inside another box" {
   frames = ["12221/13.../14.../15.../12...", "..67./..8../....6/....6/78776"]
   sheet = "12221./13..../14.67./15.89./12...6/.....6/.78776"
