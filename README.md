@@ -116,7 +116,7 @@ byte. A match is carried whole, or else skipped for the first of these reasons:
 2. `shared pixels`: a changed pixel is in another match's box, and isn't a pixel of that match's
    neighbors. Frames with identical grids, at the same place and flip, don't block each other.
 3. `color N is taken`: N would keep its number, but the unchanged pixels already use N on the side
-   that's being written.
+   that's being written, or N means transparent there.
 4. `past the edge`, for the sheet only: a changed pixel is outside it.
 5. `touches other art`, for the sheet only: a `+` or `-` pixel meets art that isn't part of the match.
 

@@ -4,7 +4,7 @@ part proofs/carry
 import ./comparison { Match }
 import ./frame { Frame }
 import ./geometry { Point }
-import ./grid { Color, Edits, Pixel }
+import ./grid { Color, Edits, Grid, Pixel }
 import ./recoloring { Recoloring }
 import ./sheet { Sheet }
 import ./survey { Finding, Survey }
@@ -185,7 +185,9 @@ fn Judge.to_frame(self, finding: Finding) -> Verdict {
   frame = @frames[finding.frame]
   recoloring = found.recoloring.inverse()
   pixels = found.changes.map(point => @sheet.picture.at(point.x, point.y))
-  if @skip_on_either_side(finding, pixels, recoloring) is some(skip) { return :skipped(skip) }
+  if @skip_on_either_side(finding, pixels, recoloring, frame.picture) is some(skip) {
+    return :skipped(skip)
+  }
 
   var edits = Edits()
   for at, point in found.changes {
@@ -217,7 +219,10 @@ fn Judge.to_sprite(self, finding: Finding) -> Verdict {
   frame = @frames[finding.frame]
   proof comparison.changes_are_differences(found, frame, @sheet)
   pixels = found.changes.map(point => found.frame_pixel(point, frame))
-  if @skip_on_either_side(finding, pixels, found.recoloring) is some(skip) { return :skipped(skip) }
+  if @skip_on_either_side(finding, pixels, found.recoloring, @sheet.picture) is some(skip) {
+    return :skipped(skip)
+  }
+
   if not found.changes.all(point => @sheet.picture.has(point.x, point.y)) {
     return :skipped(:past_the_edge)
   }
@@ -251,12 +256,13 @@ fn Judge.meets_other_art(self, point: Point, found: Match) -> Bool {
   false
 }
 
-// The pixels are the ones to carry, and the recoloring leads to the side that's being written.
+// The pixels are the ones to carry, and the recoloring leads to the grid that's being copied.
 fn Judge.skip_on_either_side(
   self,
   finding: Finding,
   pixels: [Pixel],
   recoloring: Recoloring,
+  original: Grid,
 ) -> Skip? {
   claim if result is none {
     every other in @matches {
@@ -279,7 +285,11 @@ fn Judge.skip_on_either_side(
     return :shared_pixels
   }
 
-  taken = pixels.filter_map(pixel => pixel).filter(color => recoloring.is_taken(color))
+  // The other side's color may have the number that means transparent here, and would then vanish.
+  taken = pixels.filter_map(pixel => pixel).filter(color => {
+    recoloring.is_taken(color) or recoloring.translate(color) == original.transparent
+  })
+
   :color_taken(try taken.min())
 }
 

@@ -1,8 +1,12 @@
 import ./fixtures { frame_of, sheet_of }
 
 // Returns for each transfer the sketch of its frame's copy, or else why it's skipped.
-fn new_frames(sheet_sketch: Str, frame_sketches: [Str]) -> List<Text> {
-  sheet = sheet_of(sheet_sketch)
+fn new_frames(
+  sheet_sketch: Str,
+  frame_sketches: [Str],
+  sheet_transparent: Color = 0,
+) -> List<Text> {
+  sheet = sheet_of(sheet_sketch, sheet_transparent)
   frames = frame_sketches.map(frame_of)
   to_frames(sheet, frames, Survey(sheet, frames, 25)).map(transfer => match transfer.verdict {
     :carried(edits) => sketch_of(frames[transfer.finding.frame].picture.edited_text(edits))
@@ -27,6 +31,18 @@ test "a color is taken only if an unchanged pixel uses it, and the lowest is nam
 
   // The frame's 9 is only in the pixel that's replaced, so it's free for the sheet's 9.
   expect new_frames("11219/23312/11134", ["11211/23312/19134"]) == ["11219/23312/11134"]
+}
+
+test "a color is taken if its number means transparent in the frame" {
+  frame = each("1121/2331/1134", "1121/2331/1.34")
+  expect new_frames("5565/6775/5078", [frame], sheet_transparent: 9) == ["color_taken(0)"]
+
+  // The sheet's 1 is taken too, but it's higher.
+  expect new_frames("55655/67756/51078", ["11211/23312/11134"], sheet_transparent: 9)
+    == ["color_taken(0)"]
+
+  // Here the unchanged pixels translate it.
+  expect new_frames("5565/6005/5008", [frame], sheet_transparent: 9) == ["1121/2331/1334"]
 }
 
 test "a pixel past the sheet's edge becomes transparent" {
@@ -69,8 +85,12 @@ test "a hint for a frame that isn't found blocks nothing, and isn't carried" {
 }
 
 // Returns each transfer's x and its skip or "carried", and then the sketch of the sheet's copy.
-fn new_sheet(sheet_sketch: Str, frame_sketches: [Str]) -> (Text, Text) {
-  sheet = sheet_of(sheet_sketch)
+fn new_sheet(
+  sheet_sketch: Str,
+  frame_sketches: [Str],
+  sheet_transparent: Color = 0,
+) -> (Text, Text) {
+  sheet = sheet_of(sheet_sketch, sheet_transparent)
   frames = frame_sketches.map(frame_of)
   transfers = to_sheet(sheet, frames, Survey(sheet, frames, 25))
   verdicts = transfers.map(transfer => match transfer.verdict {
@@ -84,6 +104,22 @@ fn new_sheet(sheet_sketch: Str, frame_sketches: [Str]) -> (Text, Text) {
 test "a sprite gets the touch-ups in its own flip and colors" {
   expect new_sheet(".87.55/.57776/.56555", ["...../11121/23331/93.34"])
     == ("1 carried", ".87.79/.57776/.56555")
+}
+
+test "a color is taken if its number means transparent in the sheet" {
+  sheet = each("5565/6775/5578", "5565/6775/5978")
+  expect new_sheet(sheet, ["1121/2331/1934"], sheet_transparent: 9) == ("0 color_taken(9)", sheet)
+
+  // Here the unchanged pixels translate it.
+  expect new_sheet(sheet, ["1121/2991/1994"], sheet_transparent: 9)
+    == ("0 carried", "5565/6775/5778")
+}
+
+test "a color may be written with the number that's transparent only on the other side" {
+  expect new_sheet("5565/6005/5508", ["1121/2331/1334"], sheet_transparent: 9)
+    == ("0 carried", "5565/6005/5008")
+  expect new_frames("5565/6775/5778", ["1121/2991/1194"], sheet_transparent: 9)
+    == ["1121/2991/1994"]
 }
 
 test "a variant is carried only if it has just the near match's changes" {

@@ -14,8 +14,8 @@ pub type Edits = Map<Point, Pixel>
 pub type Grid {
   pub readonly width: Size,
   rows: List<List<Pixel>>,
-  text: Text,          // what it was read from
-  transparent: Color,  // the number that means transparent there
+  text: Text,                       // what it was read from
+  pub readonly transparent: Color,  // the number that means transparent there
 }
   claim every row in @rows { row.size == @width }
 
