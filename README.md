@@ -44,12 +44,15 @@ outside, and has no pixel under the frame's own, is a *neighbor*: it's no change
 
 ## Usage
 
-    spritematch [--tolerance PERCENT] [--transparent NUMBER]
+    spritematch [--tolerance PERCENT] [--transparent NUMBER] [--sheet-transparent NUMBER]
                 [--new-frames FOLDER | --new-sheet FILE] SHEET FRAME...
 
 - `--tolerance` is the share of a frame's visible pixels that a near match may differ in, rounded
   down. It's 25 by default, and 0 finds only exact matches.
 - `--transparent` is the palette number that means transparent. It's 0 by default.
+- `--sheet-transparent` gives the sheet its own, and `--transparent` is then only for the frames. Each
+  file has just one such number: with `--sheet-transparent 255`, 0 is a color in the sheet, and 255 is a
+  color in a frame.
 - `--new-frames` makes FOLDER, with a copy of each carried frame under its path as given. The copy gets
   the sheet's touch-ups, in the frame's own orientation, margins and colors.
 - `--new-sheet` writes a copy of the sheet that gets the frames' touch-ups, in each sprite's own flip
@@ -109,8 +112,9 @@ changed pixels are at the same frame positions as the near match's. Now the two 
     ../spritematch new.txt hero.txt gem.txt
 
 A changed pixel takes the other side's pixel. Its color is translated as the match's unchanged pixels
-translate it, and keeps its number if none of them has it. The rest of a copy is its original byte for
-byte. A match is carried whole, or else skipped for the first of these reasons:
+translate it, and keeps its number if none of them has it. An erased pixel is `.` if the original has
+one, and otherwise its own side's transparent number. The rest of a copy is its original byte for byte.
+A match is carried whole, or else skipped for the first of these reasons:
 
 1. `may be a coincidence`: it has that warning.
 2. `shared pixels`: a changed pixel is in another match's box, and isn't a pixel of that match's

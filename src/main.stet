@@ -15,12 +15,13 @@ import ./survey { Percent, Survey }
 // Exits with 0 if the two sides agree, 1 if they differ or a frame is unconfirmed, and 2 if there's
 // an error.
 data Options {
-  sheet: cli.File,          // the finished sheet, as a text grid of palette numbers
-  frames: FrameFiles,       // the source frames, one in each file
-  tolerance: Percent = 25,  // how much of a frame a near match may differ in
-  transparent: Color = 0,   // the palette number that means transparent
-  new_frames: cli.File?,    // make this folder of frame copies, with the sheet's touch-ups
-  new_sheet: cli.File?,     // write this copy of the sheet, with the frames' touch-ups
+  sheet: cli.File,            // the finished sheet, as a text grid of palette numbers
+  frames: FrameFiles,         // the source frames, one in each file
+  tolerance: Percent = 25,    // how much of a frame a near match may differ in
+  transparent: Color = 0,     // the palette number that means transparent
+  sheet_transparent: Color?,  // the same for the sheet, so --transparent is only for the frames
+  new_frames: cli.File?,      // make this folder of frame copies, with the sheet's touch-ups
+  new_sheet: cli.File?,       // write this copy of the sheet, with the frames' touch-ups
 } where new_frames is none or new_sheet is none, "--new-frames and --new-sheet can't both be given"
 
 type FrameFiles = List<cli.File> where it.size > 0
@@ -30,6 +31,7 @@ Options is cli.Cli {
   frames as "FRAME",
   tolerance as "--tolerance PERCENT",
   transparent as "--transparent NUMBER",
+  sheet_transparent as "--sheet-transparent NUMBER",
   new_frames as "--new-frames FOLDER",
   new_sheet as "--new-sheet FILE"
 }
@@ -121,7 +123,7 @@ fn frame_copies(files: [cli.File], frames: [Frame], transfers: [Transfer]) -> Li
 
 fn run(options: Options) -> u8 {
   check_destination(options)
-  sheet = Sheet(read_grid(options.sheet, options.transparent))
+  sheet = Sheet(read_grid(options.sheet, options.sheet_transparent else options.transparent))
   frames = options.frames.map(file => read_frame(file, options))
   survey = Survey(sheet, frames, options.tolerance)
   carried = write_copies(options, sheet, frames, survey) catch io.Error(e) {
