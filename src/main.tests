@@ -874,14 +874,44 @@ test "of two runs that write to the same place, one is refused and spoils nothin
   })
 }
 
-fn check_carrying(scene: model.Scene, tolerance: Percent, to_sheet: Bool) {
+fn picture_text(picture: model.Picture, transparent: Int) -> Text {
+  grid_text(model.sketch(picture)).replace("0", "{transparent}")
+}
+
+// 0, or the number of a color that random pictures have.
+type Number = Int where 0 <= it <= 4
+
+// The number that means transparent on each side.
+data Transparency { sheet: Number = 0, frames: Number = 0 }
+
+fn Transparency.options(self) -> Text {
+  (if @frames == 0 { "" } else { " --transparent {@frames}" })
+    + if @sheet == @frames { "" } else { " --sheet-transparent {@sheet}" }
+}
+
+// Writes the files, and returns the arguments that compare them.
+fn write_scene(scene: model.Scene, numbers: Transparency) -> Text {
   names = frame_names[..scene.frames.size]
-  write_sketch("sheet", model.sketch(scene.sheet))
-  for at, name in names { write_sketch(name, model.sketch(scene.frames[at])) }
+  write_file("sheet", picture_text(scene.sheet, numbers.sheet))
+  for at, name in names {
+    write_file(name, picture_text(scene.frames[at], numbers.frames))
+  }
+
+  "sheet {names.join(" ")}{numbers.options()}"
+}
+
+fn check_carrying(
+  scene: model.Scene,
+  tolerance: Percent,
+  to_sheet: Bool,
+  numbers: Transparency = Transparency {},
+) {
+  names = frame_names[..scene.frames.size]
+  command = "{write_scene(scene, numbers)} --tolerance {tolerance}"
   before = all_files()
-  command = "sheet {names.join(" ")} --tolerance {tolerance}"
+  transparent = if to_sheet { numbers.sheet } else { numbers.frames }
   plain = run_command(command)
-  expected = plain_carry.carry(report_reader.read(plain.stdout), scene, to_sheet)
+  expected = plain_carry.carry(report_reader.read(plain.stdout), scene, to_sheet, transparent)
   carried = expected.carried
   total = "Wrote new: {carried.size} carried, {expected.lines.size - carried.size} skipped."
   expect run_command(command + if to_sheet { " --new-sheet new" } else { " --new-frames new" })
@@ -897,11 +927,11 @@ fn check_carrying(scene: model.Scene, tolerance: Percent, to_sheet: Bool) {
   }
 
   expect files_since(before)
-    == copies.map(((path, picture)) => (path, grid_text(model.sketch(picture))))
+    == copies.map(((path, picture)) => (path, picture_text(picture, transparent)))
   expect carried.all(place => plain_carry.agree(place, scene, expected.scene))
   if not to_sheet {
     for (path, _) in copies {
-      expect run_command("sheet {path}").stdout.contains("{path}: exact match")
+      expect run_command("sheet {path}{numbers.options()}").stdout.contains("{path}: exact match")
     }
   }
 }
@@ -917,6 +947,20 @@ test "what's carried is what a plain model carries, and then agrees" (
 
 test "so it is where a sprite has variants" (seed: u64, to_sheet: Bool) with scenarios {
   with_tool(() => check_carrying(model.random_variants(seed), 25, to_sheet))
+}
+
+test "so it is where one side's transparent number is a color on the other" (
+  seed: u64,
+  to_sheet: Bool,
+  numbers: Transparency,
+) with scenarios {
+  drawn = model.random_variants(seed)
+  scene = model.Scene {
+    sheet: model.with_number_freed(drawn.sheet, numbers.sheet),
+    frames: drawn.frames.map(frame => model.with_number_freed(frame, numbers.frames)),
+  }
+
+  with_tool(() => check_carrying(scene, 25, to_sheet, numbers))
 }
 
 test "--sheet-transparent gives the sheet its own number, beside the dot" with scenarios {
@@ -1132,5 +1176,24 @@ test "the help describes --sheet-transparent" with scenarios {
   with_tool(() => {
     expect run_command("--help").stdout
       .contains("--sheet-transparent NUMBER  the same for the sheet")
+  })
+}
+
+test "renumbering the sheet's transparent pixels changes neither the report nor the exit code" (
+  seed: u64,
+  kind: model.Kind,
+  tolerance: Percent,
+  number: Color,
+) with scenarios {
+  drawn = kind.random(seed)
+
+  // A low number is one that the frames may use as a color.
+  unused = each(Int(number % 5), max(Int(number), 5))
+  scene = model.Scene { ..drawn, sheet: model.with_number_freed(drawn.sheet, unused) }
+  with_tool(() => {
+    command = "{write_scene(scene, Transparency {})} --tolerance {tolerance}"
+    before = run_command(command)
+    write_file("sheet", picture_text(scene.sheet, unused))
+    expect before.stderr == "" and run_command("{command} --sheet-transparent {unused}") == before
   })
 }

@@ -142,6 +142,16 @@ pub fn clusters(points: [(Int, Int)]) -> List<List<(Int, Int)>> {
 
 pub data Scene { sheet: Picture, frames: List<Picture> }
 
+// Gives a color a number that no random picture has, so that a file can use its old one for
+// transparency.
+pub fn with_number_freed(picture: Picture, number: Int) -> Picture {
+  picture.map(row => row.map(color => if color != 0 and color == number {
+    color_count + 1
+  } else {
+    color
+  }))
+}
+
 pub type Kind = small | large | packed
 
 pub fn Kind.random(self, seed: u64) -> Scene {

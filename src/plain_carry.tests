@@ -6,7 +6,8 @@ import ./report_reader { Change, Place, Report, frame_names }
 // `scene` has the pictures once the copies are adopted, and `lines` are those before the total.
 pub data Expected { scene: Scene, lines: List<Text> = [], carried: List<Place> = [] }
 
-pub fn carry(report: Report, scene: Scene, to_sheet: Bool) -> Expected {
+// `transparent` is the number that means transparent in the files that are copied.
+pub fn carry(report: Report, scene: Scene, to_sheet: Bool, transparent: Int) -> Expected {
   near = report.entries.filter(entry => entry.verdict is :near).map(entry => entry.places[0])
   exact = report.entries.filter(entry => entry.verdict is :exact).flat_map(entry => entry.places)
   variants = report.lookalikes.filter(lookalike => {
@@ -16,10 +17,11 @@ pub fn carry(report: Report, scene: Scene, to_sheet: Bool) -> Expected {
       )
   })
 
+  all = exact + near + report.lookalikes
   var expected = Expected { scene }
   for place in near + variants {
     subject = "{frame_names[place.frame]} at {place.area.x},{place.area.y}"
-    if reason_to_skip(place, exact + near + report.lookalikes, scene, to_sheet) is some(reason) {
+    if reason_to_skip(place, all, scene, to_sheet, transparent) is some(reason) {
       expected.lines.push("Skipped {subject}: {reason}")
       continue
     }
@@ -41,7 +43,13 @@ pub fn carry(report: Report, scene: Scene, to_sheet: Bool) -> Expected {
   expected
 }
 
-fn reason_to_skip(place: Place, all: [Place], scene: Scene, to_sheet: Bool) -> Text? {
+fn reason_to_skip(
+  place: Place,
+  all: [Place],
+  scene: Scene,
+  to_sheet: Bool,
+  transparent: Int,
+) -> Text? {
   if place.is_doubtful { return "may be a coincidence" }
   for other in all {
     is_twin = (other.area, other.flip) == (place.area, place.flip)
@@ -52,9 +60,11 @@ fn reason_to_skip(place: Place, all: [Place], scene: Scene, to_sheet: Bool) -> T
   }
 
   colors = translation(place, scene, to_sheet)
-  kept =
-    changes(place).map(change => brought(change, to_sheet)).filter(color => not colors.has(color))
-  if kept.sorted().first_where(color => colors.values().has(color)) is some(color) {
+  kept = changes(place)
+    .map(change => brought(change, to_sheet))
+    .filter(color => color != 0 and not colors.has(color))
+  in_use = colors.values() + [transparent]
+  if kept.sorted().first_where(color => in_use.has(color)) is some(color) {
     return "color {color} is taken"
   }
 
