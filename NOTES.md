@@ -110,7 +110,8 @@
 - A copy is its original byte for byte, except for the carried pixels. Transparency is written as `.` if
   the original has a pixel that's written so, and otherwise as its own side's transparent number.
 - A copy keeps its separators even if it's one pixel wide, has no commas and gains a number of four or more
-  digits. It's then refused as input until a row is ended with a comma.
+  digits. It's then refused as input until a row is ended with a comma, unless that's the number that
+  `--sheet-transparent` names for it.
 - A run is refused, with nothing printed or left behind, if both options are given, if anything is already
   at FOLDER or FILE, or if writing fails.
 - With `--new-frames`, every frame's path must be relative, have no `..` part and differ from the others,

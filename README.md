@@ -70,7 +70,8 @@ separated by spaces, tabs or commas. A `.` is always transparent, and `#` starts
 end in LF, CR LF or CR. Two layouts that would be misread are refused:
 
 - A file in which every row is a single pixel with no comma, if any has four or more digits, as `0110`
-  does. A picture that really is one pixel wide can end its rows with commas.
+  does. A picture that really is one pixel wide can end its rows with commas. In the sheet, the number
+  that `--sheet-transparent` names doesn't count.
 - A cell that's empty or has only spaces: between commas, between two tabs, or before a tab that starts
   the row. Tabs at a row's end are ignored.
 
@@ -134,7 +135,8 @@ Carrying has two limits:
   Two carried sprites may each gain a pixel and so meet, or one may lose the pixel that led out of the
   other's box. Where their boxes overlap, the next run shows the former neighbor as a touch-up.
 - A copy keeps its separators. If it's one pixel wide, has no commas and gains a number of four or more
-  digits, it's refused as input until you end a row with a comma.
+  digits, it's refused as input until you end a row with a comma. A sheet's `--sheet-transparent` number
+  doesn't count.
 
 ## What's proved and what's tested
 

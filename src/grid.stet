@@ -85,9 +85,10 @@ pub fn ParseError.message(self) -> Text {
 }
 
 // Reads one row from each line. A dot and the number `transparent` both mean a transparent pixel.
-pub fn parse(text: Str, transparent: Color) -> Grid {
+// A `known_number` is one that the user says is in this file, so it's one pixel however long it is.
+pub fn parse(text: Str, transparent: Color, known_number: Color? = none) -> Grid {
   lines = split_lines(text)
-  if is_unseparated(lines) { fail ParseError.unseparated }
+  if is_unseparated(lines, known_number) { fail ParseError.unseparated }
 
   var rows = List<List<Pixel>>(), width = 0, has_ended = false
   for index, line in lines {
@@ -113,10 +114,11 @@ fn split_lines(text: Str) -> List<Str> {
 }
 
 // Each row would be read as one pixel, but one is so long that it's more likely a row of digits.
-fn is_unseparated(lines: [Str]) -> Bool {
+fn is_unseparated(lines: [Str], known_number: Color?) -> Bool {
+  known_row = known_number.map(number => "{number}")
   rows = lines.map(line => line.cut('#').0.trim()).filter(row => not row.is_blank())
   rows.all(row => row == "." or row.bytes.all(byte => byte.is_digit()))
-    and rows.any(row => row.size >= min_unseparated_digits)
+    and rows.any(row => row.size >= min_unseparated_digits and known_row != row)
 }
 
 fn parse_row(line: Str, transparent: Color, line_number: Int) -> List<Pixel> {

@@ -48,6 +48,11 @@ test "a picture may be one pixel wide if its numbers are short, or a row has a c
   expect parse(each("999\n.", "1000,\n2000,", "1000\n2,"), 0).width == 1
 }
 
+test "a known number isn't taken for a row of digits, but any other spelling or number is" {
+  expect parse("1\n1000  # gap\n.", 1000, known_number: 1000).width == 1
+  expect parse(each("1000\n1001", "1000\n01000"), 1000, known_number: 1000) fails :unseparated
+}
+
 test "a tab at the start of a row, or two between pixels, is an empty cell" {
   (row, position) = each(("\t1", 1), (" \t1", 1), ("1\t\t2", 2), ("1 2,\t\t3", 3), ("1\t\t,2", 2))
   expect parse(row, 0) fails :bad_pixel(1, reported) and reported == position

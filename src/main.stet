@@ -40,11 +40,16 @@ type Failure { message: Text }
 
 fn display_name(file: cli.File) -> Text { printf.replace_control_chars(file.text()) }
 
-fn read_grid(file: cli.File, transparent: Color) -> Grid {
+fn read_grid(file: cli.File, transparent: Color, known_number: Color? = none) -> Grid {
   text = io.read_text(file.path()) catch e { fail Failure { message: e.unquoted() } }
-  grid.parse(text, transparent) catch e {
+  grid.parse(text, transparent, known_number) catch e {
     fail Failure { message: "{display_name(file)}: {e.message()}" }
   }
+}
+
+fn read_sheet(options: Options) -> Sheet {
+  own_number = options.sheet_transparent
+  Sheet(read_grid(options.sheet, own_number else options.transparent, known_number: own_number))
 }
 
 // A pattern such as *.txt can include the sheet, which would then account for all of its own art.
@@ -123,7 +128,7 @@ fn frame_copies(files: [cli.File], frames: [Frame], transfers: [Transfer]) -> Li
 
 fn run(options: Options) -> u8 {
   check_destination(options)
-  sheet = Sheet(read_grid(options.sheet, options.sheet_transparent else options.transparent))
+  sheet = read_sheet(options)
   frames = options.frames.map(file => read_frame(file, options))
   survey = Survey(sheet, frames, options.tolerance)
   carried = write_copies(options, sheet, frames, survey) catch io.Error(e) {

@@ -1197,3 +1197,19 @@ test "renumbering the sheet's transparent pixels changes neither the report nor 
     expect before.stderr == "" and run_command("{command} --sheet-transparent {unused}") == before
   })
 }
+
+test "a sheet that's one pixel wide may have a long number, if it's named as the sheet's own"
+    with scenarios {
+  with_tool(() => {
+    write_file("sheet", "1\n0\n")
+    write_file("spark", "1\n")
+    before = run_command("sheet spark")
+    write_file("sheet", "1\n1000\n")
+    expect before.exit_code == 0 and run_command("sheet spark --sheet-transparent 1000") == before
+
+    why = "pixels must be separated by spaces, tabs or commas. If this picture is one pixel wide, end its rows with commas"
+    expect run_command("sheet spark --transparent 1000") == refusal("sheet: {why}")
+    write_file("spark", "1000\n")
+    expect run_command("sheet spark --sheet-transparent 1000") == refusal("spark: {why}")
+  })
+}
