@@ -168,7 +168,8 @@ that finish.
   another's box, or a plain tile is repeated in other colors.
 - With a carried match's edits, its frame and its sprite agree in every pixel under the match's flip and
   a one-to-one recoloring, apart from the neighbors that it had. In a new sheet, that holds with all of
-  the carried matches' edits made together.
+  the carried matches' edits made together. No carried color gets the number that means transparent in
+  its copy. That each file is read with the right such number is only tested.
 - The edits are at just the changed pixels of carried matches, and a new sheet's are never in an exact
   match. Which matches are carried, why the others are skipped, and which number a new color gets are
   only tested.
@@ -191,7 +192,10 @@ Only tested, on random sheets with frames of up to 18x18:
 - That a touched-up frame is found just the same when parts of it are frames too, and they leave some
   of it over.
 - That a speck which the sheet lacks spoils agreement.
-- What the real command carries, skips and writes, against a plain model of the rules above.
+- What the real command carries, skips and writes, against a plain model of the rules above. That
+  includes sheets whose transparent number is a color in the frames, and the reverse.
+- That giving the sheet's transparent pixels an unused number, and naming it with `--sheet-transparent`,
+  changes neither the report nor the exit code.
 
 Reading the files is tested with examples, round trips and damaged input. That a copy's text keeps all
 but the edited pixels is tested on generated layouts. Writing is tested with a failure at each step,

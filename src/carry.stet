@@ -195,6 +195,7 @@ fn Judge.to_frame(self, finding: Finding) -> Verdict {
       edits.has(origin) == any done in found.changes[..at] { found.lays(frame, origin, done) }
     }
 
+    invariant stay_visible(edits, frame.picture)
     invariant every origin, pixel in edits {
       every other: Point {
         if found.lays(frame, origin, other) {
@@ -230,6 +231,7 @@ fn Judge.to_sprite(self, finding: Finding) -> Verdict {
   var edits = Edits()
   for at, point in found.changes {
     invariant every other: Point { edits.has(other) == found.changes[..at].has(other) }
+    invariant stay_visible(edits, @sheet.picture)
     invariant every other, pixel in edits {
       every origin: Point {
         if found.lays(frame, origin, other) {
@@ -275,6 +277,7 @@ fn Judge.skip_on_either_side(
   claim if result is none {
     every pixel in pixels {
       is_translation(recoloring.translate(pixel), pixel, recoloring)
+        and recoloring.translate(pixel) != original.transparent
     }
   }
 

@@ -43,9 +43,10 @@ pub spec fn Grid.pixel(self, x: Int, y: Int) -> Pixel {
   if 0 <= y < @rows.size and 0 <= x < @rows[y].size { @rows[y][x] } else { none }
 }
 
-// The pixel once the edits are made.
+// The pixel once the edits are made. A color that's written as the transparent number is lost.
 pub spec fn Grid.edited(self, edits: Edits, point: Point) -> Pixel {
-  if edits.get(point) is some(pixel) { pixel } else { @pixel(point.x, point.y) }
+  pixel = edits.get(point) else return @pixel(point.x, point.y)
+  if pixel == @transparent { none } else { pixel }
 }
 
 // Each of these is 1 or 0, so that they can be added up.

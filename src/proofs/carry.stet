@@ -10,6 +10,13 @@ spec fn is_translation(pixel: Pixel, from: Pixel, recoloring: Recoloring) -> Boo
   }
 }
 
+// No color is written as the number that means transparent in this grid.
+spec fn stay_visible(edits: Edits, original: Grid) -> Bool {
+  every point: Point {
+    not (edits.get(point) is some(some(color)) and color == original.transparent)
+  }
+}
+
 spec fn redraws_frame(
   edits: Edits,
   found: Match,
@@ -63,6 +70,7 @@ spec fn Judge.is_sound(self, finding: Finding, verdict: Verdict) -> Bool {
   :carried(edits) = verdict else return true
   frame = @frames.get(finding.frame) else return false
   redraws_sprite(edits, finding.found, frame, @sheet)
+    and stay_visible(edits, @sheet.picture)
     and (every point: Point { edits.has(point) == finding.found.changes.has(point) })
     and every other in @matches {
       @is_twin(finding, other)
