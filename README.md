@@ -200,4 +200,4 @@ Only tested, on random sheets with frames of up to 18x18:
 Reading the files is tested with examples, round trips and damaged input. That a copy's text keeps all
 but the edited pixels is tested on generated layouts. Writing is tested with a failure at each step,
 and with two runs at once. Scripts run the built program on sheets of up to 512x512, with and without
-copies, and on 480 tightly packed sprites.
+copies and `--sheet-transparent`, and on 480 tightly packed sprites.

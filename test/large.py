@@ -88,9 +88,13 @@ def check(kind, size, columns):
     assert "Sheet regions with no source:" in run.stdout
     check_carrying(expected, run.stdout)
 
+    save("sheet", [[color or 255 for color in row] for row in sheet])
+    check_carrying(expected, run.stdout, "--sheet-transparent", "255")
 
-def check_carrying(expected, report):
+
+def check_carrying(expected, report, *options):
     """Either option carries every touch-up, and leaves no near match."""
+    command = [os.environ["PROGRAM"], *options]
     names, near = list(expected), [name for name in expected if expected[name].startswith("near")]
     shutil.rmtree("copies", ignore_errors=True)
     os.mkdir("copies")
@@ -100,11 +104,11 @@ def check_carrying(expected, report):
         ("--new-sheet", "copies/sheet", ["copies/sheet", *names]),
     ]:
         start = time.monotonic()
-        run = subprocess.run([os.environ["PROGRAM"], option, path, "sheet", *names], capture_output=True, text=True)
-        print(f"  with {option}: {time.monotonic() - start:.1f} s")
+        run = subprocess.run([*command, option, path, "sheet", *names], capture_output=True, text=True)
+        print(f"  with {' '.join([*options, option])}: {time.monotonic() - start:.1f} s")
         assert run.returncode == 1 and run.stdout.startswith(report), run.stderr
         assert run.stdout.endswith(f"Wrote {path}: {len(near)} carried, 0 skipped.\n"), run.stdout[len(report) :]
-        run = subprocess.run([os.environ["PROGRAM"], *files], capture_output=True, text=True)
+        run = subprocess.run([*command, *files], capture_output=True, text=True)
         assert " 0 near, " in run.stdout, run.stderr or run.stdout[-100:]
 
 
