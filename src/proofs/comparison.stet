@@ -126,6 +126,7 @@ proof fn bare_copy_adds_no_detail(frame: Frame, sheet: Sheet, placement: Placeme
     copy_keeps_pair(frame, sheet, placement, x, y, x, y - 1)
   }
 
+  // So no more of the side-by-side pairs differ in the sheet than in the frame.
   smaller_total(
     left + 1,
     top,
