@@ -140,20 +140,21 @@ Carrying has two limits:
 
 ## What's proved and what's tested
 
-Proved, for every sheet, set of frames and tolerance. The proofs start from the grids that were read,
-and stop at the findings and edits that the report and the copies are written from. They're about runs
-that finish.
+These rules are proved for every sheet, set of frames and tolerance, in any run that finishes. Reading
+the files, giving each its transparent number, and turning the results into the report, the exit code
+and the copies' text are only tested.
 
 - A frame is called exact just when it's somewhere in the sheet under a flip and a one-to-one
   recoloring, with nothing but neighbors in the rest of its box, whatever the other frames are. None of
-  the search's shortcuts can hide it.
+  the search's shortcuts can hide it. That place needn't be a sprite of its own: it may be inside
+  another sprite, or across two tiles.
 - So a frame is exact if the sheet has an unedited sprite of it that touches no other art, and has no
   piece of other art wholly inside its box. That each such sprite is listed is only tested.
 - The sheet's pieces are just its sets of pixels that are joined by sides or corners.
 - A frame that's called exact has at least one place, and no changes in any of them. There, every
   visible pixel of the frame lands on its mapped color in the sheet, under the match's flip.
 - Each frame that has an exact match is placed before near ones are looked for, and then loses no place
-  or pixel. Which of its exact places it gets, and which further copies, is only tested.
+  or pixel. If it's in the sheet several times, which of those places are listed is only tested.
 - A color mapping never involves transparency, and never turns two colors into one.
 - A match's changed pixels are just those in its box that differ under its flip and color mapping,
   apart from its neighbors'. Transparent on one side and colored on the other always differs.
@@ -161,18 +162,21 @@ that finish.
 - Every visible pixel of the sheet is in a match or in art that resembles a frame, or else in a region,
   and never in both. A neighbor isn't in the match whose box it reaches into. A region's box has all of
   its pixels, and its count is right.
-- The two sides are said to agree only if every frame that isn't blank has an exact match, exact matches
-  cover all of the sheet's art, and no frame's only place is marked both "may be a coincidence" and
-  "shares pixels with". Which places get those marks, the list of unconfirmed frames and the exit code
-  are only tested. An unedited sheet can still be said to differ, as when a sprite lies wholly inside
-  another's box, or a plain tile is repeated in other colors.
-- With a carried match's edits, its frame and its sprite agree in every pixel under the match's flip and
-  a one-to-one recoloring, apart from the neighbors that it had. In a new sheet, that holds with all of
-  the carried matches' edits made together. No carried color gets the number that means transparent in
-  its copy. That each file is read with the right such number is only tested.
-- The edits are at just the changed pixels of carried matches, and a new sheet's are never in an exact
-  match. Which matches are carried, why the others are skipped, and which number a new color gets are
+- The two sides are said to agree only if every frame that isn't blank has an exact match, and exact
+  matches cover all of the sheet's art. The reverse doesn't hold. An unedited sheet can be said to differ,
+  as when a sprite lies wholly inside another's box, a plain tile is repeated in other colors, or a tile
+  also fits across two others (see REVIEWS.md).
+- They're never said to agree while a frame's only place is marked both "may be a coincidence" and
+  "shares pixels with". Which places get those marks, and which frames are named as unconfirmed, is
   only tested.
+- Once a match is carried, its frame and its sprite agree in every pixel of the match's box, neighbors
+  aside, under its flip and a one-to-one recoloring. In a new sheet, that holds for all of the carried
+  matches at once. Art just outside the box isn't carried, so the two can still differ there.
+- No carried color gets the number that means transparent in its copy.
+- Carrying edits just the changed pixels of carried matches, and never a pixel of an exact match in a
+  new sheet. That match can still stop being exact if its neighbor changes, as the limits above say.
+  Which matches are carried, why the others are skipped, and which number a new color gets are only
+  tested.
 - The program writes to or removes only a file or a folder that it has just made, by a library call that
   fails if the name is taken. package.stet lets it write nowhere but at FOLDER and FILE.
 
@@ -187,7 +191,9 @@ Only tested, on random sheets with frames of up to 18x18:
 - Which frame gets which place, and what each region touches, against a plain model of the rules in
   NOTES.md. That includes that no near match is listed on an exact match's sprite.
 - That an unedited tile set has one match in each cell, if its grid starts at 0,0 and each plain tile
-  keeps its colors, and that exact copies which share an outline aren't taken for near matches.
+  keeps its colors. Only opaque tiles of one size are tried, and it can fail when some tiles have
+  transparent pixels (see REVIEWS.md).
+- That exact copies which share an outline aren't taken for near matches.
 - That tightly packed sprites each get an exact match in their own box.
 - That a touched-up frame is found just the same when parts of it are frames too, and they leave some
   of it over.
