@@ -2,13 +2,7 @@
 
 ## Open questions about the spec
 
-- **What if a carried color would keep a number that means transparent in the copy,** as the sheet's color
-  0 would in a frame? It would vanish and break rule 8, so we skip the match as `color 0 is taken`. We could
-  instead give it an unused number. So the sheet's number can change what `--new-sheet` carries, and rule 10
-  is about the report, not the lines that follow it.
-- **Is a sheet that's one pixel wide and has no commas refused for a transparent number of four or more
-  digits?** Rule 10 says no, so the number that `--sheet-transparent` names doesn't count there, even in a
-  copy. Any other long number does, including one that only `--transparent` names.
+None.
 
 ## Rules that must always hold
 
@@ -88,6 +82,8 @@
 - Counts are printed with no separator, as in "1024 pixels".
 - Uneven rows, an empty file, or a blank line between rows are errors, and nothing is reported.
 - A cell of only spaces between two tabs is empty, and is refused. Tabs at a row's end are ignored.
+- A sheet that's one pixel wide and has no commas isn't refused for the long number that
+  `--sheet-transparent` names. It is for any other, including one that only `--transparent` names.
 - The sheet's own file is refused as a frame by any path or link, but a copy of it isn't.
 
 ### Carrying touch-ups
@@ -103,7 +99,9 @@
   other art`. All art that resembles a frame counts as a match there, and a hint under "not found" doesn't.
 - So a new sheet may change which pieces are neighbors, and rule 8 means the neighbors that the report had.
 - A color is taken if it would keep its number, and on the side that's written, the match's unchanged pixels
-  use that number or it means transparent. The lowest such color is named.
+  use that number or it means transparent. The lowest such color is named. It's never given an unused number.
+- So the sheet's transparent number can change what `--new-sheet` carries. Rule 10 is about the report, and
+  not the lines that follow it.
 - Frames with identical grids, at the same place and flip, don't block each other. Grids are identical if
   they have the same pixels, margins included, however their files are laid out.
 - A match's own art is all that's in its box, apart from neighbors. Anything else is "other art".
