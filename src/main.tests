@@ -913,7 +913,8 @@ fn check_carrying(
   before = all_files()
   transparent = if to_sheet { numbers.sheet } else { numbers.frames }
   plain = run_command(command)
-  expected = plain_carry.carry(report_reader.read(plain.stdout), scene, to_sheet, transparent)
+  expected =
+    plain_carry.carry(report_reader.read(plain.stdout), scene, tolerance, to_sheet, transparent)
   carried = expected.carried
   total = "Wrote new: {carried.size} carried, {expected.lines.size - carried.size} skipped."
   expect run_command(command + if to_sheet { " --new-sheet new" } else { " --new-frames new" })
@@ -949,6 +950,14 @@ test "what's carried is what a plain model carries, and then agrees" (
 
 test "so it is where a sprite has variants" (seed: u64, to_sheet: Bool) with scenarios {
   with_tool(() => check_carrying(model.random_variants(seed), 25, to_sheet))
+}
+
+test "so it is where tiles are alike, and a match may have a rival" (
+  seed: u64,
+  share: u8,
+  to_sheet: Bool,
+) with scenarios {
+  with_tool(() => check_carrying(model.random_similar_tiles(seed), 10 + share % 30, to_sheet))
 }
 
 test "so it is where one side's transparent number is a color on the other" (

@@ -307,6 +307,30 @@ pub fn random_level(seed: u64, side: Int) -> Scene {
   Scene { sheet: tiled(cells, columns, side), frames }
 }
 
+// A row of tiles with one repeating texture, so that each nearly fits across its neighbors. One is
+// bare, and the others have a mark. The sheet has touch-ups, and may repeat a tile or lack its
+// frame.
+pub fn random_similar_tiles(seed: u64) -> Scene {
+  var rng = random.new(seed)
+  (side, period) = (6, 1 + rng.below(3))
+  texture: Picture = List.filled_by(side, y => {
+    unit = List.filled_by(period, _ => 1 + if rng.below(3) == 0 { rng.below(3) } else { y % 3 })
+    List.filled_by(side, x => unit[x % period])
+  })
+
+  var frames = [texture] + List.filled_by(1 + rng.below(3), _ => decorated(texture, edit rng))
+  var cells = frames + List.filled_by(rng.below(2), _ => frames[rng.below(frames.size)])
+  for edit cell in cells {
+    for _ in 0..rng.below(4) { touch_up(edit cell, edit rng) }
+    if rng.below(4) == 0 { cell = cell.map(row => row.reversed()) }
+  }
+
+  rng.shuffle(edit cells)
+  rng.shuffle(edit frames)
+  if rng.below(3) == 0 { _ = frames.pop() }
+  Scene { sheet: tiled(cells, cells.size, side), frames }
+}
+
 fn tiled(cells: [Picture], columns: Int, side: Int) -> Picture {
   List.filled_by(cells.size / columns * side, y => {
     List.filled_by(columns * side, x => cells[y / side * columns + x / side][y % side][x % side])

@@ -1,13 +1,20 @@
-// A slow model of the rules for carrying, which starts from a report that was read back. It calls
-// none of the program's code.
+// A slow model of the rules for carrying, which starts from a report that was read back. Only the
+// search for a rival calls any of the program's code.
 import ./model { Picture, Scene }
+import ./plain_rivals
 import ./report_reader { Change, Place, Report, frame_names }
 
 // `scene` has the pictures once the copies are adopted, and `lines` are those before the total.
 pub data Expected { scene: Scene, lines: List<Text> = [], carried: List<Place> = [] }
 
 // `transparent` is the number that means transparent in the files that are copied.
-pub fn carry(report: Report, scene: Scene, to_sheet: Bool, transparent: Int) -> Expected {
+pub fn carry(
+  report: Report,
+  scene: Scene,
+  tolerance: Int,
+  to_sheet: Bool,
+  transparent: Int,
+) -> Expected {
   near = report.entries.filter(entry => entry.verdict is :near).map(entry => entry.places[0])
   exact = report.entries.filter(entry => entry.verdict is :exact).flat_map(entry => entry.places)
   variants = report.lookalikes.filter(lookalike => {
@@ -23,6 +30,11 @@ pub fn carry(report: Report, scene: Scene, to_sheet: Bool, transparent: Int) -> 
     subject = "{frame_names[place.frame]} at {place.area.x},{place.area.y}"
     if reason_to_skip(place, all, scene, to_sheet, transparent) is some(reason) {
       expected.lines.push("Skipped {subject}: {reason}")
+      continue
+    }
+
+    if plain_rivals.rival_of(place, all, scene, tolerance) is some((x, y)) {
+      expected.lines.push("Skipped {subject}: may belong at {x},{y}")
       continue
     }
 

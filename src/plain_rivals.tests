@@ -1,0 +1,34 @@
+// Looks for a match's rival by the rule in NOTES.md. It compares every place of the frame in full.
+import ./fixtures { frame_of, sheet_of }
+import ./model { Scene }
+import ./plain_search
+import ./report_reader { Place }
+
+// `all` has the report's matches and its art that resembles a frame.
+pub fn rival_of(place: Place, all: [Place], scene: Scene, tolerance: Int) -> (Int, Int)? {
+  unsourced = unsourced_art(all, scene)
+  if unsourced.is_empty() { return none }
+  picture = scene.frames[place.frame]
+  frame = frame_of(model.sketch(picture))
+  change_count = place.map?.changes.size else 0
+  rivals = plain_search.every_place(frame, sheet_of(model.sketch(scene.sheet))).filter(other => {
+    at = other.placement
+    100 * other.change_count <= tolerance * frame.visible_count
+      and not other.is_doubtful
+      and model.visible_points(model.flips(picture)[Int(at.flip)])
+        .any(((x, y)) => unsourced.has((at.x + x, at.y + y)))
+      and other.change_count < change_count
+  })
+
+  best = try rivals.min_by(other => (other.change_count, other.placement.y, other.placement.x))
+  (best.placement.x, best.placement.y)
+}
+
+fn unsourced_art(all: [Place], scene: Scene) -> Set<(Int, Int)> {
+  held = Set.of(all.flat_map(place => {
+    sprite = model.flips(scene.frames[place.frame])[place.flip]
+    model.art_of(sprite, scene.sheet, place.area.x, place.area.y)
+  }))
+
+  Set.of(model.visible_points(scene.sheet)).difference(held)
+}
