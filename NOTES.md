@@ -24,6 +24,7 @@ None.
 9. A copy differs from its original only at the changed pixels of carried matches.
 10. If I give the sheet's transparent pixels a number that the sheet doesn't use, and name it with
     `--sheet-transparent`, the report and the exit code stay the same.
+11. A match that has a rival is never carried.
 
 ## Other rules
 
@@ -95,13 +96,21 @@ None.
 - A changed pixel takes the other side's pixel. Its color is translated as the match's unchanged pixels
   translate it, and keeps its number if none of them has it.
 - A skip gives the first reason that applies, judged on the files as they were read: `may be a
-  coincidence`, `shared pixels`, `color N is taken`, and for the sheet only, `past the edge` and `touches
-  other art`. All art that resembles a frame counts as a match there, and a hint under "not found" doesn't.
+  coincidence`, `shared pixels`, `color N is taken`, for the sheet only `past the edge` and `touches other
+  art`, and last `may belong at X,Y`. All art that resembles a frame counts as a match there, and a hint
+  under "not found" doesn't.
 - So a new sheet may change which pieces are neighbors, and rule 8 means the neighbors that the report had.
 - A color is taken if it would keep its number, and on the side that's written, the match's unchanged pixels
   use that number or it means transparent. The lowest such color is named. It's never given an unused number.
 - So the sheet's transparent number can change what `--new-sheet` carries. Rule 10 is about the report, and
   not the lines that follow it.
+- A rival of a near match or a variant is another place of its frame, under any flip and recoloring, that:
+  - is within the tolerance, ignoring what other matches hold, and isn't a possible coincidence;
+  - has a pixel of a region with no source under a visible pixel of the frame, which art that resembles a
+    frame isn't; and
+  - has fewer changed pixels.
+- A skip names the rival with the fewest changes, then the topmost, then the leftmost. A rival never changes
+  the report.
 - Frames with identical grids, at the same place and flip, don't block each other. Grids are identical if
   they have the same pixels, margins included, however their files are laid out.
 - A match's own art is all that's in its box, apart from neighbors. Anything else is "other art".

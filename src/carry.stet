@@ -6,10 +6,17 @@ import ./frame { Frame }
 import ./geometry { Point }
 import ./grid { Color, Edits, Grid, Pixel }
 import ./recoloring { Recoloring }
+import ./rivals { Rivals }
 import ./sheet { Sheet }
 import ./survey { Finding, Survey }
 
-pub type Skip = coincidence | shared_pixels | color_taken(Color) | past_the_edge | touches_other_art
+pub type Skip =
+  | coincidence
+  | shared_pixels
+  | color_taken(Color)
+  | past_the_edge
+  | touches_other_art
+  | may_belong_at(Point)
 
 // The edits are to the file that's being copied, which is the match's frame or the sheet.
 pub type Verdict = carried(Edits) | skipped(Skip)
@@ -58,7 +65,7 @@ pub fn to_frames(sheet: Sheet, frames: [Frame], survey: Survey) -> List<Transfer
     }
   }
 
-  judge = Judge { sheet, frames, matches: survey.matches() }
+  judge = Judge { sheet, frames, matches: survey.matches(), rivals: Rivals(sheet, frames, survey) }
   survey.near_matches().map(finding => Transfer { finding, verdict: judge.to_frame(finding) })
 }
 
@@ -91,7 +98,7 @@ pub fn to_sheet(sheet: Sheet, frames: [Frame], survey: Survey) -> List<Transfer>
     }
   }
 
-  judge = Judge { sheet, frames, matches: survey.matches() }
+  judge = Judge { sheet, frames, matches: survey.matches(), rivals: Rivals(sheet, frames, survey) }
   variants = survey.lookalikes.filter(lookalike => is_variant(lookalike, frames, survey))
   findings = survey.near_matches() + variants
   prove every finding in findings { judge.knows(finding) }
@@ -165,7 +172,7 @@ fn changes_in_frame(found: Match, frame: Frame) -> Set<Point> {
   Set.of(found.changes.map(point => found.origin_of(point, frame)))
 }
 
-type Judge { sheet: read Sheet, frames: [Frame], matches: List<Finding> }
+type Judge { sheet: read Sheet, frames: [Frame], matches: List<Finding>, rivals: Rivals }
 
 fn Judge.to_frame(self, finding: Finding) -> Verdict {
   proved require finding.is_true_of(@frames, @sheet)
@@ -209,7 +216,7 @@ fn Judge.to_frame(self, finding: Finding) -> Verdict {
 
   proof comparison.changes_are_differences(found, frame, @sheet)
   prove redraws_frame(edits, found, frame, @sheet, recoloring)
-  :carried(edits)
+  @unless_rivaled(finding, edits)
 }
 
 fn Judge.to_sprite(self, finding: Finding) -> Verdict {
@@ -245,7 +252,12 @@ fn Judge.to_sprite(self, finding: Finding) -> Verdict {
     edits[point] = found.recoloring.translate(pixels[at])
   }
 
-  :carried(edits)
+  @unless_rivaled(finding, edits)
+}
+
+// This reason to skip comes after all the others.
+fn Judge.unless_rivaled(self, finding: Finding, take edits: Edits) -> Verdict {
+  if @rivals.of(finding) is some(place) { :skipped(:may_belong_at(place)) } else { :carried(edits) }
 }
 
 fn Judge.meets_other_art(self, point: Point, found: Match) -> Bool {

@@ -51,11 +51,12 @@ pub fn render_transfers(destination: Str, frames: [Frame], transfers: [Transfer]
 }
 
 table describe_skip(skip: Skip) -> Text {
-  :coincidence        => "may be a coincidence"
-  :shared_pixels      => "shared pixels"
-  :color_taken(color) => "color {color} is taken"
-  :past_the_edge      => "past the edge"
-  :touches_other_art  => "touches other art"
+  :coincidence          => "may be a coincidence"
+  :shared_pixels        => "shared pixels"
+  :color_taken(color)   => "color {color} is taken"
+  :past_the_edge        => "past the edge"
+  :touches_other_art    => "touches other art"
+  :may_belong_at(rival) => "may belong at {rival.x},{rival.y}"
 }
 
 type Report { sheet: read Grid, frames: [Frame], text: Text = "", has_map: Bool = false }

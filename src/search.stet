@@ -164,6 +164,26 @@ pub fn find_after(
   search.best_doubtful
 }
 
+// Returns the places that aren't doubtful, and whose area has a pixel that the index counts as
+// free. It doesn't matter how many of their other pixels are held.
+pub fn find_on_free_art(
+  frame: Frame,
+  index: SheetIndex,
+  untouched: Coverage,
+  allowance: Size,
+) -> List<Candidate> {
+  var search = Search(frame, index, untouched, allowance, wants_doubtful: false)
+  for y in 1 - frame.box.height..index.height {
+    if index.free_count(Rect { ..frame.box, x: 0, y, width: index.width }) == 0 { continue }
+    for x in 1 - frame.box.width..index.width {
+      area = Rect { ..frame.box, x, y }
+      if index.free_count(area) > 0 { search.try_area(area) }
+    }
+  }
+
+  search.candidates
+}
+
 // Only their positions can rank such candidates apart.
 fn Candidate.is_as_close_as(self, other: Candidate) -> Bool {
   @change_count == other.change_count

@@ -33,6 +33,7 @@ pub data Survey {
   lookalikes: List<Finding>,   // art with no source, near a frame that was found elsewhere
   regions: List<Region>,       // the rest of the art with no source
   unconfirmed: List<FrameId>,  // exact frames that may well be missing from the sheet
+  coverage: Coverage,          // its free pixels are those of the regions
 }
 
 pub spec fn Finding.is_true_of(self, frames: [Frame], sheet: Sheet) -> Bool {
@@ -128,6 +129,7 @@ pub fn Survey.new(sheet: Sheet, frames: [Frame], tolerance: Percent) -> Survey {
     outcomes: board.outcomes,
     lookalikes: board.lookalikes,
     regions: board.coverage.free_regions(),
+    coverage: board.coverage,
   }
 }
 
