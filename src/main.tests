@@ -1326,3 +1326,50 @@ test "a closer place that's all accounted for is no rival" with scenarios {
     expect files_since(before) == [("out/torch.txt", copied)]
   })
 }
+
+test "a tile that slid off the grid isn't carried while its cell has art with no source"
+    with scenarios {
+  with_tool(() => {
+    write_rows("sheet.txt", [
+      "111111111111",
+      "222222229222",
+      "344333333333",
+      "144111111111",
+      "222222222229",
+      "333333333333",
+    ])
+    write_sketch("knot.txt", "111111/222222/344333/144111/222222/333333")
+    write_sketch("plank.txt", "111111/222222/333333/111111/222222/333333")
+    before = all_files()
+    expect run_command("--new-frames out sheet.txt knot.txt plank.txt") == CommandResult {
+      exit_code: 1,
+      stdout: """
+        Sheet sheet.txt is 12x6. Positions are x,y from 0,0 at the top left.
+
+        knot.txt: exact match
+          at 0,0 size 6x6, not flipped, same colors
+        plank.txt: near match
+          at 5,0 size 6x6, not flipped, same colors
+            shares pixels with knot.txt
+            1 changed pixel, in a map whose top left is 6,0:
+              o o o o o
+              o o X o o
+              o o o o o
+              o o o o o
+            X sheet 8,1 is 9, frame 3,1 is 2
+
+        Sheet regions with no source:
+          at 11,0 size 1x6, 6 pixels, touches plank.txt
+
+        In the maps: + only in the sheet, - only in the frame, X another color, o unchanged, . transparent
+        2 frames: 1 exact, 1 near, 0 not found. 1 region with no source.
+
+        Skipped plank.txt at 5,0: may belong at 6,0
+        Wrote out: 0 carried, 1 skipped.
+
+        """,
+    }
+
+    expect has_folder("out") and files_since(before).is_empty()
+  })
+}
