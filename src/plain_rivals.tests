@@ -1,5 +1,7 @@
 // Looks for a match's rival by the rule in NOTES.md. It compares every place of the frame in full.
+import ./comparison { Placement }
 import ./fixtures { frame_of, sheet_of }
+import ./geometry { Flip }
 import ./model { Scene }
 import ./plain_search
 import ./report_reader { Place }
@@ -11,13 +13,17 @@ pub fn rival_of(place: Place, all: [Place], scene: Scene, tolerance: Int) -> (In
   picture = scene.frames[place.frame]
   frame = frame_of(model.sketch(picture))
   change_count = place.map?.changes.size else 0
-  rivals = plain_search.every_place(frame, sheet_of(model.sketch(scene.sheet))).filter(other => {
+  sheet = sheet_of(model.sketch(scene.sheet))
+  own = Placement { x: place.area.x, y: place.area.y, flip: Flip.all[place.flip] }
+  is_adrift =
+    not plain_search.is_on_grid(frame, own) and not plain_search.is_alone(own.area(frame), sheet)
+  rivals = plain_search.every_place(frame, sheet).filter(other => {
     at = other.placement
     100 * other.change_count <= tolerance * frame.visible_count
       and not other.is_doubtful
       and model.visible_points(model.flips(picture)[Int(at.flip)])
         .any(((x, y)) => unsourced.has((at.x + x, at.y + y)))
-      and other.change_count < change_count
+      and (other.change_count < change_count or (is_adrift and plain_search.is_on_grid(frame, at)))
   })
 
   best = try rivals.min_by(other => (other.change_count, other.placement.y, other.placement.x))

@@ -29,20 +29,24 @@ pub fn every_place(frame: Frame, sheet: Sheet) -> List<Candidate> {
   places
 }
 
-// In a grid of flipped frames, the match's corner would be the same pixel of the frame's file.
 pub fn is_off_grid(frame: Frame, sheet: Sheet, found: Match) -> Bool {
-  (width, height) = (frame.picture.width, frame.picture.height())
-  (x, y) = (found.area.x.floor_mod(width), found.area.y.floor_mod(height))
-  in_cell = Point {
-    x: if found.flip.mirrors_x { width - 1 - x } else { x },
-    y: if found.flip.mirrors_y { height - 1 - y } else { y },
-  }
-
-  is_in_cell = frame.visible_count >= 16 and in_cell == frame.source_of(found.flip, 0, 0)
-  not is_in_cell and not is_alone(found.area, sheet)
+  placement = Placement { x: found.area.x, y: found.area.y, flip: found.flip }
+  not is_on_grid(frame, placement) and not is_alone(found.area, sheet)
 }
 
-fn is_alone(area: Rect, sheet: Sheet) -> Bool {
+// In a grid of flipped frames, the match's corner would be the same pixel of the frame's file.
+pub fn is_on_grid(frame: Frame, placement: Placement) -> Bool {
+  (width, height) = (frame.picture.width, frame.picture.height())
+  (x, y) = (placement.x.floor_mod(width), placement.y.floor_mod(height))
+  in_cell = Point {
+    x: if placement.flip.mirrors_x { width - 1 - x } else { x },
+    y: if placement.flip.mirrors_y { height - 1 - y } else { y },
+  }
+
+  frame.visible_count >= 16 and in_cell == frame.source_of(placement.flip, 0, 0)
+}
+
+pub fn is_alone(area: Rect, sheet: Sheet) -> Bool {
   for y in area.y - 1..=area.y + area.height {
     for x in area.x - 1..=area.x + area.width {
       if not area.has(x, y) and sheet.picture.at(x, y) is not none { return false }
