@@ -108,7 +108,8 @@ None.
   - is within the tolerance, ignoring what other matches hold, and isn't a possible coincidence;
   - has a pixel of a region with no source under a visible pixel of the frame, which art that resembles a
     frame isn't; and
-  - has fewer changed pixels.
+  - either has fewer changed pixels, or is on the grid while the match is off the grid and touches other
+    art, as the coincidence warning judges touching.
 - A skip names the rival with the fewest changes, then the topmost, then the leftmost. A rival never changes
   the report.
 - Frames with identical grids, at the same place and flip, don't block each other. Grids are identical if

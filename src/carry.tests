@@ -173,3 +173,45 @@ test "an erased pixel is carried even if that strands a neighbor inside another 
   sheet = "12221./13..../14.67./15.89./12...6/.....6/.78776"
   expect new_sheet(sheet, frames) == ("1 carried", sheet.replace("89", "8."))
 }
+
+const knot = "111111/222222/344333/144111/222222/333333"
+const plank = "111111/222222/333333/111111/222222/333333"
+
+// The plank's cell with two touch-ups. It fits better one pixel to the left, if stripes go on
+// there.
+const worn_plank = "111111/229222/333333/111111/222229/333333"
+
+fn in_a_row(sketches: [Str]) -> Text {
+  rows = sketches.map(sketch => sketch.split('/').list())
+  List.filled_by(rows[0].size, y => rows.map(tile => tile[y]).join("")).join("/")
+}
+
+fn rival_at(x: Int) -> Text { "{Skip.may_belong_at(Point { x, y: 0 })}" }
+
+test "a rival stops both kinds of copy" {
+  sheet = in_a_row([knot, worn_plank])
+  expect new_frames(sheet, [knot, plank]) == [rival_at(6)]
+  expect new_sheet(sheet, [knot, plank]) == ("5 {rival_at(6)}", sheet)
+}
+
+test "a rival stops a variant too, and the leftmost of equally close ones is named" {
+  sheet = in_a_row([knot, worn_plank, knot, worn_plank])
+  expect new_sheet(sheet, [knot, plank]) == ("5 {rival_at(6)}, 17 {rival_at(6)}", sheet)
+}
+
+test "a match that stands alone keeps its touch-up, though a variant has a rival on the grid" {
+  gap = "./././././."
+  alone = "111111/222922/333333/111111/222222/333333"
+  sheet = in_a_row([knot, worn_plank, gap, alone])
+  expect new_sheet(sheet, [knot, plank])
+    == ("13 carried, 5 {rival_at(6)}", in_a_row([knot, worn_plank, gap, plank]))
+}
+
+test "the other reasons to skip come before a rival" {
+  expect new_frames(in_a_row([knot, worn_plank]), [knot, plank.replace("3", "9")])
+    == ["color_taken(9)"]
+
+  holed = in_a_row([knot, "111111/2292.2/333333/111111/222229/333333"])
+  expect new_frames(holed, [knot, plank]) == [rival_at(6)]
+  expect new_sheet(holed, [knot, plank]).0 == "5 touches_other_art"
+}

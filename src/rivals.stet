@@ -10,23 +10,44 @@ import ./sheet { Sheet }
 import ./sheet_index { SheetIndex }
 import ./survey { Finding, Survey }
 
-// A frame's variants have as many changes as its near match, so one search serves them all.
-pub type Rivals { closer: Map<FrameId, Point?> }
+pub type Rivals { frames: [Frame], index: SheetIndex, by_frame: Map<FrameId, Alternatives> }
+
+// A near frame's best places that have art with no source. Its variants have as many changes as its
+// near match, so these serve them all.
+data Alternatives { closer: Point?, on_grid: Point? }
 
 pub fn Rivals.new(sheet: Sheet, frames: [Frame], survey: Survey) -> Rivals {
   index = SheetIndex(sheet, survey.coverage)
   untouched = Coverage(sheet.picture)
-  Rivals {
-    closer: Map.of_pairs(parallel.map(survey.near_matches(), near => {
-      frame = frames[near.frame]
-      closer = search.find_on_free_art(frame, index, untouched, near.found.changes.size - 1)
-      (near.frame, best_of(closer, frame, survey.coverage))
-    })),
-  }
+  by_frame = Map.of_pairs(parallel.map(survey.near_matches(), near => {
+    frame = frames[near.frame]
+
+    // Two narrow searches are much faster than one of every place at the whole tolerance.
+    closer =
+      search.find_on_free_art(frame, index, untouched, near.found.changes.size - 1, _ => true)
+    on_grid = search.find_on_free_art(frame, index, untouched, survey.allowance(frame), at => {
+      frame.is_on_grid(at.flip, at.x, at.y)
+    })
+
+    (
+      near.frame,
+      Alternatives {
+        closer: best_of(closer, frame, survey.coverage),
+        on_grid: best_of(on_grid, frame, survey.coverage),
+      },
+    )
+  }))
+
+  Rivals { frames, index, by_frame }
 }
 
 // Returns the location of the best rival of a near match or a variant, if it has any.
-pub fn Rivals.of(self, finding: Finding) -> Point? { @closer[finding.frame] }
+pub fn Rivals.of(self, finding: Finding) -> Point? {
+  Alternatives { closer, on_grid } = @by_frame[finding.frame]
+  area = finding.found.area
+  is_in_cell = @frames[finding.frame].is_on_grid(finding.found.flip, area.x, area.y)
+  if is_in_cell or @index.stands_alone(area) { closer } else { closer else on_grid }
+}
 
 fn best_of(places: [Candidate], frame: Frame, coverage: Coverage) -> Point? {
   best = try places

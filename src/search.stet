@@ -164,24 +164,27 @@ pub fn find_after(
   search.best_doubtful
 }
 
-// Returns the places that aren't doubtful, and whose area has a pixel that the index counts as
-// free. It doesn't matter how many of their other pixels are held.
+// Returns the wanted places that aren't doubtful, and whose area has a pixel that the index counts
+// as free. It doesn't matter how many of their other pixels are held.
 pub fn find_on_free_art(
   frame: Frame,
   index: SheetIndex,
   untouched: Coverage,
   allowance: Size,
+  is_wanted: fn(Placement) -> Bool,
 ) -> List<Candidate> {
   var search = Search(frame, index, untouched, allowance, wants_doubtful: false)
   for y in 1 - frame.box.height..index.height {
     if index.free_count(Rect { ..frame.box, x: 0, y, width: index.width }) == 0 { continue }
     for x in 1 - frame.box.width..index.width {
       area = Rect { ..frame.box, x, y }
-      if index.free_count(area) > 0 { search.try_area(area) }
+      if index.free_count(area) > 0 and Flip.all.any(flip => is_wanted(Placement { x, y, flip })) {
+        search.try_area(area)
+      }
     }
   }
 
-  search.candidates
+  search.candidates.filter(candidate => is_wanted(candidate.placement))
 }
 
 // Only their positions can rank such candidates apart.
@@ -325,7 +328,7 @@ inline fn Search.try_area(edit self, area: Rect) {
   }
 
   visible = @index.visible_count(area)
-  stands_alone = @index.visible_count(area.grown(1)) == visible
+  stands_alone = @index.stands_alone(area)
   sure_limit = if stands_alone { @allowance } else { min(@allowance, spare_changes(@frame)) }
   limit = max(sure_limit, @doubtful_limit)
   detail = @index.detail(area)

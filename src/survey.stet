@@ -34,6 +34,7 @@ pub data Survey {
   regions: List<Region>,       // the rest of the art with no source
   unconfirmed: List<FrameId>,  // exact frames that may well be missing from the sheet
   coverage: Coverage,          // its free pixels are those of the regions
+  tolerance: Percent,
 }
 
 pub spec fn Finding.is_true_of(self, frames: [Frame], sheet: Sheet) -> Bool {
@@ -130,6 +131,7 @@ pub fn Survey.new(sheet: Sheet, frames: [Frame], tolerance: Percent) -> Survey {
     lookalikes: board.lookalikes,
     regions: board.coverage.free_regions(),
     coverage: board.coverage,
+    tolerance,
   }
 }
 
@@ -155,6 +157,8 @@ pub fn Survey.matches(self) -> List<Finding> {
 pub fn Survey.near_matches(self) -> List<Finding> {
   @outcomes.filter_map(outcome => if outcome is :near(finding) { some(finding) } else { none })
 }
+
+pub fn Survey.allowance(self, frame: Frame) -> Size { allowance(frame, @tolerance) }
 
 pub fn Survey.unsourced_count(self) -> Int { @lookalikes.size + @regions.size }
 
