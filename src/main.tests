@@ -1373,3 +1373,73 @@ test "a tile that slid off the grid isn't carried while its cell has art with no
     expect has_folder("out") and files_since(before).is_empty()
   })
 }
+
+test "a frame's touch-up goes to its own sprite, and not to a larger one that has it inside"
+    with scenarios {
+  with_tool(() => {
+    write_rows("sheet.txt", [
+      "044440044440000000",
+      "011110011110011110",
+      "012210012210012210",
+      "033330033330033330",
+      "033330033330033330",
+      "030030030030030030",
+    ])
+    write_sketch("bare.txt", "000000/011110/012210/083330/033330/030030")
+    write_sketch("hat.txt", "044440/011110/012210/033330/033390/030030")
+    before = all_files()
+    expect run_command("--new-sheet new.txt sheet.txt bare.txt hat.txt") == CommandResult {
+      exit_code: 1,
+      stdout: """
+        Sheet sheet.txt is 18x6. Positions are x,y from 0,0 at the top left.
+
+        bare.txt: near match (trimmed left 1, top 1, right 1)
+          at 13,1 size 4x5, not flipped, same colors
+            1 changed pixel, in a map whose top left is 13,1:
+              o o o
+              o o o
+              X o o
+              o o o
+              o . .
+            X sheet 13,3 is 3, frame 1,3 is 8 (merged with the frame's color 3)
+        hat.txt: near match (trimmed left 1, right 1)
+          at 1,0 size 4x6, not flipped, same colors
+            1 changed pixel, in a map whose top left is 2,2:
+              o o o
+              o o o
+              o o X
+              . . o
+            X sheet 4,4 is 3, frame 4,4 is 9 (merged with the frame's color 3)
+
+        Sheet regions with no source:
+          at 7,0 size 4x6, resembles hat.txt, not flipped, same colors
+            1 changed pixel, in a map whose top left is 8,2:
+              o o o
+              o o o
+              o o X
+              . . o
+            X sheet 10,4 is 3, frame 4,4 is 9 (merged with the frame's color 3)
+
+        In the maps: + only in the sheet, - only in the frame, X another color, o unchanged, . transparent
+        2 frames: 0 exact, 2 near, 0 not found. 1 region with no source.
+
+        Carried bare.txt at 13,1: 1 pixel
+        Carried hat.txt at 1,0: 1 pixel
+        Carried hat.txt at 7,0: 1 pixel
+        Wrote new.txt: 3 carried, 0 skipped.
+
+        """,
+    }
+
+    copied = [
+      "044440044440000000",
+      "011110011110011110",
+      "012210012210012210",
+      "033330033330083330",
+      "033390033390033330",
+      "030030030030030030",
+    ]
+
+    expect files_since(before) == [("new.txt", grid_text(copied.join("/")))]
+  })
+}
