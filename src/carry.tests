@@ -1,4 +1,5 @@
 import ./fixtures { frame_of, sheet_of }
+import ./model
 
 // Returns for each transfer the sketch of its frame's copy, or else why it's skipped.
 fn new_frames(
@@ -214,4 +215,14 @@ test "the other reasons to skip come before a rival" {
   holed = in_a_row([knot, "111111/2292.2/333333/111111/222229/333333"])
   expect new_frames(holed, [knot, plank]) == [rival_at(6)]
   expect new_sheet(holed, [knot, plank]).0 == "5 touches_other_art"
+}
+
+test "each sprite of an animation gets its own frame's touch-up, and no other" (seed: u64) {
+  model.Animation { scene, sources } = model.random_animation(seed)
+  sheet = sheet_of(model.sketch(scene.sheet))
+  frames = scene.frames.map(frame => frame_of(model.sketch(frame)))
+  edits = all_edits(to_sheet(sheet, frames, Survey(sheet, frames, 25)))
+  side = scene.sheet.size
+  expect edits.map((point, pixel) => (point.x / side, Int(pixel else 0))).sorted()
+    == List.filled_by(sources.size, cell => (cell, model.new_color_of(sources[cell])))
 }

@@ -411,6 +411,53 @@ pub fn random_variants(seed: u64) -> Scene {
   Scene { sheet, frames }
 }
 
+// `sources` has the frame that each cell of the sheet was drawn from.
+pub data Animation { scene: Scene, sources: List<Int> }
+
+// One frame is a figure, and the others add something just outside its box. The sheet is a row of
+// their cells, flipped, recolored and repeated. Each frame then gets one pixel in its own new
+// color.
+pub fn random_animation(seed: u64) -> Animation {
+  var rng = random.new(seed)
+  side = 9
+  bare: Picture = List.filled_by(side, y => List.filled_by(side, x => {
+    if 3 <= x <= 5 and 3 <= y <= 5 { 2 + rng.below(3) } else { Int(2 <= x <= 6 and 2 <= y <= 6) }
+  }))
+
+  var extras: List<List<(Int, Int)>> = [
+    [(3, 1), (4, 1), (5, 1)],
+    [(1, 2), (1, 3)],
+    [(7, 5), (7, 6), (7, 7), (6, 7)],
+  ]
+  rng.shuffle(edit extras)
+  var frames = [bare] + extras[..1 + rng.below(3)].map(extra => {
+    var frame = bare
+    for (x, y) in extra { frame[y][x] = 4 }
+    frame
+  })
+
+  rng.shuffle(edit frames)
+  var sources = List.filled_by(frames.size + rng.below(4), at => {
+    if at < frames.size { at } else { rng.below(frames.size) }
+  })
+
+  rng.shuffle(edit sources)
+  cells = sources.map(source => {
+    palette = palettes[rng.below(2) * rng.below(palettes.size)]
+    var cell = frames[source].map(row => row.map(color => palette[color]))
+    if rng.below(2) == 0 { cell = cell.map(row => row.reversed()) }
+    cell
+  })
+
+  for at, edit frame in frames {
+    frame[2 + rng.below(5)][2 + 4 * rng.below(2)] = new_color_of(at)
+  }
+
+  Animation { scene: Scene { sheet: tiled(cells, cells.size, side), frames }, sources }
+}
+
+pub fn new_color_of(frame: Int) -> Int { color_count + 1 + frame }
+
 // An opaque sheet of a few flat patches, and small frames that are flat or nearly so.
 pub fn random_plain_scene(seed: u64) -> Scene {
   var rng = random.new(seed)
