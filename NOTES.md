@@ -47,6 +47,7 @@ None.
 - Among recolorings that need equally few changes, one that keeps the most colors as they are wins.
 - Among equally close places, one that stands alone or is on the grid wins. The grid starts at 0,0,
   and its cells are the size of the frame's file, but a frame with under 16 visible pixels has none.
+  For this tie alone, a place is on the grid only if its cell has no art outside the frame's trimmed box.
   Then the fewest swapped colors win, then no flip, horizontal, vertical and both, then reading order,
   then the order on the command line.
 - A frame whose only exact place is taken shares it, and the report says with whom. So do frames that

@@ -121,11 +121,15 @@ pub fn Frame.source_of(self, flip: Flip, x: Int, y: Int) -> Point {
   }
 }
 
-// With the trimmed frame at x,y, the untrimmed one fills a cell of a grid that starts at 0,0.
 pub fn Frame.is_on_grid(self, flip: Flip, x: Int, y: Int) -> Bool {
-  @grid_origin(flip) is some(origin)
-    and (x - origin.x) % @picture.width == 0
-    and (y - origin.y) % @picture.height() == 0
+  @cell_at(flip, x, y) is not none
+}
+
+// With the trimmed frame at x,y, the untrimmed one may fill a cell of a grid that starts at 0,0.
+pub fn Frame.cell_at(self, flip: Flip, x: Int, y: Int) -> Rect? {
+  origin = try @grid_origin(flip)
+  cell = Rect { x: x - origin.x, y: y - origin.y, width: @picture.width, height: @picture.height() }
+  if cell.x % cell.width == 0 and cell.y % cell.height == 0 { cell } else { none }
 }
 
 // Returns where the trimmed frame is in the grid's first cell, if it has a grid.

@@ -20,7 +20,7 @@ pub fn every_place(frame: Frame, sheet: Sheet) -> List<Candidate> {
           swap_count: found.recoloring.swaps().size,
           is_doubtful: frame.detail - 4 * found.changes.size < 6
             and not is_alone(found.area, sheet),
-          is_off_grid: is_off_grid(frame, sheet, found),
+          is_crowded: is_crowded(frame, sheet, found),
         })
       }
     }
@@ -29,9 +29,16 @@ pub fn every_place(frame: Frame, sheet: Sheet) -> List<Candidate> {
   places
 }
 
-pub fn is_off_grid(frame: Frame, sheet: Sheet, found: Match) -> Bool {
+pub fn is_crowded(frame: Frame, sheet: Sheet, found: Match) -> Bool {
   placement = Placement { x: found.area.x, y: found.area.y, flip: found.flip }
-  not is_on_grid(frame, placement) and not is_alone(found.area, sheet)
+  not (is_on_grid(frame, placement) and has_cell_to_itself(frame, sheet, found.area))
+    and not is_alone(found.area, sheet)
+}
+
+fn has_cell_to_itself(frame: Frame, sheet: Sheet, area: Rect) -> Bool {
+  (width, height) = (frame.picture.width, frame.picture.height())
+  (left, top) = (area.x.floor_div(width) * width, area.y.floor_div(height) * height)
+  has_no_other_art(Rect { x: left, y: top, width, height }, area, sheet)
 }
 
 // In a grid of flipped frames, the match's corner would be the same pixel of the frame's file.
@@ -47,8 +54,13 @@ pub fn is_on_grid(frame: Frame, placement: Placement) -> Bool {
 }
 
 pub fn is_alone(area: Rect, sheet: Sheet) -> Bool {
-  for y in area.y - 1..=area.y + area.height {
-    for x in area.x - 1..=area.x + area.width {
+  around = Rect { x: area.x - 1, y: area.y - 1, width: area.width + 2, height: area.height + 2 }
+  has_no_other_art(around, area, sheet)
+}
+
+fn has_no_other_art(around: Rect, area: Rect, sheet: Sheet) -> Bool {
+  for y in around.y..around.y + around.height {
+    for x in around.x..around.x + around.width {
       if not area.has(x, y) and sheet.picture.at(x, y) is not none { return false }
     }
   }

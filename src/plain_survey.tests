@@ -21,6 +21,7 @@ data Bid {
   place: Candidate,
   sprite: read Picture,
   size: Int,
+  is_on_grid: Bool,
   changes: List<(Int, Int)>,
   swaps: List<(u32, u32)>,
 }
@@ -31,7 +32,7 @@ fn Bid.order(self) -> (Bool, Int, Bool, Int, Int, (Int, Int, Int)) {
   (
     @place.is_doubtful,
     @place.change_count - agreeing,
-    @place.is_off_grid,
+    @place.is_crowded,
     @place.swap_count,
     Int(at.flip),
     (at.y, at.x, @frame),
@@ -55,6 +56,7 @@ pub fn allot(scene: Scene, tolerance: Int) -> Allotment {
           place,
           sprite: sprites[frame][Int(place.placement.flip)],
           size,
+          is_on_grid: plain_search.is_on_grid(source, place.placement),
           changes,
           swaps: found.recoloring.swaps(),
         })
@@ -98,7 +100,7 @@ fn Allotment.repeat_plain_frames(edit self, exact: [Bid], sheet: Picture) {
 
   for bid in exact.sorted_by(bid => (bid.swaps.size, Int(bid.place.placement.flip), bid.frame)) {
     if bid.place.is_doubtful
-        and not bid.place.is_off_grid
+        and bid.is_on_grid
         and bid.swaps == @first_bid(bid.frame, exact).swaps
         and @holders_under(bid).is_empty() {
       @grant(bid, sheet)

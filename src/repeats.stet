@@ -7,16 +7,17 @@ import ./geometry { Flip, Point }
 import ./recoloring { Recoloring }
 import ./search { Candidate }
 import ./sheet { Sheet }
+import ./sheet_index { SheetIndex }
 
 // Returns the free copies that are on the frame's grid, under one flip and one recoloring.
 pub fn on_grid(
   frame: Frame,
   flip: Flip,
   recoloring: Recoloring,
-  sheet: Sheet,
+  index: SheetIndex,
   coverage: Coverage,
 ) -> List<Candidate> {
-  claim every candidate in result { is_copy(frame, sheet, candidate.placement) }
+  claim every candidate in result { is_copy(frame, index.sheet, candidate.placement) }
 
   origin = frame.grid_origin(flip) else return []
   art = frame.art(flip).map(point => {
@@ -24,39 +25,39 @@ pub fn on_grid(
   })
 
   var places = List<Placement>()
-  for y in origin.y..sheet.picture.height() by frame.picture.height() {
-    for x in origin.x..sheet.picture.width by frame.picture.width {
+  for y in origin.y..index.height by frame.picture.height() {
+    for x in origin.x..index.width by frame.picture.width {
       is_wanted = art.all(((point, color)) => {
         coverage.is_free(x + point.x, y + point.y)
-          and sheet.picture.at(x + point.x, y + point.y) == color
+          and index.sheet.picture.at(x + point.x, y + point.y) == color
       })
 
       if is_wanted { places.push(Placement { x, y, flip }) }
     }
   }
 
-  places.filter_map(placement => exact_candidate(frame, sheet, placement))
+  places.filter_map(placement => exact_candidate(frame, index, placement))
 }
 
 // Returns the free copies that touch no other art, under one flip. The search takes those for
 // doubtful if a neighbor is in or beside their box.
-pub fn apart(frame: Frame, flip: Flip, sheet: Sheet, coverage: Coverage) -> List<Candidate> {
-  claim every candidate in result { is_copy(frame, sheet, candidate.placement) }
+pub fn apart(frame: Frame, flip: Flip, index: SheetIndex, coverage: Coverage) -> List<Candidate> {
+  claim every candidate in result { is_copy(frame, index.sheet, candidate.placement) }
 
   // Such a copy is made of whole pieces, and one of them is at the top of its box.
   art = frame.art(flip)
   var places = List<Placement>()
-  for box in sheet.boxes {
+  for box in index.sheet.boxes {
     for x in box.x + box.width - frame.box.width..=box.x {
       placement = Placement { x, y: box.y, flip }
       if art.all(point => coverage.is_free(x + point.x, box.y + point.y))
-          and not art.any(point => touches_other_art(frame, sheet, placement, point)) {
+          and not art.any(point => touches_other_art(frame, index.sheet, placement, point)) {
         places.push(placement)
       }
     }
   }
 
-  places.filter_map(placement => exact_candidate(frame, sheet, placement))
+  places.filter_map(placement => exact_candidate(frame, index, placement))
 }
 
 fn touches_other_art(frame: Frame, sheet: Sheet, placement: Placement, point: Point) -> Bool {
@@ -70,16 +71,16 @@ fn touches_other_art(frame: Frame, sheet: Sheet, placement: Placement, point: Po
   false
 }
 
-fn exact_candidate(frame: Frame, sheet: Sheet, placement: Placement) -> Candidate? {
-  claim if result is some(candidate) { is_copy(frame, sheet, candidate.placement) }
+fn exact_candidate(frame: Frame, index: SheetIndex, placement: Placement) -> Candidate? {
+  claim if result is some(candidate) { is_copy(frame, index.sheet, candidate.placement) }
 
-  found = comparison.compare(frame, sheet, placement)
+  found = comparison.compare(frame, index.sheet, placement)
   if not found.is_exact() { return none }
   Candidate {
     placement,
     change_count: 0,
     swap_count: found.recoloring.swaps().size,
     is_doubtful: true,  // or else the search would have found it
-    is_off_grid: not frame.is_on_grid(placement.flip, placement.x, placement.y),
+    is_crowded: search.is_crowded(frame, placement, index),
   }
 }

@@ -21,24 +21,32 @@ pub data Candidate {
   change_count: Size,
   swap_count: Size,
   is_doubtful: Bool,  // it has little detail and touches other art, so it may be a coincidence
-  is_off_grid: Bool,  // it touches other art, and isn't in a cell the size of the frame's file
+  is_crowded: Bool,   // it touches other art, and doesn't have a cell of its grid to itself
 }
 
 pub type Rank = (Bool, Int, Bool, Int, Int, (Int, Int))
 
 // A lower rank is better. Ranks of different frames compare too: a large frame beats a small one
 // that fits inside it, but only if the extra pixels mostly agree. Plain ground or sky also
-// fits partway into the tile beside it, so a place on the grid goes before one with fewer swaps.
+// fits partway into the tile beside it, so a cell of its own goes before a place with fewer swaps.
 pub fn Candidate.rank(self, frame: Frame) -> Rank {
   agreeing = frame.visible_count - @change_count
   (
     @is_doubtful,
     @change_count - agreeing,
-    @is_off_grid,
+    @is_crowded,
     @swap_count,
     Int(@placement.flip),
     (@placement.y, @placement.x),
   )
+}
+
+// A figure is on the grid inside a hatted one too, but there the hat is in its cell.
+pub fn is_crowded(frame: Frame, placement: Placement, index: SheetIndex) -> Bool {
+  area = placement.area(frame)
+  if index.stands_alone(area) { return false }
+  cell = frame.cell_at(placement.flip, placement.x, placement.y) else return true
+  index.visible_count(cell) > index.visible_count(area)
 }
 
 pub fn has_little_detail(frame: Frame) -> Bool { frame.detail < min_detail }
@@ -190,7 +198,7 @@ pub fn find_on_free_art(
 // Only their positions can rank such candidates apart.
 fn Candidate.is_as_close_as(self, other: Candidate) -> Bool {
   @change_count == other.change_count
-    and @is_off_grid == other.is_off_grid
+    and @is_crowded == other.is_crowded
     and @swap_count == other.swap_count
     and @placement.flip == other.placement.flip
 }
@@ -363,12 +371,13 @@ inline fn Search.try_area(edit self, area: Rect) {
     }
 
     score = @scorer.score(@patterns[at], area.x, area.y, limit) else continue
+    placement = Placement { x: area.x, y: area.y, flip }
     @consider(Candidate {
-      placement: Placement { x: area.x, y: area.y, flip },
+      placement,
       change_count: score.change_count,
       swap_count: score.swap_count,
       is_doubtful: score.change_count > sure_limit,
-      is_off_grid: not stands_alone and not @frame.is_on_grid(flip, area.x, area.y),
+      is_crowded: is_crowded(@frame, placement, @index),
     })
   }
 }

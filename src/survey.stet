@@ -237,7 +237,7 @@ fn Board.place_copies_apart(edit self, frames: [FrameId]) {
   var bids = List<Bid>()
   for frame in frames {
     for flip in Flip.all {
-      for candidate in repeats.apart(@frames[frame], flip, @sheet, @coverage) {
+      for candidate in repeats.apart(@frames[frame], flip, @index, @coverage) {
         invariant every bid in bids { @is_for_copy(bid) }
 
         bids.push(Bid { frame, allowance: 0, candidate })
@@ -263,7 +263,7 @@ fn Board.place_copies_on_grid(edit self, frames: [FrameId]) {
 
   turns.sort_by(((flip, frame, recoloring)) => (recoloring.swaps().size, Int(flip), frame))
   for (flip, frame, recoloring) in turns {
-    for candidate in repeats.on_grid(@frames[frame], flip, recoloring, @sheet, @coverage) {
+    for candidate in repeats.on_grid(@frames[frame], flip, recoloring, @index, @coverage) {
       @accept(frame, candidate)
     }
   }

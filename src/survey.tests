@@ -203,6 +203,11 @@ test "a plain tile's grid counts its margins, as they are after the flip" {
   ]
 }
 
+test "a cell with other art in it loses a tie, but still gets a plain tile's repeat" {
+  expect summary(four_rows("13333.33331"), [four_rows(".3333")])
+    == ["exact 6,0 doubtful; 1,0 doubtful", "region 0,0", "region 10,0"]
+}
+
 test "a plain tile's repeat goes before a near match" {
   expect summary(four_rows("33333333"), [block, "3333/3333/3333/3334"])
     == ["exact 0,0 doubtful; 4,0 doubtful", "missing, like 0,0 by 1 doubtful with 0"]
@@ -375,7 +380,7 @@ fn Finding.as_grant(self, scene: model.Scene) -> Grant {
     change_count: @found.changes.size,
     swap_count: @found.recoloring.swaps().size,
     is_doubtful: @is_doubtful,
-    is_off_grid: plain_search.is_off_grid(frame, sheet_of(model.sketch(scene.sheet)), @found),
+    is_crowded: plain_search.is_crowded(frame, sheet_of(model.sketch(scene.sheet)), @found),
   }
 
   Grant { frame: @frame, place, shares_with: @shares_with.map(other => Int(other)) }
@@ -438,4 +443,8 @@ test "repeated plain tiles are settled as the plain rules say" (seed: u64, share
   scene.sheet[1][1] = 3
   scene.frames.push(scene.frames[0])
   expect_plain_allotment(scene, share % 50)
+}
+
+test "sprites in cells with margins are settled as the plain rules say" (seed: u64, share: u8) {
+  expect_plain_allotment(model.random_animation(seed).scene, share % 50)
 }
