@@ -1443,3 +1443,71 @@ test "a frame's touch-up goes to its own sprite, and not to a larger one that ha
     expect files_since(before) == [("new.txt", grid_text(copied.join("/")))]
   })
 }
+
+test "a new sheet leaves another pose as it is" with scenarios {
+  with_tool(() => {
+    write_rows("sheet.txt", [
+      "04444000444400066660",
+      "44222104422210122266",
+      "42242104222210126226",
+      "12222101222210122221",
+      "12322101232210122321",
+      "01111000111100011110",
+    ])
+    write_sketch("face.txt", "044440/442221/422721/122221/123221/011110")
+    before = all_files()
+    expect run_command("--new-sheet new.txt sheet.txt face.txt") == CommandResult {
+      exit_code: 1,
+      stdout: """
+        Sheet sheet.txt is 20x6. Positions are x,y from 0,0 at the top left.
+
+        face.txt: near match
+          at 0,0 size 6x6, not flipped, same colors
+            1 changed pixel, in a map whose top left is 1,0:
+              o o o o .
+              o o o o o
+              o o X o o
+              o o o o o
+              o o o o o
+            X sheet 3,2 is 4, frame 3,2 is 7 (merged with the frame's color 4)
+
+        Sheet regions with no source:
+          at 7,0 size 6x6, resembles face.txt, not flipped, same colors
+            1 changed pixel, in a map whose top left is 8,0:
+              o o o o .
+              o o o o o
+              o o X o o
+              o o o o o
+              o o o o o
+            X sheet 10,2 is 2, frame 3,2 is 7 (merged with the frame's color 2)
+          at 14,0 size 6x6, resembles face.txt, flipped horizontally, colors 4->6
+            1 changed pixel, in a map whose top left is 14,0:
+              . o o o o
+              o o o o o
+              o o X o o
+              o o o o o
+              o o o o o
+            X sheet 16,2 is 6, frame 3,2 is 7 (merged with the frame's color 4)
+
+        In the maps: + only in the sheet, - only in the frame, X another color, o unchanged, . transparent
+        1 frame: 0 exact, 1 near, 0 not found. 2 regions with no source.
+
+        Carried face.txt at 0,0: 1 pixel
+        Carried face.txt at 14,0: 1 pixel
+        Wrote new.txt: 2 carried, 0 skipped.
+
+        """,
+    }
+
+    copied = [
+      "04444000444400066660",
+      "44222104422210122266",
+      "42272104222210127226",
+      "12222101222210122221",
+      "12322101232210122321",
+      "01111000111100011110",
+    ]
+
+    expect files_since(before) == [("new.txt", grid_text(copied.join("/")))]
+  })
+}
