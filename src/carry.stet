@@ -53,6 +53,19 @@ spec fn agree(
   }
 }
 
+// With their flips undone, a one-to-one recoloring turns one of a frame's sprites into the other.
+spec fn are_alike(a: Match, b: Match, frame: Frame, sheet: Sheet) -> Bool {
+  every p: Point {
+    every q: Point {
+      if frame.spans(p) and frame.spans(q) {
+        (a.unflipped(sheet, p) is none) == (b.unflipped(sheet, p) is none)
+          and (a.unflipped(sheet, p) == a.unflipped(sheet, q))
+            == (b.unflipped(sheet, p) == b.unflipped(sheet, q))
+      }
+    }
+  }
+}
+
 // Gives each near match's frame the sheet's touch-ups.
 pub fn to_frames(sheet: Sheet, frames: [Frame], survey: Survey) -> List<Transfer> {
   proved require survey.is_true_of(frames, sheet)
@@ -84,6 +97,15 @@ pub fn to_sheet(sheet: Sheet, frames: [Frame], survey: Survey) -> List<Transfer>
   claim every point: Point {
     all_edits(result).has(point) == any transfer in result {
       transfer.verdict is :carried(_) and transfer.finding.found.changes.has(point)
+    }
+  }
+
+  // One frame's touch-up goes only to sprites that are flips or recolorings of one another.
+  claim every a in result {
+    every b in result {
+      if a.finding.frame == b.finding.frame {
+        are_alike(a.finding.found, b.finding.found, frames[a.finding.frame], sheet)
+      }
     }
   }
 

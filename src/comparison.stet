@@ -62,6 +62,17 @@ pub fn Match.frame_pixel(self, point: Point, frame: Frame) -> Pixel {
   frame.at(@flip, point.x - @area.x, point.y - @area.y)
 }
 
+// The sheet's pixel at a point of the sprite, once its flip is undone. A neighbor's is transparent.
+pub spec fn Match.unflipped(self, sheet: Sheet, point: Point) -> Pixel {
+  x = @area.x + if @flip is :horizontal | :both { @area.width - 1 - point.x } else { point.x }
+  y = @area.y + if @flip is :vertical | :both { @area.height - 1 - point.y } else { point.y }
+  if any other in @neighbors { other.x == x and other.y == y } {
+    none
+  } else {
+    sheet.picture.pixel(x, y)
+  }
+}
+
 pub fn Placement.area(self, frame: Frame) -> Rect { Rect { ..frame.box, x: @x, y: @y } }
 
 // A neighbor is a piece that reaches outside the frame's box, and has no pixel under a visible

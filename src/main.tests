@@ -952,6 +952,10 @@ test "so it is where a sprite has variants" (seed: u64, to_sheet: Bool) with sce
   with_tool(() => check_carrying(model.random_variants(seed), 25, to_sheet))
 }
 
+test "so it is where poses differ in the pixel that's touched up" (seed: u64) with scenarios {
+  with_tool(() => check_carrying(model.random_poses(seed), 25, to_sheet: true))
+}
+
 test "so it is where tiles are alike, and a match may have a rival" (
   seed: u64,
   share: u8,

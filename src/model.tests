@@ -411,6 +411,26 @@ pub fn random_variants(seed: u64) -> Scene {
   Scene { sheet, frames }
 }
 
+// A row of flipped and recolored poses that differ in at most one pixel, where the frame has a new
+// color.
+pub fn random_poses(seed: u64) -> Scene {
+  var rng = random.new(seed)
+  var frame: Picture = List.filled_by(6, y => List.filled_by(6, x => {
+    if x == 5 or y == 5 { 0 } else { 1 + rng.below(color_count) }
+  }))
+
+  (x, y) = (rng.below(5), rng.below(5))
+  cells = List.filled_by(2 + rng.below(3), _ => {
+    if rng.below(2) == 0 { frame[y][x] = rng.below(color_count + 1) }
+    palette = palettes[rng.below(palettes.size)]
+    sprite = flips(frame)[rng.below(4)]
+    List.filled_by(6, j => List.filled_by(6, i => palette[pixel(sprite, i, j)]))
+  })
+
+  frame[y][x] = new_color_of(0)
+  Scene { sheet: tiled(cells, cells.size, 6), frames: [frame] }
+}
+
 // `sources` has the frame that each cell of the sheet was drawn from.
 pub data Animation { scene: Scene, sources: List<Int> }
 

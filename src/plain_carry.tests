@@ -18,10 +18,11 @@ pub fn carry(
   near = report.entries.filter(entry => entry.verdict is :near).map(entry => entry.places[0])
   exact = report.entries.filter(entry => entry.verdict is :exact).flat_map(entry => entry.places)
   variants = report.lookalikes.filter(lookalike => {
-    to_sheet
-      and near.any(
-        place => place.frame == lookalike.frame and positions(place) == positions(lookalike)
-      )
+    to_sheet and near.any(place => {
+      place.frame == lookalike.frame
+        and positions(place) == positions(lookalike)
+        and is_same_sprite(place, lookalike, scene)
+    })
   })
 
   all = exact + near + report.lookalikes
@@ -97,6 +98,29 @@ fn positions(place: Place) -> List<(Int, Int)> {
   changes(place).map(change => (change.frame_x, change.frame_y)).sorted()
 }
 
+fn is_same_sprite(a: Place, b: Place, scene: Scene) -> Bool {
+  in_b = pixels_by_origin(b, scene)
+  pairs = pixels_by_origin(a, scene).map((origin, color) => (color, in_b[origin]))
+  is_one_to_one(Set.of(pairs + [(0, 0)]))
+}
+
+// The sheet's pixel that lies on each position of the frame's file, with 0 for a neighbor's.
+fn pixels_by_origin(place: Place, scene: Scene) -> Map<(Int, Int), Int> {
+  seen = model.without_neighbors(sprite_of(place, scene), scene.sheet, place.area.x, place.area.y)
+  var pixels = Map<(Int, Int), Int>()
+  for y, row in model.origins(scene.frames[place.frame], place.flip) {
+    for x, origin in row {
+      pixels[origin] = model.pixel(seen, place.area.x + x, place.area.y + y)
+    }
+  }
+
+  pixels
+}
+
+fn is_one_to_one(pairs: Set<(Int, Int)>) -> Bool {
+  pairs.all(a => pairs.all(b => (a.0 == b.0) == (a.1 == b.1)))
+}
+
 fn brought(change: Change, to_sheet: Bool) -> Int {
   if to_sheet { change.in_frame } else { change.in_sheet else 0 }
 }
@@ -143,5 +167,5 @@ pub fn agree(place: Place, before: Scene, after: Scene) -> Bool {
     }
   }
 
-  pairs.all(a => pairs.all(b => (a.0 == b.0) == (a.1 == b.1)))
+  is_one_to_one(pairs)
 }
