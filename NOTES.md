@@ -25,6 +25,7 @@ None.
 10. If I give the sheet's transparent pixels a number that the sheet doesn't use, and name it with
     `--sheet-transparent`, the report and the exit code stay the same.
 11. A match that has a rival is never carried.
+12. In a new sheet, one frame's touch-up goes only to sprites that are flips or recolorings of one another.
 
 ## Other rules
 
@@ -92,7 +93,8 @@ None.
 
 - Each near match is carried whole or skipped. A new sheet also takes each variant: art that resembles a
   near frame, and whose changed pixels are at just the same frame positions as that near match's, under
-  the flips that were reported. Other art is left as it is, and gets no line.
+  the flips that were reported. With those flips undone, a single one-to-one recoloring must also turn one
+  sprite into the other at every pixel of the box, neighbors aside. Other art is left as it is, and gets no line.
 - Each is judged alone, so a variant is carried even if its frame's near match is skipped.
 - A changed pixel takes the other side's pixel. Its color is translated as the match's unchanged pixels
   translate it, and keeps its number if none of them has it.

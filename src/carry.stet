@@ -121,7 +121,7 @@ pub fn to_sheet(sheet: Sheet, frames: [Frame], survey: Survey) -> List<Transfer>
   }
 
   judge = Judge { sheet, frames, matches: survey.matches(), rivals: Rivals(sheet, frames, survey) }
-  variants = survey.lookalikes.filter(lookalike => is_variant(lookalike, frames, survey))
+  variants = survey.lookalikes.filter(lookalike => is_variant(lookalike, sheet, frames, survey))
   findings = survey.near_matches() + variants
   prove every finding in findings { judge.knows(finding) }
   transfers = findings.map(finding => Transfer { finding, verdict: judge.to_sprite(finding) })
@@ -183,11 +183,39 @@ pub fn all_edits(transfers: [Transfer]) -> Edits {
   all
 }
 
-// It resembles a near frame, and lacks just the touch-ups that the near match does.
-fn is_variant(lookalike: Finding, frames: [Frame], survey: Survey) -> Bool {
+// It's a near match's sprite over again, and lacks just the touch-ups that the near match does.
+fn is_variant(lookalike: Finding, sheet: Sheet, frames: [Frame], survey: Survey) -> Bool {
   :near(near) = survey.outcomes[lookalike.frame] else return false
   frame = frames[lookalike.frame]
   changes_in_frame(lookalike.found, frame) == changes_in_frame(near.found, frame)
+    and is_same_sprite(lookalike.found, near.found, frame, sheet)
+}
+
+fn is_same_sprite(a: Match, b: Match, frame: Frame, sheet: Sheet) -> Bool {
+  claim if result { are_alike(a, b, frame, sheet) }
+
+  var a_to_b = Map<Pixel, Pixel>(), b_to_a = Map<Pixel, Pixel>()
+  for y in 0..frame.box.height {
+    for x in 0..frame.box.width {
+      invariant every point: Point {
+        if frame.spans(point) and point.is_before(x, y) {
+          (a.unflipped(sheet, point) is none) == (b.unflipped(sheet, point) is none)
+            and a_to_b.get(a.unflipped(sheet, point)) == some(b.unflipped(sheet, point))
+            and b_to_a.get(b.unflipped(sheet, point)) == some(a.unflipped(sheet, point))
+        }
+      }
+
+      in_a = a.sprite_pixel(sheet, Point { x, y })
+      in_b = b.sprite_pixel(sheet, Point { x, y })
+      if (in_a is none) != (in_b is none)
+          or a_to_b.get_or_insert(in_a, in_b) != in_b
+          or b_to_a.get_or_insert(in_b, in_a) != in_a {
+        return false
+      }
+    }
+  }
+
+  true
 }
 
 fn changes_in_frame(found: Match, frame: Frame) -> Set<Point> {

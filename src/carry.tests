@@ -133,6 +133,22 @@ test "a variant is carried only if it has just the near match's changes" {
   expect new_sheet(other, [hero]).0 == "0 carried"
 }
 
+test "a variant's changed pixels must be the near match's, under the same recoloring as the rest" {
+  // The 8 is in neither the frame nor the rest of the sprite, so any such color may stand for it.
+  hero = "1121/2331/1334"
+  expect new_sheet("1121.5565/2331.6775/1834.5974", [hero])
+    == ("0 carried, 5 carried", "1121.5565/2331.6775/1334.5774")
+
+  other = each("5574", "5.74", "5474")
+  expect new_sheet("1121.5565/2331.6775/1834.{other}", [hero])
+    == ("0 carried", "1121.5565/2331.6775/1334.{other}")
+}
+
+test "a neighbor in just one of the boxes doesn't stop a variant" {
+  sheet = "12221.12221./13....13..../14....14.66./15....15.666/12....12...."
+  expect new_sheet(sheet, ["12221/13.../11.../15.../12..."]).0 == "0 carried, 6 carried"
+}
+
 test "art that resembles an exact frame is left alone" {
   sheet = "1121.1121/2331.2331/1334.1134"
   expect new_sheet(sheet, ["1121/2331/1334"]) == ("", sheet)

@@ -62,7 +62,16 @@ pub fn Match.frame_pixel(self, point: Point, frame: Frame) -> Pixel {
   frame.at(@flip, point.x - @area.x, point.y - @area.y)
 }
 
-// The sheet's pixel at a point of the sprite, once its flip is undone. A neighbor's is transparent.
+// Returns a pixel of the sheet's sprite, with its flip undone. A neighbor's counts as transparent.
+pub fn Match.sprite_pixel(self, sheet: Sheet, point: Point) -> Pixel {
+  claim result == @unflipped(sheet, point)
+
+  x = @area.x + if @flip.mirrors_x { @area.width - 1 - point.x } else { point.x }
+  y = @area.y + if @flip.mirrors_y { @area.height - 1 - point.y } else { point.y }
+  if @neighbors.has(Point { x, y }) { none } else { sheet.picture.at(x, y) }
+}
+
+// The same for proofs.
 pub spec fn Match.unflipped(self, sheet: Sheet, point: Point) -> Pixel {
   x = @area.x + if @flip is :horizontal | :both { @area.width - 1 - point.x } else { point.x }
   y = @area.y + if @flip is :vertical | :both { @area.height - 1 - point.y } else { point.y }
