@@ -1515,3 +1515,143 @@ test "a new sheet leaves another pose as it is" with scenarios {
     expect files_since(before) == [("new.txt", grid_text(copied.join("/")))]
   })
 }
+
+test "a horizon isn't listed again across a cell of sky and one of ground" with scenarios {
+  with_tool(() => {
+    write_rows("sheet.txt", [
+      "111111111111111111111111",
+      "111111111111111111111111",
+      "111111111111111111111111",
+      "111111111111111111111111",
+      "111111111111111111111111",
+      "111111111111111111111111",
+      "111111111111111111111111",
+      "111111111111111111111111",
+      "111111112222222222222222",
+      "111111112222222222222222",
+      "111111112222222222222222",
+      "111111112222222222222222",
+      "222222222222222222222222",
+      "222222222222222222222222",
+      "222222222222222222222222",
+      "222222222222222222222222",
+    ])
+    write_rows("sky.txt", [
+      "11111111",
+      "11111111",
+      "11111111",
+      "11111111",
+      "11111111",
+      "11111111",
+      "11111111",
+      "11111111",
+    ])
+    write_rows("ground.txt", [
+      "22222222",
+      "22222222",
+      "22222222",
+      "22222222",
+      "22222222",
+      "22222222",
+      "22222222",
+      "22222222",
+    ])
+    write_rows("horizon.txt", [
+      "11111111",
+      "11111111",
+      "11111111",
+      "11111111",
+      "22222222",
+      "22222222",
+      "22222222",
+      "22222222",
+    ])
+    expect run_command("sheet.txt sky.txt ground.txt horizon.txt") == CommandResult {
+      stdout: """
+        Sheet sheet.txt is 24x16. Positions are x,y from 0,0 at the top left.
+
+        sky.txt: exact match
+          at 0,0 size 8x8, not flipped, same colors
+            may be a coincidence: it has little detail and touches other art
+          at 8,0 size 8x8, not flipped, same colors
+            may be a coincidence: it has little detail and touches other art
+          at 16,0 size 8x8, not flipped, same colors
+            may be a coincidence: it has little detail and touches other art
+        ground.txt: exact match
+          at 8,8 size 8x8, not flipped, same colors
+            may be a coincidence: it has little detail and touches other art
+          at 16,8 size 8x8, not flipped, same colors
+            may be a coincidence: it has little detail and touches other art
+        horizon.txt: exact match
+          at 0,8 size 8x8, not flipped, same colors
+
+        3 frames: 3 exact, 0 near, 0 not found. 0 regions with no source.
+
+        """,
+    }
+  })
+}
+
+test "a platform's middle isn't listed again across its two smaller ends" with scenarios {
+  with_tool(() => {
+    write_rows("sheet.txt", [
+      "011111111111111110",
+      "532323232323232326",
+      "523232323232323237",
+      "044444444444444440",
+      "011111111110000000",
+      "532323232326000000",
+      "523232323237000000",
+      "044444444440000000",
+    ])
+    write_sketch("left.txt", "011111/532323/523232/044444")
+    write_sketch("mid.txt", "111111/232323/323232/444444")
+    write_sketch("right.txt", "111110/232326/323237/444440")
+    expect run_command("sheet.txt left.txt mid.txt right.txt") == CommandResult {
+      stdout: """
+        Sheet sheet.txt is 18x8. Positions are x,y from 0,0 at the top left.
+
+        left.txt: exact match
+          at 0,0 size 6x4, not flipped, same colors
+          at 0,4 size 6x4, not flipped, same colors
+        mid.txt: exact match
+          at 6,0 size 6x4, not flipped, same colors
+        right.txt: exact match
+          at 12,0 size 6x4, not flipped, same colors
+          at 6,4 size 6x4, not flipped, same colors
+
+        3 frames: 3 exact, 0 near, 0 not found. 0 regions with no source.
+
+        """,
+    }
+  })
+}
+
+test "a hero's second copy keeps its turn, though it's off the grid and its head is a frame"
+    with scenarios {
+  with_tool(() => {
+    write_rows("sheet.txt", [
+      "0011100111001110",
+      "0123211232112321",
+      "0014100141000000",
+      "0155511555100000",
+      "0010110101100000",
+    ])
+    write_sketch("hero.txt", "01110/12321/01410/15551/01011")
+    write_sketch("head.txt", "01110/12321")
+    expect run_command("sheet.txt hero.txt head.txt") == CommandResult {
+      stdout: """
+        Sheet sheet.txt is 16x5. Positions are x,y from 0,0 at the top left.
+
+        hero.txt: exact match
+          at 1,0 size 5x5, not flipped, same colors
+          at 6,0 size 5x5, not flipped, same colors
+        head.txt: exact match
+          at 11,0 size 5x2, not flipped, same colors
+
+        2 frames: 2 exact, 0 near, 0 not found. 0 regions with no source.
+
+        """,
+    }
+  })
+}
