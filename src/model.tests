@@ -307,6 +307,28 @@ pub fn random_level(seed: u64, side: Int) -> Scene {
   Scene { sheet: tiled(cells, columns, side), frames }
 }
 
+// An unedited level in which a tile can fit across two others: a horizon across sky and ground, and
+// a platform's middle across its ends, which are smaller by their rounded corners.
+pub fn random_terrain(seed: u64, side: Int) -> Scene {
+  var rng = random.new(seed)
+  skyline = 1 + rng.below(side - 1)
+  [sky, ground, horizon] = [side, 0, skyline].map(top => {
+    List.filled_by(side, y => List.filled(side, if y < top { 1 } else { 2 }))
+  }) else panic("there are three")
+
+  middle: Picture = List.filled_by(side, _ => List.filled(side, 1 + rng.below(color_count)))
+  var left = middle, right = middle
+  left[0][0] = 0
+  for y in [0, side - 1] { right[y][side - 1] = 0 }
+
+  var frames = [sky, ground, horizon, middle, left, right]
+  pairs = [[sky, ground], [left, right], [horizon, middle], [sky, sky], [middle, middle]]
+  var runs = pairs[..3] + List.filled_by(3, _ => pairs[rng.below(pairs.size)])
+  rng.shuffle(edit runs)
+  rng.shuffle(edit frames)
+  Scene { sheet: tiled(runs.flat_map(run => run), 2 + rng.below(3), side), frames }
+}
+
 // A row of tiles with one repeating texture, so that each nearly fits across its neighbors. One is
 // bare, and the others have a mark. The sheet has touch-ups, and may repeat a tile or lack its
 // frame.

@@ -312,6 +312,15 @@ test "a tile set that repeats its plain tiles is in sync too" (
   expect_one_match_in_each_cell(model.random_level(seed, side), side, tolerance)
 }
 
+test "so is one in which a tile also fits across two others" (
+  seed: u64,
+  is_odd: Bool,
+  tolerance: Percent,
+) {
+  side = if is_odd { 7 } else { 6 }
+  expect_one_match_in_each_cell(model.random_terrain(seed, side), side, tolerance)
+}
+
 test "a recolored flat tile doesn't straddle two tiles that have its own color" {
   expect_one_match_in_each_cell(model.random_tile_set(10866024128054426035, 6), 6, 0)
 }
@@ -319,8 +328,8 @@ test "a recolored flat tile doesn't straddle two tiles that have its own color" 
 fn expect_one_match_in_each_cell(scene: model.Scene, side: Int, tolerance: Percent) {
   survey = survey_of(scene, tolerance)
   corners = survey.placed().map(finding => (finding.found.area.x, finding.found.area.y))
-  cells = model.visible_points(scene.sheet).filter(((x, y)) => x % side == 0 and y % side == 0)
-  expect corners.sorted() == cells.sorted()
+  cells = Set.of(model.visible_points(scene.sheet).map(((x, y)) => (x - x % side, y - y % side)))
+  expect corners.sorted() == cells.keys().sorted()
   expect survey.is_in_sync()
 }
 
