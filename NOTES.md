@@ -2,7 +2,13 @@
 
 ## Open questions about the spec
 
-None.
+- **Does a further copy wait for a frame with under 16 visible pixels?** It waits for a copy on its grid,
+  "however plain or small that frame is", but such a frame has no grid, so we say no. Otherwise a dot or a
+  dash, which is on its grid almost anywhere, would make most copies wait. So REVIEWS.md's bug 1 remains for
+  its 4x4 tiles, whose ends have 14 pixels.
+- **Does a further copy wait if other art is only beside its box?** We say no: it must meet that art at a side
+  or a corner of its own pixels. Otherwise an unedited sprite that touches nothing could lose its place,
+  against rule 7.
 
 ## Rules that must always hold
 
@@ -45,7 +51,11 @@ None.
   gets a second. Larger frames choose first. A further copy that overlaps another match is listed only
   if the overlap is within the tolerance. It goes before a near match if it has all of the art that
   the near match would take, and otherwise after it.
-- Among recolorings that need equally few changes, one that keeps the most colors as they are wins.
+- A further exact copy that's off its grid and touches other art waits, if its pixels include some but not
+  all of an exact copy that's on its own grid. That one may be of any frame that has a grid, in any colors,
+  and needn't be listed. The copy gets its turn once the smallest frames have had theirs, before near matches.
+  If it then overlaps another match, the rule above applies. A frame's first place never waits.
+ need equally few changes, one that keeps the most colors as they are wins.
 - Among equally close places, one that stands alone or is on the grid wins. The grid starts at 0,0,
   and its cells are the size of the frame's file, but a frame with under 16 visible pixels has none.
   For this tie alone, a place is on the grid only if its cell has no art outside the frame's trimmed box.

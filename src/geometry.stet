@@ -19,6 +19,16 @@ pub spec fn Rect.covers(self, point: Point) -> Bool {
   @x <= point.x < @x + @width and @y <= point.y < @y + @height
 }
 
+pub fn Rect.any(self, is_wanted: fn(Point) -> Bool) -> Bool {
+  for y in @y..@y + @height {
+    for x in @x..@x + @width {
+      if is_wanted(Point { x, y }) { return true }
+    }
+  }
+
+  false
+}
+
 pub fn Rect.encloses(self, other: Rect) -> Bool {
   @x <= other.x <= @x + @width - other.width and @y <= other.y <= @y + @height - other.height
 }

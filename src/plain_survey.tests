@@ -66,9 +66,17 @@ pub fn allot(scene: Scene, tolerance: Int) -> Allotment {
 
   bids.sort_by(bid => bid.order())
   var allotment = Allotment { granted: [], hints: [], holders: Map() }
+  tiles = bids.filter(bid => bid.place.change_count == 0 and bid.is_on_grid)
+  var waiting = List<Bid>()
   for size in Set.of(bids.map(bid => bid.size)).keys().sorted().reversed() {
     exact = bids.filter(bid => bid.size == size and bid.place.change_count == 0)
-    allotment.auction(exact, 0, scene.sheet)
+    allotment.grant_first_places(exact, 0, scene.sheet)
+    allotment.grant_further_places(
+      exact.filter(bid => not bid.waits(tiles, scene.sheet)),
+      0,
+      scene.sheet,
+    )
+    waiting += exact.filter(bid => bid.waits(tiles, scene.sheet))
     for bid in exact.sorted_by(bid => bid.frame) {
       if not allotment.has_place(bid.frame) { allotment.grant(bid, scene.sheet) }
     }
@@ -76,7 +84,9 @@ pub fn allot(scene: Scene, tolerance: Int) -> Allotment {
     allotment.repeat_plain_frames(exact, scene.sheet)
   }
 
-  allotment.auction(bids, tolerance, scene.sheet)
+  allotment.grant_further_places(waiting, 0, scene.sheet)
+  allotment.grant_first_places(bids, tolerance, scene.sheet)
+  allotment.grant_further_places(bids, tolerance, scene.sheet)
   for frame in 0..scene.frames.size {
     if allotment.has_place(frame) { continue }
     var own = bids.filter(bid => bid.frame == frame)
@@ -132,9 +142,20 @@ fn Bid.touches_nothing(self, sheet: Picture) -> Bool {
   })
 }
 
+fn Bid.pixels(self) -> List<(Int, Int)> {
+  model.visible_points(@sprite).map(((x, y)) => (@place.placement.x + x, @place.placement.y + y))
+}
+
+fn Bid.waits(self, tiles: [Bid], sheet: Picture) -> Bool {
+  own = Set.of(@pixels())
+  not @is_on_grid
+    and tiles.any(tile => 0 < tile.pixels().count(point => own.has(point)) < tile.size)
+    and not @touches_nothing(sheet)
+}
+
 fn Allotment.has_place(self, frame: Int) -> Bool { @granted.any(grant => grant.frame == frame) }
 
-fn Allotment.auction(edit self, bids: [Bid], tolerance: Int, sheet: Picture) {
+fn Allotment.grant_first_places(edit self, bids: [Bid], tolerance: Int, sheet: Picture) {
   while bids.first_where(bid => not @has_place(bid.frame) and @fits(bid, tolerance, sheet))
       is some(bid) {
     wanted = @free_art(bid, sheet)
@@ -148,7 +169,9 @@ fn Allotment.auction(edit self, bids: [Bid], tolerance: Int, sheet: Picture) {
 
     @grant(further_copy else bid, sheet)
   }
+}
 
+fn Allotment.grant_further_places(edit self, bids: [Bid], tolerance: Int, sheet: Picture) {
   while bids.first_where(bid => not bid.place.is_doubtful and @fits(bid, tolerance, sheet))
       is some(bid) {
     @grant(bid, sheet)

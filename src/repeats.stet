@@ -3,7 +3,7 @@
 import ./comparison { Placement, is_copy }
 import ./coverage { Coverage }
 import ./frame { Frame }
-import ./geometry { Flip, Point }
+import ./geometry { Flip, Point, Rect }
 import ./recoloring { Recoloring }
 import ./search { Candidate }
 import ./sheet { Sheet }
@@ -51,7 +51,7 @@ pub fn apart(frame: Frame, flip: Flip, index: SheetIndex, coverage: Coverage) ->
     for x in box.x + box.width - frame.box.width..=box.x {
       placement = Placement { x, y: box.y, flip }
       if art.all(point => coverage.is_free(x + point.x, box.y + point.y))
-          and not art.any(point => touches_other_art(frame, index.sheet, placement, point)) {
+          and not touches_other_art(frame, index.sheet, placement) {
         places.push(placement)
       }
     }
@@ -60,7 +60,15 @@ pub fn apart(frame: Frame, flip: Flip, index: SheetIndex, coverage: Coverage) ->
   places.filter_map(placement => exact_candidate(frame, index, placement))
 }
 
-fn touches_other_art(frame: Frame, sheet: Sheet, placement: Placement, point: Point) -> Bool {
+// Other art meets one of the frame's visible pixels at a side or a corner.
+pub fn touches_other_art(frame: Frame, sheet: Sheet, placement: Placement) -> Bool {
+  Rect { ..frame.box, x: 0, y: 0 }.any(point => {
+    frame.at(placement.flip, point.x, point.y) is not none
+      and has_other_art_beside(frame, sheet, placement, point)
+  })
+}
+
+fn has_other_art_beside(frame: Frame, sheet: Sheet, placement: Placement, point: Point) -> Bool {
   for y in point.y - 1..=point.y + 1 {
     for x in point.x - 1..=point.x + 1 {
       is_art = sheet.picture.at(placement.x + x, placement.y + y) is not none

@@ -11,6 +11,7 @@ import ./repeats
 import ./search { Candidate, Rank }
 import ./sheet { Sheet }
 import ./sheet_index { SheetIndex }
+import ./tiles { Tiles }
 
 // The share of a frame's visible pixels that a near match may differ in. At 100, anything would do.
 pub type Percent = Int where 0 <= it <= 99
@@ -208,13 +209,22 @@ fn Board.place_exact_matches(edit self) {
     any group in groups { group.has(wishes) }
   }
 
+  var tiles = Tiles(@frames), waiting = List<Bid>()
+  for wishes in all_wishes { tiles.add(wishes.frame, wishes.candidates) }
   for at, group in groups {
     invariant @follows(old self)
     invariant every done in groups[..at] {
       every wishes in done { @has_served(wishes) }
     }
 
-    @settle(group)
+    for bid in @settle(group) {
+      if not @fits(bid) { continue }
+      if @must_wait(bid, edit tiles) {
+        waiting.push(bid)
+      } else {
+        @accept(bid.frame, bid.candidate)
+      }
+    }
 
     // An exact match is reported even if it has to be shared, as when a sheet keeps only one of two
     // mirrored frames.
@@ -229,6 +239,18 @@ fn Board.place_exact_matches(edit self) {
     @place_copies_apart(plain)
     @place_copies_on_grid(plain)
   }
+
+  @grant_those_that_fit(waiting)
+}
+
+// A horizon also fits across a cell of sky and one of ground, and would take them before their
+// turn.
+fn Board.must_wait(self, bid: Bid, edit tiles: Tiles) -> Bool {
+  frame = @frames[bid.frame]
+  placement = bid.candidate.placement
+  not frame.is_on_grid(placement.flip, placement.x, placement.y)
+    and tiles.is_any_cut_by(frame, placement, @index)
+    and repeats.touches_other_art(frame, @sheet, placement)
 }
 
 fn Board.place_copies_apart(edit self, frames: [FrameId]) {
@@ -246,9 +268,7 @@ fn Board.place_copies_apart(edit self, frames: [FrameId]) {
   }
 
   bids.sort_by(bid => @rank(bid))
-  for bid in bids {
-    if @fits(bid) { @accept(bid.frame, bid.candidate) }
-  }
+  @grant_those_that_fit(bids)
 }
 
 // A plain tile gets each free cell of its grid that has the same colors as its first place.
@@ -277,7 +297,8 @@ fn Board.place_near_matches(edit self, tolerance: Percent) {
 
   frames = @frame_ids().filter(frame => allowance(@frames[frame], tolerance) > 0)
   @refresh_index()
-  @settle(@search(frames, @coverage, tolerance))
+  further = @settle(@search(frames, @coverage, tolerance))
+  @grant_those_that_fit(further)
 
   // For the frames that are still missing, look again as if nothing were taken.
   untouched = Coverage(@sheet.picture)
@@ -363,8 +384,9 @@ fn Board.search(self, frames: [FrameId], coverage: Coverage, tolerance: Percent)
   })
 }
 
-// Grants the best bids first. Every frame gets a chance at one place before any gets a second.
-fn Board.settle(edit self, all_wishes: [Wishes]) {
+// Gives every frame a chance at one place, granting the best bids first. Returns the bids that
+// could give a frame a further place, best first.
+fn Board.settle(edit self, all_wishes: [Wishes]) -> List<Bid> {
   proved require @has_every_copy() or every wishes in all_wishes { @are_copies(wishes) }
   claim @follows(old self)
 
@@ -391,10 +413,18 @@ fn Board.settle(edit self, all_wishes: [Wishes]) {
     }
   }
 
+  bids.retain(bid => not bid.candidate.is_doubtful)
+  bids
+}
+
+fn Board.grant_those_that_fit(edit self, bids: [Bid]) {
+  proved require @has_every_copy() or every bid in bids { @is_for_copy(bid) }
+  claim @follows(old self)
+
   for bid in bids {
     invariant @follows(old self)
 
-    if not bid.candidate.is_doubtful and @fits(bid) { @accept(bid.frame, bid.candidate) }
+    if @fits(bid) { @accept(bid.frame, bid.candidate) }
   }
 }
 

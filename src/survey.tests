@@ -213,6 +213,43 @@ test "a plain tile's repeat goes before a near match" {
     == ["exact 0,0 doubtful; 4,0 doubtful", "missing, like 0,0 by 1 doubtful with 0"]
 }
 
+fn six_rows(row: Str) -> Text { List.filled(6, row).join("/") }
+
+test "a copy that lies across a tile waits, and is then listed if it still has room" {
+  expect summary(six_rows("1122333355556666"), [six_rows("1122"), six_rows("3333")])
+    == ["exact 0,0; 10,0", "exact 4,0 doubtful", "region 8,0", "region 14,0"]
+}
+
+test "no copy waits for a frame that's too small to have a grid" {
+  expect summary(six_rows("112233335555"), [six_rows("1122"), six_rows("33")], 0)[0]
+    == "exact 0,0; 6,0"
+}
+
+test "a frame's first place never waits" {
+  expect summary(six_rows("33335555"), [six_rows("1122"), six_rows("3333")])[0] == "exact 2,0"
+}
+
+test "a sprite that meets no other art never waits, though other art is beside its box" {
+  sheet = [
+    "1234.........1234..9",
+    "2143.........2143...",
+    "341212.......341212.",
+    "432121.......432121.",
+    "121343.......121343.",
+  ]
+
+  frames = ["1234../2143../341212/432121/121343", "34..9/43.../1212./2121./1343."]
+  expect summary(sheet.join("/"), frames) == ["exact 0,0; 13,0", "exact 15,0 with 0"]
+}
+
+test "a touched-up end of a platform keeps its cell, though the middle fits across it" {
+  sheet = ".1111111111.111111/532323232326232323/523232323237323232/.4444444444.444444"
+  frames = [
+    ".11111/532323/523232/.44444", "111111/232323/323232/444444", "11118./232326/323237/44444.",
+  ]
+  expect summary(sheet, frames) == ["exact 0,0", "exact 12,0", "near 6,0 by 1"]
+}
+
 fn survey_of(scene: model.Scene, tolerance: Percent) -> Survey {
   frames = scene.frames.map(frame => frame_of(model.sketch(frame)))
   Survey(sheet_of(model.sketch(scene.sheet)), frames, tolerance)
@@ -456,4 +493,12 @@ test "repeated plain tiles are settled as the plain rules say" (seed: u64, share
 
 test "sprites in cells with margins are settled as the plain rules say" (seed: u64, share: u8) {
   expect_plain_allotment(model.random_animation(seed).scene, share % 50)
+}
+
+// With a frame gone and a touch-up, some of the copies that wait still have room afterward.
+test "copies that lie across tiles are settled as the plain rules say" (seed: u64, share: u8) {
+  var scene = model.random_terrain(seed, 6)
+  scene.sheet[1][1] = 3
+  _ = scene.frames.pop()
+  expect_plain_allotment(scene, share % 30)
 }

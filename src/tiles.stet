@@ -1,0 +1,110 @@
+// Knows the sheet's tiles, which are the exact copies that are on their own frames' grids. A copy
+// counts whether or not it's ever listed.
+import ./comparison { Placement }
+import ./coverage { FrameId }
+import ./frame { Frame }
+import ./geometry { Flip, Point, Rect }
+import ./search { Candidate }
+import ./sheet_index { SheetIndex }
+
+data Tile { frame: FrameId, placement: Placement }
+
+// The search finds every copy of a detailed frame. It keeps only one doubtful copy of a plain
+// frame, so that frame's cells are compared as they're asked about.
+pub type Tiles {
+  frames: [Frame],
+  by_cell: Map<Rect, List<Tile>> = Map(),
+  cell_sizes: Set<(Size, Size)> = Set(),
+  plain: List<FrameId> = [],
+  is_exact: Map<Tile, Bool> = Map(),  // for the cells of plain frames that have been compared
+}
+
+pub fn Tiles.new(frames: [Frame]) -> Tiles { Tiles { frames } }
+
+// The copies are what the search found while nothing was taken.
+pub fn Tiles.add(edit self, frame: FrameId, copies: [Candidate]) {
+  if copies.any(candidate => candidate.is_doubtful) {
+    @plain.push(frame)
+    return
+  }
+
+  for Candidate { placement, .. } in copies {
+    cell = @frames[frame].cell_at(placement.flip, placement.x, placement.y) else continue
+    @by_cell.get_or_insert(cell, []).push(Tile { frame, placement })
+    @cell_sizes.add((cell.width, cell.height))
+  }
+}
+
+// The frame's pixels at this place include some but not all of a tile.
+pub fn Tiles.is_any_cut_by(
+  edit self,
+  frame: Frame,
+  placement: Placement,
+  index: SheetIndex,
+) -> Bool {
+  area = placement.area(frame)
+  for (width, height) in @cell_sizes {
+    for cell in cells_under(area, width, height) {
+      tiles = @by_cell.get(cell) else continue
+      if tiles.any(tile => @is_cut(tile, frame, placement)) { return true }
+    }
+  }
+
+  for id in @plain {
+    plain = @frames[id]
+    for cell in cells_under(area, plain.picture.width, plain.picture.height()) {
+      for flip in Flip.all {
+        origin = plain.grid_origin(flip) else break
+        tile = Tile {
+          frame: id,
+          placement: Placement { x: cell.x + origin.x, y: cell.y + origin.y, flip },
+        }
+
+        if may_be_copy(plain, tile.placement.area(plain), index)
+            and @is_cut(tile, frame, placement)
+            and @is_exact.get_or_insert_by(tile, () => {
+              comparison.compare(plain, index.sheet, tile.placement).is_exact()
+            }) {
+          return true
+        }
+      }
+    }
+  }
+
+  false
+}
+
+// The area is in the sheet.
+fn cells_under(area: Rect, width: Size, height: Size) -> List<Rect> {
+  var cells = List<Rect>()
+  for y in area.y - area.y % height..area.y + area.height by height {
+    for x in area.x - area.x % width..area.x + area.width by width {
+      cells.push(Rect { x, y, width, height })
+    }
+  }
+
+  cells
+}
+
+// Only neighbors can give a copy's area more art or more detail than its frame has.
+fn may_be_copy(frame: Frame, area: Rect, index: SheetIndex) -> Bool {
+  spare = index.visible_count(area) - frame.visible_count
+  detail = index.detail(area)
+  (spare == 0 and detail == frame.detail) or (spare > 0 and detail >= frame.detail)
+}
+
+fn Tiles.is_cut(self, tile: Tile, frame: Frame, placement: Placement) -> Bool {
+  source = @frames[tile.frame]
+  area = tile.placement.area(source)
+  overlap = area.intersection(placement.area(frame))
+  overlap.any(point => shows(source, tile.placement, point) and shows(frame, placement, point))
+    and area.any(
+      point => shows(source, tile.placement, point) and not shows(frame, placement, point)
+    )
+}
+
+// The frame has a visible pixel at this point of the sheet.
+fn shows(frame: Frame, placement: Placement, point: Point) -> Bool {
+  placement.area(frame).has(point.x, point.y)
+    and frame.at(placement.flip, point.x - placement.x, point.y - placement.y) is not none
+}
