@@ -213,34 +213,57 @@ fn Board.place_exact_matches(edit self) {
   for wishes in all_wishes { tiles.add(wishes.frame, wishes.candidates) }
   for at, group in groups {
     invariant @follows(old self)
+    invariant every bid in waiting { @is_for_copy(bid) }
     invariant every done in groups[..at] {
       every wishes in done { @has_served(wishes) }
     }
 
-    for bid in @settle(group) {
-      if not @fits(bid) { continue }
-      if @must_wait(bid, edit tiles) {
-        waiting.push(bid)
-      } else {
-        @accept(bid.frame, bid.candidate)
-      }
-    }
-
-    // An exact match is reported even if it has to be shared, as when a sheet keeps only one of two
-    // mirrored frames.
-    for wishes in group {
-      if @is_missing(wishes.frame) and wishes.candidates.first() is some(best) {
-        @accept(wishes.frame, best)
-      }
-    }
-
-    plain =
-      group.map(wishes => wishes.frame).filter(frame => search.has_little_detail(@frames[frame]))
-    @place_copies_apart(plain)
-    @place_copies_on_grid(plain)
+    waiting += @place_group(group, edit tiles)
   }
 
   @grant_those_that_fit(waiting)
+}
+
+// Places the exact copies of the frames of one size, and returns those that have to wait.
+fn Board.place_group(edit self, group: [Wishes], edit tiles: Tiles) -> List<Bid> {
+  proved require every wishes in group { @are_copies(wishes) }
+  claim @follows(old self) and every bid in result { @is_for_copy(bid) }
+  claim every wishes in group { @has_served(wishes) }
+
+  further = @settle(group)
+  waiting = @grant_or_put_off(further, edit tiles)
+
+  // An exact match is reported even if it has to be shared, as when a sheet keeps only one of two
+  // mirrored frames.
+  for at, wishes in group {
+    invariant @follows(old self) and every done in group[..at] { @has_served(done) }
+
+    if @is_missing(wishes.frame) and wishes.candidates.first() is some(best) {
+      @accept(wishes.frame, best)
+    }
+  }
+
+  plain =
+    group.map(wishes => wishes.frame).filter(frame => search.has_little_detail(@frames[frame]))
+  @place_copies_apart(plain)
+  @place_copies_on_grid(plain)
+  waiting
+}
+
+// Grants the further copies that fit, apart from those that have to wait, which it returns.
+fn Board.grant_or_put_off(edit self, bids: [Bid], edit tiles: Tiles) -> List<Bid> {
+  proved require every bid in bids { @is_for_copy(bid) }
+  claim @follows(old self) and every bid in result { @is_for_copy(bid) }
+
+  var waiting = List<Bid>()
+  for bid in bids {
+    invariant @follows(old self) and every earlier in waiting { @is_for_copy(earlier) }
+
+    if not @fits(bid) { continue }
+    if @must_wait(bid, edit tiles) { waiting.push(bid) } else { @accept(bid.frame, bid.candidate) }
+  }
+
+  waiting
 }
 
 // A horizon also fits across a cell of sky and one of ground, and would take them before their
@@ -389,6 +412,9 @@ fn Board.search(self, frames: [FrameId], coverage: Coverage, tolerance: Percent)
 fn Board.settle(edit self, all_wishes: [Wishes]) -> List<Bid> {
   proved require @has_every_copy() or every wishes in all_wishes { @are_copies(wishes) }
   claim @follows(old self)
+  claim if (every wishes in all_wishes { (old self).are_copies(wishes) }) {
+    every bid in result { @is_for_copy(bid) }
+  }
 
   var bids = all_wishes.flat_map(wishes => wishes.candidates.map(candidate => {
     Bid { frame: wishes.frame, allowance: wishes.allowance, candidate }
