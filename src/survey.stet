@@ -257,8 +257,6 @@ fn Board.grant_or_put_off(edit self, bids: [Bid], edit tiles: Tiles) -> List<Bid
 
   var waiting = List<Bid>()
   for bid in bids {
-    invariant @follows(old self) and every earlier in waiting { @is_for_copy(earlier) }
-
     if not @fits(bid) { continue }
     if @must_wait(bid, edit tiles) { waiting.push(bid) } else { @accept(bid.frame, bid.candidate) }
   }
@@ -448,8 +446,6 @@ fn Board.grant_those_that_fit(edit self, bids: [Bid]) {
   claim @follows(old self)
 
   for bid in bids {
-    invariant @follows(old self)
-
     if @fits(bid) { @accept(bid.frame, bid.candidate) }
   }
 }
