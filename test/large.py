@@ -178,6 +178,38 @@ def check_repeated_tiles(size, columns, colors):
     assert run.stdout.count(", not flipped, same colors\n") == columns**2
 
 
+def check_terrain(size, columns):
+    """Rows of sky and ground take turns, so the horizon fits at every pixel along each border."""
+    sky, ground = [[1] * size] * size, [[2] * size] * size
+    horizon = sky[: size // 2] + ground[size // 2 :]
+    sheet = [[1 + y // size % 2] * (size * columns) for y in range(size * columns)]
+    for y, row in enumerate(horizon):
+        sheet[y][:size] = row
+    for name, rows in [("sheet", sheet), ("sky", sky), ("ground", ground), ("horizon", horizon)]:
+        save(name, rows)
+    start = time.monotonic()
+    run = subprocess.run([os.environ["PROGRAM"], "sheet", "sky", "ground", "horizon"], capture_output=True, text=True, timeout=60)
+    print(f"a horizon that fits across {columns**2} cells: {time.monotonic() - start:.1f} s")
+    assert run.returncode == 0, run.stderr or run.stdout[-100:]
+    assert run.stdout.count("\n  at ") == columns**2
+
+
+def check_slid_planks(across, down):
+    """Every plank slides into the knot beside it, so thousands of variants have a rival."""
+    knot, plank, worn = (
+        [[int(pixel) for pixel in row] for row in sketch.split("/")]
+        for sketch in ["111111/222222/344333/144111/222222/333333", "111111/222222/333333/111111/222222/333333", "111111/229222/333333/111111/222229/333333"]
+    )
+    save("knot", knot)
+    save("plank", plank)
+    save("sheet", ([(a + b) * across for a, b in zip(knot, worn)] + [[0] * (12 * across)] * 6) * down)
+    start = time.monotonic()
+    run = subprocess.run([os.environ["PROGRAM"], "--new-sheet", "planks", "sheet", "knot", "plank"], capture_output=True, text=True, timeout=60)
+    print(f"{across * down} planks with a rival: {time.monotonic() - start:.1f} s")
+    assert run.stdout.count(": may belong at 6,0\n") == across * down, run.stderr or run.stdout[-100:]
+    assert run.stdout.endswith(f"Wrote planks: 0 carried, {across * down} skipped.\n")
+
+
 def check_plain_background(size, columns, present, absent):
     """The sheet's spare cells are the tiles' background, so a tile that it lacks is near to
     every place there. The time mustn't be that of scoring them all, again after each loss."""
@@ -214,6 +246,8 @@ else:
     check_flat_tiles(4, 16)
     check_flat_tiles(16, 16)
     check_repeated_tiles(4, 128, colors=16)
+    check_terrain(8, 64)
+    check_slid_planks(42, 42)
     check_plain_background(16, 24, present=128, absent=256)
     check_plain_background(32, 12, present=64, absent=64)
     check_plain_background(128, 4, present=1, absent=8)
