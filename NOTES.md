@@ -53,9 +53,10 @@
   the near match would take, and otherwise after it.
 - A further exact copy that's off its grid and touches other art waits, if its pixels include some but not
   all of an exact copy that's on its own grid. That one may be of any frame that has a grid, in any colors,
-  and needn't be listed. The copy gets its turn once the smallest frames have had theirs, before near matches.
-  If it then overlaps another match, the rule above applies. A frame's first place never waits.
- need equally few changes, one that keeps the most colors as they are wins.
+  and needn't be listed. The copy gets its turn once the smallest frames have had theirs, before near
+  matches. If it then overlaps another match, it's ranked with the other overlapping copies as usual. A
+  frame's first place never waits.
+- Among recolorings that need equally few changes, one that keeps the most colors as they are wins.
 - Among equally close places, one that stands alone or is on the grid wins. The grid starts at 0,0,
   and its cells are the size of the frame's file, but a frame with under 16 visible pixels has none.
   For this tie alone, a place is on the grid only if its cell has no art outside the frame's trimmed box.
@@ -102,9 +103,10 @@
 ### Carrying touch-ups
 
 - Each near match is carried whole or skipped. A new sheet also takes each variant: art that resembles a
-  near frame, and whose changed pixels are at just the same frame positions as that near match's, under
-  the flips that were reported. With those flips undone, a single one-to-one recoloring must also turn one
-  sprite into the other at every pixel of the box, neighbors aside. Other art is left as it is, and gets no line.
+  near frame, and whose changed pixels are at just the same frame positions as that near match's, under the
+  flips that were reported. With those flips undone, a single one-to-one recoloring must also turn one
+  sprite into the other at every pixel of the box, neighbors aside. Other art is left as it is, and gets no
+  line.
 - Each is judged alone, so a variant is carried even if its frame's near match is skipped.
 - A changed pixel takes the other side's pixel. Its color is translated as the match's unchanged pixels
   translate it, and keeps its number if none of them has it.

@@ -107,8 +107,9 @@ Carried hero.txt at 6,0: 1 pixel
 Wrote new.txt: 2 carried, 0 skipped.
 ```
 
-The second is a recolored variant. The new sheet takes any art that resembles a near frame, if its
-changed pixels are at the same frame positions as the near match's. Now the two sides agree:
+The second is a recolored variant. The new sheet takes art that resembles a near frame if it's the near
+match's sprite over again, in any flip and recoloring, with its changed pixels at the same frame
+positions. Another pose is left as it is. Now the two sides agree:
 
     ../spritematch new.txt hero.txt gem.txt
 
@@ -124,13 +125,25 @@ A match is carried whole, or else skipped for the first of these reasons:
    that's being written, or N means transparent there.
 4. `past the edge`, for the sheet only: a changed pixel is outside it.
 5. `touches other art`, for the sheet only: a `+` or `-` pixel meets art that isn't part of the match.
+6. `may belong at X,Y`: it has a *rival* there. That's another place of the frame that's within the
+   tolerance, isn't a possible coincidence, and has some of a region with no source under the frame's
+   visible pixels. It must also have fewer changed pixels, or else be on the grid while the match is off
+   the grid and has other art beside its box.
+
+A frame's *grid* starts at 0,0, and its cells are the size of the frame's file. A frame with under 16
+visible pixels has none.
 
 The exit code is 2, with no report and nothing left behind, if both options are given, anything is
 already at FOLDER or FILE, or writing fails. With `--new-frames`, so it is if a frame's path is absolute,
 has a `..` part or is given twice. A run that's killed as it writes may leave an incomplete copy.
 
-Carrying has two limits:
+These rules won't always pick what the artist meant, so look at a copy before you adopt it:
 
+- A frame can still be matched across two tiles, or inside a larger sprite, and be carried from there.
+  Its own place is no rival if other matches account for all of it, or if it has as many changes and
+  isn't on the grid. A larger sprite whose frame isn't given can also pass for a variant.
+- Of two poses that are equally close to a frame, the tie decides which gets the touch-up. One that stands
+  alone or has a cell to itself wins, then the fewest swapped colors, then the flip, then reading order.
 - Skips are judged on the files as they were read, so a new sheet can change which pieces are neighbors.
   Two carried sprites may each gain a pixel and so meet, or one may lose the pixel that led out of the
   other's box. Where their boxes overlap, the next run shows the former neighbor as a touch-up.
@@ -165,13 +178,15 @@ and the copies' text are only tested.
 - The two sides are said to agree only if every frame that isn't blank has an exact match, and exact
   matches cover all of the sheet's art. The reverse doesn't hold. An unedited sheet can be said to differ,
   as when a sprite lies wholly inside another's box, a plain tile is repeated in other colors, or a tile
-  also fits across two others (see REVIEWS.md).
+  also fits across two others that aren't on a grid.
 - They're never said to agree while a frame's only place is marked both "may be a coincidence" and
   "shares pixels with". Which places get those marks, and which frames are named as unconfirmed, is
   only tested.
 - Once a match is carried, its frame and its sprite agree in every pixel of the match's box, neighbors
   aside, under its flip and a one-to-one recoloring. In a new sheet, that holds for all of the carried
   matches at once. Art just outside the box isn't carried, so the two can still differ there.
+- In a new sheet, one frame's touch-up goes only to sprites that are flips or recolorings of one another,
+  in every pixel of the match's box, neighbors aside.
 - No carried color gets the number that means transparent in its copy.
 - Carrying edits just the changed pixels of carried matches, and never a pixel of an exact match in a
   new sheet. That match can still stop being exact if its neighbor changes, as the limits above say.
@@ -191,8 +206,8 @@ Only tested, on random sheets with frames of up to 18x18:
 - Which frame gets which place, and what each region touches, against a plain model of the rules in
   NOTES.md. That includes that no near match is listed on an exact match's sprite.
 - That an unedited tile set has one match in each cell, if its grid starts at 0,0 and each plain tile
-  keeps its colors. Only opaque tiles of one size are tried, and it can fail when some tiles have
-  transparent pixels (see REVIEWS.md).
+  keeps its colors. The tiles that are tried have one size and at least 16 visible pixels. Some have
+  rounded corners, and some also fit across two others.
 - That exact copies which share an outline aren't taken for near matches.
 - That tightly packed sprites each get an exact match in their own box.
 - That a touched-up frame is found just the same when parts of it are frames too, and they leave some
@@ -200,6 +215,9 @@ Only tested, on random sheets with frames of up to 18x18:
 - That a speck which the sheet lacks spoils agreement.
 - What the real command carries, skips and writes, against a plain model of the rules above. That
   includes sheets whose transparent number is a color in the frames, and the reverse.
+- That a match which has a rival is never carried, and that the best rival is named. The model compares
+  every place of the frame in full.
+- That each sprite of an animation gets its own frame's touch-up, when the other frames add to one figure.
 - That giving the sheet's transparent pixels an unused number, and naming it with `--sheet-transparent`,
   changes neither the report nor the exit code.
 
