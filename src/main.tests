@@ -1655,3 +1655,286 @@ test "a hero's second copy keeps its turn, though it's off the grid and its head
     }
   })
 }
+
+test "a near match is found just at its tolerance, beside every other outcome" with scenarios {
+  with_tool(() => {
+    write_sketch("sheet.txt", "404400005/139207765/112207665")
+    write_sketch("chest.txt", "1122/1332/4444")
+    write_sketch("flag.txt", "5667/5677/5000")
+    write_sketch("torn.txt", "5667/5657/5000")
+    write_sketch("pause.txt", "00/00")
+    write_sketch("rope.txt", "123456789")
+    expect run_command("--tolerance 17 sheet.txt chest.txt flag.txt torn.txt pause.txt rope.txt")
+      == CommandResult {
+        exit_code: 1,
+        stdout: """
+          Sheet sheet.txt is 9x3. Positions are x,y from 0,0 at the top left.
+
+          chest.txt: near match
+            at 0,0 size 4x3, flipped vertically, same colors
+              2 changed pixels, in a map whose top left is 0,0:
+                o - o o
+                o o X o
+                o o o o
+              - sheet 1,0 is transparent, frame 1,2 is 4
+              X sheet 2,1 is 9, frame 2,1 is 3
+          flag.txt: exact match
+            at 5,0 size 4x3, flipped both ways, same colors
+          torn.txt: not found, but it resembles art that another frame accounts for
+            at 5,0 size 4x3, flipped both ways, same colors
+              shares pixels with flag.txt
+              1 changed pixel, in a map whose top left is 5,0:
+                . . . o
+                o X o o
+                o o o o
+              X sheet 6,1 is 7, frame 2,1 is 5
+          pause.txt: blank, so there's nothing to find
+          rope.txt: not found
+
+          In the maps: + only in the sheet, - only in the frame, X another color, o unchanged, . transparent
+          5 frames: 1 exact, 1 near, 2 not found, 1 blank. 0 regions with no source.
+
+          """,
+      }
+
+    expect run_command("--tolerance 16 sheet.txt chest.txt flag.txt torn.txt pause.txt rope.txt")
+      == CommandResult {
+        exit_code: 1,
+        stdout: """
+          Sheet sheet.txt is 9x3. Positions are x,y from 0,0 at the top left.
+
+          chest.txt: not found
+          flag.txt: exact match
+            at 5,0 size 4x3, flipped both ways, same colors
+          torn.txt: not found, but it resembles art that another frame accounts for
+            at 5,0 size 4x3, flipped both ways, same colors
+              shares pixels with flag.txt
+              1 changed pixel, in a map whose top left is 5,0:
+                . . . o
+                o X o o
+                o o o o
+              X sheet 6,1 is 7, frame 2,1 is 5
+          pause.txt: blank, so there's nothing to find
+          rope.txt: not found
+
+          Sheet regions with no source:
+            at 0,0 size 4x3, 11 pixels
+
+          In the maps: + only in the sheet, - only in the frame, X another color, o unchanged, . transparent
+          5 frames: 1 exact, 0 near, 3 not found, 1 blank. 1 region with no source.
+
+          """,
+      }
+  })
+}
+
+test "a repeat that lies across a tile waits, and is then listed off its grid" with scenarios {
+  with_tool(() => {
+    write_rows("sheet.txt", [
+      "1122333355556666",
+      "1122333355556666",
+      "1122333355556666",
+      "1122333355556666",
+      "1122333355556666",
+      "1122333355556666",
+    ])
+    write_sketch("fence.txt", "1122/1122/1122/1122/1122/1122")
+    write_sketch("sky.txt", "3333/3333/3333/3333/3333/3333")
+    expect run_command("sheet.txt fence.txt sky.txt") == CommandResult {
+      exit_code: 1,
+      stdout: """
+        Sheet sheet.txt is 16x6. Positions are x,y from 0,0 at the top left.
+
+        fence.txt: exact match
+          at 0,0 size 4x6, not flipped, same colors
+          at 10,0 size 4x6, not flipped, colors 1->5 2->6
+        sky.txt: exact match
+          at 4,0 size 4x6, not flipped, same colors
+            may be a coincidence: it has little detail and touches other art
+
+        Sheet regions with no source:
+          at 8,0 size 2x6, 12 pixels, touches fence.txt, sky.txt
+          at 14,0 size 2x6, 12 pixels, touches fence.txt
+
+        2 frames: 2 exact, 0 near, 0 not found. 2 regions with no source.
+
+        """,
+    }
+  })
+}
+
+test "a repeat that meets no other art keeps its place, though a tile overlaps it" with scenarios {
+  with_tool(() => {
+    write_rows("sheet.txt", [
+      "12340000000001234009",
+      "21430000000002143000",
+      "34121200000003412120",
+      "43212100000004321210",
+      "12134300000001213430",
+    ])
+    write_sketch("boot.txt", "123400/214300/341212/432121/121343")
+    write_sketch("heel.txt", "34009/43000/12120/21210/13430")
+    expect run_command("sheet.txt boot.txt heel.txt") == CommandResult {
+      stdout: """
+        Sheet sheet.txt is 20x5. Positions are x,y from 0,0 at the top left.
+
+        boot.txt: exact match
+          at 0,0 size 6x5, not flipped, same colors
+          at 13,0 size 6x5, not flipped, same colors
+        heel.txt: exact match
+          at 15,0 size 5x5, not flipped, same colors
+            shares pixels with boot.txt
+
+        2 frames: 2 exact, 0 near, 0 not found. 0 regions with no source.
+
+        """,
+    }
+  })
+}
+
+test "a new sheet takes a match that stands alone, and skips its variant that has a rival"
+    with scenarios {
+  with_tool(() => {
+    write_rows("sheet.txt", [
+      "1111111111110111111",
+      "2222222292220222922",
+      "3443333333330333333",
+      "1441111111110111111",
+      "2222222222290222222",
+      "3333333333330333333",
+    ])
+    write_sketch("knot.txt", "111111/222222/344333/144111/222222/333333")
+    write_sketch("plank.txt", "111111/222222/333333/111111/222222/333333")
+    before = all_files()
+    expect run_command("--new-sheet new.txt sheet.txt knot.txt plank.txt") == CommandResult {
+      exit_code: 1,
+      stdout: """
+        Sheet sheet.txt is 19x6. Positions are x,y from 0,0 at the top left.
+
+        knot.txt: exact match
+          at 0,0 size 6x6, not flipped, same colors
+        plank.txt: near match
+          at 13,0 size 6x6, not flipped, same colors
+            1 changed pixel, in a map whose top left is 14,0:
+              o o o o o
+              o o X o o
+              o o o o o
+              o o o o o
+            X sheet 16,1 is 9, frame 3,1 is 2
+
+        Sheet regions with no source:
+          at 5,0 size 6x6, resembles plank.txt, not flipped, same colors
+            shares pixels with knot.txt
+            1 changed pixel, in a map whose top left is 6,0:
+              o o o o o
+              o o X o o
+              o o o o o
+              o o o o o
+            X sheet 8,1 is 9, frame 3,1 is 2
+          at 11,0 size 1x6, 6 pixels, touches plank.txt
+
+        In the maps: + only in the sheet, - only in the frame, X another color, o unchanged, . transparent
+        2 frames: 1 exact, 1 near, 0 not found. 2 regions with no source.
+
+        Carried plank.txt at 13,0: 1 pixel
+        Skipped plank.txt at 5,0: may belong at 6,0
+        Wrote new.txt: 1 carried, 1 skipped.
+
+        """,
+    }
+
+    copied = [
+      "1111111111110111111",
+      "2222222292220222222",
+      "3443333333330333333",
+      "1441111111110111111",
+      "2222222222290222222",
+      "3333333333330333333",
+    ]
+
+    expect files_since(before) == [("new.txt", grid_text(copied.join("/")))]
+  })
+}
+
+test "the sheet's color 0 can't reach a frame in which 0 is transparent" with scenarios {
+  with_tool(() => {
+    write_file("sheet.txt", "1 1 2 1 1 255 5 6 5\n2 3 3 1 2 255 6 8 6\n1 0 3 4 4 255 7 6 255\n")
+    write_sketch("crate.txt", "11211/23312/11344")
+    write_sketch("gem.txt", "565/686/767")
+    before = all_files()
+    expect run_command("--sheet-transparent 255 --new-frames out sheet.txt crate.txt gem.txt")
+      == CommandResult {
+        exit_code: 1,
+        stdout: """
+          Sheet sheet.txt is 9x3. Positions are x,y from 0,0 at the top left.
+
+          crate.txt: near match
+            at 0,0 size 5x3, not flipped, same colors
+              1 changed pixel, in a map whose top left is 0,0:
+                o o o o
+                o o o o
+                o X o o
+              X sheet 1,2 is 0, frame 1,2 is 1
+          gem.txt: near match
+            at 6,0 size 3x3, not flipped, same colors
+              1 changed pixel, in a map whose top left is 6,0:
+                o o o
+                o o o
+                o o -
+              - sheet 8,2 is transparent, frame 2,2 is 7
+
+          In the maps: + only in the sheet, - only in the frame, X another color, o unchanged, . transparent
+          2 frames: 0 exact, 2 near, 0 not found. 0 regions with no source.
+
+          Skipped crate.txt at 0,0: color 0 is taken
+          Carried gem.txt at 6,0: 1 pixel
+          Wrote out: 1 carried, 1 skipped.
+
+          """,
+      }
+
+    expect files_since(before) == [("out/gem.txt", grid_text("565/686/760"))]
+  })
+}
+
+test "a new frame keeps its layout, and loses a pixel that's past the sheet's edge" with scenarios {
+  with_tool(() => {
+    write_sketch("sheet.txt", "1221/3453/3663/7007")
+    write_file("imp.txt", "# imp\r\n0,8,0,0\r\n1,2,2,1\r\n3,4,5,3\r\n3,6,6,3\r\n7,0,0,7\r\n")
+    before = all_files()
+    expect run_command("--new-frames out sheet.txt imp.txt") == CommandResult {
+      exit_code: 1,
+      stdout: """
+        Sheet sheet.txt is 4x4. Positions are x,y from 0,0 at the top left.
+
+        imp.txt: near match
+          at 0,-1 size 4x5, not flipped, same colors
+            1 changed pixel, in a map whose top left is 0,-1:
+              . - . .
+              o o o o
+              o o o o
+            - sheet 1,-1 is past the edge, frame 1,0 is 8
+
+        In the maps: + only in the sheet, - only in the frame, X another color, o unchanged, . transparent
+        1 frame: 0 exact, 1 near, 0 not found. 0 regions with no source.
+
+        Carried imp.txt at 0,-1: 1 pixel
+        Wrote out: 1 carried, 0 skipped.
+
+        """,
+    }
+
+    copied = "# imp\r\n0,0,0,0\r\n1,2,2,1\r\n3,4,5,3\r\n3,6,6,3\r\n7,0,0,7\r\n"
+    expect files_since(before) == [("out/imp.txt", copied)]
+  })
+}
+
+test "the sheet is refused as a frame, but another file with the same text isn't" with scenarios {
+  with_tool(() => {
+    write_sketch("sheet.txt", "12/34")
+    write_sketch("block.txt", "12/34")
+    expect run_command("sheet.txt block.txt").exit_code == 0
+    expect run_command("sheet.txt block.txt ./sheet.txt")
+      == refusal("./sheet.txt: this is the sheet, so it can't be a frame too")
+  })
+}
