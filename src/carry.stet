@@ -5,10 +5,11 @@ import ./comparison { Match }
 import ./frame { Frame }
 import ./geometry { Point }
 import ./grid { Color, Edits, Grid, Pixel }
+import ./outcome { Finding }
 import ./recoloring { Recoloring }
 import ./rivals { Rivals }
 import ./sheet { Sheet }
-import ./survey { Finding, Survey }
+import ./survey { Survey }
 
 pub type Skip =
   | coincidence

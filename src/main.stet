@@ -3,13 +3,14 @@ import cli
 import io
 import printf
 import system
+import ./board { Percent }
 import ./carry { Transfer }
 import ./frame { Frame }
 import ./grid { Color, Grid }
 import ./output { NewFile }
 import ./report
 import ./sheet { Sheet }
-import ./survey { Percent, Survey }
+import ./survey { Survey }
 
 // Locates source frames in a sprite sheet, and shows the touch-ups that only one side has.
 // Exits with 0 if the two sides agree, 1 if they differ or a frame is unconfirmed, and 2 if there's

@@ -5,7 +5,8 @@ import ./coverage { FrameId, Region }
 import ./frame { Frame }
 import ./geometry { Rect }
 import ./grid { Grid }
-import ./survey { Finding, Outcome, Survey }
+import ./outcome { Finding, Outcome }
+import ./survey { Survey }
 import ./wording { counted }
 
 pub fn render(sheet_name: Str, sheet: Grid, frames: [Frame], survey: Survey) -> Text {

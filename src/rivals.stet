@@ -5,10 +5,11 @@ import parallel
 import ./coverage { Coverage, FrameId }
 import ./frame { Frame }
 import ./geometry { Point }
+import ./outcome { Finding }
 import ./search { Candidate }
 import ./sheet { Sheet }
 import ./sheet_index { SheetIndex }
-import ./survey { Finding, Survey }
+import ./survey { Survey }
 
 pub type Rivals { frames: [Frame], index: SheetIndex, by_frame: Map<FrameId, Alternatives> }
 

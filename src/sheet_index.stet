@@ -64,6 +64,7 @@ pub spec fn SheetIndex.is_all_free(self) -> Bool {
 pub spec fn SheetIndex.pixel_of(self, slot: Slot) -> Pixel { @colors.get(slot - 1) }
 
 pub fn SheetIndex.new(sheet: Sheet, coverage: Coverage) -> SheetIndex {
+  from sheet
   claim identical(result.sheet, sheet)
   claim if coverage.is_untouched(sheet.picture) { result.is_all_free() }
 

@@ -1,5 +1,5 @@
 // The terms for proving that exact matches come first.
-part of survey
+part of board
 
 // No frame that's in the sheet exactly is still missing.
 spec fn Board.has_every_copy(self) -> Bool {
