@@ -106,6 +106,7 @@ fn Candidate.has_free_unchanged_pixel(
 
 // Returns the candidates that fit, best first. Doubtful ones can be everywhere, so it returns only
 // the best of those, if any is wanted. The index may have been made when more pixels were free.
+// That gives the same answer, but it scores all the art that has been taken since.
 pub fn find(
   frame: Frame,
   index: SheetIndex,

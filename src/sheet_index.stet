@@ -16,6 +16,7 @@ pub type SheetIndex {
   colors: List<Color>,
   visible: Counter,
   free: Counter,
+  holder_count: Size,  // how many matches the coverage had when the free pixels were counted
   unlike_left: Counter,
   unlike_above: Counter,
   intruders: List<Int>,  // for each piece, how many pixels of other pieces are in its box
@@ -106,6 +107,7 @@ pub fn SheetIndex.new(sheet: Sheet, coverage: Coverage) -> SheetIndex {
     intruders: count_intruders(sheet, visible),
     visible,
     free: Counter(picture, (x, y) => coverage.is_free(x, y)),
+    holder_count: coverage.holders.size,
     unlike_left: Counter(picture, (x, y) => picture.at(x, y) != picture.at(x - 1, y)),
     unlike_above: Counter(picture, (x, y) => picture.at(x, y) != picture.at(x, y - 1)),
     sheet,
@@ -137,9 +139,14 @@ fn count_intruders(sheet: Sheet, visible: Counter) -> List<Int> {
   counts
 }
 
+// The coverage is an earlier or a later state of the one that the index was made from. It changes
+// only by gaining a holder, so their number tells whether there's anything to do.
 pub fn SheetIndex.recount_free(edit self, coverage: Coverage) {
   claim identical(@sheet, old @sheet)
+  claim if (old self).is_all_free() and coverage.is_untouched(@sheet.picture) { @is_all_free() }
 
+  if @holder_count == coverage.holders.size { return }
+  @holder_count = coverage.holders.size
   @free = Counter(@sheet.picture, (x, y) => coverage.is_free(x, y))
 }
 

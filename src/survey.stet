@@ -7,6 +7,7 @@ import ./frame { Frame }
 import ./geometry { Point }
 import ./outcome { Finding, Outcome, is_left_over }
 import ./sheet { Sheet }
+import ./turns
 
 pub data Survey {
   outcomes: List<Outcome>,     // one for each frame
@@ -55,8 +56,8 @@ pub fn Survey.new(sheet: Sheet, frames: [Frame], tolerance: Percent) -> Survey {
   }
 
   var board = Board(sheet, frames)
-  board.place_exact_matches()
-  board.place_near_matches(tolerance)
+  turns.grant_exact_places(edit board)
+  turns.grant_near_places(edit board, tolerance)
   Survey {
     unconfirmed: board.frame_ids().filter(frame => is_unconfirmed(frame, frames, board.outcomes)),
     outcomes: board.outcomes,

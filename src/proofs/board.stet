@@ -2,14 +2,14 @@
 part of board
 
 // No frame that's in the sheet exactly is still missing.
-spec fn Board.has_every_copy(self) -> Bool {
+pub spec fn Board.has_every_copy(self) -> Bool {
   every at, outcome in @outcomes {
     outcome is not :missing(_) or not (@frames.get(at) is some(frame) and has_copy(frame, @sheet))
   }
 }
 
 // It's a later state of the same board, in which every exact place and held pixel has been kept.
-spec fn Board.follows(self, earlier: Board) -> Bool {
+pub spec fn Board.follows(self, earlier: Board) -> Bool {
   identical(@sheet, earlier.sheet)
     and identical(@frames, earlier.frames)
     and @coverage.keeps_holders(earlier.coverage)
@@ -23,19 +23,39 @@ spec fn Board.follows(self, earlier: Board) -> Bool {
     }
 }
 
-spec fn Board.is_copy_of(self, id: FrameId, candidate: Candidate) -> Bool {
+// A search changes only the index.
+pub spec fn Board.has_same_grants(self, earlier: Board) -> Bool {
+  identical(@sheet, earlier.sheet)
+    and identical(@frames, earlier.frames)
+    and identical(@coverage, earlier.coverage)
+    and identical(@outcomes, earlier.outcomes)
+}
+
+pub spec fn are_for(all_wishes: [Wishes], frames: [FrameId]) -> Bool {
+  all_wishes.size == frames.size and every at, wishes in all_wishes { wishes.frame == frames[at] }
+}
+
+// A missing frame that's in the sheet exactly has a candidate.
+pub spec fn Board.overlooks_nothing(self, wishes: Wishes) -> Bool {
+  not (@outcomes.get(wishes.frame) is some(:missing(_))
+    and @frames.get(wishes.frame) is some(frame)
+    and has_copy(frame, @sheet)
+    and wishes.candidates.is_empty())
+}
+
+pub spec fn Board.is_copy_of(self, id: FrameId, candidate: Candidate) -> Bool {
   @frames.get(id) is some(frame) and is_copy(frame, @sheet, candidate.placement)
 }
 
-spec fn Board.are_copies(self, wishes: Wishes) -> Bool {
+pub spec fn Board.are_copies(self, wishes: Wishes) -> Bool {
   wishes.allowance == 0
     and every candidate in wishes.candidates { @is_copy_of(wishes.frame, candidate) }
 }
 
-spec fn Board.is_for_copy(self, bid: Bid) -> Bool {
+pub spec fn Board.is_for_copy(self, bid: Bid) -> Bool {
   bid.allowance == 0 and @is_copy_of(bid.frame, bid.candidate)
 }
 
-spec fn Board.has_served(self, wishes: Wishes) -> Bool {
+pub spec fn Board.has_served(self, wishes: Wishes) -> Bool {
   wishes.candidates.is_empty() or @outcomes.get(wishes.frame) is not some(:missing(_))
 }
