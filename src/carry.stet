@@ -11,6 +11,7 @@ import ./rivals { Rivals }
 import ./sheet { Sheet }
 import ./survey { Survey }
 
+// The reasons to skip a match. `Judge.first_skip` tries them in this order.
 pub type Skip =
   | coincidence
   | shared_pixels
@@ -79,8 +80,9 @@ pub fn to_frames(sheet: Sheet, frames: [Frame], survey: Survey) -> List<Transfer
     }
   }
 
-  judge = Judge { sheet, frames, matches: survey.matches(), rivals: Rivals(sheet, frames, survey) }
-  survey.near_matches().map(finding => Transfer { finding, verdict: judge.to_frame(finding) })
+  judge = Judge(sheet, frames, survey)
+  survey.near_matches()
+    .map(finding => Transfer { finding, verdict: judge.verdict_for_new_frame(finding) })
 }
 
 // Gives each near match's sprite its frame's touch-ups, and each variant of that sprite too.
@@ -121,11 +123,12 @@ pub fn to_sheet(sheet: Sheet, frames: [Frame], survey: Survey) -> List<Transfer>
     }
   }
 
-  judge = Judge { sheet, frames, matches: survey.matches(), rivals: Rivals(sheet, frames, survey) }
+  judge = Judge(sheet, frames, survey)
   variants = survey.lookalikes.filter(lookalike => is_variant(lookalike, sheet, frames, survey))
   findings = survey.near_matches() + variants
   prove every finding in findings { judge.knows(finding) }
-  transfers = findings.map(finding => Transfer { finding, verdict: judge.to_sprite(finding) })
+  transfers =
+    findings.map(finding => Transfer { finding, verdict: judge.verdict_for_new_sheet(finding) })
   prove every transfer in transfers {
     judge.knows(transfer.finding) and judge.is_sound(transfer.finding, transfer.verdict)
   }
@@ -225,7 +228,14 @@ fn changes_in_frame(found: Match, frame: Frame) -> Set<Point> {
 
 type Judge { sheet: read Sheet, frames: [Frame], matches: List<Finding>, rivals: Rivals }
 
-fn Judge.to_frame(self, finding: Finding) -> Verdict {
+fn Judge.new(sheet: Sheet, frames: [Frame], survey: Survey) -> Judge {
+  Judge { sheet, frames, matches: survey.matches(), rivals: Rivals(sheet, frames, survey) }
+}
+
+// The side that a copy is written for.
+type Side = frame | sheet
+
+fn Judge.verdict_for_new_frame(self, finding: Finding) -> Verdict {
   proved require finding.is_true_of(@frames, @sheet)
   claim if result is :carried(edits) {
     agree(finding.found, @frames[finding.frame], edits, @sheet, Edits())
@@ -243,9 +253,7 @@ fn Judge.to_frame(self, finding: Finding) -> Verdict {
   frame = @frames[finding.frame]
   recoloring = found.recoloring.inverse()
   pixels = found.changes.map(point => @sheet.picture.at(point.x, point.y))
-  if @skip_on_either_side(finding, pixels, recoloring, frame.picture) is some(skip) {
-    return :skipped(skip)
-  }
+  if @first_skip(finding, :frame, pixels, recoloring) is some(skip) { return :skipped(skip) }
 
   var edits = Edits()
   for at, point in found.changes {
@@ -267,10 +275,10 @@ fn Judge.to_frame(self, finding: Finding) -> Verdict {
 
   proof comparison.changes_are_differences(found, frame, @sheet)
   prove redraws_frame(edits, found, frame, @sheet, recoloring)
-  @unless_rivaled(finding, edits)
+  :carried(edits)
 }
 
-fn Judge.to_sprite(self, finding: Finding) -> Verdict {
+fn Judge.verdict_for_new_sheet(self, finding: Finding) -> Verdict {
   proved require finding.is_true_of(@frames, @sheet)
   claim @is_sound(finding, result)
 
@@ -278,13 +286,7 @@ fn Judge.to_sprite(self, finding: Finding) -> Verdict {
   frame = @frames[finding.frame]
   proof comparison.changes_are_differences(found, frame, @sheet)
   pixels = found.changes.map(point => found.frame_pixel(point, frame))
-  if @skip_on_either_side(finding, pixels, found.recoloring, @sheet.picture) is some(skip) {
-    return :skipped(skip)
-  }
-
-  if not found.changes.all(point => @sheet.picture.has(point.x, point.y)) {
-    return :skipped(:past_the_edge)
-  }
+  if @first_skip(finding, :sheet, pixels, found.recoloring) is some(skip) { return :skipped(skip) }
 
   var edits = Edits()
   for at, point in found.changes {
@@ -298,36 +300,19 @@ fn Judge.to_sprite(self, finding: Finding) -> Verdict {
       }
     }
 
-    is_repainted = pixels[at] is not none and @sheet.picture.at(point.x, point.y) is not none
-    if not is_repainted and @meets_other_art(point, found) { return :skipped(:touches_other_art) }
     edits[point] = found.recoloring.translate(pixels[at])
   }
 
-  @unless_rivaled(finding, edits)
+  :carried(edits)
 }
 
-// This reason to skip comes after all the others.
-fn Judge.unless_rivaled(self, finding: Finding, take edits: Edits) -> Verdict {
-  if @rivals.of(finding) is some(place) { :skipped(:may_belong_at(place)) } else { :carried(edits) }
-}
-
-fn Judge.meets_other_art(self, point: Point, found: Match) -> Bool {
-  for y in point.y - 1..=point.y + 1 {
-    for x in point.x - 1..=point.x + 1 {
-      if @sheet.picture.at(x, y) is not none and not found.has(Point { x, y }) { return true }
-    }
-  }
-
-  false
-}
-
-// The pixels are the ones to carry, and the recoloring leads to the grid that's being copied.
-fn Judge.skip_on_either_side(
+// The pixels are the ones to carry, and the recoloring leads to the side that's written.
+fn Judge.first_skip(
   self,
   finding: Finding,
+  side: Side,
   pixels: [Pixel],
   recoloring: Recoloring,
-  original: Grid,
 ) -> Skip? {
   claim if result is none {
     every other in @matches {
@@ -340,23 +325,63 @@ fn Judge.skip_on_either_side(
   claim if result is none {
     every pixel in pixels {
       is_translation(recoloring.translate(pixel), pixel, recoloring)
-        and recoloring.translate(pixel) != original.transparent
+        and recoloring.translate(pixel) != @transparent_on(side, finding)
     }
   }
 
   if finding.is_doubtful { return :coincidence }
-  if @matches.any(
-    other => other.found.has_change_of(finding.found) and not @are_twins(finding, other)
-  ) {
-    return :shared_pixels
+  if @changes_another_match(finding) { return :shared_pixels }
+  if lowest_taken_color(pixels, recoloring, @transparent_on(side, finding)) is some(color) {
+    return :color_taken(color)
   }
 
-  // The other side's color may have the number that means transparent here, and would then vanish.
-  taken = pixels.filter_map(pixel => pixel).filter(color => {
-    recoloring.is_taken(color) or recoloring.translate(color) == original.transparent
-  })
+  if side is :sheet and @changes_past_the_edge(finding) { return :past_the_edge }
+  if side is :sheet and @changes_outline_beside_other_art(finding) { return :touches_other_art }
+  if @rivals.of(finding) is some(place) { return :may_belong_at(place) }
+  none
+}
 
-  :color_taken(try taken.min())
+fn Judge.changes_another_match(self, finding: Finding) -> Bool {
+  @matches.any(other => other.found.has_change_of(finding.found) and not @are_twins(finding, other))
+}
+
+fn Judge.transparent_on(self, side: Side, finding: Finding) -> Color {
+  match side {
+    :frame => @frames[finding.frame].picture.transparent
+    :sheet => @sheet.picture.transparent
+  }
+}
+
+// The other side's color may have the number that means transparent here, and would then vanish.
+fn lowest_taken_color(pixels: [Pixel], recoloring: Recoloring, transparent: Color) -> Color? {
+  pixels
+    .filter_map(pixel => pixel)
+    .filter(color => recoloring.is_taken(color) or recoloring.translate(color) == transparent)
+    .min()
+}
+
+fn Judge.changes_past_the_edge(self, finding: Finding) -> Bool {
+  not finding.found.changes.all(point => @sheet.picture.has(point.x, point.y))
+}
+
+// Adding or erasing a pixel there could join two pieces or part them, which repainting it can't.
+fn Judge.changes_outline_beside_other_art(self, finding: Finding) -> Bool {
+  found = finding.found
+  found.changes.any(point => {
+    is_repainted = found.frame_pixel(point, @frames[finding.frame]) is not none
+      and @sheet.picture.at(point.x, point.y) is not none
+    not is_repainted and @meets_other_art(point, found)
+  })
+}
+
+fn Judge.meets_other_art(self, point: Point, found: Match) -> Bool {
+  for y in point.y - 1..=point.y + 1 {
+    for x in point.x - 1..=point.x + 1 {
+      if @sheet.picture.at(x, y) is not none and not found.has(Point { x, y }) { return true }
+    }
+  }
+
+  false
 }
 
 // The two have identical grids, at the same place and flip. So a match is its own twin.
