@@ -42,8 +42,8 @@ pub fn lines(found: Match, frame: Frame, sheet: Grid) -> List<Text> {
   for y in window.y..window.y + window.height {
     var row = " "
     for x in window.x..window.x + window.width {
-      source = frame.at(found.flip, x - found.area.x, y - found.area.y)
-      row.add(" {mark(changes.has(Point { x, y }), source, sheet.at(x, y)).symbol}")
+      point = Point { x, y }
+      row.add(" {mark(changes.has(point), found.frame_pixel(point, frame), sheet.at(x, y)).symbol}")
     }
 
     output.push(row)

@@ -22,6 +22,8 @@ pub type Match {
 
 pub fn Match.is_exact(self) -> Bool { @changes.is_empty() }
 
+pub fn Match.placement(self) -> Placement { Placement { x: @area.x, y: @area.y, flip: @flip } }
+
 pub spec fn Match.covers(self, point: Point) -> Bool {
   @area.covers(point) and not @neighbors.has(point)
 }
@@ -59,7 +61,7 @@ pub fn Match.frame_pixel(self, point: Point, frame: Frame) -> Pixel {
     not @lays(frame, origin, point) or result == frame.picture.pixel(origin.x, origin.y)
   }
 
-  frame.at(@flip, point.x - @area.x, point.y - @area.y)
+  @placement().frame_pixel(point, frame)
 }
 
 // Returns a pixel of the sheet's sprite, with its flip undone. A neighbor's counts as transparent.
@@ -83,6 +85,16 @@ pub spec fn Match.unflipped(self, sheet: Sheet, point: Point) -> Pixel {
 }
 
 pub fn Placement.area(self, frame: Frame) -> Rect { Rect { ..frame.box, x: @x, y: @y } }
+
+// Returns the frame's pixel that lies on a point of the sheet. All beyond its box is transparent.
+pub fn Placement.frame_pixel(self, point: Point, frame: Frame) -> Pixel {
+  frame.at(@flip, point.x - @x, point.y - @y)
+}
+
+// The frame has a visible pixel at this point of the sheet.
+pub fn Placement.shows(self, point: Point, frame: Frame) -> Bool {
+  @frame_pixel(point, frame) is not none
+}
 
 // A neighbor is a piece that reaches outside the frame's box, and has no pixel under a visible
 // pixel of the frame. The point is in the trimmed and flipped frame, as for `under`.

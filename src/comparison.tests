@@ -46,3 +46,13 @@ test "a piece that's wholly inside the box is a change" {
 test "a piece that touches the sprite is a change, even if they meet outside the box" {
   expect changes("1../1../111", "1.22/1..2/1112") == [(2, 0)]
 }
+
+test "a placement lays the flipped frame on the sheet, and shows nothing beyond its box" {
+  frame = frame_of("..../.12./.3../....")
+  placement = Placement { x: -1, y: 5, flip: :horizontal }
+  rows = List.filled_by(4, y => List.filled_by(4, x => {
+    Int(placement.frame_pixel(Point { x: x - 2, y: y + 4 }, frame) else 0)
+  }))
+
+  expect rows == [[0, 0, 0, 0], [0, 2, 1, 0], [0, 0, 3, 0], [0, 0, 0, 0]]
+}

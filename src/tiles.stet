@@ -97,14 +97,6 @@ fn Tiles.is_cut(self, tile: Tile, frame: Frame, placement: Placement) -> Bool {
   source = @frames[tile.frame]
   area = tile.placement.area(source)
   overlap = area.intersection(placement.area(frame))
-  overlap.any(point => shows(source, tile.placement, point) and shows(frame, placement, point))
-    and area.any(
-      point => shows(source, tile.placement, point) and not shows(frame, placement, point)
-    )
-}
-
-// The frame has a visible pixel at this point of the sheet.
-fn shows(frame: Frame, placement: Placement, point: Point) -> Bool {
-  placement.area(frame).has(point.x, point.y)
-    and frame.at(placement.flip, point.x - placement.x, point.y - placement.y) is not none
+  overlap.any(point => tile.placement.shows(point, source) and placement.shows(point, frame))
+    and area.any(point => tile.placement.shows(point, source) and not placement.shows(point, frame))
 }

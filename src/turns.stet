@@ -110,8 +110,7 @@ fn overruling_repeat(board: Board, exact_bids: [Bid], bid: Bid) -> Bid? {
   found = comparison.compare(board.frames[bid.frame], board.sheet, bid.candidate.placement)
   wanted = board.coverage.free_points(found.area).filter(point => not found.neighbors.has(point))
   exact_bids.first_where(exact => {
-    Placement { x, y, flip } = exact.candidate.placement
-    wanted.all(point => board.frames[exact.frame].at(flip, point.x - x, point.y - y) is not none)
+    wanted.all(point => exact.candidate.placement.shows(point, board.frames[exact.frame]))
       and board.fits(exact)
   })
 }
