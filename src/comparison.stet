@@ -84,6 +84,12 @@ pub spec fn Match.unflipped(self, sheet: Sheet, point: Point) -> Pixel {
   }
 }
 
+// The untrimmed frame fills the cell, which is one of its own grid's.
+pub fn Placement.in_cell(cell: Rect, frame: Frame, flip: Flip) -> Placement {
+  offset = frame.offset_in_cell(flip)
+  Placement { x: cell.x + offset.x, y: cell.y + offset.y, flip }
+}
+
 pub fn Placement.area(self, frame: Frame) -> Rect { Rect { ..frame.box, x: @x, y: @y } }
 
 // Returns the frame's pixel that lies on a point of the sheet. All beyond its box is transparent.

@@ -1,4 +1,5 @@
 // A source frame, seen without its transparent margins and under each flip.
+import ./cells { CellGrid }
 import ./geometry { Flip, Point, Rect }
 import ./grid { Grid, Pixel }
 import ./totals { row_total }
@@ -121,24 +122,28 @@ pub fn Frame.source_of(self, flip: Flip, x: Int, y: Int) -> Point {
   }
 }
 
-pub fn Frame.is_on_grid(self, flip: Flip, x: Int, y: Int) -> Bool {
-  @cell_at(flip, x, y) is not none
-}
-
-// With the trimmed frame at x,y, the untrimmed one may fill a cell of a grid that starts at 0,0.
-pub fn Frame.cell_at(self, flip: Flip, x: Int, y: Int) -> Rect? {
-  origin = try @grid_origin(flip)
-  cell = Rect { x: x - origin.x, y: y - origin.y, width: @picture.width, height: @picture.height() }
-  if cell.x % cell.width == 0 and cell.y % cell.height == 0 { cell } else { none }
-}
-
-// Returns where the trimmed frame is in the grid's first cell, if it has a grid.
-pub fn Frame.grid_origin(self, flip: Flip) -> Point? {
+pub fn Frame.cell_grid(self) -> CellGrid? {
   if @visible_count < min_tile_pixels { return none }
+  CellGrid { width: @picture.width, height: @picture.height() }
+}
+
+// Returns how far the trimmed and flipped frame is from the top left of its cell.
+pub fn Frame.offset_in_cell(self, flip: Flip) -> Point {
   Point {
     x: if flip.mirrors_x { @picture.width - @box.x - @box.width } else { @box.x },
     y: if flip.mirrors_y { @picture.height() - @box.y - @box.height } else { @box.y },
   }
+}
+
+// With the trimmed frame at x,y, the untrimmed one may fill a cell of its grid.
+pub fn Frame.cell_at(self, flip: Flip, x: Int, y: Int) -> Rect? {
+  cell_grid = try @cell_grid()
+  offset = @offset_in_cell(flip)
+  cell_grid.cell_from(x - offset.x, y - offset.y)
+}
+
+pub fn Frame.is_on_grid(self, flip: Flip, x: Int, y: Int) -> Bool {
+  @cell_at(flip, x, y) is not none
 }
 
 // Returns the visible pixels of the trimmed and flipped frame, in reading order.

@@ -19,21 +19,20 @@ pub fn on_grid(
 ) -> List<Candidate> {
   claim every candidate in result { is_copy(frame, index.sheet, candidate.placement) }
 
-  origin = frame.grid_origin(flip) else return []
+  cell_grid = frame.cell_grid() else return []
   art = frame.art(flip).map(point => {
     (point, frame.at(flip, point.x, point.y).map(color => recoloring.colors[color]))
   })
 
   var places = List<Placement>()
-  for y in origin.y..index.height by frame.picture.height() {
-    for x in origin.x..index.width by frame.picture.width {
-      is_wanted = art.all(((point, color)) => {
-        coverage.is_free(x + point.x, y + point.y)
-          and index.sheet.picture.at(x + point.x, y + point.y) == color
-      })
+  for cell in cell_grid.cells_under(Rect { x: 0, y: 0, width: index.width, height: index.height }) {
+    at = Placement.in_cell(cell, frame, flip)
+    is_wanted = art.all(((point, color)) => {
+      coverage.is_free(at.x + point.x, at.y + point.y)
+        and index.sheet.picture.at(at.x + point.x, at.y + point.y) == color
+    })
 
-      if is_wanted { places.push(Placement { x, y, flip }) }
-    }
+    if is_wanted { places.push(at) }
   }
 
   places.filter_map(placement => exact_candidate(frame, index, placement))

@@ -1,9 +1,10 @@
 // Knows the sheet's tiles, which are the exact copies that are on their own frames' grids. A copy
 // counts whether or not it's ever listed.
+import ./cells { CellGrid }
 import ./comparison { Placement }
 import ./coverage { FrameId }
 import ./frame { Frame }
-import ./geometry { Flip, Point, Rect }
+import ./geometry { Flip, Rect }
 import ./search { Candidate }
 import ./sheet_index { SheetIndex }
 
@@ -14,7 +15,7 @@ data Tile { frame: FrameId, placement: Placement }
 pub type Tiles {
   frames: [Frame],
   by_cell: Map<Rect, List<Tile>> = Map(),
-  cell_sizes: Set<(Size, Size)> = Set(),
+  cell_grids: Set<CellGrid> = Set(),
   plain: List<FrameId> = [],
   is_exact: Map<Tile, Bool> = Map(),  // for the cells of plain frames that have been compared
 }
@@ -31,7 +32,7 @@ pub fn Tiles.add(edit self, frame: FrameId, copies: [Candidate]) {
   for Candidate { placement, .. } in copies {
     cell = @frames[frame].cell_at(placement.flip, placement.x, placement.y) else continue
     @by_cell.get_or_insert(cell, []).push(Tile { frame, placement })
-    @cell_sizes.add((cell.width, cell.height))
+    @cell_grids.add(CellGrid { width: cell.width, height: cell.height })
   }
 }
 
@@ -42,24 +43,28 @@ pub fn Tiles.is_any_cut_by(
   placement: Placement,
   index: SheetIndex,
 ) -> Bool {
-  area = placement.area(frame)
-  for (width, height) in @cell_sizes {
-    for cell in cells_under(area, width, height) {
-      tiles = @by_cell.get(cell) else continue
-      if tiles.any(tile => @is_cut(tile, frame, placement)) { return true }
-    }
-  }
+  @is_known_tile_cut_by(frame, placement) or @is_plain_tile_cut_by(frame, placement, index)
+}
 
+fn Tiles.is_known_tile_cut_by(self, frame: Frame, placement: Placement) -> Bool {
+  @cell_grids.any(cell_grid => cell_grid.cells_under(placement.area(frame)).any(cell => {
+    tiles = @by_cell.get(cell) else return false
+    tiles.any(tile => @is_cut(tile, frame, placement))
+  }))
+}
+
+fn Tiles.is_plain_tile_cut_by(
+  edit self,
+  frame: Frame,
+  placement: Placement,
+  index: SheetIndex,
+) -> Bool {
   for id in @plain {
     plain = @frames[id]
-    for cell in cells_under(area, plain.picture.width, plain.picture.height()) {
+    cell_grid = plain.cell_grid() else continue
+    for cell in cell_grid.cells_under(placement.area(frame)) {
       for flip in Flip.all {
-        origin = plain.grid_origin(flip) else break
-        tile = Tile {
-          frame: id,
-          placement: Placement { x: cell.x + origin.x, y: cell.y + origin.y, flip },
-        }
-
+        tile = Tile { frame: id, placement: Placement.in_cell(cell, plain, flip) }
         if may_be_copy(plain, tile.placement.area(plain), index)
             and @is_cut(tile, frame, placement)
             and @is_exact.get_or_insert_by(tile, () => {
@@ -72,18 +77,6 @@ pub fn Tiles.is_any_cut_by(
   }
 
   false
-}
-
-// The area is in the sheet.
-fn cells_under(area: Rect, width: Size, height: Size) -> List<Rect> {
-  var cells = List<Rect>()
-  for y in area.y - area.y % height..area.y + area.height by height {
-    for x in area.x - area.x % width..area.x + area.width by width {
-      cells.push(Rect { x, y, width, height })
-    }
-  }
-
-  cells
 }
 
 // Only neighbors can give a copy's area more art or more detail than its frame has.
