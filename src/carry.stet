@@ -2,6 +2,7 @@
 part proofs/carry
 
 import ./comparison { Match }
+import ./contact
 import ./frame { Frame }
 import ./geometry { Point }
 import ./grid { Color, Edits, Grid, Pixel }
@@ -370,18 +371,8 @@ fn Judge.changes_outline_beside_other_art(self, finding: Finding) -> Bool {
   found.changes.any(point => {
     is_repainted = found.frame_pixel(point, @frames[finding.frame]) is not none
       and @sheet.picture.at(point.x, point.y) is not none
-    not is_repainted and @meets_other_art(point, found)
+    not is_repainted and contact.pixel_meets_other_art(point, found, @sheet)
   })
-}
-
-fn Judge.meets_other_art(self, point: Point, found: Match) -> Bool {
-  for y in point.y - 1..=point.y + 1 {
-    for x in point.x - 1..=point.x + 1 {
-      if @sheet.picture.at(x, y) is not none and not found.has(Point { x, y }) { return true }
-    }
-  }
-
-  false
 }
 
 // The two have identical grids, at the same place and flip. So a match is its own twin.

@@ -15,8 +15,8 @@ pub fn rival_of(place: Place, all: [Place], scene: Scene, tolerance: Int) -> (In
   change_count = place.map?.changes.size else 0
   sheet = sheet_of(model.sketch(scene.sheet))
   own = Placement { x: place.area.x, y: place.area.y, flip: Flip.all[place.flip] }
-  is_adrift =
-    not plain_search.is_on_grid(frame, own) and not plain_search.is_alone(own.area(frame), sheet)
+  is_adrift = not plain_search.is_on_grid(frame, own)
+    and not plain_search.is_box_isolated(own.area(frame), sheet)
   rivals = plain_search.every_place(frame, sheet).filter(other => {
     at = other.placement
     100 * other.change_count <= tolerance * frame.visible_count

@@ -19,8 +19,8 @@ pub fn every_place(frame: Frame, sheet: Sheet) -> List<Candidate> {
           change_count: found.changes.size,
           swap_count: found.recoloring.swaps().size,
           is_doubtful: frame.detail - 4 * found.changes.size < 6
-            and not is_alone(found.area, sheet),
-          is_crowded: is_crowded(frame, sheet, found),
+            and not is_box_isolated(found.area, sheet),
+          lacks_own_cell: lacks_own_cell(frame, sheet, found),
         })
       }
     }
@@ -29,10 +29,10 @@ pub fn every_place(frame: Frame, sheet: Sheet) -> List<Candidate> {
   places
 }
 
-pub fn is_crowded(frame: Frame, sheet: Sheet, found: Match) -> Bool {
+pub fn lacks_own_cell(frame: Frame, sheet: Sheet, found: Match) -> Bool {
   placement = Placement { x: found.area.x, y: found.area.y, flip: found.flip }
   not (is_on_grid(frame, placement) and has_cell_to_itself(frame, sheet, found.area))
-    and not is_alone(found.area, sheet)
+    and not is_box_isolated(found.area, sheet)
 }
 
 fn has_cell_to_itself(frame: Frame, sheet: Sheet, area: Rect) -> Bool {
@@ -53,7 +53,7 @@ pub fn is_on_grid(frame: Frame, placement: Placement) -> Bool {
   frame.visible_count >= 16 and in_cell == frame.source_of(placement.flip, 0, 0)
 }
 
-pub fn is_alone(area: Rect, sheet: Sheet) -> Bool {
+pub fn is_box_isolated(area: Rect, sheet: Sheet) -> Bool {
   around = Rect { x: area.x - 1, y: area.y - 1, width: area.width + 2, height: area.height + 2 }
   has_no_other_art(around, area, sheet)
 }

@@ -32,7 +32,7 @@ fn Bid.order(self) -> (Bool, Int, Bool, Int, Int, (Int, Int, Int)) {
   (
     @place.is_doubtful,
     @place.change_count - agreeing,
-    @place.is_crowded,
+    @place.lacks_own_cell,
     @place.swap_count,
     Int(at.flip),
     (at.y, at.x, @frame),

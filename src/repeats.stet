@@ -1,12 +1,12 @@
 // Finds the further copies of a frame with little detail. The search leaves them out, since such a
 // frame can match almost anywhere.
 import ./comparison { Placement, is_copy }
+import ./contact
 import ./coverage { Coverage }
 import ./frame { Frame }
-import ./geometry { Flip, Point, Rect }
+import ./geometry { Flip, Rect }
 import ./recoloring { Recoloring }
 import ./search { Candidate }
-import ./sheet { Sheet }
 import ./sheet_index { SheetIndex }
 
 // Returns the free copies that are on the frame's grid, under one flip and one recoloring.
@@ -50,32 +50,13 @@ pub fn apart(frame: Frame, flip: Flip, index: SheetIndex, coverage: Coverage) ->
     for x in box.x + box.width - frame.box.width..=box.x {
       placement = Placement { x, y: box.y, flip }
       if art.all(point => coverage.is_free(x + point.x, box.y + point.y))
-          and not touches_other_art(frame, index.sheet, placement) {
+          and not contact.sprite_meets_other_art(frame, placement, index.sheet) {
         places.push(placement)
       }
     }
   }
 
   places.filter_map(placement => exact_candidate(frame, index, placement))
-}
-
-// Other art meets one of the frame's visible pixels at a side or a corner.
-pub fn touches_other_art(frame: Frame, sheet: Sheet, placement: Placement) -> Bool {
-  Rect { ..frame.box, x: 0, y: 0 }.any(point => {
-    frame.at(placement.flip, point.x, point.y) is not none
-      and has_other_art_beside(frame, sheet, placement, point)
-  })
-}
-
-fn has_other_art_beside(frame: Frame, sheet: Sheet, placement: Placement, point: Point) -> Bool {
-  for y in point.y - 1..=point.y + 1 {
-    for x in point.x - 1..=point.x + 1 {
-      is_art = sheet.picture.at(placement.x + x, placement.y + y) is not none
-      if is_art and frame.at(placement.flip, x, y) is none { return true }
-    }
-  }
-
-  false
 }
 
 fn exact_candidate(frame: Frame, index: SheetIndex, placement: Placement) -> Candidate? {
@@ -88,6 +69,6 @@ fn exact_candidate(frame: Frame, index: SheetIndex, placement: Placement) -> Can
     change_count: 0,
     swap_count: found.recoloring.swaps().size,
     is_doubtful: true,  // or else the search would have found it
-    is_crowded: search.is_crowded(frame, placement, index),
+    lacks_own_cell: contact.lacks_own_cell(frame, placement, index),
   }
 }

@@ -2,6 +2,7 @@
 // matches hold too much of, but art with no source in such a place may be what's left of its real
 // sprite.
 import parallel
+import ./contact
 import ./coverage { Coverage, FrameId }
 import ./frame { Frame }
 import ./geometry { Point }
@@ -47,7 +48,7 @@ pub fn Rivals.of(self, finding: Finding) -> Point? {
   Alternatives { closer, on_grid } = @by_frame[finding.frame]
   area = finding.found.area
   is_in_cell = @frames[finding.frame].is_on_grid(finding.found.flip, area.x, area.y)
-  if is_in_cell or @index.stands_alone(area) { closer } else { closer else on_grid }
+  if is_in_cell or contact.is_box_isolated(area, @index) { closer } else { closer else on_grid }
 }
 
 fn best_of(places: [Candidate], frame: Frame, coverage: Coverage) -> Point? {

@@ -2,6 +2,7 @@
 part proofs/search
 
 import ./comparison { Placement, has_copy, is_copy }
+import ./contact
 import ./coverage { Coverage, Holder, HolderId }
 import ./frame { Frame }
 import ./geometry { Flip, Rect }
@@ -20,8 +21,9 @@ pub data Candidate {
   placement: Placement,
   change_count: Size,
   swap_count: Size,
-  is_doubtful: Bool,  // it has little detail and touches other art, so it may be a coincidence
-  is_crowded: Bool,   // it touches other art, and doesn't have a cell of its grid to itself
+  // it has little detail and other art touches its box, so it may be a coincidence
+  is_doubtful: Bool,
+  lacks_own_cell: Bool,
 }
 
 pub type Rank = (Bool, Int, Bool, Int, Int, (Int, Int))
@@ -34,19 +36,11 @@ pub fn Candidate.rank(self, frame: Frame) -> Rank {
   (
     @is_doubtful,
     @change_count - agreeing,
-    @is_crowded,
+    @lacks_own_cell,
     @swap_count,
     Int(@placement.flip),
     (@placement.y, @placement.x),
   )
-}
-
-// A figure is on the grid inside a hatted one too, but there the hat is in its cell.
-pub fn is_crowded(frame: Frame, placement: Placement, index: SheetIndex) -> Bool {
-  area = placement.area(frame)
-  if index.stands_alone(area) { return false }
-  cell = frame.cell_at(placement.flip, placement.x, placement.y) else return true
-  index.visible_count(cell) > index.visible_count(area)
 }
 
 pub fn has_little_detail(frame: Frame) -> Bool { frame.detail < min_detail }
@@ -199,7 +193,7 @@ pub fn find_on_free_art(
 // Only their positions can rank such candidates apart.
 fn Candidate.is_as_close_as(self, other: Candidate) -> Bool {
   @change_count == other.change_count
-    and @is_crowded == other.is_crowded
+    and @lacks_own_cell == other.lacks_own_cell
     and @swap_count == other.swap_count
     and @placement.flip == other.placement.flip
 }
@@ -337,8 +331,8 @@ inline fn Search.try_area(edit self, area: Rect) {
   }
 
   visible = @index.visible_count(area)
-  stands_alone = @index.stands_alone(area)
-  sure_limit = if stands_alone { @allowance } else { min(@allowance, spare_changes(@frame)) }
+  is_isolated = contact.is_box_isolated(area, @index)
+  sure_limit = if is_isolated { @allowance } else { min(@allowance, spare_changes(@frame)) }
   limit = max(sure_limit, @doubtful_limit)
   detail = @index.detail(area)
   prove every placement: Placement {
@@ -358,7 +352,7 @@ inline fn Search.try_area(edit self, area: Rect) {
   // Neighbors add detail, but only an area with pixels to spare can have any.
   spare = min(area.width * area.height, visible + limit) - @frame.visible_count
   if spare <= 0 and detail - @frame.detail > sides * limit { return }
-  if detail == 0 and not stands_alone and not @is_flat_worth_trying(area) { return }
+  if detail == 0 and not is_isolated and not @is_flat_worth_trying(area) { return }
 
   for at, flip in Flip.all {
     invariant @follows(old self)
@@ -378,7 +372,7 @@ inline fn Search.try_area(edit self, area: Rect) {
       change_count: score.change_count,
       swap_count: score.swap_count,
       is_doubtful: score.change_count > sure_limit,
-      is_crowded: is_crowded(@frame, placement, @index),
+      lacks_own_cell: contact.lacks_own_cell(@frame, placement, @index),
     })
   }
 }

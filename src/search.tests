@@ -56,7 +56,7 @@ test "a search that resumes lower down still prefers the first of two flat place
     change_count: 0,
     swap_count: 0,
     is_doubtful: true,
-    is_crowded: false,
+    lacks_own_cell: false,
   }
 
   next = find_after(

@@ -175,11 +175,6 @@ pub inline fn SheetIndex.visible_count(self, area: Rect) -> Int {
   @visible.count(area)
 }
 
-// No art outside the area meets it at a side or a corner.
-pub inline fn SheetIndex.stands_alone(self, area: Rect) -> Bool {
-  @visible_count(area.grown(1)) == @visible_count(area)
-}
-
 // The piece has at least this many pixels in the area.
 pub inline fn SheetIndex.least_of(self, piece: PieceId, area: Rect) -> Int {
   claim if piece == 0 {

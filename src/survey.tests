@@ -427,7 +427,7 @@ fn Finding.as_grant(self, scene: model.Scene) -> Grant {
     change_count: @found.changes.size,
     swap_count: @found.recoloring.swaps().size,
     is_doubtful: @is_doubtful,
-    is_crowded: plain_search.is_crowded(frame, sheet_of(model.sketch(scene.sheet)), @found),
+    lacks_own_cell: plain_search.lacks_own_cell(frame, sheet_of(model.sketch(scene.sheet)), @found),
   }
 
   Grant { frame: @frame, place, shares_with: @shares_with.map(other => Int(other)) }

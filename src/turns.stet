@@ -1,6 +1,7 @@
 // Decides which frame gets which place in the sheet. The turns are numbered as in NOTES.md.
 import ./board { Bid, Board, Percent, Wishes, allowance }
 import ./comparison { Placement, has_copy }
+import ./contact
 import ./coverage { FrameId }
 import ./frame { Frame }
 import ./geometry { Flip }
@@ -150,7 +151,7 @@ fn grant_unless_waiting(
 fn must_wait(frame: Frame, placement: Placement, index: SheetIndex, edit tiles: Tiles) -> Bool {
   not frame.is_on_grid(placement.flip, placement.x, placement.y)
     and tiles.is_any_cut_by(frame, placement, index)
-    and repeats.touches_other_art(frame, index.sheet, placement)
+    and contact.sprite_meets_other_art(frame, placement, index.sheet)
 }
 
 // An exact match is reported even if it has to be shared, as when a sheet keeps only one of two
