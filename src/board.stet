@@ -3,7 +3,7 @@
 part proofs/board
 
 import parallel
-import ./comparison { has_copy, is_copy }
+import ./comparison { has_exact_place, is_exact_at }
 import ./coverage { Coverage, FrameId, Holder }
 import ./frame { Frame }
 import ./geometry { Point }
@@ -70,7 +70,7 @@ pub fn Board.missing_frames(self) -> List<FrameId> {
 pub fn Board.search(edit self, frames: [FrameId], tolerance: Percent) -> List<Wishes> {
   claim @has_same_grants(old self) and are_for(result, frames)
   claim if tolerance == 0 {
-    every wishes in result { @are_copies(wishes) }
+    every wishes in result { @are_all_exact(wishes) }
   }
 
   claim if search.is_fresh(old @index, @coverage) {
@@ -101,7 +101,7 @@ fn Board.find_wishes(
 ) -> List<Wishes> {
   claim are_for(result, frames)
   claim if tolerance == 0 {
-    every wishes in result { @are_copies(wishes) }
+    every wishes in result { @are_all_exact(wishes) }
   }
 
   claim if search.is_fresh(@index, coverage) {
@@ -119,7 +119,7 @@ fn Board.find_wishes(
 // The search kept only one doubtful place, so once that's taken, there may be others.
 pub fn Board.next_best(edit self, bid: Bid) -> Bid? {
   claim @has_same_grants(old self)
-  claim if @is_for_copy(bid) and result is some(next) { @is_for_copy(next) }
+  claim if @is_exact_bid(bid) and result is some(next) { @is_exact_bid(next) }
 
   if not bid.candidate.is_doubtful { return none }
   @index.recount_free(@coverage)
@@ -152,7 +152,7 @@ fn Board.examine(self, frame: FrameId, candidate: Candidate) -> Finding {
 }
 
 pub fn Board.accept(edit self, frame: FrameId, candidate: Candidate) {
-  proved require @has_every_copy() or @is_copy_of(frame, candidate)
+  proved require @has_every_exact_frame() or @is_exact_for(frame, candidate)
   claim @follows(old self) and @outcomes.get(frame) is not some(:missing(_))
   claim every at, outcome in @outcomes { at == frame or identical(outcome, (old @outcomes)[at]) }
 
@@ -172,7 +172,7 @@ pub fn Board.accept(edit self, frame: FrameId, candidate: Candidate) {
 
 // The frame stays missing, and holds no pixel of that place.
 pub fn Board.give_hint(edit self, frame: FrameId, candidate: Candidate) {
-  proved require @has_every_copy() and @outcomes.get(frame) is some(:missing(_))
+  proved require @has_every_exact_frame() and @outcomes.get(frame) is some(:missing(_))
   claim @follows(old self)
   claim every at, outcome in @outcomes { at == frame or identical(outcome, (old @outcomes)[at]) }
 

@@ -118,7 +118,7 @@ pub spec fn lies_under(frame: Frame, sheet: Sheet, placement: Placement, piece: 
 }
 
 // The frame is in the sheet exactly here.
-pub spec fn is_copy(frame: Frame, sheet: Sheet, placement: Placement) -> Bool {
+pub spec fn is_exact_at(frame: Frame, sheet: Sheet, placement: Placement) -> Bool {
   keeps_colors(frame, sheet, placement) and adds_nothing(frame, sheet, placement)
 }
 
@@ -146,8 +146,9 @@ pub spec fn adds_nothing(frame: Frame, sheet: Sheet, placement: Placement) -> Bo
   }
 }
 
-// So `is_copy` asks no more than the spec does, or else a missed match could pass for no copy.
-pub proof fn any_recoloring_makes_a_copy(
+// So `is_exact_at` asks no more than the spec does, or else a missed match could pass for a near
+// one.
+pub proof fn any_recoloring_makes_a_place_exact(
   frame: Frame,
   sheet: Sheet,
   placement: Placement,
@@ -163,12 +164,12 @@ pub proof fn any_recoloring_makes_a_copy(
       )
   }
 
-  claim is_copy(frame, sheet, placement)
+  claim is_exact_at(frame, sheet, placement)
 }
 
-// However tightly it's packed, an unedited sprite is a copy if it touches no other art, and has no
+// However tightly it's packed, an unedited sprite is exact if it touches no other art, and has no
 // piece of other art wholly inside its box.
-pub proof fn packing_spoils_no_copy(frame: Frame, sheet: Sheet, placement: Placement) {
+pub proof fn packing_spoils_no_exact_place(frame: Frame, sheet: Sheet, placement: Placement) {
   require keeps_colors(frame, sheet, placement), touches_nothing(frame, sheet, placement)
   require every point: Point {
     if frame.spans(point)
@@ -182,7 +183,7 @@ pub proof fn packing_spoils_no_copy(frame: Frame, sheet: Sheet, placement: Place
     }
   }
 
-  claim is_copy(frame, sheet, placement)
+  claim is_exact_at(frame, sheet, placement)
 
   prove every a: Point {
     every b: Point {
@@ -212,8 +213,8 @@ pub spec fn touches_nothing(frame: Frame, sheet: Sheet, placement: Placement) ->
   }
 }
 
-pub spec fn has_copy(frame: Frame, sheet: Sheet) -> Bool {
-  any placement: Placement { is_copy(frame, sheet, placement) }
+pub spec fn has_exact_place(frame: Frame, sheet: Sheet) -> Bool {
+  any placement: Placement { is_exact_at(frame, sheet, placement) }
 }
 
 // The match is what laying this frame on this sheet shows, as `compare`'s claims say.
@@ -222,7 +223,7 @@ pub spec fn Match.is_true_of(self, frame: Frame, sheet: Sheet) -> Bool {
     @flip == placement.flip
       and @area
         == Rect { x: placement.x, y: placement.y, width: frame.box.width, height: frame.box.height }
-      and @changes.is_empty() == is_copy(frame, sheet, placement)
+      and @changes.is_empty() == is_exact_at(frame, sheet, placement)
       and are_neighbors(@neighbors, frame, sheet, placement)
       and every point: Point {
         @changes.has(point) == differs(frame, sheet, placement, @recoloring, point)
@@ -284,8 +285,8 @@ pub fn compare(frame: Frame, sheet: Sheet, placement: Placement) -> Match {
     result.changes.has(point) == differs(frame, sheet, placement, result.recoloring, point)
   }
 
-  // A copy is never taken for a near match, nor a near match for a copy.
-  claim result.is_exact() == is_copy(frame, sheet, placement)
+  // An exact place is never taken for a near match, nor the reverse.
+  claim result.is_exact() == is_exact_at(frame, sheet, placement)
   claim result.is_true_of(frame, sheet)
 
   // The spec's promise, stated for the untrimmed frame as the artist drew it.
@@ -397,7 +398,7 @@ fn is_changed(source: Pixel, target: Pixel, recoloring: Recoloring) -> Bool {
 }
 
 fn tally_colors(frame: Frame, sheet: Sheet, placement: Placement) -> List<Tally> {
-  claim if is_copy(frame, sheet, placement) { recoloring.is_uncontested(result) }
+  claim if is_exact_at(frame, sheet, placement) { recoloring.is_uncontested(result) }
   claim every point: Point {
     if frame.spans(point)
         and frame.pixel(placement.flip, point) is some(source)

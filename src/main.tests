@@ -1627,7 +1627,7 @@ test "a platform's middle isn't listed again across its two smaller ends" with s
   })
 }
 
-test "a hero's second copy keeps its turn, though it's off the grid and its head is a frame"
+test "a hero's repeat keeps its turn, though it's off the grid and its head is a frame"
     with scenarios {
   with_tool(() => {
     write_rows("sheet.txt", [

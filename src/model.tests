@@ -208,7 +208,7 @@ fn touch_up(edit picture: Picture, edit rng: random.Rng) {
 }
 
 // Like `random_scene`, but with frames of 5 to 18 pixels a side, and touch-ups that are patches.
-// Copies may hang over the sheet's edges.
+// Sprites may hang over the sheet's edges.
 pub fn random_large_scene(seed: u64) -> Scene {
   var rng = random.new(seed)
   frames = List.filled_by(1 + rng.below(2), _ => random_sprite(edit rng))
@@ -364,7 +364,7 @@ fn decorated(take tile: Picture, edit rng: random.Rng) -> Picture {
   tile
 }
 
-// A row of flipped copies of one outlined frame, where neighbors share a column of the outline.
+// A row of flipped sprites of one outlined frame, each of which shares a column with the next.
 // The other frames are that frame with touch-ups, which the sheet doesn't have.
 pub fn random_chain(seed: u64, side: Int) -> Scene {
   var rng = random.new(seed)
@@ -403,8 +403,8 @@ pub fn random_whole_and_parts(seed: u64) -> Scene {
   Scene { sheet, frames: [whole] + parts }
 }
 
-// Flipped and recolored copies of one sprite, some of which touch or overhang the sheet. The frames
-// are that sprite with touch-ups, and are often identical.
+// One sprite in several flips and recolorings, some of which touch or overhang the sheet. The
+// frames are that sprite with touch-ups, and are often identical.
 pub fn random_variants(seed: u64) -> Scene {
   var rng = random.new(seed)
   sprite: Picture = List.filled_by(5, _ => List.filled_by(5, _ => rng.below(color_count)))

@@ -1,5 +1,5 @@
 // What a survey says of one frame.
-import ./comparison { Match, has_copy }
+import ./comparison { Match, has_exact_place }
 import ./coverage { FrameId }
 import ./frame { Frame }
 import ./geometry { Point }
@@ -14,7 +14,7 @@ pub data Finding {
 
 pub type Outcome =
   | blank
-  | exact(List<Finding>)  // its best place, and then its other copies
+  | exact(List<Finding>)  // its best place, and then its repeats
   | near(Finding)
   | missing(closest: Finding?)  // a near match that went to another frame
 
@@ -27,15 +27,16 @@ pub spec fn Outcome.is_true_of(self, id: Int, frames: [Frame], sheet: Sheet) -> 
   frame = frames.get(id) else return false
   (self is :blank) == (frame.visible_count == 0) and match self {
     :blank | :missing(none) => true
-    :exact(findings) => has_copy(frame, sheet)
+    :exact(findings) => has_exact_place(frame, sheet)
       and not findings.is_empty()
       and every finding in findings {
         finding.frame == id
           and finding.is_true_of(frames, sheet)
           and finding.found.changes.is_empty()
       }
-    :near(finding) | :missing(some(finding)) =>
-      finding.frame == id and finding.is_true_of(frames, sheet) and not has_copy(frame, sheet)
+    :near(finding) | :missing(some(finding)) => finding.frame == id
+      and finding.is_true_of(frames, sheet)
+      and not has_exact_place(frame, sheet)
   }
 }
 

@@ -1,7 +1,7 @@
 // Scores a flipped frame against many places in the sheet, giving up early on the hopeless ones.
 part proofs/pattern
 
-import ./comparison { Offset, Placement, adds_nothing, is_copy, keeps_colors, under }
+import ./comparison { Offset, Placement, adds_nothing, is_exact_at, keeps_colors, under }
 import ./frame { Frame }
 import ./geometry { Flip, Point, Rect }
 import ./grid { Color, Grid }
@@ -167,7 +167,7 @@ pub fn Scorer.new(index: SheetIndex) -> Scorer {
 pub fn Scorer.score(edit self, pattern: Pattern, x: Offset, y: Offset, limit: Int) -> Score? {
   spec sheet = (old @index).sheet
   spec placement = Placement { x, y, flip: pattern.flip }
-  spec is_exact = is_copy(pattern.frame, sheet, placement)
+  spec is_exact = is_exact_at(pattern.frame, sheet, placement)
   claim identical(@index, old @index)
   claim if is_exact and limit >= 0 { result is some(score) and score.change_count == 0 }
   claim if result is some(score) { score.change_count <= limit and (limit > 0 or is_exact) }
@@ -178,7 +178,7 @@ pub fn Scorer.score(edit self, pattern: Pattern, x: Offset, y: Offset, limit: In
   excess = @index.least_of(own, Rect { ..pattern.frame.box, x, y }) - pattern.frame.visible_count
   prove comparison.piece_under(sheet, placement, pattern.core) == own
   prove if is_exact { own != 0 and excess <= 0 } by {
-    comparison.copy_bounds_piece(pattern.frame, sheet, placement, own)
+    comparison.exact_place_bounds_piece(pattern.frame, sheet, placement, own)
   }
 
   var missing = 0
@@ -187,7 +187,7 @@ pub fn Scorer.score(edit self, pattern: Pattern, x: Offset, y: Offset, limit: In
 
     in_sheet = @index.visible_count(Rect { ..block.area, x: x + block.area.x, y: y + block.area.y })
     prove if is_exact { in_sheet >= block.visible_count } by {
-      copy_fills_block(pattern.frame, sheet, placement, block)
+      exact_place_fills_block(pattern.frame, sheet, placement, block)
     }
 
     missing += max(block.visible_count - in_sheet, 0)
@@ -215,7 +215,7 @@ pub fn Scorer.score(edit self, pattern: Pattern, x: Offset, y: Offset, limit: In
     }
 
     prove if is_exact { is_solid(group.points, sheet.picture, x, y) } by {
-      copy_keeps_group(pattern.frame, sheet, placement, group)
+      exact_place_keeps_group(pattern.frame, sheet, placement, group)
     }
 
     slack -= @tally_group(group, x, y, slack)
@@ -227,7 +227,7 @@ pub fn Scorer.score(edit self, pattern: Pattern, x: Offset, y: Offset, limit: In
     (pixels_in(pairs) >= pattern.visible_count) == keeps_colors(pattern.frame, sheet, placement)
       and pixels_in(pairs) <= pattern.visible_count
   } by {
-    tallies_show_copy(pattern, sheet, placement, @tallies, pairs)
+    tallies_show_exactness(pattern, sheet, placement, @tallies, pairs)
   }
 
   lost = pattern.visible_count - pairs.sum(pair => Int(pair.count))

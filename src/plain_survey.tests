@@ -159,7 +159,7 @@ fn Allotment.grant_first_places(edit self, bids: [Bid], tolerance: Int, sheet: P
   while bids.first_where(bid => not @has_place(bid.frame) and @fits(bid, tolerance, sheet))
       is some(bid) {
     wanted = @free_art(bid, sheet)
-    further_copy = bids.first_where(other => {
+    repeat = bids.first_where(other => {
       bid.place.change_count > 0
         and other.place.change_count == 0
         and not other.place.is_doubtful
@@ -167,7 +167,7 @@ fn Allotment.grant_first_places(edit self, bids: [Bid], tolerance: Int, sheet: P
         and @free_art(other, sheet).has_all(wanted)
     })
 
-    @grant(further_copy else bid, sheet)
+    @grant(repeat else bid, sheet)
   }
 }
 

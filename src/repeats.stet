@@ -1,6 +1,6 @@
-// Finds the further copies of a frame with little detail. The search leaves them out, since such a
-// frame can match almost anywhere.
-import ./comparison { Placement, is_copy }
+// Finds the repeats, or further exact places, of a frame with little detail. The search leaves them
+// out, since such a frame can match almost anywhere.
+import ./comparison { Placement, is_exact_at }
 import ./contact
 import ./coverage { Coverage }
 import ./frame { Frame }
@@ -9,7 +9,7 @@ import ./recoloring { Recoloring }
 import ./search { Candidate }
 import ./sheet_index { SheetIndex }
 
-// Returns the free copies that are on the frame's grid, under one flip and one recoloring.
+// Returns the free repeats that are on the frame's grid, under one flip and one recoloring.
 pub fn on_grid(
   frame: Frame,
   flip: Flip,
@@ -17,7 +17,7 @@ pub fn on_grid(
   index: SheetIndex,
   coverage: Coverage,
 ) -> List<Candidate> {
-  claim every candidate in result { is_copy(frame, index.sheet, candidate.placement) }
+  claim every candidate in result { is_exact_at(frame, index.sheet, candidate.placement) }
 
   cell_grid = frame.cell_grid() else return []
   art = frame.art(flip).map(point => {
@@ -38,12 +38,12 @@ pub fn on_grid(
   places.filter_map(placement => exact_candidate(frame, index, placement))
 }
 
-// Returns the free copies that touch no other art, under one flip. The search takes those for
+// Returns the free repeats that touch no other art, under one flip. The search takes those for
 // doubtful if a neighbor is in or beside their box.
 pub fn apart(frame: Frame, flip: Flip, index: SheetIndex, coverage: Coverage) -> List<Candidate> {
-  claim every candidate in result { is_copy(frame, index.sheet, candidate.placement) }
+  claim every candidate in result { is_exact_at(frame, index.sheet, candidate.placement) }
 
-  // Such a copy is made of whole pieces, and one of them is at the top of its box.
+  // Such a repeat is made of whole pieces, and one of them is at the top of its box.
   art = frame.art(flip)
   var places = List<Placement>()
   for box in index.sheet.boxes {
@@ -60,7 +60,7 @@ pub fn apart(frame: Frame, flip: Flip, index: SheetIndex, coverage: Coverage) ->
 }
 
 fn exact_candidate(frame: Frame, index: SheetIndex, placement: Placement) -> Candidate? {
-  claim if result is some(candidate) { is_copy(frame, index.sheet, candidate.placement) }
+  claim if result is some(candidate) { is_exact_at(frame, index.sheet, candidate.placement) }
 
   found = comparison.compare(frame, index.sheet, placement)
   if not found.is_exact() { return none }

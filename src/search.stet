@@ -1,7 +1,7 @@
 // Finds the places in the sheet where one frame could be.
 part proofs/search
 
-import ./comparison { Placement, has_copy, is_copy }
+import ./comparison { Placement, has_exact_place, is_exact_at }
 import ./contact
 import ./coverage { Coverage, Holder, HolderId }
 import ./frame { Frame }
@@ -110,19 +110,19 @@ pub fn find(
 ) -> List<Candidate> {
   require allowance < frame.visible_count
   claim if allowance == 0 {
-    every candidate in result { is_copy(frame, index.sheet, candidate.placement) }
+    every candidate in result { is_exact_at(frame, index.sheet, candidate.placement) }
   }
 
   // While nothing is taken, none of the shortcuts can lose a frame that's there exactly.
-  claim if wants_doubtful and is_fresh(index, coverage) and has_copy(frame, index.sheet) {
+  claim if wants_doubtful and is_fresh(index, coverage) and has_exact_place(frame, index.sheet) {
     not result.is_empty()
   }
 
   var search = Search(frame, index, coverage, allowance, wants_doubtful)
   prove every placement: Placement {
-    if is_copy(frame, index.sheet, placement) { -frame.box.height < placement.y < index.height }
+    if is_exact_at(frame, index.sheet, placement) { -frame.box.height < placement.y < index.height }
   } by {
-    comparison.copy_overlaps_sheet(frame, index.sheet, placement)
+    comparison.exact_place_overlaps_sheet(frame, index.sheet, placement)
   }
 
   for y in 1 - frame.box.height..index.height {
@@ -152,7 +152,9 @@ pub fn find_after(
   coverage: Coverage,
   allowance: Size,
 ) -> Candidate? {
-  claim if allowance == 0 and result is some(next) { is_copy(frame, index.sheet, next.placement) }
+  claim if allowance == 0 and result is some(next) {
+    is_exact_at(frame, index.sheet, next.placement)
+  }
 
   // Many flat tiles can lose one place after another, so this usually has to stop within a few
   // rows.
@@ -217,8 +219,9 @@ type Search {
     identical(pattern.frame, @frame) and Int(pattern.flip) == at
   }
   claim if @allowance == 0 {
-    (every candidate in @candidates { is_copy(@frame, @index.sheet, candidate.placement) })
-      and not (@best_doubtful is some(best) and not is_copy(@frame, @index.sheet, best.placement))
+    (every candidate in @candidates { is_exact_at(@frame, @index.sheet, candidate.placement) })
+      and not (@best_doubtful is some(best)
+        and not is_exact_at(@frame, @index.sheet, best.placement))
   }
 
 fn Search.new(
@@ -269,11 +272,11 @@ fn Search.scan_row(edit self, y: Int) {
   }
 
   prove every placement: Placement {
-    if @frame.visible_count > 0 and is_copy(@frame, @index.sheet, placement) {
+    if @frame.visible_count > 0 and is_exact_at(@frame, @index.sheet, placement) {
       -@frame.box.width < placement.x < @index.width
     }
   } by {
-    comparison.copy_overlaps_sheet(@frame, @index.sheet, placement)
+    comparison.exact_place_overlaps_sheet(@frame, @index.sheet, placement)
   }
 
   var x = 1 - @frame.box.width, edges = @part_edges(y), in_parts: Size = 0
@@ -302,11 +305,11 @@ fn Search.scan_row(edit self, y: Int) {
       if (old self).is_open()
           and placement.y == y
           and x <= placement.x < x + step
-          and is_copy(@frame, @index.sheet, placement) {
+          and is_exact_at(@frame, @index.sheet, placement) {
         placement.x == x and gap <= 0 and free > 0
       }
     } by {
-      copy_is_no_nearer(@frame, @index.sheet, placement, x)
+      exact_place_is_no_nearer(@frame, @index.sheet, placement, x)
     }
 
     x = if edges.last() is some((edge, _)) { min(x + step, edge) } else { x + step }
@@ -338,13 +341,13 @@ inline fn Search.try_area(edit self, area: Rect) {
   prove every placement: Placement {
     if placement.x == area.x
         and placement.y == area.y
-        and is_copy(@frame, @index.sheet, placement) {
+        and is_exact_at(@frame, @index.sheet, placement) {
       detail >= @frame.detail
         and (detail == @frame.detail
           or min(visible, area.width * area.height) > @frame.visible_count)
     }
   } by {
-    comparison.copy_has_enough(@frame, @index.sheet, placement)
+    comparison.exact_place_has_enough(@frame, @index.sheet, placement)
   }
 
   if @frame.detail - detail > sides * limit { return }
@@ -387,14 +390,14 @@ fn Search.is_flat_worth_trying(edit self, area: Rect) -> Bool {
   is_outdone =
     @flat_colors.has(color) and not Flip.all.any(flip => @frame.is_on_grid(flip, area.x, area.y))
 
-  // A flat frame is a copy here, so it skips nothing until it has a place.
+  // A flat frame is exact here, so it skips nothing until it has a place.
   if is_outdone and (@frame.detail > 0 or @best_doubtful is not none) { return false }
   if not @coverage.holds_any(area) { @flat_colors.add(color) }
   true
 }
 
 fn Search.consider(edit self, candidate: Candidate) {
-  proved require @allowance > 0 or is_copy(@frame, @index.sheet, candidate.placement)
+  proved require @allowance > 0 or is_exact_at(@frame, @index.sheet, candidate.placement)
   claim @follows(old self)
   claim if (old self).is_open() and candidate.change_count == 0 { @has_found() }
 

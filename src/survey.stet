@@ -1,7 +1,7 @@
 // The result of looking for every frame in the sheet, which the report and the copies are made
 // from.
 import ./board { Board, Percent, allowance }
-import ./comparison { has_copy }
+import ./comparison { has_exact_place }
 import ./coverage { Coverage, FrameId, Region }
 import ./frame { Frame }
 import ./geometry { Point }
@@ -24,7 +24,7 @@ pub fn Survey.new(sheet: Sheet, frames: [Frame], tolerance: Percent) -> Survey {
   // A frame is called exact just when it's somewhere in the sheet exactly, whatever the other
   // frames and the tolerance are.
   claim every at, outcome in result.outcomes {
-    (outcome is :exact(_)) == (frames[at].visible_count > 0 and has_copy(frames[at], sheet))
+    (outcome is :exact(_)) == (frames[at].visible_count > 0 and has_exact_place(frames[at], sheet))
   }
 
   claim every at, outcome in result.outcomes { outcome.is_true_of(at, frames, sheet) }
@@ -41,7 +41,7 @@ pub fn Survey.new(sheet: Sheet, frames: [Frame], tolerance: Percent) -> Survey {
   // The two sides are never said to agree while a frame or a pixel of the sheet lacks an exact
   // match.
   claim if result.is_in_sync() {
-    (every frame in frames { frame.visible_count == 0 or has_copy(frame, sheet) })
+    (every frame in frames { frame.visible_count == 0 or has_exact_place(frame, sheet) })
       and every point: Point {
         sheet.picture.pixel(point.x, point.y) is none
           or any outcome in result.outcomes { outcome is :exact(_) and outcome.covers(point) }
@@ -105,8 +105,8 @@ pub fn Survey.matches(self) -> List<Finding> {
     }
   }
 
-  copies = @outcomes.flat_map(outcome => if outcome is :exact(findings) { findings } else { [] })
-  copies + @near_matches() + @lookalikes
+  exact = @outcomes.flat_map(outcome => if outcome is :exact(findings) { findings } else { [] })
+  exact + @near_matches() + @lookalikes
 }
 
 pub fn Survey.near_matches(self) -> List<Finding> {

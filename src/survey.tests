@@ -39,15 +39,15 @@ test "sprites may touch" {
   expect summary("112112556/3.43.4787", ["556/787", "112/3.4"]) == ["exact 6,0", "exact 0,0; 3,0"]
 }
 
-test "recolored twins each get the copy in their own colors" {
+test "recolored twins each get the sprite in their own colors" {
   expect summary("556.112/7.8.3.4", ["112/3.4", "556/7.8"]) == ["exact 4,0", "exact 0,0"]
 }
 
-test "identical frames get a copy each" {
+test "identical frames get a sprite each" {
   expect summary("112.112/3.4.3.4", ["112/3.4", "112/3.4"]) == ["exact 0,0", "exact 4,0"]
 }
 
-test "mirrored frames share the sheet's only copy" {
+test "mirrored frames share the sheet's only sprite" {
   expect summary("112/3.4", ["211/4.3", "112/3.4"]) == ["exact 0,0 horizontal with 1", "exact 0,0"]
 }
 
@@ -84,7 +84,7 @@ test "a pixel added outside the frame's box is a region, and the match stays exa
   expect summary(".9../1122/1332/4.45", [hero]) == ["exact 0,1", "region 1,0"]
 }
 
-test "a recolored exact copy beats a near one in the frame's own colors" {
+test "a recolored exact place beats a near one in the frame's own colors" {
   expect summary("1122.6677/1392.6887/4.45.9.95", [hero])
     == ["exact 5,0", "lookalike of 0 at 0,0 by 1"]
 }
@@ -94,7 +94,7 @@ test "a near match can't take another frame's exact place, whichever is named fi
   expect summary(hero, [hero, "1122/1332/4445"]) == ["exact 0,0", "missing, like 0,0 by 1 with 0"]
 }
 
-test "a frame gets its own touched-up copy, though another frame's exact one is nearer" {
+test "a frame gets its own touched-up sprite, though another frame's exact one is nearer" {
   expect summary("1122.9122/1332.1338/4.45.4445", [hero, "1122/1332/4445"])
     == ["exact 0,0", "near 5,0 by 2"]
 }
@@ -104,12 +104,12 @@ test "the nearer of two frames gets the sprite" {
     == ["missing, like 0,0 by 2 with 1", "near 0,0 by 1"]
 }
 
-test "mirrored frames share a touched-up copy" {
+test "mirrored frames share a touched-up sprite" {
   expect summary("9122/1332/4.45", [hero, "2211/2331/54.4"])
     == ["near 0,0 by 1", "near 0,0 horizontal by 1 with 0"]
 }
 
-test "mirrored frames share a touched-up copy, though another frame's exact one is nearer" {
+test "mirrored frames share a touched-up sprite, though another frame's exact one is nearer" {
   expect summary("1122.9122/1332.1338/4.45.4445", [hero, "1122/1332/4445", "2211/2331/5444"])
     == ["exact 0,0", "near 5,0 by 2", "near 5,0 horizontal by 2 with 1"]
 }
@@ -120,7 +120,7 @@ test "a piece that's a neighbor to just one of two equally near frames belongs t
     == ["near 0,0 by 1", "near 0,0 by 1 with 0", "region 4,2"]
 }
 
-test "a near match can't take an exact copy that shares its outline with a neighbor" {
+test "a near match can't take a repeat that shares its outline with the sprite beside it" {
   crate = "11111/12231/14551/16671/11111"
   dented = "11111/12231/14551/16771/11111"
   expect summary("111111111/122312231/145514551/166716671/111111111", [crate, dented])
@@ -164,7 +164,7 @@ test "a flat tile doesn't take the background of a touched-up neighbor" {
     == ["near 0,0 by 1", "exact 8,0 doubtful"]
 }
 
-test "a plain sprite's further copy is listed if it touches nothing, though boxes overlap" {
+test "a plain sprite's repeat is listed if it touches nothing, though boxes overlap" {
   expect summary("1.222/1...2/111.2", ["1../1../111"]) == ["exact 0,0 doubtful; 2,0 both doubtful"]
 }
 
@@ -216,12 +216,12 @@ test "a plain tile's repeat goes before a near match" {
 
 fn six_rows(row: Str) -> Text { List.filled(6, row).join("/") }
 
-test "a copy that lies across a tile waits, and is then listed if it still has room" {
+test "a repeat that lies across a tile waits, and is then listed if it still has room" {
   expect summary(six_rows("1122333355556666"), [six_rows("1122"), six_rows("3333")])
     == ["exact 0,0; 10,0", "exact 4,0 doubtful", "region 8,0", "region 14,0"]
 }
 
-test "no copy waits for a frame that's too small to have a grid" {
+test "no repeat waits for a frame that's too small to have a grid" {
   expect summary(six_rows("112233335555"), [six_rows("1122"), six_rows("33")], 0)[0]
     == "exact 0,0; 6,0"
 }
@@ -259,7 +259,7 @@ fn survey_of(scene: model.Scene, tolerance: Percent) -> Survey {
 fn Survey.placed(self) -> List<Finding> {
   var findings = copy @lookalikes
   for outcome in @outcomes {
-    if outcome is :exact(copies) { findings.extend(copies) }
+    if outcome is :exact(places) { findings.extend(places) }
     if outcome is :near(finding) { findings.push(finding) }
   }
 
@@ -394,17 +394,17 @@ test "a frame is found just the same when parts of it are frames too" (seed: u64
   expect with_parts.regions.size == alone.regions.size
 }
 
-test "art that's made of exact copies has no near match, though the copies overlap" (
+test "art that's made of exact sprites has no near match, though the sprites overlap" (
   seed: u64,
   share: u8,
 ) {
-  // A copy shares at most 2 of its 8 columns, which is within these tolerances.
+  // A sprite shares at most 2 of its 8 columns, which is within these tolerances.
   survey = survey_of(model.random_chain(seed, 8), 25 + share % 25)
   expect survey.placed().all(finding => finding.found.is_exact())
   expect survey.regions.is_empty()
 }
 
-// Where sprites overlap, the speck can take its pixels before a further copy does.
+// Where sprites overlap, the speck can take its pixels before a repeat does.
 test "a sheet that's in sync no longer is with a speck that it lacks" (
   seed: u64,
   is_chain: Bool,
@@ -496,8 +496,8 @@ test "sprites in cells with margins are settled as the plain rules say" (seed: u
   expect_plain_allotment(model.random_animation(seed).scene, share % 50)
 }
 
-// With a frame gone and a touch-up, some of the copies that wait still have room afterward.
-test "copies that lie across tiles are settled as the plain rules say" (seed: u64, share: u8) {
+// With a frame gone and a touch-up, some of the repeats that wait still have room afterward.
+test "repeats that lie across tiles are settled as the plain rules say" (seed: u64, share: u8) {
   var scene = model.random_terrain(seed, 6)
   scene.sheet[1][1] = 3
   _ = scene.frames.pop()

@@ -1,4 +1,4 @@
-// Knows the sheet's tiles, which are the exact copies that are on their own frames' grids. A copy
+// Knows the sheet's tiles, which are the exact places that are on their own frames' grids. One
 // counts whether or not it's ever listed.
 import ./cells { CellGrid }
 import ./comparison { Placement }
@@ -10,8 +10,8 @@ import ./sheet_index { SheetIndex }
 
 data Tile { frame: FrameId, placement: Placement }
 
-// The search finds every copy of a detailed frame. It keeps only one doubtful copy of a plain
-// frame, so that frame's cells are compared as they're asked about.
+// The search finds every exact place of a detailed frame. It keeps only one doubtful place of a
+// plain frame, so that frame's cells are compared as they're asked about.
 pub type Tiles {
   frames: [Frame],
   by_cell: Map<Rect, List<Tile>> = Map(),
@@ -22,14 +22,14 @@ pub type Tiles {
 
 pub fn Tiles.new(frames: [Frame]) -> Tiles { Tiles { frames } }
 
-// The copies are what the search found while nothing was taken.
-pub fn Tiles.add(edit self, frame: FrameId, copies: [Candidate]) {
-  if copies.any(candidate => candidate.is_doubtful) {
+// The places are what the search found while nothing was taken.
+pub fn Tiles.add(edit self, frame: FrameId, places: [Candidate]) {
+  if places.any(candidate => candidate.is_doubtful) {
     @plain.push(frame)
     return
   }
 
-  for Candidate { placement, .. } in copies {
+  for Candidate { placement, .. } in places {
     cell = @frames[frame].cell_at(placement.flip, placement.x, placement.y) else continue
     @by_cell.get_or_insert(cell, []).push(Tile { frame, placement })
     @cell_grids.add(CellGrid { width: cell.width, height: cell.height })
@@ -65,7 +65,7 @@ fn Tiles.is_plain_tile_cut_by(
     for cell in cell_grid.cells_under(placement.area(frame)) {
       for flip in Flip.all {
         tile = Tile { frame: id, placement: Placement.in_cell(cell, plain, flip) }
-        if may_be_copy(plain, tile.placement.area(plain), index)
+        if may_be_exact(plain, tile.placement.area(plain), index)
             and @is_cut(tile, frame, placement)
             and @is_exact.get_or_insert_by(tile, () => {
               comparison.compare(plain, index.sheet, tile.placement).is_exact()
@@ -79,8 +79,8 @@ fn Tiles.is_plain_tile_cut_by(
   false
 }
 
-// Only neighbors can give a copy's area more art or more detail than its frame has.
-fn may_be_copy(frame: Frame, area: Rect, index: SheetIndex) -> Bool {
+// Only neighbors can give an exact place more art or more detail than its frame has.
+fn may_be_exact(frame: Frame, area: Rect, index: SheetIndex) -> Bool {
   spare = index.visible_count(area) - frame.visible_count
   detail = index.detail(area)
   (spare == 0 and detail == frame.detail) or (spare > 0 and detail >= frame.detail)

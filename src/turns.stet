@@ -1,6 +1,6 @@
 // Decides which frame gets which place in the sheet. The turns are numbered as in NOTES.md.
 import ./board { Bid, Board, Percent, Wishes, allowance }
-import ./comparison { Placement, has_copy }
+import ./comparison { Placement, has_exact_place }
 import ./contact
 import ./coverage { FrameId }
 import ./frame { Frame }
@@ -14,7 +14,7 @@ import ./tiles { Tiles }
 // Turns 1 to 6.
 pub fn grant_exact_places(edit board: Board) {
   proved require search.is_fresh(board.index, board.coverage)
-  claim board.follows(old board) and board.has_every_copy()
+  claim board.follows(old board) and board.has_every_exact_frame()
 
   // Large frames go first, so that a small one can't take a piece out of them.
   frames = board.frames
@@ -22,7 +22,7 @@ pub fn grant_exact_places(edit board: Board) {
     board.search(board.missing_frames(), 0).sorted_by(wishes => -frames[wishes.frame].visible_count)
   groups = all_wishes.chunks_by(wishes => frames[wishes.frame].visible_count)
   prove every at, outcome in board.outcomes {
-    if outcome is :missing(_) and has_copy(frames[at], board.sheet) {
+    if outcome is :missing(_) and has_exact_place(frames[at], board.sheet) {
       any wishes in all_wishes { wishes.frame == at and not wishes.candidates.is_empty() }
     }
   }
@@ -35,7 +35,7 @@ pub fn grant_exact_places(edit board: Board) {
   for wishes in all_wishes { tiles.add(wishes.frame, wishes.candidates) }
   for at, group in groups {
     invariant board.follows(old board)
-    invariant every bid in waiting { board.is_for_copy(bid) }
+    invariant every bid in waiting { board.is_exact_bid(bid) }
     invariant every done in groups[..at] {
       every wishes in done { board.has_served(wishes) }
     }
@@ -55,10 +55,10 @@ pub fn grant_exact_places(edit board: Board) {
 
 // Turns 7 to 9.
 pub fn grant_near_places(edit board: Board, tolerance: Percent) {
-  proved require board.has_every_copy()
+  proved require board.has_every_exact_frame()
 
   // No exact match loses a place or a pixel to a near one.
-  claim board.follows(old board) and board.has_every_copy()
+  claim board.follows(old board) and board.has_every_exact_frame()
 
   frames = board.frame_ids().filter(frame => allowance(board.frames[frame], tolerance) > 0)
   all_wishes = board.search(frames, tolerance)
@@ -70,10 +70,11 @@ pub fn grant_near_places(edit board: Board, tolerance: Percent) {
 // Gives every frame a chance at one place, granting the best bids first. Returns the bids that
 // could give a frame a further place, best first.
 fn grant_first_places(edit board: Board, all_wishes: [Wishes]) -> List<Bid> {
-  proved require board.has_every_copy() or every wishes in all_wishes { board.are_copies(wishes) }
+  proved require board.has_every_exact_frame()
+    or every wishes in all_wishes { board.are_all_exact(wishes) }
   claim board.follows(old board)
-  claim if (every wishes in all_wishes { (old board).are_copies(wishes) }) {
-    every bid in result { board.is_for_copy(bid) }
+  claim if (every wishes in all_wishes { (old board).are_all_exact(wishes) }) {
+    every bid in result { board.is_exact_bid(bid) }
   }
 
   var bids = all_wishes.flat_map(wishes => wishes.candidates.map(candidate => {
@@ -85,8 +86,8 @@ fn grant_first_places(edit board: Board, all_wishes: [Wishes]) -> List<Bid> {
   var queue = bids.reversed()
   while queue.pop() is some(bid) {
     invariant board.follows(old board)
-    invariant (old board).has_every_copy()
-      or every queued in queue { (old board).is_for_copy(queued) }
+    invariant (old board).has_every_exact_frame()
+      or every queued in queue { (old board).is_exact_bid(queued) }
 
     if not board.is_missing(bid.frame) { continue }
     if board.fits(bid) {
@@ -117,7 +118,7 @@ fn overruling_repeat(board: Board, exact_bids: [Bid], bid: Bid) -> Bid? {
 }
 
 fn grant_those_that_fit(edit board: Board, bids: [Bid]) {
-  proved require board.has_every_copy() or every bid in bids { board.is_for_copy(bid) }
+  proved require board.has_every_exact_frame() or every bid in bids { board.is_exact_bid(bid) }
   claim board.follows(old board)
 
   _ = grant_unless_waiting(edit board, bids, (_, _) => false)
@@ -130,7 +131,7 @@ fn grant_unless_waiting(
   bids: [Bid],
   is_waiting: fn(Bid, SheetIndex) -> Bool,
 ) -> List<Bid> {
-  proved require board.has_every_copy() or every bid in bids { board.is_for_copy(bid) }
+  proved require board.has_every_exact_frame() or every bid in bids { board.is_exact_bid(bid) }
   claim board.follows(old board) and every bid in result { bids.has(bid) }
 
   var waiting = List<Bid>()
@@ -157,7 +158,7 @@ fn must_wait(frame: Frame, placement: Placement, index: SheetIndex, edit tiles: 
 // An exact match is reported even if it has to be shared, as when a sheet keeps only one of two
 // mirrored frames.
 fn share_taken_places(edit board: Board, group: [Wishes]) {
-  proved require every wishes in group { board.are_copies(wishes) }
+  proved require every wishes in group { board.are_all_exact(wishes) }
   claim board.follows(old board) and every wishes in group { board.has_served(wishes) }
 
   for at, wishes in group {
@@ -180,7 +181,7 @@ fn grant_plain_repeats_apart(edit board: Board, group: [Wishes]) {
   for frame in plain_frames(board, group) {
     for flip in Flip.all {
       for candidate in repeats.apart(board.frames[frame], flip, board.index, board.coverage) {
-        invariant every bid in bids { board.is_for_copy(bid) }
+        invariant every bid in bids { board.is_exact_bid(bid) }
 
         bids.push(Bid { frame, allowance: 0, candidate })
       }
@@ -217,12 +218,12 @@ fn grant_plain_repeats_on_grid(edit board: Board, group: [Wishes]) {
 
 // For the frames that are still missing, looks again as if nothing were taken.
 fn share_ties_or_give_hints(edit board: Board, tolerance: Percent) {
-  proved require board.has_every_copy()
-  claim board.follows(old board) and board.has_every_copy()
+  proved require board.has_every_exact_frame()
+  claim board.follows(old board) and board.has_every_exact_frame()
 
   all_wishes = board.search_as_if_all_free(board.missing_frames(), tolerance)
   for at, wishes in all_wishes {
-    invariant board.follows(old board) and board.has_every_copy()
+    invariant board.follows(old board) and board.has_every_exact_frame()
     invariant every later in all_wishes[at..] {
       board.outcomes.get(later.frame) is some(:missing(_))
     }

@@ -2,9 +2,10 @@
 part of board
 
 // No frame that's in the sheet exactly is still missing.
-pub spec fn Board.has_every_copy(self) -> Bool {
+pub spec fn Board.has_every_exact_frame(self) -> Bool {
   every at, outcome in @outcomes {
-    outcome is not :missing(_) or not (@frames.get(at) is some(frame) and has_copy(frame, @sheet))
+    outcome is not :missing(_)
+      or not (@frames.get(at) is some(frame) and has_exact_place(frame, @sheet))
   }
 }
 
@@ -39,21 +40,21 @@ pub spec fn are_for(all_wishes: [Wishes], frames: [FrameId]) -> Bool {
 pub spec fn Board.overlooks_nothing(self, wishes: Wishes) -> Bool {
   not (@outcomes.get(wishes.frame) is some(:missing(_))
     and @frames.get(wishes.frame) is some(frame)
-    and has_copy(frame, @sheet)
+    and has_exact_place(frame, @sheet)
     and wishes.candidates.is_empty())
 }
 
-pub spec fn Board.is_copy_of(self, id: FrameId, candidate: Candidate) -> Bool {
-  @frames.get(id) is some(frame) and is_copy(frame, @sheet, candidate.placement)
+pub spec fn Board.is_exact_for(self, id: FrameId, candidate: Candidate) -> Bool {
+  @frames.get(id) is some(frame) and is_exact_at(frame, @sheet, candidate.placement)
 }
 
-pub spec fn Board.are_copies(self, wishes: Wishes) -> Bool {
+pub spec fn Board.are_all_exact(self, wishes: Wishes) -> Bool {
   wishes.allowance == 0
-    and every candidate in wishes.candidates { @is_copy_of(wishes.frame, candidate) }
+    and every candidate in wishes.candidates { @is_exact_for(wishes.frame, candidate) }
 }
 
-pub spec fn Board.is_for_copy(self, bid: Bid) -> Bool {
-  bid.allowance == 0 and @is_copy_of(bid.frame, bid.candidate)
+pub spec fn Board.is_exact_bid(self, bid: Bid) -> Bool {
+  bid.allowance == 0 and @is_exact_for(bid.frame, bid.candidate)
 }
 
 pub spec fn Board.has_served(self, wishes: Wishes) -> Bool {

@@ -3,10 +3,10 @@ part of comparison
 
 import ../totals { full_total, mirror, same_total, smaller_total, total }
 
-// A copy has at least as many visible pixels and as much detail as its frame, whatever its flip and
-// colors. Only neighbors add any.
-pub proof fn copy_has_enough(frame: Frame, sheet: Sheet, placement: Placement) {
-  require is_copy(frame, sheet, placement)
+// An exact place has at least as many visible pixels and as much detail as its frame, whatever its
+// flip and colors. Only neighbors add any.
+pub proof fn exact_place_has_enough(frame: Frame, sheet: Sheet, placement: Placement) {
+  require is_exact_at(frame, sheet, placement)
 
   spec visible =
     sheet.picture.visible_in(placement.x, placement.y, frame.box.width, frame.box.height)
@@ -24,7 +24,7 @@ pub proof fn copy_has_enough(frame: Frame, sheet: Sheet, placement: Placement) {
       laid_visible(frame, placement, x, y) <= sheet.picture.visible(x, y)
     }
   } by {
-    copy_keeps_pair(frame, sheet, placement, x, y, x, y)
+    exact_place_keeps_pair(frame, sheet, placement, x, y, x, y)
   }
 
   prove every y in top..top + height {
@@ -32,7 +32,7 @@ pub proof fn copy_has_enough(frame: Frame, sheet: Sheet, placement: Placement) {
       laid_unlike(frame, placement, x, y, x - 1, y) <= sheet.picture.unlike_left(x, y)
     }
   } by {
-    copy_keeps_pair(frame, sheet, placement, x, y, x - 1, y)
+    exact_place_keeps_pair(frame, sheet, placement, x, y, x - 1, y)
   }
 
   prove every y in top + 1..top + height {
@@ -40,7 +40,7 @@ pub proof fn copy_has_enough(frame: Frame, sheet: Sheet, placement: Placement) {
       laid_unlike(frame, placement, x, y, x, y - 1) <= sheet.picture.unlike_above(x, y)
     }
   } by {
-    copy_keeps_pair(frame, sheet, placement, x, y, x, y - 1)
+    exact_place_keeps_pair(frame, sheet, placement, x, y, x, y - 1)
   }
 
   smaller_total(
@@ -71,11 +71,11 @@ pub proof fn copy_has_enough(frame: Frame, sheet: Sheet, placement: Placement) {
   )
   full_total(left, top, width, height, (x, y) => sheet.picture.visible(x, y), (_, _) => 0)
   totals.empty_total(left, top, width, height, (_, _) => 0)
-  if visible <= frame.visible_count { bare_copy_adds_no_detail(frame, sheet, placement) }
+  if visible <= frame.visible_count { bare_exact_place_adds_no_detail(frame, sheet, placement) }
 }
 
-proof fn bare_copy_adds_no_detail(frame: Frame, sheet: Sheet, placement: Placement) {
-  require is_copy(frame, sheet, placement)
+proof fn bare_exact_place_adds_no_detail(frame: Frame, sheet: Sheet, placement: Placement) {
+  require is_exact_at(frame, sheet, placement)
   require sheet.picture.visible_in(placement.x, placement.y, frame.box.width, frame.box.height)
     <= frame.visible_count
   claim sheet.picture.detail_in(placement.x, placement.y, frame.box.width, frame.box.height)
@@ -89,7 +89,7 @@ proof fn bare_copy_adds_no_detail(frame: Frame, sheet: Sheet, placement: Placeme
       laid_visible(frame, placement, x, y) <= sheet.picture.visible(x, y)
     }
   } by {
-    copy_keeps_pair(frame, sheet, placement, x, y, x, y)
+    exact_place_keeps_pair(frame, sheet, placement, x, y, x, y)
   }
 
   // One pixel of a neighbor would be one too many.
@@ -115,7 +115,7 @@ proof fn bare_copy_adds_no_detail(frame: Frame, sheet: Sheet, placement: Placeme
       sheet.picture.unlike_left(x, y) <= laid_unlike(frame, placement, x, y, x - 1, y)
     }
   } by {
-    copy_keeps_pair(frame, sheet, placement, x, y, x - 1, y)
+    exact_place_keeps_pair(frame, sheet, placement, x, y, x - 1, y)
   }
 
   prove every y in top + 1..top + height {
@@ -123,7 +123,7 @@ proof fn bare_copy_adds_no_detail(frame: Frame, sheet: Sheet, placement: Placeme
       sheet.picture.unlike_above(x, y) <= laid_unlike(frame, placement, x, y, x, y - 1)
     }
   } by {
-    copy_keeps_pair(frame, sheet, placement, x, y, x, y - 1)
+    exact_place_keeps_pair(frame, sheet, placement, x, y, x, y - 1)
   }
 
   // So no more of the side-by-side pairs differ in the sheet than in the frame.
@@ -147,9 +147,14 @@ proof fn bare_copy_adds_no_detail(frame: Frame, sheet: Sheet, placement: Placeme
   )
 }
 
-// In a copy's box, a piece keeps either to the frame's visible pixels or to its transparent ones.
-pub proof fn copy_bounds_piece(frame: Frame, sheet: Sheet, placement: Placement, piece: PieceId) {
-  require is_copy(frame, sheet, placement), piece != 0
+// In an exact place, a piece keeps either to the frame's visible pixels or to its transparent ones.
+pub proof fn exact_place_bounds_piece(
+  frame: Frame,
+  sheet: Sheet,
+  placement: Placement,
+  piece: PieceId,
+) {
+  require is_exact_at(frame, sheet, placement), piece != 0
 
   spec count = sheet.count_in(piece, placement.x, placement.y, frame.box.width, frame.box.height)
   claim count
@@ -192,13 +197,13 @@ pub proof fn copy_bounds_piece(frame: Frame, sheet: Sheet, placement: Placement,
   }
 }
 
-// A copy of a frame that isn't blank has a pixel in the sheet.
-pub proof fn copy_overlaps_sheet(frame: Frame, sheet: Sheet, placement: Placement) {
-  require is_copy(frame, sheet, placement), frame.visible_count > 0
+// An exact place of a frame that isn't blank has a pixel in the sheet.
+pub proof fn exact_place_overlaps_sheet(frame: Frame, sheet: Sheet, placement: Placement) {
+  require is_exact_at(frame, sheet, placement), frame.visible_count > 0
   claim -frame.box.width < placement.x < sheet.picture.width
     and -frame.box.height < placement.y < sheet.picture.height()
 
-  copy_has_enough(frame, sheet, placement)
+  exact_place_has_enough(frame, sheet, placement)
   if not (-frame.box.width < placement.x < sheet.picture.width
       and -frame.box.height < placement.y < sheet.picture.height()) {
     totals.empty_total(
@@ -293,8 +298,8 @@ proof fn laid_has_same_counts(frame: Frame, placement: Placement) {
   )
 }
 
-// Where a copy has a visible pixel, the one beside it is no neighbor's.
-proof fn copy_keeps_pair(
+// Where an exact place has a visible pixel, the one beside it is no neighbor's.
+proof fn exact_place_keeps_pair(
   frame: Frame,
   sheet: Sheet,
   placement: Placement,
@@ -303,7 +308,7 @@ proof fn copy_keeps_pair(
   i: Int,
   j: Int,
 ) {
-  require is_copy(frame, sheet, placement)
+  require is_exact_at(frame, sheet, placement)
   require placement.x <= i <= x < placement.x + frame.box.width, x <= i + 1
   require placement.y <= j <= y < placement.y + frame.box.height, y <= j + 1
   claim laid_visible(frame, placement, x, y) <= sheet.picture.visible(x, y)

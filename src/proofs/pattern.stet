@@ -1,4 +1,4 @@
-// Why a score of no changes means a copy, and a copy always gets that score.
+// Why a score of no changes means an exact place, and such a place always gets that score.
 part of pattern
 
 // The sheet has one and the same color under all of the points.
@@ -22,7 +22,7 @@ spec fn are_whole_groups(tallies: [Tally], groups: [Group], sheet: Grid, x: Int,
     and every at, group in groups { is_whole_group(tallies[at], group, sheet, x, y) }
 }
 
-proof fn copy_keeps_group(frame: Frame, sheet: Sheet, placement: Placement, group: Group) {
+proof fn exact_place_keeps_group(frame: Frame, sheet: Sheet, placement: Placement, group: Group) {
   require keeps_colors(frame, sheet, placement), not group.points.is_empty()
   require every point in group.points {
     frame.spans(point) and frame.pixel(placement.flip, point) == group.color
@@ -31,8 +31,8 @@ proof fn copy_keeps_group(frame: Frame, sheet: Sheet, placement: Placement, grou
   claim is_solid(group.points, sheet.picture, placement.x, placement.y)
 }
 
-proof fn copy_fills_block(frame: Frame, sheet: Sheet, placement: Placement, block: Block) {
-  require is_copy(frame, sheet, placement), is_block_of(frame, placement.flip, block)
+proof fn exact_place_fills_block(frame: Frame, sheet: Sheet, placement: Placement, block: Block) {
+  require is_exact_at(frame, sheet, placement), is_block_of(frame, placement.flip, block)
   claim block.visible_count <= sheet.picture.visible_in(
     placement.x + block.area.x,
     placement.y + block.area.y,
@@ -67,8 +67,8 @@ proof fn copy_fills_block(frame: Frame, sheet: Sheet, placement: Placement, bloc
   )
 }
 
-// Once each group is known to land on one color, all that can spoil a copy is that two share it.
-proof fn tallies_show_copy(
+// Once each group is known to land on one color, the place is exact unless two share it.
+proof fn tallies_show_exactness(
   pattern: Pattern,
   sheet: Sheet,
   placement: Placement,

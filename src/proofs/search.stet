@@ -1,4 +1,4 @@
-// The terms for proving that a search can't pass over every copy of its frame.
+// The terms for proving that a search can't pass over every exact place of its frame.
 part of search
 
 import ../totals
@@ -16,7 +16,7 @@ spec fn Search.is_for(
     and @allowance == allowance
 }
 
-// It would take any copy that it came to.
+// It would take any exact place that it came to.
 spec fn Search.is_open(self) -> Bool {
   @frame.visible_count > 0 and @doubtful_limit >= 0 and is_fresh(@index, @coverage)
 }
@@ -24,7 +24,7 @@ spec fn Search.is_open(self) -> Bool {
 spec fn Search.has_found(self) -> Bool { not @candidates.is_empty() or @best_doubtful is not none }
 
 spec fn Search.is_done_with(self, placement: Placement) -> Bool {
-  @has_found() or not is_copy(@frame, @index.sheet, placement)
+  @has_found() or not is_exact_at(@frame, @index.sheet, placement)
 }
 
 // It's a later state of the same search.
@@ -34,9 +34,9 @@ spec fn Search.follows(self, earlier: Search) -> Bool {
     and (@has_found() or not earlier.has_found())
 }
 
-// An area whose count is far off is many steps from any copy to its right.
-proof fn copy_is_no_nearer(frame: Frame, sheet: Sheet, placement: Placement, left: Int) {
-  require is_copy(frame, sheet, placement), left <= placement.x
+// An area whose count is far off is many steps from any exact place to its right.
+proof fn exact_place_is_no_nearer(frame: Frame, sheet: Sheet, placement: Placement, left: Int) {
+  require is_exact_at(frame, sheet, placement), left <= placement.x
 
   spec slide = (placement.x - left) * frame.box.height
   claim frame.visible_count
@@ -47,7 +47,10 @@ proof fn copy_is_no_nearer(frame: Frame, sheet: Sheet, placement: Placement, lef
       or sheet.count_in(piece, left, placement.y, frame.box.width, frame.box.height) - slide
         <= max(frame.visible_count, frame.box.width * frame.box.height - frame.visible_count)
   } by {
-    if piece != 0 { comparison.copy_bounds_piece(frame, sheet, placement, piece) }
+    if piece != 0 {
+      comparison.exact_place_bounds_piece(frame, sheet, placement, piece)
+    }
+
     totals.slid_total(
       left,
       placement.y,
@@ -58,7 +61,7 @@ proof fn copy_is_no_nearer(frame: Frame, sheet: Sheet, placement: Placement, lef
     )
   }
 
-  comparison.copy_has_enough(frame, sheet, placement)
+  comparison.exact_place_has_enough(frame, sheet, placement)
   totals.slid_total(
     left,
     placement.y,
