@@ -1,6 +1,6 @@
 // The four rules about whether a place touches other art. They go by its box, its cell, its visible
 // pixels and one pixel, and don't always agree. A neighbor that reaches into the box touches the
-// box, but none of the visible pixels.
+// box, but not the sprite.
 import ./comparison { Match, Placement }
 import ./frame { Frame }
 import ./geometry { Point, Rect }

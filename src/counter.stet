@@ -4,7 +4,7 @@ import ./grid { Grid }
 import ./totals { row_total, total }
 
 // A summed-area table. It covers one more column and row than the sheet, since a pixel there can
-// differ from its neighbor.
+// differ from the one beside it.
 pub type Counter { width: Size, height: Size, sums: List<Int> }
 
 // It's 1 if the pixel is marked, and otherwise 0.

@@ -12,7 +12,7 @@ pub type Frame {
   pub readonly picture: Grid,
   pub readonly box: Rect,  // the part of the picture that's left after trimming
   pub readonly visible_count: Size,
-  pub readonly detail: Size,  // how many pairs of neighboring pixels in the box differ
+  pub readonly detail: Size,  // how many pairs of adjacent pixels in the box differ
 }
   // Trimming never cuts off a visible pixel.
   claim every y in 0..@picture.height() {

@@ -58,7 +58,7 @@ pub spec fn Grid.visible_in(self, left: Int, top: Int, width: Int, height: Int) 
   total(left, top, width, height, (x, y) => @visible(x, y))
 }
 
-// How many pairs of neighboring pixels in the rectangle differ.
+// How many pairs of adjacent pixels in the rectangle differ.
 pub spec fn Grid.detail_in(self, left: Int, top: Int, width: Int, height: Int) -> Int {
   total(left + 1, top, width - 1, height, (x, y) => @unlike_left(x, y))
     + total(left, top + 1, width, height - 1, (x, y) => @unlike_above(x, y))

@@ -548,7 +548,8 @@ test "--new-frames writes a copy that matches exactly, and won't write it again"
   })
 }
 
-test "--new-frames carries identical frames, and skips rivals and coincidences" with scenarios {
+test "--new-frames carries identical frames, and skips shared pixels and coincidences"
+    with scenarios {
   with_tool(() => {
     write_sketch(
       "sheet.txt",

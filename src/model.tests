@@ -107,7 +107,8 @@ pub fn fewest_changes_anywhere(frame: Picture, sheet: Picture) -> Int {
   fewest
 }
 
-pub fn are_neighbors(a: (Int, Int), b: (Int, Int)) -> Bool {
+// The two are the same, or meet at a side or a corner.
+pub fn points_meet(a: (Int, Int), b: (Int, Int)) -> Bool {
   (a.0 - b.0).abs() <= 1 and (a.1 - b.1).abs() <= 1
 }
 
@@ -127,7 +128,7 @@ pub fn visible_points(picture: Picture) -> List<(Int, Int)> {
 pub fn clusters(points: [(Int, Int)]) -> List<List<(Int, Int)>> {
   var groups = List<List<(Int, Int)>>()
   for point in points {
-    met = groups.map(group => group.any(other => are_neighbors(point, other)))
+    met = groups.map(group => group.any(other => points_meet(point, other)))
     first = met.find(true) else groups.size
     groups.grow_to(first + 1, [])
     for at in reverse first + 1..met.size {
@@ -271,7 +272,7 @@ pub fn random_tile_set(seed: u64, side: Int) -> Scene {
   var tiles = frames + repeats
   rng.shuffle(edit tiles)
 
-  // With only two palettes, neighbors often have the same background.
+  // With only two palettes, adjacent tiles often have the same background.
   seasons = [palettes[0], palettes[rng.below(palettes.size)]]
   cells = tiles.map(tile => {
     palette = seasons[rng.below(2)]
@@ -329,7 +330,7 @@ pub fn random_terrain(seed: u64, side: Int) -> Scene {
   Scene { sheet: tiled(runs.flat_map(run => run), 2 + rng.below(3), side), frames }
 }
 
-// A row of tiles with one repeating texture, so that each nearly fits across its neighbors. One is
+// A row of tiles with one repeating texture, so that each nearly fits across two others. One is
 // bare, and the others have a mark. The sheet has touch-ups, and may repeat a tile or lack its
 // frame.
 pub fn random_similar_tiles(seed: u64) -> Scene {
@@ -573,7 +574,7 @@ fn first_spot(
   loop {
     for left in 0..=sheet_width - sprite[0].size {
       box = (left, top, sprite[0].size, sprite.size)
-      touches = art.any(((x, y)) => taken.any(other => are_neighbors((left + x, top + y), other)))
+      touches = art.any(((x, y)) => taken.any(other => points_meet((left + x, top + y), other)))
       if not touches and not boxes.any(other => encloses(box, other) or encloses(other, box)) {
         return box
       }

@@ -86,7 +86,7 @@ fn reason_to_skip(
   other_art =
     model.visible_points(scene.sheet).filter(((x, y)) => not belongs_to(place, x, y, scene))
   touches = changes(place).any(change => {
-    change.mark != "X" and other_art.any(point => model.are_neighbors(point, (change.x, change.y)))
+    change.mark != "X" and other_art.any(point => model.points_meet(point, (change.x, change.y)))
   })
 
   if touches { "touches other art" } else { none }

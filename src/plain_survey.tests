@@ -126,8 +126,8 @@ fn Allotment.first_bid(self, frame: Int, bids: [Bid]) -> Bid {
 
 fn Allotment.is_tie(self, bid: Bid, bids: [Bid]) -> Bool {
   @holders_under(bid).any(holder => {
-    rival = @first_bid(holder.frame, bids)
-    rival.area() == bid.area() and rival.place.change_count == bid.place.change_count
+    held = @first_bid(holder.frame, bids)
+    held.area() == bid.area() and held.place.change_count == bid.place.change_count
   })
 }
 
@@ -138,7 +138,7 @@ fn Bid.area(self) -> (Int, Int, Int, Int) {
 fn Bid.touches_nothing(self, sheet: Picture) -> Bool {
   art = model.art_of(@sprite, sheet, @place.placement.x, @place.placement.y)
   model.visible_points(sheet).all(point => {
-    art.has(point) or not art.any(own => model.are_neighbors(own, point))
+    art.has(point) or not art.any(own => model.points_meet(own, point))
   })
 }
 
@@ -218,6 +218,6 @@ fn Allotment.free_art(self, bid: Bid, sheet: Picture) -> Set<(Int, Int)> {
 }
 
 pub fn Allotment.holders_beside(self, points: [(Int, Int)]) -> List<Int> {
-  beside = @holders.filter((held, _) => points.any(point => model.are_neighbors(point, held)))
+  beside = @holders.filter((held, _) => points.any(point => model.points_meet(point, held)))
   Set.of(beside.values().map(holder => holder.frame)).keys().sorted()
 }

@@ -114,8 +114,8 @@ pub fn best_pairs(tallies: [Tally]) -> List<Tally> {
   clear + solve_assignment(contested.sorted_by(tally => (tally.source, tally.target)))
 }
 
-// A pair that outweighs all of its rivals together is in every best choice. That usually settles
-// everything, and spares the cubic search.
+// A pair that outweighs all the others that share a color with it is in every best choice. That
+// usually settles everything, and spares the cubic search.
 fn clear_pairs(tallies: [Tally]) -> List<Tally> {
   claim is_one_to_one(result)
   claim every pair in result { tallies.has(pair) }
@@ -124,8 +124,8 @@ fn clear_pairs(tallies: [Tally]) -> List<Tally> {
   by_source = totals(tallies, tally => tally.source)
   by_target = totals(tallies, tally => tally.target)
   tallies.filter(tally => {
-    rivals = by_source[tally.source] + by_target[tally.target] - 2 * tally.count
-    tally.count > rivals
+    conflicting = by_source[tally.source] + by_target[tally.target] - 2 * tally.count
+    tally.count > conflicting
   })
 }
 

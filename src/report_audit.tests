@@ -125,8 +125,8 @@ pub fn check_regions(report: Report, scene: Scene) {
     expect region.area == bounds(cluster) and region.pixel_count == cluster.size
 
     // Where matches overlap, the report doesn't say which of them got the pixel.
-    neighbors = visible.filter(point => cluster.any(other => model.are_neighbors(point, other)))
-    beside = neighbors.map(point => frames_over(point, arts)).filter(over => not over.is_empty())
+    adjacent = visible.filter(point => cluster.any(other => model.points_meet(point, other)))
+    beside = adjacent.map(point => frames_over(point, arts)).filter(over => not over.is_empty())
     expect beside.all(over => over.any(frame => region.touches.has(frame)))
     expect region.touches.all(frame => beside.any(over => over.has(frame)))
     expect region.touches == Set.of(region.touches).keys().sorted()

@@ -254,7 +254,7 @@ pub inline fn SheetIndex.free_count(self, area: Rect) -> Int {
   @free.count(area)
 }
 
-// Counts the pairs of neighboring pixels that differ, as `Frame.detail` does.
+// Counts the pairs of adjacent pixels that differ, as `Frame.detail` does.
 pub inline fn SheetIndex.detail(self, area: Rect) -> Int {
   claim result == @sheet.picture.detail_in(area.x, area.y, area.width, area.height)
 

@@ -139,14 +139,14 @@ test "a smaller frame that sticks out of the box is no part" {
     == ["missing, like 0,1 by 1 with 1", "exact 0,0", "region 0,3"]
 }
 
-test "a touched-up tile keeps its cell, though its plain neighbor fits most of it" {
+test "a touched-up tile keeps its cell, though the plain tile beside it fits most of it" {
   ground = "11111111/22222222/33333333"
   cliff = "11111145/22222254/33333345"
   expect summary("1111111111111145/2222222222222294/3333333333333345", [ground, cliff])
     == ["exact 0,0", "near 8,0 by 1"]
 }
 
-test "a tile that could slide along its neighbor stays in its own cell" {
+test "a tile that could slide into the next stays in its own cell" {
   flower = "11111141/11111131/22222222"
   ground = "11111111/11111111/22222222"
   expect summary("1411111111111111/1311111111111111/2222222222222222", [flower, ground], 0)
@@ -157,7 +157,7 @@ test "a small block keeps the place in its own color, though another is on the g
   expect summary("11277/11377", ["77/77"]) == ["exact 3,0 doubtful", "region 0,0"]
 }
 
-test "a flat tile doesn't take the background of a touched-up neighbor" {
+test "a flat tile doesn't take the background of a touched-up tile beside it" {
   cloud = "11111111/12211111/21221111"
   sky = "11111111/11111111/11111111"
   expect summary("1111111111111111/1221111111111111/2192111111111111", [cloud, sky], 5)
