@@ -8,7 +8,8 @@ import ./coverage { Coverage, FrameId, Holder }
 import ./frame { Frame }
 import ./geometry { Point }
 import ./outcome { Finding, Outcome, is_left_over }
-import ./search { Candidate, Rank }
+import ./ranking { Candidate, Rank }
+import ./search
 import ./sheet { Sheet }
 import ./sheet_index { SheetIndex }
 
@@ -138,7 +139,7 @@ pub fn Board.fits(self, bid: Bid) -> Bool {
 
 // Returns the frames that already hold some of the sheet's pixels under this one's.
 pub fn Board.frames_under(self, frame: FrameId, candidate: Candidate) -> List<FrameId> {
-  holders = search.holders_under(@frames[frame], candidate.placement, @coverage)
+  holders = ranking.holders_under(@frames[frame], candidate.placement, @coverage)
   Set.of(holders.map(holder => @coverage.holders[holder].frame)).keys().sorted()
 }
 

@@ -3,7 +3,7 @@ import ./comparison { Match, Placement }
 import ./coverage { Coverage }
 import ./frame { Frame }
 import ./geometry { Flip, Point, Rect }
-import ./search { Candidate }
+import ./ranking { Candidate }
 import ./sheet { Sheet }
 
 // Returns a candidate for every placement that overlaps the sheet, however poor it is.

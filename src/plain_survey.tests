@@ -4,7 +4,7 @@ import ./comparison
 import ./fixtures { frame_of, sheet_of }
 import ./model { Picture, Scene }
 import ./plain_search
-import ./search { Candidate }
+import ./ranking { Candidate }
 
 pub data Grant { frame: Int, place: Candidate, shares_with: List<Int> }
 

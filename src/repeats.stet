@@ -5,8 +5,8 @@ import ./contact
 import ./coverage { Coverage }
 import ./frame { Frame }
 import ./geometry { Flip, Rect }
+import ./ranking { Candidate }
 import ./recoloring { Recoloring }
-import ./search { Candidate }
 import ./sheet_index { SheetIndex }
 
 // Returns the free repeats that are on the frame's grid, under one flip and one recoloring.

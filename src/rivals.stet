@@ -7,7 +7,8 @@ import ./coverage { Coverage, FrameId }
 import ./frame { Frame }
 import ./geometry { Point }
 import ./outcome { Finding }
-import ./search { Candidate }
+import ./ranking { Candidate }
+import ./search
 import ./sheet { Sheet }
 import ./sheet_index { SheetIndex }
 import ./survey { Survey }

@@ -3,100 +3,13 @@ part proofs/search
 
 import ./comparison { Placement, has_exact_place, is_exact_at }
 import ./contact
-import ./coverage { Coverage, Holder, HolderId }
+import ./coverage { Coverage, Holder }
 import ./frame { Frame }
 import ./geometry { Flip, Rect }
-import ./grid { Grid }
 import ./pattern { Pattern, Scorer }
+import ./ranking { Candidate, is_part, sides, spare_changes }
 import ./sheet { PieceId, Sheet }
 import ./sheet_index { SheetIndex, Slot }
-
-// With less detail than this, a recolored frame turns up by chance inside other art.
-const min_detail = 6
-
-// A changed pixel can add or remove detail on each of its sides.
-const sides = 4
-
-pub data Candidate {
-  placement: Placement,
-  change_count: Size,
-  swap_count: Size,
-  // it has little detail and other art touches its box, so it may be a coincidence
-  is_doubtful: Bool,
-  lacks_own_cell: Bool,
-}
-
-pub type Rank = (Bool, Int, Bool, Int, Int, (Int, Int))
-
-// A lower rank is better. Ranks of different frames compare too: a large frame beats a small one
-// that fits inside it, but only if the extra pixels mostly agree. Plain ground or sky also
-// fits partway into the tile beside it, so a cell of its own goes before a place with fewer swaps.
-pub fn Candidate.rank(self, frame: Frame) -> Rank {
-  agreeing = frame.visible_count - @change_count
-  (
-    @is_doubtful,
-    @change_count - agreeing,
-    @lacks_own_cell,
-    @swap_count,
-    Int(@placement.flip),
-    (@placement.y, @placement.x),
-  )
-}
-
-pub fn has_little_detail(frame: Frame) -> Bool { frame.detail < min_detail }
-
-// Returns how many pixels can change with enough detail sure to be left. It's negative if the frame
-// has too little to start with.
-fn spare_changes(frame: Frame) -> Int { (frame.detail - min_detail).floor_div(sides) }
-
-// Returns the matches that already hold the sheet's pixels under this frame's, once for each pixel.
-pub fn holders_under(frame: Frame, placement: Placement, coverage: Coverage) -> List<HolderId> {
-  claim every sheet: Grid { result.is_empty() or not coverage.is_untouched(sheet) }
-
-  var holders = List<HolderId>()
-  for y in 0..frame.box.height {
-    for x in 0..frame.box.width {
-      holder = coverage.holder(placement.x + x, placement.y + y) else continue
-      if frame.at(placement.flip, x, y) is not none { holders.push(holder) }
-    }
-  }
-
-  holders
-}
-
-// Pixels that another match holds count against the allowance, as changed ones do. Those of its
-// parts don't, so long as the candidate explains some art that nothing else does.
-pub fn Candidate.fits(
-  self,
-  frame: Frame,
-  sheet: Sheet,
-  coverage: Coverage,
-  allowance: Int,
-) -> Bool {
-  holders = holders_under(frame, @placement, coverage)
-  if @change_count + holders.size <= allowance { return true }
-
-  area = @placement.area(frame)
-  contested = holders.count(holder => not is_part(coverage.holders[holder], frame, area))
-  @change_count + contested <= allowance and @has_free_unchanged_pixel(frame, sheet, coverage)
-}
-
-// A part is the exact match of a smaller frame, wholly inside this frame's area.
-fn is_part(holder: Holder, frame: Frame, area: Rect) -> Bool {
-  holder.is_exact and holder.size < frame.visible_count and area.encloses(holder.area)
-}
-
-fn Candidate.has_free_unchanged_pixel(
-  self,
-  frame: Frame,
-  sheet: Sheet,
-  coverage: Coverage,
-) -> Bool {
-  found = comparison.compare(frame, sheet, @placement)
-  changes = Set.of(found.changes)
-  coverage.free_points(found.area)
-    .any(point => not changes.has(point) and not found.neighbors.has(point))
-}
 
 // Returns the candidates that fit, best first. Doubtful ones can be everywhere, so it returns only
 // the best of those, if any is wanted. The index may have been made when more pixels were free.
@@ -164,6 +77,8 @@ pub fn find_after(
     if search.best_doubtful is some(best) and best.is_as_close_as(lost) { return best }
   }
 
+  // A flat area is skipped if one of its color has been tried, since that one came earlier in
+  // reading order and so wins their tie. The rows above come earlier still, so they start afresh.
   search.flat_colors.clear()
   for y in 1 - frame.box.height..lost.placement.y { search.scan_row(y) }
   search.best_doubtful
@@ -189,15 +104,8 @@ pub fn find_on_free_art(
     }
   }
 
+  // The test above only saves work. An area is scored under every flip, if even one is wanted.
   search.candidates.filter(candidate => is_wanted(candidate.placement))
-}
-
-// Only their positions can rank such candidates apart.
-fn Candidate.is_as_close_as(self, other: Candidate) -> Bool {
-  @change_count == other.change_count
-    and @lacks_own_cell == other.lacks_own_cell
-    and @swap_count == other.swap_count
-    and @placement.flip == other.placement.flip
 }
 
 type Search {

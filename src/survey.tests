@@ -3,7 +3,7 @@ import ./geometry { Rect }
 import ./model
 import ./plain_search
 import ./plain_survey { Grant }
-import ./search { Candidate }
+import ./ranking { Candidate }
 
 fn Finding.summary(self) -> Text {
   var text = "{@found.area.x},{@found.area.y}"

@@ -5,7 +5,7 @@ import ./comparison { Placement }
 import ./coverage { FrameId }
 import ./frame { Frame }
 import ./geometry { Flip, Rect }
-import ./search { Candidate }
+import ./ranking { Candidate }
 import ./sheet_index { SheetIndex }
 
 data Tile { frame: FrameId, placement: Placement }

@@ -5,9 +5,10 @@ import ./contact
 import ./coverage { FrameId }
 import ./frame { Frame }
 import ./geometry { Flip }
+import ./ranking { Candidate }
 import ./recoloring { Recoloring }
 import ./repeats
-import ./search { Candidate }
+import ./search
 import ./sheet_index { SheetIndex }
 import ./tiles { Tiles }
 
@@ -171,7 +172,7 @@ fn share_taken_places(edit board: Board, group: [Wishes]) {
 }
 
 fn plain_frames(board: Board, group: [Wishes]) -> List<FrameId> {
-  group.map(wishes => wishes.frame).filter(frame => search.has_little_detail(board.frames[frame]))
+  group.map(wishes => wishes.frame).filter(frame => ranking.has_little_detail(board.frames[frame]))
 }
 
 fn grant_plain_repeats_apart(edit board: Board, group: [Wishes]) {

@@ -1,6 +1,8 @@
 // The terms for proving that exact matches come first.
 part of board
 
+import ../ranking
+
 // No frame that's in the sheet exactly is still missing.
 pub spec fn Board.has_every_exact_frame(self) -> Bool {
   every at, outcome in @outcomes {
