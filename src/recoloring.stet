@@ -103,6 +103,7 @@ pub fn best_pairs(tallies: [Tally]) -> List<Tally> {
   claim if is_uncontested(tallies) { result == tallies }
 
   clear = clear_pairs(tallies)
+  if clear.size == tallies.size { return clear }  // as in every exact place
   sources = Set.of(clear.map(tally => tally.source))
   targets = Set.of(clear.map(tally => tally.target))
   contested =
