@@ -1,4 +1,4 @@
-// These tests run the real main on a simulated machine.
+// Runs the real main on a simulated machine, for the tests in command/.
 import server/scenarios { CommandResult, run_command, write_file }
 import ./fixtures { grid_text }
 import ./model
@@ -6,7 +6,7 @@ import ./plain_carry
 import ./report_audit
 import ./report_reader { frame_names }
 
-fn with_tool(scene: fn()) {
+pub fn with_tool(scene: fn()) {
   scenarios.run(
     main,
     autostart: false,
@@ -15,313 +15,29 @@ fn with_tool(scene: fn()) {
   )
 }
 
-fn refusal(message: Str) -> CommandResult {
+pub fn refusal(message: Str) -> CommandResult {
   CommandResult { exit_code: 2, stderr: "spritematch: {message}\n" }
 }
 
-fn write_sketch(path: Str, sketch: Str) { write_file(path, grid_text(sketch)) }
+pub fn write_sketch(path: Str, sketch: Str) { write_file(path, grid_text(sketch)) }
 
-fn write_rows(path: Str, rows: [Str]) { write_sketch(path, rows.join("/")) }
+pub fn write_rows(path: Str, rows: [Str]) { write_sketch(path, rows.join("/")) }
 
-test "a sheet that agrees with its frames exits with 0" with scenarios {
-  with_tool(() => {
-    write_sketch("sheet", "112.655/3.4.4.3")
-    write_sketch("hero", "....../..112./..3.4./....../......")
-    write_sketch("pause", "../..")
-    expect run_command("sheet hero pause") == CommandResult {
-      stdout: """
-        Sheet sheet is 7x2. Positions are x,y from 0,0 at the top left.
+pub type Files = Map<Text, List<u8>>
 
-        hero: exact match (trimmed left 2, top 1, right 1, bottom 2)
-          at 0,0 size 3x2, not flipped, same colors
-          at 4,0 size 3x2, flipped horizontally, colors 1->5 2->6
-        pause: blank, so there's nothing to find
+pub fn all_files() -> Files { scenarios.main_host().edit_disk(disk => disk.files) }
 
-        2 frames: 1 exact, 0 near, 0 not found, 1 blank. 0 regions with no source.
-
-        """,
-    }
-  })
+// Returns the path and the text of each file that's new, and checks that the others haven't
+// changed.
+pub fn files_since(before: Files) -> List<(Text, Text)> {
+  after = all_files()
+  expect before.all((path, contents) => after.get(path) == contents)
+  added = after.keys().filter(path => not before.has(path)).sorted()
+  added.map(path => (path, "{after[path].utf8_lossy()}"))
 }
 
-test "missing frames and art with no source exit with 1" with scenarios {
-  with_tool(() => {
-    write_sketch("sheet", ".9..../112..7/3.4..7")
-    write_sketch("hero", "112/3.4")
-    write_sketch("bar", "1234567")
-    expect run_command("sheet hero dash bar") == CommandResult {
-      exit_code: 1,
-      stdout: """
-        Sheet sheet is 6x3. Positions are x,y from 0,0 at the top left.
-
-        hero: exact match
-          at 0,1 size 3x2, not flipped, same colors
-        dash: exact match
-          at 1,1 size 2x1, not flipped, same colors
-            shares pixels with hero
-            may be a coincidence: it has little detail and touches other art
-        bar: not found
-
-        Sheet regions with no source:
-          at 1,0 size 1x1, 1 pixel, touches hero
-          at 5,1 size 1x2, 2 pixels
-
-        3 frames: 2 exact, 0 near, 1 not found. 2 regions with no source.
-        Unconfirmed: dash
-
-        """,
-    }
-  })
-}
-
-test "near matches and lookalikes come with maps" with scenarios {
-  with_tool(() => {
-    write_sketch("sheet", "1122.5566.1122/1332.5776.1332/4.45.8.99.4..5")
-    write_sketch("hero", "1122/1332/4.45")
-    write_sketch("limp", "5566/5776/8.9.")
-    write_sketch("jump", "1122/1332/4445")
-    write_sketch("only_hero", "1122/1332/4.45")
-    expect run_command("sheet limp hero --tolerance 10") == CommandResult {
-      exit_code: 1,
-      stdout: """
-        Sheet sheet is 14x3. Positions are x,y from 0,0 at the top left.
-
-        limp: near match
-          at 5,0 size 4x3, not flipped, same colors
-            1 changed pixel, in a map whose top left is 6,0:
-              o o o
-              o o o
-              . o +
-            + sheet 8,2 is 9, frame 3,2 is transparent
-        hero: exact match
-          at 0,0 size 4x3, not flipped, same colors
-
-        Sheet regions with no source:
-          at 10,0 size 4x3, resembles hero, not flipped, same colors
-            1 changed pixel, in a map whose top left is 10,0:
-              o o o o
-              o o o o
-              o . - o
-            - sheet 12,2 is transparent, frame 2,2 is 4
-
-        In the maps: + only in the sheet, - only in the frame, X another color, o unchanged, . transparent
-        2 frames: 1 exact, 1 near, 0 not found. 1 region with no source.
-
-        """,
-    }
-
-    expect run_command("only_hero jump hero").stdout.contains("""
-      jump: not found, but it resembles art that another frame accounts for
-        at 0,0 size 4x3, not flipped, same colors
-          shares pixels with hero
-          1 changed pixel, in a map whose top left is 0,0:
-      """)
-  })
-}
-
-test "sprites that are packed into each other's boxes are exact" with scenarios {
-  with_tool(() => {
-    write_sketch("sheet.txt", "12221./13..../14.676/15.686/12..96/....76/.78776")
-    write_sketch("crane.txt", "12221/13.../14.../15.../12...")
-    write_sketch("hook.txt", "676../686../69.../67.../67787")
-    expect run_command("sheet.txt crane.txt hook.txt") == CommandResult {
-      stdout: """
-        Sheet sheet.txt is 6x7. Positions are x,y from 0,0 at the top left.
-
-        crane.txt: exact match
-          at 0,0 size 5x5, not flipped, same colors
-        hook.txt: exact match
-          at 1,2 size 5x5, flipped horizontally, same colors
-
-        2 frames: 2 exact, 0 near, 0 not found. 0 regions with no source.
-
-        """,
-    }
-  })
-}
-
-test "a neighbor is left out of a near match's map, and has no source" with scenarios {
-  with_tool(() => {
-    write_sketch("sheet.txt", "12121./13..../14.676/15.686/12..96/....76/.78776")
-    write_sketch("crane.txt", "12221/13.../14.../15.../12...")
-    expect run_command("sheet.txt crane.txt") == CommandResult {
-      exit_code: 1,
-      stdout: """
-        Sheet sheet.txt is 6x7. Positions are x,y from 0,0 at the top left.
-
-        crane.txt: near match
-          at 0,0 size 5x5, not flipped, same colors
-            1 changed pixel, in a map whose top left is 0,0:
-              o o X o o
-              o o . . .
-              o o . . .
-            X sheet 2,0 is 1, frame 2,0 is 2
-
-        Sheet regions with no source:
-          at 1,2 size 5x5, 15 pixels
-
-        In the maps: + only in the sheet, - only in the frame, X another color, o unchanged, . transparent
-        1 frame: 0 exact, 1 near, 0 not found. 1 region with no source.
-
-        """,
-    }
-  })
-}
-
-test "a touched-up hero is near, though its head is a frame too" with scenarios {
-  with_tool(() => {
-    write_sketch("sheet.txt", ".111...111./12321.12321/.141...141./15651....../.1.1.......")
-    write_sketch("hero.txt", ".111./12321/.141./15551/.1.1.")
-    write_sketch("head.txt", ".111./12321/.141.")
-    expect run_command("sheet.txt hero.txt head.txt") == CommandResult {
-      exit_code: 1,
-      stdout: """
-        Sheet sheet.txt is 11x5. Positions are x,y from 0,0 at the top left.
-
-        hero.txt: near match
-          at 0,0 size 5x5, not flipped, same colors
-            shares pixels with head.txt
-            1 changed pixel, in a map whose top left is 0,1:
-              o o o o o
-              . o o o .
-              o o X o o
-              . o . o .
-            X sheet 2,3 is 6, frame 2,3 is 5
-        head.txt: exact match
-          at 6,0 size 5x3, not flipped, same colors
-          at 0,0 size 5x3, not flipped, same colors
-
-        In the maps: + only in the sheet, - only in the frame, X another color, o unchanged, . transparent
-        2 frames: 1 exact, 1 near, 0 not found. 0 regions with no source.
-
-        """,
-    }
-  })
-}
-
-test "a plain tile is listed in each cell that repeats it" with scenarios {
-  with_tool(() => {
-    write_sketch("sheet.txt", "3333333311213333/3333333322223333/3333333312113333/3333333322223333")
-    write_sketch("sky.txt", "3333/3333/3333/3333")
-    write_sketch("brick.txt", "1121/2222/1211/2222")
-    expect run_command("sheet.txt sky.txt brick.txt") == CommandResult {
-      stdout: """
-        Sheet sheet.txt is 16x4. Positions are x,y from 0,0 at the top left.
-
-        sky.txt: exact match
-          at 0,0 size 4x4, not flipped, same colors
-            may be a coincidence: it has little detail and touches other art
-          at 4,0 size 4x4, not flipped, same colors
-            may be a coincidence: it has little detail and touches other art
-          at 12,0 size 4x4, not flipped, same colors
-            may be a coincidence: it has little detail and touches other art
-        brick.txt: exact match
-          at 8,0 size 4x4, not flipped, same colors
-
-        2 frames: 2 exact, 0 near, 0 not found. 0 regions with no source.
-
-        """,
-    }
-  })
-}
-
-test "a plain tile isn't repeated in another color" with scenarios {
-  with_tool(() => {
-    write_sketch("sheet.txt", "3333333311215555/3333333322225555/3333333312115555/3333333322225555")
-    write_sketch("sky.txt", "3333/3333/3333/3333")
-    write_sketch("brick.txt", "1121/2222/1211/2222")
-    expect run_command("sheet.txt sky.txt brick.txt") == CommandResult {
-      exit_code: 1,
-      stdout: """
-        Sheet sheet.txt is 16x4. Positions are x,y from 0,0 at the top left.
-
-        sky.txt: exact match
-          at 0,0 size 4x4, not flipped, same colors
-            may be a coincidence: it has little detail and touches other art
-          at 4,0 size 4x4, not flipped, same colors
-            may be a coincidence: it has little detail and touches other art
-        brick.txt: exact match
-          at 8,0 size 4x4, not flipped, same colors
-
-        Sheet regions with no source:
-          at 12,0 size 4x4, 16 pixels, touches brick.txt
-
-        2 frames: 2 exact, 0 near, 0 not found. 1 region with no source.
-
-        """,
-    }
-  })
-}
-
-test "a spark that's only found inside a hero is unconfirmed" with scenarios {
-  with_tool(() => {
-    write_sketch("sheet.txt", ".111./12321/.141./15551/.1.1.")
-    write_sketch("hero.txt", ".111./12321/.141./15551/.1.1.")
-    write_sketch("spark.txt", "9")
-    expect run_command("sheet.txt hero.txt spark.txt") == CommandResult {
-      exit_code: 1,
-      stdout: """
-        Sheet sheet.txt is 5x5. Positions are x,y from 0,0 at the top left.
-
-        hero.txt: exact match
-          at 0,0 size 5x5, not flipped, same colors
-        spark.txt: exact match
-          at 1,0 size 1x1, not flipped, colors 9->1
-            shares pixels with hero.txt
-            may be a coincidence: it has little detail and touches other art
-
-        2 frames: 2 exact, 0 near, 0 not found. 0 regions with no source.
-        Unconfirmed: spark.txt
-
-        """,
-    }
-  })
-}
-
-test "unconfirmed frames are named in the order of the command line" with scenarios {
-  with_tool(() => {
-    write_sketch("sheet", "1122/1332")
-    write_sketch("hero", "1122/1332")
-    write_sketch("spark", "9")
-    expect run_command("sheet spark hero dash").stdout
-      .ends_with("source.\nUnconfirmed: spark, dash\n")
-  })
-}
-
-test "each kind of difference alone exits with 1" with scenarios {
-  with_tool(() => {
-    (sheet, frames) = each(
-      ("9122/1332", "hero"),            // a near match
-      ("1122/1332", "hero bar"),        // a frame that isn't found
-      ("1122/1332", "hero limp"),       // one that resembles another frame's art
-      ("1122.9/1332..", "hero"),        // a region
-      ("1122.9122/1332.1332", "hero"),  // a lookalike
-    )
-
-    write_sketch("hero", "1122/1332")
-    write_sketch("limp", "1122/1342")
-    write_sketch("bar", "1234567")
-    write_sketch("sheet", "1122/1332")
-    expect run_command("sheet hero").exit_code == 0
-    write_sketch("sheet", sheet)
-    expect run_command("sheet {frames}").exit_code == 1
-  })
-}
-
-test "large counts have no separator, which would make them look like positions" with scenarios {
-  with_tool(() => {
-    write_sketch("sheet", "1".repeat(1024) + ".1".repeat(1024))
-    write_sketch("pause", ".")
-    report = run_command("sheet" + " pause".repeat(1000)).stdout
-    expect report.contains("  at 0,0 size 1024x1, 1024 pixels\n")
-    expect report.ends_with(
-      "\n1000 frames: 0 exact, 0 near, 0 not found, 1000 blank. 1025 regions with no source.\n"
-    )
-
-    write_sketch("uneven", "1/" + "1".repeat(1024))
-    expect run_command("uneven dash")
-      == refusal("uneven: line 2: this row has 1024 pixels, but the first has 1")
-  })
+pub fn has_folder(path: Str) -> Bool {
+  scenarios.main_host().edit_disk(disk => disk.is_folder(path))
 }
 
 test "--transparent chooses the number that's transparent" with scenarios {
@@ -329,15 +45,6 @@ test "--transparent chooses the number that's transparent" with scenarios {
     write_sketch("sheet", "999/901")
     expect run_command("sheet dash --transparent 9").stdout
       .contains("at 1,1 size 2x1, flipped horizontally, colors 2->0\n")
-  })
-}
-
-test "--tolerance 0 turns near matches off" with scenarios {
-  with_tool(() => {
-    write_sketch("sheet", "9122/1332")
-    write_sketch("hero", "1122/1332")
-    expect run_command("sheet hero").stdout.contains("hero: near match\n")
-    expect run_command("sheet hero --tolerance 0").stdout.contains("hero: not found\n")
   })
 }
 
@@ -426,6 +133,7 @@ test "the sheet can be rebuilt from the frames and the report" (
 }
 
 const readme: [u8] = embed "../README.md"
+
 const example_files = embed "../example/"
 
 test "the example prints what README.md shows" with scenarios {
@@ -450,23 +158,6 @@ test "the round trip in README.md ends with both sides in agreement" with scenar
 
     expect run_command("new.txt hero.txt gem.txt").exit_code == 0
   })
-}
-
-type Files = Map<Text, List<u8>>
-
-fn all_files() -> Files { scenarios.main_host().edit_disk(disk => disk.files) }
-
-// Returns the path and the text of each file that's new, and checks that the others haven't
-// changed.
-fn files_since(before: Files) -> List<(Text, Text)> {
-  after = all_files()
-  expect before.all((path, contents) => after.get(path) == contents)
-  added = after.keys().filter(path => not before.has(path)).sorted()
-  added.map(path => (path, "{after[path].utf8_lossy()}"))
-}
-
-fn has_folder(path: Str) -> Bool {
-  scenarios.main_host().edit_disk(disk => disk.is_folder(path))
 }
 
 test "--new-frames writes a copy that matches exactly, and won't write it again" with scenarios {
@@ -1514,282 +1205,6 @@ test "a new sheet leaves another pose as it is" with scenarios {
     ]
 
     expect files_since(before) == [("new.txt", grid_text(copied.join("/")))]
-  })
-}
-
-test "a horizon isn't listed again across a cell of sky and one of ground" with scenarios {
-  with_tool(() => {
-    write_rows("sheet.txt", [
-      "111111111111111111111111",
-      "111111111111111111111111",
-      "111111111111111111111111",
-      "111111111111111111111111",
-      "111111111111111111111111",
-      "111111111111111111111111",
-      "111111111111111111111111",
-      "111111111111111111111111",
-      "111111112222222222222222",
-      "111111112222222222222222",
-      "111111112222222222222222",
-      "111111112222222222222222",
-      "222222222222222222222222",
-      "222222222222222222222222",
-      "222222222222222222222222",
-      "222222222222222222222222",
-    ])
-    write_rows("sky.txt", [
-      "11111111",
-      "11111111",
-      "11111111",
-      "11111111",
-      "11111111",
-      "11111111",
-      "11111111",
-      "11111111",
-    ])
-    write_rows("ground.txt", [
-      "22222222",
-      "22222222",
-      "22222222",
-      "22222222",
-      "22222222",
-      "22222222",
-      "22222222",
-      "22222222",
-    ])
-    write_rows("horizon.txt", [
-      "11111111",
-      "11111111",
-      "11111111",
-      "11111111",
-      "22222222",
-      "22222222",
-      "22222222",
-      "22222222",
-    ])
-    expect run_command("sheet.txt sky.txt ground.txt horizon.txt") == CommandResult {
-      stdout: """
-        Sheet sheet.txt is 24x16. Positions are x,y from 0,0 at the top left.
-
-        sky.txt: exact match
-          at 0,0 size 8x8, not flipped, same colors
-            may be a coincidence: it has little detail and touches other art
-          at 8,0 size 8x8, not flipped, same colors
-            may be a coincidence: it has little detail and touches other art
-          at 16,0 size 8x8, not flipped, same colors
-            may be a coincidence: it has little detail and touches other art
-        ground.txt: exact match
-          at 8,8 size 8x8, not flipped, same colors
-            may be a coincidence: it has little detail and touches other art
-          at 16,8 size 8x8, not flipped, same colors
-            may be a coincidence: it has little detail and touches other art
-        horizon.txt: exact match
-          at 0,8 size 8x8, not flipped, same colors
-
-        3 frames: 3 exact, 0 near, 0 not found. 0 regions with no source.
-
-        """,
-    }
-  })
-}
-
-test "a platform's middle isn't listed again across its two smaller ends" with scenarios {
-  with_tool(() => {
-    write_rows("sheet.txt", [
-      "011111111111111110",
-      "532323232323232326",
-      "523232323232323237",
-      "044444444444444440",
-      "011111111110000000",
-      "532323232326000000",
-      "523232323237000000",
-      "044444444440000000",
-    ])
-    write_sketch("left.txt", "011111/532323/523232/044444")
-    write_sketch("mid.txt", "111111/232323/323232/444444")
-    write_sketch("right.txt", "111110/232326/323237/444440")
-    expect run_command("sheet.txt left.txt mid.txt right.txt") == CommandResult {
-      stdout: """
-        Sheet sheet.txt is 18x8. Positions are x,y from 0,0 at the top left.
-
-        left.txt: exact match
-          at 0,0 size 6x4, not flipped, same colors
-          at 0,4 size 6x4, not flipped, same colors
-        mid.txt: exact match
-          at 6,0 size 6x4, not flipped, same colors
-        right.txt: exact match
-          at 12,0 size 6x4, not flipped, same colors
-          at 6,4 size 6x4, not flipped, same colors
-
-        3 frames: 3 exact, 0 near, 0 not found. 0 regions with no source.
-
-        """,
-    }
-  })
-}
-
-test "a hero's repeat keeps its turn, though it's off the grid and its head is a frame"
-    with scenarios {
-  with_tool(() => {
-    write_rows("sheet.txt", [
-      "0011100111001110",
-      "0123211232112321",
-      "0014100141000000",
-      "0155511555100000",
-      "0010110101100000",
-    ])
-    write_sketch("hero.txt", "01110/12321/01410/15551/01011")
-    write_sketch("head.txt", "01110/12321")
-    expect run_command("sheet.txt hero.txt head.txt") == CommandResult {
-      stdout: """
-        Sheet sheet.txt is 16x5. Positions are x,y from 0,0 at the top left.
-
-        hero.txt: exact match
-          at 1,0 size 5x5, not flipped, same colors
-          at 6,0 size 5x5, not flipped, same colors
-        head.txt: exact match
-          at 11,0 size 5x2, not flipped, same colors
-
-        2 frames: 2 exact, 0 near, 0 not found. 0 regions with no source.
-
-        """,
-    }
-  })
-}
-
-test "a near match is found just at its tolerance, beside every other outcome" with scenarios {
-  with_tool(() => {
-    write_sketch("sheet.txt", "404400005/139207765/112207665")
-    write_sketch("chest.txt", "1122/1332/4444")
-    write_sketch("flag.txt", "5667/5677/5000")
-    write_sketch("torn.txt", "5667/5657/5000")
-    write_sketch("pause.txt", "00/00")
-    write_sketch("rope.txt", "123456789")
-    expect run_command("--tolerance 17 sheet.txt chest.txt flag.txt torn.txt pause.txt rope.txt")
-      == CommandResult {
-        exit_code: 1,
-        stdout: """
-          Sheet sheet.txt is 9x3. Positions are x,y from 0,0 at the top left.
-
-          chest.txt: near match
-            at 0,0 size 4x3, flipped vertically, same colors
-              2 changed pixels, in a map whose top left is 0,0:
-                o - o o
-                o o X o
-                o o o o
-              - sheet 1,0 is transparent, frame 1,2 is 4
-              X sheet 2,1 is 9, frame 2,1 is 3
-          flag.txt: exact match
-            at 5,0 size 4x3, flipped both ways, same colors
-          torn.txt: not found, but it resembles art that another frame accounts for
-            at 5,0 size 4x3, flipped both ways, same colors
-              shares pixels with flag.txt
-              1 changed pixel, in a map whose top left is 5,0:
-                . . . o
-                o X o o
-                o o o o
-              X sheet 6,1 is 7, frame 2,1 is 5
-          pause.txt: blank, so there's nothing to find
-          rope.txt: not found
-
-          In the maps: + only in the sheet, - only in the frame, X another color, o unchanged, . transparent
-          5 frames: 1 exact, 1 near, 2 not found, 1 blank. 0 regions with no source.
-
-          """,
-      }
-
-    expect run_command("--tolerance 16 sheet.txt chest.txt flag.txt torn.txt pause.txt rope.txt")
-      == CommandResult {
-        exit_code: 1,
-        stdout: """
-          Sheet sheet.txt is 9x3. Positions are x,y from 0,0 at the top left.
-
-          chest.txt: not found
-          flag.txt: exact match
-            at 5,0 size 4x3, flipped both ways, same colors
-          torn.txt: not found, but it resembles art that another frame accounts for
-            at 5,0 size 4x3, flipped both ways, same colors
-              shares pixels with flag.txt
-              1 changed pixel, in a map whose top left is 5,0:
-                . . . o
-                o X o o
-                o o o o
-              X sheet 6,1 is 7, frame 2,1 is 5
-          pause.txt: blank, so there's nothing to find
-          rope.txt: not found
-
-          Sheet regions with no source:
-            at 0,0 size 4x3, 11 pixels
-
-          In the maps: + only in the sheet, - only in the frame, X another color, o unchanged, . transparent
-          5 frames: 1 exact, 0 near, 3 not found, 1 blank. 1 region with no source.
-
-          """,
-      }
-  })
-}
-
-test "a repeat that lies across a tile waits, and is then listed off its grid" with scenarios {
-  with_tool(() => {
-    write_rows("sheet.txt", [
-      "1122333355556666",
-      "1122333355556666",
-      "1122333355556666",
-      "1122333355556666",
-      "1122333355556666",
-      "1122333355556666",
-    ])
-    write_sketch("fence.txt", "1122/1122/1122/1122/1122/1122")
-    write_sketch("sky.txt", "3333/3333/3333/3333/3333/3333")
-    expect run_command("sheet.txt fence.txt sky.txt") == CommandResult {
-      exit_code: 1,
-      stdout: """
-        Sheet sheet.txt is 16x6. Positions are x,y from 0,0 at the top left.
-
-        fence.txt: exact match
-          at 0,0 size 4x6, not flipped, same colors
-          at 10,0 size 4x6, not flipped, colors 1->5 2->6
-        sky.txt: exact match
-          at 4,0 size 4x6, not flipped, same colors
-            may be a coincidence: it has little detail and touches other art
-
-        Sheet regions with no source:
-          at 8,0 size 2x6, 12 pixels, touches fence.txt, sky.txt
-          at 14,0 size 2x6, 12 pixels, touches fence.txt
-
-        2 frames: 2 exact, 0 near, 0 not found. 2 regions with no source.
-
-        """,
-    }
-  })
-}
-
-test "a repeat that meets no other art keeps its place, though a tile overlaps it" with scenarios {
-  with_tool(() => {
-    write_rows("sheet.txt", [
-      "12340000000001234009",
-      "21430000000002143000",
-      "34121200000003412120",
-      "43212100000004321210",
-      "12134300000001213430",
-    ])
-    write_sketch("boot.txt", "123400/214300/341212/432121/121343")
-    write_sketch("heel.txt", "34009/43000/12120/21210/13430")
-    expect run_command("sheet.txt boot.txt heel.txt") == CommandResult {
-      stdout: """
-        Sheet sheet.txt is 20x5. Positions are x,y from 0,0 at the top left.
-
-        boot.txt: exact match
-          at 0,0 size 6x5, not flipped, same colors
-          at 13,0 size 6x5, not flipped, same colors
-        heel.txt: exact match
-          at 15,0 size 5x5, not flipped, same colors
-            shares pixels with boot.txt
-
-        2 frames: 2 exact, 0 near, 0 not found. 0 regions with no source.
-
-        """,
-    }
   })
 }
 
