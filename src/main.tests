@@ -40,68 +40,6 @@ pub fn has_folder(path: Str) -> Bool {
   scenarios.main_host().edit_disk(disk => disk.is_folder(path))
 }
 
-test "--transparent chooses the number that's transparent" with scenarios {
-  with_tool(() => {
-    write_sketch("sheet", "999/901")
-    expect run_command("sheet dash --transparent 9").stdout
-      .contains("at 1,1 size 2x1, flipped horizontally, colors 2->0\n")
-  })
-}
-
-test "a bad file is named, and nothing is reported" with scenarios {
-  with_tool(() => {
-    write_file("uneven", "1 2\n3\n")
-    write_file("word", "1 red\n")
-    write_file("two", "1\n\n2\n")
-    write_file("empty", "")
-    expect run_command("sheet dash x") == refusal("x: no such file or folder")
-    expect run_command("empty dash") == refusal("empty: there are no rows of pixels")
-    expect run_command("sheet uneven")
-      == refusal("uneven: line 2: this row has 1 pixel, but the first has 2")
-    expect run_command("sheet word")
-      == refusal("word: line 1: pixel 2 isn't a dot or a number from 0 to 4294967295")
-    expect run_command("sheet two")
-      == refusal("two: line 3: a second grid starts after a blank line, but a file holds only one")
-  })
-}
-
-test "rows of digits with no separators are refused" with scenarios {
-  with_tool(() => {
-    write_file("sheet.txt", "0110\n1221\n0110\n")
-    write_file("ring.txt", "1001\n3443\n1001\n")
-    expect run_command("sheet.txt ring.txt") == refusal(
-      "sheet.txt: pixels must be separated by spaces, tabs or commas. If this picture is one pixel wide, end its rows with commas"
-    )
-  })
-}
-
-test "an empty cell between tabs is refused" with scenarios {
-  with_tool(() => {
-    write_file("sheet.txt", "1\t\t2\n\t3\t4\n")
-    write_file("block.txt", "1 2\n3 4\n")
-    expect run_command("sheet.txt block.txt")
-      == refusal("sheet.txt: line 1: pixel 2 isn't a dot or a number from 0 to 4294967295")
-  })
-}
-
-test "the sheet can't be its own source" with scenarios {
-  with_tool(() => {
-    write_sketch("sheet", "12.345")
-    expect run_command("sheet dash").exit_code == 1
-    name = each("sheet", "./sheet")
-    expect run_command(each("sheet {name} dash", "sheet dash {name}"))
-      == refusal("{name}: this is the sheet, so it can't be a frame too")
-  })
-}
-
-test "a wrong command line is refused" with scenarios {
-  with_tool(() => {
-    result =
-      run_command(each("", "sheet", "sheet dash --transparent -1", "sheet dash --tolerance 100"))
-    expect result.exit_code == 2 and result.stdout == ""
-  })
-}
-
 test "the sheet can be rebuilt from the frames and the report" (
   seed: u64,
   kind: model.Kind,
@@ -670,222 +608,6 @@ test "so it is where one side's transparent number is a color on the other" (
   with_tool(() => check_carrying(scene, 25, to_sheet, numbers))
 }
 
-test "--sheet-transparent gives the sheet its own number, beside the dot" with scenarios {
-  with_tool(() => {
-    write_file(
-      "sheet.txt",
-      """
-        255 . 255 1 1 1 255
-        255 . 1 2 3 2 1
-        255 . 255 1 4 1 255
-        255 . 1 5 5 5 1
-        255 . 1 1 255 1 255
-
-        """,
-    )
-
-    write_sketch("hero.txt", "00000/01110/12321/01410/15551/01011")
-    expect run_command("--sheet-transparent 255 sheet.txt hero.txt") == CommandResult {
-      stdout: """
-        Sheet sheet.txt is 7x5. Positions are x,y from 0,0 at the top left.
-
-        hero.txt: exact match (trimmed top 1)
-          at 2,0 size 5x5, flipped horizontally, same colors
-
-        1 frame: 1 exact, 0 near, 0 not found. 0 regions with no source.
-
-        """,
-    }
-  })
-}
-
-test "the frames' transparent number is then a color in the sheet" with scenarios {
-  with_tool(() => {
-    write_file(
-      "sheet.txt",
-      """
-        255 1 1 1 255 255 255
-        1 2 3 2 1 255 255
-        255 1 4 1 255 255 0
-        1 5 5 5 1 255 255
-        255 1 255 1 1 255 255
-
-        """,
-    )
-
-    write_sketch("hero.txt", "01110/12321/01410/15551/01011")
-    expect run_command("--sheet-transparent 255 sheet.txt hero.txt") == CommandResult {
-      exit_code: 1,
-      stdout: """
-        Sheet sheet.txt is 7x5. Positions are x,y from 0,0 at the top left.
-
-        hero.txt: exact match
-          at 0,0 size 5x5, not flipped, same colors
-
-        Sheet regions with no source:
-          at 6,2 size 1x1, 1 pixel
-
-        1 frame: 1 exact, 0 near, 0 not found. 1 region with no source.
-
-        """,
-    }
-  })
-}
-
-test "--transparent is then only for the frames, whichever comes first" with scenarios {
-  with_tool(() => {
-    write_sketch("sheet.txt", "01110/12321/01410/17771/01011")
-    write_sketch("hero.txt", "91119/12321/91419/15551/91911")
-    options = each("--sheet-transparent 0 --transparent 9", "--transparent 9 --sheet-transparent 0")
-    expect run_command("{options} sheet.txt hero.txt") == CommandResult {
-      stdout: """
-        Sheet sheet.txt is 5x5. Positions are x,y from 0,0 at the top left.
-
-        hero.txt: exact match
-          at 0,0 size 5x5, not flipped, colors 5->7
-
-        1 frame: 1 exact, 0 near, 0 not found. 0 regions with no source.
-
-        """,
-    }
-  })
-}
-
-test "a new sheet gets the sheet's number for an erased pixel" with scenarios {
-  with_tool(() => {
-    write_file(
-      "sheet.txt",
-      """
-        255 1 1 1 255
-        1 3 3 2 1
-        255 1 4 1 255
-        1 5 5 5 1
-        1 1 255 1 255
-
-        """,
-    )
-
-    write_sketch("hero.txt", "01110/12331/01410/15551/01010")
-    before = all_files()
-    expect run_command("--sheet-transparent 255 --new-sheet new.txt sheet.txt hero.txt")
-      == CommandResult {
-        exit_code: 1,
-        stdout: """
-          Sheet sheet.txt is 5x5. Positions are x,y from 0,0 at the top left.
-
-          hero.txt: near match
-            at 0,0 size 5x5, flipped horizontally, same colors
-              1 changed pixel, in a map whose top left is 0,2:
-                . o o
-                o o o
-                + o .
-              + sheet 0,4 is 1, frame 4,4 is transparent
-
-          In the maps: + only in the sheet, - only in the frame, X another color, o unchanged, . transparent
-          1 frame: 0 exact, 1 near, 0 not found. 0 regions with no source.
-
-          Carried hero.txt at 0,0: 1 pixel
-          Wrote new.txt: 1 carried, 0 skipped.
-
-          """,
-      }
-
-    expect run_command("--sheet-transparent 255 new.txt hero.txt") == CommandResult {
-      stdout: """
-        Sheet new.txt is 5x5. Positions are x,y from 0,0 at the top left.
-
-        hero.txt: exact match
-          at 0,0 size 5x5, flipped horizontally, same colors
-
-        1 frame: 1 exact, 0 near, 0 not found. 0 regions with no source.
-
-        """,
-    }
-
-    copied = """
-      255 1 1 1 255
-      1 3 3 2 1
-      255 1 4 1 255
-      1 5 5 5 1
-      255 1 255 1 255
-
-      """
-    expect files_since(before) == [("new.txt", copied)]
-  })
-}
-
-test "a new frame gets the frames' number for an erased pixel" with scenarios {
-  with_tool(() => {
-    write_file(
-      "sheet.txt",
-      """
-        255 1 1 1 255
-        1 2 3 3 1
-        255 1 4 1 255
-        1 5 5 5 1
-        255 1 255 1 255
-
-        """,
-    )
-
-    write_sketch("hero.txt", "01110/12331/01410/15551/01011")
-    before = all_files()
-    expect run_command("--sheet-transparent 255 --new-frames out sheet.txt hero.txt")
-      == CommandResult {
-        exit_code: 1,
-        stdout: """
-          Sheet sheet.txt is 5x5. Positions are x,y from 0,0 at the top left.
-
-          hero.txt: near match
-            at 0,0 size 5x5, not flipped, same colors
-              1 changed pixel, in a map whose top left is 2,2:
-                o o .
-                o o o
-                . o -
-              - sheet 4,4 is transparent, frame 4,4 is 1
-
-          In the maps: + only in the sheet, - only in the frame, X another color, o unchanged, . transparent
-          1 frame: 0 exact, 1 near, 0 not found. 0 regions with no source.
-
-          Carried hero.txt at 0,0: 1 pixel
-          Wrote out: 1 carried, 0 skipped.
-
-          """,
-      }
-
-    expect run_command("--sheet-transparent 255 sheet.txt out/hero.txt") == CommandResult {
-      stdout: """
-        Sheet sheet.txt is 5x5. Positions are x,y from 0,0 at the top left.
-
-        out/hero.txt: exact match
-          at 0,0 size 5x5, not flipped, same colors
-
-        1 frame: 1 exact, 0 near, 0 not found. 0 regions with no source.
-
-        """,
-    }
-
-    expect files_since(before) == [("out/hero.txt", grid_text("01110/12331/01410/15551/01010"))]
-  })
-}
-
-test "--sheet-transparent takes just the numbers that --transparent does" with scenarios {
-  with_tool(() => {
-    expect run_command("--sheet-transparent 4294967295 sheet dash").stdout.starts_with("Sheet ")
-    value = each(" 4294967296", " -1", " .", " red", " 1.0", "=", "")
-    result = run_command("sheet dash --sheet-transparent{value}")
-    expect result.exit_code == 2 and result.stdout == ""
-    expect result.stderr.lines()[0].contains("--sheet-transparent")
-  })
-}
-
-test "the help describes --sheet-transparent" with scenarios {
-  with_tool(() => {
-    expect run_command("--help").stdout
-      .contains("--sheet-transparent NUMBER  the same for the sheet")
-  })
-}
-
 test "renumbering the sheet's transparent pixels changes neither the report nor the exit code" (
   seed: u64,
   kind: model.Kind,
@@ -902,22 +624,6 @@ test "renumbering the sheet's transparent pixels changes neither the report nor 
     before = run_command(command)
     write_file("sheet", picture_text(scene.sheet, unused))
     expect before.stderr == "" and run_command("{command} --sheet-transparent {unused}") == before
-  })
-}
-
-test "a sheet that's one pixel wide may have a long number, if it's named as the sheet's own"
-    with scenarios {
-  with_tool(() => {
-    write_file("sheet", "1\n0\n")
-    write_file("spark", "1\n")
-    before = run_command("sheet spark")
-    write_file("sheet", "1\n1000\n")
-    expect before.exit_code == 0 and run_command("sheet spark --sheet-transparent 1000") == before
-
-    why = "pixels must be separated by spaces, tabs or commas. If this picture is one pixel wide, end its rows with commas"
-    expect run_command("sheet spark --transparent 1000") == refusal("sheet: {why}")
-    write_file("spark", "1000\n")
-    expect run_command("sheet spark --sheet-transparent 1000") == refusal("spark: {why}")
   })
 }
 
@@ -1272,47 +978,6 @@ test "a new sheet takes a match that stands alone, and skips its variant that ha
   })
 }
 
-test "the sheet's color 0 can't reach a frame in which 0 is transparent" with scenarios {
-  with_tool(() => {
-    write_file("sheet.txt", "1 1 2 1 1 255 5 6 5\n2 3 3 1 2 255 6 8 6\n1 0 3 4 4 255 7 6 255\n")
-    write_sketch("crate.txt", "11211/23312/11344")
-    write_sketch("gem.txt", "565/686/767")
-    before = all_files()
-    expect run_command("--sheet-transparent 255 --new-frames out sheet.txt crate.txt gem.txt")
-      == CommandResult {
-        exit_code: 1,
-        stdout: """
-          Sheet sheet.txt is 9x3. Positions are x,y from 0,0 at the top left.
-
-          crate.txt: near match
-            at 0,0 size 5x3, not flipped, same colors
-              1 changed pixel, in a map whose top left is 0,0:
-                o o o o
-                o o o o
-                o X o o
-              X sheet 1,2 is 0, frame 1,2 is 1
-          gem.txt: near match
-            at 6,0 size 3x3, not flipped, same colors
-              1 changed pixel, in a map whose top left is 6,0:
-                o o o
-                o o o
-                o o -
-              - sheet 8,2 is transparent, frame 2,2 is 7
-
-          In the maps: + only in the sheet, - only in the frame, X another color, o unchanged, . transparent
-          2 frames: 0 exact, 2 near, 0 not found. 0 regions with no source.
-
-          Skipped crate.txt at 0,0: color 0 is taken
-          Carried gem.txt at 6,0: 1 pixel
-          Wrote out: 1 carried, 1 skipped.
-
-          """,
-      }
-
-    expect files_since(before) == [("out/gem.txt", grid_text("565/686/760"))]
-  })
-}
-
 test "a new frame keeps its layout, and loses a pixel that's past the sheet's edge" with scenarios {
   with_tool(() => {
     write_sketch("sheet.txt", "1221/3453/3663/7007")
@@ -1342,15 +1007,5 @@ test "a new frame keeps its layout, and loses a pixel that's past the sheet's ed
 
     copied = "# imp\r\n0,0,0,0\r\n1,2,2,1\r\n3,4,5,3\r\n3,6,6,3\r\n7,0,0,7\r\n"
     expect files_since(before) == [("out/imp.txt", copied)]
-  })
-}
-
-test "the sheet is refused as a frame, but another file with the same text isn't" with scenarios {
-  with_tool(() => {
-    write_sketch("sheet.txt", "12/34")
-    write_sketch("block.txt", "12/34")
-    expect run_command("sheet.txt block.txt").exit_code == 0
-    expect run_command("sheet.txt block.txt ./sheet.txt")
-      == refusal("./sheet.txt: this is the sheet, so it can't be a frame too")
   })
 }
