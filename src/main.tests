@@ -1,10 +1,6 @@
 // Runs the real main on a simulated machine, for the tests in command/.
-import server/scenarios { CommandResult, run_command, write_file }
+import server/scenarios { CommandResult, write_file }
 import ./fixtures { grid_text }
-import ./model
-import ./plain_carry
-import ./report_audit
-import ./report_reader { frame_names }
 
 pub fn with_tool(scene: fn()) {
   scenarios.run(
@@ -38,183 +34,4 @@ pub fn files_since(before: Files) -> List<(Text, Text)> {
 
 pub fn has_folder(path: Str) -> Bool {
   scenarios.main_host().edit_disk(disk => disk.is_folder(path))
-}
-
-test "the sheet can be rebuilt from the frames and the report" (
-  seed: u64,
-  kind: model.Kind,
-  tolerance: Percent,
-) with scenarios {
-  scene = kind.random(seed)
-  with_tool(() => {
-    names = frame_names[..scene.frames.size]
-    write_sketch("sheet", model.sketch(scene.sheet))
-    for at, name in names { write_sketch(name, model.sketch(scene.frames[at])) }
-    result = run_command("sheet {names.join(" ")} --tolerance {tolerance}")
-    expect result.stderr == ""
-
-    report = report_reader.read(result.stdout)
-    report_audit.check_frames(report, scene, tolerance)
-    report_audit.check_regions(report, scene)
-    report_audit.check_totals(report)
-    report_audit.check_unconfirmed(report, scene)
-
-    // Whatever an artist would have to look at makes the exit code 1.
-    has_differences = [
-      ": near match",
-      ": not found",
-      "Sheet regions with no source:",
-      "Unconfirmed: ",
-    ].any(words => result.stdout.contains(words))
-    expect result.exit_code == if has_differences { 1 } else { 0 }
-  })
-}
-
-const readme: [u8] = embed "../README.md"
-
-const example_files = embed "../example/"
-
-test "the example prints what README.md shows" with scenarios {
-  with_tool(() => {
-    for (name, contents) in example_files { write_file(name, contents) }
-    result = run_command("sheet.txt idle.txt walk.txt jump.txt")
-    expect result.exit_code == 1 and readme.contains("```text\n{result.stdout}```")
-  })
-}
-
-const round_trip_files = embed "../example/round_trip/"
-
-test "the round trip in README.md ends with both sides in agreement" with scenarios {
-  with_tool(() => {
-    for (name, contents) in round_trip_files { write_file(name, contents) }
-    for option in ["--new-frames out", "--new-sheet new.txt"] {
-      command = "{option} sheet.txt hero.txt gem.txt"
-      (_, some(lines)) = run_command(command).stdout.cut_text("source.\n\n") else panic("no copies")
-      expect readme.contains("spritematch {command}\n") and readme.contains("```text\n{lines}```")
-      write_file("gem.txt", scenarios.read_file("out/gem.txt") else panic("no gem"))
-    }
-
-    expect run_command("new.txt hero.txt gem.txt").exit_code == 0
-  })
-}
-
-fn picture_text(picture: model.Picture, transparent: Int) -> Text {
-  grid_text(model.sketch(picture)).replace("0", "{transparent}")
-}
-
-// 0, or the number of a color that random pictures have.
-type Number = Int where 0 <= it <= 4
-
-// The number that means transparent on each side.
-data Transparency { sheet: Number = 0, frames: Number = 0 }
-
-fn Transparency.options(self) -> Text {
-  (if @frames == 0 { "" } else { " --transparent {@frames}" })
-    + if @sheet == @frames { "" } else { " --sheet-transparent {@sheet}" }
-}
-
-// Writes the files, and returns the arguments that compare them.
-fn write_scene(scene: model.Scene, numbers: Transparency) -> Text {
-  names = frame_names[..scene.frames.size]
-  write_file("sheet", picture_text(scene.sheet, numbers.sheet))
-  for at, name in names {
-    write_file(name, picture_text(scene.frames[at], numbers.frames))
-  }
-
-  "sheet {names.join(" ")}{numbers.options()}"
-}
-
-fn check_carrying(
-  scene: model.Scene,
-  tolerance: Percent,
-  to_sheet: Bool,
-  numbers: Transparency = Transparency {},
-) {
-  names = frame_names[..scene.frames.size]
-  command = "{write_scene(scene, numbers)} --tolerance {tolerance}"
-  before = all_files()
-  transparent = if to_sheet { numbers.sheet } else { numbers.frames }
-  plain = run_command(command)
-  expected =
-    plain_carry.carry(report_reader.read(plain.stdout), scene, tolerance, to_sheet, transparent)
-  carried = expected.carried
-  total = "Wrote new: {carried.size} carried, {expected.lines.size - carried.size} skipped."
-  expect run_command(command + if to_sheet { " --new-sheet new" } else { " --new-frames new" })
-    == CommandResult {
-      ..plain,
-      stdout: "{plain.stdout}\n{(expected.lines + [total]).join("\n")}\n",
-    }
-
-  copies: List<(Text, model.Picture)> = if to_sheet {
-    [("new", expected.scene.sheet)]
-  } else {
-    carried.map(place => ("new/{names[place.frame]}", expected.scene.frames[place.frame]))
-  }
-
-  expect files_since(before)
-    == copies.map(((path, picture)) => (path, picture_text(picture, transparent)))
-  expect carried.all(place => plain_carry.agree(place, scene, expected.scene))
-  if not to_sheet {
-    for (path, _) in copies {
-      expect run_command("sheet {path}{numbers.options()}").stdout.contains("{path}: exact match")
-    }
-  }
-}
-
-test "what's carried is what a plain model carries, and then agrees" (
-  seed: u64,
-  kind: model.Kind,
-  tolerance: Percent,
-  to_sheet: Bool,
-) with scenarios {
-  with_tool(() => check_carrying(kind.random(seed), tolerance, to_sheet))
-}
-
-test "so it is where a sprite has variants" (seed: u64, to_sheet: Bool) with scenarios {
-  with_tool(() => check_carrying(model.random_variants(seed), 25, to_sheet))
-}
-
-test "so it is where poses differ in the pixel that's touched up" (seed: u64) with scenarios {
-  with_tool(() => check_carrying(model.random_poses(seed), 25, to_sheet: true))
-}
-
-test "so it is where tiles are alike, and a match may have a rival" (
-  seed: u64,
-  share: u8,
-  to_sheet: Bool,
-) with scenarios {
-  with_tool(() => check_carrying(model.random_similar_tiles(seed), 10 + share % 30, to_sheet))
-}
-
-test "so it is where one side's transparent number is a color on the other" (
-  seed: u64,
-  to_sheet: Bool,
-  numbers: Transparency,
-) with scenarios {
-  drawn = model.random_variants(seed)
-  scene = model.Scene {
-    sheet: model.with_number_freed(drawn.sheet, numbers.sheet),
-    frames: drawn.frames.map(frame => model.with_number_freed(frame, numbers.frames)),
-  }
-
-  with_tool(() => check_carrying(scene, 25, to_sheet, numbers))
-}
-
-test "renumbering the sheet's transparent pixels changes neither the report nor the exit code" (
-  seed: u64,
-  kind: model.Kind,
-  tolerance: Percent,
-  number: Color,
-) with scenarios {
-  drawn = kind.random(seed)
-
-  // A low number is one that the frames may use as a color.
-  unused = each(Int(number % 5), max(Int(number), 5))
-  scene = model.Scene { ..drawn, sheet: model.with_number_freed(drawn.sheet, unused) }
-  with_tool(() => {
-    command = "{write_scene(scene, Transparency {})} --tolerance {tolerance}"
-    before = run_command(command)
-    write_file("sheet", picture_text(scene.sheet, unused))
-    expect before.stderr == "" and run_command("{command} --sheet-transparent {unused}") == before
-  })
 }
