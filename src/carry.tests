@@ -1,4 +1,5 @@
 import ./fixtures { frame_of, sheet_of }
+import ./generators
 import ./model
 
 // Returns for each transfer the sketch of its frame's copy, or else why it's skipped.
@@ -234,11 +235,11 @@ test "the other reasons to skip come before a rival" {
 }
 
 test "each sprite of an animation gets its own frame's touch-up, and no other" (seed: u64) {
-  model.Animation { scene, sources } = model.random_animation(seed)
+  generators.Animation { scene, sources } = generators.random_animation(seed)
   sheet = sheet_of(model.sketch(scene.sheet))
   frames = scene.frames.map(frame => frame_of(model.sketch(frame)))
   edits = all_edits(to_sheet(sheet, frames, Survey(sheet, frames, 25)))
   side = scene.sheet.size
   expect edits.map((point, pixel) => (point.x / side, Int(pixel else 0))).sorted()
-    == List.filled_by(sources.size, cell => (cell, model.new_color_of(sources[cell])))
+    == List.filled_by(sources.size, cell => (cell, generators.new_color_of(sources[cell])))
 }

@@ -1,12 +1,13 @@
 import ./coverage { Coverage }
 import ./fixtures { frame_of, sheet_of }
+import ./generators
 import ./model
 import ./plain_search
 
 // The search ranks places by their scores, and the report prints their comparisons.
 test "every place's score is what its comparison shows, at the tightest limit" (
   seed: u64,
-  kind: model.Kind,
+  kind: generators.Kind,
 ) {
   scene = kind.random(seed)
   sheet = sheet_of(model.sketch(scene.sheet))

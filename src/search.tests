@@ -1,4 +1,5 @@
 import ./fixtures { frame_of, holder_of, sheet_of }
+import ./generators
 import ./model
 import ./plain_search
 
@@ -76,7 +77,7 @@ test "the search finds just what the plain one does" (
   is_exact: Bool,
   is_index_stale: Bool,
 ) {
-  scene = model.random_scene(seed)
+  scene = generators.random_scene(seed)
   sheet = sheet_of(model.sketch(scene.sheet))
   var coverage = Coverage(sheet.picture)
   coverage.hold(
@@ -106,7 +107,7 @@ test "the search's shortcuts lose nothing on frames of a real size" (
   taken: [u8; 4],
   is_exact: Bool,
 ) {
-  scene = model.random_large_scene(seed)
+  scene = generators.random_large_scene(seed)
   sheet = sheet_of(model.sketch(scene.sheet))
   frame = frame_of(model.sketch(scene.frames[0]))
   var coverage = Coverage(sheet.picture)

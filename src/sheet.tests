@@ -1,4 +1,5 @@
 import ./fixtures { grid_of }
+import ./generators
 import ./geometry { Point }
 import ./model
 
@@ -10,7 +11,7 @@ test "pixels that meet at a corner are one piece, whatever their colors" {
 }
 
 test "the pieces are the model's clusters" (seed: u64) {
-  picture = model.random_scene(seed).sheet
+  picture = generators.random_scene(seed).sheet
   sheet = Sheet(grid_of(model.sketch(picture)))
   for at, cluster in model.clusters(model.visible_points(picture)) {
     expect cluster.all(((x, y)) => sheet.piece_at(x, y) == at + 1)

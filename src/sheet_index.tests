@@ -1,4 +1,5 @@
 import ./fixtures { holder_of, sheet_of }
+import ./generators
 import ./model
 
 test "an area's counts are right, even past the sheet's edges" {
@@ -25,7 +26,7 @@ test "an area's counts are right, even past the sheet's edges" {
 }
 
 test "a piece's pixels in an area are never overestimated" (seed: u64, numbers: [u8; 4]) {
-  sheet = sheet_of(model.sketch(model.random_scene(seed).sheet))
+  sheet = sheet_of(model.sketch(generators.random_scene(seed).sheet))
   area = Rect {
     x: Int(numbers[0] % 10) - 2,
     y: Int(numbers[1] % 8) - 2,

@@ -1,4 +1,5 @@
 import ./fixtures { frame_of, sheet_of }
+import ./generators
 import ./geometry { Rect }
 import ./model
 import ./plain_search
@@ -270,7 +271,7 @@ test "a frame is exact whenever it can be, and no near match is overlooked" (
   seed: u64,
   tolerance: Percent,
 ) {
-  scene = model.random_scene(seed)
+  scene = generators.random_scene(seed)
   for at, outcome in survey_of(scene, tolerance).outcomes {
     visible = model.visible_count(scene.frames[at])
     expect (outcome is :blank) == (visible == 0)
@@ -285,7 +286,7 @@ test "a frame is exact whenever it can be, and no near match is overlooked" (
 }
 
 test "each match has the fewest changes that its place allows" (seed: u64, tolerance: Percent) {
-  scene = model.random_scene(seed)
+  scene = generators.random_scene(seed)
   for finding in survey_of(scene, tolerance).placed() {
     found = finding.found
     sprite = model.flips(scene.frames[finding.frame])[Int(found.flip)]
@@ -296,7 +297,7 @@ test "each match has the fewest changes that its place allows" (seed: u64, toler
 }
 
 test "near matches never displace an exact one" (seed: u64, tolerance: Percent) {
-  scene = model.random_scene(seed)
+  scene = generators.random_scene(seed)
   placed = survey_of(scene, tolerance).placed()
   for exact in survey_of(scene, 0).placed() {
     expect placed.has(exact)
@@ -308,7 +309,7 @@ test "each visible pixel is in a match or in a region, and never both" (
   seed: u64,
   tolerance: Percent,
 ) {
-  scene = model.random_scene(seed)
+  scene = generators.random_scene(seed)
   survey = survey_of(scene, tolerance)
   arts = survey.placed().map(finding => {
     Rect { x, y, .. } = finding.found.area
@@ -338,7 +339,7 @@ test "an unedited tile set is in sync, with one match in each cell" (
   tolerance: Percent,
 ) {
   side = if is_odd { 7 } else { 6 }
-  expect_one_match_in_each_cell(model.random_tile_set(seed, side), side, tolerance)
+  expect_one_match_in_each_cell(generators.random_tile_set(seed, side), side, tolerance)
 }
 
 test "a tile set that repeats its plain tiles is in sync too" (
@@ -347,7 +348,7 @@ test "a tile set that repeats its plain tiles is in sync too" (
   tolerance: Percent,
 ) {
   side = if is_odd { 5 } else { 4 }
-  expect_one_match_in_each_cell(model.random_level(seed, side), side, tolerance)
+  expect_one_match_in_each_cell(generators.random_level(seed, side), side, tolerance)
 }
 
 test "so is one in which a tile also fits across two others" (
@@ -356,11 +357,11 @@ test "so is one in which a tile also fits across two others" (
   tolerance: Percent,
 ) {
   side = if is_odd { 7 } else { 6 }
-  expect_one_match_in_each_cell(model.random_terrain(seed, side), side, tolerance)
+  expect_one_match_in_each_cell(generators.random_terrain(seed, side), side, tolerance)
 }
 
 test "a recolored flat tile doesn't straddle two tiles that have its own color" {
-  expect_one_match_in_each_cell(model.random_tile_set(10866024128054426035, 6), 6, 0)
+  expect_one_match_in_each_cell(generators.random_tile_set(10866024128054426035, 6), 6, 0)
 }
 
 fn expect_one_match_in_each_cell(scene: model.Scene, side: Int, tolerance: Percent) {
@@ -375,7 +376,7 @@ test "unedited sprites are exact, each in its own box, however tightly they're p
   seed: u64,
   tolerance: Percent,
 ) {
-  packing = model.random_packing(seed)
+  packing = generators.random_packing(seed)
   survey = survey_of(packing.scene, tolerance)
   expect survey.is_in_sync()
   areas = survey.placed().map(finding => finding.found.area)
@@ -384,7 +385,7 @@ test "unedited sprites are exact, each in its own box, however tightly they're p
 }
 
 test "a frame is found just the same when parts of it are frames too" (seed: u64, share: u8) {
-  scene = model.random_whole_and_parts(seed)
+  scene = generators.random_whole_and_parts(seed)
   tolerance = 5 + share % 21
   alone = survey_of(model.Scene { ..scene, frames: [scene.frames[0]] }, tolerance)
   with_parts = survey_of(scene, tolerance)
@@ -399,7 +400,7 @@ test "art that's made of exact sprites has no near match, though the sprites ove
   share: u8,
 ) {
   // A sprite shares at most 2 of its 8 columns, which is within these tolerances.
-  survey = survey_of(model.random_chain(seed, 8), 25 + share % 25)
+  survey = survey_of(generators.random_chain(seed, 8), 25 + share % 25)
   expect survey.placed().all(finding => finding.found.is_exact())
   expect survey.regions.is_empty()
 }
@@ -411,7 +412,12 @@ test "a sheet that's in sync no longer is with a speck that it lacks" (
   is_first: Bool,
   is_wide: Bool,
 ) {
-  var scene = if is_chain { model.random_chain(seed, 8) } else { model.random_level(seed, 5) }
+  var scene = if is_chain {
+    generators.random_chain(seed, 8)
+  } else {
+    generators.random_level(seed, 5)
+  }
+
   if is_chain { scene.frames = [scene.sheet.map(row => copy row[..8])] }
   expect survey_of(scene, 40).is_in_sync()
   scene.frames.insert(if is_first { 0 } else { scene.frames.size }, [
@@ -460,45 +466,45 @@ test "competing places and frames are settled as the plain rules say" (
   seed: u64,
   tolerance: Percent,
 ) {
-  expect_plain_allotment(model.random_scene(seed, max_frames: 6), tolerance)
+  expect_plain_allotment(generators.random_scene(seed, max_frames: 6), tolerance)
 }
 
 test "tiles that can slide are settled as the plain rules say" (seed: u64, share: u8) {
-  var scene = model.random_tile_set(seed, 4)
+  var scene = generators.random_tile_set(seed, 4)
   scene.sheet[1][1] = 3
   expect_plain_allotment(scene, share % 50)
 }
 
 test "places on a plain background are settled as the plain rules say" (seed: u64, share: u8) {
-  expect_plain_allotment(model.random_plain_scene(seed), share % 70)
+  expect_plain_allotment(generators.random_plain_scene(seed), share % 70)
 }
 
 test "frames of a real size are settled as the plain rules say" (seed: u64, share: u8) {
-  expect_plain_allotment(model.random_large_scene(seed), share % 50)
+  expect_plain_allotment(generators.random_large_scene(seed), share % 50)
 }
 
 test "tightly packed sprites are settled as the plain rules say" (seed: u64, share: u8) {
-  expect_plain_allotment(model.random_edited_packing(seed), share % 50)
+  expect_plain_allotment(generators.random_edited_packing(seed), share % 50)
 }
 
 test "wholes and their parts are settled as the plain rules say" (seed: u64, share: u8) {
-  expect_plain_allotment(model.random_whole_and_parts(seed), share % 50)
+  expect_plain_allotment(generators.random_whole_and_parts(seed), share % 50)
 }
 
 test "repeated plain tiles are settled as the plain rules say" (seed: u64, share: u8) {
-  var scene = model.random_level(seed, 4)
+  var scene = generators.random_level(seed, 4)
   scene.sheet[1][1] = 3
   scene.frames.push(scene.frames[0])
   expect_plain_allotment(scene, share % 50)
 }
 
 test "sprites in cells with margins are settled as the plain rules say" (seed: u64, share: u8) {
-  expect_plain_allotment(model.random_animation(seed).scene, share % 50)
+  expect_plain_allotment(generators.random_animation(seed).scene, share % 50)
 }
 
 // With a frame gone and a touch-up, some of the repeats that wait still have room afterward.
 test "repeats that lie across tiles are settled as the plain rules say" (seed: u64, share: u8) {
-  var scene = model.random_terrain(seed, 6)
+  var scene = generators.random_terrain(seed, 6)
   scene.sheet[1][1] = 3
   _ = scene.frames.pop()
   expect_plain_allotment(scene, share % 30)

@@ -2,6 +2,7 @@
 import server/scenarios { CommandResult, run_command, write_file }
 import ../board { Percent }
 import ../fixtures { grid_text }
+import ../generators
 import ../grid { Color }
 import ../main { all_files, files_since, with_tool, write_sketch }
 import ../model
@@ -74,7 +75,7 @@ fn check_carrying(
 
 test "the sheet can be rebuilt from the frames and the report" (
   seed: u64,
-  kind: model.Kind,
+  kind: generators.Kind,
   tolerance: Percent,
 ) with scenarios {
   scene = kind.random(seed)
@@ -104,7 +105,7 @@ test "the sheet can be rebuilt from the frames and the report" (
 
 test "renumbering the sheet's transparent pixels changes neither the report nor the exit code" (
   seed: u64,
-  kind: model.Kind,
+  kind: generators.Kind,
   tolerance: Percent,
   number: Color,
 ) with scenarios {
@@ -112,7 +113,7 @@ test "renumbering the sheet's transparent pixels changes neither the report nor 
 
   // A low number is one that the frames may use as a color.
   unused = each(Int(number % 5), max(Int(number), 5))
-  scene = model.Scene { ..drawn, sheet: model.with_number_freed(drawn.sheet, unused) }
+  scene = model.Scene { ..drawn, sheet: generators.with_number_freed(drawn.sheet, unused) }
   with_tool(() => {
     command = "{write_scene(scene, Transparency {})} --tolerance {tolerance}"
     before = run_command(command)
@@ -123,7 +124,7 @@ test "renumbering the sheet's transparent pixels changes neither the report nor 
 
 test "what's carried is what a plain model carries, and then agrees" (
   seed: u64,
-  kind: model.Kind,
+  kind: generators.Kind,
   tolerance: Percent,
   to_sheet: Bool,
 ) with scenarios {
@@ -132,13 +133,13 @@ test "what's carried is what a plain model carries, and then agrees" (
 
 test "carrying follows the plain model where a sprite has variants" (seed: u64, to_sheet: Bool)
     with scenarios {
-  with_tool(() => check_carrying(model.random_variants(seed), 25, to_sheet))
+  with_tool(() => check_carrying(generators.random_variants(seed), 25, to_sheet))
 }
 
 test "carrying follows the plain model where poses differ in the pixel that's touched up" (
   seed: u64,
 ) with scenarios {
-  with_tool(() => check_carrying(model.random_poses(seed), 25, to_sheet: true))
+  with_tool(() => check_carrying(generators.random_poses(seed), 25, to_sheet: true))
 }
 
 test "carrying follows the plain model where tiles are alike, and a match may have a rival" (
@@ -146,7 +147,7 @@ test "carrying follows the plain model where tiles are alike, and a match may ha
   share: u8,
   to_sheet: Bool,
 ) with scenarios {
-  with_tool(() => check_carrying(model.random_similar_tiles(seed), 10 + share % 30, to_sheet))
+  with_tool(() => check_carrying(generators.random_similar_tiles(seed), 10 + share % 30, to_sheet))
 }
 
 test "carrying follows the plain model where one side's transparent number is the other's color" (
@@ -154,10 +155,10 @@ test "carrying follows the plain model where one side's transparent number is th
   to_sheet: Bool,
   numbers: Transparency,
 ) with scenarios {
-  drawn = model.random_variants(seed)
+  drawn = generators.random_variants(seed)
   scene = model.Scene {
-    sheet: model.with_number_freed(drawn.sheet, numbers.sheet),
-    frames: drawn.frames.map(frame => model.with_number_freed(frame, numbers.frames)),
+    sheet: generators.with_number_freed(drawn.sheet, numbers.sheet),
+    frames: drawn.frames.map(frame => generators.with_number_freed(frame, numbers.frames)),
   }
 
   with_tool(() => check_carrying(scene, 25, to_sheet, numbers))
