@@ -2,6 +2,13 @@ import ./fixtures { frame_of, sheet_of }
 import ./generators
 import ./model
 
+const knot = "111111/222222/344333/144111/222222/333333"
+const plank = "111111/222222/333333/111111/222222/333333"
+
+// The plank's cell with two touch-ups. It fits better one pixel to the left, if stripes go on
+// there.
+const worn_plank = "111111/229222/333333/111111/222229/333333"
+
 // Returns for each transfer the sketch of its frame's copy, or else why it's skipped.
 fn new_frames(
   sheet_sketch: Str,
@@ -17,6 +24,30 @@ fn new_frames(
 }
 
 fn sketch_of(text: Str) -> Text { text.lines().join("/").replace(" ", "") }
+
+// Returns each transfer's x and its skip or "carried", and then the sketch of the sheet's copy.
+fn new_sheet(
+  sheet_sketch: Str,
+  frame_sketches: [Str],
+  sheet_transparent: Color = 0,
+) -> (Text, Text) {
+  sheet = sheet_of(sheet_sketch, sheet_transparent)
+  frames = frame_sketches.map(frame_of)
+  transfers = to_sheet(sheet, frames, Survey(sheet, frames, 25))
+  verdicts = transfers.map(transfer => match transfer.verdict {
+    :carried(_) => "{transfer.finding.found.area.x} carried"
+    :skipped(skip) => "{transfer.finding.found.area.x} {skip}"
+  })
+
+  (verdicts.join(", "), sketch_of(sheet.picture.edited_text(all_edits(transfers))))
+}
+
+fn in_a_row(sketches: [Str]) -> Text {
+  rows = sketches.map(sketch => sketch.split('/').list())
+  List.filled_by(rows[0].size, y => rows.map(tile => tile[y]).join("")).join("/")
+}
+
+fn rival_at(x: Int) -> Text { "{Skip.may_belong_at(Point { x, y: 0 })}" }
 
 test "a frame gets the touch-ups in its own orientation, margins and colors" {
   sheet = each("5565/6775/5.78", "5655/5776/87.5", "5.78/6775/5565", "87.5/5776/5655")
@@ -84,23 +115,6 @@ test "a change may be in another match's box, if it's that match's neighbor" {
 test "a hint for a frame that isn't found blocks nothing, and isn't carried" {
   sheet = "1221/2342/2442/1231"
   expect new_frames(sheet, ["3221/2342/2442/1231", "3221/2342/2442/1234"]) == [sheet]
-}
-
-// Returns each transfer's x and its skip or "carried", and then the sketch of the sheet's copy.
-fn new_sheet(
-  sheet_sketch: Str,
-  frame_sketches: [Str],
-  sheet_transparent: Color = 0,
-) -> (Text, Text) {
-  sheet = sheet_of(sheet_sketch, sheet_transparent)
-  frames = frame_sketches.map(frame_of)
-  transfers = to_sheet(sheet, frames, Survey(sheet, frames, 25))
-  verdicts = transfers.map(transfer => match transfer.verdict {
-    :carried(_) => "{transfer.finding.found.area.x} carried"
-    :skipped(skip) => "{transfer.finding.found.area.x} {skip}"
-  })
-
-  (verdicts.join(", "), sketch_of(sheet.picture.edited_text(all_edits(transfers))))
 }
 
 test "a sprite gets the touch-ups in its own flip and colors" {
@@ -191,20 +205,6 @@ test "an erased pixel is carried even if that strands a neighbor inside another 
   sheet = "12221./13..../14.67./15.89./12...6/.....6/.78776"
   expect new_sheet(sheet, frames) == ("1 carried", sheet.replace("89", "8."))
 }
-
-const knot = "111111/222222/344333/144111/222222/333333"
-const plank = "111111/222222/333333/111111/222222/333333"
-
-// The plank's cell with two touch-ups. It fits better one pixel to the left, if stripes go on
-// there.
-const worn_plank = "111111/229222/333333/111111/222229/333333"
-
-fn in_a_row(sketches: [Str]) -> Text {
-  rows = sketches.map(sketch => sketch.split('/').list())
-  List.filled_by(rows[0].size, y => rows.map(tile => tile[y]).join("")).join("/")
-}
-
-fn rival_at(x: Int) -> Text { "{Skip.may_belong_at(Point { x, y: 0 })}" }
 
 test "a rival stops both kinds of copy" {
   sheet = in_a_row([knot, worn_plank])
