@@ -15,6 +15,17 @@ import time
 COLORS = range(1, 17)
 
 
+def run_program(args, timeout=None):
+    return subprocess.run([os.environ["PROGRAM"], *args], capture_output=True, text=True, timeout=timeout)
+
+
+def timed_run(label, args, timeout=60):
+    start = time.monotonic()
+    run = run_program(args, timeout)
+    print(f"{label}: {time.monotonic() - start:.1f} s")
+    return run
+
+
 def draw(rng, kind, size):
     """A tile is opaque and fills its cell. A sprite is a heap of discs with a margin around it."""
     is_tile = kind == "tiles"
@@ -79,9 +90,7 @@ def check(kind, size, columns):
             expected[name] += "    3 changed pixels" if is_touched_up else "(?! )"
 
     save("sheet", sheet)
-    start = time.monotonic()
-    run = subprocess.run([os.environ["PROGRAM"], "sheet", *expected], capture_output=True, text=True)
-    print(f"{len(expected)} {kind} in {len(sheet)}x{len(sheet)}: {time.monotonic() - start:.1f} s")
+    run = timed_run(f"{len(expected)} {kind} in {len(sheet)}x{len(sheet)}", ["sheet", *expected], timeout=None)
     assert run.returncode == 1, run.stderr
     for name, pattern in expected.items():
         assert re.search(rf"\n{name}: {pattern}", run.stdout), f"{name}: expected {pattern}"
@@ -94,7 +103,6 @@ def check(kind, size, columns):
 
 def check_carrying(expected, report, *options):
     """Either option carries every touch-up, and leaves no near match."""
-    command = [os.environ["PROGRAM"], *options]
     names, near = list(expected), [name for name in expected if expected[name].startswith("near")]
     shutil.rmtree("copies", ignore_errors=True)
     os.mkdir("copies")
@@ -103,12 +111,10 @@ def check_carrying(expected, report, *options):
         ("--new-frames", "copies/frames", ["sheet", *adopted]),
         ("--new-sheet", "copies/sheet", ["copies/sheet", *names]),
     ]:
-        start = time.monotonic()
-        run = subprocess.run([*command, option, path, "sheet", *names], capture_output=True, text=True)
-        print(f"  with {' '.join([*options, option])}: {time.monotonic() - start:.1f} s")
+        run = timed_run(f"  with {' '.join([*options, option])}", [*options, option, path, "sheet", *names], timeout=None)
         assert run.returncode == 1 and run.stdout.startswith(report), run.stderr
         assert run.stdout.endswith(f"Wrote {path}: {len(near)} carried, 0 skipped.\n"), run.stdout[len(report) :]
-        run = subprocess.run([*command, *files], capture_output=True, text=True)
+        run = run_program([*options, *files])
         assert " 0 near, " in run.stdout, run.stderr or run.stdout[-100:]
 
 
@@ -133,9 +139,7 @@ def check_packed(count, size, width):
         expected[name] = rf"exact match.*\n  at {left + min(xs)},{top + min(ys)} "
 
     save("sheet", [[sheet.get((x, y), 0) for x in range(width)] for y in range(max(depths))])
-    start = time.monotonic()
-    run = subprocess.run([os.environ["PROGRAM"], "sheet", *expected], capture_output=True, text=True, timeout=60)
-    print(f"{count} packed sprites in {width}x{max(depths)}: {time.monotonic() - start:.1f} s")
+    run = timed_run(f"{count} packed sprites in {width}x{max(depths)}", ["sheet", *expected])
     assert run.returncode == 0, run.stderr or run.stdout[-100:]
     for name, pattern in expected.items():
         assert re.search(rf"\n{name}: {pattern}", run.stdout), f"{name}: expected {pattern}"
@@ -157,9 +161,7 @@ def check_flat_tiles(size, columns):
     names = [f"flat{cell}" for cell in range(columns**2)]
     for name in names:
         save(name, [[3] * size] * size)
-    start = time.monotonic()
-    run = subprocess.run([os.environ["PROGRAM"], "sheet", *names], capture_output=True, text=True, timeout=60)
-    print(f"{len(names)} flat tiles: {time.monotonic() - start:.1f} s")
+    run = timed_run(f"{len(names)} flat tiles", ["sheet", *names])
     assert run.returncode == 0, run.stderr
     for cell, name in enumerate(names):
         assert f"\n{name}: exact match\n  at {cell % columns * size},{cell // columns * size} " in run.stdout, name
@@ -171,9 +173,7 @@ def check_repeated_tiles(size, columns, colors):
     names = [f"color{color}" for color in range(1, colors + 1)]
     for color, name in enumerate(names, 1):
         save(name, [[color] * size] * size)
-    start = time.monotonic()
-    run = subprocess.run([os.environ["PROGRAM"], "sheet", *names], capture_output=True, text=True, timeout=60)
-    print(f"{colors} flat tiles in {columns**2} cells: {time.monotonic() - start:.1f} s")
+    run = timed_run(f"{colors} flat tiles in {columns**2} cells", ["sheet", *names])
     assert run.returncode == 0, run.stderr
     assert run.stdout.count(", not flipped, same colors\n") == columns**2
 
@@ -187,9 +187,7 @@ def check_terrain(size, columns):
         sheet[y][:size] = row
     for name, rows in [("sheet", sheet), ("sky", sky), ("ground", ground), ("horizon", horizon)]:
         save(name, rows)
-    start = time.monotonic()
-    run = subprocess.run([os.environ["PROGRAM"], "sheet", "sky", "ground", "horizon"], capture_output=True, text=True, timeout=60)
-    print(f"a horizon that fits across {columns**2} cells: {time.monotonic() - start:.1f} s")
+    run = timed_run(f"a horizon that fits across {columns**2} cells", ["sheet", "sky", "ground", "horizon"])
     assert run.returncode == 0, run.stderr or run.stdout[-100:]
     assert run.stdout.count("\n  at ") == columns**2
 
@@ -203,9 +201,7 @@ def check_slid_planks(across, down):
     save("knot", knot)
     save("plank", plank)
     save("sheet", ([(a + b) * across for a, b in zip(knot, worn)] + [[0] * (12 * across)] * 6) * down)
-    start = time.monotonic()
-    run = subprocess.run([os.environ["PROGRAM"], "--new-sheet", "planks", "sheet", "knot", "plank"], capture_output=True, text=True, timeout=60)
-    print(f"{across * down} planks with a rival: {time.monotonic() - start:.1f} s")
+    run = timed_run(f"{across * down} planks with a rival", ["--new-sheet", "planks", "sheet", "knot", "plank"])
     assert run.stdout.count(": may belong at 6,0\n") == across * down, run.stderr or run.stdout[-100:]
     assert run.stdout.endswith(f"Wrote planks: 0 carried, {across * down} skipped.\n")
 
@@ -228,9 +224,7 @@ def check_plain_background(size, columns, present, absent):
                 sheet[cell // columns * size + y][cell % columns * size : (cell % columns + 1) * size] = row
 
     save("sheet", sheet)
-    start = time.monotonic()
-    run = subprocess.run([os.environ["PROGRAM"], "sheet", *names], capture_output=True, text=True, timeout=60)
-    print(f"{absent} absent tiles of {size}x{size} on a plain background: {time.monotonic() - start:.1f} s")
+    run = timed_run(f"{absent} absent tiles of {size}x{size} on a plain background", ["sheet", *names])
     assert run.returncode == 1, run.stderr
     assert f": {present} exact, " in run.stdout
     for cell, name in enumerate(names[:present]):
