@@ -30,7 +30,6 @@ file that the program writes.
 
 ### Comparing a frame with one place
 
-- A flip is horizontal, vertical or both. A quarter turn isn't a flip.
 - All art in the frame's trimmed box is the match's own, apart from its neighbors, so it's a change where the
   frame is transparent. Anything else is "other art". It doesn't stop a match from being exact, and it belongs
   to another match or has no source.

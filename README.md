@@ -1,13 +1,19 @@
 # Sprite Sheet Source Match
 
-`spritematch` locates artists' source frames inside a finished sprite sheet, despite trimmed
-margins, flips and consistent color swaps. It shows the touch-ups that only one side has, and the
-parts of the sheet that have no source. It can write corrected copies of either side, and never
-changes your files.
+Pixel artists often edit both their separate animation frames and the combined sheet that their game
+uses, and the two drift apart. `spritematch` finds each frame in the sheet, even if it was trimmed,
+flipped or recolored there. It shows the touch-ups that only one side has, and the parts of the sheet
+that come from no frame. It can also write corrected copies of either side. It never changes your files.
+
+## Comparing a sheet with its frames
+
+Give it the sheet and then the frames, each as a text grid of palette numbers. From the top of this
+project, these commands build the program and run it on an example:
 
     stet build -o tmp/spritematch
     cd example
     ../tmp/spritematch sheet.txt idle.txt walk.txt jump.txt
+    cd ..
 
 ```text
 Sheet sheet.txt is 24x8. Positions are x,y from 0,0 at the top left.
@@ -34,15 +40,25 @@ In the maps: + only in the sheet, - only in the frame, X another color, o unchan
 3 frames: 2 exact, 1 near, 0 not found. 2 regions with no source.
 ```
 
+Here idle.txt and walk.txt are *exact* matches: the sheet has every one of their visible pixels. jump.txt
+is a *near* match, since two pixels were touched up on one side. The two *regions* are art that no frame
+accounts for.
+
 A location is where the trimmed frame's top left corner is after flipping, and `4->7` means that the
-frame's color 4 is 7 in the sheet. Maps are drawn the way the sheet has the sprite. Each changed pixel
-is also listed with its position in the frame's own file, so you can correct either side.
+frame's color 4 is 7 in the sheet. A flip is horizontal, vertical or both, and a quarter turn isn't one.
+Maps are drawn the way the sheet has the sprite. Each changed pixel is also listed with its position in
+the frame's own file, so you can correct either side.
 
-Sprites may be packed into each other's boxes. A piece of art that reaches into a frame's box from
-outside, and has no pixel under the frame's own, is a *neighbor*: it's no change, and maps draw it as
-`.`. But a sprite that touches another, or lies wholly inside its box, still looks like a touch-up.
+Sprites may be packed into each other's boxes, where a frame's *box* is what's left of it after trimming.
+A *piece* is a set of visible pixels in the sheet that are joined by sides or corners. One that reaches
+into a frame's box from outside, and has no pixel under the frame's visible ones, is a *neighbor*. It
+isn't counted as a change, and maps draw it as `.`.
 
-## Usage
+A frame may be a tile, so it has a *grid*, which starts at 0,0 and has cells the size of the frame's
+file. The program uses it to tell a tile's own cell from a place across two others. A frame with under
+16 visible pixels has no grid.
+
+## Options and exit codes
 
     spritematch [--tolerance PERCENT] [--transparent NUMBER] [--sheet-transparent NUMBER]
                 [--new-frames FOLDER | --new-sheet FILE] SHEET FRAME...
@@ -63,26 +79,25 @@ sides differ, and 2 for a bad file or option. It's 1 too if a frame is *unconfir
 place may be a coincidence and shares pixels with another match, as when a spark is found only inside
 a hero. A last line names those, as in `Unconfirmed: spark.txt, dot.txt`.
 
+## The files
+
 The sheet can't also be one of the frames, so keep it out of a pattern such as `*.txt`.
 
 Each file holds one grid, with a row on each line. Pixels are palette numbers from 0 to 4294967295,
 separated by spaces, tabs or commas. A `.` is always transparent, and `#` starts a comment. Lines may
 end in LF, CR LF or CR. Two layouts that would be misread are refused:
 
-- A file in which every row is a single pixel with no comma, if any has four or more digits, as `0110`
-  does. A picture that really is one pixel wide can end its rows with commas. In the sheet, the number
-  that `--sheet-transparent` names doesn't count.
-- A cell that's empty or has only spaces: between commas, between two tabs, or before a tab that starts
-  the row. Tabs at a row's end are ignored.
-
-A 512x512 sheet with 250 sprites takes about 0.2 s on four cores, and a 2048x2048 one with 1,000
-takes 15 to 20 s. Opaque tiles, and frames that aren't in the sheet, take longer. A lower tolerance is
-faster.
+- One is a file in which every row is a single pixel with no comma, if any has four or more digits, as
+  `0110` does. A picture that really is one pixel wide can end its rows with commas. In the sheet, the
+  number that `--sheet-transparent` names doesn't count.
+- The other is a cell that's empty or has only spaces: between commas, between two tabs, or before a tab
+  that starts the row. Tabs at a row's end are ignored.
 
 ## Carrying touch-ups across
 
 When both sides have edits, write new frames, adopt those where the sheet was right, and then write a
 new sheet. In this example the gem got a glint in the sheet, and the hero got a buckle in its frame.
+Start again from the top of the project:
 
     cp -r example/round_trip tmp/
     cd tmp/round_trip
@@ -107,8 +122,8 @@ Carried hero.txt at 6,0: 1 pixel
 Wrote new.txt: 2 carried, 0 skipped.
 ```
 
-The second is a recolored variant. The new sheet takes art that resembles a near frame if it's the near
-match's sprite over again, in any flip and recoloring, with its changed pixels at the same frame
+The second sprite is a recolored *variant*. The new sheet takes art that resembles a near frame if it's
+the near match's sprite over again, in any flip and recoloring, with its changed pixels at the same frame
 positions. Another pose is left as it is. Now the two sides agree:
 
     ../spritematch new.txt hero.txt gem.txt
@@ -130,16 +145,32 @@ A match is carried whole, or else skipped for the first of these reasons:
    visible pixels. It must also have fewer changed pixels, or else be on the grid while the match is off
    the grid and has other art beside its box.
 
-A frame's *grid* starts at 0,0, and its cells are the size of the frame's file. A frame with under 16
-visible pixels has none.
-
 The exit code is 2, with no report and nothing left behind, if both options are given, anything is
-already at FOLDER or FILE, or writing fails. With `--new-frames`, so it is if a frame's path is absolute,
-has a `..` part or is given twice. A run that's killed as it writes may leave an incomplete copy.
+already at FOLDER or FILE, or writing fails. `--new-frames` also refuses a frame's path that's
+absolute, has a `..` part or is given twice.
 
-These rules won't always pick what the artist meant, so look at a copy before you adopt it:
+## Limits
 
-- A frame can still be matched across two tiles, or inside a larger sprite, and be carried from there.
+The report won't always say what the artist meant:
+
+- A sprite that touches another, or lies wholly inside its box, looks like a touch-up.
+- An exact place needn't be a sprite of its own. It may be inside another sprite, or across two tiles. So
+  a frame that the sheet lacks can be exact across two others, with exit code 0.
+- Tiles with under 16 visible pixels have no grid, so an unedited set can get regions with no source.
+- An unedited sheet can also be said to differ if a plain tile is repeated in other colors, or if a tile
+  fits across two others that aren't on a grid.
+- A touched-up frame can be "not found" beside its unedited mirror, or beside a plain tile that fits
+  across its cell.
+- Rows of up to three digits with no separators are misread. The row `010` is taken for one pixel of
+  color 10, with no warning.
+
+A copy won't always be what the artist meant either, so look at one before you adopt it:
+
+- A touch-up of most of one color reads as a swap, so a new sheet spreads it. If a frame's belt is
+  `3 3 3 3 3` and the sheet's is `3 9 9 9 3`, the new sheet has `9 9 9 9 9`.
+- A sheet that's cut short erases art in a new frame, since the lost rows count as transparent.
+- Art just outside a frame's box is never carried. It's only a region in the report.
+- A frame can be matched across two tiles, or inside a larger sprite, and be carried from there.
   Its own place is no rival if other matches account for all of it, or if it has as many changes and
   isn't on the grid. A larger sprite whose frame isn't given can also pass for a variant.
 - Of two poses that are equally close to a frame, the tie decides which gets the touch-up. One that stands
@@ -150,8 +181,15 @@ These rules won't always pick what the artist meant, so look at a copy before yo
 - A copy keeps its separators. If it's one pixel wide, has no commas and gains a number of four or more
   digits, it's refused as input until you end a row with a comma. A sheet's `--sheet-transparent` number
   doesn't count.
+- A run that's killed as it writes may leave an incomplete copy.
 
-## What's proved and what's tested
+Some sheets take a long time, and a lower tolerance is faster. These times are for four cores:
+
+- A 512x512 sheet with 250 sprites takes about 0.2 s, and a 2048x2048 one with 1,000 takes 15 to 20 s.
+  Opaque tiles, and frames that aren't in the sheet, take longer.
+- Touched-up, mostly flat tiles are slow: 256 of 32x32 take about three minutes.
+
+## What's proved
 
 These rules are proved for every sheet, set of frames and tolerance, in any run that finishes. Reading
 the files, giving each its transparent number, and turning the results into the report, the exit code
@@ -159,8 +197,7 @@ and the copies' text are only tested.
 
 - A frame is called exact just when it's somewhere in the sheet under a flip and a one-to-one
   recoloring, with nothing but neighbors in the rest of its box, whatever the other frames are. None of
-  the search's shortcuts can hide it. That place needn't be a sprite of its own: it may be inside
-  another sprite, or across two tiles.
+  the search's shortcuts can hide it.
 - So a frame is exact if the sheet has an unedited sprite of it that touches no other art, and has no
   piece of other art wholly inside its box. That each such sprite is listed is only tested.
 - The sheet's pieces are just its sets of pixels that are joined by sides or corners.
@@ -176,15 +213,13 @@ and the copies' text are only tested.
   and never in both. A neighbor isn't in the match whose box it reaches into. A region's box has all of
   its pixels, and its count is right.
 - The two sides are said to agree only if every frame that isn't blank has an exact match, and exact
-  matches cover all of the sheet's art. The reverse doesn't hold. An unedited sheet can be said to differ,
-  as when a sprite lies wholly inside another's box, a plain tile is repeated in other colors, or a tile
-  also fits across two others that aren't on a grid.
+  matches cover all of the sheet's art. The reverse doesn't hold, as the limits above say.
 - They're never said to agree while a frame's only place is marked both "may be a coincidence" and
   "shares pixels with". Which places get those marks, and which frames are named as unconfirmed, is
   only tested.
 - Once a match is carried, its frame and its sprite agree in every pixel of the match's box, neighbors
   aside, under its flip and a one-to-one recoloring. In a new sheet, that holds for all of the carried
-  matches at once. Art just outside the box isn't carried, so the two can still differ there.
+  matches at once. They can still differ just outside the box.
 - In a new sheet, one frame's touch-up goes only to sprites that are flips or recolorings of one another,
   in every pixel of the match's box, neighbors aside.
 - No carried color gets the number that means transparent in its copy.
@@ -195,33 +230,41 @@ and the copies' text are only tested.
 - The program writes to or removes only a file or a folder that it has just made, by a library call that
   fails if the name is taken. package.stet lets it write nowhere but at FOLDER and FILE.
 
-Only tested, on random sheets with frames of up to 18x18:
+## What's only tested
 
-- What's printed. The real command's report is read back, and each match's part of the sheet is
+These rules are tested on random sheets, with frames of up to 18x18.
+
+- The report is true. The real command's report is read back, and each match's part of the sheet is
   rebuilt from the printed position, flip, swaps and changes. The margins, maps, positions in the
   frame, regions, totals and exit code are checked too.
-- That the search misses no near match or further exact copy, apart from possible coincidences, and
-  that a near match is within the tolerance. It's compared with one that tries every place in full.
-- That a near match's color mapping leaves the fewest changes, by trying every mapping of four colors.
-- Which frame gets which place, and what each region touches, against a plain model of the rules in
-  NOTES.md. That includes that no near match is listed on an exact match's sprite.
-- That an unedited tile set has one match in each cell, if its grid starts at 0,0 and each plain tile
-  keeps its colors. The tiles that are tried have one size and at least 16 visible pixels. Some have
-  rounded corners, and some also fit across two others.
-- That exact copies which share an outline aren't taken for near matches.
-- That tightly packed sprites each get an exact match in their own box.
-- That a touched-up frame is found just the same when parts of it are frames too, and they leave some
-  of it over.
-- That a speck which the sheet lacks spoils agreement.
-- What the real command carries, skips and writes, against a plain model of the rules above. That
-  includes sheets whose transparent number is a color in the frames, and the reverse.
-- That a match which has a rival is never carried, and that the best rival is named. The model compares
-  every place of the frame in full.
-- That each sprite of an animation gets its own frame's touch-up, when the other frames add to one figure.
-- That giving the sheet's transparent pixels an unused number, and naming it with `--sheet-transparent`,
+- The search misses no near match or further exact place, apart from possible coincidences, and a near
+  match is within the tolerance. It's compared with a search that tries every place in full.
+- A near match's color mapping leaves the fewest changes. The test tries every mapping of four colors.
+- Each frame gets the places that a plain model of the rules in NOTES.md gives it, and each region touches
+  the frames that the model says. So no near match is listed on an exact match's sprite.
+- An unedited tile set has one match in each cell, if its grid starts at 0,0 and each plain tile keeps
+  its colors. The tiles that are tried have one size and at least 16 visible pixels. Some have rounded
+  corners, and some also fit across two others.
+- Exact sprites that share an outline aren't taken for near matches.
+- Tightly packed sprites each get an exact match in their own box.
+- A touched-up frame is found just the same when parts of it are frames too, if they leave some of it over.
+- The two sides no longer agree once a speck that the sheet lacks is added to the frames.
+- The real command carries, skips and writes what a plain model of the rules above does. That includes
+  sheets whose transparent number is a color in the frames, and the reverse.
+- A match that has a rival is never carried, and the best rival is named. The model compares every place
+  of the frame in full.
+- Each sprite of an animation gets its own frame's touch-up, when the other frames add to one figure.
+- Giving the sheet's transparent pixels an unused number, and naming it with `--sheet-transparent`,
   changes neither the report nor the exit code.
 
 Reading the files is tested with examples, round trips and damaged input. That a copy's text keeps all
 but the edited pixels is tested on generated layouts. Writing is tested with a failure at each step,
 and with two runs at once. Scripts run the built program on sheets of up to 512x512, with and without
 copies and `--sheet-transparent`, and on 480 tightly packed sprites.
+
+## Working on it
+
+`stet prove --thorough` proves the claims, and `stet test --thorough --scripts` runs every test. NOTES.md
+has the rules that this page leaves out. To read the code, start at src/main.stet. src/turns.stet decides
+which frame gets which place, src/search.stet finds the places, and src/carry.stet decides what's carried.
+The tests of the whole command are in src/command/.
