@@ -68,8 +68,8 @@ pub fn grant_near_places(edit board: Board, tolerance: Percent) {
   share_ties_or_give_hints(edit board, tolerance)
 }
 
-// Gives every frame a chance at one place, granting the best bids first. Returns the bids that
-// could give a frame a further place, best first.
+// Turns 1 and 7. Gives every frame a chance at one place, granting the best bids first. Returns the
+// bids that could give a frame a further place, best first.
 fn grant_first_places(edit board: Board, all_wishes: [Wishes]) -> List<Bid> {
   proved require board.has_every_exact_frame()
     or every wishes in all_wishes { board.are_all_exact(wishes) }
@@ -118,6 +118,7 @@ fn overruling_repeat(board: Board, exact_bids: [Bid], bid: Bid) -> Bid? {
   })
 }
 
+// Turns 6 and 8.
 fn grant_those_that_fit(edit board: Board, bids: [Bid]) {
   proved require board.has_every_exact_frame() or every bid in bids { board.is_exact_bid(bid) }
   claim board.follows(old board)
@@ -125,7 +126,7 @@ fn grant_those_that_fit(edit board: Board, bids: [Bid]) {
   _ = grant_unless_waiting(edit board, bids, (_, _) => false)
 }
 
-// Grants each bid that still fits in its turn, and returns those that would but have to wait. It's
+// Turn 2. Grants each bid that still fits, and returns those that fit but have to wait. It's
 // costly to find that out, so it's asked only of those that fit.
 fn grant_unless_waiting(
   edit board: Board,
@@ -156,8 +157,8 @@ fn must_wait(frame: Frame, placement: Placement, index: SheetIndex, edit tiles: 
     and contact.sprite_meets_other_art(frame, placement, index.sheet)
 }
 
-// An exact match is reported even if it has to be shared, as when a sheet keeps only one of two
-// mirrored frames.
+// Turn 3. An exact match is reported even if it has to be shared, as when a sheet keeps only one of
+// two mirrored frames.
 fn share_taken_places(edit board: Board, group: [Wishes]) {
   proved require every wishes in group { board.are_all_exact(wishes) }
   claim board.follows(old board) and every wishes in group { board.has_served(wishes) }
@@ -175,6 +176,7 @@ fn plain_frames(board: Board, group: [Wishes]) -> List<FrameId> {
   group.map(wishes => wishes.frame).filter(frame => ranking.has_little_detail(board.frames[frame]))
 }
 
+// Turn 4.
 fn grant_plain_repeats_apart(edit board: Board, group: [Wishes]) {
   claim board.follows(old board)
 
@@ -193,7 +195,7 @@ fn grant_plain_repeats_apart(edit board: Board, group: [Wishes]) {
   grant_those_that_fit(edit board, bids)
 }
 
-// A plain tile gets each free cell of its grid that has the same colors as its first place.
+// Turn 5. A plain tile gets each free cell of its grid that has the same colors as its first place.
 fn grant_plain_repeats_on_grid(edit board: Board, group: [Wishes]) {
   claim board.follows(old board)
 
@@ -205,19 +207,12 @@ fn grant_plain_repeats_on_grid(edit board: Board, group: [Wishes]) {
 
   wanted.sort_by(((flip, frame, recoloring)) => (recoloring.swaps().size, Int(flip), frame))
   for (flip, frame, recoloring) in wanted {
-    for candidate in repeats.on_grid(
-      board.frames[frame],
-      flip,
-      recoloring,
-      board.index,
-      board.coverage,
-    ) {
-      board.accept(frame, candidate)
-    }
+    cells = repeats.on_grid(board.frames[frame], flip, recoloring, board.index, board.coverage)
+    for candidate in cells { board.accept(frame, candidate) }
   }
 }
 
-// For the frames that are still missing, looks again as if nothing were taken.
+// Turn 9. For the frames that are still missing, looks again as if nothing were taken.
 fn share_ties_or_give_hints(edit board: Board, tolerance: Percent) {
   proved require board.has_every_exact_frame()
   claim board.follows(old board) and board.has_every_exact_frame()
