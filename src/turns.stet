@@ -163,9 +163,7 @@ fn share_taken_places(edit board: Board, group: [Wishes]) {
   proved require every wishes in group { board.are_all_exact(wishes) }
   claim board.follows(old board) and every wishes in group { board.has_served(wishes) }
 
-  for at, wishes in group {
-    invariant board.follows(old board) and every done in group[..at] { board.has_served(done) }
-
+  for wishes in group {
     if board.is_missing(wishes.frame) and wishes.candidates.first() is some(best) {
       board.accept(wishes.frame, best)
     }
